@@ -1,0 +1,20 @@
+# Notes
+
+## Open questions
+- **What counts as a new restriction for a team?** Restrictions are personal, so a briefing adds one for each company that the analyst isn't yet restricted on. Ties go to the analyst whose briefing brings the fewest companies that nobody on her team is restricted on. If the second count should come first, every analyst on one team would tie on it.
+- **May someone who is restricted by one deal be briefed on another about the same company?** The suggestions favor exactly those people, so it's allowed, and each suggestion names her other deals for compliance to weigh. A briefing is never refused for a conflict, since it may already have happened.
+- **May a correction lift a restriction?** Yes, if it says that she was never told the fact. It needs a reason, is kept beside the briefing, and can't undo her having opened a document.
+- **Should an analyst see her own expected release date?** She does, though a change in it can hint at news about a deal that she has left. She's restricted on those companies in any case, and sees no fact and no deal's status.
+- **Do compliance staff belong on insider lists?** They can read everything, and aren't briefed, restricted or listed. A regulator may want them in a permanent section.
+
+## Rules that must always hold
+1. I'm restricted on a company for exactly as long as some fact that I was told about it is neither public nor declared stale. Leaving the deal, its being abandoned, or a date passing doesn't release me.
+2. An announcement clears only the facts that it names.
+3. Once I've left a deal I can't open its documents, and no document tells me a fact that I'm not on record as knowing.
+4. What an insider list said is never changed or lost, and nor is any briefing, announcement or correction behind it.
+5. An insider list leaves out nobody who had been told a confidential fact of the deal by its date.
+6. I'm never given a release date that comes before one of my facts is expected to clear, or that has already passed.
+7. Only compliance staff keep the records, and only they see other people's.
+
+## Other rules
+- Dates are days in UTC.
