@@ -1,0 +1,22 @@
+// The register of companies that facts can be about.
+import error
+import json { Json }
+import server/http { Created, Reply, Request, Response, Staff }
+import server/verbs { Verbs }
+import ./records { Company, CompanyCode, Name }
+import ./state { database }
+
+pub fn add_routes(edit router: http.Router<Text>) { router.write("POST /companies", register) }
+
+data CompanyView is Json { code: CompanyCode, name: Name }
+
+fn register(caller: Staff<Text>, request: Request, new: CompanyView) -> Response {
+  database.write(request, caller, (state, _) => {
+    if state.companies.has(new.code) {
+      fail error.conflict("Another company has that code.", code: "taken")
+    }
+
+    state.companies.insert(new.code, Company { name: new.name })
+    Created(new).respond()
+  })
+}

@@ -1,0 +1,14 @@
+// Steps that the scenes share. A scene runs the real server on a simulated network, disk and clock,
+// and begins on 2027-03-01 just after 09:00 UTC.
+import server/scenarios { TestClient, anonymous, as_user }
+import ./main
+
+// Carol is the first compliance officer.
+pub fn with_server(scene: fn()) {
+  scenarios.run(main.main, settings: ["ADMIN_NAME=carol", "ADMIN_PASSWORD=carol password"], scene)
+}
+
+pub fn log_in(name: Str) -> TestClient {
+  as_user(name)
+    .with_login(anonymous().post("/login", "name={name}&password={name}+password", :form))
+}

@@ -1,0 +1,15 @@
+// Tests of the whole API, which find each route by themselves.
+import server/access_test { Customer }
+import server/request_search
+import server/scenarios
+import ./helpers { log_in, with_server }
+
+with scenarios
+
+fn set_up_desk(_name: Str) -> Customer { Customer { people: [log_in("carol")] } }
+
+// This sends thousands of generated requests, and fails if one breaks a rule in state.stet, causes
+// a panic or gets a 500.
+test "no sequence of requests breaks a rule" (seed: request_search.Seed) {
+  request_search.run(with_server, seed, set_up_desk)
+}

@@ -1,0 +1,15 @@
+// The rows that are stored, and the types of their fields. None of the rows is Json, so a handler
+// has to choose what it shows of one.
+
+// A line that a person writes, such as a name or a title.
+pub type Name = Text where not it.is_blank() and it.size <= 200, "must be 1 to 200 bytes of text"
+
+const code_characters = ascii_set("ABCDEFGHIJKLMNOPQRSTUVWXYZ0123456789.-")
+
+// A ticker, or the bank's own code. It has one spelling, so that a restriction on ACME can't be
+// missed by asking about Acme.
+pub type CompanyCode = Text
+  where 1 <= it.size <= 20 and it.bytes.all(byte => code_characters.has(byte)),
+    "must be 1 to 20 capital letters, digits, dots or hyphens"
+
+pub data Company { name: Name }
