@@ -18,3 +18,5 @@
 
 ## Other rules
 - Dates are days in UTC.
+- An officer can reset another person's password, and so could sign in as them. No officer can reset or disable their own account.
+- An invitation's code works once, within a week.

@@ -1,21 +1,136 @@
-// Logging in and out. Nobody signs up by themselves.
-import server/http { Anyone, NoLimit, Request, Response, SignedIn }
+// Accounts and logging in. Nobody signs up by themselves: compliance staff hand each person a code,
+// with which they choose a password.
+import error
+import json { Json }
+import client/new_token { NewToken }
+import server/account
+import server/auth
+import server/http { Anyone, NoLimit, Request, Response, SignedIn, Staff }
 import server/members
+import server/password_reset
+import server/saved_state { Tx }
 import server/verbs { Verbs }
-import ./state { database }
+import ./listing { Listing, Paging }
+import ./records { AnalystId }
+import ./state { compliance_role, database }
 
 pub fn add_routes(edit router: http.Router<Text>) {
   router.write("POST /logout", log_out)
+  router.write("POST /officers", add_officer)
+  router.read("GET /accounts", list)
+  router.write("POST /accounts/:id/reset", reset)
+  router.write("POST /accounts/:id/disable", disable)
+  router.write("POST /accounts/:id/enable", enable)
 
-  // This hashes a password, so it gets a longer time limit.
-  router.with(members.slow, group => group.write("POST /login", log_in))
+  // These hash a password, so they get a longer time limit.
+  router.with(members.slow, group => {
+    group.write("POST /login", log_in)
+    group.write("POST /password", choose_password)
+  })
 }
 
-// server/members limits the rate of this itself.
+// server/members limits the rate of this route and the next.
 fn log_in(_: Anyone<NoLimit>, request: Request) -> Response {
   members.log_in_by_name(request, database)
 }
 
+data NewPassword is Json { code: Text, password: account.Password }
+
+fn choose_password(_: Anyone<NoLimit>, request: Request, new: NewPassword) -> Response {
+  password_reset.finish(request, new.code, new.password, database, (_, _) => http.empty(204))
+}
+
 fn log_out(caller: SignedIn<Text>, request: Request) -> Response {
   members.log_out(request, caller, database)
+}
+
+// Officers are equals, and each may manage the others' accounts. `members.as_staff` only covers
+// those of a lower role.
+fn as_officer(tx: Tx) -> members.Permission {
+  require tx.role >= compliance_role
+
+  members.allowed_by_app()
+}
+
+// Adds an account that has no password yet, and returns its id.
+pub fn invite(edit tx: Tx, login: Str, code: NewToken) -> Text {
+  // The library would treat this as inviting the same person again.
+  if tx.members.any_by_name(login) is not none {
+    fail error.conflict("Someone has that login.", code: "taken")
+  }
+
+  password_reset.invite_by_hand(edit tx, login, code, as_officer(tx), database).id
+}
+
+data NewOfficer is Json { login: Text }
+data Invited is Json { id: Text }
+
+fn add_officer(caller: Staff<Text>, request: Request, new: NewOfficer) -> Response {
+  code = auth.new_token()
+  response = database.write(request, caller, (_, tx) => {
+    id = invite(edit tx, new.login, code)
+    members.set_role(edit tx, id, compliance_role, as_officer(tx), database)
+    http.json_of(201, Invited { id })
+  })
+
+  response.with_token("code", code)
+}
+
+data AccountView is Json { id: Text, login: Text, is_officer: Bool, is_disabled: Bool }
+
+fn list(_: Staff<Text>, paging: Paging) -> Listing<AccountView> {
+  page = database.members().list(paging.from, paging.limit)
+  items = page.items.map(member => AccountView {
+    id: member.id,
+    login: member.name,
+    is_officer: member.role >= compliance_role,
+    is_disabled: member.disabled,
+  })
+
+  Listing { items, next: page.next }
+}
+
+// An officer can't reset or disable their own account, so one of them can always get in.
+fn other_account(tx: Tx, id: Str) -> members.Member {
+  if id == tx.user_id {
+    fail error.conflict("Ask another officer.", code: "own_account")
+  }
+
+  error.found(tx.members.get(id))
+}
+
+// Replaces a forgotten password or an expired code. Without this, the person would need a second
+// account, which wouldn't have her restrictions.
+fn reset(caller: Staff<Text>, request: Request, id: Str) -> Response {
+  code = auth.new_token()
+  response = database.write(request, caller, (_, tx) => {
+    member = other_account(tx, id)
+    if member.disabled {
+      fail error.conflict("Enable the account first.", code: "disabled")
+    }
+
+    members.set_password(edit tx, id, members.no_password(), as_officer(tx), database)
+    _ = password_reset.invite_by_hand(edit tx, member.name, code, as_officer(tx), database)
+    http.json_of(200, Invited { id })
+  })
+
+  response.with_token("code", code)
+}
+
+fn disable(caller: Staff<Text>, request: Request, id: Str) -> Response {
+  database.write(request, caller, (state, tx) => {
+    _ = other_account(tx, id)
+    members.disable(edit tx, id, as_officer(tx), database)
+    _ = state.analysts.update(AnalystId(id), analyst => { analyst.is_active = false })
+    http.empty(204)
+  })
+}
+
+fn enable(caller: Staff<Text>, request: Request, id: Str) -> Response {
+  database.write(request, caller, (state, tx) => {
+    _ = other_account(tx, id)
+    members.enable(edit tx, id, as_officer(tx), database)
+    _ = state.analysts.update(AnalystId(id), analyst => { analyst.is_active = true })
+    http.empty(204)
+  })
 }

@@ -3,10 +3,14 @@ import error
 import json { Json }
 import server/http { Created, Reply, Request, Response, Staff }
 import server/verbs { Verbs }
+import ./listing { Listing, Paging }
 import ./records { Company, CompanyCode, Name }
 import ./state { database }
 
-pub fn add_routes(edit router: http.Router<Text>) { router.write("POST /companies", register) }
+pub fn add_routes(edit router: http.Router<Text>) {
+  router.write("POST /companies", register)
+  router.read("GET /companies", list)
+}
 
 data CompanyView is Json { code: CompanyCode, name: Name }
 
@@ -18,5 +22,15 @@ fn register(caller: Staff<Text>, request: Request, new: CompanyView) -> Response
 
     state.companies.insert(new.code, Company { name: new.name })
     Created(new).respond()
+  })
+}
+
+fn list(_: Staff<Text>, request: Request, paging: Paging) -> Listing<CompanyView> {
+  database.read(request, state => {
+    rows = state.companies.all()
+    Listing(rows.page(paging.from, paging.limit, (code, row) => CompanyView {
+      code,
+      name: row.name,
+    }))
   })
 }

@@ -1,6 +1,7 @@
 // Steps that the scenes share. A scene runs the real server on a simulated network, disk and clock,
 // and begins on 2027-03-01 just after 09:00 UTC.
-import server/scenarios { TestClient, anonymous, as_user }
+import json
+import server/scenarios { Reply, TestClient, anonymous, as_user }
 import ./main
 
 // Carol is the first compliance officer.
@@ -8,7 +9,21 @@ pub fn with_server(scene: fn()) {
   scenarios.run(main.main, settings: ["ADMIN_NAME=carol", "ADMIN_PASSWORD=carol password"], scene)
 }
 
-pub fn log_in(name: Str) -> TestClient {
+pub fn logged_in(name: Str) -> TestClient {
   as_user(name)
     .with_login(anonymous().post("/login", "name={name}&password={name}+password", :form))
+}
+
+pub fn accept(name: Str, invitation: Reply) -> Reply {
+  body = json.object().put("code", invitation.text_at("code")).put("password", "{name} password")
+  anonymous().post("/password", body.finish())
+}
+
+pub data Person { id: Text, client: TestClient }
+
+pub fn hire(officer: TestClient, name: Str, team: Str = "tech") -> Person {
+  body = json.object().put("login", name).put("name", name).put("team", team)
+  invitation = officer.post("/analysts", body.finish())
+  expect accept(name, invitation).status() == 204
+  Person { id: invitation.text_at("id"), client: logged_in(name) }
 }

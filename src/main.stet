@@ -11,11 +11,13 @@ import server/http
 import server/members
 import server/saved_state
 import ./accounts
+import ./analysts
 import ./companies
 import ./state { compliance_role, database }
 
 fn add_routes(edit router: http.Router<Text>) {
   accounts.add_routes(edit router)
+  analysts.add_routes(edit router)
   companies.add_routes(edit router)
   router.health("/healthz", () => true)
 }

@@ -2,11 +2,15 @@
 import server/access_test { Customer }
 import server/request_search
 import server/scenarios
-import ./helpers { log_in, with_server }
+import ./helpers { hire, logged_in, with_server }
 
 with scenarios
 
-fn set_up_desk(_name: Str) -> Customer { Customer { people: [log_in("carol")] } }
+fn set_up_desk(name: Str) -> Customer {
+  carol = logged_in("carol")
+  analyst = hire(carol, name)
+  Customer { people: [carol, analyst.client] }
+}
 
 // This sends thousands of generated requests, and fails if one breaks a rule in state.stet, causes
 // a panic or gets a 500.

@@ -13,3 +13,15 @@ pub type CompanyCode = Text
     "must be 1 to 20 capital letters, digits, dots or hyphens"
 
 pub data Company { name: Name }
+
+// The id of her account.
+pub type AnalystId = distinct Text
+
+const team_characters = ascii_set("abcdefghijklmnopqrstuvwxyz0123456789-")
+
+pub type Team = Text
+  where 1 <= it.size <= 40 and it.bytes.all(byte => team_characters.has(byte)),
+    "must be 1 to 40 small letters, digits or hyphens"
+
+// An analyst who has left the bank is inactive. She keeps her row, and what she knows.
+pub data Analyst { name: Name, team: Team, is_active: Bool = true }

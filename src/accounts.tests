@@ -1,0 +1,42 @@
+import server/scenarios
+import ./helpers { accept, hire, logged_in, with_server }
+
+with scenarios
+
+test "an officer can invite another, and neither can shut themselves out" {
+  with_server(() => {
+    carol = logged_in("carol")
+    invitation = carol.post("/officers", `{"login":"dev"}`)
+    expect accept("dev", invitation).status() == 204
+    expect accept("dev", invitation).status() == 403
+
+    dev = logged_in("dev")
+    carol_id = dev.get("/accounts").text_at("items.0.id")
+    expect carol.post("/accounts/{carol_id}/disable", "").text_at("error") == "own_account"
+    expect dev.post("/accounts/{carol_id}/disable", "").status() == 204
+    expect carol.get("/accounts").status() == 401
+  })
+}
+
+test "a reset ends her sessions, and gives the same account a new code" {
+  with_server(() => {
+    carol = logged_in("carol")
+    ann = hire(carol, "ann")
+    invitation = carol.post("/accounts/{ann.id}/reset", "")
+    expect ann.client.post("/logout", "").status() == 401
+    expect accept("ann", invitation).status() == 204
+    expect logged_in("ann").post("/logout", "").status() == 204
+    expect carol.get("/accounts").int_at("items.size") == 2
+  })
+}
+
+test "a disabled analyst is inactive until she's enabled" {
+  with_server(() => {
+    carol = logged_in("carol")
+    ann = hire(carol, "ann")
+    expect carol.post("/accounts/{ann.id}/disable", "").status() == 204
+    expect carol.get("/analysts").json_at("items.0.is_active") == "false"
+    expect carol.post("/accounts/{ann.id}/enable", "").status() == 204
+    expect carol.get("/analysts").json_at("items.0.is_active") == "true"
+  })
+}
