@@ -20,3 +20,5 @@
 - Dates are days in UTC.
 - An officer can reset another person's password, and so could sign in as them. No officer can reset or disable their own account.
 - An invitation's code works once, within a week.
+- A fact's words and companies never change. To mend one, record the right fact, record a backdated briefing on it, and declare the wrong one stale.
+- An abandoned deal can't be reopened, but can still gain facts.

@@ -27,3 +27,30 @@ pub fn hire(officer: TestClient, name: Str, team: Str = "tech") -> Person {
   expect accept(name, invitation).status() == 204
   Person { id: invitation.text_at("id"), client: logged_in(name) }
 }
+
+// Carol's desk, at a bank that has registered the companies ACME, BOLT and CORE.
+pub data Desk { carol: TestClient }
+
+pub fn Desk.new() -> Desk {
+  carol = logged_in("carol")
+  for code in ["ACME", "BOLT", "CORE"] {
+    _ = carol.post("/companies", json.object().put("code", code).put("name", code).finish())
+  }
+
+  Desk { carol }
+}
+
+// Returns the id of what the request made.
+fn Desk.create(self, path: Str, body: Str) -> Text {
+  reply = @carol.post(path, body)
+  expect reply.status() == 201
+  reply.text_at("id")
+}
+
+pub fn Desk.open_deal(self) -> Text { @create("/deals", `{"name":"Project Heron"}`) }
+
+data NewFact is json.Json { summary: Text, companies: List<Text>, expected_on: Text? }
+
+pub fn Desk.add_fact(self, deal: Str, companies: List<Text>, expected_on: Text? = none) -> Text {
+  @create("/deals/{deal}/facts", json.encode(NewFact { summary: "A bid", companies, expected_on }))
+}

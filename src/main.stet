@@ -13,12 +13,16 @@ import server/saved_state
 import ./accounts
 import ./analysts
 import ./companies
+import ./deals
+import ./facts
 import ./state { compliance_role, database }
 
 fn add_routes(edit router: http.Router<Text>) {
   accounts.add_routes(edit router)
   analysts.add_routes(edit router)
   companies.add_routes(edit router)
+  deals.add_routes(edit router)
+  facts.add_routes(edit router)
   router.health("/healthz", () => true)
 }
 

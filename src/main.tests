@@ -2,14 +2,16 @@
 import server/access_test { Customer }
 import server/request_search
 import server/scenarios
-import ./helpers { hire, logged_in, with_server }
+import ./helpers { Desk, hire, logged_in, with_server }
 
 with scenarios
 
 fn set_up_desk(name: Str) -> Customer {
-  carol = logged_in("carol")
-  analyst = hire(carol, name)
-  Customer { people: [carol, analyst.client] }
+  desk = Desk()
+  analyst = hire(desk.carol, name)
+  deal = desk.open_deal()
+  _ = desk.add_fact(deal, ["ACME", "BOLT"], "2027-04-01")
+  Customer { people: [desk.carol, analyst.client] }
 }
 
 // This sends thousands of generated requests, and fails if one breaks a rule in state.stet, causes

@@ -1,5 +1,7 @@
-// The rows that are stored, and the types of their fields. None of the rows is Json, so a handler
-// has to choose what it shows of one.
+// The rows that are stored, and the types of their fields. No whole row is Json, so a handler has
+// to choose what it shows of one.
+import json { Json }
+import time { Date }
 
 // A line that a person writes, such as a name or a title.
 pub type Name = Text where not it.is_blank() and it.size <= 200, "must be 1 to 200 bytes of text"
@@ -25,3 +27,27 @@ pub type Team = Text
 
 // An analyst who has left the bank is inactive. She keeps her row, and what she knows.
 pub data Analyst { name: Name, team: Team, is_active: Bool = true }
+
+// A fact in words, or the reason for something.
+pub type Note = Text where not it.is_blank() and it.size <= 2000, "must be 1 to 2000 bytes of text"
+
+// Whose account made a record, and when. That may be long after the event that it describes.
+pub data Stamp is Json { by: Text, at: Moment }
+
+pub type DealId = distinct Text
+pub data Abandonment is Json { reason: Note, recorded: Stamp }
+pub data Deal { name: Name, recorded: Stamp, abandoned: Abandonment? = none }
+
+pub const max_facts_per_deal = 200
+
+pub type FactId = distinct Text
+pub type CompanyCodes = List<CompanyCode> where 1 <= it.size <= 20, "must name 1 to 20 companies"
+
+pub data Fact {
+  deal: DealId,
+  summary: Note,
+  companies: CompanyCodes,
+  // When compliance staff expect it to be announced or declared stale. It's only a forecast.
+  expected_on: Date?,
+  recorded: Stamp,
+}

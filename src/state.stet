@@ -1,30 +1,50 @@
 // The stored tables, and the rules that every change to them has to pass.
 import server/saved_state { Tx }
 import server/store
-import ./records { Analyst, AnalystId, Company, CompanyCode }
+import ./records { Analyst, AnalystId, Company, CompanyCode, Deal, DealId, Fact, FactId, Stamp }
 
 // The account role of compliance staff. Analysts have 0.
 pub const compliance_role = 1
 
+pub data FactIndexes { deal: store.Index<DealId> }
+
+FactIndexes is store.Indexes<FactId, Fact> {
+  fn add_keys(edit self, _id: FactId, fact: Fact) { @deal.add(fact.deal) }
+}
+
 pub type State {
   pub companies: store.Table<CompanyCode, Company> = store.Table(),
   pub analysts: store.Table<AnalystId, Analyst> = store.Table(),
+  pub deals: store.Table<DealId, Deal> = store.Table(),
+  pub facts: store.Table<FactId, Fact, store.InMemory, FactIndexes> = store.Table(),
 }
 
 pub State is store.Tables
 
 pub const database = saved_state.Database<State>.new()
 
+pub fn stamp(tx: Tx) -> Stamp { Stamp { by: tx.user_id, at: tx.now } }
+
 pub State is saved_state.Stored {
   keeps_members = true
 
   fn rules(before: State, after: State, edit tx: Tx) {
     // A new table won't compile until it's listed here.
-    State { companies, analysts } = after
+    State { companies, analysts, deals, facts } = after
 
     is_compliance = tx.role >= compliance_role
     by_compliance = companies.all_changes(before.companies, (_, _, _) => is_compliance)
       and analysts.all_changes(before.analysts, (_, _, _) => is_compliance)
+      and deals.all_changes(before.deals, (_, _, _) => is_compliance)
+      and facts.all_changes(before.facts, (_, _, _) => is_compliance)
     tx.guard_rule("only compliance staff keep the records", by_compliance)
+
+    // Taking a company off a fact would release everyone who knows it.
+    facts_are_fixed = facts.all_changes(before.facts, (_, old_fact, new_fact) => {
+      was = old_fact else return true
+      new_fact is some(now) and now == Fact { ..was, expected_on: now.expected_on }
+    })
+
+    tx.guard_rule("only a fact's forecast can change", facts_are_fixed)
   }
 }

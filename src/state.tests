@@ -1,11 +1,16 @@
 // These tests break each rule in `State.rules` on purpose. The routes never do, so nothing else
 // would notice if a rule were weakened or removed.
 
+import time { Date }
+
 const analyst_role = 0
+const recorded = Stamp { by: "carol", at: Moment.epoch() }
 
 fn sample() -> State {
   var state = State {}
   state.companies.insert("ACME", Company { name: "Acme plc" })
+  fact = Fact { deal: "d", summary: "A bid", companies: ["ACME"], expected_on: none, recorded }
+  state.facts.insert("f", fact)
   state
 }
 
@@ -23,4 +28,21 @@ test "only compliance staff keep the records" {
   bolt = Company { name: "Bolt" }
   expect refusal(compliance_role, state => state.companies.insert("BOLT", bolt)) == ""
   expect refusal(analyst_role, state => state.companies.insert("BOLT", bolt)) == rule
+}
+
+// The same, for an edit by compliance staff.
+fn officers_refusal(make_edit: fn(edit State)) -> Text { refusal(compliance_role, make_edit) }
+
+test "only a fact's forecast can change" {
+  rule = "only a fact's forecast can change"
+  day = Date.of(2027, 5, 1)
+  expect officers_refusal(state => {
+    _ = state.facts.update("f", it => { it.expected_on = day })
+  }) == ""
+
+  expect officers_refusal(state => {
+    _ = state.facts.update("f", it => { it.companies = ["BOLT"] })
+  }) == rule
+
+  expect officers_refusal(state => state.facts.remove("f")) == rule
 }
