@@ -6,7 +6,7 @@ import server/http { Request, Response, Staff }
 import server/verbs { Verbs }
 import ./listing { Listing, Paging }
 import ./records { CompanyCodes, DealId, Fact, FactId, max_facts_per_deal, Note, Stamp }
-import ./state { database, stamp }
+import ./state { database, stamp, State }
 
 pub fn add_routes(edit router: http.Router<Text>) {
   router.write("POST /deals/:deal/facts", record)
@@ -67,4 +67,12 @@ fn change_forecast(caller: Staff<Text>, request: Request, fact: FactId, new: For
     state.facts.put(fact, updated)
     http.json_of(200, view(fact, updated))
   })
+}
+
+// Fails unless the deal exists, and each of these is one of its facts.
+pub fn check_in_deal(state: State, deal: DealId, ids: [FactId]) {
+  _ = error.found(state.deals.get(deal))
+  if not ids.all(id => state.facts.get(id)?.deal == deal) {
+    fail error.bad_request("One of those isn't a fact of this deal.", code: "unknown_fact")
+  }
 }

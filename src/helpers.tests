@@ -54,3 +54,35 @@ data NewFact is json.Json { summary: Text, companies: List<Text>, expected_on: T
 pub fn Desk.add_fact(self, deal: Str, companies: List<Text>, expected_on: Text? = none) -> Text {
   @create("/deals/{deal}/facts", json.encode(NewFact { summary: "A bid", companies, expected_on }))
 }
+
+data Abandon is json.Json { reason: Text = "No price agreed", expected_stale_on: Text? }
+
+pub fn Desk.abandon(self, deal: Str, expected_stale_on: Text? = none) {
+  reply = @carol.post("/deals/{deal}/abandon", json.encode(Abandon { expected_stale_on }))
+  expect reply.status() == 200
+}
+
+data NewBriefing is json.Json { analysts: List<Text>, facts: List<Text>, at: Text? }
+
+pub fn briefing_json(analysts: List<Text>, facts: List<Text>, at: Text? = none) -> Text {
+  json.encode(NewBriefing { analysts, facts, at })
+}
+
+pub fn Desk.brief(
+  self,
+  deal: Str,
+  analysts: List<Text>,
+  facts: List<Text>,
+  at: Text? = none,
+) -> Text {
+  @create("/deals/{deal}/briefings", briefing_json(analysts, facts, at))
+}
+
+// Returns one field of each item of the list at `path`.
+pub fn column(reply: Reply, path: Str, field: Str) -> List<Text> {
+  List.filled_by(reply.int_at("{path}.size"), i => reply.text_at("{path}.{i}.{field}"))
+}
+
+pub fn Person.restricted_on(self) -> List<Text> {
+  column(@client.get("/me/restrictions"), "restrictions", "company")
+}

@@ -12,9 +12,11 @@ import server/members
 import server/saved_state
 import ./accounts
 import ./analysts
+import ./briefings
 import ./companies
 import ./deals
 import ./facts
+import ./restrictions
 import ./state { compliance_role, database }
 
 fn add_routes(edit router: http.Router<Text>) {
@@ -23,6 +25,8 @@ fn add_routes(edit router: http.Router<Text>) {
   companies.add_routes(edit router)
   deals.add_routes(edit router)
   facts.add_routes(edit router)
+  briefings.add_routes(edit router)
+  restrictions.add_routes(edit router)
   router.health("/healthz", () => true)
 }
 

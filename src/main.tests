@@ -10,7 +10,8 @@ fn set_up_desk(name: Str) -> Customer {
   desk = Desk()
   analyst = hire(desk.carol, name)
   deal = desk.open_deal()
-  _ = desk.add_fact(deal, ["ACME", "BOLT"], "2027-04-01")
+  bid = desk.add_fact(deal, ["ACME", "BOLT"], "2027-04-01")
+  _ = desk.brief(deal, [analyst.id], [bid])
   Customer { people: [desk.carol, analyst.client] }
 }
 

@@ -51,3 +51,17 @@ pub data Fact {
   expected_on: Date?,
   recorded: Stamp,
 }
+
+pub type FactIds = List<FactId> where 1 <= it.size <= max_facts_per_deal, "must name 1 to 200 facts"
+pub type AnalystIds = List<AnalystId> where 1 <= it.size <= 100, "must name 1 to 100 analysts"
+
+pub type BriefingId = distinct Text
+
+// Each of the analysts was told each of the facts.
+pub data Briefing {
+  deal: DealId,
+  analysts: AnalystIds,
+  facts: FactIds,
+  at: Moment,
+  recorded: Stamp,
+}

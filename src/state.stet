@@ -1,7 +1,10 @@
 // The stored tables, and the rules that every change to them has to pass.
+import error
 import server/saved_state { Tx }
 import server/store
-import ./records { Analyst, AnalystId, Company, CompanyCode, Deal, DealId, Fact, FactId, Stamp }
+import ./records {
+  Analyst, AnalystId, Briefing, BriefingId, Company, CompanyCode, Deal, DealId, Fact, FactId, Stamp,
+}
 
 // The account role of compliance staff. Analysts have 0.
 pub const compliance_role = 1
@@ -12,11 +15,21 @@ FactIndexes is store.Indexes<FactId, Fact> {
   fn add_keys(edit self, _id: FactId, fact: Fact) { @deal.add(fact.deal) }
 }
 
+pub data BriefingIndexes { deal: store.Index<DealId>, analyst: store.Index<AnalystId> }
+
+BriefingIndexes is store.Indexes<BriefingId, Briefing> {
+  fn add_keys(edit self, _id: BriefingId, briefing: Briefing) {
+    @deal.add(briefing.deal)
+    for id in briefing.analysts { @analyst.add(id) }
+  }
+}
+
 pub type State {
   pub companies: store.Table<CompanyCode, Company> = store.Table(),
   pub analysts: store.Table<AnalystId, Analyst> = store.Table(),
   pub deals: store.Table<DealId, Deal> = store.Table(),
   pub facts: store.Table<FactId, Fact, store.InMemory, FactIndexes> = store.Table(),
+  pub briefings: store.Table<BriefingId, Briefing, store.InMemory, BriefingIndexes> = store.Table(),
 }
 
 pub State is store.Tables
@@ -25,18 +38,29 @@ pub const database = saved_state.Database<State>.new()
 
 pub fn stamp(tx: Tx) -> Stamp { Stamp { by: tx.user_id, at: tx.now } }
 
+// When an event happened, which is now unless the request says that it was earlier.
+pub fn event_time(tx: Tx, given: Moment?) -> Moment {
+  at = given else return tx.now
+  if at > tx.now {
+    fail error.bad_request("That time hasn't come yet.", code: "in_future")
+  }
+
+  at
+}
+
 pub State is saved_state.Stored {
   keeps_members = true
 
   fn rules(before: State, after: State, edit tx: Tx) {
     // A new table won't compile until it's listed here.
-    State { companies, analysts, deals, facts } = after
+    State { companies, analysts, deals, facts, briefings } = after
 
     is_compliance = tx.role >= compliance_role
     by_compliance = companies.all_changes(before.companies, (_, _, _) => is_compliance)
       and analysts.all_changes(before.analysts, (_, _, _) => is_compliance)
       and deals.all_changes(before.deals, (_, _, _) => is_compliance)
       and facts.all_changes(before.facts, (_, _, _) => is_compliance)
+      and briefings.all_changes(before.briefings, (_, _, _) => is_compliance)
     tx.guard_rule("only compliance staff keep the records", by_compliance)
 
     // Taking a company off a fact would release everyone who knows it.
@@ -46,5 +70,8 @@ pub State is saved_state.Stored {
     })
 
     tx.guard_rule("only a fact's forecast can change", facts_are_fixed)
+
+    only_grows = briefings.all_old_rows(before.briefings, _ => false)
+    tx.guard_rule("history is never changed or removed", only_grows)
   }
 }

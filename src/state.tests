@@ -4,13 +4,15 @@
 import time { Date }
 
 const analyst_role = 0
-const recorded = Stamp { by: "carol", at: Moment.epoch() }
+const at = Moment.epoch()
+const recorded = Stamp { by: "carol", at }
 
 fn sample() -> State {
   var state = State {}
   state.companies.insert("ACME", Company { name: "Acme plc" })
   fact = Fact { deal: "d", summary: "A bid", companies: ["ACME"], expected_on: none, recorded }
   state.facts.insert("f", fact)
+  state.briefings.insert("b", Briefing { deal: "d", analysts: ["ann"], facts: ["f"], at, recorded })
   state
 }
 
@@ -45,4 +47,12 @@ test "only a fact's forecast can change" {
   }) == rule
 
   expect officers_refusal(state => state.facts.remove("f")) == rule
+}
+
+test "history is never changed or removed" {
+  rule = "history is never changed or removed"
+  expect officers_refusal(state => state.briefings.remove("b")) == rule
+  expect officers_refusal(state => {
+    _ = state.briefings.update("b", it => { it.analysts = ["bo"] })
+  }) == rule
 }

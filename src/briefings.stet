@@ -1,0 +1,54 @@
+// Recording who was told what.
+import error
+import json { Json }
+import server/http { Request, Response, Staff }
+import server/verbs { Verbs }
+import ./facts
+import ./listing { Listing, Paging }
+import ./records { AnalystIds, Briefing, BriefingId, DealId, FactIds, Stamp }
+import ./state { database, event_time, stamp }
+
+pub fn add_routes(edit router: http.Router<Text>) {
+  router.write("POST /deals/:deal/briefings", record)
+  router.read("GET /deals/:deal/briefings", list)
+}
+
+data BriefingView is Json {
+  id: BriefingId,
+  analysts: AnalystIds,
+  facts: FactIds,
+  at: Moment,
+  recorded: Stamp,
+}
+
+fn view(id: BriefingId, briefing: Briefing) -> BriefingView {
+  Briefing { analysts, facts: told, at, recorded, .. } = briefing
+  BriefingView { id, analysts, facts: told, at, recorded }
+}
+
+data NewBriefing is Json { analysts: AnalystIds, facts: FactIds, at: Moment? = none }
+
+// A briefing may be recorded late, so it isn't refused because the deal has ended or an analyst has
+// left the bank.
+fn record(caller: Staff<Text>, request: Request, deal: DealId, new: NewBriefing) -> Response {
+  database.write(request, caller, (state, tx) => {
+    facts.check_in_deal(state, deal, new.facts)
+    if not new.analysts.all(id => state.analysts.has(id)) {
+      fail error.bad_request("One of those isn't an analyst.", code: "unknown_analyst")
+    }
+
+    id = BriefingId(tx.new_id())
+    at = event_time(tx, new.at)
+    briefing = Briefing { deal, analysts: new.analysts, facts: new.facts, at, recorded: stamp(tx) }
+    state.briefings.insert(id, briefing)
+    http.json_of(201, view(id, briefing))
+  })
+}
+
+fn list(_: Staff<Text>, request: Request, deal: DealId, paging: Paging) -> Listing<BriefingView> {
+  database.read(request, state => {
+    _ = error.found(state.deals.get(deal))
+    rows = state.briefings.all_with_key(it => it.deal, deal)
+    Listing(rows.page(paging.from, paging.limit, (id, briefing) => view(id, briefing)))
+  })
+}

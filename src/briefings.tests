@@ -1,0 +1,25 @@
+import server/scenarios
+import ./helpers { briefing_json, Desk, hire, with_server }
+
+with scenarios
+
+test "a briefing names analysts and facts of its own deal, at a time that has passed" {
+  with_server(() => {
+    desk = Desk()
+    ann = hire(desk.carol, "ann")
+    (deal, other) = (desk.open_deal(), desk.open_deal())
+    (fact, foreign) = (desk.add_fact(deal, ["ACME"]), desk.add_fact(other, ["BOLT"]))
+    path = "/deals/{deal}/briefings"
+    for (body, code) in [
+      (briefing_json([ann.id], [fact, foreign]), "unknown_fact"),
+      (briefing_json([ann.id, "nobody"], [fact]), "unknown_analyst"),
+      (briefing_json([ann.id], [fact], "2027-03-02T00:00:00Z"), "in_future"),
+    ] {
+      expect desk.carol.post(path, body).text_at("error") == code
+    }
+
+    expect ann.restricted_on() == []
+    _ = desk.brief(deal, [ann.id], [fact], "2027-02-01T12:00:00+02:00")
+    expect desk.carol.get(path).text_at("items.0.at").starts_with("2027-02-01T10:00:00")
+  })
+}

@@ -1,0 +1,34 @@
+import server/scenarios { day, wait }
+import ./helpers { Desk, hire, with_server }
+
+with scenarios
+
+test "she's restricted on the companies of just the facts that she was told" {
+  with_server(() => {
+    desk = Desk()
+    (ann, bo) = (hire(desk.carol, "ann"), hire(desk.carol, "bo"))
+    deal = desk.open_deal()
+    bid = desk.add_fact(deal, ["BOLT", "ACME", "BOLT"])
+    _ = desk.add_fact(deal, ["CORE"])
+    for _ in 0..2 { _ = desk.brief(deal, [ann.id, ann.id], [bid, bid]) }
+
+    expect ann.restricted_on() == ["ACME", "BOLT"] and bo.restricted_on() == []
+    shown = desk.carol.get("/analysts/{ann.id}/restrictions")
+    expect shown.json_at("restrictions.1.facts") == "[\"{bid}\"]"
+    expect not ann.client.get("/me/restrictions").contains(bid)
+    expect bo.client.get("/analysts/{ann.id}/restrictions").status() == 403
+    expect desk.carol.get("/analysts/nobody/restrictions").status() == 404
+  })
+}
+
+test "neither an abandoned deal nor a date that passes releases her" {
+  with_server(() => {
+    desk = Desk()
+    ann = hire(desk.carol, "ann")
+    deal = desk.open_deal()
+    _ = desk.brief(deal, [ann.id], [desk.add_fact(deal, ["ACME"], "2027-03-02")])
+    desk.abandon(deal, "2027-03-03")
+    wait(day * 5)
+    expect ann.restricted_on() == ["ACME"]
+  })
+}
