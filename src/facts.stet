@@ -4,6 +4,7 @@ import json { Json }
 import time { Date }
 import server/http { Request, Response, Staff }
 import server/verbs { Verbs }
+import ./knowledge { Status }
 import ./listing { Listing, Paging }
 import ./records { CompanyCodes, DealId, Fact, FactId, max_facts_per_deal, Note, Stamp }
 import ./state { database, stamp, State }
@@ -18,15 +19,16 @@ data FactView {
   id: FactId,
   summary: Text,
   companies: CompanyCodes,
+  status: Status,
   expected_on: Date?,
   recorded: Stamp,
 }
 
 FactView is Json { writes_null = true }
 
-fn view(id: FactId, fact: Fact) -> FactView {
+fn view(state: State, id: FactId, fact: Fact) -> FactView {
   Fact { summary, companies, expected_on, recorded, .. } = fact
-  FactView { id, summary, companies, expected_on, recorded }
+  FactView { id, summary, companies, status: knowledge.status_of(state, id), expected_on, recorded }
 }
 
 data NewFact is Json { summary: Note, companies: CompanyCodes, expected_on: Date? = none }
@@ -47,7 +49,7 @@ fn record(caller: Staff<Text>, request: Request, deal: DealId, new: NewFact) -> 
     NewFact { summary, companies, expected_on } = new
     fact = Fact { deal, summary, companies, expected_on, recorded: stamp(tx) }
     state.facts.insert(id, fact)
-    http.json_of(201, view(id, fact))
+    http.json_of(201, view(state, id, fact))
   })
 }
 
@@ -55,7 +57,7 @@ fn list(_: Staff<Text>, request: Request, deal: DealId, paging: Paging) -> Listi
   database.read(request, state => {
     _ = error.found(state.deals.get(deal))
     rows = state.facts.all_with_key(it => it.deal, deal)
-    Listing(rows.page(paging.from, paging.limit, (id, fact) => view(id, fact)))
+    Listing(rows.page(paging.from, paging.limit, (id, fact) => view(state, id, fact)))
   })
 }
 
@@ -65,7 +67,7 @@ fn change_forecast(caller: Staff<Text>, request: Request, fact: FactId, new: For
   database.write(request, caller, (state, _) => {
     updated = Fact { ..error.found(state.facts.get(fact)), expected_on: new.expected_on }
     state.facts.put(fact, updated)
-    http.json_of(200, view(fact, updated))
+    http.json_of(200, view(state, fact, updated))
   })
 }
 

@@ -78,6 +78,16 @@ pub fn Desk.brief(
   @create("/deals/{deal}/briefings", briefing_json(analysts, facts, at))
 }
 
+data Announcement is json.Json { source: Text = "RNS", facts: List<Text>, at: Text? }
+
+pub fn Desk.announce(self, facts: List<Text>, at: Text? = none) -> Text {
+  @create("/announcements", json.encode(Announcement { facts, at }))
+}
+
+pub fn Desk.declare_stale(self, facts: List<Text>) -> Text {
+  @create("/stale-declarations", json.object().put("reason", "Old").put("facts", facts).finish())
+}
+
 // Returns one field of each item of the list at `path`.
 pub fn column(reply: Reply, path: Str, field: Str) -> List<Text> {
   List.filled_by(reply.int_at("{path}.size"), i => reply.text_at("{path}.{i}.{field}"))

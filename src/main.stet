@@ -13,6 +13,7 @@ import server/saved_state
 import ./accounts
 import ./analysts
 import ./briefings
+import ./clearances
 import ./companies
 import ./deals
 import ./facts
@@ -26,6 +27,7 @@ fn add_routes(edit router: http.Router<Text>) {
   deals.add_routes(edit router)
   facts.add_routes(edit router)
   briefings.add_routes(edit router)
+  clearances.add_routes(edit router)
   restrictions.add_routes(edit router)
   router.health("/healthz", () => true)
 }

@@ -11,7 +11,10 @@ fn set_up_desk(name: Str) -> Customer {
   analyst = hire(desk.carol, name)
   deal = desk.open_deal()
   bid = desk.add_fact(deal, ["ACME", "BOLT"], "2027-04-01")
-  _ = desk.brief(deal, [analyst.id], [bid])
+  (price, loan) = (desk.add_fact(deal, ["ACME"]), desk.add_fact(deal, ["CORE"]))
+  _ = desk.brief(deal, [analyst.id], [bid, price, loan])
+  _ = desk.announce([price])
+  _ = desk.declare_stale([loan])
   Customer { people: [desk.carol, analyst.client] }
 }
 

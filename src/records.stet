@@ -65,3 +65,15 @@ pub data Briefing {
   at: Moment,
   recorded: Stamp,
 }
+
+pub type ClearanceId = distinct Text
+pub type ClearanceKind = announcement | stale_declaration
+
+// The only thing that ends a fact's confidentiality. Its facts may be from several deals.
+pub data Clearance {
+  kind: ClearanceKind,
+  facts: FactIds,
+  note: Note,  // where it was announced, or why it's stale
+  at: Moment,
+  recorded: Stamp,
+}

@@ -16,6 +16,7 @@ pub fn add_routes(edit router: http.Router<Text>) {
 pub fn restrictions_of(state: State, analyst: AnalystId) -> Map<CompanyCode, Set<FactId>> {
   var found = Map<CompanyCode, Set<FactId>>()
   for id in knowledge.facts_told(state, analyst) {
+    if not knowledge.is_confidential(state, id) { continue }
     for company in knowledge.stored_fact(state, id).companies {
       found.get_or_insert(company, Set()).add(id)
     }

@@ -3,7 +3,8 @@ import error
 import server/saved_state { Tx }
 import server/store
 import ./records {
-  Analyst, AnalystId, Briefing, BriefingId, Company, CompanyCode, Deal, DealId, Fact, FactId, Stamp,
+  Analyst, AnalystId, Briefing, BriefingId, Clearance, ClearanceId, Company, CompanyCode, Deal,
+  DealId, Fact, FactId, Stamp,
 }
 
 // The account role of compliance staff. Analysts have 0.
@@ -24,12 +25,22 @@ BriefingIndexes is store.Indexes<BriefingId, Briefing> {
   }
 }
 
+pub data ClearanceIndexes { fact: store.Index<FactId> }
+
+ClearanceIndexes is store.Indexes<ClearanceId, Clearance> {
+  fn add_keys(edit self, _id: ClearanceId, clearance: Clearance) {
+    for id in clearance.facts { @fact.add(id) }
+  }
+}
+
 pub type State {
   pub companies: store.Table<CompanyCode, Company> = store.Table(),
   pub analysts: store.Table<AnalystId, Analyst> = store.Table(),
   pub deals: store.Table<DealId, Deal> = store.Table(),
   pub facts: store.Table<FactId, Fact, store.InMemory, FactIndexes> = store.Table(),
   pub briefings: store.Table<BriefingId, Briefing, store.InMemory, BriefingIndexes> = store.Table(),
+  pub clearances: store.Table<ClearanceId, Clearance, store.InMemory, ClearanceIndexes> =
+    store.Table(),
 }
 
 pub State is store.Tables
@@ -53,7 +64,7 @@ pub State is saved_state.Stored {
 
   fn rules(before: State, after: State, edit tx: Tx) {
     // A new table won't compile until it's listed here.
-    State { companies, analysts, deals, facts, briefings } = after
+    State { companies, analysts, deals, facts, briefings, clearances } = after
 
     is_compliance = tx.role >= compliance_role
     by_compliance = companies.all_changes(before.companies, (_, _, _) => is_compliance)
@@ -61,6 +72,7 @@ pub State is saved_state.Stored {
       and deals.all_changes(before.deals, (_, _, _) => is_compliance)
       and facts.all_changes(before.facts, (_, _, _) => is_compliance)
       and briefings.all_changes(before.briefings, (_, _, _) => is_compliance)
+      and clearances.all_changes(before.clearances, (_, _, _) => is_compliance)
     tx.guard_rule("only compliance staff keep the records", by_compliance)
 
     // Taking a company off a fact would release everyone who knows it.
@@ -72,6 +84,7 @@ pub State is saved_state.Stored {
     tx.guard_rule("only a fact's forecast can change", facts_are_fixed)
 
     only_grows = briefings.all_old_rows(before.briefings, _ => false)
+      and clearances.all_old_rows(before.clearances, _ => false)
     tx.guard_rule("history is never changed or removed", only_grows)
   }
 }

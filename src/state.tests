@@ -13,6 +13,8 @@ fn sample() -> State {
   fact = Fact { deal: "d", summary: "A bid", companies: ["ACME"], expected_on: none, recorded }
   state.facts.insert("f", fact)
   state.briefings.insert("b", Briefing { deal: "d", analysts: ["ann"], facts: ["f"], at, recorded })
+  clearance = Clearance { kind: :announcement, facts: ["f"], note: "RNS", at, recorded }
+  state.clearances.insert("c", clearance)
   state
 }
 
@@ -52,6 +54,7 @@ test "only a fact's forecast can change" {
 test "history is never changed or removed" {
   rule = "history is never changed or removed"
   expect officers_refusal(state => state.briefings.remove("b")) == rule
+  expect officers_refusal(state => state.clearances.remove("c")) == rule
   expect officers_refusal(state => {
     _ = state.briefings.update("b", it => { it.analysts = ["bo"] })
   }) == rule

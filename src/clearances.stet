@@ -1,0 +1,76 @@
+// The two ways that a fact stops being confidential: it's announced, or declared stale.
+import error
+import json { Json }
+import server/http { Request, Response, Staff }
+import server/saved_state { Tx }
+import server/verbs { Verbs }
+import ./listing { Listing, Paging }
+import ./records { Clearance, ClearanceId, ClearanceKind, FactId, FactIds, Note, Stamp }
+import ./state { database, event_time, stamp, State }
+
+pub fn add_routes(edit router: http.Router<Text>) {
+  router.write("POST /announcements", announce)
+  router.write("POST /stale-declarations", declare_stale)
+  router.read("GET /facts/:fact/clearances", list)
+}
+
+data ClearanceView is Json {
+  id: ClearanceId,
+  kind: ClearanceKind,
+  facts: FactIds,
+  note: Text,
+  at: Moment,
+  recorded: Stamp,
+}
+
+fn view(id: ClearanceId, clearance: Clearance) -> ClearanceView {
+  Clearance { kind, facts, note, at, recorded } = clearance
+  ClearanceView { id, kind, facts, note, at, recorded }
+}
+
+// A fact may be cleared again, since a full announcement often repeats a partial one.
+fn save(edit state: State, edit tx: Tx, clearance: Clearance) -> Response {
+  if not clearance.facts.all(id => state.facts.has(id)) {
+    fail error.bad_request("One of those isn't a fact.", code: "unknown_fact")
+  }
+
+  id = ClearanceId(tx.new_id())
+  state.clearances.insert(id, clearance)
+  http.json_of(201, view(id, clearance))
+}
+
+data Announcement is Json { facts: FactIds, source: Note, at: Moment? = none }
+
+fn announce(caller: Staff<Text>, request: Request, new: Announcement) -> Response {
+  database.write(request, caller, (state, tx) => {
+    (at, recorded) = (event_time(tx, new.at), stamp(tx))
+    clearance = Clearance { kind: :announcement, facts: new.facts, note: new.source, at, recorded }
+    save(edit state, edit tx, clearance)
+  })
+}
+
+// This is the officer's own act, so it can't be backdated.
+data StaleDeclaration is Json { facts: FactIds, reason: Note }
+
+fn declare_stale(caller: Staff<Text>, request: Request, new: StaleDeclaration) -> Response {
+  database.write(request, caller, (state, tx) => {
+    (at, recorded) = (tx.now, stamp(tx))
+    clearance = Clearance {
+      kind: :stale_declaration,
+      facts: new.facts,
+      note: new.reason,
+      at,
+      recorded,
+    }
+
+    save(edit state, edit tx, clearance)
+  })
+}
+
+fn list(_: Staff<Text>, request: Request, fact: FactId, paging: Paging) -> Listing<ClearanceView> {
+  database.read(request, state => {
+    _ = error.found(state.facts.get(fact))
+    rows = state.clearances.all_with_key(it => it.fact, fact)
+    Listing(rows.page(paging.from, paging.limit, (id, clearance) => view(id, clearance)))
+  })
+}

@@ -1,0 +1,61 @@
+import server/scenarios
+import ./helpers { column, Desk, hire, with_server }
+
+with scenarios
+
+test "a partial announcement clears only the facts that it names" {
+  with_server(() => {
+    desk = Desk()
+    ann = hire(desk.carol, "ann")
+    deal = desk.open_deal()
+    (bid, price) = (desk.add_fact(deal, ["ACME", "BOLT"]), desk.add_fact(deal, ["ACME"]))
+    _ = desk.brief(deal, [ann.id], [bid, price])
+
+    _ = desk.announce([bid])
+    expect ann.restricted_on() == ["ACME"]
+    expect column(desk.carol.get("/deals/{deal}/facts"), "items", "status")
+      == ["public", "confidential"]
+
+    _ = desk.announce([bid, price])
+    expect ann.restricted_on() == []
+    expect desk.carol.get("/facts/{bid}/clearances").int_at("items.size") == 2
+  })
+}
+
+test "another deal's fact keeps her restricted on the same company until it's stale" {
+  with_server(() => {
+    desk = Desk()
+    ann = hire(desk.carol, "ann")
+    (first, second) = (desk.open_deal(), desk.open_deal())
+    (bid, loan) = (desk.add_fact(first, ["ACME"]), desk.add_fact(second, ["ACME"]))
+    _ = desk.brief(first, [ann.id], [bid])
+    _ = desk.brief(second, [ann.id], [loan])
+
+    _ = desk.announce([bid])
+    expect ann.restricted_on() == ["ACME"]
+    _ = desk.declare_stale([loan])
+    expect ann.restricted_on() == []
+    expect desk.carol.get("/deals/{second}/facts").text_at("items.0.status") == "stale"
+
+    _ = desk.announce([loan])
+    expect desk.carol.get("/deals/{second}/facts").text_at("items.0.status") == "public"
+  })
+}
+
+test "a refused announcement clears nothing" {
+  with_server(() => {
+    desk = Desk()
+    ann = hire(desk.carol, "ann")
+    deal = desk.open_deal()
+    bid = desk.add_fact(deal, ["ACME"])
+    _ = desk.brief(deal, [ann.id], [bid])
+
+    body = json.object().put("source", "RNS").put("facts", [bid])
+    early = body.put("at", "2027-03-02T07:00:00Z").finish()
+    mistyped = json.object().put("source", "RNS").put("facts", [bid, "nothing"]).finish()
+    expect desk.carol.post("/announcements", early).text_at("error") == "in_future"
+    expect desk.carol.post("/announcements", mistyped).text_at("error") == "unknown_fact"
+    expect ann.client.post("/announcements", body.finish()).status() == 403
+    expect ann.restricted_on() == ["ACME"]
+  })
+}
