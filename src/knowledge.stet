@@ -24,6 +24,11 @@ pub fn is_confidential(state: State, fact: FactId) -> Bool {
   status_of(state, fact) is :confidential
 }
 
+// The facts that she was told and that are still confidential.
+pub fn facts_held(state: State, analyst: AnalystId) -> List<FactId> {
+  facts_told(state, analyst).keys().filter(fact => is_confidential(state, fact))
+}
+
 // For an id that comes from another row.
 pub fn stored_fact(state: State, id: FactId) -> Fact {
   state.facts.get(id) else panic("a fact is never removed")

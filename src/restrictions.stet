@@ -1,10 +1,12 @@
 // The companies that each analyst has to keep away from.
 import error
 import json { Json }
+import time { Date }
 import server/http { Request, SignedIn, Staff }
 import server/verbs { Verbs }
 import ./knowledge
 import ./records { AnalystId, CompanyCode, FactId }
+import ./release { Outlook, Release }
 import ./state { database, State }
 
 pub fn add_routes(edit router: http.Router<Text>) {
@@ -15,8 +17,7 @@ pub fn add_routes(edit router: http.Router<Text>) {
 // Returns each company that she's restricted on, with the facts that keep her there.
 pub fn restrictions_of(state: State, analyst: AnalystId) -> Map<CompanyCode, Set<FactId>> {
   var found = Map<CompanyCode, Set<FactId>>()
-  for id in knowledge.facts_told(state, analyst) {
-    if not knowledge.is_confidential(state, id) { continue }
+  for id in knowledge.facts_held(state, analyst) {
     for company in knowledge.stored_fact(state, id).companies {
       found.get_or_insert(company, Set()).add(id)
     }
@@ -25,24 +26,40 @@ pub fn restrictions_of(state: State, analyst: AnalystId) -> Map<CompanyCode, Set
   found
 }
 
-// Only compliance staff are shown the facts.
-data Restriction { company: CompanyCode, facts: List<FactId>?? }
-data Standing { restrictions: List<Restriction> }
+fn release_from(state: State, held: [FactId], today: Date) -> Release {
+  release.expected(held.map(id => knowledge.stored_fact(state, id).expected_on), today)
+}
+
+data Restriction {
+  company: CompanyCode,
+  outlook: Outlook,
+  expected_release: Date?,
+  facts: List<FactId>??,  // Only compliance staff are shown these.
+}
+
+// The outlook and the date here are for the last of her restrictions.
+data Standing { outlook: Outlook, expected_release: Date?, restrictions: List<Restriction> }
 Standing is Json { writes_null = true }
 
-fn standing(state: State, analyst: AnalystId, shows_facts: Bool) -> Standing {
+fn standing(state: State, analyst: AnalystId, today: Date, shows_facts: Bool) -> Standing {
   _ = error.found(state.analysts.get(analyst))
-  restrictions = restrictions_of(state, analyst).map((company, held) => {
-    Restriction { company, facts: if shows_facts { some(held.keys()) } else { none } }
+  var restrictions = restrictions_of(state, analyst).map((company, held) => {
+    end = release_from(state, held.keys(), today)
+    facts = if shows_facts { some(some(held.keys())) } else { none }
+    Restriction { company, outlook: end.outlook(), expected_release: end.date(), facts }
   })
 
-  Standing { restrictions: restrictions.sorted_by(restriction => restriction.company[..]) }
+  restrictions.sort_by(restriction => restriction.company[..])
+  last = release_from(state, knowledge.facts_held(state, analyst), today)
+  Standing { outlook: last.outlook(), expected_release: last.date(), restrictions }
 }
 
 fn show(_: Staff<Text>, request: Request, analyst: AnalystId) -> Standing {
-  database.read(request, state => standing(state, analyst, shows_facts: true))
+  today = time.date(Clock.now())
+  database.read(request, state => standing(state, analyst, today, shows_facts: true))
 }
 
 fn show_own(caller: SignedIn<Text>, request: Request) -> Standing {
-  database.read(request, state => standing(state, AnalystId(caller.id), shows_facts: false))
+  today = time.date(Clock.now())
+  database.read(request, state => standing(state, AnalystId(caller.id), today, shows_facts: false))
 }

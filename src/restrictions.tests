@@ -1,5 +1,5 @@
 import server/scenarios { day, wait }
-import ./helpers { Desk, hire, with_server }
+import ./helpers { column, Desk, hire, with_server }
 
 with scenarios
 
@@ -30,5 +30,36 @@ test "neither an abandoned deal nor a date that passes releases her" {
     desk.abandon(deal, "2027-03-03")
     wait(day * 5)
     expect ann.restricted_on() == ["ACME"]
+  })
+}
+
+test "her release date follows partial announcements, an abandoned deal and the calendar" {
+  with_server(() => {
+    desk = Desk()
+    ann = hire(desk.carol, "ann")
+    deal = desk.open_deal()
+    bid = desk.add_fact(deal, ["ACME", "BOLT"], "2027-03-10")
+    price = desk.add_fact(deal, ["ACME"], "2027-06-01")
+    _ = desk.brief(deal, [ann.id], [bid, price])
+
+    var shown = ann.client.get("/me/restrictions")
+    expect shown.text_at("expected_release") == "2027-06-01"
+    expect column(shown, "restrictions", "expected_release") == ["2027-06-01", "2027-03-10"]
+
+    _ = desk.announce([price])
+    expect ann.client.get("/me/restrictions").text_at("expected_release") == "2027-03-10"
+
+    desk.abandon(deal)
+    shown = ann.client.get("/me/restrictions")
+    expect shown.text_at("outlook") == "undated" and shown.json_at("expected_release") == "null"
+
+    _ = desk.carol.put("/facts/{bid}/forecast", `{"expected_on":"2027-03-01"}`)
+    expect ann.client.get("/me/restrictions").text_at("outlook") == "dated"
+    wait(day)
+    shown = ann.client.get("/me/restrictions")
+    expect shown.text_at("outlook") == "overdue" and shown.json_at("expected_release") == "null"
+
+    _ = desk.declare_stale([bid])
+    expect ann.client.get("/me/restrictions").text_at("outlook") == "free"
   })
 }

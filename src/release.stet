@@ -1,0 +1,34 @@
+// When someone can expect to be released. A forecast never releases anyone by itself.
+import time { Date }
+
+pub type Release = free | on(Date) | overdue | undated
+
+// Takes the forecast of each fact that still holds her. She's released with the last of them, so
+// there's no date to give if any has none, or is still confidential after its day.
+pub fn expected(forecasts: [Date?], today: Date) -> Release {
+  if forecasts.is_empty() { return :free }
+  if forecasts.any(forecast => forecast is some(day) and day.is_before(today)) { return :overdue }
+
+  var latest = today
+  for forecast in forecasts {
+    day = forecast else return :undated
+    if day.is_after(latest) { latest = day }
+  }
+
+  :on(latest)
+}
+
+pub type Outlook = free | dated | overdue | undated
+
+pub fn Release.outlook(self) -> Outlook {
+  match self {
+    :free => :free
+    :on(_) => :dated
+    :overdue => :overdue
+    :undated => :undated
+  }
+}
+
+pub fn Release.date(self) -> Date? {
+  if self is :on(day) { day } else { none }
+}
