@@ -21,4 +21,5 @@
 - An officer can reset another person's password, and so could sign in as them. No officer can reset or disable their own account.
 - An invitation's code works once, within a week.
 - A fact's words and companies never change. To mend one, record the right fact, record a backdated briefing on it, and declare the wrong one stale.
+- A correction can't be taken back. Record the briefing or the announcement again instead.
 - An abandoned deal can't be reopened, but can still gain facts.

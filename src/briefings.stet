@@ -6,7 +6,7 @@ import server/verbs { Verbs }
 import ./facts
 import ./listing { Listing, Paging }
 import ./records { AnalystIds, Briefing, BriefingId, DealId, FactIds, Stamp }
-import ./state { database, event_time, stamp }
+import ./state { database, event_time, stamp, State }
 
 pub fn add_routes(edit router: http.Router<Text>) {
   router.write("POST /deals/:deal/briefings", record)
@@ -19,11 +19,19 @@ data BriefingView is Json {
   facts: FactIds,
   at: Moment,
   recorded: Stamp,
+  corrections: Int,
 }
 
-fn view(id: BriefingId, briefing: Briefing) -> BriefingView {
+fn view(state: State, id: BriefingId, briefing: Briefing) -> BriefingView {
   Briefing { analysts, facts: told, at, recorded, .. } = briefing
-  BriefingView { id, analysts, facts: told, at, recorded }
+  BriefingView {
+    id,
+    analysts,
+    facts: told,
+    at,
+    recorded,
+    corrections: state.strikes.count_under(id),
+  }
 }
 
 data NewBriefing is Json { analysts: AnalystIds, facts: FactIds, at: Moment? = none }
@@ -41,7 +49,7 @@ fn record(caller: Staff<Text>, request: Request, deal: DealId, new: NewBriefing)
     at = event_time(tx, new.at)
     briefing = Briefing { deal, analysts: new.analysts, facts: new.facts, at, recorded: stamp(tx) }
     state.briefings.insert(id, briefing)
-    http.json_of(201, view(id, briefing))
+    http.json_of(201, view(state, id, briefing))
   })
 }
 
@@ -49,6 +57,6 @@ fn list(_: Staff<Text>, request: Request, deal: DealId, paging: Paging) -> Listi
   database.read(request, state => {
     _ = error.found(state.deals.get(deal))
     rows = state.briefings.all_with_key(it => it.deal, deal)
-    Listing(rows.page(paging.from, paging.limit, (id, briefing) => view(id, briefing)))
+    Listing(rows.page(paging.from, paging.limit, (id, row) => view(state, id, row)))
   })
 }

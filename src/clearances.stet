@@ -21,11 +21,20 @@ data ClearanceView is Json {
   note: Text,
   at: Moment,
   recorded: Stamp,
+  corrections: Int,
 }
 
-fn view(id: ClearanceId, clearance: Clearance) -> ClearanceView {
+fn view(state: State, id: ClearanceId, clearance: Clearance) -> ClearanceView {
   Clearance { kind, facts, note, at, recorded } = clearance
-  ClearanceView { id, kind, facts, note, at, recorded }
+  ClearanceView {
+    id,
+    kind,
+    facts,
+    note,
+    at,
+    recorded,
+    corrections: state.withdrawals.count_under(id),
+  }
 }
 
 // A fact may be cleared again, since a full announcement often repeats a partial one.
@@ -36,7 +45,7 @@ fn save(edit state: State, edit tx: Tx, clearance: Clearance) -> Response {
 
   id = ClearanceId(tx.new_id())
   state.clearances.insert(id, clearance)
-  http.json_of(201, view(id, clearance))
+  http.json_of(201, view(state, id, clearance))
 }
 
 data Announcement is Json { facts: FactIds, source: Note, at: Moment? = none }
@@ -71,6 +80,6 @@ fn list(_: Staff<Text>, request: Request, fact: FactId, paging: Paging) -> Listi
   database.read(request, state => {
     _ = error.found(state.facts.get(fact))
     rows = state.clearances.all_with_key(it => it.fact, fact)
-    Listing(rows.page(paging.from, paging.limit, (id, clearance) => view(id, clearance)))
+    Listing(rows.page(paging.from, paging.limit, (id, row) => view(state, id, row)))
   })
 }

@@ -88,6 +88,16 @@ pub fn Desk.declare_stale(self, facts: List<Text>) -> Text {
   @create("/stale-declarations", json.object().put("reason", "Old").put("facts", facts).finish())
 }
 
+pub fn Desk.strike(self, briefing: Str, analyst: Str, facts: List<Text>) -> Reply {
+  body = json.object().put("analyst", analyst).put("facts", facts).put("reason", "Absent")
+  @carol.post("/briefings/{briefing}/corrections", body.finish())
+}
+
+pub fn Desk.withdraw(self, clearance: Str, facts: List<Text>) -> Reply {
+  body = json.object().put("facts", facts).put("reason", "Not named")
+  @carol.post("/clearances/{clearance}/corrections", body.finish())
+}
+
 // Returns one field of each item of the list at `path`.
 pub fn column(reply: Reply, path: Str, field: Str) -> List<Text> {
   List.filled_by(reply.int_at("{path}.size"), i => reply.text_at("{path}.{i}.{field}"))

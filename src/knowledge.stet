@@ -1,14 +1,28 @@
 // What the records say about who knows what. Nothing here is stored, so it can't go out of date.
-import ./records { AnalystId, Clearance, Fact, FactId }
+import ./records { AnalystId, Briefing, BriefingId, Clearance, Fact, FactId }
 import ./state { State }
 
-pub fn facts_told(state: State, analyst: AnalystId) -> Set<FactId> {
-  briefings = state.briefings.all_with_key(it => it.analyst, analyst).values()
-  Set.of(briefings.flat_map(briefing => copy briefing.facts))
+// What she was told at this briefing, after its corrections.
+pub fn told_at(
+  state: State,
+  id: BriefingId,
+  briefing: Briefing,
+  analyst: AnalystId,
+) -> List<FactId> {
+  briefing.facts.filter(fact => not state.strikes.has((id, analyst, fact)))
 }
 
+pub fn facts_told(state: State, analyst: AnalystId) -> Set<FactId> {
+  briefings = state.briefings.all_with_key(it => it.analyst, analyst).to_list()
+  Set.of(briefings.flat_map(((id, briefing)) => told_at(state, id, briefing, analyst)))
+}
+
+// The clearances that name this fact, after their corrections.
 pub fn clearances_of(state: State, fact: FactId) -> List<Clearance> {
-  state.clearances.all_with_key(it => it.fact, fact).values()
+  named = state.clearances.all_with_key(it => it.fact, fact).to_list()
+  named
+    .filter(((id, _)) => not state.withdrawals.has((id, fact)))
+    .map(((_, clearance)) => clearance)
 }
 
 pub type Status = confidential | public | stale

@@ -15,6 +15,7 @@ import ./analysts
 import ./briefings
 import ./clearances
 import ./companies
+import ./corrections
 import ./deals
 import ./facts
 import ./restrictions
@@ -28,6 +29,7 @@ fn add_routes(edit router: http.Router<Text>) {
   facts.add_routes(edit router)
   briefings.add_routes(edit router)
   clearances.add_routes(edit router)
+  corrections.add_routes(edit router)
   restrictions.add_routes(edit router)
   router.health("/healthz", () => true)
 }

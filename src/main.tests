@@ -12,8 +12,8 @@ fn set_up_desk(name: Str) -> Customer {
   deal = desk.open_deal()
   bid = desk.add_fact(deal, ["ACME", "BOLT"], "2027-04-01")
   (price, loan) = (desk.add_fact(deal, ["ACME"]), desk.add_fact(deal, ["CORE"]))
-  _ = desk.brief(deal, [analyst.id], [bid, price, loan])
-  _ = desk.announce([price])
+  _ = desk.strike(desk.brief(deal, [analyst.id], [bid, price, loan]), analyst.id, [loan])
+  _ = desk.withdraw(desk.announce([bid, price]), [bid])
   _ = desk.declare_stale([loan])
   Customer { people: [desk.carol, analyst.client] }
 }

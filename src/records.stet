@@ -77,3 +77,7 @@ pub data Clearance {
   at: Moment,
   recorded: Stamp,
 }
+
+// Says that one part of a briefing or a clearance was recorded by mistake. It's kept beside that
+// record, which doesn't change.
+pub data Correction { reason: Note, recorded: Stamp }

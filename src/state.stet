@@ -3,8 +3,8 @@ import error
 import server/saved_state { Tx }
 import server/store
 import ./records {
-  Analyst, AnalystId, Briefing, BriefingId, Clearance, ClearanceId, Company, CompanyCode, Deal,
-  DealId, Fact, FactId, Stamp,
+  Analyst, AnalystId, Briefing, BriefingId, Clearance, ClearanceId, Company, CompanyCode,
+  Correction, Deal, DealId, Fact, FactId, Stamp,
 }
 
 // The account role of compliance staff. Analysts have 0.
@@ -41,6 +41,10 @@ pub type State {
   pub briefings: store.Table<BriefingId, Briefing, store.InMemory, BriefingIndexes> = store.Table(),
   pub clearances: store.Table<ClearanceId, Clearance, store.InMemory, ClearanceIndexes> =
     store.Table(),
+  // An analyst wasn't told a fact at a briefing.
+  pub strikes: store.Table<(BriefingId, AnalystId, FactId), Correction> = store.Table(),
+  // A clearance shouldn't have named a fact.
+  pub withdrawals: store.Table<(ClearanceId, FactId), Correction> = store.Table(),
 }
 
 pub State is store.Tables
@@ -64,7 +68,7 @@ pub State is saved_state.Stored {
 
   fn rules(before: State, after: State, edit tx: Tx) {
     // A new table won't compile until it's listed here.
-    State { companies, analysts, deals, facts, briefings, clearances } = after
+    State { companies, analysts, deals, facts, briefings, clearances, strikes, withdrawals } = after
 
     is_compliance = tx.role >= compliance_role
     by_compliance = companies.all_changes(before.companies, (_, _, _) => is_compliance)
@@ -73,6 +77,8 @@ pub State is saved_state.Stored {
       and facts.all_changes(before.facts, (_, _, _) => is_compliance)
       and briefings.all_changes(before.briefings, (_, _, _) => is_compliance)
       and clearances.all_changes(before.clearances, (_, _, _) => is_compliance)
+      and strikes.all_changes(before.strikes, (_, _, _) => is_compliance)
+      and withdrawals.all_changes(before.withdrawals, (_, _, _) => is_compliance)
     tx.guard_rule("only compliance staff keep the records", by_compliance)
 
     // Taking a company off a fact would release everyone who knows it.
@@ -85,6 +91,8 @@ pub State is saved_state.Stored {
 
     only_grows = briefings.all_old_rows(before.briefings, _ => false)
       and clearances.all_old_rows(before.clearances, _ => false)
+      and strikes.all_old_rows(before.strikes, _ => false)
+      and withdrawals.all_old_rows(before.withdrawals, _ => false)
     tx.guard_rule("history is never changed or removed", only_grows)
   }
 }

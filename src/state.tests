@@ -12,9 +12,18 @@ fn sample() -> State {
   state.companies.insert("ACME", Company { name: "Acme plc" })
   fact = Fact { deal: "d", summary: "A bid", companies: ["ACME"], expected_on: none, recorded }
   state.facts.insert("f", fact)
-  state.briefings.insert("b", Briefing { deal: "d", analysts: ["ann"], facts: ["f"], at, recorded })
+  state.briefings.insert("b", Briefing {
+    deal: "d",
+    analysts: ["ann", "bo"],
+    facts: ["f"],
+    at,
+    recorded,
+  })
+
   clearance = Clearance { kind: :announcement, facts: ["f"], note: "RNS", at, recorded }
   state.clearances.insert("c", clearance)
+  state.strikes.insert(("b", "bo", "f"), Correction { reason: "Absent", recorded })
+  state.withdrawals.insert(("c", "f"), Correction { reason: "Not named", recorded })
   state
 }
 
@@ -55,6 +64,8 @@ test "history is never changed or removed" {
   rule = "history is never changed or removed"
   expect officers_refusal(state => state.briefings.remove("b")) == rule
   expect officers_refusal(state => state.clearances.remove("c")) == rule
+  expect officers_refusal(state => state.strikes.remove(("b", "bo", "f"))) == rule
+  expect officers_refusal(state => state.withdrawals.remove(("c", "f"))) == rule
   expect officers_refusal(state => {
     _ = state.briefings.update("b", it => { it.analysts = ["bo"] })
   }) == rule
