@@ -12,7 +12,8 @@ import server/saved_state { Tx }
 import server/verbs { Verbs }
 import ./listing { Listing, Paging }
 import ./records { AnalystId }
-import ./state { compliance_role, database }
+import ./seats
+import ./state { compliance_role, database, stamp }
 
 pub fn add_routes(edit router: http.Router<Text>) {
   router.write("POST /logout", log_out)
@@ -122,6 +123,8 @@ fn disable(caller: Staff<Text>, request: Request, id: Str) -> Response {
     _ = other_account(tx, id)
     members.disable(edit tx, id, as_officer(tx), database)
     _ = state.analysts.update(AnalystId(id), analyst => { analyst.is_active = false })
+    held = state.seats.all_with_key(it => it.analyst, AnalystId(id)).keys()
+    seats.leave_all(edit state, held, stamp(tx))
     http.empty(204)
   })
 }

@@ -6,6 +6,7 @@ import server/http { Request, Response, Staff }
 import server/verbs { Verbs }
 import ./listing { Listing, Paging }
 import ./records { Abandonment, Deal, DealId, Name, Note, Stamp }
+import ./seats
 import ./state { database, stamp, State }
 
 pub fn add_routes(edit router: http.Router<Text>) {
@@ -55,6 +56,8 @@ fn abandon(caller: Staff<Text>, request: Request, deal: DealId, given: Abandon) 
     abandoned = Abandonment { reason: given.reason, recorded: stamp(tx) }
     ended = Deal { ..live_deal(state, deal), abandoned }
     state.deals.put(deal, ended)
+    members = state.seats.all().under(deal).keys()
+    seats.leave_all(edit state, members, stamp(tx))
 
     // The planned announcements won't come, so their dates no longer say anything. The facts stay
     // confidential until someone declares them stale.

@@ -98,6 +98,14 @@ pub fn Desk.withdraw(self, clearance: Str, facts: List<Text>) -> Reply {
   @carol.post("/clearances/{clearance}/corrections", body.finish())
 }
 
+pub fn Desk.join(self, deal: Str, analyst: Str) -> Reply {
+  @carol.put("/deals/{deal}/members/{analyst}", "")
+}
+
+pub fn Desk.leave(self, deal: Str, analyst: Str) -> Reply {
+  @carol.delete("/deals/{deal}/members/{analyst}")
+}
+
 // Returns one field of each item of the list at `path`.
 pub fn column(reply: Reply, path: Str, field: Str) -> List<Text> {
   List.filled_by(reply.int_at("{path}.size"), i => reply.text_at("{path}.{i}.{field}"))

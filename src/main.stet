@@ -19,6 +19,7 @@ import ./corrections
 import ./deals
 import ./facts
 import ./restrictions
+import ./seats
 import ./state { compliance_role, database }
 
 fn add_routes(edit router: http.Router<Text>) {
@@ -31,6 +32,7 @@ fn add_routes(edit router: http.Router<Text>) {
   clearances.add_routes(edit router)
   corrections.add_routes(edit router)
   restrictions.add_routes(edit router)
+  seats.add_routes(edit router)
   router.health("/healthz", () => true)
 }
 

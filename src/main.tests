@@ -15,6 +15,7 @@ fn set_up_desk(name: Str) -> Customer {
   _ = desk.strike(desk.brief(deal, [analyst.id], [bid, price, loan]), analyst.id, [loan])
   _ = desk.withdraw(desk.announce([bid, price]), [bid])
   _ = desk.declare_stale([loan])
+  _ = desk.join(deal, analyst.id)
   Customer { people: [desk.carol, analyst.client] }
 }
 

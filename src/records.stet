@@ -81,3 +81,16 @@ pub data Clearance {
 // Says that one part of a briefing or a clearance was recorded by mistake. It's kept beside that
 // record, which doesn't change.
 pub data Correction { reason: Note, recorded: Stamp }
+
+pub data Stint is Json { joined: Stamp, left: Stamp }
+
+// An analyst's place on a deal. `joined` is none once she has left it.
+pub data Seat { joined: Stamp? = none, past: List<Stint> = [] }
+
+pub fn Seat.join(edit self, now: Stamp) {
+  if @joined is none { @joined = now }
+}
+
+pub fn Seat.leave(edit self, now: Stamp) {
+  if @joined.take() is some(joined) { @past.push(Stint { joined, left: now }) }
+}

@@ -4,7 +4,7 @@ import server/saved_state { Tx }
 import server/store
 import ./records {
   Analyst, AnalystId, Briefing, BriefingId, Clearance, ClearanceId, Company, CompanyCode,
-  Correction, Deal, DealId, Fact, FactId, Stamp,
+  Correction, Deal, DealId, Fact, FactId, Seat, Stamp,
 }
 
 // The account role of compliance staff. Analysts have 0.
@@ -33,6 +33,12 @@ ClearanceIndexes is store.Indexes<ClearanceId, Clearance> {
   }
 }
 
+pub data SeatIndexes { analyst: store.Index<AnalystId> }
+
+SeatIndexes is store.Indexes<(DealId, AnalystId), Seat> {
+  fn add_keys(edit self, key: (DealId, AnalystId), _seat: Seat) { @analyst.add(key.1) }
+}
+
 pub type State {
   pub companies: store.Table<CompanyCode, Company> = store.Table(),
   pub analysts: store.Table<AnalystId, Analyst> = store.Table(),
@@ -45,6 +51,7 @@ pub type State {
   pub strikes: store.Table<(BriefingId, AnalystId, FactId), Correction> = store.Table(),
   // A clearance shouldn't have named a fact.
   pub withdrawals: store.Table<(ClearanceId, FactId), Correction> = store.Table(),
+  pub seats: store.Table<(DealId, AnalystId), Seat, store.InMemory, SeatIndexes> = store.Table(),
 }
 
 pub State is store.Tables
@@ -68,7 +75,17 @@ pub State is saved_state.Stored {
 
   fn rules(before: State, after: State, edit tx: Tx) {
     // A new table won't compile until it's listed here.
-    State { companies, analysts, deals, facts, briefings, clearances, strikes, withdrawals } = after
+    State {
+      companies,
+      analysts,
+      deals,
+      facts,
+      briefings,
+      clearances,
+      strikes,
+      withdrawals,
+      seats,
+    } = after
 
     is_compliance = tx.role >= compliance_role
     by_compliance = companies.all_changes(before.companies, (_, _, _) => is_compliance)
@@ -79,6 +96,7 @@ pub State is saved_state.Stored {
       and clearances.all_changes(before.clearances, (_, _, _) => is_compliance)
       and strikes.all_changes(before.strikes, (_, _, _) => is_compliance)
       and withdrawals.all_changes(before.withdrawals, (_, _, _) => is_compliance)
+      and seats.all_changes(before.seats, (_, _, _) => is_compliance)
     tx.guard_rule("only compliance staff keep the records", by_compliance)
 
     // Taking a company off a fact would release everyone who knows it.
