@@ -5,7 +5,7 @@ import server/http { Request, Response, Staff }
 import server/verbs { Verbs }
 import ./facts
 import ./listing { Listing, Paging }
-import ./records { AnalystIds, Briefing, BriefingId, DealId, FactIds, Stamp }
+import ./records { AnalystIds, Briefing, BriefingId, DealId, DocumentId, FactIds, Stamp }
 import ./state { database, event_time, stamp, State }
 
 pub fn add_routes(edit router: http.Router<Text>) {
@@ -19,17 +19,19 @@ data BriefingView is Json {
   facts: FactIds,
   at: Moment,
   recorded: Stamp,
+  document: DocumentId?,
   corrections: Int,
 }
 
 fn view(state: State, id: BriefingId, briefing: Briefing) -> BriefingView {
-  Briefing { analysts, facts: told, at, recorded, .. } = briefing
+  Briefing { analysts, facts: told, at, recorded, document, .. } = briefing
   BriefingView {
     id,
     analysts,
     facts: told,
     at,
     recorded,
+    document,
     corrections: state.strikes.count_under(id),
   }
 }

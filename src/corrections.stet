@@ -29,6 +29,10 @@ data Strike is Json { analyst: AnalystId, facts: FactIds, reason: Note }
 fn strike(caller: Staff<Text>, request: Request, briefing: BriefingId, new: Strike) -> Response {
   database.write(request, caller, (state, tx) => {
     record = error.found(state.briefings.get(briefing))
+    if record.document is not none {
+      fail error.conflict("She opened the document herself.", code: "was_read")
+    }
+
     if not record.analysts.has(new.analyst) { fail not_in_record() }
     for fact in Set.of(new.facts) {
       key = (briefing, new.analyst, fact)

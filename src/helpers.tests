@@ -106,6 +106,13 @@ pub fn Desk.leave(self, deal: Str, analyst: Str) -> Reply {
   @carol.delete("/deals/{deal}/members/{analyst}")
 }
 
+pub fn Desk.add_document(self, deal: Str, facts: List<Text>) -> Text {
+  body = json.object().put("title", "Memo").put("facts", facts).put("contents", "The offer is 412p")
+  @create("/deals/{deal}/documents", body.finish())
+}
+
+pub fn Person.open(self, document: Str) -> Reply { @client.post("/documents/{document}/open", "") }
+
 // Returns one field of each item of the list at `path`.
 pub fn column(reply: Reply, path: Str, field: Str) -> List<Text> {
   List.filled_by(reply.int_at("{path}.size"), i => reply.text_at("{path}.{i}.{field}"))

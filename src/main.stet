@@ -9,6 +9,7 @@ import server/auth
 import server/config
 import server/http
 import server/members
+import server/private_rows
 import server/saved_state
 import ./accounts
 import ./analysts
@@ -17,10 +18,14 @@ import ./clearances
 import ./companies
 import ./corrections
 import ./deals
+import ./documents
 import ./facts
 import ./restrictions
 import ./seats
 import ./state { compliance_role, database }
+
+// A document's contents can only be read for compliance staff, or for an analyst who may open it.
+claim never uses private_rows.read_as except [documents.show, documents.read_as_analyst]
 
 fn add_routes(edit router: http.Router<Text>) {
   accounts.add_routes(edit router)
@@ -33,6 +38,7 @@ fn add_routes(edit router: http.Router<Text>) {
   corrections.add_routes(edit router)
   restrictions.add_routes(edit router)
   seats.add_routes(edit router)
+  documents.add_routes(edit router)
   router.health("/healthz", () => true)
 }
 

@@ -16,6 +16,7 @@ fn set_up_desk(name: Str) -> Customer {
   _ = desk.withdraw(desk.announce([bid, price]), [bid])
   _ = desk.declare_stale([loan])
   _ = desk.join(deal, analyst.id)
+  _ = analyst.open(desk.add_document(deal, [bid]))
   Customer { people: [desk.carol, analyst.client] }
 }
 

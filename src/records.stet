@@ -64,6 +64,11 @@ pub data Briefing {
   facts: FactIds,
   at: Moment,
   recorded: Stamp,
+  document: DocumentId? = none,  // Set if this records an analyst's opening that document.
+}
+
+pub fn Briefing.is_reading_by(self, analyst: AnalystId) -> Bool {
+  @document is not none and @analysts == [analyst]
 }
 
 pub type ClearanceId = distinct Text
@@ -94,3 +99,9 @@ pub fn Seat.join(edit self, now: Stamp) {
 pub fn Seat.leave(edit self, now: Stamp) {
   if @joined.take() is some(joined) { @past.push(Stint { joined, left: now }) }
 }
+
+pub type DocumentId = distinct Text
+pub type Contents = Text where 1 <= it.size <= 250_000, "must be 1 to 250,000 bytes"
+
+// `facts` are the ones that a reader would learn from it.
+pub data Document { deal: DealId, title: Name, facts: FactIds, recorded: Stamp }

@@ -1,10 +1,11 @@
 // The stored tables, and the rules that every change to them has to pass.
 import error
+import server/private_rows { Private }
 import server/saved_state { Tx }
 import server/store
 import ./records {
-  Analyst, AnalystId, Briefing, BriefingId, Clearance, ClearanceId, Company, CompanyCode,
-  Correction, Deal, DealId, Fact, FactId, Seat, Stamp,
+  Analyst, AnalystId, Briefing, BriefingId, Clearance, ClearanceId, Company, CompanyCode, Contents,
+  Correction, Deal, DealId, Document, DocumentId, Fact, FactId, Seat, Stamp,
 }
 
 // The account role of compliance staff. Analysts have 0.
@@ -16,12 +17,17 @@ FactIndexes is store.Indexes<FactId, Fact> {
   fn add_keys(edit self, _id: FactId, fact: Fact) { @deal.add(fact.deal) }
 }
 
-pub data BriefingIndexes { deal: store.Index<DealId>, analyst: store.Index<AnalystId> }
+pub data BriefingIndexes {
+  deal: store.Index<DealId>,
+  analyst: store.Index<AnalystId>,
+  reading: store.Index<(DocumentId, AnalystId)>,
+}
 
 BriefingIndexes is store.Indexes<BriefingId, Briefing> {
   fn add_keys(edit self, _id: BriefingId, briefing: Briefing) {
     @deal.add(briefing.deal)
     for id in briefing.analysts { @analyst.add(id) }
+    if briefing.document is some(document) { @reading.add((document, briefing.analysts[0])) }
   }
 }
 
@@ -39,6 +45,12 @@ SeatIndexes is store.Indexes<(DealId, AnalystId), Seat> {
   fn add_keys(edit self, key: (DealId, AnalystId), _seat: Seat) { @analyst.add(key.1) }
 }
 
+pub data DocumentIndexes { deal: store.Index<DealId> }
+
+DocumentIndexes is store.Indexes<DocumentId, Document> {
+  fn add_keys(edit self, _id: DocumentId, document: Document) { @deal.add(document.deal) }
+}
+
 pub type State {
   pub companies: store.Table<CompanyCode, Company> = store.Table(),
   pub analysts: store.Table<AnalystId, Analyst> = store.Table(),
@@ -52,6 +64,8 @@ pub type State {
   // A clearance shouldn't have named a fact.
   pub withdrawals: store.Table<(ClearanceId, FactId), Correction> = store.Table(),
   pub seats: store.Table<(DealId, AnalystId), Seat, store.InMemory, SeatIndexes> = store.Table(),
+  pub documents: store.Table<DocumentId, Document, store.InMemory, DocumentIndexes> = store.Table(),
+  pub contents: store.Table<DocumentId, Private<Contents>> = store.Table(),
 }
 
 pub State is store.Tables
@@ -85,6 +99,8 @@ pub State is saved_state.Stored {
       strikes,
       withdrawals,
       seats,
+      documents,
+      contents,
     } = after
 
     is_compliance = tx.role >= compliance_role
@@ -92,11 +108,16 @@ pub State is saved_state.Stored {
       and analysts.all_changes(before.analysts, (_, _, _) => is_compliance)
       and deals.all_changes(before.deals, (_, _, _) => is_compliance)
       and facts.all_changes(before.facts, (_, _, _) => is_compliance)
-      and briefings.all_changes(before.briefings, (_, _, _) => is_compliance)
       and clearances.all_changes(before.clearances, (_, _, _) => is_compliance)
       and strikes.all_changes(before.strikes, (_, _, _) => is_compliance)
       and withdrawals.all_changes(before.withdrawals, (_, _, _) => is_compliance)
       and seats.all_changes(before.seats, (_, _, _) => is_compliance)
+      and documents.all_changes(before.documents, (_, _, _) => is_compliance)
+      and contents.all_changes(before.contents, (_, _, _) => is_compliance)
+      and briefings.all_changes(before.briefings, (_, _, added) => {
+        is_compliance or (added is some(briefing) and briefing.is_reading_by(AnalystId(tx.user_id)))
+      })
+
     tx.guard_rule("only compliance staff keep the records", by_compliance)
 
     // Taking a company off a fact would release everyone who knows it.
@@ -111,6 +132,14 @@ pub State is saved_state.Stored {
       and clearances.all_old_rows(before.clearances, _ => false)
       and strikes.all_old_rows(before.strikes, _ => false)
       and withdrawals.all_old_rows(before.withdrawals, _ => false)
+      and documents.all_old_rows(before.documents, _ => false)
+      and contents.all_old_rows(before.contents, _ => false)
     tx.guard_rule("history is never changed or removed", only_grows)
+
+    readings_stand = strikes.all_changes(before.strikes, ((id, _, _), _, _) => {
+      briefings.get(id) is some(briefing) and briefing.document is none
+    })
+
+    tx.guard_rule("a reading can't be corrected away", readings_stand)
   }
 }

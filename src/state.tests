@@ -7,6 +7,10 @@ const analyst_role = 0
 const at = Moment.epoch()
 const recorded = Stamp { by: "carol", at }
 
+fn reading_by(analyst: AnalystId) -> Briefing {
+  Briefing { deal: "d", analysts: [analyst], facts: ["f"], at, recorded, document: some("m") }
+}
+
 fn sample() -> State {
   var state = State {}
   state.companies.insert("ACME", Company { name: "Acme plc" })
@@ -24,6 +28,9 @@ fn sample() -> State {
   state.clearances.insert("c", clearance)
   state.strikes.insert(("b", "bo", "f"), Correction { reason: "Absent", recorded })
   state.withdrawals.insert(("c", "f"), Correction { reason: "Not named", recorded })
+  state.documents.insert("m", Document { deal: "d", title: "Memo", facts: ["f"], recorded })
+  state.contents.insert("m", Private<Contents>.new("d", "412p"))
+  state.briefings.insert("r", reading_by("bo"))
   state
 }
 
@@ -64,9 +71,26 @@ test "history is never changed or removed" {
   rule = "history is never changed or removed"
   expect officers_refusal(state => state.briefings.remove("b")) == rule
   expect officers_refusal(state => state.clearances.remove("c")) == rule
+  expect officers_refusal(state => state.documents.remove("m")) == rule
+  expect officers_refusal(state => state.contents.remove("m")) == rule
   expect officers_refusal(state => state.strikes.remove(("b", "bo", "f"))) == rule
   expect officers_refusal(state => state.withdrawals.remove(("c", "f"))) == rule
   expect officers_refusal(state => {
     _ = state.briefings.update("b", it => { it.analysts = ["bo"] })
   }) == rule
+}
+
+test "an analyst can record only her own reading" {
+  rule = "only compliance staff keep the records"
+  spoken = Briefing { ..reading_by("ann"), document: none }
+  expect refusal(analyst_role, state => state.briefings.insert("n", reading_by("ann"))) == ""
+  expect refusal(analyst_role, state => state.briefings.insert("n", reading_by("bo"))) == rule
+  expect refusal(analyst_role, state => state.briefings.insert("n", spoken)) == rule
+}
+
+test "a reading can't be corrected away" {
+  rule = "a reading can't be corrected away"
+  correction = Correction { reason: "Absent", recorded }
+  expect officers_refusal(state => state.strikes.insert(("b", "ann", "f"), correction)) == ""
+  expect officers_refusal(state => state.strikes.insert(("r", "bo", "f"), correction)) == rule
 }

@@ -1,0 +1,132 @@
+// A deal's documents, and who may open them.
+import error
+import json { Json }
+import server/http { Request, Response, SignedIn, Staff }
+import server/private_rows { Private }
+import server/rules
+import server/verbs { Verbs }
+import ./facts
+import ./knowledge
+import ./listing { Listing, Paging }
+import ./records {
+  AnalystId, Briefing, BriefingId, Contents, DealId, Document, DocumentId, FactId, FactIds, Name,
+  Stamp,
+}
+import ./seats
+import ./state { database, stamp, State }
+
+pub fn add_routes(edit router: http.Router<Text>) {
+  // JSON's escapes can make the contents six times as long.
+  router.with(http.Options { max_body: 1_600_000 }, group => {
+    group.write("POST /deals/:deal/documents", add)
+  })
+
+  router.read("GET /deals/:deal/documents", list)
+  router.read("GET /documents/:document", show)
+  router.read("GET /me/documents", list_own)
+  router.write("POST /documents/:document/open", open)
+}
+
+data DocumentView is Json {
+  id: DocumentId,
+  deal: DealId,
+  title: Text,
+  facts: FactIds,
+  recorded: Stamp,
+}
+
+data Opened is Json { contents: Text }
+
+fn view(id: DocumentId, document: Document) -> DocumentView {
+  Document { deal, title, facts: contained, recorded } = document
+  DocumentView { id, deal, title, facts: contained, recorded }
+}
+
+data NewDocument is Json { title: Name, facts: FactIds, contents: Contents }
+
+fn add(caller: Staff<Text>, request: Request, deal: DealId, new: NewDocument) -> Response {
+  database.write(request, caller, (state, tx) => {
+    facts.check_in_deal(state, deal, new.facts)
+    id = DocumentId(tx.new_id())
+    document = Document { deal, title: new.title, facts: new.facts, recorded: stamp(tx) }
+    state.documents.insert(id, document)
+    state.contents.insert(id, Private(Str(deal), new.contents))
+    http.json_of(201, view(id, document))
+  })
+}
+
+fn list(_: Staff<Text>, request: Request, deal: DealId, paging: Paging) -> Listing<DocumentView> {
+  database.read(request, state => {
+    _ = error.found(state.deals.get(deal))
+    rows = state.documents.all_with_key(it => it.deal, deal)
+    Listing(rows.page(paging.from, paging.limit, (id, document) => view(id, document)))
+  })
+}
+
+// Only `show` and `read_as_analyst` may call this, which a claim in main.stet checks.
+fn contents_of(state: State, id: DocumentId, document: Document) -> Text {
+  stored = state.contents.get(id) else panic("a document is saved with its contents")
+  stored.read(private_rows.read_as(Str(document.deal))) else panic("its deal owns its contents")
+}
+
+pub fn show(_: Staff<Text>, request: Request, document: DocumentId) -> Opened {
+  database.read(request, state => {
+    Opened { contents: contents_of(state, document, error.found(state.documents.get(document))) }
+  })
+}
+
+// Even a public fact has to be among those she was `told`, since its announcement may turn out to
+// be a mistake.
+fn may_open(state: State, analyst: AnalystId, told: Set<FactId>, document: Document) -> Bool {
+  seats.is_on_deal(state, document.deal, analyst) and document.facts.all(fact => told.has(fact))
+}
+
+fn list_own(caller: SignedIn<Text>, request: Request, paging: Paging) -> Listing<DocumentView> {
+  analyst = AnalystId(caller.id)
+  database.read(request, state => {
+    told = knowledge.facts_told(state, analyst)
+    page = state.documents.all().page(paging.from, paging.limit, (id, document) => {
+      if may_open(state, analyst, told, document) { some(view(id, document)) } else { none }
+    })
+
+    Listing(page)
+  })
+}
+
+// Returns none if she may not open it. Her first reading is saved as a briefing, under `new_id`, so
+// she stays restricted even if the briefing that let her in was a mistake.
+pub fn read_as_analyst(
+  edit state: State,
+  analyst: AnalystId,
+  id: DocumentId,
+  new_id: BriefingId,
+  now: Stamp,
+) -> Text? {
+  document = try state.documents.get(id)
+  if not may_open(state, analyst, knowledge.facts_told(state, analyst), document) { return none }
+
+  if state.briefings.count_by(it => it.reading, (id, analyst)) == 0 {
+    reading = Briefing {
+      deal: document.deal,
+      analysts: [analyst],
+      facts: document.facts,
+      at: now.at,
+      recorded: now,
+      document: id,
+    }
+
+    state.briefings.insert(new_id, reading)
+  }
+
+  contents_of(state, id, document)
+}
+
+fn open(caller: SignedIn<Text>, request: Request, document: DocumentId) -> Response {
+  // A repeated key would otherwise get the stored response, even after she has left the deal.
+  database.write(request, rules.caller(caller).ignore_idempotency_key(), (state, tx) => {
+    new_id = BriefingId(tx.new_id())
+    contents = read_as_analyst(edit state, AnalystId(tx.user_id), document, new_id, stamp(tx))
+    http.json_of(200, Opened { contents: error.found(contents) })
+      .header("cache-control", "no-store")
+  })
+}

@@ -1,0 +1,78 @@
+import tasks
+import server/scenarios
+import ./helpers { Desk, hire, Person, with_server }
+
+with scenarios
+
+// Ann is on a deal, and has been briefed on the one fact in its memo.
+data Scene { desk: Desk, ann: Person, deal: Text, bid: Text, briefing: Text, memo: Text }
+
+fn set_up() -> Scene {
+  desk = Desk()
+  ann = hire(desk.carol, "ann")
+  deal = desk.open_deal()
+  bid = desk.add_fact(deal, ["ACME"])
+  briefing = desk.brief(deal, [ann.id], [bid])
+  _ = desk.join(deal, ann.id)
+  memo = desk.add_document(deal, [bid])
+  Scene { desk, ann, deal, bid, briefing, memo }
+}
+
+test "leaving ends her access at once, even to a repeat of her request" {
+  with_server(() => {
+    Scene { desk, ann, deal, bid, memo, .. } = set_up()
+    repeating = Person { ..ann, client: ann.client.with_header("idempotency-key", "k") }
+    expect repeating.open(memo).text_at("contents") == "The offer is 412p"
+    expect ann.client.get("/me/documents").text_at("items.0.id") == memo
+
+    _ = desk.leave(deal, ann.id)
+    expect repeating.open(memo).status() == 404 and ann.open(memo).status() == 404
+    expect ann.client.get("/me/documents").int_at("items.size") == 0
+    expect ann.client.get("/documents/{memo}").status() == 403
+    expect ann.restricted_on() == ["ACME"]
+
+    // A briefing that's recorded late doesn't bring her back.
+    _ = desk.brief(deal, [ann.id], [bid], "2027-02-01T09:00:00Z")
+    expect ann.open(memo).status() == 404
+    expect desk.carol.get("/documents/{memo}").text_at("contents") == "The offer is 412p"
+  })
+}
+
+test "a document is closed to her until she's been briefed on all that's in it" {
+  with_server(() => {
+    Scene { desk, ann, deal, bid, .. } = set_up()
+    loan = desk.add_fact(deal, ["BOLT"])
+    terms = desk.add_document(deal, [bid, loan])
+    expect ann.open(terms).status() == 404 and not ann.client.get("/me/documents").contains(terms)
+    expect desk.carol.get("/deals/{deal}/documents").contains(terms)
+
+    _ = desk.brief(deal, [ann.id], [loan])
+    expect ann.open(terms).status() == 200
+  })
+}
+
+test "what she has read can't be corrected away" {
+  with_server(() => {
+    Scene { desk, ann, deal, bid, briefing, memo } = set_up()
+    for _ in 0..2 { expect ann.open(memo).status() == 200 }
+    expect desk.strike(briefing, ann.id, [bid]).status() == 204
+    expect ann.restricted_on() == ["ACME"]
+
+    briefings = desk.carol.get("/deals/{deal}/briefings")
+    expect briefings.int_at("items.size") == 2 and briefings.text_at("items.1.document") == memo
+    expect desk.strike(briefings.text_at("items.1.id"), ann.id, [bid]).text_at("error")
+      == "was_read"
+  })
+}
+
+test "if she opens it as her briefing is corrected, she's either refused or restricted" {
+  with_server(() => {
+    Scene { desk, ann, bid, briefing, memo, .. } = set_up()
+    replies = simulate(only: [], () => tasks.map_index(2, i => {
+      if i == 0 { ann.open(memo) } else { desk.strike(briefing, ann.id, [bid]) }
+    }))
+
+    expect replies[1].status() == 204
+    expect (replies[0].status(), ann.restricted_on().size) is (200, 1) | (404, 0)
+  })
+}
