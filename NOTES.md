@@ -23,3 +23,5 @@
 - A fact's words and companies never change. To mend one, record the right fact, record a backdated briefing on it, and declare the wrong one stale.
 - A correction can't be taken back. Record the briefing or the announcement again instead.
 - An abandoned deal can't be reopened, but can still gain facts.
+- Someone who is told a fact at the very moment that it's cleared is listed as an insider. Someone told later isn't.
+- A list has each analyst's name as it was when that version was issued.

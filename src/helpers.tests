@@ -113,6 +113,12 @@ pub fn Desk.add_document(self, deal: Str, facts: List<Text>) -> Text {
 
 pub fn Person.open(self, document: Str) -> Reply { @client.post("/documents/{document}/open", "") }
 
+data NewList is json.Json { date: Text, reason: Text? }
+
+pub fn Desk.issue(self, deal: Str, date: Str, reason: Text? = none) -> Reply {
+  @carol.post("/deals/{deal}/insider-lists", json.encode(NewList { date, reason }))
+}
+
 // Returns one field of each item of the list at `path`.
 pub fn column(reply: Reply, path: Str, field: Str) -> List<Text> {
   List.filled_by(reply.int_at("{path}.size"), i => reply.text_at("{path}.{i}.{field}"))

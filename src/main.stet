@@ -20,6 +20,7 @@ import ./corrections
 import ./deals
 import ./documents
 import ./facts
+import ./insider_lists
 import ./restrictions
 import ./seats
 import ./state { compliance_role, database }
@@ -39,6 +40,7 @@ fn add_routes(edit router: http.Router<Text>) {
   restrictions.add_routes(edit router)
   seats.add_routes(edit router)
   documents.add_routes(edit router)
+  insider_lists.add_routes(edit router)
   router.health("/healthz", () => true)
 }
 

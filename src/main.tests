@@ -17,6 +17,7 @@ fn set_up_desk(name: Str) -> Customer {
   _ = desk.declare_stale([loan])
   _ = desk.join(deal, analyst.id)
   _ = analyst.open(desk.add_document(deal, [bid]))
+  _ = desk.issue(deal, "2027-03-01")
   Customer { people: [desk.carol, analyst.client] }
 }
 

@@ -105,3 +105,18 @@ pub type Contents = Text where 1 <= it.size <= 250_000, "must be 1 to 250,000 by
 
 // `facts` are the ones that a reader would learn from it.
 pub data Document { deal: DealId, title: Name, facts: FactIds, recorded: Stamp }
+
+// `cleared_at` is none if the fact was still confidential at the end of the list's date.
+pub data InsideFact { fact: FactId, told_at: Moment, cleared_at: Moment? }
+pub InsideFact is Json { writes_null = true }
+
+// `is_inside` says whether any of her facts was still confidential then.
+pub data Insider is Json {
+  analyst: AnalystId,
+  name: Name,
+  is_inside: Bool,
+  facts: List<InsideFact>,
+}
+
+// One version of a deal's list for a date. It's a copy, so later records can't change what it says.
+pub data InsiderList { insiders: List<Insider>, reason: Note?, issued: Stamp }

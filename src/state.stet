@@ -1,11 +1,12 @@
 // The stored tables, and the rules that every change to them has to pass.
 import error
+import time { Date }
 import server/private_rows { Private }
 import server/saved_state { Tx }
 import server/store
 import ./records {
   Analyst, AnalystId, Briefing, BriefingId, Clearance, ClearanceId, Company, CompanyCode, Contents,
-  Correction, Deal, DealId, Document, DocumentId, Fact, FactId, Seat, Stamp,
+  Correction, Deal, DealId, Document, DocumentId, Fact, FactId, InsiderList, Seat, Stamp,
 }
 
 // The account role of compliance staff. Analysts have 0.
@@ -20,13 +21,18 @@ FactIndexes is store.Indexes<FactId, Fact> {
 pub data BriefingIndexes {
   deal: store.Index<DealId>,
   analyst: store.Index<AnalystId>,
+  deal_and_analyst: store.Index<(DealId, AnalystId)>,
   reading: store.Index<(DocumentId, AnalystId)>,
 }
 
 BriefingIndexes is store.Indexes<BriefingId, Briefing> {
   fn add_keys(edit self, _id: BriefingId, briefing: Briefing) {
     @deal.add(briefing.deal)
-    for id in briefing.analysts { @analyst.add(id) }
+    for id in briefing.analysts {
+      @analyst.add(id)
+      @deal_and_analyst.add((briefing.deal, id))
+    }
+
     if briefing.document is some(document) { @reading.add((document, briefing.analysts[0])) }
   }
 }
@@ -66,6 +72,8 @@ pub type State {
   pub seats: store.Table<(DealId, AnalystId), Seat, store.InMemory, SeatIndexes> = store.Table(),
   pub documents: store.Table<DocumentId, Document, store.InMemory, DocumentIndexes> = store.Table(),
   pub contents: store.Table<DocumentId, Private<Contents>> = store.Table(),
+  // By deal, date and version.
+  pub insider_lists: store.Table<(DealId, Date, Int), InsiderList> = store.Table(),
 }
 
 pub State is store.Tables
@@ -81,6 +89,8 @@ pub fn event_time(tx: Tx, given: Moment?) -> Moment {
     fail error.bad_request("That time hasn't come yet.", code: "in_future")
   }
 
+  // An offset can move a time to before the year 0, which RFC 3339 can't write.
+  if at.ms() < time.min_millis { fail error.bad_request("That time is too early.") }
   at
 }
 
@@ -101,6 +111,7 @@ pub State is saved_state.Stored {
       seats,
       documents,
       contents,
+      insider_lists,
     } = after
 
     is_compliance = tx.role >= compliance_role
@@ -114,6 +125,7 @@ pub State is saved_state.Stored {
       and seats.all_changes(before.seats, (_, _, _) => is_compliance)
       and documents.all_changes(before.documents, (_, _, _) => is_compliance)
       and contents.all_changes(before.contents, (_, _, _) => is_compliance)
+      and insider_lists.all_changes(before.insider_lists, (_, _, _) => is_compliance)
       and briefings.all_changes(before.briefings, (_, _, added) => {
         is_compliance or (added is some(briefing) and briefing.is_reading_by(AnalystId(tx.user_id)))
       })
@@ -134,6 +146,7 @@ pub State is saved_state.Stored {
       and withdrawals.all_old_rows(before.withdrawals, _ => false)
       and documents.all_old_rows(before.documents, _ => false)
       and contents.all_old_rows(before.contents, _ => false)
+      and insider_lists.all_old_rows(before.insider_lists, _ => false)
     tx.guard_rule("history is never changed or removed", only_grows)
 
     readings_stand = strikes.all_changes(before.strikes, ((id, _, _), _, _) => {

@@ -1,11 +1,10 @@
 // These tests break each rule in `State.rules` on purpose. The routes never do, so nothing else
 // would notice if a rule were weakened or removed.
 
-import time { Date }
-
 const analyst_role = 0
 const at = Moment.epoch()
 const recorded = Stamp { by: "carol", at }
+const list_key = (DealId("d"), Date { year: 2027, month: 2, day: 1 }, 1)
 
 fn reading_by(analyst: AnalystId) -> Briefing {
   Briefing { deal: "d", analysts: [analyst], facts: ["f"], at, recorded, document: some("m") }
@@ -31,6 +30,7 @@ fn sample() -> State {
   state.documents.insert("m", Document { deal: "d", title: "Memo", facts: ["f"], recorded })
   state.contents.insert("m", Private<Contents>.new("d", "412p"))
   state.briefings.insert("r", reading_by("bo"))
+  state.insider_lists.insert(list_key, InsiderList { insiders: [], reason: none, issued: recorded })
   state
 }
 
@@ -71,6 +71,11 @@ test "history is never changed or removed" {
   rule = "history is never changed or removed"
   expect officers_refusal(state => state.briefings.remove("b")) == rule
   expect officers_refusal(state => state.clearances.remove("c")) == rule
+  expect officers_refusal(state => state.insider_lists.remove(list_key)) == rule
+  expect officers_refusal(state => {
+    _ = state.insider_lists.update(list_key, it => { it.reason = "Why" })
+  }) == rule
+
   expect officers_refusal(state => state.documents.remove("m")) == rule
   expect officers_refusal(state => state.contents.remove("m")) == rule
   expect officers_refusal(state => state.strikes.remove(("b", "bo", "f"))) == rule
