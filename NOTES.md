@@ -25,3 +25,4 @@
 - An abandoned deal can't be reopened, but can still gain facts.
 - Someone who is told a fact at the very moment that it's cleared is listed as an insider. Someone told later isn't.
 - A list has each analyst's name as it was when that version was issued.
+- Suggestions that tie come in the order that the analysts were added. An analyst whose account is disabled doesn't count toward her team's restrictions.

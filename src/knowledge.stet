@@ -17,6 +17,16 @@ pub fn facts_told(state: State, analyst: AnalystId) -> Set<FactId> {
   Set.of(briefings.flat_map(((id, briefing)) => told_at(state, id, briefing, analyst)))
 }
 
+pub fn analysts_told(state: State, fact: FactId) -> Set<AnalystId> {
+  var found = Set<AnalystId>()
+  for row in state.briefings.all_with_key(it => it.fact, fact) {
+    (id, briefing) = (row.key(), row.value())
+    found.extend(briefing.analysts.filter(analyst => not state.strikes.has((id, analyst, fact))))
+  }
+
+  found
+}
+
 // The clearances that name this fact, after their corrections.
 pub fn clearances_of(state: State, fact: FactId) -> List<Clearance> {
   named = state.clearances.all_with_key(it => it.fact, fact).to_list()

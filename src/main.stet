@@ -24,6 +24,7 @@ import ./insider_lists
 import ./restrictions
 import ./seats
 import ./state { compliance_role, database }
+import ./suggestions
 
 // A document's contents can only be read for compliance staff, or for an analyst who may open it.
 claim never uses private_rows.read_as except [documents.show, documents.read_as_analyst]
@@ -41,6 +42,7 @@ fn add_routes(edit router: http.Router<Text>) {
   seats.add_routes(edit router)
   documents.add_routes(edit router)
   insider_lists.add_routes(edit router)
+  suggestions.add_routes(edit router)
   router.health("/healthz", () => true)
 }
 

@@ -12,15 +12,19 @@ import ./records {
 // The account role of compliance staff. Analysts have 0.
 pub const compliance_role = 1
 
-pub data FactIndexes { deal: store.Index<DealId> }
+pub data FactIndexes { deal: store.Index<DealId>, company: store.Index<CompanyCode> }
 
 FactIndexes is store.Indexes<FactId, Fact> {
-  fn add_keys(edit self, _id: FactId, fact: Fact) { @deal.add(fact.deal) }
+  fn add_keys(edit self, _id: FactId, fact: Fact) {
+    @deal.add(fact.deal)
+    for code in fact.companies { @company.add(code) }
+  }
 }
 
 pub data BriefingIndexes {
   deal: store.Index<DealId>,
   analyst: store.Index<AnalystId>,
+  fact: store.Index<FactId>,
   deal_and_analyst: store.Index<(DealId, AnalystId)>,
   reading: store.Index<(DocumentId, AnalystId)>,
 }
@@ -28,6 +32,7 @@ pub data BriefingIndexes {
 BriefingIndexes is store.Indexes<BriefingId, Briefing> {
   fn add_keys(edit self, _id: BriefingId, briefing: Briefing) {
     @deal.add(briefing.deal)
+    for id in briefing.facts { @fact.add(id) }
     for id in briefing.analysts {
       @analyst.add(id)
       @deal_and_analyst.add((briefing.deal, id))
