@@ -37,6 +37,8 @@ data Restriction {
   facts: List<FactId>??,  // Only compliance staff are shown these.
 }
 
+Restriction is Json { writes_null = true }
+
 // The outlook and the date here are for the last of her restrictions.
 data Standing { outlook: Outlook, expected_release: Date?, restrictions: List<Restriction> }
 Standing is Json { writes_null = true }
