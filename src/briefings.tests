@@ -23,3 +23,21 @@ test "a briefing names analysts and facts of its own deal, at a time that has pa
     expect desk.carol.get(path).text_at("items.0.at").starts_with("2027-02-01T10:00:00")
   })
 }
+
+test "a deal's briefings tell at most 200,000 facts, and a full deal's documents still open" {
+  with_server(() => {
+    desk = Desk()
+    ann = hire(desk.carol, "ann")
+    deal = desk.open_deal()
+    bid = desk.add_fact(deal, ["ACME"])
+    for _ in 0..10 {
+      _ = desk.brief(deal, List.filled(100, ann.id), List.filled(200, bid))
+    }
+
+    one_more = desk.carol.post("/deals/{deal}/briefings", briefing_json([ann.id], [bid]))
+    expect one_more.text_at("error") == "deal_full"
+
+    _ = desk.join(deal, ann.id)
+    expect ann.open(desk.add_document(deal, [bid])).status() == 200
+  })
+}

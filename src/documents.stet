@@ -93,8 +93,14 @@ fn list_own(caller: SignedIn<Text>, request: Request, paging: Paging) -> Listing
   })
 }
 
-// Returns none if she may not open it. Her first reading is saved as a briefing, under `new_id`, so
-// she stays restricted even if the briefing that let her in was a mistake.
+// The facts that earlier documents of this deal have shown her.
+fn facts_read(state: State, deal: DealId, analyst: AnalystId) -> Set<FactId> {
+  briefings = state.briefings.all_with_key(it => it.deal_and_analyst, (deal, analyst)).values()
+  Set.of(briefings.filter(it => it.document is not none).flat_map(it => copy it.facts))
+}
+
+// Returns none if she may not open it. Facts that she reads for the first time are saved as a
+// briefing, under `new_id`, so she stays restricted even if the one that let her in was a mistake.
 pub fn read_as_analyst(
   edit state: State,
   analyst: AnalystId,
@@ -105,11 +111,13 @@ pub fn read_as_analyst(
   document = try state.documents.get(id)
   if not may_open(state, analyst, knowledge.facts_told(state, analyst), document) { return none }
 
-  if state.briefings.count_by(it => it.reading, (id, analyst)) == 0 {
+  already_read = facts_read(state, document.deal, analyst)
+  unread = document.facts.filter(fact => not already_read.has(fact))
+  if not unread.is_empty() {
     reading = Briefing {
       deal: document.deal,
       analysts: [analyst],
-      facts: document.facts,
+      facts: unread,
       at: now.at,
       recorded: now,
       document: id,

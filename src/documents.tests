@@ -65,6 +65,21 @@ test "what she has read can't be corrected away" {
   })
 }
 
+test "a reading is recorded for just the facts that she hadn't read before" {
+  with_server(() => {
+    Scene { desk, ann, deal, bid, memo, .. } = set_up()
+    loan = desk.add_fact(deal, ["BOLT"])
+    _ = desk.brief(deal, [ann.id], [loan])
+    for document in [memo, desk.add_document(deal, [bid]), desk.add_document(deal, [bid, loan])] {
+      expect ann.open(document).status() == 200
+    }
+
+    briefings = desk.carol.get("/deals/{deal}/briefings")
+    expect briefings.int_at("items.size") == 4
+      and briefings.json_at("items.3.facts") == "[\"{loan}\"]"
+  })
+}
+
 test "if she opens it as her briefing is corrected, she's either refused or restricted" {
   with_server(() => {
     Scene { desk, ann, bid, briefing, memo, .. } = set_up()

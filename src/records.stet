@@ -64,7 +64,17 @@ pub data Briefing {
   facts: FactIds,
   at: Moment,
   recorded: Stamp,
-  document: DocumentId? = none,  // Set if this records an analyst's opening that document.
+  document: DocumentId? = none,  // Set if an analyst first read the facts in that document.
+}
+
+// An insider list has to be worked out from all of a deal's briefings in one change, so a deal is
+// limited to this many times that one analyst is told one fact.
+pub const max_tellings_per_deal = 200_000
+
+// What this counts toward that limit. Readings are free, since each analyst reads a fact for the
+// first time only once, and only after she was told it.
+pub fn Briefing.tellings(self) -> Size {
+  if @document is none { @analysts.size * @facts.size } else { 0 }
 }
 
 pub fn Briefing.is_reading_by(self, analyst: AnalystId) -> Bool {

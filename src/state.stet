@@ -26,19 +26,16 @@ pub data BriefingIndexes {
   analyst: store.Index<AnalystId>,
   fact: store.Index<FactId>,
   deal_and_analyst: store.Index<(DealId, AnalystId)>,
-  reading: store.Index<(DocumentId, AnalystId)>,
 }
 
 BriefingIndexes is store.Indexes<BriefingId, Briefing> {
   fn add_keys(edit self, _id: BriefingId, briefing: Briefing) {
-    @deal.add(briefing.deal)
+    @deal.add_amount(briefing.deal, briefing.tellings())
     for id in briefing.facts { @fact.add(id) }
     for id in briefing.analysts {
       @analyst.add(id)
       @deal_and_analyst.add((briefing.deal, id))
     }
-
-    if briefing.document is some(document) { @reading.add((document, briefing.analysts[0])) }
   }
 }
 

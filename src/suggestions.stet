@@ -1,4 +1,5 @@
 // Which analysts could be briefed on a deal at the least cost to their teams.
+import bitset { BitSet }
 import json { Json }
 import server/http { Request, Staff }
 import server/verbs { Verbs }
@@ -51,16 +52,13 @@ fn suggest(state: State, deal: DealId, wanted: Wanted) -> Suggestions {
       analyst: id,
       name: analyst.name,
       team: analyst.team,
-      new_restrictions: companies.size - exposure.companies.size,
-      new_to_team: companies.size - (by_team.get(analyst.team)?.size else 0),
+      new_restrictions: companies.size - exposure.companies.count(),
+      new_to_team: companies.size - (by_team.get(analyst.team)?.count() else 0),
       other_deals: exposure.deals.keys().filter(other => other != deal),
     })
   }
 
-  Suggestions {
-    companies: companies.keys().sorted(),
-    suggestions: cheapest(candidates, wanted.limit),
-  }
+  Suggestions { companies, suggestions: cheapest(candidates, wanted.limit) }
 }
 
 // Candidates who cost the same stay in their order.
@@ -68,36 +66,39 @@ fn cheapest(candidates: [Suggestion], limit: PageSize) -> List<Suggestion> {
   candidates.sorted_by(it => (it.new_restrictions, it.new_to_team)).first_items(limit)
 }
 
-// The companies that the briefing would restrict someone on.
-fn companies_at_stake(state: State, deal: DealId, chosen: [FactId]) -> Set<CompanyCode> {
+// The companies that the briefing would restrict someone on, in order.
+fn companies_at_stake(state: State, deal: DealId, chosen: [FactId]) -> List<CompanyCode> {
   var companies = Set<CompanyCode>()
   for (id, fact) in state.facts.all_with_key(it => it.deal, deal).to_list() {
     is_chosen = chosen.is_empty() or chosen.has(id)
     if is_chosen and knowledge.is_confidential(state, id) { companies.extend(fact.companies) }
   }
 
-  companies
+  companies.keys().sorted()
 }
 
-// Which of the companies at stake an analyst is already restricted on, and by which deals.
-data Exposure { companies: Set<CompanyCode> = Set(), deals: Set<DealId> = Set() }
+// Which of the companies at stake an analyst is already restricted on, and by which deals. The
+// companies are positions in that list, since a set of codes for every analyst can outgrow a
+// request's memory.
+data Exposure { companies: BitSet = BitSet(), deals: Set<DealId> = Set() }
 
 // This starts from the companies and not from the analysts, so that it doesn't have to read every
 // briefing that the bank has ever held.
-fn exposures_to(state: State, companies: Set<CompanyCode>) -> Map<AnalystId, Exposure> {
-  var related = Set<FactId>(), found = Map<AnalystId, Exposure>()
-  for company in companies {
-    related.extend(state.facts.all_with_key(it => it.company, company).keys())
+fn exposures_to(state: State, companies: [CompanyCode]) -> Map<AnalystId, Exposure> {
+  var related = Map<FactId, BitSet>(), found = Map<AnalystId, Exposure>()
+  for position, company in companies {
+    for id in state.facts.all_with_key(it => it.company, company).keys() {
+      related.get_or_insert(id, BitSet()).add(position)
+    }
   }
 
-  for id in related {
+  for id, at_stake in related {
     if not knowledge.is_confidential(state, id) { continue }
-    fact = knowledge.stored_fact(state, id)
-    at_stake = Set.of(fact.companies).intersection(companies)
+    deal = knowledge.stored_fact(state, id).deal
     for analyst in knowledge.analysts_told(state, id) {
       edit exposure = found.get_or_insert(analyst, Exposure {})
       exposure.companies.add_all(at_stake)
-      exposure.deals.add(fact.deal)
+      exposure.deals.add(deal)
     }
   }
 
@@ -107,11 +108,11 @@ fn exposures_to(state: State, companies: Set<CompanyCode>) -> Map<AnalystId, Exp
 fn team_restrictions(
   analysts: [(AnalystId, Analyst)],
   exposures: Map<AnalystId, Exposure>,
-) -> Map<Team, Set<CompanyCode>> {
-  var by_team = Map<Team, Set<CompanyCode>>()
+) -> Map<Team, BitSet> {
+  var by_team = Map<Team, BitSet>()
   for (id, analyst) in analysts {
     exposure = exposures.get(id) else continue
-    by_team.get_or_insert(analyst.team, Set()).add_all(exposure.companies)
+    by_team.get_or_insert(analyst.team, BitSet()).add_all(exposure.companies)
   }
 
   by_team
