@@ -7,6 +7,7 @@ import server/verbs { Verbs }
 import ./listing { Listing, Paging }
 import ./records { Clearance, ClearanceId, ClearanceKind, FactId, FactIds, Note, Stamp }
 import ./state { database, event_time, stamp, State }
+import ./terms
 
 pub fn add_routes(edit router: http.Router<Text>) {
   router.write("POST /announcements", announce)
@@ -39,6 +40,11 @@ fn view(state: State, id: ClearanceId, clearance: Clearance) -> ClearanceView {
 
 // A fact may be cleared again, since a full announcement often repeats a partial one.
 fn save(edit state: State, edit tx: Tx, clearance: Clearance) -> Response {
+  // It changes nothing for a fact that it doesn't name.
+  claim every fact: FactId {
+    clearance.facts.has(fact) or terms.is_cleared(state, fact) == terms.is_cleared(old state, fact)
+  }
+
   if not clearance.facts.all(id => state.facts.has(id)) {
     fail error.bad_request("One of those isn't a fact.", code: "unknown_fact")
   }

@@ -1,6 +1,7 @@
 // What the records say about who knows what. Nothing here is stored, so it can't go out of date.
 import ./records { AnalystId, Briefing, BriefingId, Clearance, Fact, FactId }
 import ./state { State }
+import ./terms
 
 // What she was told at this briefing, after its corrections.
 pub fn told_at(
@@ -9,12 +10,33 @@ pub fn told_at(
   briefing: Briefing,
   analyst: AnalystId,
 ) -> List<FactId> {
+  claim every fact: FactId {
+    result.has(fact)
+      == (briefing.facts.has(fact) and state.strikes.row((id, analyst, fact)) is none)
+  }
+
   briefing.facts.filter(fact => not state.strikes.has((id, analyst, fact)))
 }
 
 pub fn facts_told(state: State, analyst: AnalystId) -> Set<FactId> {
+  claim every fact: FactId { result.has(fact) == terms.was_told(state, analyst, fact) }
+
   briefings = state.briefings.all_with_key(it => it.analyst, analyst).to_list()
-  Set.of(briefings.flat_map(((id, briefing)) => told_at(state, id, briefing, analyst)))
+  var told = Set<FactId>()
+  for done, (id, briefing) in briefings {
+    invariant every fact in told { terms.was_told(state, analyst, fact) }
+    invariant every i in 0..done {
+      every fact: FactId {
+        if terms.tells(state, briefings[i].0, analyst, fact) { told.has(fact) }
+      }
+    }
+
+    here = told_at(state, id, briefing, analyst)
+    prove every fact: FactId { here.has(fact) == terms.tells(state, id, analyst, fact) }
+    told.extend(here)
+  }
+
+  told
 }
 
 pub fn analysts_told(state: State, fact: FactId) -> Set<AnalystId> {
@@ -39,21 +61,30 @@ pub type Status = confidential | public | stale
 
 // A stale fact that's announced after all is public.
 pub fn status_of(state: State, fact: FactId) -> Status {
+  if is_confidential(state, fact) { return :confidential }
   found = clearances_of(state, fact)
-  if found.is_empty() { return :confidential }
   if found.any(clearance => clearance.kind is :announcement) { :public } else { :stale }
 }
 
 pub fn is_confidential(state: State, fact: FactId) -> Bool {
-  status_of(state, fact) is :confidential
+  claim result == not terms.is_cleared(state, fact)
+
+  state.clearances
+    .all_with_key(it => it.fact, fact)
+    .keys()
+    .all(id => state.withdrawals.has((id, fact)))
 }
 
 // The facts that she was told and that are still confidential.
 pub fn facts_held(state: State, analyst: AnalystId) -> List<FactId> {
+  claim every fact: FactId { result.has(fact) == terms.holds(state, analyst, fact) }
+
   facts_told(state, analyst).keys().filter(fact => is_confidential(state, fact))
 }
 
 // For an id that comes from another row.
 pub fn stored_fact(state: State, id: FactId) -> Fact {
+  claim state.facts.row(id) == some(result)
+
   state.facts.get(id) else panic("a fact is never removed")
 }

@@ -8,22 +8,71 @@ import ./knowledge
 import ./records { AnalystId, CompanyCode, FactId }
 import ./release { Outlook, Release }
 import ./state { database, State }
+import ./terms
 
 pub fn add_routes(edit router: http.Router<Text>) {
   router.read("GET /analysts/:analyst/restrictions", show)
   router.read("GET /me/restrictions", show_own)
 }
 
+type ByCompany = Map<CompanyCode, Set<FactId>>
+
 // Returns each company that she's restricted on, with the facts that keep her there.
-pub fn restrictions_of(state: State, analyst: AnalystId) -> Map<CompanyCode, Set<FactId>> {
-  var found = Map<CompanyCode, Set<FactId>>()
-  for id in knowledge.facts_held(state, analyst) {
-    for company in knowledge.stored_fact(state, id).companies {
-      found.get_or_insert(company, Set()).add(id)
+fn restrictions_of(state: State, analyst: AnalystId) -> ByCompany {
+  claim every company: CompanyCode {
+    result.has(company) == terms.is_restricted(state, analyst, company)
+  }
+
+  claim every company: CompanyCode {
+    every fact: FactId {
+      is_filed(result, company, fact)
+        == (terms.holds(state, analyst, fact) and terms.is_about(state, fact, company))
     }
   }
 
+  var found = ByCompany()
+  held = knowledge.facts_held(state, analyst)
+  for done, id in held {
+    invariant every company: CompanyCode {
+      if found.has(company) { terms.is_restricted(state, analyst, company) }
+    }
+
+    invariant every company: CompanyCode {
+      every fact: FactId {
+        is_filed(found, company, fact)
+          == (held[..done].has(fact) and terms.is_about(state, fact, company))
+      }
+    }
+
+    prove terms.holds(state, analyst, id)
+    companies = knowledge.stored_fact(state, id).companies
+    prove every company: CompanyCode {
+      companies.has(company) == terms.is_about(state, id, company)
+    }
+
+    file_under(edit found, companies, id)
+  }
+
   found
+}
+
+spec fn is_filed(found: ByCompany, company: CompanyCode, fact: FactId) -> Bool {
+  found.get(company) is some(facts) and facts.has(fact)
+}
+
+fn file_under(edit found: ByCompany, companies: [CompanyCode], id: FactId) {
+  claim every company: CompanyCode {
+    found.has(company) == ((old found).has(company) or companies.has(company))
+  }
+
+  claim every company: CompanyCode {
+    every fact: FactId {
+      is_filed(found, company, fact)
+        == (is_filed(old found, company, fact) or (fact == id and companies.has(company)))
+    }
+  }
+
+  for company in companies { found.get_or_insert(company, Set()).add(id) }
 }
 
 fn release_from(state: State, held: [FactId], today: Date) -> Release {

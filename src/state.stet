@@ -16,6 +16,8 @@ pub data FactIndexes { deal: store.Index<DealId>, company: store.Index<CompanyCo
 
 FactIndexes is store.Indexes<FactId, Fact> {
   fn add_keys(edit self, _id: FactId, fact: Fact) {
+    claim every id: DealId { @deal.has(id) == ((old @deal).has(id) or id == fact.deal) }
+
     @deal.add(fact.deal)
     for code in fact.companies { @company.add(code) }
   }
@@ -30,6 +32,20 @@ pub data BriefingIndexes {
 
 BriefingIndexes is store.Indexes<BriefingId, Briefing> {
   fn add_keys(edit self, _id: BriefingId, briefing: Briefing) {
+    claim every id: DealId {
+      @deal.has(id) == ((old @deal).has(id) or id == briefing.deal)
+    }
+
+    claim every id: AnalystId {
+      @analyst.has(id) == ((old @analyst).has(id) or briefing.analysts.has(id))
+    }
+
+    claim every key: (DealId, AnalystId) {
+      @deal_and_analyst.has(key)
+        == ((old @deal_and_analyst).has(key)
+          or (key.0 == briefing.deal and briefing.analysts.has(key.1)))
+    }
+
     @deal.add_amount(briefing.deal, briefing.tellings())
     for id in briefing.facts { @fact.add(id) }
     for id in briefing.analysts {
@@ -43,6 +59,10 @@ pub data ClearanceIndexes { fact: store.Index<FactId> }
 
 ClearanceIndexes is store.Indexes<ClearanceId, Clearance> {
   fn add_keys(edit self, _id: ClearanceId, clearance: Clearance) {
+    claim every id: FactId {
+      @fact.has(id) == ((old @fact).has(id) or clearance.facts.has(id))
+    }
+
     for id in clearance.facts { @fact.add(id) }
   }
 }
@@ -140,7 +160,8 @@ pub State is saved_state.Stored {
       new_fact is some(now) and now == Fact { ..was, expected_on: now.expected_on }
     })
 
-    tx.guard_rule("only a fact's forecast can change", facts_are_fixed)
+    kept_facts_are_fixed = tx.keeps_rule("only a fact's forecast can change", facts_are_fixed)
+    proved require kept_facts_are_fixed
 
     only_grows = briefings.all_old_rows(before.briefings, _ => false)
       and clearances.all_old_rows(before.clearances, _ => false)
@@ -149,12 +170,14 @@ pub State is saved_state.Stored {
       and documents.all_old_rows(before.documents, _ => false)
       and contents.all_old_rows(before.contents, _ => false)
       and insider_lists.all_old_rows(before.insider_lists, _ => false)
-    tx.guard_rule("history is never changed or removed", only_grows)
+    kept_only_grows = tx.keeps_rule("history is never changed or removed", only_grows)
+    proved require kept_only_grows
 
     readings_stand = strikes.all_changes(before.strikes, ((id, _, _), _, _) => {
       briefings.get(id) is some(briefing) and briefing.document is none
     })
 
-    tx.guard_rule("a reading can't be corrected away", readings_stand)
+    kept_readings_stand = tx.keeps_rule("a reading can't be corrected away", readings_stand)
+    proved require kept_readings_stand
   }
 }

@@ -1,0 +1,41 @@
+// The words that claims use, defined from the stored rows alone. None of this is ever run, and it
+// calls none of the code that it judges.
+import ./records { AnalystId, BriefingId, ClearanceId, CompanyCode, FactId }
+import ./state { State }
+
+// This briefing names her and the fact, and no correction says otherwise.
+pub spec fn tells(state: State, id: BriefingId, analyst: AnalystId, fact: FactId) -> Bool {
+  state.briefings.row(id) is some(briefing)
+    and briefing.analysts.has(analyst)
+    and briefing.facts.has(fact)
+    and state.strikes.row((id, analyst, fact)) is none
+}
+
+pub spec fn was_told(state: State, analyst: AnalystId, fact: FactId) -> Bool {
+  any id: BriefingId { tells(state, id, analyst, fact) }
+}
+
+// This announcement or declaration names the fact, and no correction says otherwise.
+pub spec fn clears(state: State, id: ClearanceId, fact: FactId) -> Bool {
+  state.clearances.row(id) is some(clearance)
+    and clearance.facts.has(fact)
+    and state.withdrawals.row((id, fact)) is none
+}
+
+pub spec fn is_cleared(state: State, fact: FactId) -> Bool {
+  any id: ClearanceId { clears(state, id, fact) }
+}
+
+pub spec fn holds(state: State, analyst: AnalystId, fact: FactId) -> Bool {
+  was_told(state, analyst, fact) and not is_cleared(state, fact)
+}
+
+pub spec fn is_about(state: State, fact: FactId, company: CompanyCode) -> Bool {
+  state.facts.row(fact) is some(row) and row.companies.has(company)
+}
+
+pub spec fn is_restricted(state: State, analyst: AnalystId, company: CompanyCode) -> Bool {
+  any fact: FactId {
+    holds(state, analyst, fact) and is_about(state, fact, company)
+  }
+}
