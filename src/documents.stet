@@ -14,6 +14,7 @@ import ./records {
 }
 import ./seats
 import ./state { database, stamp, State }
+import ./terms
 
 pub fn add_routes(edit router: http.Router<Text>) {
   // JSON's escapes can make the contents six times as long.
@@ -108,6 +109,11 @@ pub fn read_as_analyst(
   new_id: BriefingId,
   now: Stamp,
 ) -> Text? {
+  claim (result is not none)
+    == ((old state).documents.row(id) is some(opened)
+      and terms.is_seated(old state, opened.deal, analyst)
+      and every fact in opened.facts { terms.was_told(old state, analyst, fact) })
+
   document = try state.documents.get(id)
   if not may_open(state, analyst, knowledge.facts_told(state, analyst), document) { return none }
 

@@ -6,6 +6,20 @@ pub type Release = free | on(Date) | overdue | undated
 // Takes the forecast of each fact that still holds her. She's released with the last of them, so
 // there's no date to give if any has none, or is still confidential after its day.
 pub fn expected(forecasts: [Date?], today: Date) -> Release {
+  claim (result is :free) == forecasts.is_empty()
+  claim (result is :on(_))
+    == (forecasts.size > 0
+      and every forecast in forecasts { forecast is some(day) and not day.is_before(today) })
+  claim if result is :on(date) {
+    any forecast in forecasts { forecast is some(day) and not day.is_before(date) }
+  }
+
+  // She isn't promised a day that has passed, or one on which a fact is expected to hold her still.
+  claim if result is :on(date) {
+    not date.is_before(today)
+      and every forecast in forecasts { forecast is some(day) and not day.is_after(date) }
+  }
+
   if forecasts.is_empty() { return :free }
   if forecasts.any(forecast => forecast is some(day) and day.is_before(today)) { return :overdue }
 

@@ -76,6 +76,11 @@ fn file_under(edit found: ByCompany, companies: [CompanyCode], id: FactId) {
 }
 
 fn release_from(state: State, held: [FactId], today: Date) -> Release {
+  claim (result is :free) == held.is_empty()
+  claim if result is :on(date) {
+    not date.is_before(today) and every id in held { terms.is_expected_by(state, id, date) }
+  }
+
   release.expected(held.map(id => knowledge.stored_fact(state, id).expected_on), today)
 }
 
@@ -92,15 +97,57 @@ Restriction is Json { writes_null = true }
 data Standing { outlook: Outlook, expected_release: Date?, restrictions: List<Restriction> }
 Standing is Json { writes_null = true }
 
+fn describe(
+  state: State,
+  company: CompanyCode,
+  held: [FactId],
+  today: Date,
+  shows_facts: Bool,
+) -> Restriction {
+  claim result.company == company
+  claim shows_facts or result.facts is none
+  claim if result.expected_release is some(date) {
+    not date.is_before(today) and every id in held { terms.is_expected_by(state, id, date) }
+  }
+
+  end = release_from(state, held, today)
+  facts = if shows_facts { some(some(copy held)) } else { none }
+  Restriction { company, outlook: end.outlook(), expected_release: end.date(), facts }
+}
+
 fn standing(state: State, analyst: AnalystId, today: Date, shows_facts: Bool) -> Standing {
+  claim fails == (state.analysts.row(analyst) is none)
+  claim if succeeds {
+    every company: CompanyCode {
+      terms.is_restricted(state, analyst, company)
+        == any shown in result.restrictions { shown.company == company }
+    }
+  }
+
+  claim if succeeds and result.expected_release is some(date) {
+    not date.is_before(today) and every fact: FactId {
+      if terms.holds(state, analyst, fact) { terms.is_expected_by(state, fact, date) }
+    }
+  }
+
+  claim if succeeds {
+    every shown in result.restrictions {
+      if shown.expected_release is some(date) {
+        not date.is_before(today) and every fact: FactId {
+          if terms.holds(state, analyst, fact) and terms.is_about(state, fact, shown.company) {
+            terms.is_expected_by(state, fact, date)
+          }
+        }
+      }
+    }
+  }
+
   _ = error.found(state.analysts.get(analyst))
-  var restrictions = restrictions_of(state, analyst).map((company, held) => {
-    end = release_from(state, held.keys(), today)
-    facts = if shows_facts { some(some(held.keys())) } else { none }
-    Restriction { company, outlook: end.outlook(), expected_release: end.date(), facts }
+  found = restrictions_of(state, analyst)
+  restrictions = found.keys().sorted().map(company => {
+    describe(state, company, found[company].keys(), today, shows_facts)
   })
 
-  restrictions.sort_by(restriction => restriction.company[..])
   last = release_from(state, knowledge.facts_held(state, analyst), today)
   Standing { outlook: last.outlook(), expected_release: last.date(), restrictions }
 }

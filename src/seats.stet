@@ -9,6 +9,7 @@ import ./knowledge
 import ./listing { Listing, Paging }
 import ./records { AnalystId, DealId, Seat, Stamp, Stint }
 import ./state { database, stamp, State }
+import ./terms
 
 pub fn add_routes(edit router: http.Router<Text>) {
   router.write("PUT /deals/:deal/members/:analyst", join)
@@ -43,13 +44,18 @@ fn join(caller: Staff<Text>, request: Request, deal: DealId, analyst: AnalystId)
 fn leave(caller: Staff<Text>, request: Request, deal: DealId, analyst: AnalystId) -> Response {
   database.write(request, caller, (state, tx) => {
     tx.allow_when_full()
-    now = stamp(tx)
-    if not state.seats.update((deal, analyst), seat => seat.leave(now)) { fail error.not_found() }
+    if not state.seats.has((deal, analyst)) { fail error.not_found() }
+    leave_all(edit state, [(deal, analyst)], stamp(tx))
     http.empty(204)
   })
 }
 
 pub fn leave_all(edit state: State, keys: [(DealId, AnalystId)], now: Stamp) {
+  claim every key in keys { not terms.is_seated(state, key.0, key.1) }
+
+  // So leaving lifts no restriction.
+  claim identical(state, State { ..old state, seats: state.seats })
+
   for key in keys { _ = state.seats.update(key, seat => seat.leave(now)) }
 }
 

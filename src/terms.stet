@@ -1,6 +1,7 @@
 // The words that claims use, defined from the stored rows alone. None of this is ever run, and it
 // calls none of the code that it judges.
-import ./records { AnalystId, BriefingId, ClearanceId, CompanyCode, FactId }
+import time { Date }
+import ./records { AnalystId, BriefingId, ClearanceId, CompanyCode, DealId, FactId }
 import ./state { State }
 
 // This briefing names her and the fact, and no correction says otherwise.
@@ -38,4 +39,12 @@ pub spec fn is_restricted(state: State, analyst: AnalystId, company: CompanyCode
   any fact: FactId {
     holds(state, analyst, fact) and is_about(state, fact, company)
   }
+}
+
+pub spec fn is_expected_by(state: State, fact: FactId, date: Date) -> Bool {
+  state.facts.row(fact) is some(row) and row.expected_on is some(day) and not day.is_after(date)
+}
+
+pub spec fn is_seated(state: State, deal: DealId, analyst: AnalystId) -> Bool {
+  state.seats.row((deal, analyst)) is some(seat) and seat.joined is not none
 }
