@@ -48,3 +48,40 @@ pub spec fn is_expected_by(state: State, fact: FactId, date: Date) -> Bool {
 pub spec fn is_seated(state: State, deal: DealId, analyst: AnalystId) -> Bool {
   state.seats.row((deal, analyst)) is some(seat) and seat.joined is not none
 }
+
+pub spec fn is_cleared_at(state: State, fact: FactId, at: Moment) -> Bool {
+  any id: ClearanceId {
+    clears(state, id, fact) and state.clearances.row(id) is some(clearance) and clearance.at == at
+  }
+}
+
+// She was told this fact at that time, at one of this deal's briefings.
+pub spec fn was_told_at(
+  state: State,
+  deal: DealId,
+  analyst: AnalystId,
+  fact: FactId,
+  at: Moment,
+) -> Bool {
+  any id: BriefingId {
+    tells(state, id, analyst, fact)
+      and state.briefings.row(id) is some(briefing)
+      and briefing.deal == deal
+      and briefing.at == at
+  }
+}
+
+// The same, before `end`, and nothing had cleared the fact by then.
+pub spec fn became_insider(
+  state: State,
+  deal: DealId,
+  analyst: AnalystId,
+  fact: FactId,
+  end: Moment,
+) -> Bool {
+  any at: Moment {
+    at < end and was_told_at(state, deal, analyst, fact, at) and every cleared: Moment {
+      if is_cleared_at(state, fact, cleared) { at <= cleared }
+    }
+  }
+}
