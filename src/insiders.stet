@@ -22,20 +22,9 @@ pub fn on_date(state: State, deal: DealId, date: Date) -> List<Insider> {
   cleared = clearing_times(state, deal, end)
   briefings = state.briefings.all_with_key(it => it.deal, deal).values()
   analysts = Set.of(briefings.flat_map(briefing => copy briefing.analysts))
-  prove every id: BriefingId {
-    if state.briefings.row(id) is some(briefing) and briefing.deal == deal {
-      briefings.has(briefing)
-    }
-  }
 
   prove every briefing in briefings {
     every analyst in briefing.analysts { analysts.has(analyst) }
-  }
-
-  prove every analyst: AnalystId {
-    every fact: FactId {
-      if terms.became_insider(state, deal, analyst, fact, end) { analysts.has(analyst) }
-    }
   }
 
   analysts.keys().filter_map(analyst => insider(state, deal, analyst, end, cleared))
@@ -73,7 +62,16 @@ fn insider(
 
   claim if result is some(listed) { is_on_record(state, deal, listed) }
 
-  facts = earliest(tellings(state, deal, analyst), end).filter_map((fact, told_at) => {
+  first_told = earliest(tellings(state, deal, analyst), end)
+
+  // If any telling came before the fact was cleared, then so did the first.
+  prove every fact: FactId {
+    if terms.became_insider(state, deal, analyst, fact, end) {
+      first_told.get(fact) is some(at) and at <= (cleared.get(fact) else at)
+    }
+  }
+
+  facts = first_told.filter_map((fact, told_at) => {
     cleared_at = cleared.get(fact)
     if cleared_at is some(at) and at < told_at { return none }
     some(InsideFact { fact, told_at, cleared_at })

@@ -44,13 +44,7 @@ fn restrictions_of(state: State, analyst: AnalystId) -> ByCompany {
       }
     }
 
-    prove terms.holds(state, analyst, id)
-    companies = knowledge.stored_fact(state, id).companies
-    prove every company: CompanyCode {
-      companies.has(company) == terms.is_about(state, id, company)
-    }
-
-    file_under(edit found, companies, id)
+    file_under(edit found, knowledge.stored_fact(state, id).companies, id)
   }
 
   found
