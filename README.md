@@ -2,5 +2,96 @@
 
 A bank service that records which confidential facts each analyst has been told, and lifts the resulting restrictions only as those facts become public or stale.
 
+Compliance staff record a deal's **facts**, the **briefings** that pass them on, and the **announcements** and **stale declarations** that clear them. From those the service works out each analyst's restrictions and expected release date, issues dated insider lists, and suggests whom to brief next. NOTES.md has its rules, and the questions that the spec left open.
+
+## Running it
+
     stet build
     ADMIN_NAME=carol ADMIN_PASSWORD='a long password' tmp/main
+
+Those two settings make the first compliance officer. It listens on 127.0.0.1:8080 (`HOST`, `PORT`), and keeps its data, unencrypted, in data/ (`DATA`). Set `HOSTS` to its public names, and put TLS in front of it.
+
+In another shell, brief an analyst on two facts, and announce one of them:
+
+```sh
+field() { python3 -c "import json, sys; print(json.load(sys.stdin)['$1'])"; }
+api() { curl -s "127.0.0.1:8080$1" -H "Authorization: Bearer $TOKEN" ${2:+--json} ${2:+"$2"}; echo; }
+TOKEN=$(curl -s 127.0.0.1:8080/login --json '{"name":"carol","password":"a long password"}' | field token)
+
+api /companies '{"code":"ACME","name":"Acme plc"}'
+api /companies '{"code":"BOLT","name":"Bolt Inc"}'
+ANN=$(api /analysts '{"login":"ann","name":"Ann Lee","team":"industrials"}' | field id)
+DEAL=$(api /deals '{"name":"Project Heron"}' | field id)
+BID=$(api /deals/$DEAL/facts '{"summary":"Bolt will bid for Acme","companies":["ACME","BOLT"]}' | field id)
+LOAN=$(api /deals/$DEAL/facts '{"summary":"Bolt will borrow","companies":["BOLT"],"expected_on":"2030-06-01"}' | field id)
+
+api /deals/$DEAL/suggestions
+api /deals/$DEAL/briefings '{"analysts":["'$ANN'"],"facts":["'$BID'","'$LOAN'"]}'
+api /announcements '{"facts":["'$BID'"],"source":"Press release"}'
+api /analysts/$ANN/restrictions   # only BOLT is left, until 2030-06-01
+api /deals/$DEAL/insider-lists '{}'
+```
+
+## The API
+
+Bodies are JSON, and `?` marks an optional field. A date is `2027-03-01`, and a time (`at`) is RFC 3339. It defaults to now, and may be earlier. An error is `{"error", "message"}`. A list is `{"items", "next"}`, and takes `?limit=` and `?from=NEXT`. Send an `idempotency-key` header to make a write safe to retry.
+
+| Anyone | |
+|-|-|
+| `POST /password` `{code, password}` | Uses an invitation's code to choose a password |
+| `POST /login` `{name, password}`, `POST /logout` | Gives and ends a bearer token |
+| `GET /healthz` | Readiness |
+
+| An analyst | |
+|-|-|
+| `GET /me/restrictions` | Her companies, and when she can expect to be released |
+| `GET /me/documents` | Those of deals that she's on, if she was briefed on every fact in them |
+| `POST /documents/:id/open` | Its contents. Facts that she reads for the first time are recorded as a briefing |
+
+| Compliance staff | |
+|-|-|
+| `POST /analysts` `{login, name, team}`, `POST /officers` `{login}` | Adds a person, and returns the `code` to hand them |
+| `GET /analysts`, `PUT /analysts/:id` `{name, team}`, `GET /accounts` | People. A record's `recorded.by` is an account's id |
+| `POST /accounts/:id/reset`, `/disable`, `/enable` | A reset returns a new `code`. Disabling takes her off every deal |
+| `POST`, `GET /companies` `{code, name}` | A code is in capitals, such as a ticker |
+| `POST`, `GET /deals` `{name}` | |
+| `POST /deals/:id/abandon` `{reason, expected_stale_on?}` | Takes everyone off it, and replaces its facts' forecasts. It releases nobody |
+| `POST`, `GET /deals/:id/facts` `{summary, companies, expected_on?}` | `expected_on` forecasts when it will be public or stale |
+| `PUT /facts/:id/forecast` `{expected_on?}` | Moves or removes that forecast |
+| `POST`, `GET /deals/:id/briefings` `{analysts, facts, at?}` | Each analyst was told each fact |
+| `POST /announcements` `{facts, source, at?}` | Makes those facts public |
+| `POST /stale-declarations` `{facts, reason}` | Declares those facts stale |
+| `GET /facts/:id/clearances` | The announcements and declarations that name it |
+| `POST`, `GET /briefings/:id/corrections` `{analyst, facts, reason}` | She wasn't told those facts there |
+| `POST`, `GET /clearances/:id/corrections` `{facts, reason}` | It shouldn't have named those facts |
+| `GET /analysts/:id/restrictions` | As she sees them, with the facts that hold her |
+| `PUT`, `DELETE /deals/:id/members/:analyst`, `GET /deals/:id/members` | She can join once she's been briefed |
+| `POST`, `GET /deals/:id/documents` `{title, facts, contents}`, `GET /documents/:id` | Text, with the facts that it reveals |
+| `POST /deals/:id/insider-lists` `{date?, reason?}` | Issues a list, for today by default |
+| `GET /deals/:id/insider-lists`, `…/:date`, `…/:date/:version` | Every version, a date's latest, or one version |
+| `GET /deals/:id/suggestions?fact=&team=&limit=` | Analysts who aren't on the deal, by fewest `new_restrictions` and then `new_to_team`. Repeat `fact`, or leave it out for all |
+
+**Release dates.** `outlook` is `dated` if `expected_release` has a date, which is the latest forecast of the facts that hold her. It's `overdue` if one of those forecasts has passed, or else `undated` if one is missing. It's `free` if nothing holds her.
+
+**Correcting an insider list.** Record the briefing that was missed, or correct the one that was wrong. The list then shows `"matches_records": false`. Issue it again for the same date with a `reason`, and it gets a new version beside the old one.
+
+**Limits.** A deal has up to 200 facts, of 20 companies each. A briefing has up to 100 analysts, and a deal's briefings up to 200,000 pairs of an analyst and a fact. A document has up to 250,000 bytes. All data is held in memory as well as on disk.
+
+## What's proved, and what's tested
+
+The proofs trust the store's library. They're about the functions that work out each answer, so the handlers that call them, and the JSON, are tested.
+
+**Proved**
+- An analyst is shown as restricted on a company exactly when she was told a fact about it that no announcement or stale declaration has cleared, allowing for corrections. Taking her off a deal lifts no restriction.
+- Saving an announcement or a declaration changes nothing about whether any other fact is cleared.
+- A release date is never in the past, and never before the forecast of a fact that holds her. No date is given while one of those facts has no forecast.
+- She can open a document exactly when she's on its deal and was told every fact in it. Once she's taken off the deal, she no longer counts as on it. The only other code that reads a document's contents is compliance's own route.
+- The insiders for a date include everyone who had been told a still confidential fact at one of the deal's briefings by the end of that day. Each time given for them is that of a briefing or a clearance that stands.
+- No route changes or removes an insider list, a briefing, a clearance, a correction or a document, or changes anything of a fact but its forecast. No correction is ever made to a record of reading.
+
+**Checked on every write:** only compliance staff change the records, apart from an analyst's own reading.
+
+**Only tested**
+- The suggestions; that a list leaves out those who were told after a fact was cleared, and shows who is no longer inside; that a reading is recorded; and what abandoning a deal or disabling an account does. Most of that is compared with a plain model, on generated histories.
+- Who may call each route, and that analysts learn nothing of each other.
+- Requests that race, crashes and disk faults, and the largest deal on the built server.
