@@ -141,6 +141,5 @@ fn open(caller: SignedIn<Text>, request: Request, document: DocumentId) -> Respo
     new_id = BriefingId(tx.new_id())
     contents = read_as_analyst(edit state, AnalystId(tx.user_id), document, new_id, stamp(tx))
     http.json_of(200, Opened { contents: error.found(contents) })
-      .header("cache-control", "no-store")
   })
 }
