@@ -1,0 +1,116 @@
+// Each scene runs twice, with one secret and without it. Everything that Bo or a stranger is sent
+// has to be the same in both, byte for byte.
+import json
+import server/scenarios { anonymous, Reply }
+import server/two_worlds
+import ./helpers { briefing_json, Desk, hire, Person, with_server }
+
+with scenarios
+
+// Bo and Ann are both on Heron, and know `shared`. Only Ann knows Heron's `price`, which is still
+// confidential, and its `loan`, which is public. Bo has nothing to do with Otter, though its `bid`
+// is about a company that he's restricted on.
+data Scene {
+  desk: Desk,
+  ann: Person,
+  bo: Person,
+  heron: Text,
+  otter: Text,
+  shared: Text,
+  price: Text,
+  loan: Text,
+  bid: Text,
+  joint_briefing: Text,
+  announcement: Text,
+  price_memo: Text,
+}
+
+fn set_up() -> Scene {
+  desk = Desk()
+  (ann, bo) = (hire(desk.carol, "ann"), hire(desk.carol, "bo"))
+  (heron, otter) = (desk.open_deal(), desk.open_deal())
+  shared = desk.add_fact(heron, ["ACME"], "2027-04-01")
+  (price, loan) = (desk.add_fact(heron, ["ACME", "BOLT"]), desk.add_fact(heron, ["ACME"]))
+  bid = desk.add_fact(otter, ["ACME", "CORE"], "2027-06-01")
+  joint_briefing = desk.brief(heron, [ann.id, bo.id], [shared])
+  _ = desk.brief(heron, [ann.id], [price, loan])
+  for person in [ann, bo] { expect desk.join(heron, person.id).status() == 204 }
+  announcement = desk.announce([loan])
+  price_memo = desk.add_document(heron, [shared, price])
+  _ = desk.add_document(heron, [shared])
+  Scene {
+    desk,
+    ann,
+    bo,
+    heron,
+    otter,
+    shared,
+    price,
+    loan,
+    bid,
+    joint_briefing,
+    announcement,
+    price_memo,
+  }
+}
+
+// A scene takes a long time, so each has several steps, none of which undoes another.
+type Secret = deals | facts | clearances | corrections | documents
+
+fn Scene.make(self, secret: Secret) -> Reply {
+  match secret {
+    :deals => {
+      _ = @desk.open_deal()
+      _ = @desk.brief(@otter, [@ann.id], [@bid])
+      expect @desk.join(@otter, @ann.id).status() == 204
+      expect @desk.leave(@heron, @ann.id).status() == 204
+      @desk.abandon(@otter, "2027-09-01")
+      @desk.issue(@heron, "2027-03-01")
+    }
+    :facts => {
+      _ = @desk.carol.put("/facts/{@price}/forecast", `{"expected_on":"2027-09-01"}`)
+      @desk.carol.post("/deals/{@heron}/facts", `{"summary":"A sale","companies":["ACME"]}`)
+    }
+    :clearances => {
+      _ = @desk.declare_stale([@bid])
+      body = json.object().put("source", "RNS").put("facts", [@price])
+      @desk.carol.post("/announcements", body.finish())
+    }
+    :corrections => {
+      expect @desk.withdraw(@announcement, [@loan]).status() == 204
+      @desk.strike(@joint_briefing, @ann.id, [@shared])
+    }
+    :documents => {
+      expect @ann.open(@price_memo).status() == 200
+      _ = @desk.add_document(@otter, [@bid])
+      body = json.object().put("title", "Price").put("facts", [@price]).put("contents", "430p")
+      @desk.carol.post("/deals/{@heron}/documents", body.finish())
+    }
+  }
+}
+
+test "an analyst can't tell what was recorded about others" {
+  set_time_limit(5m)
+  secret = each(Secret.all)
+  two_worlds.run(with_server, worlds => {
+    scene = set_up()
+    Scene { desk, ann, bo, .. } = scene
+    outsiders = [bo.client, anonymous()]
+    made = worlds.secretly(owner: desk.carol, outsiders, () => scene.make(secret))
+    expect made.status() < 300
+
+    // The ids that he's shown of later records mustn't count the hidden ones.
+    later_deal = desk.open_deal()
+    later_fact = desk.add_fact(later_deal, ["BOLT"])
+    _ = desk.brief(later_deal, [bo.id], [later_fact])
+    _ = desk.join(later_deal, bo.id)
+    expect bo.open(desk.add_document(later_deal, [later_fact])).status() == 200
+
+    first_page = bo.client.get("/me/documents?limit=1")
+    _ = bo.client.get("/me/documents?limit=1&from={first_page.text_at("next")}")
+    _ = bo.open(if secret is :documents { made.text_at("id") } else { scene.price_memo })
+    for outsider in outsiders {
+      _ = Desk { carol: outsider }.strike(scene.joint_briefing, ann.id, [scene.shared])
+    }
+  })
+}
