@@ -1,25 +1,38 @@
 // Runs generated histories on the server and on a plain model of the spec, and compares the two.
 // The model calls none of the server's code.
 import time { Date }
-import server/scenarios { day, kill, start, wait }
-import ./helpers { column, Desk, hire, Person, with_server }
+import server/scenarios { day, kill, Reply, start, wait }
+import ./helpers { column, Desk, hire, logged_in, Person, with_server }
 
 with scenarios
 
-table Who | team: Str {
-  ann     | "tech"
-  bo      | "tech"
-  cy      | "energy"
+type Team = tech | energy
+
+table Who | team: Team {
+  ann     | :tech
+  bo      | :tech
+  cy      | :energy
 }
 
-type Project = heron | otter
+type Project = heron | otter | wren
 
-// Each has a document of its own.
 table Secret | project: Project | first: Str | second: Str {
   bid        | :heron           | "ACME"     | "BOLT"
   price      | :heron           | "ACME"     | "ACME"
   loan       | :otter           | "BOLT"     | "CORE"
+  rate       | :otter           | "CORE"     | "CORE"
+  sale       | :wren            | "ACME"     | "CORE"
 }
+
+// A document, and the facts in it.
+table Paper  | first: Secret | second: Secret {
+  bid_memo   | :bid          | :bid
+  heron_pack | :bid          | :price
+  rate_memo  | :rate         | :rate
+  otter_pack | :loan         | :rate
+}
+
+fn Paper.secrets(self) -> List<Secret> { Secret.all.filter(it => it == @first or it == @second) }
 
 const companies: List<Text> = ["ACME", "BOLT", "CORE"]
 
@@ -27,33 +40,52 @@ const companies: List<Text> = ["ACME", "BOLT", "CORE"]
 type PastDay = Int where 0 <= it <= 2
 type NearDay = Int where 2 <= it <= 6
 
+// One, two or three of them, which needn't differ.
+data Few<T> { first: T, second: T?, third: T? }
+
+fn Few.list<T: Copy + Plain>(self) -> List<T> {
+  [some(@first), @second, @third].filter_map(it => it)
+}
+
+type Limit = Int where 1 <= it <= 3
+type Chosen = List<Secret> where it.size <= 3
+data Query { facts: Chosen, team: Team?, limit: Limit? }
+
 type Action =
-  | brief(Who, Secret, PastDay?)
-  | bring_on(Who, Secret)
+  | brief(Few<Who>, Few<Secret>, PastDay?)
+  | join(Who, Project)
+  | bring_on(Who, Paper, then_opens: Bool)
   | leave(Who, Project)
-  | open(Who, Secret)
-  | announce(Secret, PastDay?)
-  | declare_stale(Secret)
-  | strike(u8)
-  | withdraw(u8)
-  | forecast(Secret, NearDay?)
+  | open(Who, Paper)
+  | announce(Few<Secret>, PastDay?)
+  | declare_stale(Few<Secret>)
+  | strike(u8, is_whole: Bool)
+  | withdraw(u8, is_whole: Bool)
+  | forecast(Few<Secret>, NearDay?)
   | abandon(Project, NearDay?)
+  | disable_or_enable(Who)
+  | suggest(Project, Query)
   | next_day
   | crash
 
 type Actions = List<Action> where it.size <= 24
 
-// A time is a day, and a count of the actions so far. Backdated events are at the start of the day.
-data Told { who: Who, secret: Secret, at: (Int, Int), id: Text? }
-data Cleared { secret: Secret, at: (Int, Int), id: Text }
+// A day, and a count of the actions so far. Backdated events are at the start of the day.
+type Time = (Int, Int)
+
+// A reading has no id, since it can't be corrected.
+data Told { who: Who, secret: Secret, at: Time, id: Text? }
+data Cleared { secret: Secret, at: Time, id: Text }
 
 type Model {
-  now: (Int, Int) = (3, 1),
+  now: Time = (3, 0),
+  began: List<Moment> = [],  // when each action did
   told: List<Told> = [],
   cleared: List<Cleared> = [],
-  forecasts: List<Int?> = [none, none, none],
+  forecasts: List<Int?> = Secret.all.map(_ => none),
   on_deal: List<(Who, Project)> = [],
   abandoned: List<Project> = [],
+  disabled: List<Who> = [],
 }
 
 fn Model.knows(self, who: Who, secret: Secret) -> Bool {
@@ -64,35 +96,46 @@ fn Model.is_secret(self, secret: Secret) -> Bool { not @cleared.any(it => it.sec
 
 fn Secret.is_about(self, company: Str) -> Bool { company == @first or company == @second }
 
-fn Model.holding(self, who: Who, company: Str) -> List<Secret> {
-  Secret.all.filter(it => it.is_about(company) and @knows(who, it) and @is_secret(it))
+fn Project.secrets(self) -> List<Secret> { Secret.all.filter(it => it.project == self) }
+
+fn Model.held(self, who: Who) -> List<Secret> {
+  Secret.all.filter(it => @knows(who, it) and @is_secret(it))
 }
 
-fn Model.restricted_on(self, who: Who) -> List<Text> {
-  companies.filter(company => not @holding(who, company).is_empty())
+fn companies_of(secrets: [Secret]) -> List<Text> {
+  companies.filter(company => secrets.any(it => it.is_about(company)))
+}
+
+fn Model.restricted_on(self, who: Who) -> List<Text> { companies_of(@held(who)) }
+
+fn Model.may_open(self, who: Who, paper: Paper) -> Bool {
+  @on_deal.has((who, paper.first.project)) and paper.secrets().all(it => @knows(who, it))
 }
 
 fn date_of(days: Int) -> Text {
   "{Date.of(2027, 2, 26)?.plus_days(days) else panic("a near day")}"
 }
 
-fn Model.release_json(self, who: Who, company: Str) -> Text {
-  days = @holding(who, company).map(secret => @forecasts[Int(secret)] else -1)
-  if days.any(it => it < @now.0) { return "null" }
-  "\"{date_of(days.max() else panic("she holds a fact"))}\""
+// The outlook of someone who holds these facts, and the JSON of her expected release.
+fn Model.release(self, held: [Secret]) -> (Text, Text) {
+  days = held.filter_map(secret => @forecasts[Int(secret)])
+  if days.any(it => it < @now.0) { return ("overdue", "null") }
+  if days.size < held.size { return ("undated", "null") }
+  last = days.max() else return ("free", "null")
+  ("dated", "\"{date_of(last)}\"")
 }
 
-// Whether she's on the project's list for that day, and if so, whether she's still inside.
-fn Model.listing(self, who: Who, project: Project, date: Int) -> Bool? {
+// When she was first told it and when it was first cleared, if it's on her line for that day.
+fn Model.listing(self, who: Who, secret: Secret, date: Int) -> (Time, Time?)? {
+  cleared = @cleared.filter(it => it.secret == secret).map(it => it.at)
   counted = @told.filter(told => {
     told.who == who
-      and told.secret.project == project
+      and told.secret == secret
       and told.at.0 <= date
-      and not @cleared.any(it => it.secret == told.secret and it.at < told.at)
+      and not cleared.any(at => at < told.at)
   })
 
-  if counted.is_empty() { return none }
-  counted.any(told => not @cleared.any(it => it.secret == told.secret and it.at.0 <= date))
+  (try counted.map(it => it.at).min(), cleared.filter(at => at.0 <= date).min())
 }
 
 // The server's ids, in the order of the model's cases.
@@ -106,71 +149,115 @@ data Bank {
 
 fn open_bank() -> Bank {
   desk = Desk()
-  people = Who.all.map(who => hire(desk.carol, who.name, who.team))
+  people = Who.all.map(who => hire(desk.carol, who.name, who.team.name))
   deals = Project.all.map(_ => desk.open_deal())
   facts = Secret.all.map(it => desk.add_fact(deals[Int(it.project)], [it.first, it.second]))
-  documents = Secret.all.map(it => desk.add_document(deals[Int(it.project)], [facts[Int(it)]]))
+  documents = Paper.all.map(paper => {
+    desk.add_document(deals[Int(paper.first.project)], paper.secrets().map(it => facts[Int(it)]))
+  })
+
   Bank { desk, people, deals, facts, documents }
 }
 
+fn Bank.ids(self, secrets: [Secret]) -> List<Text> { secrets.map(it => @facts[Int(it)]) }
+
 fn midnight(date: PastDay?) -> Text? { "{date_of(try date)}T00:00:00Z" }
 
-fn Model.time_of(self, date: PastDay?) -> (Int, Int) { (date else return @now, 0) }
+fn Model.time_of(self, date: PastDay?) -> Time { (date else return @now, 0) }
 
-fn Model.apply(edit self, bank: Bank, action: Action) {
-  Bank { desk, people, deals, facts, documents } = bank
+// Reads a time that the server sent, which is in whole milliseconds.
+fn Model.time_in(self, reply: Reply, path: Str) -> Time? {
+  if reply.json_at(path) == "null" { return none }
+  text = reply.text_at(path)
+  at = time.parse(text) else panic("a time")
+  date = List.filled_by(@now.0 + 1, days => date_of(days)).find_where(it => text.starts_with(it))
+  step = if text.contains("T00:00:00") { 0 } else { @began.count(it => it.ms() <= at.ms()) }
+  (date else panic("a day of the scene"), step)
+}
+
+fn Model.apply(edit self, edit bank: Bank, action: Action) {
+  Bank { desk, people, deals, documents, .. } = bank
   match action {
-    :brief(who, secret, date) => {
-      (deal, fact) = (deals[Int(secret.project)], facts[Int(secret)])
-      id = desk.brief(deal, [people[Int(who)].id], [fact], midnight(date))
-      @told.push(Told { who, secret, at: @time_of(date), id })
+    :brief(hearers, drawn, date) => {
+      (group, project) = (hearers.list(), drawn.first.project)
+      secrets = drawn.list().filter(it => it.project == project)
+      analysts = group.map(who => people[Int(who)].id)
+      id = desk.brief(deals[Int(project)], analysts, bank.ids(secrets), midnight(date))
+      for who in Set.of(group) {
+        for secret in Set.of(secrets) { @told.push(Told { who, secret, at: @time_of(date), id }) }
+      }
     }
-    :bring_on(who, secret) => {
-      @apply(bank, :brief(who, secret, none))
-      status = desk.join(deals[Int(secret.project)], people[Int(who)].id).status()
-      expect status == if @abandoned.has(secret.project) { 409 } else { 204 }
-      if status == 204 { @on_deal.push((who, secret.project)) }
+    :join(who, project) => {
+      may_join = project.secrets().any(it => @knows(who, it))
+        and not @abandoned.has(project)
+        and not @disabled.has(who)
+      expect desk.join(deals[Int(project)], people[Int(who)].id).status()
+        == if may_join { 204 } else { 409 }
+      if may_join { @on_deal.push((who, project)) }
+    }
+    :bring_on(who, paper, then_opens) => {
+      secrets = Few<Secret> { first: paper.first, second: paper.second, third: none }
+      @step(edit bank, :brief(Few { first: who, second: none, third: none }, secrets, none))
+      @step(edit bank, :join(who, paper.first.project))
+      if then_opens { @step(edit bank, :open(who, paper)) }
     }
     :leave(who, project) => {
       _ = desk.leave(deals[Int(project)], people[Int(who)].id)
       @on_deal.retain(seat => seat != (who, project))
     }
-    :open(who, secret) => {
-      may_open = @on_deal.has((who, secret.project)) and @knows(who, secret)
-      expect people[Int(who)].open(documents[Int(secret)]).status()
-        == if may_open { 200 } else { 404 }
-      if may_open { @told.push(Told { who, secret, at: @now, id: none }) }
+    :open(who, paper) => {
+      expected = if @disabled.has(who) { 401 } else if @may_open(who, paper) { 200 } else { 404 }
+      expect people[Int(who)].open(documents[Int(paper)]).status() == expected
+      if expected == 200 {
+        for secret in paper.secrets() { @told.push(Told { who, secret, at: @now, id: none }) }
+      }
     }
-    :announce(secret, date) => {
-      id = desk.announce([facts[Int(secret)]], midnight(date))
-      @cleared.push(Cleared { secret, at: @time_of(date), id })
+    :announce(drawn, date) => {
+      secrets = drawn.list()
+      id = desk.announce(bank.ids(secrets), midnight(date))
+      for secret in Set.of(secrets) { @cleared.push(Cleared { secret, at: @time_of(date), id }) }
     }
-    :declare_stale(secret) => {
-      @cleared.push(Cleared { secret, at: @now, id: desk.declare_stale([facts[Int(secret)]]) })
+    :declare_stale(drawn) => {
+      secrets = drawn.list()
+      id = desk.declare_stale(bank.ids(secrets))
+      for secret in Set.of(secrets) { @cleared.push(Cleared { secret, at: @now, id }) }
     }
-    :strike(pick) => if not @told.is_empty() {
-      index = Int(pick) % @told.size
-      Told { who, secret, id, .. } = @told[index]
-      expect desk.strike(id else return, people[Int(who)].id, [facts[Int(secret)]]).status() == 204
-      @told.remove(index)
+    :strike(pick, is_whole) => {
+      spoken = @told.filter(it => it.id is not none)
+      Told { who, secret, id, .. } = spoken.get(Int(pick) % max(spoken.size, 1)) else return
+      wrong =
+        spoken.filter(it => it.id == id and it.who == who and (is_whole or it.secret == secret))
+      facts = bank.ids(wrong.map(it => it.secret))
+      expect desk.strike(id else panic("it has one"), people[Int(who)].id, facts).status() == 204
+      @told.retain(it => not wrong.has(it))
     }
-    :withdraw(pick) => if not @cleared.is_empty() {
-      mistake = @cleared.remove(Int(pick) % @cleared.size)
-      expect desk.withdraw(mistake.id, [facts[Int(mistake.secret)]]).status() == 204
+    :withdraw(pick, is_whole) => {
+      Cleared { secret, id, .. } = @cleared.get(Int(pick) % max(@cleared.size, 1)) else return
+      wrong = @cleared.filter(it => it.id == id and (is_whole or it.secret == secret))
+      expect desk.withdraw(id, bank.ids(wrong.map(it => it.secret))).status() == 204
+      @cleared.retain(it => not wrong.has(it))
     }
-    :forecast(secret, date) => {
+    :forecast(secrets, date) => for secret in secrets.list() {
       value = date.map(days => "\"{date_of(days)}\"") else "null"
-      _ = desk.carol.put("/facts/{facts[Int(secret)]}/forecast", "\{\"expected_on\":{value}}")
+      _ = desk.carol.put("/facts/{bank.facts[Int(secret)]}/forecast", "\{\"expected_on\":{value}}")
       @forecasts[Int(secret)] = date
     }
     :abandon(project, date) => if not @abandoned.has(project) {
       desk.abandon(deals[Int(project)], date.map(days => date_of(days)))
       @abandoned.push(project)
       @on_deal.retain(seat => seat.1 != project)
-      for secret in Secret.all.filter(it => it.project == project) {
-        @forecasts[Int(secret)] = date
-      }
+      for secret in project.secrets() { @forecasts[Int(secret)] = date }
     }
+    :disable_or_enable(who) => if @disabled.has(who) {
+      expect desk.carol.post("/accounts/{people[Int(who)].id}/enable", "").status() == 204
+      bank.people[Int(who)].client = logged_in(who.name)
+      @disabled.retain(it => it != who)
+    } else {
+      expect desk.carol.post("/accounts/{people[Int(who)].id}/disable", "").status() == 204
+      @disabled.push(who)
+      @on_deal.retain(seat => seat.0 != who)
+    }
+    :suggest(project, query) => @check_suggestions(bank, project, query)
     :next_day => {
       wait(day)
       @now.0 += 1
@@ -182,65 +269,119 @@ fn Model.apply(edit self, bank: Bank, action: Action) {
   }
 }
 
-fn Model.check_restrictions(self, bank: Bank) {
-  for who in Who.all {
-    shown = bank.people[Int(who)].client.get("/me/restrictions")
-    expect column(shown, "restrictions", "company") == @restricted_on(who)
-    for i, company in @restricted_on(who) {
-      expect shown.json_at("restrictions.{i}.expected_release") == @release_json(who, company)
-    }
+fn Model.step(edit self, edit bank: Bank, action: Action) {
+  wait(1s)
+  @began.push(Clock.now())
+  @now.1 += 1
+  @apply(edit bank, action)
+}
+
+fn Model.check_restrictions(self, bank: Bank, who: Who) {
+  person = bank.people[Int(who)]
+  shown = if @disabled.has(who) {
+    bank.desk.carol.get("/analysts/{person.id}/restrictions")
+  } else {
+    person.client.get("/me/restrictions")
   }
+
+  expect (shown.text_at("outlook"), shown.json_at("expected_release")) == @release(@held(who))
+  expect column(shown, "restrictions", "company") == @restricted_on(who)
+  for i, company in @restricted_on(who) {
+    line = "restrictions.{i}"
+    expect (shown.text_at("{line}.outlook"), shown.json_at("{line}.expected_release"))
+      == @release(@held(who).filter(it => it.is_about(company)))
+  }
+}
+
+fn Model.check_documents(self, bank: Bank, who: Who) {
+  shown = bank.people[Int(who)].client.get("/me/documents")
+  expect column(shown, "items", "id")
+    == Paper.all.filter(it => @may_open(who, it)).map(it => bank.documents[Int(it)])
 }
 
 fn Model.check_list(self, bank: Bank, project: Project, date: Int) {
   issued = bank.desk.issue(bank.deals[Int(project)], date_of(date))
-  inside = column(issued, "insiders", "is_inside")
-  lines = column(issued, "insiders", "name")
-  expected = Who.all.filter_map(who => "{who.name} {try @listing(who, project, date)}")
-  expect List.filled_by(lines.size, i => "{lines[i]} {inside[i]}").sorted() == expected
+  names = column(issued, "insiders", "name")
+  listed = Who.all.filter(who => project.secrets().any(it => @listing(who, it, date) is not none))
+  expect names.sorted() == listed.map(who => Text(who.name))
+  for i, name in names {
+    who = Who.from_name(name) else panic("one of the analysts")
+    expected =
+      project.secrets().filter_map(it => (bank.facts[Int(it)], try @listing(who, it, date)))
+    facts = column(issued, "insiders.{i}.facts", "fact")
+    lines = List.filled_by(facts.size, j => {
+      line = "insiders.{i}.facts.{j}"
+      told_at = @time_in(issued, "{line}.told_at") else panic("it's never null")
+      (facts[j], (told_at, @time_in(issued, "{line}.cleared_at")))
+    })
+
+    expect lines.sorted_by(it => it.0) == expected
+    expect issued.json_at("insiders.{i}.is_inside") == "{expected.any(it => it.1.1 is none)}"
+  }
 }
 
-fn Model.team_count(self, team: Str) -> Int {
-  companies.count(it => Who.all.any(who => who.team == team and @restricted_on(who).has(it)))
+fn Model.team_count(self, team: Team) -> Int {
+  members = Who.all.filter(who => who.team == team and not @disabled.has(who))
+  companies_of(members.flat_map(who => @held(who))).size
 }
 
 // Briefs her in a copy of the model, and counts what that added for her and for her team.
-fn Model.cost(self, who: Who, project: Project) -> (Int, Int) {
+fn Model.cost(self, who: Who, secrets: [Secret]) -> (Int, Int) {
   var briefed = copy self
-  for secret in Secret.all.filter(it => it.project == project) {
-    briefed.told.push(Told { who, secret, at: @now, id: none })
-  }
-
+  for secret in secrets { briefed.told.push(Told { who, secret, at: @now, id: none }) }
   own = briefed.restricted_on(who).size - @restricted_on(who).size
   (own, briefed.team_count(who.team) - @team_count(who.team))
 }
 
-fn Model.check_suggestions(self, bank: Bank, project: Project) {
-  shown = bank.desk.carol.get("/deals/{bank.deals[Int(project)]}/suggestions")
-  free = Who.all.filter(who => not @on_deal.has((who, project)))
-  ranked = free.sorted_by(who => @cost(who, project))
+fn Model.check_suggestions(self, bank: Bank, project: Project, query: Query) {
+  chosen = query.facts.filter(it => it.project == project)
+  var fields = bank.ids(chosen).map(id => "fact={id}")
+  if query.team is some(team) { fields.push("team={team.name}") }
+  if query.limit is some(limit) { fields.push("limit={limit}") }
+  shown = bank.desk.carol.get("/deals/{bank.deals[Int(project)]}/suggestions?{fields.join("&")}")
+  expect shown.status() == if @abandoned.has(project) { 409 } else { 200 }
+  if @abandoned.has(project) { return }
+
+  secrets = if chosen.is_empty() { project.secrets() } else { chosen }
+  at_stake = companies_of(secrets.filter(it => @is_secret(it)))
+  expect texts(shown, "companies") == at_stake
+
+  free = Who.all.filter(who => not @on_deal.has((who, project)) and not @disabled.has(who))
+  wanted = free.filter(who => query.team is none or query.team == who.team)
+  ranked = copy wanted.sorted_by(who => @cost(who, secrets)).first_items(query.limit else 10)
   expect column(shown, "suggestions", "name") == ranked.map(who => Text(who.name))
   for i, who in ranked {
     own = shown.int_at("suggestions.{i}.new_restrictions")
-    expect (own, shown.int_at("suggestions.{i}.new_to_team")) == @cost(who, project)
+    expect (own, shown.int_at("suggestions.{i}.new_to_team")) == @cost(who, secrets)
+
+    related = @held(who).filter(secret => at_stake.any(company => secret.is_about(company)))
+    others =
+      Project.all.filter(other => other != project and related.any(it => it.project == other))
+    expect texts(shown, "suggestions.{i}.other_deals").sorted()
+      == others.map(other => bank.deals[Int(other)])
   }
 }
 
-test "the server agrees with a plain model" (actions: Actions) {
+fn texts(reply: Reply, path: Str) -> List<Text> {
+  List.filled_by(reply.int_at("{path}.size"), i => reply.text_at("{path}.{i}"))
+}
+
+test "the server agrees with a plain model" (actions: Actions, last_query: Query) {
   set_time_limit(5m)
   with_server(() => {
-    bank = open_bank()
-    var model = Model {}
+    var bank = open_bank(), model = Model {}
     for action in actions {
-      wait(1s)
-      model.now.1 += 1
-      model.apply(bank, action)
-      model.check_restrictions(bank)
+      model.step(edit bank, action)
+      for who in Who.all {
+        model.check_restrictions(bank, who)
+        if not model.disabled.has(who) { model.check_documents(bank, who) }
+      }
     }
 
     for project in Project.all {
       for date in 0..=model.now.0 { model.check_list(bank, project, date) }
-      if not model.abandoned.has(project) { model.check_suggestions(bank, project) }
+      model.check_suggestions(bank, project, Query { facts: [], team: none, limit: none })
+      model.check_suggestions(bank, project, last_query)
     }
   })
 }
