@@ -8,42 +8,58 @@ import ./terms
 // Everyone who was told one of the deal's facts by the end of `date`, unless it had already been
 // cleared. They come in the order that their briefings were recorded.
 pub fn on_date(state: State, deal: DealId, date: Date) -> List<Insider> {
-  claim every analyst: AnalystId {
-    every fact: FactId {
-      if terms.became_insider(state, deal, analyst, fact, date.start_of_day() + 24h) {
-        any listed in result { lists(listed, analyst, fact) }
-      }
-    }
-  }
-
-  claim every listed in result { is_on_record(state, deal, listed) }
+  claim terms.is_right_list(state, deal, date, result)
 
   end = date.start_of_day() + 24h
   cleared = clearing_times(state, deal, end)
   briefings = state.briefings.all_with_key(it => it.deal, deal).values()
-  analysts = Set.of(briefings.flat_map(briefing => copy briefing.analysts))
+  analysts = Set.of(briefings.flat_map(briefing => copy briefing.analysts)).keys()
 
   prove every briefing in briefings {
     every analyst in briefing.analysts { analysts.has(analyst) }
   }
 
-  analysts.keys().filter_map(analyst => insider(state, deal, analyst, end, cleared))
-}
-
-spec fn lists(listed: Insider, analyst: AnalystId, fact: FactId) -> Bool {
-  listed.analyst == analyst and any line in listed.facts { line.fact == fact }
-}
-
-// Each time that the entry gives is that of a briefing or a clearance which still stands.
-spec fn is_on_record(state: State, deal: DealId, listed: Insider) -> Bool {
-  every line in listed.facts {
-    terms.was_told_at(state, deal, listed.analyst, line.fact, line.told_at)
-      and if line.cleared_at is some(at) {
-        terms.is_cleared_at(state, line.fact, at)
-      } else {
-        listed.is_inside
-      }
+  prove every analyst: AnalystId {
+    every fact: FactId {
+      if terms.became_insider(state, deal, analyst, fact, end) { analysts.has(analyst) }
+    }
   }
+
+  var found = List<Insider>()
+  for done, analyst in analysts {
+    invariant every listed in found {
+      analysts[..done].has(listed.analyst) and terms.is_right_entry(state, deal, end, listed)
+    }
+
+    invariant terms.has_no_repeats(found)
+    invariant every i in 0..done {
+      every fact: FactId {
+        if terms.became_insider(state, deal, analysts[i], fact, end) {
+          any listed in found { terms.lists(listed, analysts[i], fact) }
+        }
+      }
+    }
+
+    if insider(state, deal, analyst, end, cleared) is some(listed) { found.push(listed) }
+  }
+
+  prove terms.leaves_nobody_out(state, deal, end, found)
+  found
+}
+
+// `cleared` has the first time that each of the deal's facts was cleared, if that was before `end`.
+spec fn has_first_clearings(
+  state: State,
+  deal: DealId,
+  end: Moment,
+  cleared: Map<FactId, Moment>,
+) -> Bool {
+  (every fact, at in cleared { at < end and terms.is_cleared_at(state, fact, at) })
+    and every fact: FactId {
+      if terms.is_fact_of(state, fact, deal) {
+        terms.is_confidential_until(state, fact, cleared.get(fact) else end)
+      }
+    }
 }
 
 fn insider(
@@ -53,16 +69,21 @@ fn insider(
   end: Moment,
   cleared: Map<FactId, Moment>,
 ) -> Insider? {
-  proved require every fact, at in cleared { terms.is_cleared_at(state, fact, at) }
+  proved require has_first_clearings(state, deal, end, cleared)
   claim every fact: FactId {
     if terms.became_insider(state, deal, analyst, fact, end) {
-      result is some(listed) and lists(listed, analyst, fact)
+      result is some(listed) and terms.lists(listed, analyst, fact)
     }
   }
 
-  claim if result is some(listed) { is_on_record(state, deal, listed) }
+  claim if result is some(listed) {
+    listed.analyst == analyst and terms.is_right_entry(state, deal, end, listed)
+  }
 
   first_told = earliest(tellings(state, deal, analyst), end)
+  prove every fact, at in first_told {
+    at < end and terms.is_first_told_at(state, deal, analyst, fact, at)
+  }
 
   // If any telling came before the fact was cleared, then so did the first.
   prove every fact: FactId {
@@ -77,6 +98,7 @@ fn insider(
     some(InsideFact { fact, told_at, cleared_at })
   })
 
+  prove every line in facts { terms.is_right_line(state, deal, analyst, end, line) }
   if facts.is_empty() { return none }
   name = state.analysts.get(analyst)?.name else panic("an analyst is never removed")
   Insider { analyst, name, is_inside: facts.any(fact => fact.cleared_at is none), facts }
@@ -100,12 +122,20 @@ fn tellings(state: State, deal: DealId, analyst: AnalystId) -> List<(FactId, Mom
 
 // When each of the deal's facts was first cleared, if that was before `end`.
 fn clearing_times(state: State, deal: DealId, end: Moment) -> Map<FactId, Moment> {
-  claim every fact, at in result { terms.is_cleared_at(state, fact, at) }
+  claim has_first_clearings(state, deal, end, result)
 
   facts = state.facts.all_with_key(it => it.deal, deal).keys()
   events = facts.flat_map(fact => {
     knowledge.clearances_of(state, fact).map(clearance => (fact, clearance.at))
   })
+
+  prove every fact: FactId {
+    every at: Moment {
+      if terms.is_fact_of(state, fact, deal) and terms.is_cleared_at(state, fact, at) {
+        events.has((fact, at))
+      }
+    }
+  }
 
   earliest(events, end)
 }

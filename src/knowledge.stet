@@ -52,6 +52,11 @@ pub fn analysts_told(state: State, fact: FactId) -> Set<AnalystId> {
 // The clearances that name this fact, after their corrections.
 pub fn clearances_of(state: State, fact: FactId) -> List<Clearance> {
   claim every clearance in result { terms.is_cleared_at(state, fact, clearance.at) }
+  claim every at: Moment {
+    if terms.is_cleared_at(state, fact, at) {
+      any clearance in result { clearance.at == at }
+    }
+  }
 
   named = state.clearances.all_with_key(it => it.fact, fact).to_list()
   named

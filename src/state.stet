@@ -8,6 +8,7 @@ import ./records {
   Analyst, AnalystId, Briefing, BriefingId, Clearance, ClearanceId, Company, CompanyCode, Contents,
   Correction, Deal, DealId, Document, DocumentId, Fact, FactId, InsiderList, Seat, Stamp,
 }
+import ./terms
 
 // The account role of compliance staff. Analysts have 0.
 pub const compliance_role = 1
@@ -179,5 +180,14 @@ pub State is saved_state.Stored {
 
     kept_readings_stand = tx.keeps_rule("a reading can't be corrected away", readings_stand)
     proved require kept_readings_stand
+
+    if not tx.skips_proof {
+      // A new list is right for its deal and date. To check that would mean working it out twice.
+      proved require every key: (DealId, Date, Int) {
+        if before.insider_lists.row(key) is none and insider_lists.row(key) is some(saved) {
+          terms.is_right_list(before, key.0, key.1, saved.insiders)
+        }
+      }
+    }
   }
 }

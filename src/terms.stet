@@ -1,7 +1,9 @@
 // The words that claims use, defined from the stored rows alone. None of this is ever run, and it
 // calls none of the code that it judges.
 import time { Date }
-import ./records { AnalystId, BriefingId, ClearanceId, CompanyCode, DealId, FactId }
+import ./records {
+  AnalystId, BriefingId, ClearanceId, CompanyCode, DealId, FactId, InsideFact, Insider,
+}
 import ./state { State }
 
 // This briefing names her and the fact, and no correction says otherwise.
@@ -84,4 +86,80 @@ pub spec fn became_insider(
       if is_cleared_at(state, fact, cleared) { at <= cleared }
     }
   }
+}
+
+pub spec fn is_fact_of(state: State, fact: FactId, deal: DealId) -> Bool {
+  state.facts.row(fact) is some(row) and row.deal == deal
+}
+
+pub spec fn is_first_told_at(
+  state: State,
+  deal: DealId,
+  analyst: AnalystId,
+  fact: FactId,
+  at: Moment,
+) -> Bool {
+  was_told_at(state, deal, analyst, fact, at) and every other: Moment {
+    if was_told_at(state, deal, analyst, fact, other) { at <= other }
+  }
+}
+
+pub spec fn is_confidential_until(state: State, fact: FactId, end: Moment) -> Bool {
+  every at: Moment {
+    if is_cleared_at(state, fact, at) { end <= at }
+  }
+}
+
+// She was first told the fact at `told_at`, before `end` and while it was confidential. It was
+// first cleared at `cleared_at`, which is none unless that was before `end`.
+pub spec fn is_right_line(
+  state: State,
+  deal: DealId,
+  analyst: AnalystId,
+  end: Moment,
+  line: InsideFact,
+) -> Bool {
+  line.told_at < end
+    and is_first_told_at(state, deal, analyst, line.fact, line.told_at)
+    and (if line.cleared_at is some(at) {
+      line.told_at <= at < end and is_cleared_at(state, line.fact, at)
+    })
+    and if is_fact_of(state, line.fact, deal) {
+      is_confidential_until(state, line.fact, line.cleared_at else end)
+    }
+}
+
+pub spec fn is_right_entry(state: State, deal: DealId, end: Moment, listed: Insider) -> Bool {
+  state.analysts.row(listed.analyst)?.name == listed.name
+    and listed.facts.size > 0
+    and (every line in listed.facts { is_right_line(state, deal, listed.analyst, end, line) })
+    and listed.is_inside == any line in listed.facts { line.cleared_at is none }
+}
+
+pub spec fn lists(listed: Insider, analyst: AnalystId, fact: FactId) -> Bool {
+  listed.analyst == analyst and any line in listed.facts { line.fact == fact }
+}
+
+pub spec fn leaves_nobody_out(state: State, deal: DealId, end: Moment, list: [Insider]) -> Bool {
+  every analyst: AnalystId {
+    every fact: FactId {
+      if became_insider(state, deal, analyst, fact, end) {
+        any listed in list { lists(listed, analyst, fact) }
+      }
+    }
+  }
+}
+
+pub spec fn has_no_repeats(list: [Insider]) -> Bool {
+  every j in 0..list.size {
+    every i in 0..j { list[i].analyst != list[j].analyst }
+  }
+}
+
+pub spec fn is_right_list(state: State, deal: DealId, date: Date, list: [Insider]) -> Bool {
+  opaque
+  end = date.start_of_day() + 24h
+  leaves_nobody_out(state, deal, end, list)
+    and has_no_repeats(list)
+    and every listed in list { is_right_entry(state, deal, end, listed) }
 }
