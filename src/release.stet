@@ -7,6 +7,8 @@ pub type Release = free | on(Date) | overdue | undated
 // there's no date to give if any has none, or is still confidential after its day.
 pub fn expected(forecasts: [Date?], today: Date) -> Release {
   claim (result is :free) == forecasts.is_empty()
+  claim (result is :overdue)
+    == any forecast in forecasts { forecast is some(day) and day.is_before(today) }
   claim (result is :on(_))
     == (forecasts.size > 0
       and every forecast in forecasts { forecast is some(day) and not day.is_before(today) })

@@ -69,7 +69,22 @@ fn file_under(edit found: ByCompany, companies: [CompanyCode], id: FactId) {
   for company in companies { found.get_or_insert(company, Set()).add(id) }
 }
 
+// These are all the facts that keep her from `company`, or from any if that's none.
+spec fn are_held(state: State, analyst: AnalystId, company: CompanyCode?, facts: [FactId]) -> Bool {
+  every fact: FactId {
+    facts.has(fact) == terms.keeps_from(state, analyst, company, fact)
+  }
+}
+
 fn release_from(state: State, held: [FactId], today: Date) -> Release {
+  claim every analyst: AnalystId {
+    every company: CompanyCode? {
+      if are_held(state, analyst, company, held) {
+        terms.is_right_outlook(state, analyst, company, today, result.outlook(), result.date())
+      }
+    }
+  }
+
   claim (result is :free) == held.is_empty()
   claim if result is :on(date) {
     not date.is_before(today) and every id in held { terms.is_expected_by(state, id, date) }
@@ -99,7 +114,20 @@ fn describe(
   shows_facts: Bool,
 ) -> Restriction {
   claim result.company == company
-  claim shows_facts or result.facts is none
+  claim if shows_facts {
+    result.facts is some(some(facts)) and facts == held
+  } else {
+    result.facts is none
+  }
+
+  claim every analyst: AnalystId {
+    if are_held(state, analyst, company, held) {
+      terms.is_right_outlook(
+        state, analyst, company, today, result.outlook, result.expected_release,
+      )
+    }
+  }
+
   claim if result.expected_release is some(date) {
     not date.is_before(today) and every id in held { terms.is_expected_by(state, id, date) }
   }
@@ -116,6 +144,38 @@ fn standing(state: State, analyst: AnalystId, today: Date, shows_facts: Bool) ->
       terms.is_restricted(state, analyst, company)
         == any shown in result.restrictions { shown.company == company }
     }
+  }
+
+  claim if succeeds {
+    terms.is_right_outlook(state, analyst, none, today, result.outlook, result.expected_release)
+  }
+
+  claim if succeeds {
+    every shown in result.restrictions {
+      terms.is_right_outlook(
+        state, analyst, shown.company, today, shown.outlook, shown.expected_release,
+      )
+    }
+  }
+
+  // Compliance staff are shown just the facts that hold her, and she's shown none.
+  claim if succeeds {
+    every shown in result.restrictions {
+      if shows_facts {
+        shown.facts is some(some(facts)) and are_held(state, analyst, shown.company, facts)
+      } else {
+        shown.facts is none
+      }
+    }
+  }
+
+  // She's never called free while she holds a fact, or promised a day that's too early.
+  claim if succeeds and result.outlook is :free {
+    every fact: FactId { not terms.holds(state, analyst, fact) }
+  }
+
+  claim if succeeds {
+    every shown in result.restrictions { shown.outlook is not :free }
   }
 
   claim if succeeds and result.expected_release is some(date) {
@@ -138,6 +198,7 @@ fn standing(state: State, analyst: AnalystId, today: Date, shows_facts: Bool) ->
 
   _ = error.found(state.analysts.get(analyst))
   found = restrictions_of(state, analyst)
+  prove every company, facts in found { are_held(state, analyst, company, facts.keys()) }
   restrictions = found.keys().sorted().map(company => {
     describe(state, company, found[company].keys(), today, shows_facts)
   })

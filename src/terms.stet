@@ -4,6 +4,7 @@ import time { Date }
 import ./records {
   AnalystId, BriefingId, ClearanceId, CompanyCode, DealId, FactId, InsideFact, Insider,
 }
+import ./release { Outlook }
 import ./state { State }
 
 // This briefing names her and the fact, and no correction says otherwise.
@@ -45,6 +46,58 @@ pub spec fn is_restricted(state: State, analyst: AnalystId, company: CompanyCode
 
 pub spec fn is_expected_by(state: State, fact: FactId, date: Date) -> Bool {
   state.facts.row(fact) is some(row) and row.expected_on is some(day) and not day.is_after(date)
+}
+
+// She holds the fact, and it's about `company` unless that's none.
+pub spec fn keeps_from(
+  state: State,
+  analyst: AnalystId,
+  company: CompanyCode?,
+  fact: FactId,
+) -> Bool {
+  holds(state, analyst, fact) and if company is some(code) { is_about(state, fact, code) }
+}
+
+pub spec fn forecast(state: State, fact: FactId) -> Date? {
+  (try state.facts.row(fact)).expected_on
+}
+
+pub spec fn is_overdue(state: State, fact: FactId, today: Date) -> Bool {
+  forecast(state, fact) is some(day) and day.is_before(today)
+}
+
+// What she should be told about her release from one company, or from all if `company` is none.
+// Only one outlook can be right, and only one day.
+pub spec fn is_right_outlook(
+  state: State,
+  analyst: AnalystId,
+  company: CompanyCode?,
+  today: Date,
+  outlook: Outlook,
+  release: Date?,
+) -> Bool {
+  opaque
+  is_late = any fact: FactId {
+    keeps_from(state, analyst, company, fact) and is_overdue(state, fact, today)
+  }
+
+  match (outlook, release) {
+    (:free, none) => every fact: FactId { not keeps_from(state, analyst, company, fact) }
+    (:overdue, none) => is_late
+    (:undated, none) => not is_late and any fact: FactId {
+      keeps_from(state, analyst, company, fact) and forecast(state, fact) is none
+    }
+    (:dated, some(date)) => not is_late
+      and (every fact: FactId {
+        if keeps_from(state, analyst, company, fact) { is_expected_by(state, fact, date) }
+      })
+      and any fact: FactId {
+        keeps_from(state, analyst, company, fact)
+          and forecast(state, fact) is some(day)
+          and not day.is_before(date)
+      }
+    else => false
+  }
 }
 
 pub spec fn is_seated(state: State, deal: DealId, analyst: AnalystId) -> Bool {
