@@ -82,22 +82,38 @@ fn may_open(state: State, analyst: AnalystId, told: Set<FactId>, document: Docum
   seats.is_on_deal(state, document.deal, analyst) and document.facts.all(fact => told.has(fact))
 }
 
-fn list_own(caller: SignedIn<Text>, request: Request, paging: Paging) -> Listing<DocumentView> {
-  analyst = AnalystId(caller.id)
-  database.read(request, state => {
-    told = knowledge.facts_told(state, analyst)
-    page = state.documents.all().page(paging.from, paging.limit, (id, document) => {
-      if may_open(state, analyst, told, document) { some(view(id, document)) } else { none }
-    })
+fn own_documents(state: State, analyst: AnalystId, paging: Paging) -> Listing<DocumentView> {
+  claim every shown in result.items {
+    terms.may_open(state, analyst, shown.id)
+      and state.documents.row(shown.id) is some(document)
+      and shown == view(shown.id, document)
+  }
 
-    Listing(page)
+  told = knowledge.facts_told(state, analyst)
+  page = state.documents.all().page(paging.from, paging.limit, (id, document) => {
+    if may_open(state, analyst, told, document) { some(view(id, document)) } else { none }
   })
+
+  Listing(page)
+}
+
+fn list_own(caller: SignedIn<Text>, request: Request, paging: Paging) -> Listing<DocumentView> {
+  database.read(request, state => own_documents(state, AnalystId(caller.id), paging))
 }
 
 // The facts that earlier documents of this deal have shown her.
 fn facts_read(state: State, deal: DealId, analyst: AnalystId) -> Set<FactId> {
-  briefings = state.briefings.all_with_key(it => it.deal_and_analyst, (deal, analyst)).values()
-  Set.of(briefings.filter(it => it.document is not none).flat_map(it => copy it.facts))
+  claim every fact in result { terms.has_read(state, analyst, fact) }
+
+  briefings = state.briefings.all_with_key(it => it.deal_and_analyst, (deal, analyst)).to_list()
+  var found = Set<FactId>()
+  for (_, briefing) in briefings {
+    invariant every fact in found { terms.has_read(state, analyst, fact) }
+
+    if briefing.document is not none { found.extend(briefing.facts) }
+  }
+
+  found
 }
 
 // Returns none if she may not open it. Facts that she reads for the first time are saved as a
@@ -109,10 +125,28 @@ pub fn read_as_analyst(
   new_id: BriefingId,
   now: Stamp,
 ) -> Text? {
-  claim (result is not none)
-    == ((old state).documents.row(id) is some(opened)
-      and terms.is_seated(old state, opened.deal, analyst)
-      and every fact in opened.facts { terms.was_told(old state, analyst, fact) })
+  claim (result is not none) == terms.may_open(old state, analyst, id)
+  claim if result is some(text) {
+    (old state).documents.row(id) is some(opened) and text == contents_of(old state, id, opened)
+  }
+
+  // Every fact that she's shown is on record as read.
+  claim if result is not none and (old state).documents.row(id) is some(opened) {
+    every fact in opened.facts { terms.has_read(state, analyst, fact) }
+  }
+
+  // Nothing else is recorded.
+  claim identical(state, State { ..old state, briefings: state.briefings })
+  claim state.briefings.differs_only_at((old state).briefings, new_id)
+  claim if state.briefings.row(new_id) is some(added)
+      and (old state).briefings.row(new_id) is none {
+    result is not none
+      and (old state).documents.row(id) is some(opened)
+      and added.deal == opened.deal
+      and added.analysts == [analyst]
+      and added.at == now.at
+      and every fact in added.facts { opened.facts.has(fact) }
+  }
 
   document = try state.documents.get(id)
   if not may_open(state, analyst, knowledge.facts_told(state, analyst), document) { return none }
@@ -135,7 +169,7 @@ pub fn read_as_analyst(
   contents_of(state, id, document)
 }
 
-fn open(caller: SignedIn<Text>, request: Request, document: DocumentId) -> Response {
+pub fn open(caller: SignedIn<Text>, request: Request, document: DocumentId) -> Response {
   // A repeated key would otherwise get the stored response, even after she has left the deal.
   database.write(request, rules.caller(caller).ignore_idempotency_key(), (state, tx) => {
     new_id = BriefingId(tx.new_id())

@@ -29,6 +29,9 @@ import ./suggestions
 // A document's contents can only be read for compliance staff, or for an analyst who may open it.
 claim never uses private_rows.read_as except [documents.show, documents.read_as_analyst]
 
+// Any other caller might send the contents and drop the record of the reading.
+claim never uses documents.read_as_analyst except [documents.open]
+
 fn add_routes(edit router: http.Router<Text>) {
   accounts.add_routes(edit router)
   analysts.add_routes(edit router)

@@ -2,7 +2,7 @@
 // calls none of the code that it judges.
 import time { Date }
 import ./records {
-  AnalystId, BriefingId, ClearanceId, CompanyCode, DealId, FactId, InsideFact, Insider,
+  AnalystId, BriefingId, ClearanceId, CompanyCode, DealId, DocumentId, FactId, InsideFact, Insider,
 }
 import ./release { Outlook }
 import ./state { State }
@@ -102,6 +102,22 @@ pub spec fn is_right_outlook(
 
 pub spec fn is_seated(state: State, deal: DealId, analyst: AnalystId) -> Bool {
   state.seats.row((deal, analyst)) is some(seat) and seat.joined is not none
+}
+
+pub spec fn may_open(state: State, analyst: AnalystId, id: DocumentId) -> Bool {
+  state.documents.row(id) is some(document)
+    and is_seated(state, document.deal, analyst)
+    and every fact in document.facts { was_told(state, analyst, fact) }
+}
+
+// It's on record that she read the fact in a document.
+pub spec fn has_read(state: State, analyst: AnalystId, fact: FactId) -> Bool {
+  any id: BriefingId {
+    state.briefings.row(id) is some(briefing)
+      and briefing.document is not none
+      and briefing.analysts.has(analyst)
+      and briefing.facts.has(fact)
+  }
 }
 
 pub spec fn is_cleared_at(state: State, fact: FactId, at: Moment) -> Bool {
