@@ -50,13 +50,17 @@ fn save(edit state: State, edit tx: Tx, clearance: Clearance) -> Response {
   }
 
   id = ClearanceId(tx.new_id())
-  state.clearances.insert(id, clearance)
+  state.add_clearance(id, clearance)
   http.json_of(201, view(state, id, clearance))
 }
 
-data Announcement is Json { facts: FactIds, source: Note, at: Moment? = none }
+pub data Announcement is Json { facts: FactIds, source: Note, at: Moment? = none }
 
-fn announce(caller: Staff<Text>, request: Request, new: Announcement) -> Response {
+pub fn announce(caller: Staff<Text>, request: Request, new: Announcement) -> Response {
+  claim before State.add_clearance(_, _, saved) {
+    saved.kind is :announcement and saved.facts == new.facts
+  }
+
   database.write(request, caller, (state, tx) => {
     (at, recorded) = (event_time(tx, new.at), stamp(tx))
     clearance = Clearance { kind: :announcement, facts: new.facts, note: new.source, at, recorded }
@@ -65,9 +69,13 @@ fn announce(caller: Staff<Text>, request: Request, new: Announcement) -> Respons
 }
 
 // This is the officer's own act, so it can't be backdated.
-data StaleDeclaration is Json { facts: FactIds, reason: Note }
+pub data StaleDeclaration is Json { facts: FactIds, reason: Note }
 
-fn declare_stale(caller: Staff<Text>, request: Request, new: StaleDeclaration) -> Response {
+pub fn declare_stale(caller: Staff<Text>, request: Request, new: StaleDeclaration) -> Response {
+  claim before State.add_clearance(_, _, saved) {
+    saved.kind is :stale_declaration and saved.facts == new.facts
+  }
+
   database.write(request, caller, (state, tx) => {
     (at, recorded) = (tx.now, stamp(tx))
     clearance = Clearance {

@@ -6,7 +6,7 @@ import server/http { Request, Response, Staff }
 import server/verbs { Verbs }
 import ./listing { Listing, Paging }
 import ./records { AnalystId, BriefingId, ClearanceId, Correction, FactId, FactIds, Note, Stamp }
-import ./state { database, stamp }
+import ./state { database, stamp, State }
 
 pub fn add_routes(edit router: http.Router<Text>) {
   router.write("POST /briefings/:briefing/corrections", strike)
@@ -24,9 +24,18 @@ fn already_corrected() -> error.Error {
 }
 
 // The analyst wasn't told these facts at this briefing.
-data Strike is Json { analyst: AnalystId, facts: FactIds, reason: Note }
+pub data Strike is Json { analyst: AnalystId, facts: FactIds, reason: Note }
 
-fn strike(caller: Staff<Text>, request: Request, briefing: BriefingId, new: Strike) -> Response {
+pub fn strike(
+  caller: Staff<Text>,
+  request: Request,
+  briefing: BriefingId,
+  new: Strike,
+) -> Response {
+  claim before State.add_strike(_, key, _) {
+    key.0 == briefing and key.1 == new.analyst and new.facts.has(key.2)
+  }
+
   database.write(request, caller, (state, tx) => {
     record = error.found(state.briefings.get(briefing))
     if record.document is not none {
@@ -38,7 +47,7 @@ fn strike(caller: Staff<Text>, request: Request, briefing: BriefingId, new: Stri
       key = (briefing, new.analyst, fact)
       if not record.facts.has(fact) { fail not_in_record() }
       if state.strikes.has(key) { fail already_corrected() }
-      state.strikes.insert(key, Correction { reason: new.reason, recorded: stamp(tx) })
+      state.add_strike(key, Correction { reason: new.reason, recorded: stamp(tx) })
     }
 
     http.empty(204)

@@ -136,7 +136,7 @@ pub fn read_as_analyst(
   }
 
   // Nothing else is recorded.
-  claim identical(state, State { ..old state, briefings: state.briefings })
+  claim state.differs_only_in_briefings(old state)
   claim state.briefings.differs_only_at((old state).briefings, new_id)
   claim if state.briefings.row(new_id) is some(added)
       and (old state).briefings.row(new_id) is none {

@@ -23,7 +23,7 @@ import ./facts
 import ./insider_lists
 import ./restrictions
 import ./seats
-import ./state { compliance_role, database }
+import ./state { compliance_role, database, State }
 import ./suggestions
 
 // A document's contents can only be read for compliance staff, or for an analyst who may open it.
@@ -31,6 +31,10 @@ claim never uses private_rows.read_as except [documents.show, documents.read_as_
 
 // Any other caller might send the contents and drop the record of the reading.
 claim never uses documents.read_as_analyst except [documents.open]
+
+// Only these routes can release anyone, and each claims that it saves just what its request names.
+claim never uses State.add_clearance except [clearances.announce, clearances.declare_stale]
+claim never uses State.add_strike except [corrections.strike]
 
 fn add_routes(edit router: http.Router<Text>) {
   accounts.add_routes(edit router)

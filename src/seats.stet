@@ -54,7 +54,7 @@ pub fn leave_all(edit state: State, keys: [(DealId, AnalystId)], now: Stamp) {
   claim every key in keys { not terms.is_seated(state, key.0, key.1) }
 
   // So leaving lifts no restriction.
-  claim identical(state, State { ..old state, seats: state.seats })
+  claim state.differs_only_in_seats(old state)
 
   for key in keys { _ = state.seats.update(key, seat => seat.leave(now)) }
 }

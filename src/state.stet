@@ -86,10 +86,10 @@ pub type State {
   pub deals: store.Table<DealId, Deal> = store.Table(),
   pub facts: store.Table<FactId, Fact, store.InMemory, FactIndexes> = store.Table(),
   pub briefings: store.Table<BriefingId, Briefing, store.InMemory, BriefingIndexes> = store.Table(),
-  pub clearances: store.Table<ClearanceId, Clearance, store.InMemory, ClearanceIndexes> =
+  pub readonly clearances: store.Table<ClearanceId, Clearance, store.InMemory, ClearanceIndexes> =
     store.Table(),
   // An analyst wasn't told a fact at a briefing.
-  pub strikes: store.Table<(BriefingId, AnalystId, FactId), Correction> = store.Table(),
+  pub readonly strikes: store.Table<(BriefingId, AnalystId, FactId), Correction> = store.Table(),
   // A clearance shouldn't have named a fact.
   pub withdrawals: store.Table<(ClearanceId, FactId), Correction> = store.Table(),
   pub seats: store.Table<(DealId, AnalystId), Seat, store.InMemory, SeatIndexes> = store.Table(),
@@ -100,6 +100,23 @@ pub type State {
 }
 
 pub State is store.Tables
+
+// These two are the only ways to release anyone, and main.stet says which routes may call them.
+pub fn State.add_clearance(edit self, id: ClearanceId, clearance: Clearance) {
+  @clearances.insert(id, clearance)
+}
+
+pub fn State.add_strike(edit self, key: (BriefingId, AnalystId, FactId), correction: Correction) {
+  @strikes.insert(key, correction)
+}
+
+pub spec fn State.differs_only_in_seats(self, before: State) -> Bool {
+  identical(self, State { ..before, seats: @seats })
+}
+
+pub spec fn State.differs_only_in_briefings(self, before: State) -> Bool {
+  identical(self, State { ..before, briefings: @briefings })
+}
 
 pub const database = saved_state.Database<State>.new()
 
@@ -181,7 +198,26 @@ pub State is saved_state.Stored {
     kept_readings_stand = tx.keeps_rule("a reading can't be corrected away", readings_stand)
     proved require kept_readings_stand
 
+    // So abandoning a deal, leaving it, disabling an account or moving a forecast releases nobody.
+    may_release = not clearances.all_changes(before.clearances, (_, _, _) => false)
+      or not strikes.all_changes(before.strikes, (_, _, _) => false)
+    stands_alone = deals.all_changes(before.deals, (_, _, _) => not may_release)
+      and seats.all_changes(before.seats, (_, _, _) => not may_release)
+      and analysts.all_changes(before.analysts, (_, _, _) => not may_release)
+      and facts.all_changes(before.facts, (_, _, _) => not may_release)
+    kept_stands_alone = tx.keeps_rule("a release is never a side effect", stands_alone)
+    proved require kept_stands_alone
+
     if not tx.skips_proof {
+      // She holds a fact until a new clearance names it, or a new correction names her and it.
+      proved require every analyst: AnalystId {
+        every fact: FactId {
+          if terms.holds(before, analyst, fact) {
+            terms.holds(after, analyst, fact) or terms.is_released(before, after, analyst, fact)
+          }
+        }
+      }
+
       // A new list is right for its deal and date. To check that would mean working it out twice.
       proved require every key: (DealId, Date, Int) {
         if before.insider_lists.row(key) is none and insider_lists.row(key) is some(saved) {

@@ -4,6 +4,7 @@
 const analyst_role = 0
 const at = Moment.epoch()
 const recorded = Stamp { by: "carol", at }
+const abandonment = records.Abandonment { reason: "No price agreed", recorded }
 const list_key = (DealId("d"), Date { year: 2027, month: 2, day: 1 }, 1)
 
 fn reading_by(analyst: AnalystId) -> Briefing {
@@ -13,6 +14,12 @@ fn reading_by(analyst: AnalystId) -> Briefing {
 fn sample() -> State {
   var state = State {}
   state.companies.insert("ACME", Company { name: "Acme plc" })
+  for id in [DealId("d"), "empty"] { state.deals.insert(id, Deal { name: "Heron", recorded }) }
+  for id in [AnalystId("ann"), "bo"] {
+    state.analysts.insert(id, Analyst { name: "A", team: "tech" })
+  }
+
+  state.seats.insert(("d", "ann"), Seat { joined: recorded })
   fact = Fact { deal: "d", summary: "A bid", companies: ["ACME"], expected_on: none, recorded }
   state.facts.insert("f", fact)
   state.briefings.insert("b", Briefing {
@@ -98,4 +105,39 @@ test "a reading can't be corrected away" {
   correction = Correction { reason: "Absent", recorded }
   expect officers_refusal(state => state.strikes.insert(("b", "ann", "f"), correction)) == ""
   expect officers_refusal(state => state.strikes.insert(("r", "bo", "f"), correction)) == rule
+}
+
+type OtherEdit = abandon | leave | disable | forecast
+
+fn make_other_edit(edit state: State, other: OtherEdit) {
+  _ = match other {
+    :abandon => state.deals.update("empty", it => { it.abandoned = abandonment })
+    :leave => state.seats.update(("d", "ann"), it => it.leave(recorded))
+    :disable => state.analysts.update("bo", it => { it.is_active = false })
+    :forecast => state.facts.update("f", it => { it.expected_on = Date.of(2027, 5, 1) })
+  }
+}
+
+fn make_release(edit state: State, by_correction: Bool) {
+  if by_correction {
+    state.add_strike(("b", "ann", "f"), Correction { reason: "Absent", recorded })
+  } else {
+    state.add_clearance("n", Clearance {
+      kind: :stale_declaration,
+      facts: ["f"],
+      note: "Old",
+      at,
+      recorded,
+    })
+  }
+}
+
+test "a release is never a side effect" {
+  (other, by_correction) = (each(OtherEdit.all), each(false, true))
+  expect officers_refusal(state => make_other_edit(edit state, other)) == ""
+  expect officers_refusal(state => make_release(edit state, by_correction)) == ""
+  expect officers_refusal(state => {
+    make_other_edit(edit state, other)
+    make_release(edit state, by_correction)
+  }) == "a release is never a side effect"
 }

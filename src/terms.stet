@@ -34,6 +34,16 @@ pub spec fn holds(state: State, analyst: AnalystId, fact: FactId) -> Bool {
   was_told(state, analyst, fact) and not is_cleared(state, fact)
 }
 
+// This change adds a clearance of the fact, or a correction which says that she wasn't told it.
+pub spec fn is_released(before: State, after: State, analyst: AnalystId, fact: FactId) -> Bool {
+  (any id: ClearanceId {
+    before.clearances.row(id) is none and clears(after, id, fact)
+  })
+    or any id: BriefingId {
+      tells(before, id, analyst, fact) and after.strikes.row((id, analyst, fact)) is not none
+    }
+}
+
 pub spec fn is_about(state: State, fact: FactId, company: CompanyCode) -> Bool {
   state.facts.row(fact) is some(row) and row.companies.has(company)
 }
