@@ -11,9 +11,10 @@ import server/password_reset
 import server/saved_state { Tx }
 import server/verbs { Verbs }
 import ./listing { Listing, Paging }
-import ./records { AnalystId }
+import ./records { AnalystId, DealId }
 import ./seats
-import ./state { compliance_role, database, stamp }
+import ./state { compliance_role, database, stamp, State }
+import ./terms
 
 pub fn add_routes(edit router: http.Router<Text>) {
   router.write("POST /logout", log_out)
@@ -118,13 +119,23 @@ fn reset(caller: Staff<Text>, request: Request, id: Str) -> Response {
   response.with_token("code", code)
 }
 
+// Disables an account, and takes its analyst off every deal.
+pub fn shut_out(edit state: State, edit tx: Tx, id: Str) {
+  claim if succeeds {
+    state.analysts.row(AnalystId(id))?.is_active != true
+      and every deal: DealId { not terms.is_seated(state, deal, AnalystId(id)) }
+  }
+
+  members.disable(edit tx, id, as_officer(tx), database)
+  _ = state.analysts.update(AnalystId(id), analyst => { analyst.is_active = false })
+  held = state.seats.all_with_key(it => it.analyst, AnalystId(id)).keys()
+  seats.leave_all(edit state, held, stamp(tx))
+}
+
 fn disable(caller: Staff<Text>, request: Request, id: Str) -> Response {
   database.write(request, caller, (state, tx) => {
     _ = other_account(tx, id)
-    members.disable(edit tx, id, as_officer(tx), database)
-    _ = state.analysts.update(AnalystId(id), analyst => { analyst.is_active = false })
-    held = state.seats.all_with_key(it => it.analyst, AnalystId(id)).keys()
-    seats.leave_all(edit state, held, stamp(tx))
+    shut_out(edit state, edit tx, id)
     http.empty(204)
   })
 }

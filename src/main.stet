@@ -36,6 +36,9 @@ claim never uses documents.read_as_analyst except [documents.open]
 claim never uses State.add_clearance except [clearances.announce, clearances.declare_stale]
 claim never uses State.add_strike except [corrections.strike]
 
+// So nobody stays on a deal once her account is disabled.
+claim never uses members.disable except [accounts.shut_out]
+
 fn add_routes(edit router: http.Router<Text>) {
   accounts.add_routes(edit router)
   analysts.add_routes(edit router)

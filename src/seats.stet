@@ -53,6 +53,10 @@ fn leave(caller: Staff<Text>, request: Request, deal: DealId, analyst: AnalystId
 pub fn leave_all(edit state: State, keys: [(DealId, AnalystId)], now: Stamp) {
   claim every key in keys { not terms.is_seated(state, key.0, key.1) }
 
+  claim every key: (DealId, AnalystId) {
+    if not keys.has(key) { state.seats.row(key) == (old state).seats.row(key) }
+  }
+
   // So leaving lifts no restriction.
   claim state.differs_only_in_seats(old state)
 

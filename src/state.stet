@@ -134,6 +134,18 @@ pub fn event_time(tx: Tx, given: Moment?) -> Moment {
   at
 }
 
+fn State.is_live(self, id: DealId) -> Bool {
+  @deals.get(id) is some(deal) and deal.abandoned is none
+}
+
+fn State.is_active(self, id: AnalystId) -> Bool { @analysts.get(id)?.is_active == true }
+
+fn are_vacant(seats: [((DealId, AnalystId), Seat)]) -> Bool {
+  seats.all(((_, seat)) => seat.joined is none)
+}
+
+pub proof fn new_state_is_valid() { claim terms.is_valid(State {}) }
+
 pub State is saved_state.Stored {
   keeps_members = true
 
@@ -208,7 +220,35 @@ pub State is saved_state.Stored {
     kept_stands_alone = tx.keeps_rule("a release is never a side effect", stands_alone)
     proved require kept_stands_alone
 
+    nothing_is_undone = analysts.all_changes(before.analysts, (_, _, now) => now is not none)
+      and deals.all_changes(before.deals, (_, was, now) => {
+        now is some(deal) and (was?.abandoned is none or deal.abandoned == was?.abandoned)
+      })
+
+    kept_nothing_is_undone =
+      tx.keeps_rule("analysts, deals and abandonments are kept", nothing_is_undone)
+    proved require kept_nothing_is_undone
+
+    // This can be broken by joining a deal, or by abandoning it or disabling her while she's on it.
+    seats_are_live = seats.all_changes(before.seats, ((deal, analyst), _, seat) => {
+      seat?.joined is none or (after.is_live(deal) and after.is_active(analyst))
+    })
+      and deals.all_changes(before.deals, (id, _, _) => {
+        after.is_live(id) or are_vacant(seats.all().under(id).to_list())
+      })
+      and analysts.all_changes(before.analysts, (id, _, _) => {
+        after.is_active(id)
+          or not before.is_active(id)
+          or are_vacant(seats.all_with_key(it => it.analyst, id).to_list())
+      })
+
+    kept_seats_are_live =
+      tx.keeps_rule("only active analysts are on deals, and only on live ones", seats_are_live)
+    proved require kept_seats_are_live
+
     if not tx.skips_proof {
+      proved require if terms.is_valid(before) { terms.is_valid(after) }
+
       // She holds a fact until a new clearance names it, or a new correction names her and it.
       proved require every analyst: AnalystId {
         every fact: FactId {

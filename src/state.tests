@@ -19,6 +19,8 @@ fn sample() -> State {
     state.analysts.insert(id, Analyst { name: "A", team: "tech" })
   }
 
+  state.deals.insert("dropped", Deal { name: "Otter", recorded, abandoned: abandonment })
+  state.analysts.insert("gone", Analyst { name: "G", team: "tech", is_active: false })
   state.seats.insert(("d", "ann"), Seat { joined: recorded })
   fact = Fact { deal: "d", summary: "A bid", companies: ["ACME"], expected_on: none, recorded }
   state.facts.insert("f", fact)
@@ -140,4 +142,38 @@ test "a release is never a side effect" {
     make_other_edit(edit state, other)
     make_release(edit state, by_correction)
   }) == "a release is never a side effect"
+}
+
+test "analysts, deals and abandonments are kept" {
+  rule = "analysts, deals and abandonments are kept"
+  expect officers_refusal(state => state.analysts.remove("bo")) == rule
+  expect officers_refusal(state => state.deals.remove("empty")) == rule
+  expect officers_refusal(state => {
+    _ = state.deals.update("dropped", it => { it.abandoned = none })
+  }) == rule
+}
+
+test "only active analysts are on deals, and only on live ones" {
+  rule = "only active analysts are on deals, and only on live ones"
+  seat = Seat { joined: recorded }
+  expect officers_refusal(state => state.seats.insert(("d", "bo"), seat)) == ""
+  keys: List<(DealId, AnalystId)> = [
+    ("dropped", "bo"),
+    ("nothing", "bo"),
+    ("d", "gone"),
+    ("d", "nobody"),
+  ]
+  for key in keys {
+    expect officers_refusal(state => state.seats.insert(key, seat)) == rule
+  }
+
+  (is_abandoned, has_left) = (each(false, true), each(false, true))
+  expect officers_refusal(state => {
+    if has_left { make_other_edit(edit state, :leave) }
+    _ = if is_abandoned {
+      state.deals.update("d", it => { it.abandoned = abandonment })
+    } else {
+      state.analysts.update("ann", it => { it.is_active = false })
+    }
+  }) == if has_left { "" } else { rule }
 }

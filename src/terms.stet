@@ -242,3 +242,18 @@ pub spec fn is_right_list(state: State, deal: DealId, date: Date, list: [Insider
     and has_no_repeats(list)
     and every listed in list { is_right_entry(state, deal, end, listed) }
 }
+
+// Whoever is on a deal is an active analyst, and the deal hasn't been abandoned.
+pub spec fn has_live_seats(state: State) -> Bool {
+  every key: (DealId, AnalystId) {
+    if is_seated(state, key.0, key.1) {
+      state.deals.row(key.0) is some(deal)
+        and deal.abandoned is none
+        and state.analysts.row(key.1) is some(analyst)
+        and analyst.is_active
+    }
+  }
+}
+
+// state.stet proves that a new store is valid, and that every change keeps it so.
+pub spec fn is_valid(state: State) -> Bool { has_live_seats(state) }
