@@ -40,6 +40,11 @@ fn view(state: State, id: ClearanceId, clearance: Clearance) -> ClearanceView {
 
 // A fact may be cleared again, since a full announcement often repeats a partial one.
 fn save(edit state: State, edit tx: Tx, clearance: Clearance) -> Response {
+  claim fails == any fact in clearance.facts { (old state).facts.row(fact) is none }
+  claim if succeeds and terms.is_valid(old state) {
+    every fact in clearance.facts { terms.is_cleared(state, fact) }
+  }
+
   // It changes nothing for a fact that it doesn't name.
   claim every fact: FactId {
     clearance.facts.has(fact) or terms.is_cleared(state, fact) == terms.is_cleared(old state, fact)

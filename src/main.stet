@@ -20,6 +20,7 @@ import ./corrections
 import ./deals
 import ./documents
 import ./facts
+import ./guarantees
 import ./insider_lists
 import ./restrictions
 import ./seats

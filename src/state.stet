@@ -140,6 +140,12 @@ fn State.is_live(self, id: DealId) -> Bool {
 
 fn State.is_active(self, id: AnalystId) -> Bool { @analysts.get(id)?.is_active == true }
 
+fn State.are_facts_of(self, ids: [FactId], deal: DealId) -> Bool {
+  claim result == every id in ids { terms.is_fact_of(self, id, deal) }
+
+  ids.all(id => @facts.get(id)?.deal == deal)
+}
+
 fn are_vacant(seats: [((DealId, AnalystId), Seat)]) -> Bool {
   seats.all(((_, seat)) => seat.joined is none)
 }
@@ -246,7 +252,26 @@ pub State is saved_state.Stored {
       tx.keeps_rule("only active analysts are on deals, and only on live ones", seats_are_live)
     proved require kept_seats_are_live
 
+    // An insider list only reads its own deal's briefings, so it would miss one filed elsewhere.
+    is_filed_right = briefings.all_changes(before.briefings, (_, _, added) => {
+      briefing = added else return true
+      after.are_facts_of(briefing.facts, briefing.deal)
+    })
+      and documents.all_changes(before.documents, (_, _, added) => {
+        document = added else return true
+        after.are_facts_of(document.facts, document.deal)
+      })
+
+    tx.guard_rule("a briefing or a document has only its own deal's facts", is_filed_right)
+
     if not tx.skips_proof {
+      proved require if terms.has_live_seats(before) { terms.has_live_seats(after) }
+      proved require if terms.has_sound_corrections(before) { terms.has_sound_corrections(after) }
+      proved require if terms.is_filed_by_deal(before) {
+        is_filed_right and terms.is_filed_by_deal(after)
+      }
+
+      // This fails if `is_valid` gains a part that has no line above.
       proved require if terms.is_valid(before) { terms.is_valid(after) }
 
       // She holds a fact until a new clearance names it, or a new correction names her and it.

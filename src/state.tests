@@ -177,3 +177,13 @@ test "only active analysts are on deals, and only on live ones" {
     }
   }) == if has_left { "" } else { rule }
 }
+
+test "a briefing or a document has only its own deal's facts" {
+  rule = "a briefing or a document has only its own deal's facts"
+  (deal, fact) = (each(DealId("d"), "empty"), each(FactId("f"), "nothing"))
+  expected = if deal == "d" and fact == "f" { "" } else { rule }
+  briefing = Briefing { deal, analysts: ["ann"], facts: ["f", fact], at, recorded }
+  document = Document { deal, title: "Memo", facts: ["f", fact], recorded }
+  expect officers_refusal(state => state.briefings.insert("n", briefing)) == expected
+  expect officers_refusal(state => state.documents.insert("n", document)) == expected
+}

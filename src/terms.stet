@@ -255,5 +255,33 @@ pub spec fn has_live_seats(state: State) -> Bool {
   }
 }
 
+// Each briefing and each document has only facts of its own deal.
+pub spec fn is_filed_by_deal(state: State) -> Bool {
+  (every id: BriefingId {
+    if state.briefings.row(id) is some(briefing) {
+      every fact in briefing.facts { is_fact_of(state, fact, briefing.deal) }
+    }
+  })
+    and every id: DocumentId {
+      if state.documents.row(id) is some(document) {
+        every fact in document.facts { is_fact_of(state, fact, document.deal) }
+      }
+    }
+}
+
+// Each correction is of a record that exists, and isn't a reading.
+pub spec fn has_sound_corrections(state: State) -> Bool {
+  (every key: (BriefingId, AnalystId, FactId) {
+    if state.strikes.row(key) is not none {
+      state.briefings.row(key.0) is some(briefing) and briefing.document is none
+    }
+  })
+    and every key: (ClearanceId, FactId) {
+      if state.withdrawals.row(key) is not none { state.clearances.row(key.0) is not none }
+    }
+}
+
 // state.stet proves that a new store is valid, and that every change keeps it so.
-pub spec fn is_valid(state: State) -> Bool { has_live_seats(state) }
+pub spec fn is_valid(state: State) -> Bool {
+  has_live_seats(state) and is_filed_by_deal(state) and has_sound_corrections(state)
+}
