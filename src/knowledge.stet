@@ -40,10 +40,21 @@ pub fn facts_told(state: State, analyst: AnalystId) -> Set<FactId> {
 }
 
 pub fn analysts_told(state: State, fact: FactId) -> Set<AnalystId> {
+  claim every analyst: AnalystId { result.has(analyst) == terms.was_told(state, analyst, fact) }
+
   var found = Set<AnalystId>()
   for row in state.briefings.all_with_key(it => it.fact, fact) {
+    invariant every analyst in found { terms.was_told(state, analyst, fact) }
+    invariant every id: BriefingId {
+      every analyst: AnalystId {
+        if terms.tells(state, id, analyst, fact) { found.has(analyst) or _rest.rows_left().has(id) }
+      }
+    }
+
     (id, briefing) = (row.key(), row.value())
-    found.extend(briefing.analysts.filter(analyst => not state.strikes.has((id, analyst, fact))))
+    here = briefing.analysts.filter(analyst => not state.strikes.has((id, analyst, fact)))
+    prove every analyst: AnalystId { here.has(analyst) == terms.tells(state, id, analyst, fact) }
+    found.extend(here)
   }
 
   found

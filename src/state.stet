@@ -18,6 +18,9 @@ pub data FactIndexes { deal: store.Index<DealId>, company: store.Index<CompanyCo
 FactIndexes is store.Indexes<FactId, Fact> {
   fn add_keys(edit self, _id: FactId, fact: Fact) {
     claim every id: DealId { @deal.has(id) == ((old @deal).has(id) or id == fact.deal) }
+    claim every code: CompanyCode {
+      @company.has(code) == ((old @company).has(code) or fact.companies.has(code))
+    }
 
     @deal.add(fact.deal)
     for code in fact.companies { @company.add(code) }
@@ -39,6 +42,10 @@ BriefingIndexes is store.Indexes<BriefingId, Briefing> {
 
     claim every id: AnalystId {
       @analyst.has(id) == ((old @analyst).has(id) or briefing.analysts.has(id))
+    }
+
+    claim every id: FactId {
+      @fact.has(id) == ((old @fact).has(id) or briefing.facts.has(id))
     }
 
     claim every key: (DealId, AnalystId) {

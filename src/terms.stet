@@ -3,6 +3,7 @@
 import time { Date }
 import ./records {
   AnalystId, BriefingId, ClearanceId, CompanyCode, DealId, DocumentId, FactId, InsideFact, Insider,
+  Team,
 }
 import ./release { Outlook }
 import ./state { State }
@@ -241,6 +242,68 @@ pub spec fn is_right_list(state: State, deal: DealId, date: Date, list: [Insider
   leaves_nobody_out(state, deal, end, list)
     and has_no_repeats(list)
     and every listed in list { is_right_entry(state, deal, end, listed) }
+}
+
+// A briefing on the `chosen` facts of the deal, or on all if none is chosen, would restrict someone
+// on this company.
+pub spec fn is_at_stake(
+  state: State,
+  deal: DealId,
+  chosen: [FactId],
+  company: CompanyCode,
+) -> Bool {
+  any fact: FactId {
+    is_fact_of(state, fact, deal)
+      and (chosen.size == 0 or chosen.has(fact))
+      and not is_cleared(state, fact)
+      and is_about(state, fact, company)
+  }
+}
+
+// She's active and isn't on the deal, and is in `team` unless that's none.
+pub spec fn is_available(state: State, deal: DealId, team: Team?, analyst: AnalystId) -> Bool {
+  state.analysts.row(analyst) is some(row)
+    and row.is_active
+    and not is_seated(state, deal, analyst)
+    and if team is some(wanted) { row.team == wanted }
+}
+
+pub spec fn is_team_restricted(state: State, team: Team, company: CompanyCode) -> Bool {
+  any analyst: AnalystId {
+    state.analysts.row(analyst) is some(row)
+      and row.is_active
+      and row.team == team
+      and is_restricted(state, analyst, company)
+  }
+}
+
+// How many of these companies she isn't restricted on.
+pub spec fn new_to_analyst(state: State, analyst: AnalystId, companies: [CompanyCode]) -> Int {
+  range_list(0, companies.size).count(i => not is_restricted(state, analyst, companies[i]))
+}
+
+pub spec fn new_to_team(state: State, team: Team, companies: [CompanyCode]) -> Int {
+  range_list(0, companies.size).count(i => not is_team_restricted(state, team, companies[i]))
+}
+
+pub spec fn is_about_any(state: State, fact: FactId, companies: [CompanyCode]) -> Bool {
+  any company in companies { is_about(state, fact, company) }
+}
+
+// A fact of this deal restricts her on one of these companies.
+pub spec fn is_restricted_by(
+  state: State,
+  analyst: AnalystId,
+  deal: DealId,
+  companies: [CompanyCode],
+) -> Bool {
+  opaque
+
+  any fact: FactId {
+    holds(state, analyst, fact)
+      and is_fact_of(state, fact, deal)
+      and is_about_any(state, fact, companies)
+  }
 }
 
 // Whoever is on a deal is an active analyst, and the deal hasn't been abandoned.
