@@ -98,6 +98,8 @@ fn own_documents(state: State, analyst: AnalystId, paging: Paging) -> Listing<Do
 }
 
 fn list_own(caller: SignedIn<Text>, request: Request, paging: Paging) -> Listing<DocumentView> {
+  claim before own_documents(_, analyst, _) { analyst == AnalystId(caller.id) }
+
   database.read(request, state => own_documents(state, AnalystId(caller.id), paging))
 }
 

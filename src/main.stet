@@ -41,6 +41,15 @@ claim never uses State.add_strike except [corrections.strike]
 claim never uses members.disable except [accounts.shut_out]
 
 fn add_routes(edit router: http.Router<Text>) {
+  // Every other route is for compliance staff alone. One that's added here needs a scene in
+  // privacy.tests.
+  claim before http.Router.adds(_, route, _) {
+    route.entry is :staff
+      or route.text is "POST /login" | "POST /logout" | "POST /password" | "GET /healthz"
+      or route.text is "GET /me/restrictions" | "GET /me/documents"
+        | "POST /documents/:document/open"
+  }
+
   accounts.add_routes(edit router)
   analysts.add_routes(edit router)
   companies.add_routes(edit router)

@@ -1,4 +1,6 @@
 // The companies that each analyst has to keep away from.
+part proofs/restrictions
+
 import error
 import json { Json }
 import time { Date }
@@ -158,6 +160,12 @@ fn standing(state: State, analyst: AnalystId, today: Date, shows_facts: Bool) ->
     }
   }
 
+  claim if succeeds {
+    every i in 1..result.restrictions.size {
+      result.restrictions[i - 1].company < result.restrictions[i].company
+    }
+  }
+
   // Compliance staff are shown just the facts that hold her, and she's shown none.
   claim if succeeds {
     every shown in result.restrictions {
@@ -213,6 +221,10 @@ fn show(_: Staff<Text>, request: Request, analyst: AnalystId) -> Standing {
 }
 
 fn show_own(caller: SignedIn<Text>, request: Request) -> Standing {
+  claim before standing(_, analyst, _, shows_facts) {
+    analyst == AnalystId(caller.id) and not shows_facts
+  }
+
   today = time.date(Clock.now())
   database.read(request, state => standing(state, AnalystId(caller.id), today, shows_facts: false))
 }

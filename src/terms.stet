@@ -111,6 +111,18 @@ pub spec fn is_right_outlook(
   }
 }
 
+// She holds the same facts in both stores, with the same companies and forecasts.
+pub spec fn hold_her_alike(a: State, b: State, analyst: AnalystId) -> Bool {
+  every fact: FactId {
+    holds(a, analyst, fact) == holds(b, analyst, fact)
+      and if holds(a, analyst, fact) {
+        forecast(a, fact) == forecast(b, fact) and every company: CompanyCode {
+          is_about(a, fact, company) == is_about(b, fact, company)
+        }
+      }
+  }
+}
+
 pub spec fn is_seated(state: State, deal: DealId, analyst: AnalystId) -> Bool {
   state.seats.row((deal, analyst)) is some(seat) and seat.joined is not none
 }
