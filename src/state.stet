@@ -195,7 +195,8 @@ pub State is saved_state.Stored {
         is_compliance or (added is some(briefing) and briefing.is_reading_by(AnalystId(tx.user_id)))
       })
 
-    tx.guard_rule("only compliance staff keep the records", by_compliance)
+    kept_by_compliance = tx.keeps_rule("only compliance staff keep the records", by_compliance)
+    proved require kept_by_compliance
 
     // Taking a company off a fact would release everyone who knows it.
     facts_are_fixed = facts.all_changes(before.facts, (_, old_fact, new_fact) => {

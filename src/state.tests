@@ -59,6 +59,42 @@ test "only compliance staff keep the records" {
   expect refusal(analyst_role, state => state.companies.insert("BOLT", bolt)) == rule
 }
 
+type Addition = deal | correction | document | contents | insider_list
+
+fn make_addition(edit state: State, addition: Addition) {
+  match addition {
+    :deal => state.deals.insert("n", Deal { name: "Wren", recorded })
+    :correction =>
+      state.withdrawals.insert(("c", "g"), Correction { reason: "Not named", recorded })
+    :document =>
+      state.documents.insert("n", Document { deal: "d", title: "Memo", facts: ["f"], recorded })
+    :contents => state.contents.insert("n", Private<Contents>.new("d", "430p"))
+    :insider_list => {
+      state.insider_lists.insert(("d", list_key.1, 2), InsiderList {
+        insiders: [],
+        reason: none,
+        issued: recorded,
+      })
+    }
+  }
+}
+
+test "an analyst can write to none of the other tables" {
+  rule = "only compliance staff keep the records"
+  for addition in Addition.all {
+    expect officers_refusal(state => make_addition(edit state, addition)) == ""
+    expect refusal(analyst_role, state => make_addition(edit state, addition)) == rule
+  }
+
+  for other in OtherEdit.all {
+    expect refusal(analyst_role, state => make_other_edit(edit state, other)) == rule
+  }
+
+  for by_correction in [false, true] {
+    expect refusal(analyst_role, state => make_release(edit state, by_correction)) == rule
+  }
+}
+
 // The same, for an edit by compliance staff.
 fn officers_refusal(make_edit: fn(edit State)) -> Text { refusal(compliance_role, make_edit) }
 
