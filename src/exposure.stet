@@ -103,7 +103,6 @@ fn facts_about(state: State, companies: [CompanyCode]) -> Map<FactId, BitSet> {
     }
 
     ids = state.facts.all_with_key(it => it.company, company).keys()
-    prove every fact: FactId { ids.has(fact) == terms.is_about(state, fact, company) }
     mark(edit related, ids, position)
   }
 

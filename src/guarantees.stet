@@ -32,9 +32,4 @@ pub proof fn an_insider_is_shown_as_inside(
   require state.briefings.row(id) is some(briefing) and briefing.at < date.start_of_day() + 24h
   require terms.is_confidential_until(state, fact, date.start_of_day() + 24h)
   claim any listed in list { terms.lists(listed, analyst, fact) and listed.is_inside }
-
-  if state.briefings.row(id) is some(briefing) {
-    prove terms.was_told_at(state, deal, analyst, fact, briefing.at)
-    prove terms.became_insider(state, deal, analyst, fact, date.start_of_day() + 24h)
-  }
 }

@@ -15,10 +15,6 @@ pub fn on_date(state: State, deal: DealId, date: Date) -> List<Insider> {
   briefings = state.briefings.all_with_key(it => it.deal, deal).values()
   analysts = Set.of(briefings.flat_map(briefing => copy briefing.analysts)).keys()
 
-  prove every briefing in briefings {
-    every analyst in briefing.analysts { analysts.has(analyst) }
-  }
-
   prove every analyst: AnalystId {
     every fact: FactId {
       if terms.became_insider(state, deal, analyst, fact, end) { analysts.has(analyst) }

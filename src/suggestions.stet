@@ -137,11 +137,6 @@ fn candidates_for(
       any i in 0..done { analysts[i].0 == shown.analyst }
     }
 
-    invariant every shown in candidates {
-      terms.is_available(state, deal, team, shown.analyst)
-        and is_right(state, deal, companies, shown)
-    }
-
     invariant every i in 0..done {
       if terms.is_available(state, deal, team, analysts[i].0) {
         any shown in candidates { shown.analyst == analysts[i].0 }

@@ -45,14 +45,8 @@ proof fn one_standing(
   require is_own_standing(a, analyst, today, first), is_own_standing(b, analyst, today, second)
   claim first == second
 
-  prove every company: CompanyCode {
-    terms.is_restricted(a, analyst, company) == terms.is_restricted(b, analyst, company)
-  }
-
   (xs, ys) = (first.restrictions, second.restrictions)
   same_members_sorted(xs.map(it => it.company), ys.map(it => it.company), (x, y) => x < y)
-  prove xs.size == ys.size
-  prove every i in 0..xs.size { xs[i].company == ys[i].company }
   prove every i in 0..xs.size { xs[i] == ys[i] } by {
     (x, y) = (xs[i], ys[i])
     one_outlook(
