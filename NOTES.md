@@ -9,12 +9,15 @@
 
 ## Rules that must always hold
 1. I'm restricted on a company for exactly as long as some fact that I was told about it is neither public nor declared stale. Leaving the deal, its being abandoned, or a date passing doesn't release me.
-2. An announcement clears only the facts that it names.
+2. An announcement clears only the facts that it names, and nothing but an announcement or a stale declaration clears one.
 3. Once I've left a deal I can't open its documents, and no document tells me a fact that I'm not on record as knowing.
 4. What an insider list said is never changed or lost, and nor is any briefing, announcement or correction behind it.
-5. An insider list leaves out nobody who had been told a confidential fact of the deal by its date.
-6. I'm never given a release date that comes before one of my facts is expected to clear, or that has already passed.
+5. An insider list leaves out nobody who had been told a confidential fact of the deal by its date, and shows her as inside even if the fact was cleared on a later day.
+6. I'm never given a release date that comes before one of my facts is expected to clear, or that has already passed. I'm never told that I'm free while I hold a fact.
 7. Only compliance staff keep the records, and only they see other people's.
+8. Nobody is on a deal that has been abandoned, or on any deal while her account is disabled.
+9. A briefing or a document has only facts of its own deal.
+10. No available analyst is passed over for a suggestion that would add more restrictions.
 
 ## Other rules
 - Dates are days in UTC.

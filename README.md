@@ -79,19 +79,30 @@ Bodies are JSON, and `?` marks an optional field. A date is `2027-03-01`, and a 
 
 ## What's proved, and what's tested
 
-The proofs trust the store's library. They're about the functions that work out each answer, so the handlers that call them, and the JSON, are tested.
+The proofs trust the store's library, and that signing in finds the right account. They use the words that src/terms.stet defines from the stored rows.
 
-**Proved**
-- An analyst is shown as restricted on a company exactly when she was told a fact about it that no announcement or stale declaration has cleared, allowing for corrections. Taking her off a deal lifts no restriction.
-- Saving an announcement or a declaration changes nothing about whether any other fact is cleared.
-- A release date is never in the past, and never before the forecast of a fact that holds her. No date is given while one of those facts has no forecast.
-- She can open a document exactly when she's on its deal and was told every fact in it. Once she's taken off the deal, she no longer counts as on it. The only other code that reads a document's contents is compliance's own route.
-- The insiders for a date include everyone who had been told a still confidential fact at one of the deal's briefings by the end of that day. Each time given for them is that of a briefing or a clearance that stands.
-- No route changes or removes an insider list, a briefing, a clearance, a correction or a document, or changes anything of a fact but its forecast. No correction is ever made to a record of reading.
+**Proved for every route,** including any that's added later
+- Only compliance staff change the records, apart from an analyst's own reading. Every route needs compliance staff, apart from those under "Anyone" and "An analyst" above.
+- She holds a fact until an announcement or a stale declaration names it, or a correction says that she wasn't told it. Only those three routes can save one, and each saves no fact that its request doesn't name. None can be saved along with a change to a deal, its members, an analyst or a fact, so leaving, abandoning, disabling and forecasting release nobody.
+- No route changes or removes an insider list, a briefing, a clearance, a correction or a document, changes anything of a fact but its forecast, removes a deal or an analyst, or reopens a deal.
+- No correction is ever made to a record of reading, so a fact that she has read restricts her until it's cleared.
+- Nobody is on an abandoned deal, or on any deal while she's inactive. The only code that disables an account also makes her inactive.
+- A briefing or a document has only facts of its own deal.
+- Each insider list is right for its deal and date, by the records as they were when it was saved. It names just those who had been told one of the deal's facts by the end of that day, while it was still confidential, and each of them once. For each such fact it gives the first time that she was told, and the first time that it was cleared if that was by the end of the day. She's shown as inside exactly when one of them hadn't been cleared by then.
 
-**Checked on every write:** only compliance staff change the records, apart from an analyst's own reading.
+Some of those rest on the store having begun empty and been changed only by routes that keep these rules. Most are also checked on every write, though what a list says isn't.
+
+**Proved of the functions that work out each answer**
+- An analyst is shown as restricted on a company exactly when she was told a fact about it that no announcement or stale declaration has cleared, allowing for corrections. Compliance staff are shown just the facts that hold her, and she's shown none.
+- Her outlook and release date, overall and for each company, are exactly as "Release dates" says. So she's never called free while she holds a fact, and she's given a date whenever each of her facts has a forecast that hasn't passed.
+- On a given day, her restrictions depend on nothing but which facts she holds, and their companies and forecasts. They're refused only if she isn't an analyst.
+- Saving an announcement or a declaration fails only if it names something that isn't a fact. Otherwise it clears each fact that it names, and changes nothing about whether any other is cleared.
+- She can open a document exactly when she's on its deal and was told every fact in it, and then each of those facts is on record as read. Her list of documents has none that she can't open. The only other code that reads a document's contents is compliance's own route. Once she's taken off a deal, she no longer counts as on it.
+- Suggestions are active analysts who aren't on the deal, from the team that was asked for, with the right companies, counts and other deals. The cheapest come first, and nobody comes twice. Someone is left out only if the list is full and nobody on it costs more.
 
 **Only tested**
-- The suggestions; that a list leaves out those who were told after a fact was cleared, and shows who is no longer inside; that a reading is recorded; and what abandoning a deal or disabling an account does. Most of that is compared with a plain model, on generated histories.
-- Who may call each route, and that analysts learn nothing of each other.
-- Requests that race, crashes and disk faults, and the largest deal on the built server.
+- The handlers around those functions: that they accept valid requests, save the briefing or the document that was sent, pass on the right date, query and reader, and send the answer or the saved list as JSON.
+- That abandoning a deal replaces its forecasts, that her list of documents leaves none out, the order of an insider list and of suggestions that tie, and when a list needs a new version.
+- A plain model checks much of that on generated histories, which have several facts and analysts in a record, corrections, disabled accounts, crashes and every field of a request for suggestions.
+- That no reply to an analyst or a stranger, including a refusal or a page's cursor, depends on deals, facts, briefings, clearances, corrections or documents that she has nothing to do with. How long a reply takes is neither proved nor tested.
+- Invitations and passwords, requests that race, crashes and disk faults, and the largest deal on the built server.
