@@ -40,3 +40,22 @@ test "a disabled analyst is inactive until she's enabled" {
     expect carol.get("/analysts").json_at("items.0.is_active") == "true"
   })
 }
+
+test "a disabled officer can't get back in with a code that he kept" {
+  with_server(() => {
+    carol = logged_in("carol")
+    invitation = carol.post("/officers", `{"login":"dev"}`)
+    _ = accept("dev", invitation)
+    dev = logged_in("dev")
+    ann = hire(carol, "ann")
+    spare = dev.post("/officers", `{"login":"spare"}`)
+    reset = dev.post("/accounts/{ann.id}/reset", "")
+
+    expect carol.post("/accounts/{invitation.text_at("id")}/disable", "").status() == 204
+    expect accept("spare", spare).status() == 403
+    expect accept("ann", reset).status() == 403
+
+    // Ann isn't locked out for good.
+    expect accept("ann", carol.post("/accounts/{ann.id}/reset", "")).status() == 204
+  })
+}
