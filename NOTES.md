@@ -22,7 +22,7 @@
 ## Other rules
 - Dates are days in UTC.
 - An officer can reset another person's password, and so could sign in as them. No officer can reset or disable their own account.
-- An invitation's code works once, within a week.
+- The code from an invitation or a reset works once, within a week. It ends early if its account is reset or disabled, or the officer who made it is disabled. A reset then gives a new one.
 - A fact's words and companies never change. To mend one, record the right fact, record a backdated briefing on it, and declare the wrong one stale.
 - A correction can't be taken back. Record the briefing or the announcement again instead.
 - An abandoned deal can't be reopened, but can still gain facts.

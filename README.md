@@ -52,7 +52,7 @@ Bodies are JSON, and `?` marks an optional field. A date is `2027-03-01`, and a 
 |-|-|
 | `POST /analysts` `{login, name, team}`, `POST /officers` `{login}` | Adds a person, and returns the `code` to hand them |
 | `GET /analysts`, `PUT /analysts/:id` `{name, team}`, `GET /accounts` | People. A record's `recorded.by` is an account's id |
-| `POST /accounts/:id/reset`, `/disable`, `/enable` | A reset returns a new `code`. Disabling takes her off every deal |
+| `POST /accounts/:id/reset`, `/disable`, `/enable` | A reset returns a new `code`. Disabling takes an analyst off every deal, and ends the unused codes that an officer made |
 | `POST`, `GET /companies` `{code, name}` | A code is in capitals, such as a ticker |
 | `POST`, `GET /deals` `{name}` | |
 | `POST /deals/:id/abandon` `{reason, expected_stale_on?}` | Takes everyone off it, and replaces its facts' forecasts. It releases nobody |
@@ -105,4 +105,5 @@ Some of those rest on the store having begun empty and been changed only by rout
 - That abandoning a deal replaces its forecasts, that her list of documents leaves none out, the order of an insider list and of suggestions that tie, and when a list needs a new version.
 - A plain model checks much of that on generated histories, which have several facts and analysts in a record, corrections, disabled accounts, crashes and every field of a request for suggestions.
 - That no reply to an analyst or a stranger, including a refusal or a page's cursor, depends on deals, facts, briefings, clearances, corrections or documents that she has nothing to do with. How long a reply takes is neither proved nor tested.
-- Invitations and passwords, requests that race, crashes and disk faults, and the largest deal on the built server.
+- When an invitation or a reset code works, against a model of its own.
+- Passwords, requests that race, crashes and disk faults, and the largest deal on the built server.

@@ -54,14 +54,31 @@ fn as_officer(tx: Tx) -> members.Permission {
   members.allowed_by_app()
 }
 
+// Lets whoever has `code` choose this login's password, and returns the id of its account.
+pub fn hand_out(edit state: State, edit tx: Tx, login: Str, code: NewToken) -> Text {
+  id = password_reset.invite_by_hand(edit tx, login, code, as_officer(tx), database).id
+  state.codes.put(id, stamp(tx))
+  id
+}
+
+// The officer who made a code has seen it, so it mustn't outlast their own access.
+fn end_codes_made_by(state: State, edit tx: Tx, officer: Str) {
+  for id in state.codes.all_with_key(it => it.officer, officer).keys() {
+    // Signing someone out everywhere ends their code too.
+    if tx.members.get(id)?.invited == true {
+      members.end_sessions(edit tx, id, as_officer(tx), database)
+    }
+  }
+}
+
 // Adds an account that has no password yet, and returns its id.
-pub fn invite(edit tx: Tx, login: Str, code: NewToken) -> Text {
+pub fn invite(edit state: State, edit tx: Tx, login: Str, code: NewToken) -> Text {
   // The library would treat this as inviting the same person again.
   if tx.members.any_by_name(login) is not none {
     fail error.conflict("Someone has that login.", code: "taken")
   }
 
-  password_reset.invite_by_hand(edit tx, login, code, as_officer(tx), database).id
+  hand_out(edit state, edit tx, login, code)
 }
 
 data NewOfficer is Json { login: Text }
@@ -69,8 +86,8 @@ data Invited is Json { id: Text }
 
 fn add_officer(caller: Staff<Text>, request: Request, new: NewOfficer) -> Response {
   code = auth.new_token()
-  response = database.write(request, caller, (_, tx) => {
-    id = invite(edit tx, new.login, code)
+  response = database.write(request, caller, (state, tx) => {
+    id = invite(edit state, edit tx, new.login, code)
     members.set_role(edit tx, id, compliance_role, as_officer(tx), database)
     http.json_of(201, Invited { id })
   })
@@ -105,21 +122,21 @@ fn other_account(tx: Tx, id: Str) -> members.Member {
 // account, which wouldn't have her restrictions.
 fn reset(caller: Staff<Text>, request: Request, id: Str) -> Response {
   code = auth.new_token()
-  response = database.write(request, caller, (_, tx) => {
+  response = database.write(request, caller, (state, tx) => {
     member = other_account(tx, id)
     if member.disabled {
       fail error.conflict("Enable the account first.", code: "disabled")
     }
 
     members.set_password(edit tx, id, members.no_password(), as_officer(tx), database)
-    _ = password_reset.invite_by_hand(edit tx, member.name, code, as_officer(tx), database)
+    _ = hand_out(edit state, edit tx, member.name, code)
     http.json_of(200, Invited { id })
   })
 
   response.with_token("code", code)
 }
 
-// Disables an account, and takes its analyst off every deal.
+// Disables an account, ends the unused codes that it made, and takes its analyst off every deal.
 pub fn shut_out(edit state: State, edit tx: Tx, id: Str) {
   claim if succeeds {
     state.analysts.row(AnalystId(id))?.is_active != true
@@ -127,6 +144,7 @@ pub fn shut_out(edit state: State, edit tx: Tx, id: Str) {
   }
 
   members.disable(edit tx, id, as_officer(tx), database)
+  end_codes_made_by(state, edit tx, id)
   _ = state.analysts.update(AnalystId(id), analyst => { analyst.is_active = false })
   held = state.seats.all_with_key(it => it.analyst, AnalystId(id)).keys()
   seats.leave_all(edit state, held, stamp(tx))

@@ -1,3 +1,4 @@
+import tasks
 import server/scenarios
 import ./helpers { accept, hire, logged_in, with_server }
 
@@ -47,7 +48,7 @@ test "a disabled officer can't get back in with a code that he kept" {
     invitation = carol.post("/officers", `{"login":"dev"}`)
     _ = accept("dev", invitation)
     dev = logged_in("dev")
-    ann = hire(carol, "ann")
+    (ann, bo) = (hire(carol, "ann"), hire(dev, "bo"))
     spare = dev.post("/officers", `{"login":"spare"}`)
     reset = dev.post("/accounts/{ann.id}/reset", "")
 
@@ -55,7 +56,27 @@ test "a disabled officer can't get back in with a code that he kept" {
     expect accept("spare", spare).status() == 403
     expect accept("ann", reset).status() == 403
 
-    // Ann isn't locked out for good.
+    // Bo had used his code, and Ann can be given another.
+    expect bo.client.get("/me/restrictions").status() == 200
     expect accept("ann", carol.post("/accounts/{ann.id}/reset", "")).status() == 204
+  })
+}
+
+test "if an officer invites someone as he's disabled, he's refused or the code is ended" {
+  with_server(() => {
+    carol = logged_in("carol")
+    invitation = carol.post("/officers", `{"login":"dev"}`)
+    _ = accept("dev", invitation)
+    (dev, disable) = (logged_in("dev"), "/accounts/{invitation.text_at("id")}/disable")
+    replies = simulate(only: [], () => tasks.map_index(2, i => {
+      if i == 0 { dev.post("/officers", `{"login":"spare"}`) } else { carol.post(disable, "") }
+    }))
+
+    expect replies[1].status() == 204
+    if replies[0].status() == 201 {
+      expect accept("spare", replies[0]).status() == 403
+    } else {
+      expect carol.get("/accounts").int_at("items.size") == 2
+    }
   })
 }

@@ -26,7 +26,7 @@ data NewAnalyst is Json { login: Text, name: Name, team: Team }
 fn add(caller: Staff<Text>, request: Request, new: NewAnalyst) -> Response {
   code = auth.new_token()
   response = database.write(request, caller, (state, tx) => {
-    id = AnalystId(accounts.invite(edit tx, new.login, code))
+    id = AnalystId(accounts.invite(edit state, edit tx, new.login, code))
     analyst = Analyst { name: new.name, team: new.team }
     state.analysts.insert(id, analyst)
     http.json_of(201, view(id, analyst))

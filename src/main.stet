@@ -9,6 +9,7 @@ import server/auth
 import server/config
 import server/http
 import server/members
+import server/password_reset
 import server/private_rows
 import server/saved_state
 import ./accounts
@@ -39,6 +40,9 @@ claim never uses State.add_strike except [corrections.strike]
 
 // So nobody stays on a deal once her account is disabled.
 claim never uses members.disable except [accounts.shut_out]
+
+// So it's on record who made each code, and disabling that officer can end it.
+claim never uses password_reset.invite_by_hand except [accounts.hand_out]
 
 fn add_routes(edit router: http.Router<Text>) {
   // Every other route is for compliance staff alone. One that's added here needs a scene in

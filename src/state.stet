@@ -87,6 +87,12 @@ DocumentIndexes is store.Indexes<DocumentId, Document> {
   fn add_keys(edit self, _id: DocumentId, document: Document) { @deal.add(document.deal) }
 }
 
+pub data CodeIndexes { officer: store.Index<Text> }
+
+CodeIndexes is store.Indexes<Text, Stamp> {
+  fn add_keys(edit self, _account: Text, made: Stamp) { @officer.add(made.by) }
+}
+
 pub type State {
   pub companies: store.Table<CompanyCode, Company> = store.Table(),
   pub analysts: store.Table<AnalystId, Analyst> = store.Table(),
@@ -104,6 +110,8 @@ pub type State {
   pub contents: store.Table<DocumentId, Private<Contents>> = store.Table(),
   // By deal, date and version.
   pub insider_lists: store.Table<(DealId, Date, Int), InsiderList> = store.Table(),
+  // Who made each account's latest invitation or reset code.
+  pub codes: store.Table<Text, Stamp, store.InMemory, CodeIndexes> = store.Table(),
 }
 
 pub State is store.Tables
@@ -177,6 +185,7 @@ pub State is saved_state.Stored {
       documents,
       contents,
       insider_lists,
+      codes,
     } = after
 
     is_compliance = tx.role >= compliance_role
@@ -191,6 +200,7 @@ pub State is saved_state.Stored {
       and documents.all_changes(before.documents, (_, _, _) => is_compliance)
       and contents.all_changes(before.contents, (_, _, _) => is_compliance)
       and insider_lists.all_changes(before.insider_lists, (_, _, _) => is_compliance)
+      and codes.all_changes(before.codes, (_, _, _) => is_compliance)
       and briefings.all_changes(before.briefings, (_, _, added) => {
         is_compliance or (added is some(briefing) and briefing.is_reading_by(AnalystId(tx.user_id)))
       })

@@ -59,7 +59,7 @@ test "only compliance staff keep the records" {
   expect refusal(analyst_role, state => state.companies.insert("BOLT", bolt)) == rule
 }
 
-type Addition = deal | correction | document | contents | insider_list
+type Addition = deal | correction | document | contents | insider_list | code
 
 fn make_addition(edit state: State, addition: Addition) {
   match addition {
@@ -69,6 +69,7 @@ fn make_addition(edit state: State, addition: Addition) {
     :document =>
       state.documents.insert("n", Document { deal: "d", title: "Memo", facts: ["f"], recorded })
     :contents => state.contents.insert("n", Private<Contents>.new("d", "430p"))
+    :code => state.codes.insert("bo", recorded)
     :insider_list => {
       state.insider_lists.insert(("d", list_key.1, 2), InsiderList {
         insiders: [],
