@@ -1,0 +1,75 @@
+// Steps that the scripts share. A script starts in an empty folder, with the built program's path
+// in PROGRAM and its address in URL.
+import exec
+import json
+import settings
+import web
+
+pub const fact_count = 200
+pub const analyst_count = 1000
+pub const longest_reply = 64 << 20
+
+// Starts the server, and waits until it says that it's ready.
+pub fn start() -> exec.Child {
+  program = settings.program("PROGRAM") else panic("PROGRAM isn't set")
+  options = exec.Start {
+    output: :pipe,
+    overrides: exec.any_environment(),
+    settings: [
+      exec.EnvVar { name: "ADMIN_NAME", value: "carol" },
+      exec.EnvVar { name: "ADMIN_PASSWORD", value: "a long password" },
+    ],
+  }
+
+  :started(server) = exec.start(program, options) else panic("the server didn't start")
+  if Exec.stream(server, :output)?.next() is none { panic("the server didn't start") }
+  server
+}
+
+pub fn stop(take server: exec.Child) {
+  if exec.stop(server, :term, 10s) is not :exited(0) { panic("the server didn't stop cleanly") }
+}
+
+data Session is json.Json { token: Text }
+
+pub fn log_in(name: Str) -> web.Client {
+  url = settings.url("URL") else panic("URL isn't set")
+  var api = web.Client { site: web.site(url) }
+  body = json.object().put("name", name).put("password", "a long password")
+  api.auth = web.bearer_from_secret(api.post_json<Session>("/login", body.finish()).token, url)
+  api
+}
+
+pub data Made is json.Json { id: Text }
+pub data Anything is json.Json {}
+pub data InsiderList is json.Json { insiders: List<Anything>, matches_records: Bool }
+
+pub fn timed<E>(what: Str, passes: fn() -> Bool fails E) {
+  began = Clock.monotonic()
+  if not passes() { panic("wrong answer: {what}") }
+  Console.print("{what}: {(Clock.monotonic() - began).ms()} ms")
+}
+
+pub fn add_analyst(api: web.Client, number: Int) -> Text {
+  body = json.object()
+    .put("login", "a{number}")
+    .put("name", "a".repeat(200))
+    .put("team", "t{number % 50}")
+  api.post_json<Made>("/analysts", body.finish()).id
+}
+
+pub fn brief(api: web.Client, deal: Str, analysts: [Text], facts: [Text]) {
+  body =
+    json.object().put("analysts", analysts).put("facts", facts).put("at", "2020-01-01T09:00:00Z")
+  _ = api.post_json<Made>("/deals/{deal}/briefings", body.finish())
+}
+
+pub fn announce(api: web.Client, facts: [Text]) {
+  body = json.object().put("source", "RNS").put("facts", facts).put("at", "2020-01-02T09:00:00Z")
+  _ = api.post_json<Made>("/announcements", body.finish())
+}
+
+pub fn issue(api: web.Client, deal: Str, body: Str) -> InsiderList {
+  call = web.Request { method: "POST", body: :json(body), max_body: longest_reply }
+  api.request("/deals/{deal}/insider-lists", call).parse_json<InsiderList>()
+}
