@@ -1,25 +1,40 @@
-// Issues the insider list of a full deal that was briefed a fact at a time, and often announced.
+// However a full deal's records are divided up, its insider list can be issued and read again.
+// slow/readers.stet has the shape that takes longest to set up.
+import web
 import ./support/bank {
-  add_analyst, analyst_count, announce, brief, fact_count, issue, log_in, Made, start, stop, timed,
+  add_analyst, analyst_count, announce, Anything, fact_count, fill_deal, InsiderList, issue, log_in,
+  longest_reply, Shape, start, stop, timed,
 }
+
+const shapes: List<Shape> = [
+  Shape { analysts: 100, facts: 1 },
+  Shape { analysts: 25, facts: 2 },
+  Shape { analysts: 10, facts: 10 },
+  Shape { analysts: 1, facts: fact_count },
+]
+
+// Nothing limits these.
+const announcement_count = 1000
 
 fn main() {
   server = start()
   api = log_in("carol")
-  _ = api.post_json<bank.Anything>("/companies", `{"code":"ACME","name":"Acme plc"}`)
-  deal = api.post_json<Made>("/deals", `{"name":"Project Heron"}`).id
-  var facts = List<Text>(), analysts = List<Text>()
-  fact = `{"summary":"A bid","companies":["ACME"]}`
-  for _ in 0..fact_count {
-    facts.push(api.post_json<Made>("/deals/{deal}/facts", fact).id)
+  _ = api.post_json<Anything>("/companies", `{"code":"ACME","name":"Acme plc"}`)
+  var analysts = List<Text>()
+  for number in 0..analyst_count { analysts.push(add_analyst(api, number).id) }
+  for shape in shapes {
+    deal = fill_deal(api, analysts, shape)
+    for _ in 0..announcement_count { announce(api, deal.facts) }
+    timed("issuing, after briefings of {shape.analysts} by {shape.facts}", () => {
+      issue(api, deal.id, `{"date":"2020-01-02"}`).insiders.size == analyst_count
+    })
+
+    timed("reading it", () => {
+      call = web.Request { max_body: longest_reply }
+      shown = api.request("/deals/{deal.id}/insider-lists/2020-01-02", call)
+      shown.parse_json<InsiderList>().matches_records
+    })
   }
 
-  for number in 0..analyst_count { analysts.push(add_analyst(api, number)) }
-  for told in facts.chunks(1) {
-    for group in analysts.chunks(100) { brief(api, deal, group, told) }
-  }
-
-  for _ in 0..1000 { announce(api, facts) }
-  timed("issuing a list", () => issue(api, deal, "\{}").insiders.size == analyst_count)
   stop(server)
 }

@@ -38,7 +38,7 @@ fn main() {
   deal = api.post_json<Made>("/deals", `{"name":"Project Heron"}`).id
   var facts = List<Text>(), analysts = List<Text>()
   for number in 0..fact_count { facts.push(add_fact(api, deal, number)) }
-  for number in 0..analyst_count { analysts.push(add_analyst(api, number)) }
+  for number in 0..analyst_count { analysts.push(add_analyst(api, number).id) }
   for group in analysts.chunks(analysts_per_briefing) { brief(api, deal, group, facts) }
 
   timed(

@@ -50,18 +50,38 @@ pub fn timed<E>(what: Str, passes: fn() -> Bool fails E) {
   Console.print("{what}: {(Clock.monotonic() - began).ms()} ms")
 }
 
-pub fn add_analyst(api: web.Client, number: Int) -> Text {
+pub data Invited is json.Json { id: Text, code: Text }
+
+pub fn add_analyst(api: web.Client, number: Int) -> Invited {
   body = json.object()
     .put("login", "a{number}")
     .put("name", "a".repeat(200))
     .put("team", "t{number % 50}")
-  api.post_json<Made>("/analysts", body.finish()).id
+  api.post_json<Invited>("/analysts", body.finish())
 }
 
 pub fn brief(api: web.Client, deal: Str, analysts: [Text], facts: [Text]) {
   body =
     json.object().put("analysts", analysts).put("facts", facts).put("at", "2020-01-01T09:00:00Z")
   _ = api.post_json<Made>("/deals/{deal}/briefings", body.finish())
+}
+
+pub data FullDeal { id: Text, facts: List<Text> }
+
+// How many analysts and how many facts each briefing has.
+pub data Shape { analysts: Size, facts: Size }
+
+// Opens a deal about ACME, and tells each analyst each of its facts.
+pub fn fill_deal(api: web.Client, analysts: [Text], shape: Shape) -> FullDeal {
+  id = api.post_json<Made>("/deals", `{"name":"Project Heron"}`).id
+  fact = `{"summary":"A bid","companies":["ACME"]}`
+  var facts = List<Text>()
+  for _ in 0..fact_count { facts.push(api.post_json<Made>("/deals/{id}/facts", fact).id) }
+  for told in facts.chunks(shape.facts) {
+    for group in analysts.chunks(shape.analysts) { brief(api, id, group, told) }
+  }
+
+  FullDeal { id, facts }
 }
 
 pub fn announce(api: web.Client, facts: [Text]) {

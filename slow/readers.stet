@@ -1,0 +1,38 @@
+// Issues the insider list of the deal with the most records that the limits allow: each analyst
+// was told each fact at a briefing of its own, and then read it in a document of its own.
+//
+//     stet build
+//     PROGRAM=$PWD/tmp/main DATA=$(mktemp -d) PORT=8099 URL=http://127.0.0.1:8099 \
+//       stet run slow/readers.stet
+import json
+import web
+import /test/support/bank {
+  add_analyst, analyst_count, Anything, fill_deal, Invited, issue, log_in, Made, Shape, start, stop,
+  timed,
+}
+
+fn main() {
+  server = start()
+  api = log_in("carol")
+  _ = api.post_json<Anything>("/companies", `{"code":"ACME","name":"Acme plc"}`)
+  var analysts = List<Invited>(), documents = List<Text>()
+  for number in 0..analyst_count { analysts.push(add_analyst(api, number)) }
+  deal = fill_deal(api, analysts.map(it => it.id), Shape { analysts: 1, facts: 1 })
+  for facts in deal.facts.chunks(1) {
+    body = json.object().put("title", "Memo").put("facts", facts).put("contents", "412p")
+    documents.push(api.post_json<Made>("/deals/{deal.id}/documents", body.finish()).id)
+  }
+
+  for number, analyst in analysts {
+    _ = api.request("/deals/{deal.id}/members/{analyst.id}", web.Request { method: "PUT" })
+    password = json.object().put("code", analyst.code).put("password", "a long password")
+    _ = api.request("/password", web.Request { method: "POST", body: :json(password.finish()) })
+    reader = log_in("a{number}")
+    for document in documents {
+      _ = reader.post_json<Anything>("/documents/{document}/open", "\{}")
+    }
+  }
+
+  timed("issuing a list", () => issue(api, deal.id, "\{}").insiders.size == analyst_count)
+  stop(server)
+}
