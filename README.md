@@ -106,4 +106,4 @@ Some of those rest on the store having begun empty and been changed only by rout
 - A plain model checks much of that on generated histories, which have several facts and analysts in a record, corrections, disabled accounts, crashes and every field of a request for suggestions.
 - That no reply to an analyst or a stranger, including a refusal or a page's cursor, depends on deals, facts, briefings, clearances, corrections or documents that she has nothing to do with. How long a reply takes is neither proved nor tested.
 - When an invitation or a reset code works, against a model of its own.
-- Passwords, requests that race, crashes and disk faults, and the largest deal on the built server.
+- Passwords, requests that race, crashes and disk faults, and the largest deal on the built server, with its records divided up in several ways. slow/readers.stet has one more, which is run by hand.

@@ -154,7 +154,7 @@ pub fn read_as_analyst(
   if not may_open(state, analyst, knowledge.facts_told(state, analyst), document) { return none }
 
   already_read = facts_read(state, document.deal, analyst)
-  unread = document.facts.filter(fact => not already_read.has(fact))
+  unread = Set.of(document.facts).keys().filter(fact => not already_read.has(fact))
   if not unread.is_empty() {
     reading = Briefing {
       deal: document.deal,

@@ -70,7 +70,8 @@ test "a reading is recorded for just the facts that she hadn't read before" {
     Scene { desk, ann, deal, bid, memo, .. } = set_up()
     loan = desk.add_fact(deal, ["BOLT"])
     _ = desk.brief(deal, [ann.id], [loan])
-    for document in [memo, desk.add_document(deal, [bid]), desk.add_document(deal, [bid, loan])] {
+    pack = desk.add_document(deal, [loan, bid, loan])
+    for document in [memo, desk.add_document(deal, [bid]), pack] {
       expect ann.open(document).status() == 200
     }
 

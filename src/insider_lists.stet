@@ -12,7 +12,12 @@ import ./records { DealId, Insider, InsiderList, Note, Stamp }
 import ./state { database, stamp, State }
 
 pub fn add_routes(edit router: http.Router<Text>) {
-  router.write("POST /deals/:deal/insider-lists", issue)
+  // A full deal's list can take most of the one second that a change usually gets, and a slower
+  // machine mustn't refuse it.
+  router.with(http.Options { cpu: 10s }, group => {
+    group.write("POST /deals/:deal/insider-lists", issue)
+  })
+
   router.read("GET /deals/:deal/insider-lists", list)
   router.read("GET /deals/:deal/insider-lists/:date", show_latest)
   router.read("GET /deals/:deal/insider-lists/:date/:version", show)

@@ -1,7 +1,7 @@
 // Working out a deal's insiders on a date, from the records as they are now.
 import time { Date }
 import ./knowledge
-import ./records { AnalystId, BriefingId, DealId, FactId, InsideFact, Insider }
+import ./records { AnalystId, Briefing, BriefingId, DealId, FactId, InsideFact, Insider }
 import ./state { State }
 import ./terms
 
@@ -12,8 +12,8 @@ pub fn on_date(state: State, deal: DealId, date: Date) -> List<Insider> {
 
   end = date.start_of_day() + 24h
   cleared = clearing_times(state, deal, end)
-  briefings = state.briefings.all_with_key(it => it.deal, deal).values()
-  analysts = Set.of(briefings.flat_map(briefing => copy briefing.analysts)).keys()
+  told = tellings(state, deal)
+  analysts = told.keys()
 
   prove every analyst: AnalystId {
     every fact: FactId {
@@ -36,7 +36,9 @@ pub fn on_date(state: State, deal: DealId, date: Date) -> List<Insider> {
       }
     }
 
-    if insider(state, deal, analyst, end, cleared) is some(listed) { found.push(listed) }
+    if insider(state, deal, analyst, told[analyst], end, cleared) is some(listed) {
+      found.push(listed)
+    }
   }
 
   prove terms.leaves_nobody_out(state, deal, end, found)
@@ -62,9 +64,16 @@ fn insider(
   state: State,
   deal: DealId,
   analyst: AnalystId,
+  told: [(FactId, Moment)],
   end: Moment,
   cleared: Map<FactId, Moment>,
 ) -> Insider? {
+  proved require every fact: FactId {
+    every at: Moment {
+      told.has((fact, at)) == terms.was_told_at(state, deal, analyst, fact, at)
+    }
+  }
+
   proved require has_first_clearings(state, deal, end, cleared)
   claim every fact: FactId {
     if terms.became_insider(state, deal, analyst, fact, end) {
@@ -76,7 +85,7 @@ fn insider(
     listed.analyst == analyst and terms.is_right_entry(state, deal, end, listed)
   }
 
-  first_told = earliest(tellings(state, deal, analyst), end)
+  first_told = earliest(told, end)
   prove every fact, at in first_told {
     at < end and terms.is_first_told_at(state, deal, analyst, fact, at)
   }
@@ -100,20 +109,82 @@ fn insider(
   Insider { analyst, name, is_inside: facts.any(fact => fact.cleared_at is none), facts }
 }
 
-// Each time that she was told a fact of this deal.
-fn tellings(state: State, deal: DealId, analyst: AnalystId) -> List<(FactId, Moment)> {
-  claim every fact: FactId {
-    every at: Moment {
-      if terms.was_told_at(state, deal, analyst, fact, at) { result.has((fact, at)) }
+// Each time that each analyst was told a fact.
+type Tellings = Map<AnalystId, List<(FactId, Moment)>>
+
+spec fn has_telling(found: Tellings, analyst: AnalystId, fact: FactId, at: Moment) -> Bool {
+  found.get(analyst) is some(events) and events.has((fact, at))
+}
+
+// This reads each briefing once, and not once for each of its analysts, since a full deal's list
+// has to be worked out while other writers wait.
+fn tellings(state: State, deal: DealId) -> Tellings {
+  claim every analyst: AnalystId {
+    every fact: FactId {
+      every at: Moment {
+        has_telling(result, analyst, fact, at) == terms.was_told_at(state, deal, analyst, fact, at)
+      }
     }
   }
 
-  claim every event in result { terms.was_told_at(state, deal, analyst, event.0, event.1) }
+  var found = Tellings()
+  for row in state.briefings.all_with_key(it => it.deal, deal) {
+    invariant every analyst: AnalystId {
+      every fact: FactId {
+        every at: Moment {
+          if has_telling(found, analyst, fact, at) {
+            terms.was_told_at(state, deal, analyst, fact, at)
+          }
+        }
+      }
+    }
 
-  briefings = state.briefings.all_with_key(it => it.deal_and_analyst, (deal, analyst)).to_list()
-  briefings.flat_map(((id, briefing)) => {
-    knowledge.told_at(state, id, briefing, analyst).map(fact => (fact, briefing.at))
-  })
+    invariant every id: BriefingId {
+      every analyst: AnalystId {
+        every fact: FactId {
+          if terms.tells(state, id, analyst, fact)
+              and state.briefings.row(id) is some(briefing)
+              and briefing.deal == deal {
+            has_telling(found, analyst, fact, briefing.at) or _rest.rows_left().has(id)
+          }
+        }
+      }
+    }
+
+    add_tellings(edit found, state, row.key(), row.value())
+  }
+
+  found
+}
+
+fn add_tellings(edit found: Tellings, state: State, id: BriefingId, briefing: Briefing) {
+  proved require state.briefings.row(id) == some(briefing)
+  claim every analyst: AnalystId {
+    every fact: FactId {
+      every at: Moment {
+        has_telling(found, analyst, fact, at)
+          == (has_telling(old found, analyst, fact, at)
+            or (at == briefing.at and terms.tells(state, id, analyst, fact)))
+      }
+    }
+  }
+
+  for done, listener in briefing.analysts {
+    invariant every analyst: AnalystId {
+      every fact: FactId {
+        every at: Moment {
+          has_telling(found, analyst, fact, at)
+            == (has_telling(old found, analyst, fact, at)
+              or (at == briefing.at
+                and briefing.analysts[..done].has(analyst)
+                and terms.tells(state, id, analyst, fact)))
+        }
+      }
+    }
+
+    told = knowledge.told_at(state, id, briefing, listener)
+    found.get_or_insert(listener, []).append(told.map(fact => (fact, briefing.at)))
+  }
 }
 
 // When each of the deal's facts was first cleared, if that was before `end`.

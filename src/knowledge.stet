@@ -1,5 +1,5 @@
 // What the records say about who knows what. Nothing here is stored, so it can't go out of date.
-import ./records { AnalystId, Briefing, BriefingId, Clearance, Fact, FactId }
+import ./records { AnalystId, Briefing, BriefingId, ClearanceId, ClearanceKind, Fact, FactId }
 import ./state { State }
 import ./terms
 
@@ -51,8 +51,8 @@ pub fn analysts_told(state: State, fact: FactId) -> Set<AnalystId> {
       }
     }
 
-    (id, briefing) = (row.key(), row.value())
-    here = briefing.analysts.filter(analyst => not state.strikes.has((id, analyst, fact)))
+    (id, named) = (row.key(), row.read(briefing => copy briefing.analysts))
+    here = named.filter(analyst => not state.strikes.has((id, analyst, fact)))
     prove every analyst: AnalystId { here.has(analyst) == terms.tells(state, id, analyst, fact) }
     found.extend(here)
   }
@@ -60,8 +60,11 @@ pub fn analysts_told(state: State, fact: FactId) -> Set<AnalystId> {
   found
 }
 
+// A whole clearance is too large to copy for each of its facts.
+pub data Clearing { kind: ClearanceKind, at: Moment }
+
 // The clearances that name this fact, after their corrections.
-pub fn clearances_of(state: State, fact: FactId) -> List<Clearance> {
+pub fn clearances_of(state: State, fact: FactId) -> List<Clearing> {
   claim every clearance in result { terms.is_cleared_at(state, fact, clearance.at) }
   claim every at: Moment {
     if terms.is_cleared_at(state, fact, at) {
@@ -69,10 +72,20 @@ pub fn clearances_of(state: State, fact: FactId) -> List<Clearance> {
     }
   }
 
-  named = state.clearances.all_with_key(it => it.fact, fact).to_list()
-  named
-    .filter(((id, _)) => not state.withdrawals.has((id, fact)))
-    .map(((_, clearance)) => clearance)
+  var found = List<Clearing>()
+  for row in state.clearances.all_with_key(it => it.fact, fact) {
+    invariant every clearance in found { terms.is_cleared_at(state, fact, clearance.at) }
+    invariant every id: ClearanceId {
+      if terms.clears(state, id, fact) and state.clearances.row(id) is some(stored) {
+        (any clearance in found { clearance.at == stored.at }) or _rest.rows_left().has(id)
+      }
+    }
+
+    if state.withdrawals.has((row.key(), fact)) { continue }
+    found.push(row.read(it => Clearing { kind: it.kind, at: it.at }))
+  }
+
+  found
 }
 
 pub type Status = confidential | public | stale

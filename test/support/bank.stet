@@ -76,7 +76,10 @@ pub fn fill_deal(api: web.Client, analysts: [Text], shape: Shape) -> FullDeal {
   id = api.post_json<Made>("/deals", `{"name":"Project Heron"}`).id
   fact = `{"summary":"A bid","companies":["ACME"]}`
   var facts = List<Text>()
-  for _ in 0..fact_count { facts.push(api.post_json<Made>("/deals/{id}/facts", fact).id) }
+  for _ in 0..fact_count {
+    facts.push(api.post_json<Made>("/deals/{id}/facts", fact).id)
+  }
+
   for told in facts.chunks(shape.facts) {
     for group in analysts.chunks(shape.analysts) { brief(api, id, group, told) }
   }
