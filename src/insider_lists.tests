@@ -82,3 +82,21 @@ test "a briefing can be dated from the start of the calendar, and no earlier" {
     expect desk.issue(deal, "0000-01-01").int_at("insiders.size") == 1
   })
 }
+
+test "a list still matches when a correction changes nothing that it says" {
+  with_server(() => {
+    desk = Desk()
+    ann = hire(desk.carol, "ann")
+    deal = desk.open_deal()
+    (bid, price) = (desk.add_fact(deal, ["ACME"]), desk.add_fact(deal, ["ACME"]))
+    first = desk.brief(deal, [ann.id], [bid, price], "2027-02-01T10:00:00Z")
+    _ = desk.brief(deal, [ann.id], [bid], "2027-02-01T09:00:00Z")
+    _ = desk.issue(deal, "2027-02-01")
+
+    // The list already has her told at 09:00.
+    _ = desk.strike(first, ann.id, [bid])
+    shown = desk.carol.get("/deals/{deal}/insider-lists/2027-02-01")
+    expect shown.json_at("matches_records") == "true"
+    expect desk.issue(deal, "2027-02-01", "Again").text_at("error") == "unchanged"
+  })
+}
