@@ -385,3 +385,43 @@ test "the server agrees with a plain model" (actions: Actions, last_query: Query
     }
   })
 }
+
+// All that the list for that day says.
+fn Model.whole_list(self, project: Project, date: Int) -> List<(Time, Time?)?> {
+  Who.all.flat_map(who => project.secrets().map(secret => @listing(who, secret, date)))
+}
+
+// Takes the action, and brings a list that has already been issued up to date.
+fn Model.check_reissue(edit self, edit bank: Bank, project: Project, date: Int, action: Action) {
+  said = @whole_list(project, date)
+  @step(edit bank, action)
+  is_same = @whole_list(project, date) == said
+
+  deal = bank.deals[Int(project)]
+  shown = bank.desk.carol.get("/deals/{deal}/insider-lists/{date_of(date)}")
+  expect shown.json_at("matches_records") == "{is_same}"
+  expect bank.desk.issue(deal, date_of(date), "Mended").status() == if is_same { 409 } else { 201 }
+}
+
+type Briefings = List<(Few<Who>, Few<Secret>, PastDay?)> where it.size <= 8
+type Strikes = List<u8> where it.size <= 8
+
+test "a list needs a new version exactly when it would say something else" (
+  briefings: Briefings,
+  actions: Actions,
+  strikes: Strikes,
+) {
+  set_time_limit(5m)
+  with_server(() => {
+    var bank = open_bank(), model = Model {}
+    for (hearers, secrets, date) in briefings {
+      model.step(edit bank, :brief(hearers, secrets, date))
+    }
+
+    today = model.now.0
+    model.check_list(bank, :heron, today)
+    for action in strikes.map(pick => Action.strike(pick, false)) + actions {
+      model.check_reissue(edit bank, :heron, today, action)
+    }
+  })
+}
