@@ -27,5 +27,5 @@
 - A correction can't be taken back. Record the briefing or the announcement again instead.
 - An abandoned deal can't be reopened, but can still gain facts.
 - Someone who is told a fact at the very moment that it's cleared is listed as an insider. Someone told later isn't.
-- A list has each analyst's name as it was when that version was issued.
+- A list has each analyst's name as it was when that version was issued, so it stops matching the records if she's renamed. A mere change of order isn't a difference.
 - Suggestions that tie come in the order that the analysts were added. An analyst whose account is disabled doesn't count toward her team's restrictions.

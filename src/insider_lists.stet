@@ -56,7 +56,7 @@ fn issue(caller: Staff<Text>, request: Request, deal: DealId, new: NewList) -> R
     found = insiders.on_date(state, deal, date)
     previous = latest_version(state, deal, date)
     if state.insider_lists.get((deal, date, previous)) is some(earlier) {
-      if earlier.insiders == found {
+      if insiders.say_the_same(earlier.insiders, found) {
         fail error.conflict("That date's list already says this.", code: "unchanged")
       }
 
@@ -95,7 +95,7 @@ fn view(state: State, deal: DealId, date: Date, version: Int) -> ListView {
   ListView {
     heading: format.Flat(heading_of(date, version, saved)),
     latest_version: latest_version(state, deal, date),
-    matches_records: saved.insiders == insiders.on_date(state, deal, date),
+    matches_records: insiders.say_the_same(saved.insiders, insiders.on_date(state, deal, date)),
     insiders: saved.insiders,
   }
 }

@@ -222,3 +222,12 @@ fn earliest(events: [(FactId, Moment)], end: Moment) -> Map<FactId, Moment> {
 
   first
 }
+
+// Order doesn't count, since a correction can change it and leave all else the same.
+pub fn say_the_same(a: [Insider], b: [Insider]) -> Bool { in_order(a) == in_order(b) }
+
+fn in_order(list: [Insider]) -> List<Insider> {
+  list
+    .map(listed => Insider { ..listed, facts: listed.facts.sorted_by(line => Str(line.fact)) })
+    .sorted_by(listed => Str(listed.analyst))
+}
