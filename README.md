@@ -86,7 +86,7 @@ The proofs trust the store's library, and that signing in finds the right accoun
 - She holds a fact until an announcement or a stale declaration names it, or a correction says that she wasn't told it. Only those three routes can save one, and each saves no fact that its request doesn't name. None can be saved along with a change to a deal, its members, an analyst or a fact, so leaving, abandoning, disabling and forecasting release nobody.
 - No route changes or removes an insider list, a briefing, a clearance, a correction or a document, changes anything of a fact but its forecast, removes a deal or an analyst, or reopens a deal.
 - No correction is ever made to a record of reading, so a fact that she has read restricts her until it's cleared.
-- Nobody is on an abandoned deal, or on any deal while she's inactive. The only code that disables an account also makes her inactive.
+- Nobody is on an abandoned deal, or on any deal while she's inactive. The only code that disables an account also makes her inactive. That she stays so until it's enabled is only tested.
 - A briefing or a document has only facts of its own deal.
 - Each insider list is right for its deal and date, by the records as they were when it was saved. It names just those who had been told one of the deal's facts by the end of that day, while it was still confidential, and each of them once. For each such fact it gives the first time that she was told, and the first time that it was cleared if that was by the end of the day. She's shown as inside exactly when one of them hadn't been cleared by then.
 

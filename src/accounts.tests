@@ -37,6 +37,8 @@ test "a disabled analyst is inactive until she's enabled" {
     ann = hire(carol, "ann")
     expect carol.post("/accounts/{ann.id}/disable", "").status() == 204
     expect carol.get("/analysts").json_at("items.0.is_active") == "false"
+    expect carol.put("/analysts/{ann.id}", `{"name":"Ann Lee","team":"energy"}`).status() == 200
+    expect carol.get("/analysts").json_at("items.0.is_active") == "false"
     expect carol.post("/accounts/{ann.id}/enable", "").status() == 204
     expect carol.get("/analysts").json_at("items.0.is_active") == "true"
   })
