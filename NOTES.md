@@ -1,10 +1,14 @@
 # Notes
 
 ## Open questions
-- **What counts as a new restriction for a team?** Restrictions are personal, so a briefing adds one for each company that the analyst isn't yet restricted on. Ties go to the analyst whose briefing brings the fewest companies that nobody on her team is restricted on. If the second count should come first, every analyst on one team would tie on it.
+- **What counts as a new restriction for a team?** Restrictions are personal, so a briefing adds one for each company that the analyst isn't yet restricted on. Ties go to the analyst whose briefing brings the fewest companies that nobody on her team is restricted on. So someone who would add one company to her team's comes before someone who would add two to her own and none to her team's. If the spec means the team's companies, the two counts should change places.
+- **Should compliance be able to withdraw a document?** They can't, and its facts never change. If one was filed under a wrong fact, which is then declared stale, whoever is on the deal and was told that fact can read it and still be shown as free.
+- **Should one officer be able to act as someone else?** Whoever makes a code can use it first. What they open is then recorded for good as that analyst's reading, and an account that they've taken over outlasts their own. Disabling them ends only their unused codes. A cure needs mail, or a second officer's approval.
+- **May a full deal refuse a briefing that has happened?** It does, so she's shown as free and is on no list. Ten briefings of the same 100 analysts on the same 200 facts fill one. The spec gives no limit.
 - **May someone who is restricted by one deal be briefed on another about the same company?** The suggestions favor exactly those people, so it's allowed, and each suggestion names her other deals for compliance to weigh. A briefing is never refused for a conflict, since it may already have happened.
-- **May a correction lift a restriction?** Yes, if it says that she was never told the fact. It needs a reason, is kept beside the briefing, and can't undo her having opened a document.
-- **Should an analyst see her own expected release date?** She does, though a change in it can hint at news about a deal that she has left. She's restricted on those companies in any case, and sees no fact and no deal's status.
+- **May a correction lift a restriction?** Yes, if it says that she was never told the fact. It needs a reason, is kept beside the briefing, and can't undo her having opened a document. It does undo her having seen a title in her list of documents. It also leaves her on the deal, so she can be a member who is free and on no insider list. Should it take her off?
+- **May an announcement be dated before its facts were recorded or told?** Yes, since any record may be late. So a mistyped year empties the deal's next insider list without a warning, until it's corrected.
+- **Should an analyst see her own expected release date?** She does, though a change in it can hint at news about a deal that she has left, as when abandoning it takes her date away. She's restricted on those companies in any case, and sees no fact and no deal's status.
 - **Do compliance staff belong on insider lists?** They can read everything, and aren't briefed, restricted or listed. A regulator may want them in a permanent section.
 
 ## Rules that must always hold
@@ -23,7 +27,7 @@
 - Dates are days in UTC.
 - An officer can reset another person's password, and so could sign in as them. No officer can reset or disable their own account.
 - The code from an invitation or a reset works once, within a week. It ends early if its account is reset or disabled, or the officer who made it is disabled. A reset then gives a new one.
-- A fact's words and companies never change. To mend one, record the right fact, record a backdated briefing on it, and declare the wrong one stale.
+- A fact's words and companies never change. To mend one, record the right fact, record a backdated briefing on it, and declare the wrong one stale. Its documents still name only the wrong one.
 - A correction can't be taken back. Record the briefing or the announcement again instead.
 - An abandoned deal can't be reopened, but can still gain facts.
 - Someone who is told a fact at the very moment that it's cleared is listed as an insider. Someone told later isn't.

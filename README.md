@@ -75,11 +75,11 @@ Bodies are JSON, and `?` marks an optional field. A date is `2027-03-01`, and a 
 
 **Correcting an insider list.** Record the briefing that was missed, or correct the one that was wrong. The list then shows `"matches_records": false`. Issue it again for the same date with a `reason`, and it gets a new version beside the old one.
 
-**Limits.** A deal has up to 200 facts, of 20 companies each. A briefing has up to 100 analysts, and a deal's briefings up to 200,000 pairs of an analyst and a fact. A document has up to 250,000 bytes. All data is held in memory as well as on disk.
+**Limits.** A deal has up to 200 facts, of 20 companies each. A briefing has up to 100 analysts, and a deal's briefings up to 200,000 pairs of an analyst and a fact, counting repeats and those that were corrected. A document has up to 250,000 bytes. All data is held in memory as well as on disk.
 
 ## What's proved, and what's tested
 
-The proofs trust the store's library, and that signing in finds the right account. They use the words that src/terms.stet defines from the stored rows.
+The proofs trust the store's library, that signing in finds the right account and role, and that compliance staff name every fact that a document reveals. They use the words that src/terms.stet defines from the stored rows.
 
 **Proved for every route,** including any that's added later
 - Only compliance staff change the records, apart from an analyst's own reading. Every route needs compliance staff, apart from those under "Anyone" and "An analyst" above.
@@ -101,8 +101,8 @@ Some of those rest on the store having begun empty and been changed only by rout
 - Suggestions are active analysts who aren't on the deal, from the team that was asked for, with the right companies, counts and other deals. The cheapest come first, and nobody comes twice. Someone is left out only if the list is full and nobody on it costs more.
 
 **Only tested**
-- The handlers around those functions: that they accept valid requests, save the briefing or the document that was sent, pass on the right date, query and reader, and send the answer or the saved list as JSON.
-- That abandoning a deal replaces its forecasts, that her list of documents leaves none out, the order of an insider list and of suggestions that tie, and when a list needs a new version.
+- The handlers around those functions: that they accept valid requests, save the briefing or the document that was sent, take off a deal the analyst who was named, pass on the right date, time, query and reader, and send the answer or the saved list as JSON.
+- That abandoning a deal replaces its forecasts, that she must be briefed before she joins, whether a cleared fact is called public or stale, that her list of documents leaves none out, the order of an insider list and of suggestions that tie, and whether a list still matches the records or needs a new version.
 - A plain model checks much of that on generated histories, which have several facts and analysts in a record, corrections, disabled accounts, crashes and every field of a request for suggestions.
 - That no reply to an analyst or a stranger, including a refusal or a page's cursor, depends on deals, facts, briefings, clearances, corrections or documents that she has nothing to do with. How long a reply takes is neither proved nor tested.
 - When an invitation or a reset code works, against a model of its own.
