@@ -7,7 +7,7 @@
 import json
 import web
 import /test/support/bank {
-  add_analyst, analyst_count, Anything, fill_deal, Invited, issue, log_in, Made, Shape, start, stop,
+  accept, add_analyst, analyst_count, Anything, fill_deal, Invited, issue, log_in, Made, Shape, start, stop,
   timed,
 }
 
@@ -25,8 +25,7 @@ fn main() {
 
   for number, analyst in analysts {
     _ = api.request("/deals/{deal.id}/members/{analyst.id}", web.Request { method: "PUT" })
-    password = json.object().put("code", analyst.code).put("password", "a long password")
-    _ = api.request("/password", web.Request { method: "POST", body: :json(password.finish()) })
+    accept(api, analyst)
     reader = log_in("a{number}")
     for document in documents {
       _ = reader.post_json<Anything>("/documents/{document}/open", "\{}")

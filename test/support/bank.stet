@@ -10,7 +10,7 @@ pub const analyst_count = 1000
 pub const longest_reply = 64 << 20
 
 // Starts the server, and waits until it says that it's ready.
-pub fn start() -> exec.Child {
+pub fn start(memory: Setting = "2G") -> exec.Child {
   program = settings.program("PROGRAM") else panic("PROGRAM isn't set")
   options = exec.Start {
     output: :pipe,
@@ -18,6 +18,7 @@ pub fn start() -> exec.Child {
     settings: [
       exec.EnvVar { name: "ADMIN_NAME", value: "carol" },
       exec.EnvVar { name: "ADMIN_PASSWORD", value: "a long password" },
+      exec.EnvVar { name: "STET_MEMORY", value: memory },
     ],
   }
 
@@ -64,6 +65,11 @@ pub fn brief(api: web.Client, deal: Str, analysts: [Text], facts: [Text]) {
   body =
     json.object().put("analysts", analysts).put("facts", facts).put("at", "2020-01-01T09:00:00Z")
   _ = api.post_json<Made>("/deals/{deal}/briefings", body.finish())
+}
+
+pub fn accept(api: web.Client, invited: Invited) {
+  body = json.object().put("code", invited.code).put("password", "a long password")
+  _ = api.request("/password", web.Request { method: "POST", body: :json(body.finish()) })
 }
 
 pub data FullDeal { id: Text, facts: List<Text> }
