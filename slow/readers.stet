@@ -7,8 +7,8 @@
 import json
 import web
 import /test/support/bank {
-  accept, add_analyst, analyst_count, Anything, fill_deal, Invited, issue, log_in, Made, Shape, start, stop,
-  timed,
+  accept, add_analyst, analyst_count, Anything, fill_deal, Invited, issue, log_in, Made, Shape,
+  start, stop, timed,
 }
 
 fn main() {

@@ -8,7 +8,7 @@ import server/auth
 import server/http { Anyone, NoLimit, Request, Response, SignedIn, Staff }
 import server/members
 import server/password_reset
-import server/saved_state { Tx }
+import server/saved_state { Draft, Tx }
 import server/verbs { Verbs }
 import ./listing { Listing, Paging }
 import ./records { AnalystId, DealId }
@@ -39,7 +39,15 @@ fn log_in(_: Anyone<NoLimit>, request: Request) -> Response {
 data NewPassword is Json { code: Text, password: account.Password }
 
 fn choose_password(_: Anyone<NoLimit>, request: Request, new: NewPassword) -> Response {
-  password_reset.finish(request, new.code, new.password, database, (_, _) => http.empty(204))
+  password_reset.finish(request, new.code, new.password, database, (Draft { state, tx }, owner) => {
+    // The officer who made a code has seen it, so it mustn't outlast their own access. It's checked
+    // here so that disabling them stays a small change, however many they've made.
+    if state.codes.get(owner.id) is some(made) and tx.members.get(made.by)?.disabled == true {
+      fail error.new(403, code: "bad_code")
+    }
+
+    http.empty(204)
+  })
 }
 
 fn log_out(caller: SignedIn<Text>, request: Request) -> Response {
@@ -59,16 +67,6 @@ pub fn hand_out(edit state: State, edit tx: Tx, login: Str, code: NewToken) -> T
   id = password_reset.invite_by_hand(edit tx, login, code, as_officer(tx), database).id
   state.codes.put(id, stamp(tx))
   id
-}
-
-// The officer who made a code has seen it, so it mustn't outlast their own access.
-fn end_codes_made_by(state: State, edit tx: Tx, officer: Str) {
-  for id in state.codes.all_with_key(it => it.officer, officer).keys() {
-    // Signing someone out everywhere ends their code too.
-    if tx.members.get(id)?.invited == true {
-      members.end_sessions(edit tx, id, as_officer(tx), database)
-    }
-  }
 }
 
 // Adds an account that has no password yet, and returns its id.
@@ -136,7 +134,7 @@ fn reset(caller: Staff<Text>, request: Request, id: Str) -> Response {
   response.with_token("code", code)
 }
 
-// Disables an account, ends the unused codes that it made, and takes its analyst off every deal.
+// Disables an account, and takes its analyst off every deal.
 pub fn shut_out(edit state: State, edit tx: Tx, id: Str) {
   claim if succeeds {
     state.analysts.row(AnalystId(id))?.is_active != true
@@ -144,7 +142,6 @@ pub fn shut_out(edit state: State, edit tx: Tx, id: Str) {
   }
 
   members.disable(edit tx, id, as_officer(tx), database)
-  end_codes_made_by(state, edit tx, id)
   _ = state.analysts.update(AnalystId(id), analyst => { analyst.is_active = false })
   held = state.seats.all_with_key(it => it.analyst, AnalystId(id)).keys()
   seats.leave_all(edit state, held, stamp(tx))
@@ -158,9 +155,19 @@ fn disable(caller: Staff<Text>, request: Request, id: Str) -> Response {
   })
 }
 
+// So that enabling an officer doesn't bring back the codes that they made before.
+fn end_codes_made_by(state: State, edit tx: Tx, officer: Str) {
+  for id in state.codes.all_with_key(it => it.officer, officer).keys() {
+    // Signing someone out everywhere ends their code too.
+    if tx.members.get(id)?.invited == true {
+      members.end_sessions(edit tx, id, as_officer(tx), database)
+    }
+  }
+}
+
 fn enable(caller: Staff<Text>, request: Request, id: Str) -> Response {
   database.write(request, caller, (state, tx) => {
-    _ = other_account(tx, id)
+    if other_account(tx, id).disabled { end_codes_made_by(state, edit tx, id) }
     members.enable(edit tx, id, as_officer(tx), database)
     _ = state.analysts.update(AnalystId(id), analyst => { analyst.is_active = true })
     http.empty(204)

@@ -1,5 +1,5 @@
 import tasks
-import server/scenarios
+import server/scenarios { anonymous }
 import ./helpers { accept, hire, logged_in, with_server }
 
 with scenarios
@@ -57,10 +57,17 @@ test "a disabled officer can't get back in with a code that he kept" {
     expect carol.post("/accounts/{invitation.text_at("id")}/disable", "").status() == 204
     expect accept("spare", spare).status() == 403
     expect accept("ann", reset).status() == 403
+    expect anonymous().post("/login", "name=spare&password=spare+password", :form).status() == 401
 
     // Bo had used his code, and Ann can be given another.
     expect bo.client.get("/me/restrictions").status() == 200
     expect accept("ann", carol.post("/accounts/{ann.id}/reset", "")).status() == 204
+
+    // Enabling Dev doesn't bring his code back, and enabling him twice doesn't end a new one.
+    enable = "/accounts/{invitation.text_at("id")}/enable"
+    expect carol.post(enable, "").status() == 204 and accept("spare", spare).status() == 403
+    later = logged_in("dev").post("/officers", `{"login":"eve"}`)
+    expect carol.post(enable, "").status() == 204 and accept("eve", later).status() == 204
   })
 }
 
