@@ -1,5 +1,5 @@
 import server/scenarios
-import ./helpers { column, Desk, hire, with_server }
+import ./helpers { column, Desk, hire, Person, with_server }
 
 with scenarios
 
@@ -57,5 +57,35 @@ test "a refused announcement clears nothing" {
     expect desk.carol.post("/announcements", mistyped).text_at("error") == "unknown_fact"
     expect ann.client.post("/announcements", body.finish()).status() == 403
     expect ann.restricted_on() == ["ACME"]
+  })
+}
+
+// Ann was told of the bid on 2 November, and Bob on 1 December.
+data Scene { desk: Desk, ann: Person, bob: Person, deal: Text, bid: Text, bobs_briefing: Text }
+
+fn set_up() -> Scene {
+  desk = Desk()
+  (ann, bob) = (hire(desk.carol, "ann"), hire(desk.carol, "bob"))
+  deal = desk.open_deal()
+  bid = desk.add_fact(deal, ["ACME"])
+  _ = desk.brief(deal, [ann.id], [bid], "2026-11-02T09:00:00Z")
+  bobs_briefing = desk.brief(deal, [bob.id], [bid], "2026-12-01T09:00:00Z")
+  Scene { desk, ann, bob, deal, bid, bobs_briefing }
+}
+
+test "an announcement with a mistyped year is refused, and the list keeps its insiders" {
+  with_server(() => {
+    Scene { desk, ann, bob, deal, bid, .. } = set_up()
+    for confirm_date in [none, some(false)] {
+      mistyped = desk.try_announce([bid], "2026-01-05T07:00:00Z", confirm_date)
+      expect mistyped.status() == 409 and mistyped.text_at("error") == "announced_before_told"
+    }
+
+    expect desk.carol.get("/facts/{bid}/clearances").int_at("items.size") == 0
+    expect ann.restricted_on() == ["ACME"] and bob.restricted_on() == ["ACME"]
+
+    _ = desk.announce([bid], "2027-01-05T07:00:00Z")
+    expect ann.restricted_on() == [] and bob.restricted_on() == []
+    expect column(desk.issue(deal, "2026-12-15"), "insiders", "is_inside") == ["true", "true"]
   })
 }

@@ -78,7 +78,16 @@ pub fn Desk.brief(
   @create("/deals/{deal}/briefings", briefing_json(analysts, facts, at))
 }
 
-data Announcement is json.Json { source: Text = "RNS", facts: List<Text>, at: Text? }
+data Announcement is json.Json {
+  source: Text = "RNS",
+  facts: List<Text>,
+  at: Text?,
+  confirm_date: Bool? = none,
+}
+
+pub fn Desk.try_announce(self, facts: List<Text>, at: Text?, confirm_date: Bool? = none) -> Reply {
+  @carol.post("/announcements", json.encode(Announcement { facts, at, confirm_date }))
+}
 
 pub fn Desk.announce(self, facts: List<Text>, at: Text? = none) -> Text {
   @create("/announcements", json.encode(Announcement { facts, at }))
