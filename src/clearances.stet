@@ -59,18 +59,29 @@ fn save(edit state: State, edit tx: Tx, clearance: Clearance) -> Response {
   http.json_of(201, view(state, id, clearance))
 }
 
-pub data Announcement is Json { facts: FactIds, source: Note, at: Moment? = none }
+pub data Announcement is Json {
+  facts: FactIds,
+  source: Note,
+  at: Moment? = none,
+  confirm_date: Bool = false,
+}
+
+fn save_announcement(edit state: State, edit tx: Tx, new: Announcement) -> Response {
+  claim if terms.is_valid(old state) and not new.confirm_date {
+    terms.keeps_insiders(old state, state)
+  }
+
+  (at, recorded) = (event_time(tx, new.at), stamp(tx))
+  clearance = Clearance { kind: :announcement, facts: new.facts, note: new.source, at, recorded }
+  save(edit state, edit tx, clearance)
+}
 
 pub fn announce(caller: Staff<Text>, request: Request, new: Announcement) -> Response {
   claim before State.add_clearance(_, _, saved) {
     saved.kind is :announcement and saved.facts == new.facts
   }
 
-  database.write(request, caller, (state, tx) => {
-    (at, recorded) = (event_time(tx, new.at), stamp(tx))
-    clearance = Clearance { kind: :announcement, facts: new.facts, note: new.source, at, recorded }
-    save(edit state, edit tx, clearance)
-  })
+  database.write(request, caller, (state, tx) => save_announcement(edit state, edit tx, new))
 }
 
 // This is the officer's own act, so it can't be backdated.

@@ -57,7 +57,7 @@ type Action =
   | bring_on(Who, Paper, then_opens: Bool)
   | leave(Who, Project)
   | open(Who, Paper)
-  | announce(Few<Secret>, PastDay?)
+  | announce(Few<Secret>, PastDay?, confirm_date: Bool?)
   | declare_stale(Few<Secret>)
   | strike(u8, is_whole: Bool)
   | withdraw(u8, is_whole: Bool)
@@ -138,6 +138,23 @@ fn Model.listing(self, who: Who, secret: Secret, date: Int) -> (Time, Time?)? {
   (try counted.map(it => it.at).min(), cleared.filter(at => at.0 <= date).min())
 }
 
+// Announces them in a copy of the model, and sees whether any day's list loses a line.
+fn Model.would_unlist(self, secrets: [Secret], at: Time) -> Bool {
+  var after = copy self
+  for secret in secrets { after.cleared.push(Cleared { secret, at, id: "" }) }
+  for date in 0..=@now.0 {
+    for who in Who.all {
+      lost = Secret.all.any(secret => {
+        @listing(who, secret, date) is not none and after.listing(who, secret, date) is none
+      })
+
+      if lost { return true }
+    }
+  }
+
+  false
+}
+
 // The server's ids, in the order of the model's cases.
 data Bank {
   desk: Desk,
@@ -212,9 +229,16 @@ fn Model.apply(edit self, edit bank: Bank, action: Action) {
         for secret in paper.secrets() { @told.push(Told { who, secret, at: @now, id: none }) }
       }
     }
-    :announce(drawn, date) => {
+    :announce(drawn, date, confirm_date) => {
       secrets = drawn.list()
-      id = desk.announce(bank.ids(secrets), midnight(date))
+      reply = desk.try_announce(bank.ids(secrets), midnight(date), confirm_date)
+      if confirm_date != true and @would_unlist(secrets, @time_of(date)) {
+        expect reply.status() == 409 and reply.text_at("error") == "announced_before_told"
+        return
+      }
+
+      expect reply.status() == 201
+      id = reply.text_at("id")
       for secret in Set.of(secrets) { @cleared.push(Cleared { secret, at: @time_of(date), id }) }
     }
     :declare_stale(drawn) => {
@@ -423,5 +447,29 @@ test "a list needs a new version exactly when it would say something else" (
     for action in strikes.map(pick => Action.strike(pick, false)) + actions {
       model.check_reissue(edit bank, :heron, today, action)
     }
+  })
+}
+
+type Dated = (Few<Secret>, PastDay?, Bool?)
+type Rounds = List<(Action, Dated)> where 1 <= it.size <= 8
+
+// Histories of any actions seldom have an announcement that's dated before a briefing.
+test "an announcement needs confirming exactly when it would take a line off a list" (
+  briefings: Briefings,
+  rounds: Rounds,
+) {
+  set_time_limit(5m)
+  with_server(() => {
+    var bank = open_bank(), model = Model {}
+    for (hearers, secrets, date) in briefings {
+      model.step(edit bank, :brief(hearers, secrets, date))
+    }
+
+    for (action, (secrets, date, confirm_date)) in rounds {
+      model.step(edit bank, action)
+      model.step(edit bank, :announce(secrets, date, confirm_date))
+    }
+
+    for project in Project.all { model.check_list(bank, project, model.now.0) }
   })
 }

@@ -180,6 +180,17 @@ pub spec fn became_insider(
   }
 }
 
+// Each fact that belonged on anyone's line of any date's list still does.
+pub spec fn keeps_insiders(before: State, after: State) -> Bool {
+  every line: (DealId, AnalystId, FactId) {
+    every end: Moment {
+      if became_insider(before, line.0, line.1, line.2, end) {
+        became_insider(after, line.0, line.1, line.2, end)
+      }
+    }
+  }
+}
+
 pub spec fn is_fact_of(state: State, fact: FactId, deal: DealId) -> Bool {
   state.facts.row(fact) is some(row) and row.deal == deal
 }
