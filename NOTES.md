@@ -7,7 +7,6 @@
 - **May a full deal refuse a briefing that has happened?** It does, so she's shown as free and is on no list. Ten briefings of the same 100 analysts on the same 200 facts fill one. The spec gives no limit.
 - **May someone who is restricted by one deal be briefed on another about the same company?** The suggestions favor exactly those people, so it's allowed, and each suggestion names her other deals for compliance to weigh. A briefing is never refused for a conflict, since it may already have happened.
 - **May a correction lift a restriction?** Yes, if it says that she was never told the fact. It needs a reason, is kept beside the briefing, and can't undo her having opened a document. It does undo her having seen a title in her list of documents. It also leaves her on the deal, so she can be a member who is free and on no insider list. Should it take her off?
-- **May an announcement be dated before its facts were recorded or told?** Yes, since any record may be late. So a mistyped year empties the deal's next insider list without a warning, until it's corrected.
 - **Should an analyst see her own expected release date?** She does, though a change in it can hint at news about a deal that she has left, as when abandoning it takes her date away. She's restricted on those companies in any case, and sees no fact and no deal's status.
 - **Do compliance staff belong on insider lists?** They can read everything, and aren't briefed, restricted or listed. A regulator may want them in a permanent section.
 
@@ -22,6 +21,7 @@
 8. Nobody is on a deal that has been abandoned, or on any deal while her account is disabled.
 9. A briefing or a document has only facts of its own deal.
 10. No available analyst is passed over for a suggestion that would add more restrictions.
+11. Unless its date is confirmed, recording an announcement takes nobody, and none of her facts, off any date's insider list.
 
 ## Other rules
 - Dates are days in UTC.
@@ -29,6 +29,7 @@
 - The code from an invitation or a reset works once, within a week. It ends early if its account is reset or disabled, or the officer who made it is disabled. A reset then gives a new one.
 - A fact's words and companies never change. To mend one, record the right fact, record a backdated briefing on it, and declare the wrong one stale. Its documents still name only the wrong one.
 - A correction can't be taken back. Record the briefing or the announcement again instead.
+- An announcement may be dated before its facts were recorded. When its date is checked, reading a fact in a document counts as being told it.
 - An abandoned deal can't be reopened, but can still gain facts.
 - Someone who is told a fact at the very moment that it's cleared is listed as an insider. Someone told later isn't.
 - A list has each analyst's name as it was when that version was issued, so it stops matching the records if she's renamed. A mere change of order isn't a difference.

@@ -59,7 +59,7 @@ Bodies are JSON, and `?` marks an optional field. A date is `2027-03-01`, and a 
 | `POST`, `GET /deals/:id/facts` `{summary, companies, expected_on?}` | `expected_on` forecasts when it will be public or stale |
 | `PUT /facts/:id/forecast` `{expected_on?}` | Moves or removes that forecast |
 | `POST`, `GET /deals/:id/briefings` `{analysts, facts, at?}` | Each analyst was told each fact |
-| `POST /announcements` `{facts, source, at?}` | Makes those facts public |
+| `POST /announcements` `{facts, source, at?, confirm_date?}` | Makes those facts public |
 | `POST /stale-declarations` `{facts, reason}` | Declares those facts stale |
 | `GET /facts/:id/clearances` | The announcements and declarations that name it |
 | `POST`, `GET /briefings/:id/corrections` `{analyst, facts, reason}` | She wasn't told those facts there |
@@ -72,6 +72,8 @@ Bodies are JSON, and `?` marks an optional field. A date is `2027-03-01`, and a 
 | `GET /deals/:id/suggestions?fact=&team=&limit=` | Analysts who aren't on the deal, by fewest `new_restrictions` and then `new_to_team`. Repeat `fact`, or leave it out for all |
 
 **Release dates.** `outlook` is `dated` if `expected_release` has a date, which is the latest forecast of the facts that hold her. It's `overdue` if one of those forecasts has passed, or else `undated` if one is missing. It's `free` if nothing holds her.
+
+**An announcement's date.** It gets 409 `announced_before_told` if, by the records as corrected, an analyst was first told one of its facts later than its `at`, and that fact hadn't been cleared before she was told. The message says who and when. If the date is right, send it again with `"confirm_date": true`. A briefing is never refused for coming after an announcement, so a mistyped announcement that's recorded before the briefings isn't caught.
 
 **Correcting an insider list.** Record the briefing that was missed, or correct the one that was wrong. The list then shows `"matches_records": false`. Issue it again for the same date with a `reason`, and it gets a new version beside the old one.
 
@@ -97,11 +99,13 @@ Some of those rest on the store having begun empty and been changed only by rout
 - Her outlook and release date, overall and for each company, are exactly as "Release dates" says. So she's never called free while she holds a fact, and she's given a date whenever each of her facts has a forecast that hasn't passed.
 - On a given day, her restrictions depend on nothing but which facts she holds, and their companies and forecasts. They're refused only if she isn't an analyst.
 - Saving an announcement or a declaration fails only if it names something that isn't a fact. Otherwise it clears each fact that it names, and changes nothing about whether any other is cleared.
+- Unless its date is confirmed, recording an announcement takes nobody, and none of her facts, off any date's insider list. The check of its date only ever finds an analyst who was first told one of its facts later, while that was confidential, and gives the right time.
 - She can open a document exactly when she's on its deal and was told every fact in it, and then each of those facts is on record as read. Her list of documents has none that she can't open. The only other code that reads a document's contents is compliance's own route. Once she's taken off a deal, she no longer counts as on it.
 - Suggestions are active analysts who aren't on the deal, from the team that was asked for, with the right companies, counts and other deals. The cheapest come first, and nobody comes twice. Someone is left out only if the list is full and nobody on it costs more.
 
 **Only tested**
 - The handlers around those functions: that they accept valid requests, save the briefing or the document that was sent, take off a deal the analyst who was named, pass on the right date, time, query and reader, and send the answer or the saved list as JSON.
+- That an announcement is accepted when that check finds nobody or its date is confirmed, and what the refusal says.
 - That abandoning a deal replaces its forecasts, that she must be briefed before she joins, whether a cleared fact is called public or stale, that her list of documents leaves none out, the order of an insider list and of suggestions that tie, and whether a list still matches the records or needs a new version.
 - A plain model checks much of that on generated histories, which have several facts and analysts in a record, corrections, disabled accounts, crashes and every field of a request for suggestions.
 - That no reply to an analyst or a stranger, including a refusal or a page's cursor, depends on deals, facts, briefings, clearances, corrections or documents that she has nothing to do with. How long a reply takes is neither proved nor tested.

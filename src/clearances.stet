@@ -4,13 +4,15 @@ import json { Json }
 import server/http { Request, Response, Staff }
 import server/saved_state { Tx }
 import server/verbs { Verbs }
+import ./backdating { FirstTelling }
 import ./listing { Listing, Paging }
 import ./records { Clearance, ClearanceId, ClearanceKind, FactId, FactIds, Note, Stamp }
 import ./state { database, event_time, stamp, State }
 import ./terms
 
 pub fn add_routes(edit router: http.Router<Text>) {
-  router.write("POST /announcements", announce)
+  // Checking a date can mean reading all of a full deal's briefings.
+  router.with(http.Options { cpu: 10s }, group => { group.write("POST /announcements", announce) })
   router.write("POST /stale-declarations", declare_stale)
   router.read("GET /facts/:fact/clearances", list)
 }
@@ -38,6 +40,12 @@ fn view(state: State, id: ClearanceId, clearance: Clearance) -> ClearanceView {
   }
 }
 
+fn check_facts(state: State, ids: [FactId]) {
+  if not ids.all(id => state.facts.has(id)) {
+    fail error.bad_request("One of those isn't a fact.", code: "unknown_fact")
+  }
+}
+
 // A fact may be cleared again, since a full announcement often repeats a partial one.
 fn save(edit state: State, edit tx: Tx, clearance: Clearance) -> Response {
   claim fails == any fact in clearance.facts { (old state).facts.row(fact) is none }
@@ -50,10 +58,7 @@ fn save(edit state: State, edit tx: Tx, clearance: Clearance) -> Response {
     clearance.facts.has(fact) or terms.is_cleared(state, fact) == terms.is_cleared(old state, fact)
   }
 
-  if not clearance.facts.all(id => state.facts.has(id)) {
-    fail error.bad_request("One of those isn't a fact.", code: "unknown_fact")
-  }
-
+  check_facts(state, clearance.facts)
   id = ClearanceId(tx.new_id())
   state.add_clearance(id, clearance)
   http.json_of(201, view(state, id, clearance))
@@ -66,14 +71,31 @@ pub data Announcement is Json {
   confirm_date: Bool = false,
 }
 
+// This isn't an `error.Error`, whose message is logged and so can't have an analyst's name.
+data Refusal is Json { error: Text, message: Text }
+
+fn announced_before_told(state: State, told: FirstTelling) -> Response {
+  name = state.analysts.get(told.analyst)?.name else panic("an analyst is never removed")
+  message = "{name} ({told.analyst}) was first told fact {told.fact} later, at {told.at}. "
+    + "If the date is right, send it again with confirm_date."
+  http.json(409, json.encode(Refusal { error: "announced_before_told", message }))
+}
+
 fn save_announcement(edit state: State, edit tx: Tx, new: Announcement) -> Response {
   claim if terms.is_valid(old state) and not new.confirm_date {
     terms.keeps_insiders(old state, state)
   }
 
   (at, recorded) = (event_time(tx, new.at), stamp(tx))
+  check_facts(state, new.facts)
+  if not new.confirm_date and backdating.insider_told_after(state, new.facts, at) is some(told) {
+    return announced_before_told(state, told)
+  }
+
   clearance = Clearance { kind: :announcement, facts: new.facts, note: new.source, at, recorded }
-  save(edit state, edit tx, clearance)
+  response = save(edit state, edit tx, clearance)
+  proof backdating.nobody_drops_off(old state, state, clearance)
+  response
 }
 
 pub fn announce(caller: Staff<Text>, request: Request, new: Announcement) -> Response {

@@ -1,4 +1,4 @@
-import server/scenarios
+import server/scenarios { checkpoint }
 import ./helpers { column, Desk, hire, Person, with_server }
 
 with scenarios
@@ -87,5 +87,64 @@ test "an announcement with a mistyped year is refused, and the list keeps its in
     _ = desk.announce([bid], "2027-01-05T07:00:00Z")
     expect ann.restricted_on() == [] and bob.restricted_on() == []
     expect column(desk.issue(deal, "2026-12-15"), "insiders", "is_inside") == ["true", "true"]
+  })
+}
+
+test "a refusal says who was told later, and a confirmed date is accepted" {
+  with_server(() => {
+    Scene { desk, deal, bid, .. } = set_up()
+    since = checkpoint()
+    refused = desk.try_announce([bid], "2026-11-20T07:00:00Z")
+    message = refused.text_at("message")
+    expect refused.status() == 409 and message.starts_with("bob ")
+    expect message.contains("2026-12-01T09:00:00") and since.places_reached("bob") == []
+
+    expect desk.try_announce([bid], "2026-11-20T07:00:00Z", confirm_date: true).status() == 201
+    list = desk.issue(deal, "2026-12-15")
+    expect column(list, "insiders", "name") == ["ann"]
+    expect column(list, "insiders", "is_inside") == ["false"]
+
+    // By now it was public before Bob was told.
+    _ = desk.announce([bid], "2026-11-25T07:00:00Z")
+  })
+}
+
+test "only the first time that she was told counts, and an equal time is accepted" {
+  with_server(() => {
+    Scene { desk, ann, deal, bid, .. } = set_up()
+    _ = desk.brief(deal, [ann.id], [bid], "2026-12-20T09:00:00Z")
+    expect desk.try_announce([bid], "2026-12-01T08:59:59.999Z").status() == 409
+    _ = desk.announce([bid], "2026-12-01T09:00:00Z")
+    expect column(desk.issue(deal, "2026-12-15"), "insiders", "is_inside") == ["false", "false"]
+
+    // Bob was told at the very moment that it was cleared, so he's still on the list.
+    expect desk.try_announce([bid], "2026-12-01T08:59:59.999Z").status() == 409
+  })
+}
+
+test "one fact's date refuses the whole announcement, until a correction" {
+  with_server(() => {
+    Scene { desk, bob, deal, bid, bobs_briefing, .. } = set_up()
+    untold = desk.add_fact(deal, ["BOLT"])
+    expect desk.try_announce([untold, bid], "2026-11-20T07:00:00Z").status() == 409
+    expect desk.try_announce([bid, "nothing"], "2026-11-20T07:00:00Z").status() == 400
+    expect desk.carol.get("/deals/{deal}/facts").text_at("items.1.status") == "confidential"
+
+    expect desk.strike(bobs_briefing, bob.id, [bid]).status() == 204
+    _ = desk.announce([untold, bid], "2026-11-20T07:00:00Z")
+  })
+}
+
+test "a clearance that was corrected away excuses no date, and a reading counts as being told" {
+  with_server(() => {
+    Scene { desk, bob, deal, bid, bobs_briefing, .. } = set_up()
+    mistaken = desk.try_announce([bid], "2026-01-05T07:00:00Z", confirm_date: true)
+    expect desk.withdraw(mistaken.text_at("id"), [bid]).status() == 204
+    expect desk.try_announce([bid], "2026-11-20T07:00:00Z").status() == 409
+
+    _ = desk.join(deal, bob.id)
+    expect bob.open(desk.add_document(deal, [bid])).status() == 200
+    expect desk.strike(bobs_briefing, bob.id, [bid]).status() == 204
+    expect desk.try_announce([bid], "2027-01-05T07:00:00Z").status() == 409
   })
 }

@@ -213,6 +213,37 @@ pub spec fn is_confidential_until(state: State, fact: FactId, end: Moment) -> Bo
   }
 }
 
+// She was told this fact at that time, whichever deal the briefing is filed under.
+pub spec fn heard_at(state: State, analyst: AnalystId, fact: FactId, at: Moment) -> Bool {
+  any id: BriefingId {
+    tells(state, id, analyst, fact)
+      and state.briefings.row(id) is some(briefing)
+      and briefing.at == at
+  }
+}
+
+// She was first told the fact at that time, and it hadn't been cleared before.
+pub spec fn is_inside_from(state: State, analyst: AnalystId, fact: FactId, at: Moment) -> Bool {
+  heard_at(state, analyst, fact, at)
+    and is_confidential_until(state, fact, at)
+    and every other: Moment {
+      if heard_at(state, analyst, fact, other) { at <= other }
+    }
+}
+
+// Whoever was told the fact while it was confidential had been told it by `at`.
+pub spec fn has_no_insider_after(state: State, fact: FactId, at: Moment) -> Bool {
+  every analyst: AnalystId {
+    every told: Moment {
+      if heard_at(state, analyst, fact, told) and is_confidential_until(state, fact, told) {
+        any first: Moment {
+          first <= at and first <= told and heard_at(state, analyst, fact, first)
+        }
+      }
+    }
+  }
+}
+
 // She was first told the fact at `told_at`, before `end` and while it was confidential. It was
 // first cleared at `cleared_at`, which is none unless that was before `end`.
 pub spec fn is_right_line(

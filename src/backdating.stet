@@ -1,0 +1,123 @@
+// Finding an insider who was told a fact after the time that an announcement gives for it. If that
+// time is a mistake, she would drop off the insider lists.
+import ./knowledge
+import ./records { AnalystId, BriefingId, Clearance, ClearanceId, DealId, FactId }
+import ./state { State }
+import ./terms
+
+pub data FirstTelling { analyst: AnalystId, fact: FactId, at: Moment }
+
+pub fn insider_told_after(state: State, facts: [FactId], at: Moment) -> FirstTelling? {
+  claim if result is some(found) {
+    facts.has(found.fact)
+      and at < found.at
+      and terms.is_inside_from(state, found.analyst, found.fact, found.at)
+  }
+
+  claim if result is none {
+    every fact in facts { terms.has_no_insider_after(state, fact, at) }
+  }
+
+  for fact in facts {
+    // Nearly every announcement stops here, without looking at who was told.
+    if is_cleared_by(state, fact, at) or not is_briefed_after(state, fact, at) { continue }
+
+    cleared = knowledge.clearances_of(state, fact).map(clearance => clearance.at).min()
+    for analyst, told in first_tellings(state, fact) {
+      if at < told <= (cleared else told) { return FirstTelling { analyst, fact, at: told } }
+    }
+  }
+
+  none
+}
+
+fn is_cleared_by(state: State, fact: FactId, at: Moment) -> Bool {
+  claim if result {
+    any cleared: Moment { cleared <= at and terms.is_cleared_at(state, fact, cleared) }
+  }
+
+  for row in state.clearances.all_with_key(it => it.fact, fact) {
+    if row.read(it => it.at) <= at and not state.withdrawals.has((row.key(), fact)) { return true }
+  }
+
+  false
+}
+
+fn is_briefed_after(state: State, fact: FactId, at: Moment) -> Bool {
+  claim result or every id: BriefingId {
+    if state.briefings.row(id) is some(briefing) and briefing.facts.has(fact) { briefing.at <= at }
+  }
+
+  for row in state.briefings.all_with_key(it => it.fact, fact) {
+    invariant every id: BriefingId {
+      if state.briefings.row(id) is some(briefing) and briefing.facts.has(fact) {
+        briefing.at <= at or _rest.rows_left().has(id)
+      }
+    }
+
+    if row.read(it => it.at) > at { return true }
+  }
+
+  false
+}
+
+// When each analyst was first told the fact, after corrections.
+fn first_tellings(state: State, fact: FactId) -> Map<AnalystId, Moment> {
+  claim every analyst, at in result { terms.heard_at(state, analyst, fact, at) }
+  claim every analyst: AnalystId {
+    every at: Moment {
+      if terms.heard_at(state, analyst, fact, at) {
+        result.get(analyst) is some(first) and first <= at
+      }
+    }
+  }
+
+  var found = Map<AnalystId, Moment>()
+  for row in state.briefings.all_with_key(it => it.fact, fact) {
+    invariant every analyst, at in found { terms.heard_at(state, analyst, fact, at) }
+    invariant every id: BriefingId {
+      every analyst: AnalystId {
+        if terms.tells(state, id, analyst, fact) and state.briefings.row(id) is some(briefing) {
+          (found.get(analyst) is some(first) and first <= briefing.at) or _rest.rows_left().has(id)
+        }
+      }
+    }
+
+    (id, (named, at)) = (row.key(), row.read(briefing => (copy briefing.analysts, briefing.at)))
+    here = named.filter(analyst => not state.strikes.has((id, analyst, fact)))
+    prove every analyst: AnalystId { here.has(analyst) == terms.tells(state, id, analyst, fact) }
+    keep_earliest(edit found, here, at)
+  }
+
+  found
+}
+
+fn keep_earliest(edit found: Map<AnalystId, Moment>, analysts: [AnalystId], at: Moment) {
+  claim every analyst: AnalystId {
+    found.get(analyst)
+      == if analysts.has(analyst) {
+        some(min((old found).get(analyst) else at, at))
+      } else {
+        (old found).get(analyst)
+      }
+  }
+
+  for analyst in analysts { found[analyst] = min(found.get(analyst) else at, at) }
+}
+
+// A clearance that comes after each of its facts' insiders was told takes nobody off a list.
+pub proof fn nobody_drops_off(before: State, after: State, added: Clearance) {
+  require identical(after.briefings, before.briefings), identical(after.strikes, before.strikes)
+  require every fact: FactId {
+    every at: Moment {
+      if terms.is_cleared_at(after, fact, at) {
+        terms.is_cleared_at(before, fact, at) or (added.facts.has(fact) and at == added.at)
+      }
+    }
+  }
+
+  claim if terms.is_filed_by_deal(before)
+      and every fact in added.facts { terms.has_no_insider_after(before, fact, added.at) } {
+    terms.keeps_insiders(before, after)
+  }
+}
