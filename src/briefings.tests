@@ -1,5 +1,5 @@
 import server/scenarios
-import ./helpers { briefing_json, Desk, hire, with_server }
+import ./helpers { briefing_json, Desk, hire, invite, with_server }
 
 with scenarios
 
@@ -39,5 +39,31 @@ test "a deal's briefings tell at most 200,000 facts, and a full deal's documents
 
     _ = desk.join(deal, ann.id)
     expect ann.open(desk.add_document(deal, [bid])).status() == 200
+  })
+}
+
+test "repeated briefings don't shut a new insider out" {
+  set_time_limit(120s)
+  with_server(() => {
+    desk = Desk()
+    (bob, cy) = (hire(desk.carol, "bob"), hire(desk.carol, "cy"))
+    deal = desk.open_deal()
+    var regulars = List<Text>(), facts = List<Text>()
+    for number in 0..100 { regulars.push(invite(desk.carol, "a{number}").text_at("id")) }
+    for _ in 0..200 { facts.push(desk.add_fact(deal, ["ACME"])) }
+    for _ in 0..10 { _ = desk.brief(deal, regulars, facts) }
+
+    _ = desk.brief(deal, [bob.id], [facts[0]])
+    expect bob.restricted_on() == ["ACME"]
+
+    // This uses the last of the repeats.
+    _ = desk.brief(deal, regulars, facts)
+    mixed = desk.carol.post("/deals/{deal}/briefings", briefing_json([cy.id, bob.id], [facts[0]]))
+    expect mixed.status() == 409 and mixed.text_at("error") == "deal_full"
+    expect mixed.text_at("message").contains("new pairs can still be sent alone")
+    expect cy.restricted_on() == []
+
+    _ = desk.brief(deal, [cy.id], [facts[0]])
+    expect desk.issue(deal, "2027-03-01").int_at("insiders.size") == 102
   })
 }

@@ -21,9 +21,13 @@ pub fn accept(name: Str, invitation: Reply) -> Reply {
 
 pub data Person { id: Text, client: TestClient }
 
-pub fn hire(officer: TestClient, name: Str, team: Str = "tech") -> Person {
+pub fn invite(officer: TestClient, name: Str, team: Str = "tech") -> Reply {
   body = json.object().put("login", name).put("name", name).put("team", team)
-  invitation = officer.post("/analysts", body.finish())
+  officer.post("/analysts", body.finish())
+}
+
+pub fn hire(officer: TestClient, name: Str, team: Str = "tech") -> Person {
+  invitation = invite(officer, name, team)
   expect accept(name, invitation).status() == 204
   Person { id: invitation.text_at("id"), client: logged_in(name) }
 }
