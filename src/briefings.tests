@@ -1,5 +1,5 @@
-import server/scenarios
-import ./helpers { briefing_json, Desk, hire, invite, with_server }
+import server/scenarios { kill, start }
+import ./helpers { briefing_json, Desk, hire, invite, Person, with_server }
 
 with scenarios
 
@@ -65,5 +65,74 @@ test "repeated briefings don't shut a new insider out" {
 
     _ = desk.brief(deal, [cy.id], [facts[0]])
     expect desk.issue(deal, "2027-03-01").int_at("insiders.size") == 102
+  })
+}
+
+// Positions among a few analysts or facts, which needn't differ.
+type Pick = Int where 0 <= it <= 3
+type Picks = List<Pick> where 1 <= it.size <= 3
+
+// Each pair that briefings have named, as often as they have.
+type Namings = List<(Pick, Pick)>
+
+fn namings(analysts: Picks, facts: Picks) -> Namings {
+  analysts.flat_map(analyst => facts.map(fact => (analyst, fact)))
+}
+
+fn repeats_in(named: Namings) -> Int { named.size - Set.of(named).size }
+
+type Afterward = nothing | correction | reading | crash
+type Steps = List<(Picks, Picks, Afterward)> where it.size <= 12
+type Room = Int where 0 <= it <= 12
+
+// Has an analyst of its own repeat one fact, until the deal has room for just that many repeats.
+fn use_up_repeats(desk: Desk, deal: Str, room: Room) {
+  (analyst, fact) = (invite(desk.carol, "di").text_at("id"), desk.add_fact(deal, ["ACME"]))
+  for (rows, columns) in List.filled(9, (100, 200)) + [(99, 200), (1, 200 - room), (1, 1)] {
+    _ = desk.brief(deal, List.filled(rows, analyst), List.filled(columns, fact))
+  }
+}
+
+test "a briefing is refused for its repeats exactly when they don't fit" (
+  room: Room,
+  steps: Steps,
+) {
+  set_time_limit(5m)
+  with_server(() => {
+    desk = Desk()
+    deal = desk.open_deal()
+    var people = List<Person>(), facts = List<Text>(), named = Namings()
+    for number in 0..4 {
+      people.push(hire(desk.carol, "a{number}"))
+      facts.push(desk.add_fact(deal, ["ACME"]))
+    }
+
+    use_up_repeats(desk, deal, room)
+    for (hearers, told, afterward) in steps {
+      body = briefing_json(hearers.map(it => people[it].id), told.map(it => facts[it]))
+      reply = desk.carol.post("/deals/{deal}/briefings", body)
+      if repeats_in(named + namings(hearers, told)) > room {
+        expect reply.status() == 409 and reply.text_at("error") == "deal_full"
+        continue
+      }
+
+      expect reply.status() == 201
+      named += namings(hearers, told)
+
+      // None of these uses up any room, or gives any back.
+      (person, fact) = (people[hearers[0]], facts[told[0]])
+      match afterward {
+        :nothing => {}
+        :correction => expect desk.strike(reply.text_at("id"), person.id, [fact]).status() == 204
+        :reading => {
+          _ = desk.join(deal, person.id)
+          expect person.open(desk.add_document(deal, [fact])).status() == 200
+        }
+        :crash => {
+          kill()
+          start([])
+        }
+      }
+    }
   })
 }
