@@ -77,7 +77,9 @@ Bodies are JSON, and `?` marks an optional field. A date is `2027-03-01`, and a 
 
 **Correcting an insider list.** Record the briefing that was missed, or correct the one that was wrong. The list then shows `"matches_records": false`. Issue it again for the same date with a `reason`, and it gets a new version beside the old one.
 
-**Limits.** A deal has up to 200 facts, of 20 companies each. A briefing has up to 100 analysts, and a deal's briefings up to 200,000 pairs of an analyst and a fact, counting repeats and those that were corrected. A document has up to 250,000 bytes. All data is held in memory as well as on disk.
+**Limits.** A deal has up to 200 facts, of 20 companies each. A briefing has up to 100 analysts, and a document up to 250,000 bytes. All data is held in memory as well as on disk.
+
+A deal's briefings have two allowances: 200,000 different pairs of an analyst and a fact, and 200,000 repeats. A pair is different the first time that a briefing names it, even if that's later corrected, and each further naming is a repeat. Readings use neither. A briefing that would exceed one is refused whole, with 409 `deal_full`. If only its repeats don't fit, its new pairs can still be sent alone.
 
 ## What's proved, and what's tested
 
@@ -109,5 +111,6 @@ Some of those rest on the store having begun empty and been changed only by rout
 - That abandoning a deal replaces its forecasts, that she must be briefed before she joins, whether a cleared fact is called public or stale, that her list of documents leaves none out, the order of an insider list and of suggestions that tie, and whether a list still matches the records or needs a new version.
 - A plain model checks much of that on generated histories, which have several facts and analysts in a record, corrections, disabled accounts, crashes and every field of a request for suggestions.
 - That no reply to an analyst or a stranger, including a refusal or a page's cursor, depends on deals, facts, briefings, clearances, corrections or documents that she has nothing to do with. How long a reply takes is neither proved nor tested.
+- A deal's two allowances, against models of their own, and so that repeats never shut out a new pair.
 - When an invitation or a reset code works, against a model of its own.
 - Passwords, requests that race, crashes and disk faults, and the largest deal on the built server, with its records divided up in several ways. slow/readers.stet has one more, which is run by hand.

@@ -1,5 +1,5 @@
 // Issues the insider list of the deal with the most records that the limits allow: each analyst
-// was told each fact at a briefing of its own, and then read it in a document of its own.
+// was told each fact at two briefings of its own, and then read it in a document of its own.
 //
 //     stet build
 //     PROGRAM=$PWD/tmp/main DATA=$(mktemp -d) PORT=8099 URL=http://127.0.0.1:8099 \
@@ -7,8 +7,8 @@
 import json
 import web
 import /test/support/bank {
-  accept, add_analyst, analyst_count, Anything, fill_deal, Invited, issue, log_in, Made, Shape,
-  start, stop, timed,
+  accept, add_analyst, analyst_count, announce, Anything, brief_all, fill_deal, Invited, issue,
+  log_in, Made, repeat_day, Shape, start, stop, timed,
 }
 
 fn main() {
@@ -17,7 +17,9 @@ fn main() {
   _ = api.post_json<Anything>("/companies", `{"code":"ACME","name":"Acme plc"}`)
   var analysts = List<Invited>(), documents = List<Text>()
   for number in 0..analyst_count { analysts.push(add_analyst(api, number)) }
-  deal = fill_deal(api, analysts.map(it => it.id), Shape { analysts: 1, facts: 1 })
+  (ids, shape) = (analysts.map(it => it.id), Shape { analysts: 1, facts: 1 })
+  deal = fill_deal(api, ids, shape)
+  brief_all(api, deal, ids, shape, repeat_day)
   for facts in deal.facts.chunks(1) {
     body = json.object().put("title", "Memo").put("facts", facts).put("contents", "412p")
     documents.push(api.post_json<Made>("/deals/{deal.id}/documents", body.finish()).id)
@@ -31,6 +33,11 @@ fn main() {
       _ = reader.post_json<Anything>("/documents/{document}/open", "\{}")
     }
   }
+
+  timed("announcing", () => {
+    announce(api, deal.facts)
+    true
+  })
 
   timed("issuing a list", () => issue(api, deal.id, "\{}").insiders.size == analyst_count)
   stop(server)

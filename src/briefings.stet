@@ -3,15 +3,18 @@ import error
 import json { Json }
 import server/http { Request, Response, Staff }
 import server/verbs { Verbs }
+import ./allowances
 import ./facts
 import ./listing { Listing, Paging }
-import ./records {
-  AnalystIds, Briefing, BriefingId, DealId, DocumentId, FactIds, max_tellings_per_deal, Stamp,
-}
+import ./records { AnalystIds, Briefing, BriefingId, DealId, DocumentId, FactIds, Stamp }
 import ./state { database, event_time, stamp, State }
 
 pub fn add_routes(edit router: http.Router<Text>) {
-  router.write("POST /deals/:deal/briefings", record)
+  // Counting a large deal's pairs can mean reading all of its briefings.
+  router.with(http.Options { cpu: 10s }, group => {
+    group.write("POST /deals/:deal/briefings", record)
+  })
+
   router.read("GET /deals/:deal/briefings", list)
 }
 
@@ -52,10 +55,7 @@ fn record(caller: Staff<Text>, request: Request, deal: DealId, new: NewBriefing)
     id = BriefingId(tx.new_id())
     at = event_time(tx, new.at)
     briefing = Briefing { deal, analysts: new.analysts, facts: new.facts, at, recorded: stamp(tx) }
-    if state.briefings.sum_by(it => it.deal, deal) > max_tellings_per_deal - briefing.tellings() {
-      fail error.conflict("The deal has too many briefings.", code: "deal_full")
-    }
-
+    allowances.spend(edit state, briefing)
     state.briefings.insert(id, briefing)
     http.json_of(201, view(state, id, briefing))
   })

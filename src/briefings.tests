@@ -24,7 +24,7 @@ test "a briefing names analysts and facts of its own deal, at a time that has pa
   })
 }
 
-test "a deal's briefings tell at most 200,000 facts, and a full deal's documents still open" {
+test "a deal has at most 200,000 repeats, and its documents still open after that" {
   with_server(() => {
     desk = Desk()
     ann = hire(desk.carol, "ann")
@@ -34,6 +34,8 @@ test "a deal's briefings tell at most 200,000 facts, and a full deal's documents
       _ = desk.brief(deal, List.filled(100, ann.id), List.filled(200, bid))
     }
 
+    // The first of those wasn't a repeat.
+    _ = desk.brief(deal, [ann.id], [bid])
     one_more = desk.carol.post("/deals/{deal}/briefings", briefing_json([ann.id], [bid]))
     expect one_more.text_at("error") == "deal_full"
 

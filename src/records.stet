@@ -67,12 +67,8 @@ pub data Briefing {
   document: DocumentId? = none,  // Set if an analyst first read the facts in that document.
 }
 
-// An insider list has to be worked out from all of a deal's briefings in one change, so a deal is
-// limited to this many times that one analyst is told one fact.
-pub const max_tellings_per_deal = 200_000
-
-// What this counts toward that limit. Readings are free, since each analyst reads a fact for the
-// first time only once, and only after she was told it.
+// What this counts toward its deal's allowances. Readings are free, since each analyst reads a fact
+// for the first time only once, and only after she was told it.
 pub fn Briefing.tellings(self) -> Size {
   if @document is none { @analysts.size * @facts.size } else { 0 }
 }
@@ -80,6 +76,9 @@ pub fn Briefing.tellings(self) -> Size {
 pub fn Briefing.is_reading_by(self, analyst: AnalystId) -> Bool {
   @document is not none and @analysts == [analyst]
 }
+
+// How many different pairs of an analyst and a fact a deal's briefings name, and how many repeats.
+pub data Tally { pairs: Size, repeats: Size }
 
 pub type ClearanceId = distinct Text
 pub type ClearanceKind = announcement | stale_declaration

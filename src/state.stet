@@ -6,7 +6,7 @@ import server/saved_state { Tx }
 import server/store
 import ./records {
   Analyst, AnalystId, Briefing, BriefingId, Clearance, ClearanceId, Company, CompanyCode, Contents,
-  Correction, Deal, DealId, Document, DocumentId, Fact, FactId, InsiderList, Seat, Stamp,
+  Correction, Deal, DealId, Document, DocumentId, Fact, FactId, InsiderList, Seat, Stamp, Tally,
 }
 import ./terms
 
@@ -112,6 +112,8 @@ pub type State {
   pub insider_lists: store.Table<(DealId, Date, Int), InsiderList> = store.Table(),
   // Who made each account's latest invitation or reset code.
   pub codes: store.Table<Text, Stamp, store.InMemory, CodeIndexes> = store.Table(),
+  // Saves counting a large deal's briefings again for each new one.
+  pub tallies: store.Table<DealId, Tally> = store.Table(),
 }
 
 pub State is store.Tables
@@ -186,6 +188,7 @@ pub State is saved_state.Stored {
       contents,
       insider_lists,
       codes,
+      tallies,
     } = after
 
     is_compliance = tx.role >= compliance_role
@@ -201,6 +204,7 @@ pub State is saved_state.Stored {
       and contents.all_changes(before.contents, (_, _, _) => is_compliance)
       and insider_lists.all_changes(before.insider_lists, (_, _, _) => is_compliance)
       and codes.all_changes(before.codes, (_, _, _) => is_compliance)
+      and tallies.all_changes(before.tallies, (_, _, _) => is_compliance)
       and briefings.all_changes(before.briefings, (_, _, added) => {
         is_compliance or (added is some(briefing) and briefing.is_reading_by(AnalystId(tx.user_id)))
       })

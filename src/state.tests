@@ -11,6 +11,8 @@ fn reading_by(analyst: AnalystId) -> Briefing {
   Briefing { deal: "d", analysts: [analyst], facts: ["f"], at, recorded, document: some("m") }
 }
 
+pub fn empty_state() -> State { State {} }
+
 fn sample() -> State {
   var state = State {}
   state.companies.insert("ACME", Company { name: "Acme plc" })
@@ -59,7 +61,7 @@ test "only compliance staff keep the records" {
   expect refusal(analyst_role, state => state.companies.insert("BOLT", bolt)) == rule
 }
 
-type Addition = deal | correction | document | contents | insider_list | code
+type Addition = deal | correction | document | contents | insider_list | code | tally
 
 fn make_addition(edit state: State, addition: Addition) {
   match addition {
@@ -70,6 +72,7 @@ fn make_addition(edit state: State, addition: Addition) {
       state.documents.insert("n", Document { deal: "d", title: "Memo", facts: ["f"], recorded })
     :contents => state.contents.insert("n", Private<Contents>.new("d", "430p"))
     :code => state.codes.insert("bo", recorded)
+    :tally => state.tallies.insert("d", Tally { pairs: 2, repeats: 0 })
     :insider_list => {
       state.insider_lists.insert(("d", list_key.1, 2), InsiderList {
         insiders: [],

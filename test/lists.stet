@@ -1,9 +1,10 @@
-// However a full deal's records are divided up, its insider list can be issued and read again.
+// However a deal's records are divided up, it can use all of both allowances, and its insider list
+// can then be issued and read again.
 // slow/readers.stet has the shape that takes longest to set up.
 import web
 import ./support/bank {
-  add_analyst, analyst_count, announce, Anything, fact_count, fill_deal, InsiderList, issue, log_in,
-  longest_reply, Shape, start, stop, timed,
+  add_analyst, analyst_count, announce, Anything, brief_all, fact_count, fill_deal, InsiderList,
+  is_too_full, issue, log_in, longest_reply, repeat_day, Shape, start, stop, timed,
 }
 
 const shapes: List<Shape> = [
@@ -22,8 +23,20 @@ fn main() {
   _ = api.post_json<Anything>("/companies", `{"code":"ACME","name":"Acme plc"}`)
   var analysts = List<Text>()
   for number in 0..analyst_count { analysts.push(add_analyst(api, number).id) }
+  newcomer = add_analyst(api, analyst_count).id
   for shape in shapes {
     deal = fill_deal(api, analysts, shape)
+    timed("refusing a newcomer", () => is_too_full(api, deal.id, newcomer, deal.facts[0]))
+    timed("repeating every briefing", () => {
+      brief_all(api, deal, analysts, shape, repeat_day)
+      is_too_full(api, deal.id, analysts[0], deal.facts[0])
+    })
+
+    timed("the first announcement", () => {
+      announce(api, deal.facts)
+      true
+    })
+
     for _ in 0..announcement_count { announce(api, deal.facts) }
     timed("issuing, after briefings of {shape.analysts} by {shape.facts}", () => {
       issue(api, deal.id, `{"date":"2020-01-02"}`).insiders.size == analyst_count

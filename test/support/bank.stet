@@ -61,10 +61,25 @@ pub fn add_analyst(api: web.Client, number: Int) -> Invited {
   api.post_json<Invited>("/analysts", body.finish())
 }
 
-pub fn brief(api: web.Client, deal: Str, analysts: [Text], facts: [Text]) {
-  body =
-    json.object().put("analysts", analysts).put("facts", facts).put("at", "2020-01-01T09:00:00Z")
-  _ = api.post_json<Made>("/deals/{deal}/briefings", body.finish())
+const first_day = "2020-01-01T09:00:00Z"
+
+// This is after `announce`'s date, so checking that has to find who was told first.
+pub const repeat_day = "2020-01-03T09:00:00Z"
+
+fn briefing_json(analysts: [Text], facts: [Text], at: Str) -> Text {
+  json.object().put("analysts", analysts).put("facts", facts).put("at", at).finish()
+}
+
+pub fn brief(api: web.Client, deal: Str, analysts: [Text], facts: [Text], at: Str = first_day) {
+  _ = api.post_json<Made>("/deals/{deal}/briefings", briefing_json(analysts, facts, at))
+}
+
+data Refusal is json.Json { error: Text }
+
+pub fn is_too_full(api: web.Client, deal: Str, analyst: Text, fact: Text) -> Bool {
+  call = web.Request { method: "POST", body: :json(briefing_json([analyst], [fact], first_day)) }
+  :response(response) = api.send("/deals/{deal}/briefings", call) else panic("no reply")
+  response.status == 409 and response.parse_json<Refusal>().error == "deal_full"
 }
 
 pub fn accept(api: web.Client, invited: Invited) {
@@ -86,11 +101,15 @@ pub fn fill_deal(api: web.Client, analysts: [Text], shape: Shape) -> FullDeal {
     facts.push(api.post_json<Made>("/deals/{id}/facts", fact).id)
   }
 
-  for told in facts.chunks(shape.facts) {
-    for group in analysts.chunks(shape.analysts) { brief(api, id, group, told) }
-  }
+  deal = FullDeal { id, facts }
+  brief_all(api, deal, analysts, shape, first_day)
+  deal
+}
 
-  FullDeal { id, facts }
+pub fn brief_all(api: web.Client, deal: FullDeal, analysts: [Text], shape: Shape, at: Str) {
+  for told in deal.facts.chunks(shape.facts) {
+    for group in analysts.chunks(shape.analysts) { brief(api, deal.id, group, told, at) }
+  }
 }
 
 pub fn announce(api: web.Client, facts: [Text]) {
