@@ -7,7 +7,7 @@ import web
 
 pub const fact_count = 200
 pub const analyst_count = 1000
-pub const longest_reply = 64 << 20
+pub const longest_reply = 128 << 20
 
 // Starts the server, and waits until it says that it's ready.
 pub fn start(memory: Setting = "2G") -> exec.Child {
