@@ -113,4 +113,4 @@ Some of those rest on the store having begun empty and been changed only by rout
 - That no reply to an analyst or a stranger, including a refusal or a page's cursor, depends on deals, facts, briefings, clearances, corrections or documents that she has nothing to do with. How long a reply takes is neither proved nor tested.
 - A deal's two allowances, against models of their own, and so that repeats never shut out a new pair.
 - When an invitation or a reset code works, against a model of its own.
-- Passwords, requests that race, crashes and disk faults, and the largest deal on the built server, with its records divided up in several ways. slow/readers.stet has one more, which is run by hand.
+- Passwords, requests that race, crashes and disk faults, and the largest deal on the built server, with its records divided up in several ways. slow/ has the deals with the most records and the most insiders, which are run by hand.

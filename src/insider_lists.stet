@@ -12,15 +12,15 @@ import ./records { DealId, Insider, InsiderList, Note, Stamp }
 import ./state { database, stamp, State }
 
 pub fn add_routes(edit router: http.Router<Text>) {
-  // A full deal's list can take most of the one second that a change usually gets, and a slower
-  // machine mustn't refuse it.
-  router.with(http.Options { cpu: 10s }, group => {
+  // A full deal's list can take more than the one second that a change usually gets. It can also
+  // have 200,000 insiders, which is too many for a request's usual memory.
+  router.with(http.Options { cpu: 10s, memory: 2 << 30 }, group => {
     group.write("POST /deals/:deal/insider-lists", issue)
+    group.read("GET /deals/:deal/insider-lists/:date", show_latest)
+    group.read("GET /deals/:deal/insider-lists/:date/:version", show)
   })
 
   router.read("GET /deals/:deal/insider-lists", list)
-  router.read("GET /deals/:deal/insider-lists/:date", show_latest)
-  router.read("GET /deals/:deal/insider-lists/:date/:version", show)
 }
 
 data Heading { date: Date, version: Int, reason: Note?, issued: Stamp }
