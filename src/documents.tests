@@ -1,6 +1,6 @@
 import tasks
-import server/scenarios
-import ./helpers { Desk, hire, Person, with_server }
+import server/scenarios { power_loss, start }
+import ./helpers { column, Desk, hire, Person, with_server }
 
 with scenarios
 
@@ -90,5 +90,49 @@ test "if she opens it as her briefing is corrected, she's either refused or rest
 
     expect replies[1].status() == 204
     expect (replies[0].status(), ann.restricted_on().size) is (200, 1) | (404, 0)
+  })
+}
+
+test "a recalled document is gone for every analyst, and compliance can still read it" {
+  with_server(() => {
+    Scene { desk, ann, deal, bid, memo, .. } = set_up()
+    bob = hire(desk.carol, "bob")
+    _ = desk.brief(deal, [bob.id], [bid])
+    _ = desk.join(deal, bob.id)
+    misfiled = desk.add_document(deal, [bid])
+    for document in [memo, misfiled] { expect ann.open(document).status() == 200 }
+    _ = desk.issue(deal, "2027-03-01")
+    members = desk.carol.get("/deals/{deal}/members").body
+
+    recalled = desk.recall(misfiled)
+    expect recalled.status() == 200 and recalled.text_at("recalled.reason") == "Misfiled"
+    expect recalled.text_at("recalled.by") == recalled.text_at("recorded.by")
+    expect recalled.text_at("recalled.at").starts_with("2027-03-01T09:")
+    expect Desk { carol: ann.client }.recall(memo).status() == 403
+    expect desk.recall("nothing").status() == 404
+
+    for _ in 0..2 {
+      again = desk.recall(misfiled)
+      expect again.status() == 409 and again.text_at("error") == "already_recalled"
+      for person in [ann, bob] {
+        expect column(person.client.get("/me/documents"), "items", "id") == [memo]
+        refused = person.open(misfiled)
+        expect refused.status() == 404 and refused.body == person.open("nothing").body
+        expect person.restricted_on() == ["ACME"]
+      }
+
+      listed = desk.carol.get("/deals/{deal}/documents")
+      expect listed.json_at("items.0.recalled") == "null"
+      expect listed.json_at("items.1") == recalled.body
+      expect desk.carol.get("/documents/{misfiled}").text_at("contents") == "The offer is 412p"
+      expect desk.carol.get("/deals/{deal}/members").body == members
+      expect desk.issue(deal, "2027-03-01", "Again").text_at("error") == "unchanged"
+
+      power_loss()
+      start([])
+    }
+
+    desk.abandon(deal)
+    expect desk.recall(memo).status() == 200
   })
 }

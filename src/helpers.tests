@@ -124,6 +124,10 @@ pub fn Desk.add_document(self, deal: Str, facts: List<Text>) -> Text {
   @create("/deals/{deal}/documents", body.finish())
 }
 
+pub fn Desk.recall(self, document: Str) -> Reply {
+  @carol.post("/documents/{document}/recall", `{"reason":"Misfiled"}`)
+}
+
 pub fn Person.open(self, document: Str) -> Reply { @client.post("/documents/{document}/open", "") }
 
 data NewList is json.Json { date: Text, reason: Text? }
