@@ -57,6 +57,7 @@ type Action =
   | bring_on(Who, Paper, then_opens: Bool)
   | leave(Who, Project)
   | open(Who, Paper)
+  | recall(Paper)
   | announce(Few<Secret>, PastDay?, confirm_date: Bool?)
   | declare_stale(Few<Secret>)
   | strike(u8, is_whole: Bool)
@@ -86,6 +87,7 @@ type Model {
   on_deal: List<(Who, Project)> = [],
   abandoned: List<Project> = [],
   disabled: List<Who> = [],
+  recalled: List<Paper> = [],
 }
 
 fn Model.knows(self, who: Who, secret: Secret) -> Bool {
@@ -109,7 +111,9 @@ fn companies_of(secrets: [Secret]) -> List<Text> {
 fn Model.restricted_on(self, who: Who) -> List<Text> { companies_of(@held(who)) }
 
 fn Model.may_open(self, who: Who, paper: Paper) -> Bool {
-  @on_deal.has((who, paper.first.project)) and paper.secrets().all(it => @knows(who, it))
+  not @recalled.has(paper)
+    and @on_deal.has((who, paper.first.project))
+    and paper.secrets().all(it => @knows(who, it))
 }
 
 fn date_of(days: Int) -> Text {
@@ -228,6 +232,11 @@ fn Model.apply(edit self, edit bank: Bank, action: Action) {
       if expected == 200 {
         for secret in paper.secrets() { @told.push(Told { who, secret, at: @now, id: none }) }
       }
+    }
+    :recall(paper) => {
+      expected = if @recalled.has(paper) { 409 } else { 200 }
+      expect desk.recall(documents[Int(paper)]).status() == expected
+      @recalled.push(paper)
     }
     :announce(drawn, date, confirm_date) => {
       secrets = drawn.list()

@@ -55,7 +55,7 @@ fn set_up() -> Scene {
 }
 
 // A scene takes a long time, so each has several steps, none of which undoes another.
-type Secret = deals | facts | clearances | corrections | documents
+type Secret = deals | facts | clearances | corrections | documents | recalls
 
 fn Scene.make(self, secret: Secret) -> Reply {
   match secret {
@@ -86,6 +86,8 @@ fn Scene.make(self, secret: Secret) -> Reply {
       body = json.object().put("title", "Price").put("facts", [@price]).put("contents", "430p")
       @desk.carol.post("/deals/{@heron}/documents", body.finish())
     }
+    // Bo could have opened this one, but now it has to be as if it had never been filed.
+    :recalls => @desk.recall(@desk.add_document(@heron, [@shared]))
   }
 }
 
@@ -108,7 +110,7 @@ test "an analyst can't tell what was recorded about others" {
 
     first_page = bo.client.get("/me/documents?limit=1")
     _ = bo.client.get("/me/documents?limit=1&from={first_page.text_at("next")}")
-    _ = bo.open(if secret is :documents { made.text_at("id") } else { scene.price_memo })
+    _ = bo.open(if secret is :documents | :recalls { made.text_at("id") } else { scene.price_memo })
     for outsider in outsiders {
       _ = Desk { carol: outsider }.strike(scene.joint_briefing, ann.id, [scene.shared])
     }

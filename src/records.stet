@@ -115,6 +115,9 @@ pub type Contents = Text where 1 <= it.size <= 250_000, "must be 1 to 250,000 by
 // `facts` are the ones that a reader would learn from it.
 pub data Document { deal: DealId, title: Name, facts: FactIds, recorded: Stamp }
 
+// Closes a document to every analyst, for good.
+pub data Recall { reason: Note, recorded: Stamp }
+
 // `cleared_at` is none if the fact was still confidential at the end of the list's date.
 pub data InsideFact { fact: FactId, told_at: Moment, cleared_at: Moment? }
 pub InsideFact is Json { writes_null = true }

@@ -6,7 +6,8 @@ import server/saved_state { Tx }
 import server/store
 import ./records {
   Analyst, AnalystId, Briefing, BriefingId, Clearance, ClearanceId, Company, CompanyCode, Contents,
-  Correction, Deal, DealId, Document, DocumentId, Fact, FactId, InsiderList, Seat, Stamp, Tally,
+  Correction, Deal, DealId, Document, DocumentId, Fact, FactId, InsiderList, Recall, Seat, Stamp,
+  Tally,
 }
 import ./terms
 
@@ -108,6 +109,7 @@ pub type State {
   pub seats: store.Table<(DealId, AnalystId), Seat, store.InMemory, SeatIndexes> = store.Table(),
   pub documents: store.Table<DocumentId, Document, store.InMemory, DocumentIndexes> = store.Table(),
   pub contents: store.Table<DocumentId, Private<Contents>> = store.Table(),
+  pub recalls: store.Table<DocumentId, Recall> = store.Table(),
   // By deal, date and version.
   pub insider_lists: store.Table<(DealId, Date, Int), InsiderList> = store.Table(),
   // Who made each account's latest invitation or reset code.
@@ -186,6 +188,7 @@ pub State is saved_state.Stored {
       seats,
       documents,
       contents,
+      recalls,
       insider_lists,
       codes,
       tallies,
@@ -202,6 +205,7 @@ pub State is saved_state.Stored {
       and seats.all_changes(before.seats, (_, _, _) => is_compliance)
       and documents.all_changes(before.documents, (_, _, _) => is_compliance)
       and contents.all_changes(before.contents, (_, _, _) => is_compliance)
+      and recalls.all_changes(before.recalls, (_, _, _) => is_compliance)
       and insider_lists.all_changes(before.insider_lists, (_, _, _) => is_compliance)
       and codes.all_changes(before.codes, (_, _, _) => is_compliance)
       and tallies.all_changes(before.tallies, (_, _, _) => is_compliance)
@@ -227,6 +231,7 @@ pub State is saved_state.Stored {
       and withdrawals.all_old_rows(before.withdrawals, _ => false)
       and documents.all_old_rows(before.documents, _ => false)
       and contents.all_old_rows(before.contents, _ => false)
+      and recalls.all_old_rows(before.recalls, _ => false)
       and insider_lists.all_old_rows(before.insider_lists, _ => false)
     kept_only_grows = tx.keeps_rule("history is never changed or removed", only_grows)
     proved require kept_only_grows
@@ -238,13 +243,15 @@ pub State is saved_state.Stored {
     kept_readings_stand = tx.keeps_rule("a reading can't be corrected away", readings_stand)
     proved require kept_readings_stand
 
-    // So abandoning a deal, leaving it, disabling an account or moving a forecast releases nobody.
+    // So abandoning a deal, leaving it, disabling an account, moving a forecast or recalling a
+    // document releases nobody.
     may_release = not clearances.all_changes(before.clearances, (_, _, _) => false)
       or not strikes.all_changes(before.strikes, (_, _, _) => false)
     stands_alone = deals.all_changes(before.deals, (_, _, _) => not may_release)
       and seats.all_changes(before.seats, (_, _, _) => not may_release)
       and analysts.all_changes(before.analysts, (_, _, _) => not may_release)
       and facts.all_changes(before.facts, (_, _, _) => not may_release)
+      and recalls.all_changes(before.recalls, (_, _, _) => not may_release)
     kept_stands_alone = tx.keeps_rule("a release is never a side effect", stands_alone)
     proved require kept_stands_alone
 

@@ -40,6 +40,7 @@ fn sample() -> State {
   state.withdrawals.insert(("c", "f"), Correction { reason: "Not named", recorded })
   state.documents.insert("m", Document { deal: "d", title: "Memo", facts: ["f"], recorded })
   state.contents.insert("m", Private<Contents>.new("d", "412p"))
+  state.recalls.insert("m", Recall { reason: "Misfiled", recorded })
   state.briefings.insert("r", reading_by("bo"))
   state.insider_lists.insert(list_key, InsiderList { insiders: [], reason: none, issued: recorded })
   state
@@ -127,6 +128,7 @@ test "history is never changed or removed" {
 
   expect officers_refusal(state => state.documents.remove("m")) == rule
   expect officers_refusal(state => state.contents.remove("m")) == rule
+  expect officers_refusal(state => state.recalls.remove("m")) == rule
   expect officers_refusal(state => state.strikes.remove(("b", "bo", "f"))) == rule
   expect officers_refusal(state => state.withdrawals.remove(("c", "f"))) == rule
   expect officers_refusal(state => {
@@ -149,7 +151,7 @@ test "a reading can't be corrected away" {
   expect officers_refusal(state => state.strikes.insert(("r", "bo", "f"), correction)) == rule
 }
 
-type OtherEdit = abandon | leave | disable | forecast
+type OtherEdit = abandon | leave | disable | forecast | recall
 
 fn make_other_edit(edit state: State, other: OtherEdit) {
   _ = match other {
@@ -157,6 +159,7 @@ fn make_other_edit(edit state: State, other: OtherEdit) {
     :leave => state.seats.update(("d", "ann"), it => it.leave(recorded))
     :disable => state.analysts.update("bo", it => { it.is_active = false })
     :forecast => state.facts.update("f", it => { it.expected_on = Date.of(2027, 5, 1) })
+    :recall => return state.recalls.insert("n", Recall { reason: "Misfiled", recorded })
   }
 }
 

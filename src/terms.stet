@@ -129,6 +129,7 @@ pub spec fn is_seated(state: State, deal: DealId, analyst: AnalystId) -> Bool {
 
 pub spec fn may_open(state: State, analyst: AnalystId, id: DocumentId) -> Bool {
   state.documents.row(id) is some(document)
+    and state.recalls.row(id) is none
     and is_seated(state, document.deal, analyst)
     and every fact in document.facts { was_told(state, analyst, fact) }
 }
