@@ -2,7 +2,6 @@
 
 ## Open questions
 - **What counts as a new restriction for a team?** Restrictions are personal, so a briefing adds one for each company that the analyst isn't yet restricted on. Ties go to the analyst whose briefing brings the fewest companies that nobody on her team is restricted on. So someone who would add one company to her team's comes before someone who would add two to her own and none to her team's. If the spec means the team's companies, the two counts should change places.
-- **Should compliance be able to withdraw a document?** They can't, and its facts never change. If one was filed under a wrong fact, which is then declared stale, whoever is on the deal and was told that fact can read it and still be shown as free.
 - **Should one officer be able to act as someone else?** Whoever makes a code can use it first. What they open is then recorded for good as that analyst's reading, and an account that they've taken over outlasts their own. Disabling them ends only their unused codes. A cure needs mail, or a second officer's approval.
 - **Should a pair whose only briefing was corrected be a repeat when she's really told?** It is, since it was named before. So on a deal that has used all of its repeats, that one first telling is refused and she's shown as free, which rule 12 could be read to forbid. Recording the fact afresh gets round it, if the deal has room.
 - **May someone who is restricted by one deal be briefed on another about the same company?** The suggestions favor exactly those people, so it's allowed, and each suggestion names her other deals for compliance to weigh. A briefing is never refused for a conflict, since it may already have happened.
@@ -23,12 +22,13 @@
 10. No available analyst is passed over for a suggestion that would add more restrictions.
 11. Unless its date is confirmed, recording an announcement takes nobody, and none of her facts, off any date's insider list.
 12. Repeats never use up the room for telling someone a fact for the first time.
+13. No analyst sees a document, or its title, once it's recalled.
 
 ## Other rules
 - Dates are days in UTC.
 - An officer can reset another person's password, and so could sign in as them. No officer can reset or disable their own account.
 - The code from an invitation or a reset works once, within a week. It ends early if its account is reset or disabled, or the officer who made it is disabled. A reset then gives a new one.
-- A fact's words and companies never change. To mend one, record the right fact, record a backdated briefing on it, and declare the wrong one stale. Its documents still name only the wrong one.
+- A fact's words and companies never change. To mend one, record the right fact, record a backdated briefing on it, and declare the wrong one stale. Its documents still name only the wrong one, so recall them first.
 - A correction can't be taken back. Record the briefing or the announcement again instead.
 - A briefing that names an analyst or a fact twice uses up repeats, as a second briefing would.
 - An announcement may be dated before its facts were recorded. When its date is checked, reading a fact in a document counts as being told it.

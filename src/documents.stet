@@ -1,5 +1,6 @@
 // A deal's documents, and who may open them.
 import error
+import format
 import json { Json }
 import server/http { Request, Response, SignedIn, Staff }
 import server/private_rows { Private }
@@ -10,7 +11,7 @@ import ./knowledge
 import ./listing { Listing, Paging }
 import ./records {
   AnalystId, Briefing, BriefingId, Contents, DealId, Document, DocumentId, FactId, FactIds, Name,
-  Stamp,
+  Note, Recall, Stamp,
 }
 import ./seats
 import ./state { database, stamp, State }
@@ -24,6 +25,7 @@ pub fn add_routes(edit router: http.Router<Text>) {
 
   router.read("GET /deals/:deal/documents", list)
   router.read("GET /documents/:document", show)
+  router.write("POST /documents/:document/recall", recall)
   router.read("GET /me/documents", list_own)
   router.write("POST /documents/:document/open", open)
 }
@@ -43,6 +45,18 @@ fn view(id: DocumentId, document: Document) -> DocumentView {
   DocumentView { id, deal, title, facts: contained, recorded }
 }
 
+data RecallView is Json { reason: Text, recorded: format.Flat<Stamp> }
+
+// What compliance staff see.
+data FiledView { document: format.Flat<DocumentView>, recalled: RecallView? }
+FiledView is Json { writes_null = true }
+
+fn filed_view(state: State, id: DocumentId, document: Document) -> FiledView {
+  recalled = state.recalls.get(id)
+    .map(it => RecallView { reason: it.reason, recorded: format.Flat(it.recorded) })
+  FiledView { document: format.Flat(view(id, document)), recalled }
+}
+
 data NewDocument is Json { title: Name, facts: FactIds, contents: Contents }
 
 fn add(caller: Staff<Text>, request: Request, deal: DealId, new: NewDocument) -> Response {
@@ -52,15 +66,30 @@ fn add(caller: Staff<Text>, request: Request, deal: DealId, new: NewDocument) ->
     document = Document { deal, title: new.title, facts: new.facts, recorded: stamp(tx) }
     state.documents.insert(id, document)
     state.contents.insert(id, Private(Str(deal), new.contents))
-    http.json_of(201, view(id, document))
+    http.json_of(201, filed_view(state, id, document))
   })
 }
 
-fn list(_: Staff<Text>, request: Request, deal: DealId, paging: Paging) -> Listing<DocumentView> {
+fn list(_: Staff<Text>, request: Request, deal: DealId, paging: Paging) -> Listing<FiledView> {
   database.read(request, state => {
     _ = error.found(state.deals.get(deal))
     rows = state.documents.all_with_key(it => it.deal, deal)
-    Listing(rows.page(paging.from, paging.limit, (id, document) => view(id, document)))
+    Listing(rows.page(paging.from, paging.limit, (id, document) => filed_view(state, id, document)))
+  })
+}
+
+data NewRecall is Json { reason: Note }
+
+fn recall(caller: Staff<Text>, request: Request, document: DocumentId, new: NewRecall) -> Response {
+  database.write(request, caller, (state, tx) => {
+    tx.allow_when_full()
+    filed = error.found(state.documents.get(document))
+    if state.recalls.has(document) {
+      fail error.conflict("The document has already been recalled.", code: "already_recalled")
+    }
+
+    state.recalls.insert(document, Recall { reason: new.reason, recorded: stamp(tx) })
+    http.json_of(200, filed_view(state, document, filed))
   })
 }
 
@@ -78,8 +107,16 @@ pub fn show(_: Staff<Text>, request: Request, document: DocumentId) -> Opened {
 
 // Even a public fact has to be among those she was `told`, since its announcement may turn out to
 // be a mistake.
-fn may_open(state: State, analyst: AnalystId, told: Set<FactId>, document: Document) -> Bool {
-  seats.is_on_deal(state, document.deal, analyst) and document.facts.all(fact => told.has(fact))
+fn may_open(
+  state: State,
+  analyst: AnalystId,
+  told: Set<FactId>,
+  id: DocumentId,
+  document: Document,
+) -> Bool {
+  seats.is_on_deal(state, document.deal, analyst)
+    and document.facts.all(fact => told.has(fact))
+    and not state.recalls.has(id)
 }
 
 fn own_documents(state: State, analyst: AnalystId, paging: Paging) -> Listing<DocumentView> {
@@ -91,7 +128,7 @@ fn own_documents(state: State, analyst: AnalystId, paging: Paging) -> Listing<Do
 
   told = knowledge.facts_told(state, analyst)
   page = state.documents.all().page(paging.from, paging.limit, (id, document) => {
-    if may_open(state, analyst, told, document) { some(view(id, document)) } else { none }
+    if may_open(state, analyst, told, id, document) { some(view(id, document)) } else { none }
   })
 
   Listing(page)
@@ -151,7 +188,9 @@ pub fn read_as_analyst(
   }
 
   document = try state.documents.get(id)
-  if not may_open(state, analyst, knowledge.facts_told(state, analyst), document) { return none }
+  if not may_open(state, analyst, knowledge.facts_told(state, analyst), id, document) {
+    return none
+  }
 
   already_read = facts_read(state, document.deal, analyst)
   unread = Set.of(document.facts).keys().filter(fact => not already_read.has(fact))

@@ -18,6 +18,7 @@ fn run_deal(desk: Desk, analyst: Person) {
   _ = desk.declare_stale([loan])
   _ = desk.join(deal, analyst.id)
   _ = analyst.open(desk.add_document(deal, [bid]))
+  _ = desk.recall(desk.add_document(deal, [bid]))
   _ = desk.issue(deal, "2027-03-01")
 }
 
@@ -49,6 +50,7 @@ const compliance_routes: List<Text> = [
   "/companies",
   "/deals/*",
   "/documents/:document",
+  "/documents/:document/recall",
   "/facts/*",
   "/officers",
   "/stale-declarations",
