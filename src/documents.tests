@@ -1,5 +1,5 @@
 import tasks
-import server/scenarios { power_loss, start }
+import server/scenarios { day, power_loss, start, wait }
 import ./helpers { column, Desk, hire, Person, with_server }
 
 with scenarios
@@ -134,5 +134,35 @@ test "a recalled document is gone for every analyst, and compliance can still re
 
     desk.abandon(deal)
     expect desk.recall(memo).status() == 200
+  })
+}
+
+test "whoever opens a document is among its readers, once and for good" {
+  with_server(() => {
+    Scene { desk, ann, deal, bid, briefing, memo } = set_up()
+    second = desk.add_document(deal, [bid])
+    path = "/documents/{second}/readers"
+    expect ann.open(memo).status() == 200
+    expect desk.carol.get("/documents/{second}").status() == 200
+    nobody = desk.carol.get(path)
+    expect nobody.status() == 200 and nobody.int_at("items.size") == 0
+
+    // She has read its one fact already.
+    for _ in 0..2 {
+      wait(day)
+      expect ann.open(second).status() == 200
+    }
+
+    readers = desk.carol.get(path)
+    expect column(readers, "items", "analyst") == [ann.id]
+    expect readers.text_at("items.0.at").starts_with("2027-03-02T")
+    expect ann.client.get(path).status() == 403
+    expect desk.carol.get("/documents/nothing/readers").status() == 404
+
+    expect desk.recall(second).status() == 200 and desk.leave(deal, ann.id).status() == 204
+    expect desk.strike(briefing, ann.id, [bid]).status() == 204
+    power_loss()
+    start([])
+    expect desk.carol.get(path).body == readers.body
   })
 }
