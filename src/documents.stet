@@ -169,6 +169,8 @@ pub fn read_as_analyst(
     (old state).documents.row(id) is some(opened) and text == contents_of(old state, id, opened)
   }
 
+  claim if result is not none { terms.has_opened(state, analyst, id) }
+
   // Every fact that she's shown is on record as read.
   claim if result is not none and (old state).documents.row(id) is some(opened) {
     every fact in opened.facts { terms.has_read(state, analyst, fact) }

@@ -88,6 +88,7 @@ type Model {
   abandoned: List<Project> = [],
   disabled: List<Who> = [],
   recalled: List<Paper> = [],
+  opened: List<(Who, Paper, Time)> = [],
 }
 
 fn Model.knows(self, who: Who, secret: Secret) -> Bool {
@@ -230,6 +231,7 @@ fn Model.apply(edit self, edit bank: Bank, action: Action) {
       expected = if @disabled.has(who) { 401 } else if @may_open(who, paper) { 200 } else { 404 }
       expect people[Int(who)].open(documents[Int(paper)]).status() == expected
       if expected == 200 {
+        @opened.push((who, paper, @now))
         for secret in paper.secrets() { @told.push(Told { who, secret, at: @now, id: none }) }
       }
     }
@@ -332,6 +334,26 @@ fn Model.check_documents(self, bank: Bank, who: Who) {
     == Paper.all.filter(it => @may_open(who, it)).map(it => bank.documents[Int(it)])
 }
 
+// This asks for one reader at a time, so that it goes through the pages too.
+fn Model.check_readers(self, bank: Bank, paper: Paper) {
+  var shown = List<(Text, Time?)>(), from = ""
+  loop {
+    page =
+      bank.desk.carol.get("/documents/{bank.documents[Int(paper)]}/readers?limit=1&from={from}")
+    for analyst in column(page, "items", "analyst") {
+      shown.push((analyst, @time_in(page, "items.0.at")))
+    }
+
+    if page.json_at("next") == "null" { break }
+    from = page.text_at("next")
+  }
+
+  expect shown == Who.all.filter_map(who => {
+    first = try @opened.first_where(it => it.0 == who and it.1 == paper)
+    some((bank.people[Int(who)].id, some(first.2)))
+  })
+}
+
 fn Model.check_list(self, bank: Bank, project: Project, date: Int) {
   issued = bank.desk.issue(bank.deals[Int(project)], date_of(date))
   names = column(issued, "insiders", "name")
@@ -411,6 +433,7 @@ test "the server agrees with a plain model" (actions: Actions, last_query: Query
       }
     }
 
+    for paper in Paper.all { model.check_readers(bank, paper) }
     for project in Project.all {
       for date in 0..=model.now.0 { model.check_list(bank, project, date) }
       model.check_suggestions(bank, project, Query { facts: [], team: none, limit: none })
@@ -480,5 +503,22 @@ test "an announcement needs confirming exactly when it would take a line off a l
     }
 
     for project in Project.all { model.check_list(bank, project, model.now.0) }
+  })
+}
+
+type Visits = List<(Action, Who, Paper)> where 1 <= it.size <= 10
+
+test "a document's readers are just those who have opened it, each at her first time" (
+  visits: Visits,
+) {
+  set_time_limit(5m)
+  with_server(() => {
+    var bank = open_bank(), model = Model {}
+    for (action, who, paper) in visits {
+      model.step(edit bank, action)
+      model.step(edit bank, :bring_on(who, paper, true))
+    }
+
+    for paper in Paper.all { model.check_readers(bank, paper) }
   })
 }

@@ -110,6 +110,8 @@ pub type State {
   pub documents: store.Table<DocumentId, Document, store.InMemory, DocumentIndexes> = store.Table(),
   pub contents: store.Table<DocumentId, Private<Contents>> = store.Table(),
   pub recalls: store.Table<DocumentId, Recall> = store.Table(),
+  // When she first opened it. Earlier releases saved none of these, and only their readings tell.
+  pub openings: store.Table<(DocumentId, AnalystId), Moment> = store.Table(),
   // By deal, date and version.
   pub insider_lists: store.Table<(DealId, Date, Int), InsiderList> = store.Table(),
   // Who made each account's latest invitation or reset code.
@@ -189,6 +191,7 @@ pub State is saved_state.Stored {
       documents,
       contents,
       recalls,
+      openings,
       insider_lists,
       codes,
       tallies,
@@ -209,6 +212,9 @@ pub State is saved_state.Stored {
       and insider_lists.all_changes(before.insider_lists, (_, _, _) => is_compliance)
       and codes.all_changes(before.codes, (_, _, _) => is_compliance)
       and tallies.all_changes(before.tallies, (_, _, _) => is_compliance)
+      and openings.all_changes(before.openings, ((_, analyst), _, _) => {
+        analyst == AnalystId(tx.user_id)
+      })
       and briefings.all_changes(before.briefings, (_, _, added) => {
         is_compliance or (added is some(briefing) and briefing.is_reading_by(AnalystId(tx.user_id)))
       })
@@ -232,6 +238,7 @@ pub State is saved_state.Stored {
       and documents.all_old_rows(before.documents, _ => false)
       and contents.all_old_rows(before.contents, _ => false)
       and recalls.all_old_rows(before.recalls, _ => false)
+      and openings.all_old_rows(before.openings, _ => false)
       and insider_lists.all_old_rows(before.insider_lists, _ => false)
     kept_only_grows = tx.keeps_rule("history is never changed or removed", only_grows)
     proved require kept_only_grows

@@ -41,6 +41,7 @@ fn sample() -> State {
   state.documents.insert("m", Document { deal: "d", title: "Memo", facts: ["f"], recorded })
   state.contents.insert("m", Private<Contents>.new("d", "412p"))
   state.recalls.insert("m", Recall { reason: "Misfiled", recorded })
+  state.openings.insert(("m", "ann"), at)
   state.briefings.insert("r", reading_by("bo"))
   state.insider_lists.insert(list_key, InsiderList { insiders: [], reason: none, issued: recorded })
   state
@@ -129,6 +130,8 @@ test "history is never changed or removed" {
   expect officers_refusal(state => state.documents.remove("m")) == rule
   expect officers_refusal(state => state.contents.remove("m")) == rule
   expect officers_refusal(state => state.recalls.remove("m")) == rule
+  expect officers_refusal(state => state.openings.remove(("m", "ann"))) == rule
+  expect officers_refusal(state => state.openings.put(("m", "ann"), at + 1h)) == rule
   expect officers_refusal(state => state.strikes.remove(("b", "bo", "f"))) == rule
   expect officers_refusal(state => state.withdrawals.remove(("c", "f"))) == rule
   expect officers_refusal(state => {
@@ -142,6 +145,8 @@ test "an analyst can record only her own reading" {
   expect refusal(analyst_role, state => state.briefings.insert("n", reading_by("ann"))) == ""
   expect refusal(analyst_role, state => state.briefings.insert("n", reading_by("bo"))) == rule
   expect refusal(analyst_role, state => state.briefings.insert("n", spoken)) == rule
+  expect refusal(analyst_role, state => state.openings.insert(("n", "ann"), at)) == ""
+  expect refusal(analyst_role, state => state.openings.insert(("n", "bo"), at)) == rule
 }
 
 test "a reading can't be corrected away" {

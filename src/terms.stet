@@ -144,6 +144,15 @@ pub spec fn has_read(state: State, analyst: AnalystId, fact: FactId) -> Bool {
   }
 }
 
+// It's on record that she opened the document, as an opening or as a reading.
+pub spec fn has_opened(state: State, analyst: AnalystId, document: DocumentId) -> Bool {
+  state.openings.row((document, analyst)) is not none or any id: BriefingId {
+    state.briefings.row(id) is some(briefing)
+      and briefing.document == document
+      and briefing.analysts.has(analyst)
+  }
+}
+
 pub spec fn is_cleared_at(state: State, fact: FactId, at: Moment) -> Bool {
   any id: ClearanceId {
     clears(state, id, fact) and state.clearances.row(id) is some(clearance) and clearance.at == at
