@@ -22,13 +22,14 @@
 10. No available analyst is passed over for a suggestion that would add more restrictions.
 11. Unless its date is confirmed, recording an announcement takes nobody, and none of her facts, off any date's insider list.
 12. Repeats never use up the room for telling someone a fact for the first time.
-13. No analyst sees a document, or its title, once it's recalled.
+13. No analyst sees a document, or its title, once it's recalled, and whoever opens a document is among its readers.
 
 ## Other rules
 - Dates are days in UTC.
 - An officer can reset another person's password, and so could sign in as them. No officer can reset or disable their own account.
 - The code from an invitation or a reset works once, within a week. It ends early if its account is reset or disabled, or the officer who made it is disabled. A reset then gives a new one.
 - A fact's words and companies never change. To mend one, record the right fact, record a backdated briefing on it, and declare the wrong one stale. Its documents still name only the wrong one, so recall them first.
+- A document's readers come in the order that the analysts were added.
 - A correction can't be taken back. Record the briefing or the announcement again instead.
 - A briefing that names an analyst or a fact twice uses up repeats, as a second briefing would.
 - An announcement may be dated before its facts were recorded. When its date is checked, reading a fact in a document counts as being told it.

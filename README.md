@@ -46,7 +46,7 @@ Bodies are JSON, and `?` marks an optional field. A date is `2027-03-01`, and a 
 |-|-|
 | `GET /me/restrictions` | Her companies, and when she can expect to be released |
 | `GET /me/documents` | Those of deals that she's on, if she was briefed on every fact in them and they aren't recalled |
-| `POST /documents/:id/open` | Its contents. Facts that she reads for the first time are recorded as a briefing |
+| `POST /documents/:id/open` | Its contents. She joins its readers, and facts that she reads for the first time are recorded as a briefing |
 
 | Compliance staff | |
 |-|-|
@@ -68,6 +68,7 @@ Bodies are JSON, and `?` marks an optional field. A date is `2027-03-01`, and a 
 | `PUT`, `DELETE /deals/:id/members/:analyst`, `GET /deals/:id/members` | She can join once she's been briefed |
 | `POST`, `GET /deals/:id/documents` `{title, facts, contents}`, `GET /documents/:id` | Text, with the facts that it reveals |
 | `POST /documents/:id/recall` `{reason}` | From then on, every analyst is answered as if it didn't exist. It's final, and changes no restriction, membership or insider list. In its deal's list, `recalled` is null or `{reason, by, at}` |
+| `GET /documents/:id/readers` | `{analyst, at}` for each analyst who has ever opened it, with the first time. Compliance's own reading isn't listed |
 | `POST /deals/:id/insider-lists` `{date?, reason?}` | Issues a list, for today by default |
 | `GET /deals/:id/insider-lists`, `…/:date`, `…/:date/:version` | Every version, a date's latest, or one version |
 | `GET /deals/:id/suggestions?fact=&team=&limit=` | Analysts who aren't on the deal, by fewest `new_restrictions` and then `new_to_team`. Repeat `fact`, or leave it out for all |
@@ -78,6 +79,8 @@ Bodies are JSON, and `?` marks an optional field. A date is `2027-03-01`, and a 
 
 **Correcting an insider list.** Record the briefing that was missed, or correct the one that was wrong. The list then shows `"matches_records": false`. Issue it again for the same date with a `reason`, and it gets a new version beside the old one.
 
+**A misfiled document.** Recall it, and then record a briefing of its readers on the facts that it really reveals. Releases before this list of readers recorded an opening only if it showed her a fact that she hadn't read before. Their other openings aren't listed, so an older document may have had more readers, or have been opened earlier, than it shows.
+
 **Limits.** A deal has up to 200 facts, of 20 companies each. A briefing has up to 100 analysts, and a document up to 250,000 bytes. All data is held in memory as well as on disk.
 
 A deal's briefings have two allowances: 200,000 different pairs of an analyst and a fact, and 200,000 repeats. A pair is different the first time that a briefing names it, even if that's later corrected, and each further naming is a repeat. Readings use neither. A briefing that would exceed one is refused whole, with 409 `deal_full`. If only its repeats don't fit, its new pairs can still be sent alone.
@@ -87,9 +90,9 @@ A deal's briefings have two allowances: 200,000 different pairs of an analyst an
 The proofs trust the store's library, that signing in finds the right account and role, and that compliance staff name every fact that a document reveals. They use the words that src/terms.stet defines from the stored rows.
 
 **Proved for every route,** including any that's added later
-- Only compliance staff change the records, apart from an analyst's own reading. Every route needs compliance staff, apart from those under "Anyone" and "An analyst" above.
+- Only compliance staff change the records, apart from an analyst's own reading and opening of a document. Every route needs compliance staff, apart from those under "Anyone" and "An analyst" above.
 - She holds a fact until an announcement or a stale declaration names it, or a correction says that she wasn't told it. Only those three routes can save one, and each saves no fact that its request doesn't name. None can be saved along with a change to a deal, its members, an analyst or a fact, or with a recall, so leaving, abandoning, disabling, forecasting and recalling release nobody.
-- No route changes or removes an insider list, a briefing, a clearance, a correction, a document or a recall, changes anything of a fact but its forecast, removes a deal or an analyst, or reopens a deal.
+- No route changes or removes an insider list, a briefing, a clearance, a correction, a document, a recall or the record of an opening, changes anything of a fact but its forecast, removes a deal or an analyst, or reopens a deal.
 - No correction is ever made to a record of reading, so a fact that she has read restricts her until it's cleared.
 - Nobody is on an abandoned deal, or on any deal while she's inactive. The only code that disables an account also makes her inactive. That she stays so until it's enabled is only tested.
 - A briefing or a document has only facts of its own deal.
@@ -103,13 +106,13 @@ Some of those rest on the store having begun empty and been changed only by rout
 - On a given day, her restrictions depend on nothing but which facts she holds, and their companies and forecasts. They're refused only if she isn't an analyst.
 - Saving an announcement or a declaration fails only if it names something that isn't a fact. Otherwise it clears each fact that it names, and changes nothing about whether any other is cleared.
 - Unless its date is confirmed, recording an announcement takes nobody, and none of her facts, off any date's insider list. The check of its date only ever finds an analyst who was first told one of its facts later, while that was confidential, and gives the right time.
-- She can open a document exactly when it isn't recalled, she's on its deal and she was told every fact in it, and then each of those facts is on record as read. Her list of documents has none that she can't open. The only other code that reads a document's contents is compliance's own route. Once she's taken off a deal, she no longer counts as on it.
+- She can open a document exactly when it isn't recalled, she's on its deal and she was told every fact in it, and then she's on record as having opened it, and each of those facts as read. A document's readers are drawn from just those who are on record so. Her list of documents has none that she can't open. The only other code that reads a document's contents is compliance's own route. Once she's taken off a deal, she no longer counts as on it.
 - Suggestions are active analysts who aren't on the deal, from the team that was asked for, with the right companies, counts and other deals. The cheapest come first, and nobody comes twice. Someone is left out only if the list is full and nobody on it costs more.
 
 **Only tested**
 - The handlers around those functions: that they accept valid requests, save the briefing, the document or the recall that was sent, take off a deal the analyst who was named, pass on the right date, time, query and reader, and send the answer or the saved list as JSON.
 - That an announcement is accepted when that check finds nobody or its date is confirmed, and what the refusal says.
-- That abandoning a deal replaces its forecasts, that she must be briefed before she joins, whether a cleared fact is called public or stale, that her list of documents leaves none out, the order of an insider list and of suggestions that tie, and whether a list still matches the records or needs a new version.
+- That abandoning a deal replaces its forecasts, that she must be briefed before she joins, whether a cleared fact is called public or stale, that her list of documents leaves none out, that the pages of a document's readers leave nobody out and give the right times, the order of an insider list and of suggestions that tie, and whether a list still matches the records or needs a new version.
 - A plain model checks much of that on generated histories, which have several facts and analysts in a record, corrections, disabled accounts, crashes and every field of a request for suggestions.
 - That no reply to an analyst or a stranger, including a refusal or a page's cursor, depends on deals, facts, briefings, clearances, corrections or documents that she has nothing to do with, or on a document that was recalled before she opened it. How long a reply takes is neither proved nor tested.
 - A deal's two allowances, against models of their own, and so that repeats never shut out a new pair.

@@ -11,6 +11,8 @@ import /test/support/bank {
   log_in, Made, repeat_day, Shape, start, stop, timed,
 }
 
+data Readers is json.Json { items: List<Anything> }
+
 fn main() {
   server = start()
   api = log_in("carol")
@@ -33,6 +35,10 @@ fn main() {
       _ = reader.post_json<Anything>("/documents/{document}/open", "\{}")
     }
   }
+
+  timed("a page of readers", () => {
+    api.get_json<Readers>("/documents/{documents[0]}/readers?limit=200").items.size == 200
+  })
 
   timed("announcing", () => {
     announce(api, deal.facts)

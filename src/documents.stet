@@ -177,7 +177,14 @@ pub fn read_as_analyst(
   }
 
   // Nothing else is recorded.
-  claim state.differs_only_in_briefings(old state)
+  claim state.differs_only_in_briefings_and_openings(old state)
+  claim state.openings.differs_only_at((old state).openings, (id, analyst))
+  claim if state.openings.row((id, analyst)) != (old state).openings.row((id, analyst)) {
+    result is not none
+      and (old state).openings.row((id, analyst)) is none
+      and state.openings.row((id, analyst)) == now.at
+  }
+
   claim state.briefings.differs_only_at((old state).briefings, new_id)
   claim if state.briefings.row(new_id) is some(added)
       and (old state).briefings.row(new_id) is none {
@@ -194,6 +201,7 @@ pub fn read_as_analyst(
     return none
   }
 
+  if not state.openings.has((id, analyst)) { state.openings.insert((id, analyst), now.at) }
   already_read = facts_read(state, document.deal, analyst)
   unread = Set.of(document.facts).keys().filter(fact => not already_read.has(fact))
   if not unread.is_empty() {

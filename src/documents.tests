@@ -1,5 +1,5 @@
 import tasks
-import server/scenarios { day, power_loss, start, wait }
+import server/scenarios { day, power_loss, set_disk_fault, start, wait }
 import ./helpers { column, Desk, hire, Person, with_server }
 
 with scenarios
@@ -164,5 +164,31 @@ test "whoever opens a document is among its readers, once and for good" {
     power_loss()
     start([])
     expect desk.carol.get(path).body == readers.body
+  })
+}
+
+test "if she opens it as it's recalled, she's either refused or among its readers" {
+  with_server(() => {
+    Scene { desk, ann, memo, .. } = set_up()
+    replies = simulate(only: [], () => tasks.map_index(3, i => {
+      if i == 0 { desk.recall(memo) } else { ann.open(memo) }
+    }))
+
+    expect replies[0].status() == 200 and replies.all(reply => reply.status() is 200 | 404)
+    was_shown = replies[1..].any(reply => reply.status() == 200)
+    expect column(desk.carol.get("/documents/{memo}/readers"), "items", "analyst")
+      == if was_shown { [ann.id] } else { [] }
+  })
+}
+
+test "she isn't shown a document if her opening it can't be saved" {
+  with_server(() => {
+    Scene { desk, ann, deal, bid, memo, .. } = set_up()
+    second = desk.add_document(deal, [bid])
+    expect ann.open(memo).status() == 200
+
+    set_disk_fault(:full)
+    refused = ann.open(second)
+    expect refused.status() == 507 and not refused.contains("412p")
   })
 }

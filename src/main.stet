@@ -23,6 +23,7 @@ import ./documents
 import ./facts
 import ./guarantees
 import ./insider_lists
+import ./readers
 import ./restrictions
 import ./seats
 import ./state { compliance_role, database, State }
@@ -65,6 +66,7 @@ fn add_routes(edit router: http.Router<Text>) {
   restrictions.add_routes(edit router)
   seats.add_routes(edit router)
   documents.add_routes(edit router)
+  readers.add_routes(edit router)
   insider_lists.add_routes(edit router)
   suggestions.add_routes(edit router)
   router.health("/healthz", () => true)

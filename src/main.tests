@@ -50,6 +50,7 @@ const compliance_routes: List<Text> = [
   "/companies",
   "/deals/*",
   "/documents/:document",
+  "/documents/:document/readers",
   "/documents/:document/recall",
   "/facts/*",
   "/officers",

@@ -33,6 +33,7 @@ pub data BriefingIndexes {
   analyst: store.Index<AnalystId>,
   fact: store.Index<FactId>,
   deal_and_analyst: store.Index<(DealId, AnalystId)>,
+  document: store.Index<DocumentId>,
 }
 
 BriefingIndexes is store.Indexes<BriefingId, Briefing> {
@@ -55,7 +56,12 @@ BriefingIndexes is store.Indexes<BriefingId, Briefing> {
           or (key.0 == briefing.deal and briefing.analysts.has(key.1)))
     }
 
+    claim every id: DocumentId {
+      @document.has(id) == ((old @document).has(id) or briefing.document == id)
+    }
+
     @deal.add_amount(briefing.deal, briefing.tellings())
+    if briefing.document is some(id) { @document.add(id) }
     for id in briefing.facts { @fact.add(id) }
     for id in briefing.analysts {
       @analyst.add(id)
@@ -135,8 +141,8 @@ pub spec fn State.differs_only_in_seats(self, before: State) -> Bool {
   identical(self, State { ..before, seats: @seats })
 }
 
-pub spec fn State.differs_only_in_briefings(self, before: State) -> Bool {
-  identical(self, State { ..before, briefings: @briefings })
+pub spec fn State.differs_only_in_briefings_and_openings(self, before: State) -> Bool {
+  identical(self, State { ..before, briefings: @briefings, openings: @openings })
 }
 
 pub const database = saved_state.Database<State>.new()
