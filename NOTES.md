@@ -1,13 +1,7 @@
 # Notes
 
 ## Open questions
-- **What counts as a new restriction for a team?** Restrictions are personal, so a briefing adds one for each company that the analyst isn't yet restricted on. Ties go to the analyst whose briefing brings the fewest companies that nobody on her team is restricted on. So someone who would add one company to her team's comes before someone who would add two to her own and none to her team's. If the spec means the team's companies, the two counts should change places.
-- **Should one officer be able to act as someone else?** Whoever makes a code can use it first. What they open is then recorded for good as that analyst's reading, and an account that they've taken over outlasts their own. Disabling them ends only their unused codes. A cure needs mail, or a second officer's approval.
 - **Should a pair whose only briefing was corrected be a repeat when she's really told?** It is, since it was named before. So on a deal that has used all of its repeats, that one first telling is refused and she's shown as free, which rule 12 could be read to forbid. Recording the fact afresh gets round it, if the deal has room.
-- **May someone who is restricted by one deal be briefed on another about the same company?** The suggestions favor exactly those people, so it's allowed, and each suggestion names her other deals for compliance to weigh. A briefing is never refused for a conflict, since it may already have happened.
-- **May a correction lift a restriction?** Yes, if it says that she was never told the fact. It needs a reason, is kept beside the briefing, and can't undo her having opened a document. It does undo her having seen a title in her list of documents. It also leaves her on the deal, so she can be a member who is free and on no insider list. Should it take her off?
-- **Should an analyst see her own expected release date?** She does, though a change in it can hint at news about a deal that she has left, as when abandoning it takes her date away. She's restricted on those companies in any case, and sees no fact and no deal's status.
-- **Do compliance staff belong on insider lists?** They can read everything, and aren't briefed, restricted or listed. A regulator may want them in a permanent section.
 
 ## Rules that must always hold
 1. I'm restricted on a company for exactly as long as some fact that I was told about it is neither public nor declared stale. Leaving the deal, its being abandoned, or a date passing doesn't release me.
@@ -26,14 +20,20 @@
 
 ## Other rules
 - Dates are days in UTC.
-- An officer can reset another person's password, and so could sign in as them. No officer can reset or disable their own account.
+- An officer can reset another person's password, and whoever makes a code can use it first. What they then open is recorded as that analyst's. No officer can reset or disable their own account.
 - The code from an invitation or a reset works once, within a week. It ends early if its account is reset or disabled, or the officer who made it is disabled. A reset then gives a new one.
 - A fact's words and companies never change. To mend one, record the right fact, record a backdated briefing on it, and declare the wrong one stale. Its documents still name only the wrong one, so recall them first.
 - A document's readers come in the order that the analysts were added.
+- No briefing is refused for a conflict with another deal. Each suggestion names her other deals, for compliance to weigh.
+- A correction may lift a restriction, but can't undo her having opened a document. It leaves her on the deal, so she can be a member who is free and on no insider list.
 - A correction can't be taken back. Record the briefing or the announcement again instead.
+- A briefing that would exceed an allowance is refused even if it has happened, and she's then shown as free.
 - A briefing that names an analyst or a fact twice uses up repeats, as a second briefing would.
 - An announcement may be dated before its facts were recorded. When its date is checked, reading a fact in a document counts as being told it.
 - An abandoned deal can't be reopened, but can still gain facts.
+- An analyst sees her own expected release date, even where a change in it hints at news about a deal that she has left.
+- Compliance staff aren't briefed, restricted or listed as insiders.
 - Someone who is told a fact at the very moment that it's cleared is listed as an insider. Someone told later isn't.
 - A list has each analyst's name as it was when that version was issued, so it stops matching the records if she's renamed. A mere change of order isn't a difference.
+- Suggestions are ranked by the companies that would be new restrictions for the analyst herself, and only then by those that nobody on her team is restricted on.
 - Suggestions that tie come in the order that the analysts were added. An analyst whose account is disabled doesn't count toward her team's restrictions.

@@ -2,7 +2,7 @@
 
 A bank service that records which confidential facts each analyst has been told, and lifts the resulting restrictions only as those facts become public or stale.
 
-Compliance staff record a deal's **facts**, the **briefings** that pass them on, and the **announcements** and **stale declarations** that clear them. From those the service works out each analyst's restrictions and expected release date, issues dated insider lists, and suggests whom to brief next. NOTES.md has its rules, and the questions that the spec left open.
+Compliance staff record a deal's **facts**, the **briefings** that pass them on, and the **announcements** and **stale declarations** that clear them. From those the service works out each analyst's restrictions and expected release date, issues dated insider lists, and suggests whom to brief next. NOTES.md has its rules, and the question that's still open.
 
 ## Running it
 
@@ -84,6 +84,11 @@ Bodies are JSON, and `?` marks an optional field. A date is `2027-03-01`, and a 
 **Limits.** A deal has up to 200 facts, of 20 companies each. A briefing has up to 100 analysts, and a document up to 250,000 bytes. All data is held in memory as well as on disk.
 
 A deal's briefings have two allowances: 200,000 different pairs of an analyst and a fact, and 200,000 repeats. A pair is different the first time that a briefing names it, even if that's later corrected, and each further naming is a repeat. Readings use neither. A briefing that would exceed one is refused whole, with 409 `deal_full`. If only its repeats don't fit, its new pairs can still be sent alone.
+
+## Warnings
+
+- **An officer can use a code that he made.** Whoever invites or resets someone sees the code, and can choose the password first and act as that person. Disabling the officer ends only his unused codes, so reset any account that he may have taken over.
+- **Leaving a deal can fail with 507 when the store is full.** She's then still on it, and can open the documents that she has opened before. Abandoning a deal, recalling a document and disabling an account can fail in the same way, so check the reply, make room and send it again.
 
 ## What's proved, and what's tested
 
