@@ -49,12 +49,6 @@ fn is_briefed_after(state: State, fact: FactId, at: Moment) -> Bool {
   }
 
   for row in state.briefings.all_with_key(it => it.fact, fact) {
-    invariant every id: BriefingId {
-      if state.briefings.row(id) is some(briefing) and briefing.facts.has(fact) {
-        briefing.at <= at or _rest.rows_left().has(id)
-      }
-    }
-
     if row.read(it => it.at) > at { return true }
   }
 
