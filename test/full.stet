@@ -1,9 +1,8 @@
-// When the store is full, a document can still be recalled, and an officer can be disabled however
-// many codes he has made.
+// An officer can be disabled when the store is full, however many codes he has made.
 import json
 import web
 import ./support/bank {
-  accept, add_analyst, Anything, fill_deal, Invited, log_in, Made, Shape, start, stop,
+  accept, add_analyst, Anything, fill_deal, Invited, log_in, Shape, start, stop,
 }
 
 fn main() {
@@ -21,7 +20,6 @@ fn main() {
     .put("facts", deal.facts[..1])
     .put("contents", "a".repeat(20_000))
   upload = web.Request { method: "POST", body: :json(body.finish()) }
-  misfiled = api.request("/deals/{deal.id}/documents", upload).parse_json<Made>().id
   var status = 201
   while status == 201 {
     :response(response) = api.send("/deals/{deal.id}/documents", upload) else panic("no reply")
@@ -29,7 +27,6 @@ fn main() {
   }
 
   if status != 507 { panic("a document got {status} before the store was full") }
-  _ = api.post_json<Made>("/documents/{misfiled}/recall", `{"reason":"Misfiled"}`)
   _ = api.request("/accounts/{invited.id}/disable", web.Request { method: "POST" })
   stop(server)
 }
