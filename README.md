@@ -68,7 +68,7 @@ Bodies are JSON, and `?` marks an optional field. A date is `2027-03-01`, and a 
 | `PUT`, `DELETE /deals/:id/members/:analyst`, `GET /deals/:id/members` | She can join once she's been briefed |
 | `POST`, `GET /deals/:id/documents` `{title, facts, contents}`, `GET /documents/:id` | Text, with the facts that it reveals |
 | `POST /documents/:id/recall` `{reason}` | From then on, every analyst is answered as if it didn't exist. It's final, and changes no restriction, membership or insider list. In its deal's list, `recalled` is null or `{reason, by, at}` |
-| `GET /documents/:id/readers` | `{analyst, at}` for each analyst who has ever opened it, with the first time. Compliance's own reading isn't listed |
+| `GET /documents/:id/readers` | `{analyst, at}` for each analyst who has opened it, with the first time. Compliance's own reading isn't listed |
 | `POST /deals/:id/insider-lists` `{date?, reason?}` | Issues a list, for today by default |
 | `GET /deals/:id/insider-lists`, `…/:date`, `…/:date/:version` | Every version, a date's latest, or one version |
 | `GET /deals/:id/suggestions?fact=&team=&limit=` | Analysts who aren't on the deal, by fewest `new_restrictions` and then `new_to_team`. Repeat `fact`, or leave it out for all |
@@ -79,7 +79,7 @@ Bodies are JSON, and `?` marks an optional field. A date is `2027-03-01`, and a 
 
 **Correcting an insider list.** Record the briefing that was missed, or correct the one that was wrong. The list then shows `"matches_records": false`. Issue it again for the same date with a `reason`, and it gets a new version beside the old one.
 
-**A misfiled document.** Recall it, and then record a briefing of its readers on the facts that it really reveals. Releases before this list of readers recorded an opening only if it showed her a fact that she hadn't read before. Their other openings aren't listed, so an older document may have had more readers, or have been opened earlier, than it shows.
+**A misfiled document.** Recall it, and then record a briefing of its readers on the facts that it really reveals. Before there were lists of readers, an opening was recorded only if it showed her a fact that she hadn't read before. Other openings from then aren't listed, so an older document may have had more readers, or earlier ones, than its list shows.
 
 **Limits.** A deal has up to 200 facts, of 20 companies each. A briefing has up to 100 analysts, and a document up to 250,000 bytes. All data is held in memory as well as on disk.
 
@@ -109,7 +109,7 @@ Some of those rest on the store having begun empty and been changed only by rout
 - An analyst is shown as restricted on a company exactly when she was told a fact about it that no announcement or stale declaration has cleared, allowing for corrections. Compliance staff are shown just the facts that hold her, and she's shown none.
 - Her outlook and release date, overall and for each company, are exactly as "Release dates" says. So she's never called free while she holds a fact, and she's given a date whenever each of her facts has a forecast that hasn't passed.
 - On a given day, her restrictions depend on nothing but which facts she holds, and their companies and forecasts. They're refused only if she isn't an analyst.
-- Saving an announcement or a declaration fails only if it names something that isn't a fact. Otherwise it clears each fact that it names, and changes nothing about whether any other is cleared.
+- Once its date is accepted, saving an announcement or a declaration fails only if it names something that isn't a fact. Otherwise it clears each fact that it names, and changes nothing about whether any other is cleared.
 - Unless its date is confirmed, recording an announcement takes nobody, and none of her facts, off any date's insider list. The check of its date only ever finds an analyst who was first told one of its facts later, while that was confidential, and gives the right time.
 - She can open a document exactly when it isn't recalled, she's on its deal and she was told every fact in it, and then she's on record as having opened it, and each of those facts as read. A document's readers are drawn from just those who are on record so. Her list of documents has none that she can't open. The only other code that reads a document's contents is compliance's own route. Once she's taken off a deal, she no longer counts as on it.
 - Suggestions are active analysts who aren't on the deal, from the team that was asked for, with the right companies, counts and other deals. The cheapest come first, and nobody comes twice. Someone is left out only if the list is full and nobody on it costs more.
@@ -120,6 +120,6 @@ Some of those rest on the store having begun empty and been changed only by rout
 - That abandoning a deal replaces its forecasts, that she must be briefed before she joins, whether a cleared fact is called public or stale, that her list of documents leaves none out, that the pages of a document's readers leave nobody out and give the right times, the order of an insider list and of suggestions that tie, and whether a list still matches the records or needs a new version.
 - A plain model checks much of that on generated histories, which have several facts and analysts in a record, corrections, disabled accounts, crashes and every field of a request for suggestions.
 - That no reply to an analyst or a stranger, including a refusal or a page's cursor, depends on deals, facts, briefings, clearances, corrections or documents that she has nothing to do with, or on a document that was recalled before she opened it. How long a reply takes is neither proved nor tested.
-- A deal's two allowances, against models of their own, and so that repeats never shut out a new pair.
+- A deal's two allowances, and that repeats never shut out a new pair, against models of their own.
 - When an invitation or a reset code works, against a model of its own.
 - Passwords, requests that race, crashes and disk faults, and the largest deal on the built server, with its records divided up in several ways. slow/ has the deals with the most records and the most insiders, which are run by hand.
