@@ -1,7 +1,7 @@
 # Notes
 
 ## Open questions
-- **Should a pair whose only briefing was corrected be a repeat when she's really told?** It is, since it was named before. So on a deal that has used all of its repeats, that one first telling is refused and she's shown as free, which rule 12 could be read to forbid. Recording the fact afresh gets round it, if the deal has room.
+- **Should a team that nobody is in get 400 from `GET /availability`?** It gets an empty list, as it does from suggestions, since teams aren't registered and the ticket names only analysts, companies and statuses. So a mistyped team looks as if nobody were free.
 
 ## Rules that must always hold
 1. I'm restricted on a company for exactly as long as some fact that I was told about it is neither public nor declared stale. Leaving the deal, its being abandoned, or a date passing doesn't release me.
@@ -15,8 +15,13 @@
 9. A briefing or a document has only facts of its own deal.
 10. No available analyst is passed over for a suggestion that would add more restrictions.
 11. Unless its date is confirmed, recording an announcement takes nobody, and none of her facts, off any date's insider list.
-12. Repeats never use up the room for telling someone a fact for the first time.
+12. Repeats never use up the room for a pair of an analyst and a fact that no briefing has named.
 13. No analyst sees a document, or its title, once it's recalled, and whoever opens a document is among its readers.
+14. No assignment is given to me, or shown as active, while I'm restricted on one of its companies, and none stays suspended once I'm not.
+15. Giving or ending an assignment changes no restriction or insider list, and no assignment is ever lost or reopened.
+16. My assignments tell me nothing about other analysts, facts or deals that my restrictions don't.
+17. No briefing is refused because of an assignment.
+18. While my account is disabled, every assignment of mine has ended.
 
 ## Other rules
 - Dates are days in UTC.
@@ -35,5 +40,9 @@
 - Compliance staff aren't briefed, restricted or listed as insiders.
 - Someone who is told a fact at the very moment that it's cleared is listed as an insider. Someone told later isn't.
 - A list has each analyst's name as it was when that version was issued, so it stops matching the records if she's renamed. A mere change of order isn't a difference.
-- Suggestions are ranked by the companies that would be new restrictions for the analyst herself, and only then by those that nobody on her team is restricted on.
+- Suggestions are ranked by the companies that would be new restrictions for the analyst herself, then by those that nobody on her team is restricted on, and only then by how many of her active assignments the briefing would suspend.
 - Suggestions that tie come in the order that the analysts were added. An analyst whose account is disabled doesn't count toward her team's restrictions.
+- An assignment keeps its companies as they were sent, repeats and all. A suspended one counts toward her 50.
+- Giving an assignment again under the same `idempotency-key` shows it as it is now, and not as it was then.
+- A filter that's left blank, as in `status=`, filters nothing. Compliance staff's own list of assignments is empty.
+- For an overlap, reading a fact in a document counts as being told it. Time that the assignment spent suspended counts as time that it ran.
