@@ -71,18 +71,23 @@ fn file_under(edit found: ByCompany, companies: [CompanyCode], id: FactId) {
   for company in companies { found.get_or_insert(company, Set()).add(id) }
 }
 
-// These are all the facts that keep her from `company`, or from any if that's none.
-spec fn are_held(state: State, analyst: AnalystId, company: CompanyCode?, facts: [FactId]) -> Bool {
+// These are all the facts that keep her from `companies`, or from any if that's none.
+pub spec fn are_held(
+  state: State,
+  analyst: AnalystId,
+  companies: List<CompanyCode>?,
+  facts: [FactId],
+) -> Bool {
   every fact: FactId {
-    facts.has(fact) == terms.keeps_from(state, analyst, company, fact)
+    facts.has(fact) == terms.keeps_from(state, analyst, companies, fact)
   }
 }
 
-fn release_from(state: State, held: [FactId], today: Date) -> Release {
+pub fn release_from(state: State, held: [FactId], today: Date) -> Release {
   claim every analyst: AnalystId {
-    every company: CompanyCode? {
-      if are_held(state, analyst, company, held) {
-        terms.is_right_outlook(state, analyst, company, today, result.outlook(), result.date())
+    every companies: List<CompanyCode>? {
+      if are_held(state, analyst, companies, held) {
+        terms.is_right_outlook(state, analyst, companies, today, result.outlook(), result.date())
       }
     }
   }
@@ -116,6 +121,7 @@ fn describe(
   shows_facts: Bool,
 ) -> Restriction {
   claim result.company == company
+  claim (result.outlook is :free) == held.is_empty()
   claim if shows_facts {
     result.facts is some(some(facts)) and facts == held
   } else {
@@ -123,9 +129,14 @@ fn describe(
   }
 
   claim every analyst: AnalystId {
-    if are_held(state, analyst, company, held) {
+    if are_held(state, analyst, [company], held) {
       terms.is_right_outlook(
-        state, analyst, company, today, result.outlook, result.expected_release,
+        state,
+        analyst,
+        [company],
+        today,
+        result.outlook,
+        result.expected_release,
       )
     }
   }
@@ -155,7 +166,12 @@ fn standing(state: State, analyst: AnalystId, today: Date, shows_facts: Bool) ->
   claim if succeeds {
     every shown in result.restrictions {
       terms.is_right_outlook(
-        state, analyst, shown.company, today, shown.outlook, shown.expected_release,
+        state,
+        analyst,
+        [shown.company],
+        today,
+        shown.outlook,
+        shown.expected_release,
       )
     }
   }
@@ -170,7 +186,7 @@ fn standing(state: State, analyst: AnalystId, today: Date, shows_facts: Bool) ->
   claim if succeeds {
     every shown in result.restrictions {
       if shows_facts {
-        shown.facts is some(some(facts)) and are_held(state, analyst, shown.company, facts)
+        shown.facts is some(some(facts)) and are_held(state, analyst, [shown.company], facts)
       } else {
         shown.facts is none
       }
@@ -206,7 +222,8 @@ fn standing(state: State, analyst: AnalystId, today: Date, shows_facts: Bool) ->
 
   _ = error.found(state.analysts.get(analyst))
   found = restrictions_of(state, analyst)
-  prove every company, facts in found { are_held(state, analyst, company, facts.keys()) }
+  prove every company, facts in found { are_held(state, analyst, [company], facts.keys()) }
+  prove every _, facts in found { not facts.keys().is_empty() }
   restrictions = found.keys().sorted().map(company => {
     describe(state, company, found[company].keys(), today, shows_facts)
   })

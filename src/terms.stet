@@ -59,14 +59,14 @@ pub spec fn is_expected_by(state: State, fact: FactId, date: Date) -> Bool {
   state.facts.row(fact) is some(row) and row.expected_on is some(day) and not day.is_after(date)
 }
 
-// She holds the fact, and it's about `company` unless that's none.
+// She holds the fact, and it's about one of `companies` unless that's none.
 pub spec fn keeps_from(
   state: State,
   analyst: AnalystId,
-  company: CompanyCode?,
+  companies: List<CompanyCode>?,
   fact: FactId,
 ) -> Bool {
-  holds(state, analyst, fact) and if company is some(code) { is_about(state, fact, code) }
+  holds(state, analyst, fact) and if companies is some(codes) { is_about_any(state, fact, codes) }
 }
 
 pub spec fn forecast(state: State, fact: FactId) -> Date? {
@@ -77,33 +77,33 @@ pub spec fn is_overdue(state: State, fact: FactId, today: Date) -> Bool {
   forecast(state, fact) is some(day) and day.is_before(today)
 }
 
-// What she should be told about her release from one company, or from all if `company` is none.
+// What she should be told about her release from some companies, or from all if that's none.
 // Only one outlook can be right, and only one day.
 pub spec fn is_right_outlook(
   state: State,
   analyst: AnalystId,
-  company: CompanyCode?,
+  companies: List<CompanyCode>?,
   today: Date,
   outlook: Outlook,
   release: Date?,
 ) -> Bool {
   opaque
   is_late = any fact: FactId {
-    keeps_from(state, analyst, company, fact) and is_overdue(state, fact, today)
+    keeps_from(state, analyst, companies, fact) and is_overdue(state, fact, today)
   }
 
   match (outlook, release) {
-    (:free, none) => every fact: FactId { not keeps_from(state, analyst, company, fact) }
+    (:free, none) => every fact: FactId { not keeps_from(state, analyst, companies, fact) }
     (:overdue, none) => is_late
     (:undated, none) => not is_late and any fact: FactId {
-      keeps_from(state, analyst, company, fact) and forecast(state, fact) is none
+      keeps_from(state, analyst, companies, fact) and forecast(state, fact) is none
     }
     (:dated, some(date)) => not is_late
       and (every fact: FactId {
-        if keeps_from(state, analyst, company, fact) { is_expected_by(state, fact, date) }
+        if keeps_from(state, analyst, companies, fact) { is_expected_by(state, fact, date) }
       })
       and any fact: FactId {
-        keeps_from(state, analyst, company, fact)
+        keeps_from(state, analyst, companies, fact)
           and forecast(state, fact) is some(day)
           and not day.is_before(date)
       }

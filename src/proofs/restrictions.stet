@@ -28,7 +28,12 @@ spec fn is_own_standing(state: State, analyst: AnalystId, today: Date, shown: St
     and every line in shown.restrictions {
       line.facts is none
         and terms.is_right_outlook(
-          state, analyst, line.company, today, line.outlook, line.expected_release,
+          state,
+          analyst,
+          [line.company],
+          today,
+          line.outlook,
+          line.expected_release,
         )
     }
 }
@@ -50,7 +55,15 @@ proof fn one_standing(
   prove every i in 0..xs.size { xs[i] == ys[i] } by {
     (x, y) = (xs[i], ys[i])
     one_outlook(
-      a, b, analyst, x.company, today, x.outlook, x.expected_release, y.outlook, y.expected_release,
+      a,
+      b,
+      analyst,
+      [x.company],
+      today,
+      x.outlook,
+      x.expected_release,
+      y.outlook,
+      y.expected_release,
     )
   }
 
@@ -64,7 +77,7 @@ proof fn one_outlook(
   a: State,
   b: State,
   analyst: AnalystId,
-  company: CompanyCode?,
+  companies: List<CompanyCode>?,
   today: Date,
   outlook_a: Outlook,
   release_a: Date?,
@@ -72,11 +85,11 @@ proof fn one_outlook(
   release_b: Date?,
 ) {
   require terms.hold_her_alike(a, b, analyst)
-  require terms.is_right_outlook(a, analyst, company, today, outlook_a, release_a)
-  require terms.is_right_outlook(b, analyst, company, today, outlook_b, release_b)
+  require terms.is_right_outlook(a, analyst, companies, today, outlook_a, release_a)
+  require terms.is_right_outlook(b, analyst, companies, today, outlook_b, release_b)
   claim outlook_a == outlook_b and release_a == release_b
 
   prove every fact: FactId {
-    terms.keeps_from(a, analyst, company, fact) == terms.keeps_from(b, analyst, company, fact)
+    terms.keeps_from(a, analyst, companies, fact) == terms.keeps_from(b, analyst, companies, fact)
   }
 }
