@@ -7,6 +7,7 @@ import server/verbs { Verbs }
 import ./backdating { FirstTelling }
 import ./listing { Listing, Paging }
 import ./records { Clearance, ClearanceId, ClearanceKind, FactId, FactIds, Note, Stamp }
+import ./refusals
 import ./state { database, event_time, stamp, State }
 import ./terms
 
@@ -71,14 +72,11 @@ pub data Announcement is Json {
   confirm_date: Bool = false,
 }
 
-// This isn't an `error.Error`, whose message is logged and so can't have an analyst's name.
-data Refusal is Json { error: Text, message: Text }
-
 fn announced_before_told(state: State, told: FirstTelling) -> Response {
   name = state.analysts.get(told.analyst)?.name else panic("an analyst is never removed")
   message = "{name} ({told.analyst}) was first told fact {told.fact} later, at {told.at}. "
     + "If the date is right, send it again with confirm_date."
-  http.json(409, json.encode(Refusal { error: "announced_before_told", message }))
+  refusals.conflict("announced_before_told", message)
 }
 
 fn save_announcement(edit state: State, edit tx: Tx, new: Announcement) -> Response {

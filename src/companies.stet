@@ -5,7 +5,7 @@ import server/http { Created, Reply, Request, Response, Staff }
 import server/verbs { Verbs }
 import ./listing { Listing, Paging }
 import ./records { Company, CompanyCode, Name }
-import ./state { database }
+import ./state { database, State }
 
 pub fn add_routes(edit router: http.Router<Text>) {
   router.write("POST /companies", register)
@@ -33,4 +33,10 @@ fn list(_: Staff<Text>, request: Request, paging: Paging) -> Listing<CompanyView
       name: row.name,
     }))
   })
+}
+
+pub fn check_registered(state: State, codes: [CompanyCode]) {
+  if not codes.all(code => state.companies.has(code)) {
+    fail error.bad_request("Register each company first.", code: "unknown_company")
+  }
 }

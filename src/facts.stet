@@ -4,6 +4,7 @@ import json { Json }
 import time { Date }
 import server/http { Request, Response, Staff }
 import server/verbs { Verbs }
+import ./companies { check_registered }
 import ./knowledge { Status }
 import ./listing { Listing, Paging }
 import ./records { CompanyCodes, DealId, Fact, FactId, max_facts_per_deal, Note, Stamp }
@@ -37,10 +38,7 @@ data NewFact is Json { summary: Note, companies: CompanyCodes, expected_on: Date
 fn record(caller: Staff<Text>, request: Request, deal: DealId, new: NewFact) -> Response {
   database.write(request, caller, (state, tx) => {
     _ = error.found(state.deals.get(deal))
-    if not new.companies.all(code => state.companies.has(code)) {
-      fail error.bad_request("Register each company first.", code: "unknown_company")
-    }
-
+    check_registered(state, new.companies)
     if state.facts.count_by(it => it.deal, deal) >= max_facts_per_deal {
       fail error.conflict("The deal has too many facts.", code: "deal_full")
     }

@@ -136,6 +136,38 @@ pub fn Desk.issue(self, deal: Str, date: Str, reason: Text? = none) -> Reply {
   @carol.post("/deals/{deal}/insider-lists", json.encode(NewList { date, reason }))
 }
 
+pub fn assignment_json(analyst: Str, companies: List<Text>) -> Text {
+  json.object().put("analyst", analyst).put("title", "Note").put("companies", companies).finish()
+}
+
+pub fn Desk.try_assign(self, analyst: Str, companies: List<Text>) -> Reply {
+  @carol.post("/assignments", assignment_json(analyst, companies))
+}
+
+pub fn Desk.assign(self, analyst: Str, companies: List<Text>) -> Text {
+  @create("/assignments", assignment_json(analyst, companies))
+}
+
+// Ann, Bob and Cy are on one team. The deal has f1, about ACME and BOLT, and f2, about BOLT.
+pub data Heron { desk: Desk, ann: Person, bob: Person, cy: Person, deal: Text, f1: Text, f2: Text }
+
+pub fn Heron.new() -> Heron {
+  desk = Desk()
+  (ann, bob, cy) = (hire(desk.carol, "ann"), hire(desk.carol, "bob"), hire(desk.carol, "cy"))
+  deal = desk.open_deal()
+  f1 = desk.add_fact(deal, ["ACME", "BOLT"], "2030-03-01")
+  f2 = desk.add_fact(deal, ["BOLT"], "2030-06-01")
+  Heron { desk, ann, bob, cy, deal, f1, f2 }
+}
+
+pub fn dated_block(companies: List<Text>, date: Str) -> Text {
+  json.object()
+    .put("companies", companies)
+    .put("outlook", "dated")
+    .put("expected_release", date)
+    .finish()
+}
+
 // Returns one field of each item of the list at `path`.
 pub fn column(reply: Reply, path: Str, field: Str) -> List<Text> {
   List.filled_by(reply.int_at("{path}.size"), i => reply.text_at("{path}.{i}.{field}"))

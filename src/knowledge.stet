@@ -1,5 +1,7 @@
 // What the records say about who knows what. Nothing here is stored, so it can't go out of date.
-import ./records { AnalystId, Briefing, BriefingId, ClearanceId, ClearanceKind, Fact, FactId }
+import ./records {
+  AnalystId, Briefing, BriefingId, ClearanceId, ClearanceKind, CompanyCode, Fact, FactId,
+}
 import ./state { State }
 import ./terms
 
@@ -111,6 +113,24 @@ pub fn facts_held(state: State, analyst: AnalystId) -> List<FactId> {
   claim every fact: FactId { result.has(fact) == terms.holds(state, analyst, fact) }
 
   facts_told(state, analyst).keys().filter(fact => is_confidential(state, fact))
+}
+
+// Every company that one of these facts is about.
+pub fn companies_of(state: State, facts: [FactId]) -> Set<CompanyCode> {
+  claim every company: CompanyCode {
+    result.has(company) == any fact in facts { terms.is_about(state, fact, company) }
+  }
+
+  var found = Set<CompanyCode>()
+  for done, id in facts {
+    invariant every company: CompanyCode {
+      found.has(company) == any fact in facts[..done] { terms.is_about(state, fact, company) }
+    }
+
+    found.extend(stored_fact(state, id).companies)
+  }
+
+  found
 }
 
 // For an id that comes from another row.

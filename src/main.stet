@@ -14,6 +14,7 @@ import server/private_rows
 import server/saved_state
 import ./accounts
 import ./analysts
+import ./assignments
 import ./briefings
 import ./clearances
 import ./companies
@@ -69,6 +70,7 @@ fn add_routes(edit router: http.Router<Text>) {
   readers.add_routes(edit router)
   insider_lists.add_routes(edit router)
   suggestions.add_routes(edit router)
+  assignments.add_routes(edit router)
   router.health("/healthz", () => true)
 }
 

@@ -11,6 +11,7 @@ with scenarios
 // Takes a deal through each kind of record, so that every route has something to work on.
 fn run_deal(desk: Desk, analyst: Person) {
   deal = desk.open_deal()
+  _ = desk.assign(analyst.id, ["ACME", "CORE"])
   bid = desk.add_fact(deal, ["ACME", "BOLT"], "2027-04-01")
   (price, loan) = (desk.add_fact(deal, ["ACME"]), desk.add_fact(deal, ["CORE"]))
   _ = desk.strike(desk.brief(deal, [analyst.id], [bid, price, loan]), analyst.id, [loan])
@@ -45,6 +46,7 @@ const compliance_routes: List<Text> = [
   "/accounts/*",
   "/analysts/*",
   "/announcements",
+  "/assignments/*",
   "/briefings/*",
   "/clearances/*",
   "/companies",

@@ -132,3 +132,18 @@ pub data Insider is Json {
 
 // One version of a deal's list for a date. It's a copy, so later records can't change what it says.
 pub data InsiderList { insiders: List<Insider>, reason: Note?, issued: Stamp }
+
+pub const max_open_assignments = 50
+
+pub type AssignmentId = distinct Text
+pub data Ending { reason: Note, recorded: Stamp }
+
+// A piece of an analyst's other work, which began when it was recorded. Whether it's suspended
+// isn't stored, but worked out from her restrictions.
+pub data Assignment {
+  analyst: AnalystId,
+  title: Name,
+  companies: CompanyCodes,
+  recorded: Stamp,
+  ended: Ending? = none,
+}

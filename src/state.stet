@@ -5,9 +5,9 @@ import server/private_rows { Private }
 import server/saved_state { Tx }
 import server/store
 import ./records {
-  Analyst, AnalystId, Briefing, BriefingId, Clearance, ClearanceId, Company, CompanyCode, Contents,
-  Correction, Deal, DealId, Document, DocumentId, Fact, FactId, InsiderList, Recall, Seat, Stamp,
-  Tally,
+  Analyst, AnalystId, Assignment, AssignmentId, Briefing, BriefingId, Clearance, ClearanceId,
+  Company, CompanyCode, Contents, Correction, Deal, DealId, Document, DocumentId, Fact, FactId,
+  InsiderList, Recall, Seat, Stamp, Tally,
 }
 import ./terms
 
@@ -100,6 +100,16 @@ CodeIndexes is store.Indexes<Text, Stamp> {
   fn add_keys(edit self, _account: Text, made: Stamp) { @officer.add(made.by) }
 }
 
+pub data AssignmentIndexes {
+  open: store.Index<AnalystId>,  // just those that haven't ended
+}
+
+AssignmentIndexes is store.Indexes<AssignmentId, Assignment> {
+  fn add_keys(edit self, _id: AssignmentId, assignment: Assignment) {
+    if assignment.ended is none { @open.add(assignment.analyst) }
+  }
+}
+
 pub type State {
   pub companies: store.Table<CompanyCode, Company> = store.Table(),
   pub analysts: store.Table<AnalystId, Analyst> = store.Table(),
@@ -124,6 +134,8 @@ pub type State {
   pub codes: store.Table<Text, Stamp, store.InMemory, CodeIndexes> = store.Table(),
   // Saves counting a large deal's briefings again for each new one.
   pub tallies: store.Table<DealId, Tally> = store.Table(),
+  pub assignments: store.Table<AssignmentId, Assignment, store.InMemory, AssignmentIndexes> =
+    store.Table(),
 }
 
 pub State is store.Tables
@@ -201,6 +213,7 @@ pub State is saved_state.Stored {
       insider_lists,
       codes,
       tallies,
+      assignments,
     } = after
 
     is_compliance = tx.role >= compliance_role
@@ -218,6 +231,7 @@ pub State is saved_state.Stored {
       and insider_lists.all_changes(before.insider_lists, (_, _, _) => is_compliance)
       and codes.all_changes(before.codes, (_, _, _) => is_compliance)
       and tallies.all_changes(before.tallies, (_, _, _) => is_compliance)
+      and assignments.all_changes(before.assignments, (_, _, _) => is_compliance)
       and openings.all_changes(before.openings, ((_, analyst), _, _) => {
         analyst == AnalystId(tx.user_id)
       })
@@ -294,6 +308,17 @@ pub State is saved_state.Stored {
       tx.keeps_rule("only active analysts are on deals, and only on live ones", seats_are_live)
     proved require kept_seats_are_live
 
+    // Restrictions and insider lists are worked out from these tables, or kept in them.
+    knowledge_is_same = briefings.all_changes(before.briefings, (_, _, _) => false)
+      and not may_release
+      and withdrawals.all_changes(before.withdrawals, (_, _, _) => false)
+      and facts.all_changes(before.facts, (_, _, _) => false)
+      and insider_lists.all_changes(before.insider_lists, (_, _, _) => false)
+    work_is_apart = assignments.all_changes(before.assignments, (_, _, _) => knowledge_is_same)
+    kept_work_is_apart =
+      tx.keeps_rule("an assignment changes no restriction or insider list", work_is_apart)
+    proved require kept_work_is_apart
+
     // An insider list only reads its own deal's briefings, so it would miss one filed elsewhere.
     is_filed_right = briefings.all_changes(before.briefings, (_, _, added) => {
       briefing = added else return true
@@ -322,6 +347,13 @@ pub State is saved_state.Stored {
           if terms.holds(before, analyst, fact) {
             terms.holds(after, analyst, fact) or terms.is_released(before, after, analyst, fact)
           }
+        }
+      }
+
+      // Nobody is given an assignment on a company that she's restricted on.
+      proved require every id: AssignmentId {
+        if before.assignments.row(id) is none and assignments.row(id) is some(given) {
+          not terms.is_blocked(before, given.analyst, given.companies)
         }
       }
 

@@ -11,6 +11,10 @@ fn reading_by(analyst: AnalystId) -> Briefing {
   Briefing { deal: "d", analysts: [analyst], facts: ["f"], at, recorded, document: some("m") }
 }
 
+fn work_for(analyst: AnalystId) -> Assignment {
+  Assignment { analyst, title: "Note", companies: ["BOLT"], recorded }
+}
+
 pub fn empty_state() -> State { State {} }
 
 fn sample() -> State {
@@ -63,7 +67,7 @@ test "only compliance staff keep the records" {
   expect refusal(analyst_role, state => state.companies.insert("BOLT", bolt)) == rule
 }
 
-type Addition = deal | correction | document | contents | insider_list | code | tally
+type Addition = deal | correction | document | contents | insider_list | code | tally | assignment
 
 fn make_addition(edit state: State, addition: Addition) {
   match addition {
@@ -75,6 +79,7 @@ fn make_addition(edit state: State, addition: Addition) {
     :contents => state.contents.insert("n", Private<Contents>.new("d", "430p"))
     :code => state.codes.insert("bo", recorded)
     :tally => state.tallies.insert("d", Tally { pairs: 2, repeats: 0 })
+    :assignment => state.assignments.insert("n", work_for("bo"))
     :insider_list => {
       state.insider_lists.insert(("d", list_key.1, 2), InsiderList {
         insiders: [],
@@ -234,4 +239,26 @@ test "a briefing or a document has only its own deal's facts" {
   document = Document { deal, title: "Memo", facts: ["f", fact], recorded }
   expect officers_refusal(state => state.briefings.insert("n", briefing)) == expected
   expect officers_refusal(state => state.documents.insert("n", document)) == expected
+}
+
+type News = briefing | clearance | strike | withdrawal | forecast | insider_list
+
+fn make_news(edit state: State, news: News) {
+  match news {
+    :briefing => state.briefings.insert("n", reading_by("ann"))
+    :clearance => make_release(edit state, false)
+    :strike => make_release(edit state, true)
+    :withdrawal => make_addition(edit state, :correction)
+    :forecast => make_other_edit(edit state, :forecast)
+    :insider_list => make_addition(edit state, :insider_list)
+  }
+}
+
+test "an assignment changes no restriction or insider list" {
+  news = each(News.all)
+  expect officers_refusal(state => make_news(edit state, news)) == ""
+  expect officers_refusal(state => {
+    make_addition(edit state, :assignment)
+    make_news(edit state, news)
+  }) == "an assignment changes no restriction or insider list"
 }

@@ -370,6 +370,10 @@ pub spec fn is_restricted_by(
   }
 }
 
+pub spec fn is_blocked(state: State, analyst: AnalystId, companies: [CompanyCode]) -> Bool {
+  any company in companies { is_restricted(state, analyst, company) }
+}
+
 // Whoever is on a deal is an active analyst, and the deal hasn't been abandoned.
 pub spec fn has_live_seats(state: State) -> Bool {
   every key: (DealId, AnalystId) {

@@ -1,0 +1,128 @@
+// The analysts' other work, which their restrictions keep them from.
+import error
+import format
+import json { Json }
+import time { Date }
+import server/http { Request, Response, Staff }
+import server/verbs { Verbs }
+import ./blocks { Block, block_on, is_right_block }
+import ./companies { check_registered }
+import ./records {
+  AnalystId, Assignment, AssignmentId, CompanyCodes, FactId, max_open_assignments, Name, Stamp,
+}
+import ./refusals
+import ./state { database, stamp, State }
+import ./terms
+
+pub fn add_routes(edit router: http.Router<Text>) {
+  router.write("POST /assignments", give)
+  router.read("GET /assignments/:assignment", show)
+}
+
+type Status = active | suspended | ended
+
+data EndingView is Json { reason: Text, recorded: format.Flat<Stamp> }
+
+data AssignmentView {
+  id: AssignmentId,
+  analyst: AnalystId,
+  title: Text,
+  companies: CompanyCodes,
+  recorded: Stamp,
+  ended: EndingView?,
+  status: Status,
+  block: Block?,
+}
+
+AssignmentView is Json { writes_null = true }
+
+// It's the stored assignment, with the status and the block that her restrictions call for.
+spec fn is_right(state: State, today: Date, shown: AssignmentView) -> Bool {
+  state.assignments.row(shown.id) is some(row)
+    and shown.analyst == row.analyst
+    and shown.companies == row.companies
+    and if row.ended is none {
+      shown.status
+          == (if terms.is_blocked(state, row.analyst, row.companies) {
+            Status.suspended
+          } else {
+            Status.active
+          })
+        and is_right_block(state, row.analyst, row.companies, today, shown.block)
+    } else {
+      shown.status is :ended and shown.block is none
+    }
+}
+
+fn view(state: State, id: AssignmentId, today: Date) -> AssignmentView {
+  claim fails == (state.assignments.row(id) is none)
+  claim if succeeds { result.id == id and is_right(state, today, result) }
+
+  // She's never shown as working on a company while she holds a fact about it.
+  claim if succeeds and result.status is :active {
+    every fact: FactId {
+      not (terms.holds(state, result.analyst, fact)
+        and terms.is_about_any(state, fact, result.companies))
+    }
+  }
+
+  Assignment { analyst, title, companies, recorded, ended } = error.found(state.assignments.get(id))
+  block = if ended is none { block_on(state, analyst, companies, today) } else { none }
+  AssignmentView {
+    id,
+    analyst,
+    title,
+    companies,
+    recorded,
+    ended: ended.map(it => EndingView { reason: it.reason, recorded: format.Flat(it.recorded) }),
+    status: if ended is not none { :ended } else if block is none { :active } else { :suspended },
+    block,
+  }
+}
+
+fn show(_: Staff<Text>, request: Request, assignment: AssignmentId) -> AssignmentView {
+  today = time.date(Clock.now())
+  database.read(request, state => view(state, assignment, today))
+}
+
+data NewAssignment is Json { analyst: AnalystId, title: Name, companies: CompanyCodes }
+
+fn save(edit state: State, id: AssignmentId, new: NewAssignment, now: Stamp) -> Response {
+  NewAssignment { analyst, title, companies } = new
+  today = time.date(now.at)
+  person = state.analysts.get(analyst) else fail unknown_analyst()
+  check_registered(state, companies)
+  if not person.is_active {
+    fail error.conflict("Her account is disabled.", code: "disabled")
+  }
+
+  if block_on(state, analyst, companies, today) is some(block) {
+    return refusals.conflict("restricted", "She's restricted on {block.companies.join(", ")}.")
+  }
+
+  if state.assignments.count_by(it => it.open, analyst) >= max_open_assignments {
+    fail error.conflict("End one of her assignments first.", code: "too_many_assignments")
+  }
+
+  state.assignments.insert(id, Assignment { analyst, title, companies, recorded: now })
+  http.json_of(201, view(state, id, today))
+}
+
+fn unknown_analyst() -> error.Error {
+  error.bad_request("That isn't an analyst.", code: "unknown_analyst")
+}
+
+data Given is Json { id: AssignmentId }
+
+fn give(caller: Staff<Text>, request: Request, new: NewAssignment) -> Response {
+  response = database.write(request, caller, (state, tx) => {
+    save(edit state, AssignmentId(tx.new_id()), new, stamp(tx))
+  })
+
+  if not (response.is_repeat and response.status == 201) { return response }
+
+  // The stored response says that it's active, though she may have been briefed since.
+  body = response.bytes()?.utf8() else panic("it was JSON")
+  given = json.try_decode<Given>(body) else panic("a 201 has the id")
+  http.json_of(201, show(caller, request, given.id)).as_repeat()
+}
