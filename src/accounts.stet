@@ -10,8 +10,9 @@ import server/members
 import server/password_reset
 import server/saved_state { Draft, Tx }
 import server/verbs { Verbs }
+import ./assignments
 import ./listing { Listing, Paging }
-import ./records { AnalystId, DealId }
+import ./records { AnalystId, AssignmentId, DealId, Ending }
 import ./seats
 import ./state { compliance_role, database, stamp, State }
 import ./terms
@@ -134,17 +135,23 @@ fn reset(caller: Staff<Text>, request: Request, id: Str) -> Response {
   response.with_token("code", code)
 }
 
-// Disables an account, and takes its analyst off every deal.
+// Disables an account, takes its analyst off every deal and ends her assignments.
 pub fn shut_out(edit state: State, edit tx: Tx, id: Str) {
   claim if succeeds {
     state.analysts.row(AnalystId(id))?.is_active != true
       and every deal: DealId { not terms.is_seated(state, deal, AnalystId(id)) }
   }
 
+  claim if succeeds {
+    every work: AssignmentId { not terms.is_open(state, AnalystId(id), work) }
+  }
+
   members.disable(edit tx, id, as_officer(tx), database)
   _ = state.analysts.update(AnalystId(id), analyst => { analyst.is_active = false })
   held = state.seats.all_with_key(it => it.analyst, AnalystId(id)).keys()
   seats.leave_all(edit state, held, stamp(tx))
+  ending = Ending { reason: "Account disabled", recorded: stamp(tx) }
+  assignments.end_all(edit state, AnalystId(id), ending)
 }
 
 fn disable(caller: Staff<Text>, request: Request, id: Str) -> Response {

@@ -8,7 +8,8 @@ import server/verbs { Verbs }
 import ./blocks { Block, block_on, is_right_block }
 import ./companies { check_registered }
 import ./records {
-  AnalystId, Assignment, AssignmentId, CompanyCodes, FactId, max_open_assignments, Name, Stamp,
+  AnalystId, Assignment, AssignmentId, CompanyCodes, Ending, FactId, max_open_assignments, Name,
+  Note, Stamp,
 }
 import ./refusals
 import ./state { database, stamp, State }
@@ -17,6 +18,7 @@ import ./terms
 pub fn add_routes(edit router: http.Router<Text>) {
   router.write("POST /assignments", give)
   router.read("GET /assignments/:assignment", show)
+  router.write("POST /assignments/:assignment/end", end)
 }
 
 type Status = active | suspended | ended
@@ -125,4 +127,38 @@ fn give(caller: Staff<Text>, request: Request, new: NewAssignment) -> Response {
   body = response.bytes()?.utf8() else panic("it was JSON")
   given = json.try_decode<Given>(body) else panic("a 201 has the id")
   http.json_of(201, show(caller, request, given.id)).as_repeat()
+}
+
+data NewEnding is Json { reason: Note }
+
+fn end(
+  caller: Staff<Text>,
+  request: Request,
+  assignment: AssignmentId,
+  new: NewEnding,
+) -> Response {
+  database.write(request, caller, (state, tx) => {
+    if error.found(state.assignments.get(assignment)).ended is not none {
+      fail error.conflict("The assignment has already ended.", code: "already_ended")
+    }
+
+    ending = Ending { reason: new.reason, recorded: stamp(tx) }
+    _ = state.assignments.update(assignment, it => it.end(ending))
+    http.json_of(200, view(state, assignment, time.date(tx.now)))
+  })
+}
+
+pub fn end_all(edit state: State, analyst: AnalystId, ending: Ending) {
+  claim every id: AssignmentId {
+    state.assignments.row(id)
+      == if terms.is_open(old state, analyst, id) {
+        (old state).assignments.row(id).map(was => Assignment { ..was, ended: ending })
+      } else {
+        (old state).assignments.row(id)
+      }
+  }
+
+  for id in state.assignments.all_with_key(it => it.open, analyst).keys() {
+    _ = state.assignments.update(id, it => it.end(ending))
+  }
 }

@@ -114,3 +114,46 @@ test "of several requests at once, just one gets her last place" {
     expect statuses.sorted() == [201, 409, 409]
   })
 }
+
+test "an assignment ends for good, by request or when her account is disabled" {
+  with_server(() => {
+    Heron { desk, ann, bob, .. } = Heron()
+    var ids = List<Text>()
+    for _ in 0..50 { ids.push(desk.assign(ann.id, ["CORE"])) }
+    expect desk.try_assign(ann.id, ["CORE"]).text_at("error") == "too_many_assignments"
+    other = desk.assign(bob.id, ["CORE"])
+
+    ended = desk.end(ids[0])
+    expect ended.status() == 200 and ended.text_at("status") == "ended"
+    expect ended.text_at("ended.by") == ended.text_at("recorded.by")
+    expect ended.text_at("ended.at").starts_with("2027-03-01T09:")
+    again = desk.end(ids[0])
+    expect again.status() == 409 and again.text_at("error") == "already_ended"
+    expect desk.end("nothing").status() == 404
+    ids.push(desk.assign(ann.id, ["CORE"]))
+
+    expect desk.carol.post("/accounts/{ann.id}/disable", "").status() == 204
+    expect desk.try_assign(ann.id, ["CORE"]).text_at("error") == "disabled"
+    expect desk.carol.post("/accounts/{ann.id}/enable", "").status() == 204
+    for i, id in ids {
+      shown = desk.carol.get("/assignments/{id}")
+      expect shown.text_at("status") == "ended"
+      expect shown.text_at("ended.reason") == if i == 0 { "Done" } else { "Account disabled" }
+    }
+
+    expect desk.try_assign(ann.id, ["CORE"]).status() == 201
+    expect desk.standing_of(other) == ("active", "null")
+  })
+}
+
+test "a suspended assignment can end, which takes away its block and no restriction" {
+  with_server(() => {
+    Heron { desk, ann, deal, f1, .. } = Heron()
+    assignment = desk.assign(ann.id, ["ACME"])
+    _ = desk.brief(deal, [ann.id], [f1])
+    statuses = tasks.map_index(2, _ => desk.end(assignment).status())
+    expect statuses.sorted() == [200, 409]
+    expect desk.standing_of(assignment) == ("ended", "null")
+    expect ann.restricted_on() == ["ACME", "BOLT"]
+  })
+}

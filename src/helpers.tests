@@ -148,6 +148,10 @@ pub fn Desk.assign(self, analyst: Str, companies: List<Text>) -> Text {
   @create("/assignments", assignment_json(analyst, companies))
 }
 
+pub fn Desk.end(self, assignment: Str) -> Reply {
+  @carol.post("/assignments/{assignment}/end", `{"reason":"Done"}`)
+}
+
 // Ann, Bob and Cy are on one team. The deal has f1, about ACME and BOLT, and f2, about BOLT.
 pub data Heron { desk: Desk, ann: Person, bob: Person, cy: Person, deal: Text, f1: Text, f2: Text }
 

@@ -12,6 +12,7 @@ with scenarios
 fn run_deal(desk: Desk, analyst: Person) {
   deal = desk.open_deal()
   _ = desk.assign(analyst.id, ["ACME", "CORE"])
+  _ = desk.end(desk.assign(analyst.id, ["BOLT"]))
   bid = desk.add_fact(deal, ["ACME", "BOLT"], "2027-04-01")
   (price, loan) = (desk.add_fact(deal, ["ACME"]), desk.add_fact(deal, ["CORE"]))
   _ = desk.strike(desk.brief(deal, [analyst.id], [bid, price, loan]), analyst.id, [loan])

@@ -147,3 +147,7 @@ pub data Assignment {
   recorded: Stamp,
   ended: Ending? = none,
 }
+
+pub fn Assignment.end(edit self, ending: Ending) {
+  if @ended is none { @ended = ending }
+}

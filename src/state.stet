@@ -157,6 +157,11 @@ pub spec fn State.differs_only_in_briefings_and_openings(self, before: State) ->
   identical(self, State { ..before, briefings: @briefings, openings: @openings })
 }
 
+// Those of her assignments that haven't ended, oldest first.
+pub fn State.open_assignments(self, analyst: AnalystId) -> List<(AssignmentId, Assignment)> {
+  @assignments.all_with_key(it => it.open, analyst).to_list()
+}
+
 pub const database = saved_state.Database<State>.new()
 
 pub fn stamp(tx: Tx) -> Stamp { Stamp { by: tx.user_id, at: tx.now } }
@@ -308,6 +313,26 @@ pub State is saved_state.Stored {
       tx.keeps_rule("only active analysts are on deals, and only on live ones", seats_are_live)
     proved require kept_seats_are_live
 
+    work_is_kept = assignments.all_changes(before.assignments, (_, old_row, new_row) => {
+      was = old_row else return true
+      was.ended is none and new_row is some(now) and now == Assignment { ..was, ended: now.ended }
+    })
+
+    kept_work_is_kept =
+      tx.keeps_rule("an assignment can only be ended, and only once", work_is_kept)
+    proved require kept_work_is_kept
+
+    work_is_live = assignments.all_changes(before.assignments, (_, _, row) => {
+      assignment = row else return true
+      assignment.ended is not none or after.is_active(assignment.analyst)
+    })
+      and analysts.all_changes(before.analysts, (id, _, _) => {
+        after.is_active(id) or not before.is_active(id) or after.open_assignments(id).is_empty()
+      })
+
+    kept_work_is_live = tx.keeps_rule("only active analysts have open assignments", work_is_live)
+    proved require kept_work_is_live
+
     // Restrictions and insider lists are worked out from these tables, or kept in them.
     knowledge_is_same = briefings.all_changes(before.briefings, (_, _, _) => false)
       and not may_release
@@ -333,6 +358,7 @@ pub State is saved_state.Stored {
 
     if not tx.skips_proof {
       proved require if terms.has_live_seats(before) { terms.has_live_seats(after) }
+      proved require if terms.has_live_assignments(before) { terms.has_live_assignments(after) }
       proved require if terms.has_sound_corrections(before) { terms.has_sound_corrections(after) }
       proved require if terms.is_filed_by_deal(before) {
         is_filed_right and terms.is_filed_by_deal(after)

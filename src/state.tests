@@ -5,6 +5,7 @@ const analyst_role = 0
 const at = Moment.epoch()
 const recorded = Stamp { by: "carol", at }
 const abandonment = records.Abandonment { reason: "No price agreed", recorded }
+const ending = records.Ending { reason: "Done", recorded }
 const list_key = (DealId("d"), Date { year: 2027, month: 2, day: 1 }, 1)
 
 fn reading_by(analyst: AnalystId) -> Briefing {
@@ -52,8 +53,9 @@ fn sample() -> State {
 }
 
 // Returns the name of the rule that refuses this edit of the sample, or "" if none does.
-fn refusal(role: Int, make_edit: fn(edit State)) -> Text {
-  before = sample()
+fn refusal(role: Int, make_edit: fn(edit State)) -> Text { refusal_from(sample(), role, make_edit) }
+
+fn refusal_from(before: State, role: Int, make_edit: fn(edit State)) -> Text {
   var after = copy before, tx = saved_state.fake_tx("ann", Moment.epoch(), role)
   make_edit(edit after)
   saved_state.run_rules(before, after, edit tx)
@@ -261,4 +263,42 @@ test "an assignment changes no restriction or insider list" {
     make_addition(edit state, :assignment)
     make_news(edit state, news)
   }) == "an assignment changes no restriction or insider list"
+}
+
+// The same as `officers_refusal`, when Bo has the assignments "open" and "done".
+fn work_refusal(make_edit: fn(edit State)) -> Text {
+  var before = sample()
+  before.assignments.insert("open", work_for("bo"))
+  before.assignments.insert("done", Assignment { ..work_for("bo"), ended: ending })
+  refusal_from(before, compliance_role, make_edit)
+}
+
+test "an assignment can only be ended, and only once" {
+  rule = "an assignment can only be ended, and only once"
+  ended = Assignment { ..work_for("bo"), ended: ending }
+  expect work_refusal(state => state.assignments.put("open", ended)) == ""
+  expect work_refusal(state => state.assignments.remove(each("open", "done"))) == rule
+  edits: List<(AssignmentId, Assignment)> = [
+    ("done", work_for("bo")),
+    ("done", Assignment { ..ended, ended: records.Ending { reason: "Other", recorded } }),
+    ("open", work_for("ann")),
+    ("open", Assignment { ..ended, companies: ["CORE"] }),
+  ]
+
+  for (id, row) in edits {
+    expect work_refusal(state => state.assignments.put(id, row)) == rule
+  }
+}
+
+test "only active analysts have open assignments" {
+  rule = "only active analysts have open assignments"
+  for analyst in [AnalystId("gone"), "nobody"] {
+    expect work_refusal(state => state.assignments.insert("n", work_for(analyst))) == rule
+  }
+
+  expect work_refusal(state => make_other_edit(edit state, :disable)) == rule
+  expect work_refusal(state => {
+    _ = state.assignments.update("open", it => it.end(ending))
+    make_other_edit(edit state, :disable)
+  }) == ""
 }

@@ -2,8 +2,8 @@
 // calls none of the code that it judges.
 import time { Date }
 import ./records {
-  AnalystId, BriefingId, ClearanceId, CompanyCode, DealId, DocumentId, FactId, InsideFact, Insider,
-  Team,
+  AnalystId, AssignmentId, BriefingId, ClearanceId, CompanyCode, DealId, DocumentId, FactId,
+  InsideFact, Insider, Team,
 }
 import ./release { Outlook }
 import ./state { State }
@@ -386,6 +386,20 @@ pub spec fn has_live_seats(state: State) -> Bool {
   }
 }
 
+// The assignment is hers, and hasn't ended.
+pub spec fn is_open(state: State, analyst: AnalystId, id: AssignmentId) -> Bool {
+  state.assignments.row(id) is some(row) and row.analyst == analyst and row.ended is none
+}
+
+// Whoever has an assignment that hasn't ended is an active analyst.
+pub spec fn has_live_assignments(state: State) -> Bool {
+  every id: AssignmentId {
+    if state.assignments.row(id) is some(row) and row.ended is none {
+      state.analysts.row(row.analyst) is some(analyst) and analyst.is_active
+    }
+  }
+}
+
 // Each briefing and each document has only facts of its own deal.
 pub spec fn is_filed_by_deal(state: State) -> Bool {
   (every id: BriefingId {
@@ -414,5 +428,8 @@ pub spec fn has_sound_corrections(state: State) -> Bool {
 
 // state.stet proves that a new store is valid, and that every change keeps it so.
 pub spec fn is_valid(state: State) -> Bool {
-  has_live_seats(state) and is_filed_by_deal(state) and has_sound_corrections(state)
+  has_live_seats(state)
+    and has_live_assignments(state)
+    and is_filed_by_deal(state)
+    and has_sound_corrections(state)
 }
