@@ -21,11 +21,11 @@ pub fn add_routes(edit router: http.Router<Text>) {
   router.write("POST /assignments/:assignment/end", end)
 }
 
-type Status = active | suspended | ended
+pub type Status = active | suspended | ended
 
-data EndingView is Json { reason: Text, recorded: format.Flat<Stamp> }
+pub data EndingView is Json { reason: Text, recorded: format.Flat<Stamp> }
 
-data AssignmentView {
+pub data AssignmentView {
   id: AssignmentId,
   analyst: AnalystId,
   title: Text,
@@ -36,10 +36,10 @@ data AssignmentView {
   block: Block?,
 }
 
-AssignmentView is Json { writes_null = true }
+pub AssignmentView is Json { writes_null = true }
 
 // It's the stored assignment, with the status and the block that her restrictions call for.
-spec fn is_right(state: State, today: Date, shown: AssignmentView) -> Bool {
+pub spec fn is_right(state: State, today: Date, shown: AssignmentView) -> Bool {
   state.assignments.row(shown.id) is some(row)
     and shown.analyst == row.analyst
     and shown.companies == row.companies
@@ -56,7 +56,7 @@ spec fn is_right(state: State, today: Date, shown: AssignmentView) -> Bool {
     }
 }
 
-fn view(state: State, id: AssignmentId, today: Date) -> AssignmentView {
+pub fn view(state: State, id: AssignmentId, today: Date) -> AssignmentView {
   claim fails == (state.assignments.row(id) is none)
   claim if succeeds { result.id == id and is_right(state, today, result) }
 
@@ -110,7 +110,7 @@ fn save(edit state: State, id: AssignmentId, new: NewAssignment, now: Stamp) -> 
   http.json_of(201, view(state, id, today))
 }
 
-fn unknown_analyst() -> error.Error {
+pub fn unknown_analyst() -> error.Error {
   error.bad_request("That isn't an analyst.", code: "unknown_analyst")
 }
 

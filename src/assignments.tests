@@ -23,6 +23,8 @@ test "she isn't given work on a company until its facts are cleared" {
     desk.abandon(deal)
     expect desk.try_assign(ann.id, ["CORE", "BOLT"]).body == refused.body
 
+    expect desk.carol.get("/assignments").int_at("items.size") == 0
+
     given = desk.try_assign(ann.id, ["CORE"])
     expect given.status() == 201 and given.text_at("status") == "active"
     expect given.json_at("block") == "null" and given.json_at("ended") == "null"

@@ -2,7 +2,7 @@
 import json { Json }
 import time { Date }
 import ./knowledge
-import ./records { AnalystId, CompanyCode }
+import ./records { AnalystId, Assignment, AssignmentId, CompanyCode }
 import ./release { Outlook }
 import ./restrictions
 import ./state { State }
@@ -53,4 +53,15 @@ pub fn block_on(
     outlook: end.outlook(),
     expected_release: end.date(),
   }
+}
+
+// The ids of those assignments that her restrictions leave her free to do, in the same order.
+pub fn unblocked(
+  state: State,
+  analyst: AnalystId,
+  rows: [(AssignmentId, Assignment)],
+) -> List<AssignmentId> {
+  if rows.is_empty() { return [] }
+  restricted = knowledge.companies_of(state, knowledge.facts_held(state, analyst))
+  rows.filter(row => not row.1.companies.any(code => restricted.has(code))).map(row => row.0)
 }

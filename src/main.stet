@@ -14,6 +14,7 @@ import server/private_rows
 import server/saved_state
 import ./accounts
 import ./analysts
+import ./assignment_lists
 import ./assignments
 import ./briefings
 import ./clearances
@@ -52,7 +53,7 @@ fn add_routes(edit router: http.Router<Text>) {
   claim before http.Router.adds(_, route, _) {
     route.entry is :staff
       or route.text is "POST /login" | "POST /logout" | "POST /password" | "GET /healthz"
-      or route.text is "GET /me/restrictions" | "GET /me/documents"
+      or route.text is "GET /me/restrictions" | "GET /me/documents" | "GET /me/assignments"
         | "POST /documents/:document/open"
   }
 
@@ -71,6 +72,7 @@ fn add_routes(edit router: http.Router<Text>) {
   insider_lists.add_routes(edit router)
   suggestions.add_routes(edit router)
   assignments.add_routes(edit router)
+  assignment_lists.add_routes(edit router)
   router.health("/healthz", () => true)
 }
 

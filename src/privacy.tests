@@ -9,7 +9,7 @@ with scenarios
 
 // Bo and Ann are both on Heron, and know `shared`. Only Ann knows Heron's `price`, which is still
 // confidential, and its `loan`, which is public. Bo has nothing to do with Otter, though its `bid`
-// is about a company that he's restricted on.
+// is about a company that he's restricted on. One of his two assignments is suspended.
 data Scene {
   desk: Desk,
   ann: Person,
@@ -32,6 +32,8 @@ fn set_up() -> Scene {
   shared = desk.add_fact(heron, ["ACME"], "2027-04-01")
   (price, loan) = (desk.add_fact(heron, ["ACME", "BOLT"]), desk.add_fact(heron, ["ACME"]))
   bid = desk.add_fact(otter, ["ACME", "CORE"], "2027-06-01")
+  _ = (desk.assign(bo.id, ["ACME", "BOLT"]), desk.assign(bo.id, ["BOLT", "CORE"]))
+  _ = desk.assign(ann.id, ["ACME", "CORE"])
   joint_briefing = desk.brief(heron, [ann.id, bo.id], [shared])
   _ = desk.brief(heron, [ann.id], [price, loan])
   for person in [ann, bo] { expect desk.join(heron, person.id).status() == 204 }
@@ -55,7 +57,7 @@ fn set_up() -> Scene {
 }
 
 // A scene takes a long time, so each has several steps, none of which undoes another.
-type Secret = deals | facts | clearances | corrections | documents | recalls
+type Secret = deals | facts | clearances | corrections | documents | recalls | assignments
 
 fn Scene.make(self, secret: Secret) -> Reply {
   match secret {
@@ -88,6 +90,10 @@ fn Scene.make(self, secret: Secret) -> Reply {
     }
     // Bo could have opened this one, but now it has to be as if it had never been filed.
     :recalls => @desk.recall(@desk.add_document(@heron, [@shared]))
+    :assignments => {
+      expect @desk.end(@desk.assign(@ann.id, ["CORE"])).status() == 200
+      @desk.try_assign(@ann.id, ["CORE"])
+    }
   }
 }
 
@@ -107,6 +113,10 @@ test "an analyst can't tell what was recorded about others" {
     _ = desk.brief(later_deal, [bo.id], [later_fact])
     _ = desk.join(later_deal, bo.id)
     expect bo.open(desk.add_document(later_deal, [later_fact])).status() == 200
+
+    _ = desk.assign(bo.id, ["CORE"])
+    first_work = bo.client.get("/me/assignments?limit=2")
+    _ = bo.client.get("/me/assignments?limit=2&from={first_work.text_at("next")}")
 
     first_page = bo.client.get("/me/documents?limit=1")
     _ = bo.client.get("/me/documents?limit=1&from={first_page.text_at("next")}")

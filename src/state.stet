@@ -101,11 +101,28 @@ CodeIndexes is store.Indexes<Text, Stamp> {
 }
 
 pub data AssignmentIndexes {
+  analyst: store.Index<AnalystId>,
+  company: store.Index<CompanyCode>,
   open: store.Index<AnalystId>,  // just those that haven't ended
 }
 
 AssignmentIndexes is store.Indexes<AssignmentId, Assignment> {
   fn add_keys(edit self, _id: AssignmentId, assignment: Assignment) {
+    claim every id: AnalystId {
+      @analyst.has(id) == ((old @analyst).has(id) or id == assignment.analyst)
+    }
+
+    claim every code: CompanyCode {
+      @company.has(code) == ((old @company).has(code) or assignment.companies.has(code))
+    }
+
+    claim every id: AnalystId {
+      @open.has(id)
+        == ((old @open).has(id) or (id == assignment.analyst and assignment.ended is none))
+    }
+
+    @analyst.add(assignment.analyst)
+    for code in assignment.companies { @company.add(code) }
     if assignment.ended is none { @open.add(assignment.analyst) }
   }
 }

@@ -1,0 +1,111 @@
+// Finding assignments.
+import time { Date }
+import server/http { Request, SignedIn, Staff }
+import server/store
+import server/verbs { Verbs }
+import ./assignments { AssignmentView, is_right, Status, unknown_analyst, view }
+import ./blocks
+import ./companies { check_registered }
+import ./listing { Listing, Paging }
+import ./records { AnalystId, Assignment, AssignmentId, CompanyCode }
+import ./state { database, State }
+import ./terms
+
+pub fn add_routes(edit router: http.Router<Text>) {
+  router.read("GET /assignments", list)
+  router.read("GET /me/assignments", list_own)
+}
+
+fn views(state: State, page: store.Page<AssignmentId>, today: Date) -> Listing<AssignmentView> {
+  claim if succeeds {
+    every shown in result.items { page.items.has(shown.id) and is_right(state, today, shown) }
+  }
+
+  Listing { items: page.items.map(id => view(state, id, today)), next: page.next }
+}
+
+data Filter is http.Query { analyst: AnalystId?, company: CompanyCode?, status: Status? }
+
+// The active assignments of each analyst that a search has come to, so that it works out her
+// restrictions only once.
+type ActiveWork = Map<AnalystId, List<AssignmentId>>
+
+fn status_of(state: State, edit known: ActiveWork, id: AssignmentId, row: Assignment) -> Status {
+  if row.ended is not none { return :ended }
+  active = known.get_or_insert_by(row.analyst, () => {
+    blocks.unblocked(state, row.analyst, state.open_assignments(row.analyst))
+  })
+
+  if active.has(id) { :active } else { :suspended }
+}
+
+// Returns the id if the row has the company and the status that were asked for.
+fn Filter.pick(
+  self,
+  state: State,
+  edit known: ActiveWork,
+  id: AssignmentId,
+  row: Assignment,
+) -> AssignmentId? {
+  if @company is some(company) and not row.companies.has(company) { return none }
+  status = @status else return id
+  if status is :ended {
+    return if row.ended is none { none } else { id }
+  }
+
+  if status_of(state, edit known, id, row) == status { id } else { none }
+}
+
+fn search(state: State, filter: Filter, paging: Paging) -> store.Page<AssignmentId> {
+  var known = ActiveWork()
+  rows = if filter.analyst is some(analyst) {
+    state.assignments.all_with_key(it => it.analyst, analyst)
+  } else if filter.company is some(company) {
+    state.assignments.all_with_key(it => it.company, company)
+  } else {
+    return state.assignments.all()
+      .page(paging.from, paging.limit, (id, row) => { filter.pick(state, edit known, id, row) })
+  }
+
+  rows.page(paging.from, paging.limit, (id, row) => filter.pick(state, edit known, id, row))
+}
+
+fn list(
+  _: Staff<Text>,
+  request: Request,
+  filter: Filter,
+  paging: Paging,
+) -> Listing<AssignmentView> {
+  today = time.date(Clock.now())
+  database.read(request, state => {
+    if filter.analyst is some(analyst) and not state.analysts.has(analyst) {
+      fail unknown_analyst()
+    }
+
+    if filter.company is some(company) { check_registered(state, [company]) }
+    views(state, search(state, filter, paging), today)
+  })
+}
+
+fn own_assignments(
+  state: State,
+  analyst: AnalystId,
+  paging: Paging,
+  today: Date,
+) -> Listing<AssignmentView> {
+  claim if succeeds {
+    every shown in result.items {
+      terms.is_open(state, analyst, shown.id) and is_right(state, today, shown)
+    }
+  }
+
+  rows = state.assignments.all_with_key(it => it.open, analyst)
+  views(state, rows.page(paging.from, paging.limit, (id, _) => id), today)
+}
+
+fn list_own(caller: SignedIn<Text>, request: Request, paging: Paging) -> Listing<AssignmentView> {
+  claim before own_assignments(_, analyst, _, _) { analyst == AnalystId(caller.id) }
+
+  today = time.date(Clock.now())
+  database.read(request, state => own_assignments(state, AnalystId(caller.id), paging, today))
+}
