@@ -65,3 +65,18 @@ pub fn unblocked(
   restricted = knowledge.companies_of(state, knowledge.facts_held(state, analyst))
   rows.filter(row => not row.1.companies.any(code => restricted.has(code))).map(row => row.0)
 }
+
+// Her active assignments that would be suspended if she were restricted on these companies too.
+pub fn at_risk(state: State, analyst: AnalystId, at_stake: Set<CompanyCode>) -> List<AssignmentId> {
+  claim every id: AssignmentId {
+    result.has(id)
+      == (terms.is_active(state, id)
+        and state.assignments.row(id) is some(row)
+        and row.analyst == analyst
+        and any code in row.companies { at_stake.has(code) })
+  }
+
+  rows =
+    state.open_assignments(analyst).filter(row => row.1.companies.any(code => at_stake.has(code)))
+  unblocked(state, analyst, rows)
+}

@@ -1,13 +1,19 @@
 // Recording who was told what.
 import error
+import format
 import json { Json }
 import server/http { Request, Response, Staff }
 import server/verbs { Verbs }
 import ./allowances
+import ./blocks
 import ./facts
+import ./knowledge
 import ./listing { Listing, Paging }
-import ./records { AnalystIds, Briefing, BriefingId, DealId, DocumentId, FactIds, Stamp }
+import ./records {
+  AnalystIds, AssignmentId, Briefing, BriefingId, DealId, DocumentId, FactIds, Stamp,
+}
 import ./state { database, event_time, stamp, State }
+import ./terms
 
 pub fn add_routes(edit router: http.Router<Text>) {
   // Counting a large deal's pairs can mean reading all of its briefings.
@@ -43,6 +49,24 @@ fn view(state: State, id: BriefingId, briefing: Briefing) -> BriefingView {
 
 data NewBriefing is Json { analysts: AnalystIds, facts: FactIds, at: Moment? = none }
 
+data Recorded is Json { briefing: format.Flat<BriefingView>, suspends: List<AssignmentId> }
+
+// Returns the assignments that it turns from active to suspended, oldest first.
+fn save(edit state: State, id: BriefingId, briefing: Briefing) -> List<AssignmentId> {
+  claim if terms.is_valid(old state) {
+    every work: AssignmentId {
+      result.has(work) == (terms.is_active(old state, work) and terms.is_suspended(state, work))
+    }
+  }
+
+  confidential = briefing.facts.filter(fact => knowledge.is_confidential(state, fact))
+  at_stake = knowledge.companies_of(state, confidential)
+  suspended =
+    Set.of(briefing.analysts).keys().flat_map(analyst => blocks.at_risk(state, analyst, at_stake))
+  state.briefings.insert(id, briefing)
+  suspended.sorted_by(work => Str(work))
+}
+
 // A briefing may be recorded late, so it isn't refused because the deal has ended or an analyst has
 // left the bank.
 fn record(caller: Staff<Text>, request: Request, deal: DealId, new: NewBriefing) -> Response {
@@ -56,8 +80,8 @@ fn record(caller: Staff<Text>, request: Request, deal: DealId, new: NewBriefing)
     at = event_time(tx, new.at)
     briefing = Briefing { deal, analysts: new.analysts, facts: new.facts, at, recorded: stamp(tx) }
     allowances.spend(edit state, briefing)
-    state.briefings.insert(id, briefing)
-    http.json_of(201, view(state, id, briefing))
+    suspends = save(edit state, id, briefing)
+    http.json_of(201, Recorded { briefing: format.Flat(view(state, id, briefing)), suspends })
   })
 }
 

@@ -1,5 +1,5 @@
 import server/scenarios { kill, start }
-import ./helpers { briefing_json, Desk, hire, invite, Person, with_server }
+import ./helpers { briefing_json, Desk, Heron, hire, invite, Person, texts, with_server }
 
 with scenarios
 
@@ -21,6 +21,29 @@ test "a briefing names analysts and facts of its own deal, at a time that has pa
     expect ann.restricted_on() == []
     _ = desk.brief(deal, [ann.id], [fact], "2027-02-01T12:00:00+02:00")
     expect desk.carol.get(path).text_at("items.0.at").starts_with("2027-02-01T10:00:00")
+  })
+}
+
+test "a briefing says which assignments it turned from active to suspended, oldest first" {
+  with_server(() => {
+    Heron { desk, ann, bob, cy, deal, f1, f2 } = Heron()
+    (a1, _) = (desk.assign(ann.id, ["BOLT", "ACME"]), desk.assign(ann.id, ["CORE"]))
+    a3 = desk.assign(ann.id, ["ACME"])
+    expect texts(desk.try_brief(deal, [ann.id], [f1, f2]), "suspends") == [a1, a3]
+    expect desk.try_brief(deal, [ann.id], [f1, f2]).json_at("suspends") == "[]"
+
+    // Bob's first has ended, and his second is already suspended, on another company.
+    _ = desk.end(desk.assign(bob.id, ["BOLT"]))
+    _ = desk.assign(bob.id, ["BOLT", "CORE"])
+    _ = desk.brief(deal, [bob.id], [desk.add_fact(deal, ["CORE"])])
+    work = [
+      desk.assign(cy.id, ["BOLT"]),
+      desk.assign(bob.id, ["BOLT"]),
+      desk.assign(cy.id, ["BOLT"]),
+    ]
+    _ = desk.assign(cy.id, ["ACME"])
+    _ = desk.announce([f1])
+    expect texts(desk.try_brief(deal, [bob.id, cy.id, bob.id], [f1, f2]), "suspends") == work
   })
 }
 

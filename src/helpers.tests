@@ -72,6 +72,16 @@ pub fn briefing_json(analysts: List<Text>, facts: List<Text>, at: Text? = none) 
   json.encode(NewBriefing { analysts, facts, at })
 }
 
+pub fn Desk.try_brief(
+  self,
+  deal: Str,
+  analysts: List<Text>,
+  facts: List<Text>,
+  at: Text? = none,
+) -> Reply {
+  @carol.post("/deals/{deal}/briefings", briefing_json(analysts, facts, at))
+}
+
 pub fn Desk.brief(
   self,
   deal: Str,
@@ -175,6 +185,10 @@ pub fn dated_block(companies: List<Text>, date: Str) -> Text {
 // Returns one field of each item of the list at `path`.
 pub fn column(reply: Reply, path: Str, field: Str) -> List<Text> {
   List.filled_by(reply.int_at("{path}.size"), i => reply.text_at("{path}.{i}.{field}"))
+}
+
+pub fn texts(reply: Reply, path: Str) -> List<Text> {
+  List.filled_by(reply.int_at("{path}.size"), i => reply.text_at("{path}.{i}"))
 }
 
 pub fn Person.restricted_on(self) -> List<Text> {

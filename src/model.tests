@@ -2,7 +2,7 @@
 // The model calls none of the server's code.
 import time { Date }
 import server/scenarios { day, kill, Reply, start, wait }
-import ./helpers { column, Desk, hire, logged_in, Person, with_server }
+import ./helpers { column, Desk, hire, logged_in, Person, texts, with_server }
 
 with scenarios
 
@@ -415,10 +415,6 @@ fn Model.check_suggestions(self, bank: Bank, project: Project, query: Query) {
     expect texts(shown, "suggestions.{i}.other_deals").sorted()
       == others.map(other => bank.deals[Int(other)])
   }
-}
-
-fn texts(reply: Reply, path: Str) -> List<Text> {
-  List.filled_by(reply.int_at("{path}.size"), i => reply.text_at("{path}.{i}"))
 }
 
 test "the server agrees with a plain model" (actions: Actions, last_query: Query) {

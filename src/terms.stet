@@ -391,6 +391,18 @@ pub spec fn is_open(state: State, analyst: AnalystId, id: AssignmentId) -> Bool 
   state.assignments.row(id) is some(row) and row.analyst == analyst and row.ended is none
 }
 
+pub spec fn is_active(state: State, id: AssignmentId) -> Bool {
+  state.assignments.row(id) is some(row)
+    and row.ended is none
+    and not is_blocked(state, row.analyst, row.companies)
+}
+
+pub spec fn is_suspended(state: State, id: AssignmentId) -> Bool {
+  state.assignments.row(id) is some(row)
+    and row.ended is none
+    and is_blocked(state, row.analyst, row.companies)
+}
+
 // Whoever has an assignment that hasn't ended is an active analyst.
 pub spec fn has_live_assignments(state: State) -> Bool {
   every id: AssignmentId {
