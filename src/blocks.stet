@@ -76,6 +76,12 @@ pub fn at_risk(state: State, analyst: AnalystId, at_stake: Set<CompanyCode>) -> 
         and any code in row.companies { at_stake.has(code) })
   }
 
+  claim every companies: List<CompanyCode> {
+    if every code: CompanyCode { companies.has(code) == at_stake.has(code) } {
+      result.size == terms.would_suspend(state, analyst, companies)
+    }
+  }
+
   rows =
     state.open_assignments(analyst).filter(row => row.1.companies.any(code => at_stake.has(code)))
   unblocked(state, analyst, rows)

@@ -2,6 +2,7 @@
 import json { Json }
 import server/http { Request, Staff }
 import server/verbs { Verbs }
+import ./blocks
 import ./deals
 import ./exposure {
   are_right_exposures, count_missing, Exposure, Exposures, exposures_to, has_deal, team_costs,
@@ -27,6 +28,7 @@ data Suggestion {
   team: Text,
   new_restrictions: Int,      // companies that she isn't restricted on yet
   new_to_team: Int,           // those of them that nobody on her team is restricted on
+  would_suspend: Int,         // her active assignments that are on any of the companies
   other_deals: List<DealId>,  // which already restrict her on some of the companies
 }
 
@@ -67,6 +69,7 @@ fn suggest(state: State, deal: DealId, wanted: Wanted) -> Suggestions {
               shown,
               terms.new_to_analyst(state, analyst, result.companies),
               terms.new_to_team(state, row.team, result.companies),
+              terms.would_suspend(state, analyst, result.companies),
             )
           })
     }
@@ -83,15 +86,24 @@ spec fn is_right(state: State, deal: DealId, companies: [CompanyCode], shown: Su
     and shown.team == row.team
     and shown.new_restrictions == terms.new_to_analyst(state, shown.analyst, companies)
     and shown.new_to_team == terms.new_to_team(state, row.team, companies)
+    and shown.would_suspend == terms.would_suspend(state, shown.analyst, companies)
     and every other: DealId {
       shown.other_deals.has(other)
         == (other != deal and terms.is_restricted_by(state, shown.analyst, other, companies))
     }
 }
 
-spec fn costs_at_most(shown: Suggestion, new_restrictions: Int, new_to_team: Int) -> Bool {
+spec fn costs_at_most(
+  shown: Suggestion,
+  new_restrictions: Int,
+  new_to_team: Int,
+  would_suspend: Int,
+) -> Bool {
   shown.new_restrictions < new_restrictions
-    or (shown.new_restrictions == new_restrictions and shown.new_to_team <= new_to_team)
+    or (shown.new_restrictions == new_restrictions and shown.new_to_team < new_to_team)
+    or (shown.new_restrictions == new_restrictions
+      and shown.new_to_team == new_to_team
+      and shown.would_suspend <= would_suspend)
 }
 
 spec fn has_no_repeats(list: [Suggestion]) -> Bool {
@@ -104,7 +116,7 @@ spec fn has_no_repeats(list: [Suggestion]) -> Bool {
 spec fn is_ranked(list: [Suggestion]) -> Bool {
   has_no_repeats(list) and every j in 0..list.size {
     every i in 0..j {
-      costs_at_most(list[i], list[j].new_restrictions, list[j].new_to_team)
+      costs_at_most(list[i], list[j].new_restrictions, list[j].new_to_team, list[j].would_suspend)
     }
   }
 }
@@ -129,6 +141,7 @@ fn candidates_for(
   exposures = exposures_to(state, companies)
   analysts = state.analysts.all().to_list()
   by_team = team_costs(state, companies, exposures)
+  at_stake = Set.of(companies)
 
   var candidates = List<Suggestion>()
   for done, (id, analyst) in analysts {
@@ -154,6 +167,7 @@ fn candidates_for(
         id,
         analyst,
         by_team.get(analyst.team) else companies.size,
+        blocks.at_risk(state, id, at_stake).size,
       )
     )
   }
@@ -169,10 +183,12 @@ fn suggestion(
   id: AnalystId,
   analyst: Analyst,
   new_to_team: Int,
+  would_suspend: Int,
 ) -> Suggestion {
   proved require are_right_exposures(state, companies, exposures)
   proved require state.analysts.row(id) == some(analyst),
-    new_to_team == terms.new_to_team(state, analyst.team, companies)
+    new_to_team == terms.new_to_team(state, analyst.team, companies),
+    would_suspend == terms.would_suspend(state, id, companies)
   claim result.analyst == id and is_right(state, deal, companies, result)
 
   exposure = exposures.get(id) else Exposure {}
@@ -193,6 +209,7 @@ fn suggestion(
     team: analyst.team,
     new_restrictions: count_missing(exposure.companies, companies.size),
     new_to_team,
+    would_suspend,
     other_deals,
   }
 }
@@ -204,11 +221,13 @@ fn cheapest(candidates: [Suggestion], limit: PageSize) -> List<Suggestion> {
   claim every other in candidates {
     result.has(other)
       or (result.size == limit and every shown in result {
-        costs_at_most(shown, other.new_restrictions, other.new_to_team)
+        costs_at_most(shown, other.new_restrictions, other.new_to_team, other.would_suspend)
       })
   }
 
-  candidates.sorted_by(it => (it.new_restrictions, it.new_to_team)).first_items(limit)
+  candidates
+    .sorted_by(it => (it.new_restrictions, it.new_to_team, it.would_suspend))
+    .first_items(limit)
 }
 
 // The companies that the briefing would restrict someone on, in order.

@@ -1,5 +1,5 @@
 import server/scenarios
-import ./helpers { column, Desk, hire, with_server }
+import ./helpers { column, Desk, Heron, hire, with_server }
 
 with scenarios
 
@@ -55,5 +55,30 @@ test "nobody is suggested who is already on the deal, or has left the bank" {
     _ = desk.join(deal, ann.id)
     _ = desk.carol.post("/accounts/{bo.id}/disable", "")
     expect column(desk.carol.get("/deals/{deal}/suggestions"), "suggestions", "name") == ["cy"]
+  })
+}
+
+// Each suggestion's name and its three counts.
+fn Desk.costs(self, deal: Str) -> List<Text> {
+  ranked = @carol.get("/deals/{deal}/suggestions")
+  List.filled_by(ranked.int_at("suggestions.size"), i => {
+    fields = ["name", "new_restrictions", "new_to_team", "would_suspend"]
+    fields.map(field => ranked.text_at("suggestions.{i}.{field}")).join(" ")
+  })
+}
+
+test "of those who tie, she whose briefing would suspend the fewest assignments comes first" {
+  with_server(() => {
+    Heron { desk, ann, bob, cy, deal, .. } = Heron()
+    for _ in 0..2 { _ = desk.assign(ann.id, ["BOLT"]) }
+    _ = (desk.assign(bob.id, ["ACME", "BOLT"]), desk.assign(cy.id, ["CORE"]))
+    expect desk.costs(deal) == ["cy 2 2 0", "bob 2 2 1", "ann 2 2 2"]
+
+    other = desk.open_deal()
+    sale = desk.add_fact(other, ["ACME"])
+    _ = desk.brief(other, [ann.id], [sale])
+    expect desk.costs(deal) == ["ann 1 1 2", "cy 2 1 0", "bob 2 1 1"]
+    _ = desk.brief(other, [bob.id], [sale])
+    expect desk.costs(deal) == ["bob 1 1 0", "ann 1 1 2", "cy 2 1 0"]
   })
 }

@@ -403,6 +403,24 @@ pub spec fn is_suspended(state: State, id: AssignmentId) -> Bool {
     and is_blocked(state, row.analyst, row.companies)
 }
 
+// It's an active assignment of hers, on one of these companies.
+pub spec fn is_at_risk(
+  state: State,
+  analyst: AnalystId,
+  companies: [CompanyCode],
+  id: AssignmentId,
+) -> Bool {
+  is_active(state, id)
+    and state.assignments.row(id) is some(row)
+    and row.analyst == analyst
+    and any code in row.companies { companies.has(code) }
+}
+
+pub spec fn would_suspend(state: State, analyst: AnalystId, companies: [CompanyCode]) -> Int {
+  opaque
+  state.assignments.contents().keys().filter(id => is_at_risk(state, analyst, companies, id)).size
+}
+
 // Whoever has an assignment that hasn't ended is an active analyst.
 pub spec fn has_live_assignments(state: State) -> Bool {
   every id: AssignmentId {
