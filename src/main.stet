@@ -16,6 +16,7 @@ import ./accounts
 import ./analysts
 import ./assignment_lists
 import ./assignments
+import ./availability
 import ./briefings
 import ./clearances
 import ./companies
@@ -73,6 +74,7 @@ fn add_routes(edit router: http.Router<Text>) {
   suggestions.add_routes(edit router)
   assignments.add_routes(edit router)
   assignment_lists.add_routes(edit router)
+  availability.add_routes(edit router)
   router.health("/healthz", () => true)
 }
 

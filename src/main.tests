@@ -22,6 +22,7 @@ fn run_deal(desk: Desk, analyst: Person) {
   _ = analyst.open(desk.add_document(deal, [bid]))
   _ = desk.recall(desk.add_document(deal, [bid]))
   _ = desk.issue(deal, "2027-03-01")
+  _ = desk.carol.get("/availability?company=ACME")
 }
 
 // A set-up runs several times on one server, so the companies are registered before it.
@@ -48,6 +49,7 @@ const compliance_routes: List<Text> = [
   "/analysts/*",
   "/announcements",
   "/assignments/*",
+  "/availability",
   "/briefings/*",
   "/clearances/*",
   "/companies",
