@@ -26,6 +26,7 @@ import ./documents
 import ./facts
 import ./guarantees
 import ./insider_lists
+import ./overlaps
 import ./readers
 import ./restrictions
 import ./seats
@@ -75,6 +76,7 @@ fn add_routes(edit router: http.Router<Text>) {
   assignments.add_routes(edit router)
   assignment_lists.add_routes(edit router)
   availability.add_routes(edit router)
+  overlaps.add_routes(edit router)
   router.health("/healthz", () => true)
 }
 

@@ -2,8 +2,8 @@
 // calls none of the code that it judges.
 import time { Date }
 import ./records {
-  AnalystId, AssignmentId, BriefingId, ClearanceId, CompanyCode, DealId, DocumentId, FactId,
-  InsideFact, Insider, Team,
+  AnalystId, Assignment, AssignmentId, BriefingId, ClearanceId, CompanyCode, DealId, DocumentId,
+  FactId, InsideFact, Insider, Team,
 }
 import ./release { Outlook }
 import ./state { State }
@@ -419,6 +419,23 @@ pub spec fn is_at_risk(
 pub spec fn would_suspend(state: State, analyst: AnalystId, companies: [CompanyCode]) -> Int {
   opaque
   state.assignments.contents().keys().filter(id => is_at_risk(state, analyst, companies, id)).size
+}
+
+pub spec fn is_first_heard_at(state: State, analyst: AnalystId, fact: FactId, at: Moment) -> Bool {
+  heard_at(state, analyst, fact, at) and every other: Moment {
+    if heard_at(state, analyst, fact, other) { at <= other }
+  }
+}
+
+// At that moment the assignment was running, and she held this fact about one of its companies.
+pub spec fn works_inside(state: State, work: Assignment, fact: FactId, at: Moment) -> Bool {
+  work.recorded.at <= at
+    and (if work.ended is some(ending) { at < ending.recorded.at })
+    and is_about_any(state, fact, work.companies)
+    and (any told: Moment { told <= at and heard_at(state, work.analyst, fact, told) })
+    and every cleared: Moment {
+      if is_cleared_at(state, fact, cleared) { at < cleared }
+    }
 }
 
 // Whoever has an assignment that hasn't ended is an active analyst.
