@@ -1,7 +1,8 @@
 // Runs generated histories on the server and on a plain model of the spec, and compares the two.
 // The model calls none of the server's code.
+import json
 import time { Date }
-import server/scenarios { day, kill, Reply, start, wait }
+import server/scenarios { day, kill, Reply, start, TestClient, wait }
 import ./helpers { column, Desk, hire, logged_in, Person, texts, with_server }
 
 with scenarios
@@ -51,6 +52,14 @@ type Limit = Int where 1 <= it <= 3
 type Chosen = List<Secret> where it.size <= 3
 data Query { facts: Chosen, team: Team?, limit: Limit? }
 
+type Firm = acme | bolt | core
+
+fn codes(firms: Few<Firm>) -> List<Text> { firms.list().map(it => companies[Int(it)]) }
+
+type Progress = active | suspended | ended
+data Search { who: Who?, firm: Firm?, progress: Progress? }
+data Opening { firms: Few<Firm>, team: Team?, free: Bool? }
+
 type Action =
   | brief(Few<Who>, Few<Secret>, PastDay?)
   | join(Who, Project)
@@ -66,6 +75,8 @@ type Action =
   | abandon(Project, NearDay?)
   | disable_or_enable(Who)
   | suggest(Project, Query)
+  | assign(Who, Few<Firm>)
+  | end(u8)
   | next_day
   | crash
 
@@ -77,6 +88,7 @@ type Time = (Int, Int)
 // A reading has no id, since it can't be corrected.
 data Told { who: Who, secret: Secret, at: Time, id: Text? }
 data Cleared { secret: Secret, at: Time, id: Text }
+data Work { id: Text, who: Who, companies: List<Text>, began: Time, ended: Time? = none }
 
 type Model {
   now: Time = (3, 0),
@@ -89,6 +101,7 @@ type Model {
   disabled: List<Who> = [],
   recalled: List<Paper> = [],
   opened: List<(Who, Paper, Time)> = [],
+  work: List<Work> = [],
 }
 
 fn Model.knows(self, who: Who, secret: Secret) -> Bool {
@@ -128,6 +141,35 @@ fn Model.release(self, held: [Secret]) -> (Text, Text) {
   if days.size < held.size { return ("undated", "null") }
   last = days.max() else return ("free", "null")
   ("dated", "\"{date_of(last)}\"")
+}
+
+fn Model.progress(self, work: Work) -> Progress {
+  if work.ended is not none { return :ended }
+  if @restricted_on(work.who).any(it => work.companies.has(it)) { :suspended } else { :active }
+}
+
+// The ids of the assignments that were active before, and are suspended now.
+fn Model.suspended_since(self, before: Model) -> List<Text> {
+  @work
+    .filter(it => before.progress(it) is :active and @progress(it) is :suspended)
+    .map(it => it.id)
+}
+
+// The JSON of her block on these companies.
+fn Model.block(self, who: Who, wanted: [Text]) -> Text {
+  blocked = @restricted_on(who).filter(it => wanted.has(it))
+  if blocked.is_empty() { return "null" }
+  (outlook, date) = @release(@held(who).filter(secret => wanted.any(it => secret.is_about(it))))
+  "\{\"companies\":{json.encode(blocked)},\"outlook\":\"{outlook}\",\"expected_release\":{date}}"
+}
+
+fn Model.overlap(self, work: Work, secret: Secret) -> (Time, Time?)? {
+  if not work.companies.any(it => secret.is_about(it)) { return none }
+  told = try @told.filter(it => it.who == work.who and it.secret == secret).map(it => it.at).min()
+  cleared = @cleared.filter(it => it.secret == secret).map(it => it.at).min()
+  from = if told > work.began { told } else { work.began }
+  until = [work.ended, cleared].filter_map(it => it).min()
+  if until is some(end) and not end > from { none } else { (from, until) }
 }
 
 // When she was first told it and when it was first cleared, if it's on her line for that day.
@@ -204,10 +246,14 @@ fn Model.apply(edit self, edit bank: Bank, action: Action) {
       (group, project) = (hearers.list(), drawn.first.project)
       secrets = drawn.list().filter(it => it.project == project)
       analysts = group.map(who => people[Int(who)].id)
-      id = desk.brief(deals[Int(project)], analysts, bank.ids(secrets), midnight(date))
+      reply = desk.try_brief(deals[Int(project)], analysts, bank.ids(secrets), midnight(date))
+      expect reply.status() == 201
+      (id, before) = (reply.text_at("id"), copy self)
       for who in Set.of(group) {
         for secret in Set.of(secrets) { @told.push(Told { who, secret, at: @time_of(date), id }) }
       }
+
+      expect texts(reply, "suspends") == @suspended_since(before)
     }
     :join(who, project) => {
       may_join = project.secrets().any(it => @knows(who, it))
@@ -291,8 +337,27 @@ fn Model.apply(edit self, edit bank: Bank, action: Action) {
       expect desk.carol.post("/accounts/{people[Int(who)].id}/disable", "").status() == 204
       @disabled.push(who)
       @on_deal.retain(seat => seat.0 != who)
+      for edit work in @work {
+        if work.who == who and work.ended is none { work.ended = @now }
+      }
     }
     :suggest(project, query) => @check_suggestions(bank, project, query)
+    :assign(who, firms) => {
+      reply = desk.try_assign(people[Int(who)].id, codes(firms))
+      if @disabled.has(who) or @block(who, codes(firms)) != "null" {
+        expect reply.status() == 409
+        expect reply.text_at("error") == if @disabled.has(who) { "disabled" } else { "restricted" }
+        return
+      }
+
+      expect reply.status() == 201
+      @work.push(Work { id: reply.text_at("id"), who, companies: codes(firms), began: @now })
+    }
+    :end(pick) => {
+      edit work = @work.get(Int(pick) % max(@work.size, 1)) else return
+      expect desk.end(work.id).status() == if work.ended is none { 200 } else { 409 }
+      if work.ended is none { work.ended = @now }
+    }
     :next_day => {
       wait(day)
       @now.0 += 1
@@ -332,6 +397,81 @@ fn Model.check_documents(self, bank: Bank, who: Who) {
   shown = bank.people[Int(who)].client.get("/me/documents")
   expect column(shown, "items", "id")
     == Paper.all.filter(it => @may_open(who, it)).map(it => bank.documents[Int(it)])
+}
+
+// Follows a list's pages of one item each, and returns those that have one.
+fn pages(client: TestClient, path: Str) -> List<Reply> {
+  var found = List<Reply>(), from = ""
+  loop {
+    page = client.get("{path}&limit=1&from={from}")
+    if page.int_at("items.size") == 1 { found.push(page) }
+    if page.json_at("next") == "null" { return found }
+    from = page.text_at("next")
+  }
+}
+
+fn Model.check_work(self, shown: [Reply], expected: [Work]) {
+  expect shown.map(it => it.text_at("items.0.id")) == expected.map(it => it.id)
+  for i, work in expected {
+    expect shown[i].text_at("items.0.status") == @progress(work).name
+    expect shown[i].json_at("items.0.block")
+      == if work.ended is none { @block(work.who, work.companies) } else { "null" }
+  }
+}
+
+fn Model.check_own_work(self, bank: Bank, who: Who) {
+  shown = pages(bank.people[Int(who)].client, "/me/assignments?")
+  @check_work(shown, @work.filter(it => it.who == who and it.ended is none))
+}
+
+fn Model.check_search(self, bank: Bank, search: Search) {
+  var fields = List<Text>(), expected = copy @work
+  if search.who is some(who) {
+    fields.push("analyst={bank.people[Int(who)].id}")
+    expected.retain(it => it.who == who)
+  }
+
+  if search.firm is some(firm) {
+    fields.push("company={companies[Int(firm)]}")
+    expected.retain(it => it.companies.has(companies[Int(firm)]))
+  }
+
+  if search.progress is some(progress) {
+    fields.push("status={progress.name}")
+    expected.retain(it => @progress(it) == progress)
+  }
+
+  @check_work(pages(bank.desk.carol, "/assignments?{fields.join("&")}"), expected)
+}
+
+fn Model.check_availability(self, bank: Bank, opening: Opening) {
+  wanted = codes(opening.firms)
+  var fields = wanted.map(code => "company={code}")
+  if opening.team is some(team) { fields.push("team={team.name}") }
+  if opening.free is some(free) { fields.push("free={free}") }
+  shown = pages(bank.desk.carol, "/availability?{fields.join("&")}")
+  expected = Who.all.filter(who => {
+    not @disabled.has(who)
+      and (opening.team is none or opening.team == who.team)
+      and (opening.free is none or opening.free == (@block(who, wanted) == "null"))
+  })
+
+  expect shown.map(it => it.text_at("items.0.analyst"))
+    == expected.map(it => bank.people[Int(it)].id)
+  for i, who in expected {
+    expect shown[i].text_at("items.0.team") == who.team.name
+    expect shown[i].json_at("items.0.block") == @block(who, wanted)
+  }
+}
+
+fn Model.check_overlaps(self, bank: Bank, work: Work) {
+  shown = pages(bank.desk.carol, "/assignments/{work.id}/overlaps?")
+  expected = Secret.all.filter_map(it => (bank.facts[Int(it)], try @overlap(work, it)))
+  expect shown.map(it => it.text_at("items.0.fact")) == expected.map(it => it.0)
+  for i, (_, (from, until)) in expected {
+    expect @time_in(shown[i], "items.0.from") == from
+      and @time_in(shown[i], "items.0.until") == until
+  }
 }
 
 // This asks for one reader at a time, so that it goes through the pages too.
@@ -380,12 +520,13 @@ fn Model.team_count(self, team: Team) -> Int {
   companies_of(members.flat_map(who => @held(who))).size
 }
 
-// Briefs her in a copy of the model, and counts what that added for her and for her team.
-fn Model.cost(self, who: Who, secrets: [Secret]) -> (Int, Int) {
+// Briefs her in a copy of the model, and counts what that added for her and for her team, and
+// what it suspended.
+fn Model.cost(self, who: Who, secrets: [Secret]) -> (Int, Int, Int) {
   var briefed = copy self
   for secret in secrets { briefed.told.push(Told { who, secret, at: @now, id: none }) }
   own = briefed.restricted_on(who).size - @restricted_on(who).size
-  (own, briefed.team_count(who.team) - @team_count(who.team))
+  (own, briefed.team_count(who.team) - @team_count(who.team), briefed.suspended_since(self).size)
 }
 
 fn Model.check_suggestions(self, bank: Bank, project: Project, query: Query) {
@@ -407,7 +548,8 @@ fn Model.check_suggestions(self, bank: Bank, project: Project, query: Query) {
   expect column(shown, "suggestions", "name") == ranked.map(who => Text(who.name))
   for i, who in ranked {
     own = shown.int_at("suggestions.{i}.new_restrictions")
-    expect (own, shown.int_at("suggestions.{i}.new_to_team")) == @cost(who, secrets)
+    suspended = shown.int_at("suggestions.{i}.would_suspend")
+    expect (own, shown.int_at("suggestions.{i}.new_to_team"), suspended) == @cost(who, secrets)
 
     related = @held(who).filter(secret => at_stake.any(company => secret.is_about(company)))
     others =
@@ -429,6 +571,7 @@ test "the server agrees with a plain model" (actions: Actions, last_query: Query
       }
     }
 
+    model.check_search(bank, Search { who: none, firm: none, progress: none })
     for paper in Paper.all { model.check_readers(bank, paper) }
     for project in Project.all {
       for date in 0..=model.now.0 { model.check_list(bank, project, date) }
@@ -516,5 +659,42 @@ test "a document's readers are just those who have opened it, each at her first 
     }
 
     for paper in Paper.all { model.check_readers(bank, paper) }
+  })
+}
+
+type Workload = List<(Who, Few<Firm>)> where 1 <= it.size <= 6
+type Days = List<(Action, Action, Search, Opening)> where 1 <= it.size <= 8
+
+// Histories of any actions seldom give out much work before the first briefing.
+test "assignments follow her restrictions, wherever they're shown" (
+  workload: Workload,
+  briefings: Briefings,
+  days: Days,
+) {
+  set_time_limit(5m)
+  with_server(() => {
+    var bank = open_bank(), model = Model {}
+    for (who, firms) in workload { model.step(edit bank, :assign(who, firms)) }
+    for i, (first, second, search, opening) in days {
+      model.step(edit bank, first)
+      if briefings.get(i) is some((hearers, secrets, date)) {
+        model.check_suggestions(bank, secrets.first.project, Query {
+          facts: secrets.list(),
+          team: none,
+          limit: none,
+        })
+
+        model.step(edit bank, :brief(hearers, secrets, date))
+      }
+
+      model.step(edit bank, second)
+      model.check_search(bank, search)
+      model.check_availability(bank, opening)
+    }
+
+    for work in model.work { model.check_overlaps(bank, work) }
+    for who in Who.all {
+      if not model.disabled.has(who) { model.check_own_work(bank, who) }
+    }
   })
 }
