@@ -29,6 +29,7 @@
 - The code from an invitation or a reset works once, within a week. It ends early if its account is reset or disabled, or the officer who made it is disabled. A reset then gives a new one.
 - A fact's words and companies never change. To mend one, record the right fact, record a backdated briefing on it, and declare the wrong one stale. Its documents still name only the wrong one, so recall them first.
 - A document's readers come in the order that the analysts were added.
+- Analysts who were added within one millisecond come in a fixed order, which needn't be the one that they were added in.
 - No briefing is refused for a conflict with another deal. Each suggestion names her other deals, for compliance to weigh.
 - A correction may lift a restriction, but can't undo her having opened a document. It leaves her on the deal, so she can be a member who is free and on no insider list.
 - A correction can't be taken back. Record the briefing or the announcement again instead.

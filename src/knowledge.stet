@@ -23,17 +23,17 @@ pub fn told_at(
 pub fn facts_told(state: State, analyst: AnalystId) -> Set<FactId> {
   claim every fact: FactId { result.has(fact) == terms.was_told(state, analyst, fact) }
 
-  briefings = state.briefings.all_with_key(it => it.analyst, analyst).to_list()
   var told = Set<FactId>()
-  for done, (id, briefing) in briefings {
+  for row in state.briefings.all_with_key(it => it.analyst, analyst) {
     invariant every fact in told { terms.was_told(state, analyst, fact) }
-    invariant every i in 0..done {
+    invariant every id: BriefingId {
       every fact: FactId {
-        if terms.tells(state, briefings[i].0, analyst, fact) { told.has(fact) }
+        if terms.tells(state, id, analyst, fact) { told.has(fact) or _rest.rows_left().has(id) }
       }
     }
 
-    here = told_at(state, id, briefing, analyst)
+    id = row.key()
+    here = row.read(briefing => told_at(state, id, briefing, analyst))
     prove every fact: FactId { here.has(fact) == terms.tells(state, id, analyst, fact) }
     told.extend(here)
   }
@@ -102,10 +102,12 @@ pub fn status_of(state: State, fact: FactId) -> Status {
 pub fn is_confidential(state: State, fact: FactId) -> Bool {
   claim result == not terms.is_cleared(state, fact)
 
-  state.clearances
-    .all_with_key(it => it.fact, fact)
-    .keys()
-    .all(id => state.withdrawals.has((id, fact)))
+  // A fact may have any number of clearances, so this stops at the first that stands.
+  for row in state.clearances.all_with_key(it => it.fact, fact) {
+    if not state.withdrawals.has((row.key(), fact)) { return false }
+  }
+
+  true
 }
 
 // The facts that she was told and that are still confidential.
