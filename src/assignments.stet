@@ -90,6 +90,21 @@ fn show(_: Staff<Text>, request: Request, assignment: AssignmentId) -> Assignmen
 data NewAssignment is Json { analyst: AnalystId, title: Name, companies: CompanyCodes }
 
 fn save(edit state: State, id: AssignmentId, new: NewAssignment, now: Stamp) -> Response {
+  claim state.differs_only_in_assignments(old state)
+  claim state.assignments.differs_only_at((old state).assignments, id)
+  claim if terms.may_assign(old state, new.analyst, new.companies) {
+    succeeds
+      and result.status == 201
+      and state.assignments.row(id) == some(Assignment {
+        analyst: new.analyst,
+        title: new.title,
+        companies: new.companies,
+        recorded: now,
+      })
+  } else {
+    state.assignments.row(id) == (old state).assignments.row(id) and (fails or result.status == 409)
+  }
+
   NewAssignment { analyst, title, companies } = new
   today = time.date(now.at)
   person = state.analysts.get(analyst) else fail unknown_analyst()
@@ -149,16 +164,28 @@ fn end(
 }
 
 pub fn end_all(edit state: State, analyst: AnalystId, ending: Ending) {
+  claim state.differs_only_in_assignments(old state)
   claim every id: AssignmentId {
-    state.assignments.row(id)
-      == if terms.is_open(old state, analyst, id) {
-        (old state).assignments.row(id).map(was => Assignment { ..was, ended: ending })
-      } else {
-        (old state).assignments.row(id)
-      }
+    if terms.is_open(old state, analyst, id) {
+      (old state).assignments.row(id) is some(was)
+        and state.assignments.row(id) == some(Assignment { ..was, ended: ending })
+    } else {
+      state.assignments.row(id) == (old state).assignments.row(id)
+    }
   }
 
-  for id in state.assignments.all_with_key(it => it.open, analyst).keys() {
+  ids = state.open_assignments(analyst).map(row => row.0)
+  prove every id: AssignmentId { ids.has(id) == terms.is_open(state, analyst, id) }
+  for done, id in ids {
+    invariant every other: AssignmentId {
+      if ids[..done].has(other) {
+        (old state).assignments.row(other) is some(was)
+          and state.assignments.row(other) == some(Assignment { ..was, ended: ending })
+      } else {
+        state.assignments.row(other) == (old state).assignments.row(other)
+      }
+    }
+
     _ = state.assignments.update(id, it => it.end(ending))
   }
 }

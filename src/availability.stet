@@ -5,7 +5,7 @@ import server/http { Request, Staff }
 import server/verbs { Verbs }
 import ./blocks { Block, block_on, is_right_block }
 import ./companies { check_registered }
-import ./exposure { are_right_exposures, Exposures, exposures_to }
+import ./exposure { are_right_exposures, count_missing, Exposure, Exposures, exposures_to }
 import ./listing { Listing, Paging }
 import ./records { Analyst, AnalystId, CompanyCodes, Team }
 import ./state { database, State }
@@ -41,7 +41,8 @@ fn candidate(
   }
 
   if not analyst.is_active or (wanted.team is some(team) and analyst.team != team) { return none }
-  is_free = not exposures.has(id)
+  exposure = exposures.get(id) else Exposure {}
+  is_free = count_missing(exposure.companies, wanted.company.size) == wanted.company.size
   if wanted.free is some(free) and free != is_free { return none }
   block = if is_free { none } else { block_on(state, id, wanted.company, today) }
   Candidate { analyst: id, name: analyst.name, team: analyst.team, block }

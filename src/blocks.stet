@@ -2,7 +2,7 @@
 import json { Json }
 import time { Date }
 import ./knowledge
-import ./records { AnalystId, Assignment, AssignmentId, CompanyCode }
+import ./records { AnalystId, Assignment, AssignmentId, CompanyCode, FactId }
 import ./release { Outlook }
 import ./restrictions
 import ./state { State }
@@ -40,19 +40,41 @@ pub fn block_on(
 ) -> Block? {
   claim is_right_block(state, analyst, companies, today, result)
 
-  wanted = Set.of(companies)
-  held = knowledge.facts_held(state, analyst).filter(id => {
-    knowledge.stored_fact(state, id).companies.any(code => wanted.has(code))
-  })
-
+  held = facts_held_on(state, analyst, companies)
+  prove held.is_empty() == not terms.is_blocked(state, analyst, companies)
   if held.is_empty() { return none }
+
   restricted = knowledge.companies_of(state, held)
+  prove every code in companies {
+    restricted.has(code) == terms.is_restricted(state, analyst, code)
+  }
+
   end = restrictions.release_from(state, held, today)
   Block {
-    companies: wanted.keys().filter(code => restricted.has(code)).sorted(),
+    companies: sorted_among(companies, restricted),
     outlook: end.outlook(),
     expected_release: end.date(),
   }
+}
+
+// Those of the companies that are in `kept`, once each.
+fn sorted_among(companies: [CompanyCode], kept: Set<CompanyCode>) -> List<CompanyCode> {
+  claim every code: CompanyCode { result.has(code) == (companies.has(code) and kept.has(code)) }
+  claim result.strictly_sorted((x, y) => x < y)
+
+  Set.of(companies).keys().filter(code => kept.has(code)).sorted()
+}
+
+fn facts_held_on(state: State, analyst: AnalystId, companies: List<CompanyCode>) -> List<FactId> {
+  claim restrictions.are_held(state, analyst, companies, result)
+
+  knowledge.facts_held(state, analyst).filter(id => is_about_any(state, id, companies))
+}
+
+fn is_about_any(state: State, fact: FactId, companies: [CompanyCode]) -> Bool {
+  claim result == terms.is_about_any(state, fact, companies)
+
+  knowledge.stored_fact(state, fact).companies.any(code => companies.has(code))
 }
 
 // The ids of those assignments that her restrictions leave her free to do, in the same order.
@@ -61,28 +83,70 @@ pub fn unblocked(
   analyst: AnalystId,
   rows: [(AssignmentId, Assignment)],
 ) -> List<AssignmentId> {
+  claim every id: AssignmentId {
+    result.has(id) == any row in rows {
+      row.0 == id and not terms.is_blocked(state, analyst, row.1.companies)
+    }
+  }
+
+  claim if rows.all_distinct(row => row.0) { result.all_distinct(id => id) }
+
   if rows.is_empty() { return [] }
   restricted = knowledge.companies_of(state, knowledge.facts_held(state, analyst))
+  prove every code: CompanyCode {
+    restricted.has(code) == terms.is_restricted(state, analyst, code)
+  }
+
   rows.filter(row => not row.1.companies.any(code => restricted.has(code))).map(row => row.0)
 }
 
 // Her active assignments that would be suspended if she were restricted on these companies too.
 pub fn at_risk(state: State, analyst: AnalystId, at_stake: Set<CompanyCode>) -> List<AssignmentId> {
   claim every id: AssignmentId {
-    result.has(id)
-      == (terms.is_active(state, id)
-        and state.assignments.row(id) is some(row)
-        and row.analyst == analyst
-        and any code in row.companies { at_stake.has(code) })
+    result.has(id) == terms.is_at_risk(state, analyst, at_stake.keys(), id)
   }
 
+  claim result.all_distinct(id => id)
+
+  open = state.open_assignments(analyst)
+  unblocked(state, analyst, open.filter(row => row.1.companies.any(code => at_stake.has(code))))
+}
+
+pub fn count_at_risk(state: State, analyst: AnalystId, at_stake: Set<CompanyCode>) -> Int {
   claim every companies: List<CompanyCode> {
     if every code: CompanyCode { companies.has(code) == at_stake.has(code) } {
-      result.size == terms.would_suspend(state, analyst, companies)
+      result == terms.would_suspend(state, analyst, companies)
     }
   }
 
-  rows =
-    state.open_assignments(analyst).filter(row => row.1.companies.any(code => at_stake.has(code)))
-  unblocked(state, analyst, rows)
+  found = at_risk(state, analyst, at_stake)
+  prove every companies: List<CompanyCode> {
+    if every code: CompanyCode { companies.has(code) == at_stake.has(code) } {
+      found.size == terms.would_suspend(state, analyst, companies)
+    }
+  } by {
+    counts_each_once(state, analyst, companies, found)
+  }
+
+  found.size
+}
+
+proof fn counts_each_once(
+  state: State,
+  analyst: AnalystId,
+  companies: [CompanyCode],
+  found: [AssignmentId],
+) {
+  require found.all_distinct(id => id)
+  require every id: AssignmentId {
+    found.has(id) == terms.is_at_risk(state, analyst, companies, id)
+  }
+
+  claim found.size == terms.would_suspend(state, analyst, companies)
+
+  all = state.assignments.contents()
+    .keys()
+    .filter(id => terms.is_at_risk(state, analyst, companies, id))
+  pigeonhole(found, id => id, all)
+  pigeonhole(all, id => id, found)
 }

@@ -10,7 +10,8 @@ import ./facts
 import ./knowledge
 import ./listing { Listing, Paging }
 import ./records {
-  AnalystIds, AssignmentId, Briefing, BriefingId, DealId, DocumentId, FactIds, Stamp,
+  AnalystId, AnalystIds, AssignmentId, CompanyCode, FactId, Briefing, BriefingId, DealId,
+  DocumentId, FactIds, Stamp,
 }
 import ./state { database, event_time, stamp, State }
 import ./terms
@@ -61,10 +62,58 @@ fn save(edit state: State, id: BriefingId, briefing: Briefing) -> List<Assignmen
 
   confidential = briefing.facts.filter(fact => knowledge.is_confidential(state, fact))
   at_stake = knowledge.companies_of(state, confidential)
-  suspended =
-    Set.of(briefing.analysts).keys().flat_map(analyst => blocks.at_risk(state, analyst, at_stake))
+  suspended = all_at_risk(state, briefing.analysts, at_stake)
   state.briefings.insert(id, briefing)
-  suspended.sorted_by(work => Str(work))
+  spec is_valid = terms.is_valid(old state)
+  prove if is_valid {
+    every analyst: AnalystId {
+      every fact: FactId {
+        terms.holds(state, analyst, fact)
+          == (terms.holds(old state, analyst, fact)
+            or (briefing.analysts.has(analyst) and confidential.has(fact)))
+      }
+    }
+  }
+
+  prove if is_valid {
+    every analyst: AnalystId {
+      every code: CompanyCode {
+        terms.is_restricted(state, analyst, code)
+          == (terms.is_restricted(old state, analyst, code)
+            or (briefing.analysts.has(analyst) and at_stake.has(code)))
+      }
+    }
+  }
+
+  suspended
+}
+
+fn all_at_risk(
+  state: State,
+  analysts: [AnalystId],
+  at_stake: Set<CompanyCode>,
+) -> List<AssignmentId> {
+  claim every id: AssignmentId {
+    result.has(id)
+      == (state.assignments.row(id) is some(row)
+        and analysts.has(row.analyst)
+        and terms.is_at_risk(state, row.analyst, at_stake.keys(), id))
+  }
+
+  var found = List<AssignmentId>()
+  named = Set.of(analysts).keys()
+  for done, analyst in named {
+    invariant every id: AssignmentId {
+      found.has(id)
+        == (state.assignments.row(id) is some(row)
+          and named[..done].has(row.analyst)
+          and terms.is_at_risk(state, row.analyst, at_stake.keys(), id))
+    }
+
+    found.append(blocks.at_risk(state, analyst, at_stake))
+  }
+
+  found.sorted_by(id => Str(id))
 }
 
 // A briefing may be recorded late, so it isn't refused because the deal has ended or an analyst has

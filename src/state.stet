@@ -170,12 +170,28 @@ pub spec fn State.differs_only_in_seats(self, before: State) -> Bool {
   identical(self, State { ..before, seats: @seats })
 }
 
+pub spec fn State.differs_only_in_assignments(self, before: State) -> Bool {
+  identical(self, State { ..before, assignments: @assignments })
+}
+
 pub spec fn State.differs_only_in_briefings_and_openings(self, before: State) -> Bool {
   identical(self, State { ..before, briefings: @briefings, openings: @openings })
 }
 
 // Those of her assignments that haven't ended, oldest first.
 pub fn State.open_assignments(self, analyst: AnalystId) -> List<(AssignmentId, Assignment)> {
+  claim result.all_distinct(row => row.0)
+  claim result.is_empty() == every id: AssignmentId { not terms.is_open(self, analyst, id) }
+  claim every row in result {
+    @assignments.row(row.0) == some(row.1) and terms.is_open(self, analyst, row.0)
+  }
+
+  claim every id: AssignmentId {
+    if terms.is_open(self, analyst, id) {
+      any row in result { row.0 == id }
+    }
+  }
+
   @assignments.all_with_key(it => it.open, analyst).to_list()
 }
 

@@ -167,7 +167,7 @@ fn candidates_for(
         id,
         analyst,
         by_team.get(analyst.team) else companies.size,
-        blocks.at_risk(state, id, at_stake).size,
+        blocks.count_at_risk(state, id, at_stake),
       )
     )
   }

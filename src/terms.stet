@@ -391,6 +391,13 @@ pub spec fn is_open(state: State, analyst: AnalystId, id: AssignmentId) -> Bool 
   state.assignments.row(id) is some(row) and row.analyst == analyst and row.ended is none
 }
 
+pub spec fn may_assign(state: State, analyst: AnalystId, companies: [CompanyCode]) -> Bool {
+  state.analysts.row(analyst)?.is_active == true
+    and (every code in companies { state.companies.row(code) is not none })
+    and not is_blocked(state, analyst, companies)
+    and state.assignments.rows_with(it => it.open, analyst).size() < 50
+}
+
 pub spec fn is_active(state: State, id: AssignmentId) -> Bool {
   state.assignments.row(id) is some(row)
     and row.ended is none
