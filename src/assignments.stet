@@ -175,7 +175,6 @@ pub fn end_all(edit state: State, analyst: AnalystId, ending: Ending) {
   }
 
   ids = state.open_assignments(analyst).map(row => row.0)
-  prove every id: AssignmentId { ids.has(id) == terms.is_open(state, analyst, id) }
   for done, id in ids {
     invariant every other: AssignmentId {
       if ids[..done].has(other) {

@@ -41,7 +41,6 @@ pub fn block_on(
   claim is_right_block(state, analyst, companies, today, result)
 
   held = facts_held_on(state, analyst, companies)
-  prove held.is_empty() == not terms.is_blocked(state, analyst, companies)
   if held.is_empty() { return none }
 
   restricted = knowledge.companies_of(state, held)

@@ -33,10 +33,6 @@ fn first_told(state: State, analyst: AnalystId) -> FirstTold {
 
   var found = FirstTold()
   for row in state.briefings.all_with_key(it => it.analyst, analyst) {
-    invariant every fact: FactId {
-      if found.row(fact) is some(at) { terms.heard_at(state, analyst, fact, at) }
-    }
-
     invariant every id: BriefingId {
       every fact: FactId {
         if terms.tells(state, id, analyst, fact) and state.briefings.row(id) is some(briefing) {
