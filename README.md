@@ -2,7 +2,7 @@
 
 A bank service that records which confidential facts each analyst has been told, and lifts the resulting restrictions only as those facts become public or stale.
 
-Compliance staff record a deal's **facts**, the **briefings** that pass them on, and the **announcements** and **stale declarations** that clear them. From those the service works out each analyst's restrictions and expected release date, issues dated insider lists, and suggests whom to brief next. NOTES.md has its rules, and the question that's still open.
+Compliance staff record a deal's **facts**, the **briefings** that pass them on, and the **announcements** and **stale declarations** that clear them. From those the service works out each analyst's restrictions and expected release date, issues dated insider lists, and suggests whom to brief next. It also records her other work, as **assignments**, which are suspended while she's restricted on their companies. NOTES.md has its rules, and the question that's still open.
 
 ## Running it
 
@@ -45,6 +45,7 @@ Bodies are JSON, and `?` marks an optional field. A date is `2027-03-01`, and a 
 | An analyst | |
 |-|-|
 | `GET /me/restrictions` | Her companies, and when she can expect to be released |
+| `GET /me/assignments` | Her own that haven't ended |
 | `GET /me/documents` | Those of deals that she's on, if she was briefed on every fact in them and they aren't recalled |
 | `POST /documents/:id/open` | Its contents. She joins its readers, and facts that she reads for the first time are recorded as a briefing |
 
@@ -52,13 +53,13 @@ Bodies are JSON, and `?` marks an optional field. A date is `2027-03-01`, and a 
 |-|-|
 | `POST /analysts` `{login, name, team}`, `POST /officers` `{login}` | Adds a person, and returns the `code` to hand them |
 | `GET /analysts`, `PUT /analysts/:id` `{name, team}`, `GET /accounts` | People. A record's `recorded.by` is an account's id |
-| `POST /accounts/:id/reset`, `/disable`, `/enable` | A reset returns a new `code`. Disabling takes an analyst off every deal, and ends the unused codes that an officer made |
+| `POST /accounts/:id/reset`, `/disable`, `/enable` | A reset returns a new `code`. Disabling takes an analyst off every deal and ends her assignments, or ends the unused codes that an officer made |
 | `POST`, `GET /companies` `{code, name}` | A code is in capitals, such as a ticker |
 | `POST`, `GET /deals` `{name}` | |
 | `POST /deals/:id/abandon` `{reason, expected_stale_on?}` | Takes everyone off it, and replaces its facts' forecasts. It releases nobody |
 | `POST`, `GET /deals/:id/facts` `{summary, companies, expected_on?}` | `expected_on` forecasts when it will be public or stale |
 | `PUT /facts/:id/forecast` `{expected_on?}` | Moves or removes that forecast |
-| `POST`, `GET /deals/:id/briefings` `{analysts, facts, at?}` | Each analyst was told each fact |
+| `POST`, `GET /deals/:id/briefings` `{analysts, facts, at?}` | Each analyst was told each fact. The reply to recording one has `suspends`, the assignments that it turned from active to suspended |
 | `POST /announcements` `{facts, source, at?, confirm_date?}` | Makes those facts public |
 | `POST /stale-declarations` `{facts, reason}` | Declares those facts stale |
 | `GET /facts/:id/clearances` | The announcements and declarations that name it |
@@ -71,9 +72,16 @@ Bodies are JSON, and `?` marks an optional field. A date is `2027-03-01`, and a 
 | `GET /documents/:id/readers` | `{analyst, at}` for each analyst who has opened it, with the first time. Compliance's own reading isn't listed |
 | `POST /deals/:id/insider-lists` `{date?, reason?}` | Issues a list, for today by default |
 | `GET /deals/:id/insider-lists`, `…/:date`, `…/:date/:version` | Every version, a date's latest, or one version |
-| `GET /deals/:id/suggestions?fact=&team=&limit=` | Analysts who aren't on the deal, by fewest `new_restrictions` and then `new_to_team`. Repeat `fact`, or leave it out for all |
+| `GET /deals/:id/suggestions?fact=&team=&limit=` | Analysts who aren't on the deal, by fewest `new_restrictions`, then `new_to_team`, and then `would_suspend`, which counts her active assignments that the briefing would suspend. Repeat `fact`, or leave it out for all |
+| `POST /assignments` `{analyst, title, companies}` | Starts it now. It gets 409 if she's `disabled`, is `restricted` on one of the companies, or has `too_many_assignments` |
+| `POST /assignments/:id/end` `{reason}` | It's final, and a second gets 409 `already_ended` |
+| `GET /assignments/:id`, `GET /assignments?analyst=&company=&status=` | One, or those that match every filter given. An unknown analyst, company or status gets 400 |
+| `GET /assignments/:id/overlaps` | `{fact, from, until}` for each fact about its companies that she held while it ran, by the records as corrected. `until` is null if she holds it still and the assignment hasn't ended |
+| `GET /availability?company=&team=&free=` | `{analyst, name, team, block}` for each active analyst, with the block that an assignment on those companies would have. Give `company` 1 to 20 times. `free=true` keeps those with no block, and `free=false` the rest |
 
 **Release dates.** `outlook` is `dated` if `expected_release` has a date, which is the latest forecast of the facts that hold her. It's `overdue` if one of those forecasts has passed, or else `undated` if one is missing. It's `free` if nothing holds her.
+
+**Assignments.** One is shown as `{id, analyst, title, companies, recorded, ended, status, block}`. `ended` is null, or `{reason, by, at}` with the status `ended`. Until then it's `suspended` while she's restricted on one of its companies, and otherwise `active`. `block` is null unless it's suspended. Then it has the `companies` that suspend it, with an `outlook` and `expected_release` from just the facts that she holds on them.
 
 **An announcement's date.** It gets 409 `announced_before_told` if, by the records as corrected, an analyst was first told one of its facts later than its `at`, and that fact hadn't been cleared before she was told. The message says who and when. If the date is right, send it again with `"confirm_date": true`. A briefing is never refused for coming after an announcement, so a mistyped announcement that's recorded before the briefings isn't caught.
 
@@ -81,7 +89,7 @@ Bodies are JSON, and `?` marks an optional field. A date is `2027-03-01`, and a 
 
 **A misfiled document.** Recall it, and then record a briefing of its readers on the facts that it really reveals. Before there were lists of readers, an opening was recorded only if it showed her a fact that she hadn't read before. Other openings from then aren't listed, so an older document may have had more readers, or earlier ones, than its list shows.
 
-**Limits.** A deal has up to 200 facts, of 20 companies each. A briefing has up to 100 analysts, and a document up to 250,000 bytes. All data is held in memory as well as on disk.
+**Limits.** A deal has up to 200 facts, of 20 companies each. A briefing has up to 100 analysts, and a document up to 250,000 bytes. An analyst has up to 50 assignments that haven't ended, of 20 companies each. All data is held in memory as well as on disk.
 
 A deal's briefings have two allowances: 200,000 different pairs of an analyst and a fact, and 200,000 repeats. A pair is different the first time that a briefing names it, even if that's later corrected, and each further naming is a repeat. Readings use neither. A briefing that would exceed one is refused whole, with 409 `deal_full`. If only its repeats don't fit, its new pairs can still be sent alone.
 
@@ -89,6 +97,8 @@ A deal's briefings have two allowances: 200,000 different pairs of an analyst an
 
 - **An officer can use a code that he made.** Whoever invites or resets someone sees the code, and can choose the password first and act as that person. Disabling the officer ends only his unused codes, so reset any account that he may have taken over.
 - **Leaving a deal can fail with 507 when the store is full.** She's then still on it, and can open the documents that she has opened before. Abandoning a deal, recalling a document and disabling an account can fail in the same way, so check the reply, make room and send it again.
+- **A misspelled filter name is ignored.** `?stauts=active` lists every assignment. Only a filter's value is checked.
+- **Searching by status slows down as the bank's history grows,** and so do suggestions where many analysts have assignments on the deal's companies. Both go through all that those analysts were ever told. With 1,500 analysts and 3 million pairs of an analyst and a fact, that took about 2 s.
 
 ## What's proved, and what's tested
 
@@ -101,9 +111,11 @@ The proofs trust the store's library, that signing in finds the right account an
 - No correction is ever made to a record of reading, so a fact that she has read restricts her until it's cleared.
 - Nobody is on an abandoned deal, or on any deal while she's inactive. The only code that disables an account also makes her inactive. That she stays so until it's enabled is only tested.
 - A briefing or a document has only facts of its own deal.
+- Nobody is given an assignment on a company that she's restricted on. No assignment is removed or reopened, and nothing of one changes but that it ends, once. An inactive analyst has none that hasn't ended.
+- No assignment is given or ended along with a briefing, a clearance, a correction, a change to a fact or an insider list, so that changes no restriction and no list.
 - Each insider list is right for its deal and date, by the records as they were when it was saved. It names just those who had been told one of the deal's facts by the end of that day, while it was still confidential, and each of them once. For each such fact it gives the first time that she was told, and the first time that it was cleared if that was by the end of the day. She's shown as inside exactly when one of them hadn't been cleared by then.
 
-Some of those rest on the store having begun empty and been changed only by routes that keep these rules. Most are also checked on every write, though what a list says isn't.
+Some of those rest on the store having begun empty and been changed only by routes that keep these rules. Most are also checked on every write, though what a list says isn't, and nor is whether someone who's given an assignment is restricted.
 
 **Proved of the functions that work out each answer**
 - An analyst is shown as restricted on a company exactly when she was told a fact about it that no announcement or stale declaration has cleared, allowing for corrections. Compliance staff are shown just the facts that hold her, and she's shown none.
@@ -112,14 +124,20 @@ Some of those rest on the store having begun empty and been changed only by rout
 - Once its date is accepted, saving an announcement or a declaration fails only if it names something that isn't a fact. Otherwise it clears each fact that it names, and changes nothing about whether any other is cleared.
 - Unless its date is confirmed, recording an announcement takes nobody, and none of her facts, off any date's insider list. The check of its date only ever finds an analyst who was first told one of its facts later, while that was confidential, and gives the right time.
 - She can open a document exactly when it isn't recalled, she's on its deal and she was told every fact in it, and then she's on record as having opened it, and each of those facts as read. A document's readers are drawn from just those who are on record so. Her list of documents has none that she can't open. The only other code that reads a document's contents is compliance's own route. Once she's taken off a deal, she no longer counts as on it.
+- An assignment is saved, as it was sent, exactly when she's an active analyst with fewer than 50 open, its companies are registered and she's restricted on none of them. Disabling her ends all of hers.
+- An assignment's status and block are exactly as "Assignments" says, so it's never shown as active while she holds a fact about one of its companies, or as suspended once she doesn't. Her own list has only her own, and none that has ended.
+- A briefing's `suspends` has just the assignments that were active before it and are suspended after.
+- Everyone that availability lists is active, fits its filters and has the right block.
+- Each overlap that's listed covers just the moments at which the assignment ran while she held that fact, and there's at least one.
 - Suggestions are active analysts who aren't on the deal, from the team that was asked for, with the right companies, counts and other deals. The cheapest come first, and nobody comes twice. Someone is left out only if the list is full and nobody on it costs more.
 
 **Only tested**
 - The handlers around those functions: that they accept valid requests, save the briefing, the document or the recall that was sent, take off a deal the analyst who was named, pass on the right date, time, query and reader, and send the answer or the saved list as JSON.
 - That an announcement is accepted when that check finds nobody or its date is confirmed, and what the refusal says.
 - That abandoning a deal replaces its forecasts, that she must be briefed before she joins, whether a cleared fact is called public or stale, that her list of documents leaves none out, that the pages of a document's readers leave nobody out and give the right times, the order of an insider list and of suggestions that tie, and whether a list still matches the records or needs a new version.
-- A plain model checks much of that on generated histories, which have several facts and analysts in a record, corrections, disabled accounts, crashes and every field of a request for suggestions.
-- That no reply to an analyst or a stranger, including a refusal or a page's cursor, depends on deals, facts, briefings, clearances, corrections or documents that she has nothing to do with, or on a document that was recalled before she opened it. How long a reply takes is neither proved nor tested.
+- Which reason an assignment is refused for, the reason that it ends with, the filters of `GET /assignments`, that the pages of assignments, availability and overlaps are in order and leave nothing out, and that `suspends` is in order with no repeats.
+- A plain model checks much of that on generated histories, which have several facts and analysts in a record, corrections, assignments, disabled accounts, crashes and every field of a request for suggestions, assignments or availability.
+- That no reply to an analyst or a stranger, including a refusal or a page's cursor, depends on deals, facts, briefings, clearances, corrections, documents or assignments that she has nothing to do with, or on a document that was recalled before she opened it. How long a reply takes is neither proved nor tested.
 - A deal's two allowances, and that repeats never shut out a new pair, against models of their own.
 - When an invitation or a reset code works, against a model of its own.
-- Passwords, requests that race, crashes and disk faults, and the largest deal on the built server, with its records divided up in several ways. slow/ has the deals with the most records and the most insiders, which are run by hand.
+- Passwords, requests that race, crashes and disk faults, and the largest deal on the built server, with its records divided up in several ways. slow/ has the deals with the most records and the most insiders, and a bank with 75,000 assignments, which are run by hand.
