@@ -1,7 +1,7 @@
 # Notes
 
 ## Open questions
-- **Should a team that nobody is in get 400 from `GET /availability`?** It gets an empty list, as it does from suggestions, since teams aren't registered and the ticket names only analysts, companies and statuses. So a mistyped team looks as if nobody were free.
+- **Should an analyst be told that an assignment of hers was handed over?** The ticket shows `handed_from` on every assignment, but it names a colleague and gives a reason such as "Briefed on Heron", which rules 7 and 16 keep from her. Even that there was a handover hints at a briefing. So it's always null in `GET /me/assignments`, and only compliance staff see it.
 
 ## Rules that must always hold
 1. I'm restricted on a company for exactly as long as some fact that I was told about it is neither public nor declared stale. Leaving the deal, its being abandoned, or a date passing doesn't release me.
@@ -22,6 +22,8 @@
 16. My assignments tell me nothing about other analysts, facts or deals that my restrictions don't.
 17. No briefing is refused because of an assignment.
 18. While my account is disabled, every assignment of mine has ended.
+19. A handover happens whole or not at all, so the work is never left with nobody, or with two people.
+20. An assignment is handed over once at most, and the links between the two never change.
 
 ## Other rules
 - Dates are days in UTC.
@@ -44,6 +46,8 @@
 - Suggestions are ranked by the companies that would be new restrictions for the analyst herself, then by those that nobody on her team is restricted on, and only then by how many of her active assignments the briefing would suspend.
 - Suggestions that tie come in the order that the analysts were added. An analyst whose account is disabled doesn't count toward her team's restrictions.
 - An assignment keeps its companies as they were sent, repeats and all. A suspended one counts toward her 50.
-- Giving an assignment again under the same `idempotency-key` shows it as it is now, and not as it was then.
+- Giving an assignment or handing one over again under the same `idempotency-key` shows it as it is now, and not as it was then.
+- A handover with a malformed body, such as a blank reason, gets 400 before its assignment is looked at, as an ending does.
+- A team exists for as long as some analyst is in it, even one whose account is disabled.
 - A filter that's left blank, as in `status=`, filters nothing. Compliance staff's own list of assignments is empty.
 - For an overlap, reading a fact in a document counts as being told it. Time that the assignment spent suspended counts as time that it ran.
