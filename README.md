@@ -83,6 +83,8 @@ Bodies are JSON, and `?` marks an optional field. A date is `2027-03-01`, and a 
 
 **Assignments.** One is shown as `{id, analyst, title, companies, recorded, ended, status, block}`. `ended` is null, or `{reason, by, at}` with the status `ended`. Until then it's `suspended` while she's restricted on one of its companies, and otherwise `active`. `block` is null unless it's suspended. Then it has the `companies` that suspend it, with an `outlook` and `expected_release` from just the facts that she holds on them.
 
+**Teams.** Availability and suggestions give 400 `unknown_team` for a `team` that no analyst is in, unless they have another reason to refuse.
+
 **An announcement's date.** It gets 409 `announced_before_told` if, by the records as corrected, an analyst was first told one of its facts later than its `at`, and that fact hadn't been cleared before she was told. The message says who and when. If the date is right, send it again with `"confirm_date": true`. A briefing is never refused for coming after an announcement, so a mistyped announcement that's recorded before the briefings isn't caught.
 
 **Correcting an insider list.** Record the briefing that was missed, or correct the one that was wrong. The list then shows `"matches_records": false`. Issue it again for the same date with a `reason`, and it gets a new version beside the old one.

@@ -7,7 +7,7 @@ import server/verbs { Verbs }
 import ./accounts
 import ./listing { Listing, Paging }
 import ./records { Analyst, AnalystId, Name, Team }
-import ./state { database }
+import ./state { database, State }
 
 pub fn add_routes(edit router: http.Router<Text>) {
   router.write("POST /analysts", add)
@@ -49,4 +49,17 @@ fn update(caller: Staff<Text>, request: Request, analyst: AnalystId, new: Detail
     state.analysts.put(analyst, updated)
     http.json_of(200, view(analyst, updated))
   })
+}
+
+// Teams aren't registered, so a mistyped one is told by there being nobody in it, active or not.
+pub fn check_team(state: State, wanted: Team?) {
+  claim fails
+    == (wanted is some(team) and every id: AnalystId { state.analysts.row(id)?.team != team })
+
+  team = wanted else return
+  for row in state.analysts.all() {
+    if row.value().team == team { return }
+  }
+
+  fail error.bad_request("No analyst is in that team.", code: "unknown_team")
 }

@@ -1,5 +1,5 @@
 import server/scenarios
-import ./helpers { hire, logged_in, with_server }
+import ./helpers { Desk, hire, logged_in, with_server }
 
 with scenarios
 
@@ -24,5 +24,39 @@ test "a login that's invited but not yet used can't go to a second person" {
     expect carol.post("/analysts", ann).status() == 201
     expect carol.post("/analysts", ann).text_at("error") == "taken"
     expect carol.post("/officers", `{"login":"Ann"}`).text_at("error") == "taken"
+  })
+}
+
+test "a team that nobody is in is refused, after every other refusal" {
+  with_server(() => {
+    desk = Desk()
+    _ = hire(desk.carol, "ann", "industrials")
+    cy = hire(desk.carol, "cy", "industrials")
+    (deal, dropped) = (desk.open_deal(), desk.open_deal())
+    _ = desk.add_fact(deal, ["ACME"], "2030-03-01")
+    desk.abandon(dropped)
+    (availability, suggestions) = ("/availability?company=ACME", "/deals/{deal}/suggestions?")
+    for (path, status, code) in [
+      (availability, 400, "unknown_team"),
+      (suggestions, 400, "unknown_team"),
+      ("/availability?company=ACMEE", 400, "unknown_company"),
+      ("{suggestions}fact=nothing", 400, "unknown_fact"),
+      ("/deals/{dropped}/suggestions?", 409, "abandoned"),
+      ("/deals/nothing/suggestions?", 404, "not_found"),
+    ] {
+      refused = desk.carol.get("{path}&team=industrial")
+      expect refused.status() == status and refused.text_at("error") == code
+    }
+
+    expect desk.carol.put("/analysts/{cy.id}", `{"name":"Cy","team":"tech"}`).status() == 200
+    expect desk.carol.post("/accounts/{cy.id}/disable", "").status() == 204
+    for (path, list) in [(availability, "items"), (suggestions, "suggestions")] {
+      shown = desk.carol.get("{path}&team=tech")
+      expect shown.status() == 200 and shown.json_at(list) == "[]"
+      expect desk.carol.get("{path}&team=").int_at("{list}.size") == 1
+    }
+
+    expect desk.carol.put("/analysts/{cy.id}", `{"name":"Cy","team":"energy"}`).status() == 200
+    expect desk.carol.get("{availability}&team=tech").text_at("error") == "unknown_team"
   })
 }

@@ -3,6 +3,7 @@ import json { Json }
 import time { Date }
 import server/http { Request, Staff }
 import server/verbs { Verbs }
+import ./analysts { check_team }
 import ./blocks { Block, block_on, is_right_block }
 import ./companies { check_registered }
 import ./exposure { are_right_exposures, count_missing, Exposure, Exposures, exposures_to }
@@ -64,6 +65,7 @@ fn list(_: Staff<Text>, request: Request, wanted: Wanted, paging: Paging) -> Lis
   today = time.date(Clock.now())
   database.read(request, state => {
     check_registered(state, wanted.company)
+    check_team(state, wanted.team)
     candidates(state, wanted, paging, today)
   })
 }

@@ -7,7 +7,7 @@ import ./helpers { column, Desk, hire, logged_in, Person, texts, with_server }
 
 with scenarios
 
-type Team = tech | energy
+type Team = tech | energy | mining  // Nobody is in mining.
 
 table Who | team: Team {
   ann     | :tech
@@ -444,12 +444,21 @@ fn Model.check_search(self, bank: Bank, search: Search) {
   @check_work(pages(bank.desk.carol, "/assignments?{fields.join("&")}"), expected)
 }
 
+fn is_unknown(team: Team?) -> Bool { team is not none and not Who.all.any(it => it.team == team) }
+
+fn check_unknown_team(reply: Reply) {
+  expect reply.status() == 400 and reply.text_at("error") == "unknown_team"
+}
+
 fn Model.check_availability(self, bank: Bank, opening: Opening) {
   wanted = codes(opening.firms)
   var fields = wanted.map(code => "company={code}")
   if opening.team is some(team) { fields.push("team={team.name}") }
   if opening.free is some(free) { fields.push("free={free}") }
-  shown = pages(bank.desk.carol, "/availability?{fields.join("&")}")
+  path = "/availability?{fields.join("&")}"
+  if is_unknown(opening.team) { return check_unknown_team(bank.desk.carol.get(path)) }
+
+  shown = pages(bank.desk.carol, path)
   expected = Who.all.filter(who => {
     not @disabled.has(who)
       and (opening.team is none or opening.team == who.team)
@@ -535,6 +544,7 @@ fn Model.check_suggestions(self, bank: Bank, project: Project, query: Query) {
   if query.team is some(team) { fields.push("team={team.name}") }
   if query.limit is some(limit) { fields.push("limit={limit}") }
   shown = bank.desk.carol.get("/deals/{bank.deals[Int(project)]}/suggestions?{fields.join("&")}")
+  if is_unknown(query.team) and not @abandoned.has(project) { return check_unknown_team(shown) }
   expect shown.status() == if @abandoned.has(project) { 409 } else { 200 }
   if @abandoned.has(project) { return }
 

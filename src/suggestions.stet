@@ -2,6 +2,7 @@
 import json { Json }
 import server/http { Request, Staff }
 import server/verbs { Verbs }
+import ./analysts { check_team }
 import ./blocks
 import ./deals
 import ./exposure {
@@ -38,6 +39,7 @@ fn show(_: Staff<Text>, request: Request, deal: DealId, wanted: Wanted) -> Sugge
   database.read(request, state => {
     facts.check_in_deal(state, deal, wanted.fact)
     _ = deals.live_deal(state, deal)
+    check_team(state, wanted.team)
     suggest(state, deal, wanted)
   })
 }
