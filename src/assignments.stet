@@ -68,7 +68,8 @@ pub fn view(state: State, id: AssignmentId, today: Date) -> AssignmentView {
     }
   }
 
-  Assignment { analyst, title, companies, recorded, ended } = error.found(state.assignments.get(id))
+  Assignment { analyst, title, companies, recorded, ended, .. } =
+    error.found(state.assignments.get(id))
   block = if ended is none { block_on(state, analyst, companies, today) } else { none }
   AssignmentView {
     id,

@@ -136,7 +136,9 @@ pub data InsiderList { insiders: List<Insider>, reason: Note?, issued: Stamp }
 pub const max_open_assignments = 50
 
 pub type AssignmentId = distinct Text
-pub data Ending { reason: Note, recorded: Stamp }
+
+// `handed_to` is the assignment that continues the work, if it ended by being handed over.
+pub data Ending { reason: Note, recorded: Stamp, handed_to: AssignmentId? = none }
 
 // A piece of an analyst's other work, which began when it was recorded. Whether it's suspended
 // isn't stored, but worked out from her restrictions.
@@ -146,6 +148,7 @@ pub data Assignment {
   companies: CompanyCodes,
   recorded: Stamp,
   ended: Ending? = none,
+  handed_from: AssignmentId? = none,  // the assignment that it continues
 }
 
 pub fn Assignment.end(edit self, ending: Ending) {

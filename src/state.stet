@@ -227,6 +227,19 @@ fn are_vacant(seats: [((DealId, AnalystId), Seat)]) -> Bool {
   seats.all(((_, seat)) => seat.joined is none)
 }
 
+// This change ends `from`, and at that moment starts the same work for someone else as `to`.
+fn hands_over(before: State, after: State, from: AssignmentId, to: AssignmentId) -> Bool {
+  was = before.assignments.get(from) else return false
+  ending = after.assignments.get(from)?.ended else return false
+  next = after.assignments.get(to) else return false
+  was.ended is none
+    and not before.assignments.has(to)
+    and ending.handed_to == to
+    and next.analyst != was.analyst
+    and next
+      == Assignment { ..was, analyst: next.analyst, recorded: ending.recorded, handed_from: from }
+}
+
 pub proof fn new_state_is_valid() { claim terms.is_valid(State {}) }
 
 pub State is saved_state.Stored {
@@ -355,6 +368,18 @@ pub State is saved_state.Stored {
       tx.keeps_rule("an assignment can only be ended, and only once", work_is_kept)
     proved require kept_work_is_kept
 
+    // Each link is saved along with the other, and the rule above keeps both from changing.
+    handovers_are_whole = assignments.all_changes(before.assignments, (id, old_row, new_row) => {
+      now = new_row else return true
+      if now.ended?.handed_to is some(to) and not hands_over(before, after, id, to) { return false }
+      from = now.handed_from else return true
+      old_row is not none or hands_over(before, after, from, id)
+    })
+
+    kept_handovers_are_whole =
+      tx.keeps_rule("a handover is saved whole or not at all", handovers_are_whole)
+    proved require kept_handovers_are_whole
+
     work_is_live = assignments.all_changes(before.assignments, (_, _, row) => {
       assignment = row else return true
       assignment.ended is not none or after.is_active(assignment.analyst)
@@ -392,6 +417,7 @@ pub State is saved_state.Stored {
     if not tx.skips_proof {
       proved require if terms.has_live_seats(before) { terms.has_live_seats(after) }
       proved require if terms.has_live_assignments(before) { terms.has_live_assignments(after) }
+      proved require if terms.has_whole_handovers(before) { terms.has_whole_handovers(after) }
       proved require if terms.has_sound_corrections(before) { terms.has_sound_corrections(after) }
       proved require if terms.is_filed_by_deal(before) {
         is_filed_right and terms.is_filed_by_deal(after)

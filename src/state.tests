@@ -302,3 +302,69 @@ test "only active analysts have open assignments" {
     make_other_edit(edit state, :disable)
   }) == ""
 }
+
+fn handed_to(id: AssignmentId) -> Assignment {
+  Assignment { ..work_for("bo"), ended: records.Ending { ..ending, handed_to: id } }
+}
+
+fn handed_from(id: AssignmentId) -> Assignment { Assignment { ..work_for("ann"), handed_from: id } }
+
+type Rows = List<(AssignmentId, Assignment)>
+
+fn put_all(edit state: State, rows: Rows) {
+  for (id, row) in rows { state.assignments.put(id, row) }
+}
+
+test "a handover is saved whole or not at all" {
+  (first, next) = (handed_to("n"), handed_from("open"))
+  expect work_refusal(state => put_all(edit state, [("open", first), ("n", next)])) == ""
+
+  edits: List<Rows> = [
+    // The work would be left with nobody.
+    [("open", first)],
+    [("open", first), ("n", Assignment { ..next, ended: ending })],
+    [("open", handed_to("done"))],
+    [("open", handed_to("open"))],
+    // It would be with two people.
+    [("n", next)],
+    [("open", first), ("n", next), ("m", next)],
+    // A link is missing, or it continues nothing that was running.
+    [("open", first), ("n", work_for("ann"))],
+    [("open", Assignment { ..first, ended: ending }), ("n", next)],
+    [("n", handed_from("done"))],
+    [("m", first), ("n", handed_from("m"))],
+    // It isn't the same work, for someone else, from the same moment.
+    [("open", first), ("n", Assignment { ..next, title: "Other" })],
+    [("open", first), ("n", Assignment { ..next, companies: ["CORE"] })],
+    [("open", first), ("n", Assignment { ..next, analyst: "bo" })],
+    [("open", first), ("n", Assignment { ..next, recorded: Stamp { ..recorded, at: at + 1s } })],
+  ]
+
+  for rows in edits {
+    expect work_refusal(state => put_all(edit state, rows))
+      == "a handover is saved whole or not at all"
+  }
+}
+
+test "an assignment is handed over once at most, and its links never change" {
+  var before = sample()
+  put_all(edit before, [("a1", handed_to("a2")), ("a2", handed_from("a1"))])
+  ended = Assignment { ..handed_from("a1"), ended: ending }
+  expect refusal_from(before, compliance_role, state => state.assignments.put("a2", ended)) == ""
+
+  edits: List<Rows> = [
+    [("a1", handed_to("a3")), ("a3", handed_from("a1"))],
+    [("a1", Assignment { ..work_for("bo"), ended: ending })],
+    [("a2", work_for("ann"))],
+    [("a2", Assignment { ..ended, handed_from: none })],
+  ]
+
+  for rows in edits {
+    expect refusal_from(before, compliance_role, state => put_all(edit state, rows))
+      == "an assignment can only be ended, and only once"
+  }
+
+  expect refusal_from(before, compliance_role, state => {
+    state.assignments.insert("a3", handed_from("a1"))
+  }) == "a handover is saved whole or not at all"
+}

@@ -454,6 +454,29 @@ pub spec fn has_live_assignments(state: State) -> Bool {
   }
 }
 
+// `to` is the same work for someone else, and began just as `from` ended. Each names the other.
+pub spec fn is_handover(state: State, from: AssignmentId, to: AssignmentId) -> Bool {
+  state.assignments.row(from) is some(first)
+    and first.ended is some(ending)
+    and ending.handed_to == to
+    and state.assignments.row(to) is some(next)
+    and next.handed_from == from
+    and next.analyst != first.analyst
+    and next.title == first.title
+    and next.companies == first.companies
+    and next.recorded == ending.recorded
+}
+
+// Work that was handed over went to somebody, and didn't stay with the one who had it.
+pub spec fn has_whole_handovers(state: State) -> Bool {
+  every id: AssignmentId {
+    if state.assignments.row(id) is some(row) {
+      (if row.ended?.handed_to is some(to) { is_handover(state, id, to) })
+        and if row.handed_from is some(from) { is_handover(state, from, id) }
+    }
+  }
+}
+
 // Each briefing and each document has only facts of its own deal.
 pub spec fn is_filed_by_deal(state: State) -> Bool {
   (every id: BriefingId {
@@ -484,6 +507,7 @@ pub spec fn has_sound_corrections(state: State) -> Bool {
 pub spec fn is_valid(state: State) -> Bool {
   has_live_seats(state)
     and has_live_assignments(state)
+    and has_whole_handovers(state)
     and is_filed_by_deal(state)
     and has_sound_corrections(state)
 }
