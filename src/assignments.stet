@@ -108,6 +108,21 @@ fn save(edit state: State, id: AssignmentId, new: NewAssignment, now: Stamp) -> 
 
   NewAssignment { analyst, title, companies } = new
   today = time.date(now.at)
+  if refusal_to_give(state, analyst, companies, today) is some(refusal) { return refusal }
+  state.assignments.insert(id, Assignment { analyst, title, companies, recorded: now })
+  http.json_of(201, view(state, id, today))
+}
+
+// Unless she may be given this work, it fails, or returns a refusal that mustn't be logged.
+pub fn refusal_to_give(
+  state: State,
+  analyst: AnalystId,
+  companies: CompanyCodes,
+  today: Date,
+) -> Response? {
+  claim terms.may_assign(state, analyst, companies) == (succeeds and result is none)
+  claim if succeeds and result is some(refusal) { refusal.status == 409 }
+
   person = state.analysts.get(analyst) else fail unknown_analyst()
   check_registered(state, companies)
   if not person.is_active {
@@ -122,27 +137,40 @@ fn save(edit state: State, id: AssignmentId, new: NewAssignment, now: Stamp) -> 
     fail error.conflict("End one of her assignments first.", code: "too_many_assignments")
   }
 
-  state.assignments.insert(id, Assignment { analyst, title, companies, recorded: now })
-  http.json_of(201, view(state, id, today))
+  none
 }
 
 pub fn unknown_analyst() -> error.Error {
   error.bad_request("That isn't an analyst.", code: "unknown_analyst")
 }
 
-data Given is Json { id: AssignmentId }
-
 fn give(caller: Staff<Text>, request: Request, new: NewAssignment) -> Response {
   response = database.write(request, caller, (state, tx) => {
     save(edit state, AssignmentId(tx.new_id()), new, stamp(tx))
   })
 
-  if not (response.is_repeat and response.status == 201) { return response }
+  refreshed(caller, request, response)
+}
 
-  // The stored response says that it's active, though she may have been briefed since.
+data Given is Json { id: AssignmentId }
+
+// A retry's stored response says that the assignment is active, though she may have been briefed
+// since.
+pub fn refreshed(caller: Staff<Text>, request: Request, take response: Response) -> Response {
+  if not (response.is_repeat and response.status == 201) { return response }
   body = response.bytes()?.utf8() else panic("it was JSON")
   given = json.try_decode<Given>(body) else panic("a 201 has the id")
   http.json_of(201, show(caller, request, given.id)).as_repeat()
+}
+
+// Fails if there's no such assignment, or it has ended.
+pub fn open_assignment(state: State, id: AssignmentId) -> Assignment {
+  assignment = error.found(state.assignments.get(id))
+  if assignment.ended is not none {
+    fail error.conflict("The assignment has already ended.", code: "already_ended")
+  }
+
+  assignment
 }
 
 data NewEnding is Json { reason: Note }
@@ -154,10 +182,7 @@ fn end(
   new: NewEnding,
 ) -> Response {
   database.write(request, caller, (state, tx) => {
-    if error.found(state.assignments.get(assignment)).ended is not none {
-      fail error.conflict("The assignment has already ended.", code: "already_ended")
-    }
-
+    _ = open_assignment(state, assignment)
     ending = Ending { reason: new.reason, recorded: stamp(tx) }
     _ = state.assignments.update(assignment, it => it.end(ending))
     http.json_of(200, view(state, assignment, time.date(tx.now)))
