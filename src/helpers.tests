@@ -162,6 +162,17 @@ pub fn Desk.end(self, assignment: Str) -> Reply {
   @carol.post("/assignments/{assignment}/end", `{"reason":"Done"}`)
 }
 
+pub fn Desk.try_hand_over(self, assignment: Str, analyst: Str, reason: Str = "Busy") -> Reply {
+  body = json.object().put("analyst", analyst).put("reason", reason)
+  @carol.post("/assignments/{assignment}/handover", body.finish())
+}
+
+pub fn Desk.hand_over(self, assignment: Str, analyst: Str) -> Text {
+  reply = @try_hand_over(assignment, analyst)
+  expect reply.status() == 201
+  reply.text_at("id")
+}
+
 // Ann, Bob and Cy are on one team. The deal has f1, about ACME and BOLT, and f2, about BOLT.
 pub data Heron { desk: Desk, ann: Person, bob: Person, cy: Person, deal: Text, f1: Text, f2: Text }
 

@@ -25,6 +25,7 @@ import ./deals
 import ./documents
 import ./facts
 import ./guarantees
+import ./handovers
 import ./insider_lists
 import ./overlaps
 import ./readers
@@ -75,6 +76,7 @@ fn add_routes(edit router: http.Router<Text>) {
   suggestions.add_routes(edit router)
   assignments.add_routes(edit router)
   assignment_lists.add_routes(edit router)
+  handovers.add_routes(edit router)
   availability.add_routes(edit router)
   overlaps.add_routes(edit router)
   router.health("/healthz", () => true)

@@ -4,7 +4,7 @@ import server/access_test { Customer }
 import server/request_search
 import server/scenarios { anonymous, Reply }
 import server/two_worlds
-import ./helpers { briefing_json, Desk, hire, logged_in, Person, with_server }
+import ./helpers { briefing_json, Desk, hire, invite, logged_in, Person, with_server }
 
 with scenarios
 
@@ -13,6 +13,8 @@ fn run_deal(desk: Desk, analyst: Person) {
   deal = desk.open_deal()
   _ = desk.assign(analyst.id, ["ACME", "CORE"])
   _ = desk.end(desk.assign(analyst.id, ["BOLT"]))
+  colleague = invite(desk.carol, "colleague-{analyst.id}").text_at("id")
+  _ = desk.hand_over(desk.assign(colleague, ["BOLT"]), analyst.id)
   bid = desk.add_fact(deal, ["ACME", "BOLT"], "2027-04-01")
   (price, loan) = (desk.add_fact(deal, ["ACME"]), desk.add_fact(deal, ["CORE"]))
   _ = desk.strike(desk.brief(deal, [analyst.id], [bid, price, loan]), analyst.id, [loan])
@@ -86,6 +88,7 @@ test "nobody else can tell that Ann was brought onto a deal" {
     _ = desk.add_document(deal, [bid])
     other = desk.add_fact(deal, ["BOLT"])
     briefing = desk.brief(deal, [ann.id, bo.id], [other])
+    work = desk.assign(bo.id, ["ACME"])
     _ = worlds.secretly(owner: desk.carol, outsiders: [bo.client, anonymous()], () => {
       _ = desk.brief(deal, [ann.id], [bid])
       desk.join(deal, ann.id)
@@ -93,6 +96,7 @@ test "nobody else can tell that Ann was brought onto a deal" {
 
     for outsider in [bo.client, anonymous()] {
       _ = Desk { carol: outsider }.strike(briefing, ann.id, [other])
+      _ = Desk { carol: outsider }.try_hand_over(work, ann.id)
     }
   })
 }

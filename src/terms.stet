@@ -398,6 +398,14 @@ pub spec fn may_assign(state: State, analyst: AnalystId, companies: [CompanyCode
     and state.assignments.rows_with(it => it.open, analyst).size() < 50
 }
 
+// The assignment is someone else's and hasn't ended, and she could be given it afresh.
+pub spec fn may_hand_over(state: State, id: AssignmentId, analyst: AnalystId) -> Bool {
+  state.assignments.row(id) is some(row)
+    and row.ended is none
+    and row.analyst != analyst
+    and may_assign(state, analyst, row.companies)
+}
+
 pub spec fn is_active(state: State, id: AssignmentId) -> Bool {
   state.assignments.row(id) is some(row)
     and row.ended is none
