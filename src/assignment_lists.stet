@@ -3,7 +3,9 @@ import time { Date }
 import server/http { Request, SignedIn, Staff }
 import server/store
 import server/verbs { Verbs }
-import ./assignments { AssignmentView, is_right, Status, unknown_analyst, view }
+import ./assignments {
+  AssignmentView, has_right_links, is_right, own_view, Status, unknown_analyst, view,
+}
 import ./blocks
 import ./companies { check_registered }
 import ./listing { Listing, Paging }
@@ -18,7 +20,9 @@ pub fn add_routes(edit router: http.Router<Text>) {
 
 fn views(state: State, page: store.Page<AssignmentId>, today: Date) -> Listing<AssignmentView> {
   claim if succeeds {
-    every shown in result.items { page.items.has(shown.id) and is_right(state, today, shown) }
+    every shown in result.items {
+      page.items.has(shown.id) and is_right(state, today, shown) and has_right_links(state, shown)
+    }
   }
 
   Listing { items: page.items.map(id => view(state, id, today)), next: page.next }
@@ -99,8 +103,14 @@ fn own_assignments(
     }
   }
 
+  // She isn't told who had one before her, or why it was handed over.
+  claim if succeeds {
+    every shown in result.items { shown.handed_from is none and shown.handed_to is none }
+  }
+
   rows = state.assignments.all_with_key(it => it.open, analyst)
-  views(state, rows.page(paging.from, paging.limit, (id, _) => id), today)
+  page = rows.page(paging.from, paging.limit, (id, _) => id)
+  Listing { items: page.items.map(id => own_view(state, id, today)), next: page.next }
 }
 
 fn list_own(caller: SignedIn<Text>, request: Request, paging: Paging) -> Listing<AssignmentView> {

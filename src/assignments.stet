@@ -25,6 +25,9 @@ pub type Status = active | suspended | ended
 
 pub data EndingView is Json { reason: Text, recorded: format.Flat<Stamp> }
 
+// The assignment that another continues, whose that was, and why it was handed over.
+pub data Origin is Json { assignment: AssignmentId, analyst: AnalystId, reason: Text }
+
 pub data AssignmentView {
   id: AssignmentId,
   analyst: AnalystId,
@@ -34,6 +37,8 @@ pub data AssignmentView {
   ended: EndingView?,
   status: Status,
   block: Block?,
+  handed_from: Origin? = none,
+  handed_to: AssignmentId? = none,
 }
 
 pub AssignmentView is Json { writes_null = true }
@@ -56,9 +61,24 @@ pub spec fn is_right(state: State, today: Date, shown: AssignmentView) -> Bool {
     }
 }
 
-pub fn view(state: State, id: AssignmentId, today: Date) -> AssignmentView {
+pub spec fn has_right_links(state: State, shown: AssignmentView) -> Bool {
+  state.assignments.row(shown.id) is some(row)
+    and shown.handed_to == row.ended?.handed_to
+    and shown.handed_from?.assignment == row.handed_from
+    and if shown.handed_from is some(origin) {
+      state.assignments.row(origin.assignment) is some(earlier)
+        and origin.analyst == earlier.analyst
+        and earlier.ended is some(ending)
+        and origin.reason == ending.reason
+    }
+}
+
+// What its analyst is shown. A handover would tell her about a colleague, and its reason may name a
+// deal, so this looks as if she had been given it afresh.
+pub fn own_view(state: State, id: AssignmentId, today: Date) -> AssignmentView {
   claim fails == (state.assignments.row(id) is none)
   claim if succeeds { result.id == id and is_right(state, today, result) }
+  claim if succeeds { result.handed_from is none and result.handed_to is none }
 
   // She's never shown as working on a company while she holds a fact about it.
   claim if succeeds and result.status is :active {
@@ -81,6 +101,35 @@ pub fn view(state: State, id: AssignmentId, today: Date) -> AssignmentView {
     status: if ended is not none { :ended } else if block is none { :active } else { :suspended },
     block,
   }
+}
+
+// What compliance staff are shown.
+pub fn view(state: State, id: AssignmentId, today: Date) -> AssignmentView {
+  claim fails == (state.assignments.row(id) is none)
+  claim if succeeds {
+    result.id == id and is_right(state, today, result) and has_right_links(state, result)
+  }
+
+  // She's never shown as working on a company while she holds a fact about it.
+  claim if succeeds and result.status is :active {
+    every fact: FactId {
+      not (terms.holds(state, result.analyst, fact)
+        and terms.is_about_any(state, fact, result.companies))
+    }
+  }
+
+  row = error.found(state.assignments.get(id))
+  AssignmentView {
+    ..own_view(state, id, today),
+    handed_from: row.handed_from.map(from => origin(state, from)),
+    handed_to: row.ended?.handed_to,
+  }
+}
+
+fn origin(state: State, id: AssignmentId) -> Origin {
+  row = state.assignments.get(id) else panic("no assignment is ever removed")
+  ending = row.ended else panic("a handover ends the earlier assignment")
+  Origin { assignment: id, analyst: row.analyst, reason: ending.reason }
 }
 
 fn show(_: Staff<Text>, request: Request, assignment: AssignmentId) -> AssignmentView {

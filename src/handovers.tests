@@ -1,6 +1,7 @@
+import json
 import tasks
 import server/scenarios { kill, Reply, start, wait }
-import ./helpers { column, Desk, Heron, hire, texts, with_server }
+import ./helpers { column, Desk, Heron, hire, origin_json, texts, with_server }
 
 with scenarios
 
@@ -22,6 +23,11 @@ fn Desk.on_acme(self, status: Str = "") -> List<Text> {
   column(@carol.get("/assignments?company=ACME&status={status}"), "items", "id")
 }
 
+// The JSON of its `handed_from`, and of its `handed_to`.
+fn links(shown: Reply, path: Str = "") -> (Text, Text) {
+  (shown.json_at("{path}handed_from"), shown.json_at("{path}handed_to"))
+}
+
 fn refusal(reply: Reply) -> (Int, Text) { (reply.status(), reply.text_at("error")) }
 
 test "a suspended assignment ends just as the same work starts for a colleague" {
@@ -35,9 +41,11 @@ test "a suspended assignment ends just as the same work starts for a colleague" 
     expect second.status() == 201 and second.text_at("status") == "active"
     expect second.text_at("analyst") == bob.id and second.text_at("title") == "Sector note"
     expect second.json_at("companies") == `["CORE","ACME"]`
+    expect links(second) == (origin_json(a1, ann.id, "Briefed on Heron"), "null")
 
     first = desk.show(a1)
     expect first.text_at("status") == "ended" and first.text_at("analyst") == ann.id
+    expect links(first) == ("null", json.quote(a2))
     expect first.text_at("ended.reason") == "Briefed on Heron"
     expect first.text_at("ended.at") == second.text_at("recorded.at")
     expect first.text_at("ended.at") != first.text_at("recorded.at")
@@ -60,6 +68,10 @@ test "work can be handed back, but each assignment is handed over only once" {
     a2 = desk.hand_over(a1, bob.id)
     a3 = desk.hand_over(a2, ann.id)
     expect desk.on_acme() == [a1, a2, a3] and desk.on_acme("active") == [a3]
+    listed = desk.carol.get("/assignments?company=ACME")
+    expect links(listed, "items.0.") == ("null", json.quote(a2))
+    expect links(listed, "items.1.") == (origin_json(a1, ann.id, "Busy"), json.quote(a3))
+    expect links(listed, "items.2.") == (origin_json(a2, bob.id, "Busy"), "null")
 
     for analyst in [cy.id, ann.id, "nobody"] {
       expect refusal(desk.try_hand_over(a1, analyst)) == (409, "already_ended")
@@ -92,7 +104,7 @@ test "a handover is refused for the first reason that applies, and changes nothi
 
     expect Desk { carol: ann.client }.try_hand_over(a1, di.id).status() == 403
     expect desk.show(a1).body == before.body and before.text_at("status") == "active"
-    expect desk.on_acme() == [a1]
+    expect desk.on_acme() == [a1] and links(before) == ("null", "null")
 
     // Given afresh, it would be refused as `restricted`.
     _ = desk.brief(deal, [ann.id], [f1])
@@ -117,7 +129,7 @@ test "each of the two has its own overlaps" {
 
 test "of two handovers at once, just one happens" {
   with_server(() => {
-    (Heron { desk, bob, cy, .. }, a1) = set_up()
+    (Heron { desk, ann, bob, cy, .. }, a1) = set_up()
     people = [bob.id, cy.id]
     replies = tasks.map_index(2, i => desk.try_hand_over(a1, people[i]))
     [won, lost] = replies.sorted_by(it => it.status()) else panic("there are two")
@@ -129,6 +141,7 @@ test "of two handovers at once, just one happens" {
     _ = desk.carol.post("/accounts/{won.text_at("analyst")}/disable", "")
     second = desk.show(a2)
     expect second.text_at("ended.reason") == "Account disabled"
+    expect links(second) == (origin_json(a1, ann.id, "Busy"), "null")
     expect desk.show(a1).body == first.body and desk.on_acme("ended") == [a1, a2]
   })
 }
@@ -144,5 +157,16 @@ test "a retry doesn't show the new assignment as active once he has been briefed
     again = retrier.try_hand_over(a1, bob.id)
     expect again.status() == 201 and again.text_at("id") == first.text_at("id")
     expect again.text_at("status") == "suspended"
+  })
+}
+
+test "he isn't told whose it was, or why it was handed over" {
+  with_server(() => {
+    (Heron { desk, ann, bob, .. }, a1) = set_up()
+    a2 = desk.try_hand_over(a1, bob.id, "Briefed on Heron").text_at("id")
+    own = bob.client.get("/me/assignments")
+    expect column(own, "items", "id") == [a2] and links(own, "items.0.") == ("null", "null")
+    expect not own.contains(a1) and not own.contains(ann.id) and not own.contains("Heron")
+    expect ann.client.get("/me/assignments").json_at("items") == "[]"
   })
 }

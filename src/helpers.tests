@@ -193,6 +193,10 @@ pub fn dated_block(companies: List<Text>, date: Str) -> Text {
     .finish()
 }
 
+pub fn origin_json(assignment: Str, analyst: Str, reason: Str) -> Text {
+  json.object().put("assignment", assignment).put("analyst", analyst).put("reason", reason).finish()
+}
+
 // Returns one field of each item of the list at `path`.
 pub fn column(reply: Reply, path: Str, field: Str) -> List<Text> {
   List.filled_by(reply.int_at("{path}.size"), i => reply.text_at("{path}.{i}.{field}"))

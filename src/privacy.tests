@@ -14,6 +14,7 @@ data Scene {
   desk: Desk,
   ann: Person,
   bo: Person,
+  cy: Person,
   heron: Text,
   otter: Text,
   shared: Text,
@@ -23,17 +24,18 @@ data Scene {
   joint_briefing: Text,
   announcement: Text,
   price_memo: Text,
+  anns_work: Text,
 }
 
 fn set_up() -> Scene {
   desk = Desk()
-  (ann, bo) = (hire(desk.carol, "ann"), hire(desk.carol, "bo"))
+  (ann, bo, cy) = (hire(desk.carol, "ann"), hire(desk.carol, "bo"), hire(desk.carol, "cy"))
   (heron, otter) = (desk.open_deal(), desk.open_deal())
   shared = desk.add_fact(heron, ["ACME"], "2027-04-01")
   (price, loan) = (desk.add_fact(heron, ["ACME", "BOLT"]), desk.add_fact(heron, ["ACME"]))
   bid = desk.add_fact(otter, ["ACME", "CORE"], "2027-06-01")
   _ = (desk.assign(bo.id, ["ACME", "BOLT"]), desk.assign(bo.id, ["BOLT", "CORE"]))
-  _ = desk.assign(ann.id, ["ACME", "CORE"])
+  anns_work = desk.assign(ann.id, ["ACME", "CORE"])
   joint_briefing = desk.brief(heron, [ann.id, bo.id], [shared])
   _ = desk.brief(heron, [ann.id], [price, loan])
   for person in [ann, bo] { expect desk.join(heron, person.id).status() == 204 }
@@ -44,6 +46,7 @@ fn set_up() -> Scene {
     desk,
     ann,
     bo,
+    cy,
     heron,
     otter,
     shared,
@@ -53,6 +56,7 @@ fn set_up() -> Scene {
     joint_briefing,
     announcement,
     price_memo,
+    anns_work,
   }
 }
 
@@ -92,6 +96,7 @@ fn Scene.make(self, secret: Secret) -> Reply {
     :recalls => @desk.recall(@desk.add_document(@heron, [@shared]))
     :assignments => {
       expect @desk.end(@desk.assign(@ann.id, ["CORE"])).status() == 200
+      _ = @desk.hand_over(@desk.assign(@ann.id, ["CORE"]), @cy.id)
       @desk.try_assign(@ann.id, ["CORE"])
     }
   }
@@ -123,6 +128,32 @@ test "an analyst can't tell what was recorded about others" {
     _ = bo.open(if secret is :documents | :recalls { made.text_at("id") } else { scene.price_memo })
     for outsider in outsiders {
       _ = Desk { carol: outsider }.strike(scene.joint_briefing, ann.id, [scene.shared])
+      _ = Desk { carol: outsider }.try_hand_over(scene.anns_work, bo.id)
+    }
+  })
+}
+
+test "he can't tell work that was handed over from work that he was given afresh" {
+  two_worlds.run(with_server, worlds => {
+    desk = Desk()
+    (ann, bo) = (hire(desk.carol, "ann"), hire(desk.carol, "bo"))
+    deal = desk.open_deal()
+    bid = desk.add_fact(deal, ["ACME"])
+    work = desk.assign(ann.id, ["ACME"])
+    briefing = desk.brief(deal, [ann.id], [bid])
+    outsiders = [bo.client, anonymous()]
+    made = worlds.secretly_either(
+      owner: desk.carol,
+      outsiders,
+      first: () => desk.try_hand_over(work, bo.id, "Briefed on Heron"),
+      second: () => desk.try_assign(bo.id, ["ACME"]),
+    )
+
+    expect made.status() == 201
+    for outsider in outsiders {
+      _ = Desk { carol: outsider }.strike(briefing, ann.id, [bid])
+      _ = Desk { carol: outsider }.try_hand_over(work, bo.id)
+      _ = Desk { carol: outsider }.end(work)
     }
   })
 }
