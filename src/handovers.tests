@@ -170,3 +170,23 @@ test "he isn't told whose it was, or why it was handed over" {
     expect ann.client.get("/me/assignments").json_at("items") == "[]"
   })
 }
+
+// This runs many times, each with a crash, a power loss or a disk fault at a different point.
+test "whatever fails, the work is with just one person, and an acknowledged handover is kept" {
+  with_server(() => {
+    (Heron { desk, ann, bob, cy, .. }, a1) = set_up()
+    people = [bob.id, cy.id]
+    replies = simulate(() => tasks.map_index(2, i => desk.try_hand_over(a1, people[i])))
+    [active] = desk.on_acme("active") else panic("just one assignment should be active")
+    for reply in replies {
+      if reply.end is :status(201) { expect reply.text_at("id") == active }
+    }
+
+    if active == a1 {
+      expect desk.on_acme() == [a1] and links(desk.show(a1)) == ("null", "null")
+    } else {
+      expect desk.on_acme() == [a1, active] and links(desk.show(a1)) == ("null", json.quote(active))
+      expect links(desk.show(active)) == (origin_json(a1, ann.id, "Busy"), "null")
+    }
+  })
+}

@@ -3,7 +3,7 @@
 import json
 import time { Date }
 import server/scenarios { day, kill, Reply, start, TestClient, wait }
-import ./helpers { column, Desk, hire, logged_in, Person, texts, with_server }
+import ./helpers { column, Desk, hire, logged_in, origin_json, Person, texts, with_server }
 
 with scenarios
 
@@ -77,6 +77,7 @@ type Action =
   | suggest(Project, Query)
   | assign(Who, Few<Firm>)
   | end(u8)
+  | hand_over(u8, Who)
   | next_day
   | crash
 
@@ -88,7 +89,17 @@ type Time = (Int, Int)
 // A reading has no id, since it can't be corrected.
 data Told { who: Who, secret: Secret, at: Time, id: Text? }
 data Cleared { secret: Secret, at: Time, id: Text }
-data Work { id: Text, who: Who, companies: List<Text>, began: Time, ended: Time? = none }
+
+// `handed_from` and `handed_to` are the JSON that compliance staff are shown.
+data Work {
+  id: Text,
+  who: Who,
+  companies: List<Text>,
+  began: Time,
+  ended: Time? = none,
+  handed_from: Text = "null",
+  handed_to: Text = "null",
+}
 
 type Model {
   now: Time = (3, 0),
@@ -161,6 +172,17 @@ fn Model.block(self, who: Who, wanted: [Text]) -> Text {
   if blocked.is_empty() { return "null" }
   (outlook, date) = @release(@held(who).filter(secret => wanted.any(it => secret.is_about(it))))
   "\{\"companies\":{json.encode(blocked)},\"outlook\":\"{outlook}\",\"expected_release\":{date}}"
+}
+
+fn Model.refusal_to_give(self, who: Who, wanted: [Text]) -> Text? {
+  if @disabled.has(who) { return "disabled" }
+  if @block(who, wanted) != "null" { "restricted" } else { none }
+}
+
+fn Model.refusal_to_hand_over(self, work: Work, who: Who) -> Text? {
+  if work.ended is not none { return "already_ended" }
+  if work.who == who { return "same_analyst" }
+  @refusal_to_give(who, work.companies)
 }
 
 fn Model.overlap(self, work: Work, secret: Secret) -> (Time, Time?)? {
@@ -344,9 +366,8 @@ fn Model.apply(edit self, edit bank: Bank, action: Action) {
     :suggest(project, query) => @check_suggestions(bank, project, query)
     :assign(who, firms) => {
       reply = desk.try_assign(people[Int(who)].id, codes(firms))
-      if @disabled.has(who) or @block(who, codes(firms)) != "null" {
-        expect reply.status() == 409
-        expect reply.text_at("error") == if @disabled.has(who) { "disabled" } else { "restricted" }
+      if @refusal_to_give(who, codes(firms)) is some(code) {
+        expect reply.status() == 409 and reply.text_at("error") == code
         return
       }
 
@@ -357,6 +378,22 @@ fn Model.apply(edit self, edit bank: Bank, action: Action) {
       edit work = @work.get(Int(pick) % max(@work.size, 1)) else return
       expect desk.end(work.id).status() == if work.ended is none { 200 } else { 409 }
       if work.ended is none { work.ended = @now }
+    }
+    :hand_over(pick, who) => {
+      at = Int(pick) % max(@work.size, 1)
+      work = @work.get(at) else return
+      reason = "Step {@now.1}"
+      reply = desk.try_hand_over(work.id, people[Int(who)].id, reason)
+      if @refusal_to_hand_over(work, who) is some(code) {
+        expect reply.status() == 409 and reply.text_at("error") == code
+        return
+      }
+
+      expect reply.status() == 201
+      id = reply.text_at("id")
+      handed_from = origin_json(work.id, people[Int(work.who)].id, reason)
+      @work[at] = Work { ..work, ended: @now, handed_to: json.quote(id) }
+      @work.push(Work { id, who, companies: work.companies, began: @now, handed_from })
     }
     :next_day => {
       wait(day)
@@ -416,12 +453,15 @@ fn Model.check_work(self, shown: [Reply], expected: [Work]) {
     expect shown[i].text_at("items.0.status") == @progress(work).name
     expect shown[i].json_at("items.0.block")
       == if work.ended is none { @block(work.who, work.companies) } else { "null" }
+    expect shown[i].json_at("items.0.handed_from") == work.handed_from
+    expect shown[i].json_at("items.0.handed_to") == work.handed_to
   }
 }
 
 fn Model.check_own_work(self, bank: Bank, who: Who) {
   shown = pages(bank.people[Int(who)].client, "/me/assignments?")
-  @check_work(shown, @work.filter(it => it.who == who and it.ended is none))
+  own = @work.filter(it => it.who == who and it.ended is none)
+  @check_work(shown, own.map(it => Work { ..it, handed_from: "null" }))
 }
 
 fn Model.check_search(self, bank: Bank, search: Search) {
@@ -702,6 +742,27 @@ test "assignments follow her restrictions, wherever they're shown" (
       model.check_availability(bank, opening)
     }
 
+    for work in model.work { model.check_overlaps(bank, work) }
+    for who in Who.all {
+      if not model.disabled.has(who) { model.check_own_work(bank, who) }
+    }
+  })
+}
+
+type Handovers = List<(Action, u8, Who)> where 1 <= it.size <= 10
+
+// Histories of any actions seldom hand the same work on twice.
+test "work can be followed from hand to hand" (workload: Workload, handovers: Handovers) {
+  set_time_limit(5m)
+  with_server(() => {
+    var bank = open_bank(), model = Model {}
+    for (who, firms) in workload { model.step(edit bank, :assign(who, firms)) }
+    for (action, pick, who) in handovers {
+      model.step(edit bank, action)
+      model.step(edit bank, :hand_over(pick, who))
+    }
+
+    model.check_search(bank, Search { who: none, firm: none, progress: none })
     for work in model.work { model.check_overlaps(bank, work) }
     for who in Who.all {
       if not model.disabled.has(who) { model.check_own_work(bank, who) }
