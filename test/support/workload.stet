@@ -1,4 +1,5 @@
-// Gives assignments to 1,500 analysts on the built server, and briefs 200 of them.
+// Gives assignments to 1,500 analysts on the built server, briefs 200 of them, and hands over
+// the work of 100.
 import json
 import tasks
 import web
@@ -11,7 +12,8 @@ const staff_count = 1500
 pub const most_assignments = 50
 
 data Briefed is json.Json { suspends: List<Text> }
-data Item is json.Json { id: Text = "", analyst: Text }
+data Origin is json.Json { assignment: Text }
+data Item is json.Json { id: Text = "", analyst: Text, handed_from: Origin? = none }
 data Page is json.Json { items: List<Item>, next: Text? }
 data Suggestion is json.Json { would_suspend: Int }
 data Suggestions is json.Json { suggestions: List<Suggestion> }
@@ -39,6 +41,12 @@ fn assign_all(api: web.Client, analysts: [Text], count: Size) {
 fn suspended_by(api: web.Client, deal: Str, analysts: [Text], facts: [Text]) -> List<Text> {
   body = json.object().put("analysts", analysts).put("facts", facts)
   api.post_json<Briefed>("/deals/{deal}/briefings", body.finish()).suspends
+}
+
+// Hands them all to the analyst, with the longest reason.
+fn hand_over_all(api: web.Client, assignments: [Text], analyst: Str) {
+  body = json.object().put("analyst", analyst).put("reason", "a".repeat(2000)).finish()
+  for id in assignments { _ = api.post_json<Made>("/assignments/{id}/handover", body) }
 }
 
 // Those who are briefed get as many as they may have, and the rest get `others_have` each.
@@ -85,5 +93,18 @@ pub fn run(others_have: Size) {
     "the largest briefing",
     () => suspended_by(api, deal.id, analysts[100..200], deal.facts).size == 5000,
   )
+
+  var newcomers = List<Text>()
+  for number in 0..100 { newcomers.push(add_analyst(api, staff_count + number).id) }
+  timed("handing over 5,000 and finding them", () => {
+    _ = tasks.map_index(100, i => {
+      hand_over_all(api, suspended[i * most_assignments..(i + 1) * most_assignments], newcomers[i])
+    })
+
+    found =
+      all_pages(from => api.get_json<Page>("/assignments?status=active&limit=200&from={from}"))
+    found.filter_map(it => it.handed_from?.assignment).sorted() == suspended
+  })
+
   stop(server)
 }
