@@ -1,0 +1,2 @@
+
+3131251504 8259 15 2 5518
