@@ -2,7 +2,7 @@
 
 A bank service that records which confidential facts each analyst has been told, and lifts the resulting restrictions only as those facts become public or stale.
 
-Compliance staff record a deal's **facts**, the **briefings** that pass them on, and the **announcements** and **stale declarations** that clear them. From those the service works out each analyst's restrictions and expected release date, issues dated insider lists, and suggests whom to brief next. It also records her other work, as **assignments**, which are suspended while she's restricted on their companies. NOTES.md has its rules, and the question that's still open.
+Compliance staff record a deal's **facts**, the **briefings** that pass them on, and the **announcements** and **stale declarations** that clear them. From those the service works out each analyst's restrictions and expected release date, issues dated insider lists, and suggests whom to brief next. It also records her other work, as **assignments**, which are suspended while she's restricted on their companies, and can be handed over to a colleague. NOTES.md has its rules, and the question that's still open.
 
 ## Running it
 
@@ -45,7 +45,7 @@ Bodies are JSON, and `?` marks an optional field. A date is `2027-03-01`, and a 
 | An analyst | |
 |-|-|
 | `GET /me/restrictions` | Her companies, and when she can expect to be released |
-| `GET /me/assignments` | Her own that haven't ended |
+| `GET /me/assignments` | Her own that haven't ended. `handed_from` is always null here, since it would tell her about a colleague, and perhaps a deal |
 | `GET /me/documents` | Those of deals that she's on, if she was briefed on every fact in them and they aren't recalled |
 | `POST /documents/:id/open` | Its contents. She joins its readers, and facts that she reads for the first time are recorded as a briefing |
 
@@ -75,13 +75,14 @@ Bodies are JSON, and `?` marks an optional field. A date is `2027-03-01`, and a 
 | `GET /deals/:id/suggestions?fact=&team=&limit=` | Analysts who aren't on the deal, by fewest `new_restrictions`, then `new_to_team`, and then `would_suspend`, which counts her active assignments that the briefing would suspend. Repeat `fact`, or leave it out for all |
 | `POST /assignments` `{analyst, title, companies}` | Starts it now. It gets 409 if she's `disabled`, is `restricted` on one of the companies, or has `too_many_assignments` |
 | `POST /assignments/:id/end` `{reason}` | It's final, and a second gets 409 `already_ended` |
+| `POST /assignments/:id/handover` `{analyst, reason}` | Ends it with that reason, and at the same moment starts one for that analyst with the same title and companies, which is the reply. It gets 409 `already_ended`, then 409 `same_analyst`, and then whatever giving it afresh would get |
 | `GET /assignments/:id`, `GET /assignments?analyst=&company=&status=` | One, or those that match every filter given. An unknown analyst, company or status gets 400 |
 | `GET /assignments/:id/overlaps` | `{fact, from, until}` for each fact about its companies that she held while it ran, by the records as corrected. `until` is null if she holds it still and the assignment hasn't ended |
 | `GET /availability?company=&team=&free=` | `{analyst, name, team, block}` for each active analyst, with the block that an assignment on those companies would have. Give `company` 1 to 20 times. `free=true` keeps those with no block, and `free=false` the rest |
 
 **Release dates.** `outlook` is `dated` if `expected_release` has a date, which is the latest forecast of the facts that hold her. It's `overdue` if one of those forecasts has passed, or else `undated` if one is missing. It's `free` if nothing holds her.
 
-**Assignments.** One is shown as `{id, analyst, title, companies, recorded, ended, status, block}`. `ended` is null, or `{reason, by, at}` with the status `ended`. Until then it's `suspended` while she's restricted on one of its companies, and otherwise `active`. `block` is null unless it's suspended. Then it has the `companies` that suspend it, with an `outlook` and `expected_release` from just the facts that she holds on them.
+**Assignments.** One is shown as `{id, analyst, title, companies, recorded, ended, status, block, handed_from, handed_to}`. `ended` is null, or `{reason, by, at}` with the status `ended`. Until then it's `suspended` while she's restricted on one of its companies, and otherwise `active`. `block` is null unless it's suspended. Then it has the `companies` that suspend it, with an `outlook` and `expected_release` from just the facts that she holds on them. `handed_from` is null, or `{assignment, analyst, reason}`: the assignment that it continues, whose that was, and why it was handed over. `handed_to` is null, or the id of the one that continues it. Each of the two has its own overlaps.
 
 **Teams.** Availability and suggestions give 400 `unknown_team` for a `team` that no analyst is in, unless they have another reason to refuse.
 
@@ -114,7 +115,8 @@ The proofs trust the store's library, that signing in finds the right account an
 - Nobody is on an abandoned deal, or on any deal while she's inactive. The only code that disables an account also makes her inactive. That she stays so until it's enabled is only tested.
 - A briefing or a document has only facts of its own deal.
 - Nobody is given an assignment on a company that she's restricted on. No assignment is removed or reopened, and nothing of one changes but that it ends, once. An inactive analyst has none that hasn't ended.
-- No assignment is given or ended along with a briefing, a clearance, a correction, a change to a fact or an insider list, so that changes no restriction and no list.
+- A handover is saved whole or not at all. One change ends the first assignment and starts exactly one other, for someone else, with the same title and companies and at the same moment. Each names the other and those links never change, so an assignment is handed over once at most.
+- No assignment is given, ended or handed over along with a briefing, a clearance, a correction, a change to a fact or an insider list, so that changes no restriction and no list.
 - Each insider list is right for its deal and date, by the records as they were when it was saved. It names just those who had been told one of the deal's facts by the end of that day, while it was still confidential, and each of them once. For each such fact it gives the first time that she was told, and the first time that it was cleared if that was by the end of the day. She's shown as inside exactly when one of them hadn't been cleared by then.
 
 Some of those rest on the store having begun empty and been changed only by routes that keep these rules. Most are also checked on every write, though what a list says isn't, and nor is whether someone who's given an assignment is restricted.
@@ -127,8 +129,11 @@ Some of those rest on the store having begun empty and been changed only by rout
 - Unless its date is confirmed, recording an announcement takes nobody, and none of her facts, off any date's insider list. The check of its date only ever finds an analyst who was first told one of its facts later, while that was confidential, and gives the right time.
 - She can open a document exactly when it isn't recalled, she's on its deal and she was told every fact in it, and then she's on record as having opened it, and each of those facts as read. A document's readers are drawn from just those who are on record so. Her list of documents has none that she can't open. The only other code that reads a document's contents is compliance's own route. Once she's taken off a deal, she no longer counts as on it.
 - An assignment is saved, as it was sent, exactly when she's an active analyst with fewer than 50 open, its companies are registered and she's restricted on none of them. Disabling her ends all of hers.
+- A handover is saved, with the analyst and the reason that were sent, exactly when the assignment is someone else's and hasn't ended, and she could be given it afresh. It changes no third assignment, and one that's refused changes nothing.
+- Compliance staff are shown each assignment's links as they were saved, with the earlier one's analyst and reason. An analyst's own list shows no link.
 - An assignment's status and block are exactly as "Assignments" says, so it's never shown as active while she holds a fact about one of its companies, or as suspended once she doesn't. Her own list has only her own, and none that has ended.
 - A briefing's `suspends` has just the assignments that were active before it and are suspended after.
+- The check of a `team` fails exactly when no analyst, active or not, is in it.
 - Everyone that availability lists is active, fits its filters and has the right block.
 - Each overlap that's listed covers just the moments at which the assignment ran while she held that fact, and there's at least one.
 - Suggestions are active analysts who aren't on the deal, from the team that was asked for, with the right companies, counts and other deals. The cheapest come first, and nobody comes twice. Someone is left out only if the list is full and nobody on it costs more.
@@ -137,9 +142,10 @@ Some of those rest on the store having begun empty and been changed only by rout
 - The handlers around those functions: that they accept valid requests, save the briefing, the document or the recall that was sent, take off a deal the analyst who was named, pass on the right date, time, query and reader, and send the answer or the saved list as JSON.
 - That an announcement is accepted when that check finds nobody or its date is confirmed, and what the refusal says.
 - That abandoning a deal replaces its forecasts, that she must be briefed before she joins, whether a cleared fact is called public or stale, that her list of documents leaves none out, that the pages of a document's readers leave nobody out and give the right times, the order of an insider list and of suggestions that tie, and whether a list still matches the records or needs a new version.
-- Which reason an assignment is refused for, the reason that it ends with, the filters of `GET /assignments`, that the pages of assignments, availability and overlaps are in order and leave nothing out, and that `suspends` is in order with no repeats.
-- A plain model checks much of that on generated histories, which have several facts and analysts in a record, corrections, assignments, disabled accounts, crashes and every field of a request for suggestions, assignments or availability.
-- That no reply to an analyst or a stranger, including a refusal or a page's cursor, depends on deals, facts, briefings, clearances, corrections, documents or assignments that she has nothing to do with, or on a document that was recalled before she opened it. How long a reply takes is neither proved nor tested.
+- Which reason an assignment or a handover is refused for, that availability and suggestions check their team and do so last, the reason that an assignment ends with unless it's handed over, the filters of `GET /assignments`, that the pages of assignments, availability and overlaps are in order and leave nothing out, and that `suspends` is in order with no repeats.
+- A plain model checks much of that on generated histories, which have several facts and analysts in a record, corrections, assignments, handovers, disabled accounts, crashes and every field of a request for suggestions, assignments or availability.
+- That no reply to an analyst or a stranger, including a refusal or a page's cursor, depends on deals, facts, briefings, clearances, corrections, documents or assignments that she has nothing to do with, on a document that was recalled before she opened it, or on whether her work was handed over to her or given afresh. How long a reply takes is neither proved nor tested.
 - A deal's two allowances, and that repeats never shut out a new pair, against models of their own.
 - When an invitation or a reset code works, against a model of its own.
+- That data from before there were handovers still opens.
 - Passwords, requests that race, crashes and disk faults, and the largest deal on the built server, with its records divided up in several ways. slow/ has the deals with the most records and the most insiders, and a bank with 75,000 assignments, which are run by hand.
