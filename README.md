@@ -105,44 +105,60 @@ A deal's briefings have two allowances: 200,000 different pairs of an analyst an
 
 ## What's proved, and what's tested
 
-The proofs trust the store's library, that signing in finds the right account and role, and that compliance staff name every fact that a document reveals. They use the words that src/terms.stet defines from the stored rows.
+An analyst *holds* a fact if she was told it and it hasn't been *cleared*, by an announcement or a stale declaration, allowing for corrections. Disabling her account makes her *inactive*. src/terms.stet defines such words exactly.
+
+The proofs are about the records, so they can't catch a briefing that was never recorded, a wrong date, or a document that reveals a fact that it doesn't name. They trust the store's library, and that signing in finds the right account and role. Some also assume that the store began empty, and was only ever changed under these rules.
 
 **Proved for every route,** including any that's added later
-- Only compliance staff change the records, apart from an analyst's own reading and opening of a document. Every route needs compliance staff, apart from those under "Anyone" and "An analyst" above.
-- She holds a fact until an announcement or a stale declaration names it, or a correction says that she wasn't told it. Only those three routes can save one, and each saves no fact that its request doesn't name. None can be saved along with a change to a deal, its members, an analyst or a fact, or with a recall, so leaving, abandoning, disabling, forecasting and recalling release nobody.
-- No route changes or removes an insider list, a briefing, a clearance, a correction, a document, a recall or the record of an opening, changes anything of a fact but its forecast, removes a deal or an analyst, or reopens a deal.
-- No correction is ever made to a record of reading, so a fact that she has read restricts her until it's cleared.
-- Nobody is on an abandoned deal, or on any deal while she's inactive. The only code that disables an account also makes her inactive. That she stays so until it's enabled is only tested.
+- Only compliance staff change the records, apart from the record that an analyst opened a document and read its facts. Every route needs compliance staff, apart from those under "Anyone" and "An analyst" above.
+- She holds a fact until an announcement or a stale declaration names it, or a correction says that she wasn't told it. Only those three routes can release her, and only from the facts that the request names. Leaving or abandoning a deal, disabling an account, moving a forecast and recalling a document release nobody.
+- No insider list, briefing, clearance, correction, document, recall or record of an opening is ever changed or removed. Only a fact's forecast can change. No fact, deal or analyst is removed, and no deal is reopened.
+- A record of reading can't be corrected, so a fact that she has read in a document restricts her until it's cleared.
+- Nobody is on an abandoned deal, or on any deal while she's inactive.
 - A briefing or a document has only facts of its own deal.
-- Nobody is given an assignment on a company that she's restricted on. No assignment is removed or reopened, and nothing of one changes but that it ends, once. An inactive analyst has none that hasn't ended.
-- A handover is saved whole or not at all. One change ends the first assignment and starts exactly one other, for someone else, with the same title and companies and at the same moment. Each names the other and those links never change, so an assignment is handed over once at most.
-- No assignment is given, ended or handed over along with a briefing, a clearance, a correction, a change to a fact or an insider list, so that changes no restriction and no list.
-- Each insider list is right for its deal and date, by the records as they were when it was saved. It names just those who had been told one of the deal's facts by the end of that day, while it was still confidential, and each of them once. For each such fact it gives the first time that she was told, and the first time that it was cleared if that was by the end of the day. She's shown as inside exactly when one of them hadn't been cleared by then.
+- Nobody is given an assignment on a company that she's restricted on. An assignment is never removed or reopened, and changes only by ending. All of an inactive analyst's assignments have ended.
+- A handover is saved whole or not at all. It ends the first assignment and starts exactly one other, for someone else, with the same title and companies and at the same moment. Each names the other and those links never change, so an assignment is handed over once at most.
+- Giving, ending or handing over an assignment changes no restriction and no insider list.
+- Each insider list is right for its deal and date, by the records as they were when it was issued. It names, once each, just those who were told one of the deal's facts by the end of that day, while it was still confidential. For each such fact it says when she was first told, and when it was first cleared if that was by the end of the day. She's shown as inside exactly when one of them hadn't been cleared by then.
 
-Some of those rest on the store having begun empty and been changed only by routes that keep these rules. Most are also checked on every write, though what a list says isn't, and nor is whether someone who's given an assignment is restricted.
+Most of those are also checked on every write. What a list says isn't, and nor is whether someone who's given an assignment is restricted.
 
 **Proved of the functions that work out each answer**
-- An analyst is shown as restricted on a company exactly when she was told a fact about it that no announcement or stale declaration has cleared, allowing for corrections. Compliance staff are shown just the facts that hold her, and she's shown none.
+
+These have three gaps in common:
+- That each route hands its function the right request, caller and time, and sends its answer, is only tested.
+- A retry under the same `idempotency-key` can get a stored reply, which no proof covers. So it's only tested that a retry doesn't open a document after she has left its deal, or show a suspended assignment as active.
+- Where a rule says that something succeeds, a full store or a disk fault can still stop it.
+
+The rules:
+- An analyst is shown as restricted on a company exactly when she holds a fact about it. Compliance staff are shown just the facts that hold her, and she's shown none.
 - Her outlook and release date, overall and for each company, are exactly as "Release dates" says. So she's never called free while she holds a fact, and she's given a date whenever each of her facts has a forecast that hasn't passed.
-- On a given day, her restrictions depend on nothing but which facts she holds, and their companies and forecasts. They're refused only if she isn't an analyst.
-- Once its date is accepted, saving an announcement or a declaration fails only if it names something that isn't a fact. Otherwise it clears each fact that it names, and changes nothing about whether any other is cleared.
-- Unless its date is confirmed, recording an announcement takes nobody, and none of her facts, off any date's insider list. The check of its date only ever finds an analyst who was first told one of its facts later, while that was confidential, and gives the right time.
-- She can open a document exactly when it isn't recalled, she's on its deal and she was told every fact in it, and then she's on record as having opened it, and each of those facts as read. A document's readers are drawn from just those who are on record so. Her list of documents has none that she can't open. The only other code that reads a document's contents is compliance's own route. Once she's taken off a deal, she no longer counts as on it.
-- An assignment is saved, as it was sent, exactly when she's an active analyst with fewer than 50 open, its companies are registered and she's restricted on none of them. Disabling her ends all of hers.
+- On a given day, the restrictions that she sees depend only on which facts she holds, and their companies and forecasts. Asking for them fails only if she isn't an analyst.
+- Saving an announcement or a stale declaration clears each fact that it names, and no other. That step comes after its date is checked, and fails only if it names something that isn't a fact.
+- Unless its date is confirmed, recording an announcement takes nobody, and none of her facts, off any date's insider list. That protects only the briefings recorded so far, and a date that's too early can still show her as no longer inside.
+- An analyst whom `announced_before_told` names really was first told that fact later, at the time given, while it was confidential.
+- She can open a document exactly when it isn't recalled, she's on its deal and she was told every fact in it. She's then on record as having opened it and read each of those facts. The only other way to its contents is compliance's own route. That she's sent the contents of the right document is only tested.
+- Her list of documents has none that she can't open. Everyone who's listed as a document's reader is on record as having opened it.
+- Disabling an analyst's account makes her inactive, takes her off every deal and ends all of her assignments. That she stays inactive until it's enabled is only tested.
+- An assignment is saved, as it was sent, exactly when she's an active analyst with fewer than 50 open, its companies are registered and she's restricted on none of them.
 - A handover is saved, with the analyst and the reason that were sent, exactly when the assignment is someone else's and hasn't ended, and she could be given it afresh. It changes no third assignment, and one that's refused changes nothing.
 - Compliance staff are shown each assignment's links as they were saved, with the earlier one's analyst and reason. An analyst's own list shows no link.
-- An assignment's status and block are exactly as "Assignments" says, so it's never shown as active while she holds a fact about one of its companies, or as suspended once she doesn't. Her own list has only her own, and none that has ended.
+- An assignment's status and block are exactly as "Assignments" says. So it's never shown as active while she holds a fact about one of its companies, or as suspended once she doesn't. Her own list has only her own, and none that has ended.
 - A briefing's `suspends` has just the assignments that were active before it and are suspended after.
-- The check of a `team` fails exactly when no analyst, active or not, is in it.
+- The check for `unknown_team` fails exactly when no analyst, active or not, is in that team.
 - Everyone that availability lists is active, fits its filters and has the right block.
-- Each overlap that's listed covers just the moments at which the assignment ran while she held that fact, and there's at least one.
-- Suggestions are active analysts who aren't on the deal, from the team that was asked for, with the right companies, counts and other deals. The cheapest come first, and nobody comes twice. Someone is left out only if the list is full and nobody on it costs more.
+- Each overlap that's listed really happened, and covers just the time that the assignment ran while she held that fact. That none is missing is only tested.
+- Suggestions are active analysts who aren't on the deal, from the team that was asked for, with the right companies, counts and other deals. They're ranked by those counts as "The API" says, and nobody comes twice. Someone is left out only if the list is full and she would rank ahead of nobody on it.
 
 **Only tested**
-- The handlers around those functions: that they accept valid requests, save the briefing, the document or the recall that was sent, take off a deal the analyst who was named, pass on the right date, time, query and reader, and send the answer or the saved list as JSON.
-- That an announcement is accepted when that check finds nobody or its date is confirmed, and what the refusal says.
-- That abandoning a deal replaces its forecasts, that she must be briefed before she joins, whether a cleared fact is called public or stale, that her list of documents leaves none out, that the pages of a document's readers leave nobody out and give the right times, the order of an insider list and of suggestions that tie, and whether a list still matches the records or needs a new version.
-- Which reason an assignment or a handover is refused for, that availability and suggestions check their team and do so last, the reason that an assignment ends with unless it's handed over, the filters of `GET /assignments`, that the pages of assignments, availability and overlaps are in order and leave nothing out, and that `suspends` is in order with no repeats.
+- That valid requests are accepted, and that a fact and its companies, a forecast, a briefing, a correction, a document or a recall is saved as it was sent. Every restriction rests on that.
+- That only officers' accounts count as compliance staff.
+- That leaving a deal takes off the analyst who was named, that abandoning one replaces its forecasts, and that she must be briefed before she joins.
+- That an announcement with a sound or confirmed date is accepted and saved with that date, how a refusal is worded, and whether a cleared fact is called public or stale.
+- That the right version of an insider list is sent, its order, and whether it still matches the records or needs a new version.
+- That her list of documents leaves none out, and that a document's readers are all listed, with the right times.
+- That the pages of assignments, availability and overlaps are in order and leave nothing out, the filters of `GET /assignments`, the order of suggestions that tie, and that `suspends` is in order with no repeats.
+- Which reason an assignment or a handover is refused for, the reason that an assignment ends with unless it's handed over, and that availability and suggestions check their team, and do so last.
 - A plain model checks much of that on generated histories, which have several facts and analysts in a record, corrections, assignments, handovers, disabled accounts, crashes and every field of a request for suggestions, assignments or availability.
 - That no reply to an analyst or a stranger, including a refusal or a page's cursor, depends on deals, facts, briefings, clearances, corrections, documents or assignments that she has nothing to do with, on a document that was recalled before she opened it, or on whether her work was handed over to her or given afresh. How long a reply takes is neither proved nor tested.
 - A deal's two allowances, and that repeats never shut out a new pair, against models of their own.
