@@ -24,3 +24,33 @@ I saw each of these happen, and each could hurt someone. README.md or NOTES.md a
 10. **Her release date hints at news.** Bob isn't on the deal, but sees his outlook go from `dated` to `undated` as it's abandoned.
 11. **Searches slow down with history.** With 1,000 analysts who have assignments and 16 million pairs, `?status=suspended` took 11 s and suggestions 9 s.
 12. **An analyst's own `handed_from` is always null,** though the ticket shows it on every assignment. That's the open question in NOTES.md.
+
+## 2027-01-09, of bc2f010
+
+**Two bugs found.** The first needs a very long history, and the second is slight. I tried these on the built server, where the review above hadn't looked:
+- Data from the builds of 965bfb2 and ef7432f, with corrections, readings, lists, codes, stored replies and a deal at its limit, and then going back to those builds, which refuse to start.
+- Damaged journals, after a kill and after a clean stop. A data folder that's a link, or is replaced while in use.
+- Opening a document as she leaves, or as it's recalled, abandoned or corrected. Joining a deal as it's abandoned, announcing during a briefing, and four callers with one list or one key. Each ran 100 to 400 times.
+- Sessions after a reset, a disabling and an enabling. Retried invitations, one code used by eight callers, guessed codes and passwords, and logins that differ only in case, spaces or accents.
+- Repeated JSON fields and filters, very long ids, odd methods and paths, and times around 1970 and midnight.
+- 205 lists of a full deal, the largest lists under an `idempotency-key`, a deal on 4,000 companies, 200,000 corrections, and briefings after a long history.
+
+### Bugs
+1. **A briefing is refused because its analysts have assignments, once their history is long enough.**
+   - Input: add 100 analysts, and give each one assignment on BOLT. Then 600 times, open a deal with 200 facts about ACME, brief all 100 on them in one briefing, and announce them. All of that is accepted, and the server holds about 100 MB. Now brief the 100 on one fact about BOLT, in a new deal.
+   - Right answer: 201, with the 100 assignments in `suspends`. Rule 17 in NOTES.md says that no briefing is refused because of an assignment, and the new deal has used none of its allowances. README.md warns only that searches and suggestions slow down.
+   - What it did: 422 `over_cpu` after 10 s, and the same on a retry. The analyst that I looked at was still `free`, with her assignment `active`. With the assignments ended, a briefing of the same 100 on one fact about BOLT got 201 in under 0.01 s. With them open, a briefing of just ten got 201.
+   - It grows steadily, and other writes wait meanwhile: 0.3 s after 20 such deals, 1.8 s after 100, 3.8 s after 200 and 9.3 s after 500. So the refusal took 120,000 past facts for each analyst, which the limits allow but few banks would reach.
+2. **A time that has just passed is refused as being in the future, if it has microseconds.**
+   - Input: from the server's own machine, record a briefing whose `at` is Python's `datetime.now(timezone.utc).isoformat()`, read just before the request is sent.
+   - Right answer: 201. README.md says that `at` may be earlier than now, and older times with microseconds are accepted.
+   - What it did: 400 `in_future`, "That time hasn't come yet", for 263 of 300. All 300 got 201 when they were sent 2 ms later, or had only milliseconds. So only a client that's very near the server would see it.
+
+### For the owner to decide
+I saw each of these happen. The worst come first.
+
+1. **After a crash, a journal that's cut short can start with records missing.** Record 101 facts and Ann's briefing, wait 3 s, kill the server, and cut `state.1` halfway through its records. It starts with 31 facts, and shows Ann as free. The log says only that 175 bytes were removed. After a clean stop, a cut journal is refused. README.md says nothing about copying or backing up the data.
+2. **Replacing the data folder while the server runs loses a write that got 201.** Move the folder aside and put a copy in its place. The next write got 201 and was gone after a restart. Those from 1.5 s later got 503.
+3. **A code from before 366857a outlives its officer's being disabled.** On the build of 965bfb2, Dev invites a spare officer. Upgrade and disable Dev, and the code still gives a working officer's account. NOTES.md says that it ends. That commit's message accepts this for the code's one week, but neither README.md nor NOTES.md mentions it.
+4. **Many corrected announcements stop the searches.** Take a deal of 200 facts whose 1,000 analysts were each told them all, and announce and correct all 200 again and again. After 100 rounds, a page of 200 from availability or `?status=suspended` took 1.8 s. After 1,000, both got 504.
+5. **A stranger can slow one person's login.** After 32 wrong passwords for Ann, her own login took 30 s, though it had another `x-forwarded-for`. The log says that everyone behind a proxy counts as one client unless `STET_BEHIND_PROXY` is set. README.md says to put TLS in front, and doesn't name that setting.
