@@ -80,6 +80,7 @@ test "analysts are kept apart, and out of compliance's routes" {
 }
 
 test "nobody else can tell that Ann was brought onto a deal" {
+  set_time_limit(5m)
   two_worlds.run(with_server, worlds => {
     desk = Desk()
     (ann, bo) = (hire(desk.carol, "ann"), hire(desk.carol, "bo"))

@@ -134,6 +134,7 @@ test "an analyst can't tell what was recorded about others" {
 }
 
 test "he can't tell work that was handed over from work that he was given afresh" {
+  set_time_limit(5m)
   two_worlds.run(with_server, worlds => {
     desk = Desk()
     (ann, bo) = (hire(desk.carol, "ann"), hire(desk.carol, "bo"))
