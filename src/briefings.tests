@@ -1,4 +1,4 @@
-import server/scenarios { kill, start }
+import server/scenarios { kill, start, wait }
 import ./helpers { briefing_json, Desk, Heron, hire, invite, Person, texts, with_server }
 
 with scenarios
@@ -159,5 +159,27 @@ test "a briefing is refused for its repeats exactly when they don't fit" (
         }
       }
     }
+  })
+}
+
+// Half way through a millisecond.
+fn time_with_microseconds() -> Text {
+  wait(1500us - (Clock.now() - Moment.from_ms(Clock.now().ms())))
+  "{Clock.now()}"
+}
+
+test "a time that has just passed isn't in the future" {
+  with_server(() => {
+    desk = Desk()
+    ann = hire(desk.carol, "ann")
+    deal = desk.open_deal()
+    f1 = desk.add_fact(deal, ["BOLT"])
+    expect desk.try_brief(deal, [ann.id], [f1], time_with_microseconds()).status() == 201
+    expect desk.try_announce([f1], time_with_microseconds()).status() == 201
+
+    ahead = desk.try_brief(deal, [ann.id], [f1], "{Clock.now() + 5s}")
+    expect ahead.status() == 400 and ahead.text_at("error") == "in_future"
+    earlier = "2026-12-01T23:59:59.999999Z"
+    expect desk.try_brief(deal, [ann.id], [f1], earlier).text_at("at") == earlier
   })
 }
