@@ -201,6 +201,21 @@ pub fn stamp(tx: Tx) -> Stamp { Stamp { by: tx.user_id, at: tx.now } }
 
 // When an event happened, which is now unless the request says that it was earlier.
 pub fn event_time(tx: Tx, given: Moment?) -> Moment {
+  // Whatever the clock said, of which `tx.now` has only the whole milliseconds, a time that had
+  // passed by then is accepted.
+  claim every clock: Moment {
+    if clock.ms() == tx.now.ms() and given is some(at) and at.ms() >= time.min_millis {
+      succeeds or at > clock
+    }
+  }
+
+  // Nothing is dated after it was recorded, and only a time in this millisecond is changed.
+  claim if succeeds {
+    result <= tx.now and (result == (given else tx.now) or given?.ms() == result.ms())
+  }
+
+  claim if succeeds and given is some(at) and at <= tx.now { result == at }
+
   at = given else return tx.now
   if at > tx.now {
     fail error.bad_request("That time hasn't come yet.", code: "in_future")
