@@ -27,6 +27,7 @@
 
 ## Other rules
 - Dates are days in UTC.
+- An `at` within the current millisecond is kept as that millisecond, and an earlier one as it was sent.
 - An officer can reset another person's password, and whoever makes a code can use it first. What they then open is recorded as that analyst's. No officer can reset or disable their own account.
 - The code from an invitation or a reset works once, within a week. It ends early if its account is reset or disabled, or the officer who made it is disabled. A reset then gives a new one.
 - A fact's words and companies never change. To mend one, record the right fact, record a backdated briefing on it, and declare the wrong one stale. Its documents still name only the wrong one, so recall them first.

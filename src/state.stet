@@ -217,13 +217,13 @@ pub fn event_time(tx: Tx, given: Moment?) -> Moment {
   claim if succeeds and given is some(at) and at <= tx.now { result == at }
 
   at = given else return tx.now
-  if at > tx.now {
+  if at.ms() > tx.now.ms() {
     fail error.bad_request("That time hasn't come yet.", code: "in_future")
   }
 
   // An offset can move a time to before the year 0, which RFC 3339 can't write.
   if at.ms() < time.min_millis { fail error.bad_request("That time is too early.") }
-  at
+  min(at, tx.now)
 }
 
 fn State.is_live(self, id: DealId) -> Bool {
