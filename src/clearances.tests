@@ -1,5 +1,5 @@
-import server/scenarios { checkpoint }
-import ./helpers { column, Desk, hire, Person, with_server }
+import server/scenarios { checkpoint, move_clock, Reply, wait }
+import ./helpers { column, Desk, Heron, hire, Person, with_server }
 
 with scenarios
 
@@ -146,5 +146,58 @@ test "a clearance that was corrected away excuses no date, and a reading counts 
     expect bob.open(desk.add_document(deal, [bid])).status() == 200
     expect desk.strike(bobs_briefing, bob.id, [bid]).status() == 204
     expect desk.try_announce([bid], "2027-01-05T07:00:00Z").status() == 409
+  })
+}
+
+// Ann was briefed on F1 at 09:00, Bob at 09:30, and Ann again at 09:45.
+data Morning { heron: Heron, anns: Reply, bobs: Reply }
+
+fn brief_all_morning(take heron: Heron) -> Morning {
+  Heron { desk, ann, bob, deal, f1, .. } = heron
+  anns = desk.try_brief(deal, [ann.id], [f1])
+  wait(30m)
+  bobs = desk.try_brief(deal, [bob.id], [f1])
+  wait(15m)
+  _ = desk.brief(deal, [ann.id], [f1])
+  Morning { heron, anns, bobs }
+}
+
+fn set_clock_back_to_seven() { move_clock(-2h - 45m) }
+
+test "a stale declaration keeps the day's insiders after the clock is set back" {
+  with_server(() => {
+    Morning { heron: Heron { desk, ann, bob, deal, f1, .. }, bobs, .. } = brief_all_morning(Heron())
+    set_clock_back_to_seven()
+    declared = desk.try_declare_stale([f1])
+    list = desk.issue(deal, "2027-03-01")
+    expect column(list, "insiders", "name") == ["ann", "bob"]
+    expect column(list, "insiders", "is_inside") == ["false", "false"]
+    for i in 0..2 { expect column(list, "insiders.{i}.facts", "fact") == [f1] }
+
+    expect declared.status() == 201 and declared.text_at("at") == bobs.text_at("at")
+    expect declared.text_at("recorded.at").starts_with("2027-03-01T07:00")
+    expect ann.restricted_on() == [] and bob.restricted_on() == []
+  })
+}
+
+test "a briefing that was corrected away doesn't date a stale declaration" {
+  with_server(() => {
+    Morning { heron: Heron { desk, bob, deal, f1, .. }, anns, bobs } = brief_all_morning(Heron())
+    expect desk.strike(bobs.text_at("id"), bob.id, [f1]).status() == 204
+    set_clock_back_to_seven()
+    expect desk.try_declare_stale([f1]).text_at("at") == anns.text_at("at")
+    expect column(desk.issue(deal, "2027-03-01"), "insiders", "name") == ["ann"]
+  })
+}
+
+test "a stale declaration is dated now if its fact was public first, or the clock was left alone" {
+  was_public = each(true, false)
+  with_server(() => {
+    heron = Heron()
+    if was_public { _ = heron.desk.announce([heron.f1], "2027-03-01T08:00:00Z") }
+    _ = brief_all_morning(heron)
+    if was_public { set_clock_back_to_seven() }
+    declared = heron.desk.try_declare_stale([heron.f1])
+    expect declared.text_at("at") == declared.text_at("recorded.at")
   })
 }

@@ -107,8 +107,15 @@ pub fn Desk.announce(self, facts: List<Text>, at: Text? = none) -> Text {
   @create("/announcements", json.encode(Announcement { facts, at }))
 }
 
+pub fn Desk.try_declare_stale(self, facts: List<Text>) -> Reply {
+  body = json.object().put("reason", "Old").put("facts", facts)
+  @carol.post("/stale-declarations", body.finish())
+}
+
 pub fn Desk.declare_stale(self, facts: List<Text>) -> Text {
-  @create("/stale-declarations", json.object().put("reason", "Old").put("facts", facts).finish())
+  reply = @try_declare_stale(facts)
+  expect reply.status() == 201
+  reply.text_at("id")
 }
 
 pub fn Desk.strike(self, briefing: Str, analyst: Str, facts: List<Text>) -> Reply {
