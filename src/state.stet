@@ -450,6 +450,11 @@ pub State is saved_state.Stored {
         }
       }
 
+      // Declaring a fact stale takes nobody off a list, whatever the clock says.
+      proved require if terms.is_valid(before) and terms.declares_stale(before, after) {
+        terms.keeps_insiders(before, after)
+      }
+
       // Nobody is given an assignment on a company that she's restricted on.
       proved require every id: AssignmentId {
         if before.assignments.row(id) is none and assignments.row(id) is some(given) {

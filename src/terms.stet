@@ -201,6 +201,15 @@ pub spec fn keeps_insiders(before: State, after: State) -> Bool {
   }
 }
 
+// This change adds a stale declaration.
+pub spec fn declares_stale(before: State, after: State) -> Bool {
+  any id: ClearanceId {
+    before.clearances.row(id) is none
+      and after.clearances.row(id) is some(added)
+      and added.kind is :stale_declaration
+  }
+}
+
 pub spec fn is_fact_of(state: State, fact: FactId, deal: DealId) -> Bool {
   state.facts.row(fact) is some(row) and row.deal == deal
 }
