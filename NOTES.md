@@ -24,6 +24,7 @@
 18. While my account is disabled, every assignment of mine has ended.
 19. A handover happens whole or not at all, so the work is never left with nobody, or with two people.
 20. An assignment is handed over once at most, and the links between the two never change.
+21. Declaring a fact stale takes nobody, and none of her facts, off any date's insider list.
 
 ## Other rules
 - Dates are days in UTC.
@@ -39,6 +40,7 @@
 - A briefing that would exceed an allowance is refused even if it has happened, and she's then shown as free.
 - A briefing that names an analyst or a fact twice uses up repeats, as a second briefing would.
 - An announcement may be dated before its facts were recorded. When its date is checked, reading a fact in a document counts as being told it.
+- A stale declaration is dated now, unless someone was first told one of its facts later than that, while it was confidential, as can happen if the clock is set back. It's then dated at the latest such telling, by the records as corrected, and reading a fact in a document counts. Either way it releases her at once, and `recorded.at` is what the clock said.
 - An abandoned deal can't be reopened, but can still gain facts.
 - An analyst sees her own expected release date, even where a change in it hints at news about a deal that she has left.
 - Compliance staff aren't briefed, restricted or listed as insiders.

@@ -1,5 +1,5 @@
-// Finding an insider who was told a fact after the time that an announcement gives for it. If that
-// time is a mistake, she would drop off the insider lists.
+// Finding the insiders who were told a fact after the time that a clearance would have. If that
+// time is mistyped, or the clock has been set back, they would drop off the insider lists.
 import ./knowledge
 import ./records { AnalystId, BriefingId, Clearance, ClearanceId, DealId, FactId }
 import ./state { State }
@@ -19,16 +19,52 @@ pub fn insider_told_after(state: State, facts: [FactId], at: Moment) -> FirstTel
   }
 
   for fact in facts {
-    // Nearly every announcement stops here, without looking at who was told.
-    if is_cleared_by(state, fact, at) or not is_briefed_after(state, fact, at) { continue }
-
-    cleared = knowledge.clearances_of(state, fact).map(clearance => clearance.at).min()
-    for analyst, told in first_tellings(state, fact) {
-      if at < told <= (cleared else told) { return FirstTelling { analyst, fact, at: told } }
-    }
+    if late_insiders(state, fact, at).first() is some(found) { return found }
   }
 
   none
+}
+
+// The first moment from `now` on by which every insider of these facts had been told them.
+pub fn after_every_insider(state: State, facts: [FactId], now: Moment) -> Moment {
+  claim now <= result and every fact in facts { terms.has_no_insider_after(state, fact, result) }
+  claim result == now or any fact in facts {
+    any analyst: AnalystId { terms.is_inside_from(state, analyst, fact, result) }
+  }
+
+  var latest = now
+  for fact in facts {
+    latest = late_insiders(state, fact, latest).map(told => told.at).max() else latest
+  }
+
+  latest
+}
+
+// Those who were first told the fact after `at`, while it was confidential.
+fn late_insiders(state: State, fact: FactId, at: Moment) -> List<FirstTelling> {
+  claim every found in result {
+    found.fact == fact
+      and at < found.at
+      and terms.is_inside_from(state, found.analyst, fact, found.at)
+  }
+
+  claim every later: Moment {
+    if at <= later and every found in result { found.at <= later } {
+      terms.has_no_insider_after(state, fact, later)
+    }
+  }
+
+  // Nearly every clearance stops here, without looking at who was told.
+  if is_cleared_by(state, fact, at) or not is_briefed_after(state, fact, at) { return [] }
+
+  cleared = knowledge.clearances_of(state, fact).map(clearance => clearance.at).min()
+  first_tellings(state, fact).filter_map((analyst, told) => {
+    if at < told <= (cleared else told) {
+      some(FirstTelling { analyst, fact, at: told })
+    } else {
+      none
+    }
+  })
 }
 
 fn is_cleared_by(state: State, fact: FactId, at: Moment) -> Bool {

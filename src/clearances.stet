@@ -13,8 +13,11 @@ import ./terms
 
 pub fn add_routes(edit router: http.Router<Text>) {
   // Checking a date can mean reading all of a full deal's briefings.
-  router.with(http.Options { cpu: 10s }, group => { group.write("POST /announcements", announce) })
-  router.write("POST /stale-declarations", declare_stale)
+  router.with(http.Options { cpu: 10s }, group => {
+    group.write("POST /announcements", announce)
+    group.write("POST /stale-declarations", declare_stale)
+  })
+
   router.read("GET /facts/:fact/clearances", list)
 }
 
@@ -107,23 +110,30 @@ pub fn announce(caller: Staff<Text>, request: Request, new: Announcement) -> Res
 // This is the officer's own act, so it can't be backdated.
 pub data StaleDeclaration is Json { facts: FactIds, reason: Note }
 
+fn save_declaration(edit state: State, edit tx: Tx, new: StaleDeclaration) -> Response {
+  claim if terms.is_valid(old state) { terms.keeps_insiders(old state, state) }
+
+  // This is later than now only if the clock has been set back.
+  at = backdating.after_every_insider(state, new.facts, tx.now)
+  clearance = Clearance {
+    kind: :stale_declaration,
+    facts: new.facts,
+    note: new.reason,
+    at,
+    recorded: stamp(tx),
+  }
+
+  response = save(edit state, edit tx, clearance)
+  proof backdating.nobody_drops_off(old state, state, clearance)
+  response
+}
+
 pub fn declare_stale(caller: Staff<Text>, request: Request, new: StaleDeclaration) -> Response {
   claim before State.add_clearance(_, _, saved) {
     saved.kind is :stale_declaration and saved.facts == new.facts
   }
 
-  database.write(request, caller, (state, tx) => {
-    (at, recorded) = (tx.now, stamp(tx))
-    clearance = Clearance {
-      kind: :stale_declaration,
-      facts: new.facts,
-      note: new.reason,
-      at,
-      recorded,
-    }
-
-    save(edit state, edit tx, clearance)
-  })
+  database.write(request, caller, (state, tx) => save_declaration(edit state, edit tx, new))
 }
 
 fn list(_: Staff<Text>, request: Request, fact: FactId, paging: Paging) -> Listing<ClearanceView> {
