@@ -1,0 +1,65 @@
+import server/scenarios { anonymous, Reply }
+import ./helpers { briefing_json, column, Desk, hire, with_server }
+
+with scenarios
+
+fn is_refused_for(reply: Reply, name: Str) -> Bool {
+  reply.status() == 400
+    and reply.text_at("error") == "unknown_name"
+    and reply.text_at("message").contains(name)
+}
+
+test "a misspelled filter is refused, and doesn't show a restricted analyst as free" {
+  with_server(() => {
+    desk = Desk()
+    (ann, bob) = (hire(desk.carol, "ann"), hire(desk.carol, "bob"))
+    deal = desk.open_deal()
+    f1 = desk.add_fact(deal, ["BOLT"])
+    _ = desk.brief(deal, [bob.id], [f1])
+    free = desk.carol.get("/availability?company=CORE&company=BOLT&free=true")
+    expect column(free, "items", "name") == ["ann"]
+
+    for (path, name) in [
+      ("/availability?company=CORE&compnay=BOLT&free=true", "compnay"),
+      ("/availability?company=CORE&Company=BOLT&free=true", "Company"),
+      ("/availability?compnay=BOLT", "compnay"),
+      ("/assignments?stauts=ended", "stauts"),
+      ("/assignments?stauts=", "stauts"),
+      ("/assignments?stauts", "stauts"),
+      ("/analysts?team=tech", "team"),
+      ("/deals/{deal}/suggestions?facts={f1}", "facts"),
+      ("/analysts/{bob.id}/restrictions?date=2026-01-01", "date"),
+    ] {
+      expect is_refused_for(desk.carol.get(path), name)
+    }
+
+    expect is_refused_for(ann.client.get("/me/restrictions?x=1"), "x")
+    for path in [
+      "/assignments?",
+      "/assignments?status=&limit=1",
+      "/assignments?&%6Cimit=1&",
+      "/healthz?x=1",
+    ] {
+      expect desk.carol.get(path).status() == 200
+    }
+  })
+}
+
+test "a write with a date in its address is refused, and records nothing" {
+  with_server(() => {
+    desk = Desk()
+    ann = hire(desk.carol, "ann")
+    deal = desk.open_deal()
+    body = briefing_json([ann.id], [desk.add_fact(deal, ["BOLT"])])
+    path = "/deals/{deal}/briefings?at=2026-12-01T09:00:00Z"
+    expect is_refused_for(desk.carol.post(path, body), "at")
+    expect desk.carol.get("/deals/{deal}/briefings").int_at("items.size") == 0
+    expect ann.restricted_on() == []
+    expect anonymous().post(path, body).status() == 401
+    expect ann.client.post(path, body).status() == 403
+
+    lists = "/deals/{deal}/insider-lists"
+    expect is_refused_for(desk.carol.post("{lists}?date=2026-12-15", "\{}"), "date")
+    expect desk.carol.get(lists).int_at("items.size") == 0
+  })
+}
