@@ -1,5 +1,5 @@
-import server/scenarios { anonymous, Reply }
-import ./helpers { briefing_json, column, Desk, hire, with_server }
+import server/scenarios { anonymous, Reply, fill_in_path, served_routes }
+import ./helpers { briefing_json, column, Desk, hire, logged_in, with_server }
 
 with scenarios
 
@@ -61,5 +61,54 @@ test "a write with a date in its address is refused, and records nothing" {
     lists = "/deals/{deal}/insider-lists"
     expect is_refused_for(desk.carol.post("{lists}?date=2026-12-15", "\{}"), "date")
     expect desk.carol.get(lists).int_at("items.size") == 0
+  })
+}
+
+const open_to_anyone: List<Text> = ["/login", "/logout", "/password", "/healthz"]
+const paging: List<Text> = ["from", "limit"]
+
+// The query names that README.md gives a route. One that isn't here takes none.
+fn names_taken(route: Str) -> List<Text> {
+  match route {
+    "GET /assignments" => paging + ["analyst", "company", "status"]
+    "GET /availability" => paging + ["company", "team", "free"]
+    "GET /deals/:deal/suggestions" => ["fact", "team", "limit"]
+    "GET /accounts" | "GET /analysts" | "GET /assignments/:assignment/overlaps"
+      | "GET /briefings/:briefing/corrections" | "GET /clearances/:clearance/corrections"
+      | "GET /companies" | "GET /deals" | "GET /deals/:deal/briefings"
+      | "GET /deals/:deal/documents" | "GET /deals/:deal/facts" | "GET /deals/:deal/insider-lists"
+      | "GET /deals/:deal/members" | "GET /documents/:document/readers"
+      | "GET /facts/:fact/clearances" | "GET /me/assignments" | "GET /me/documents" => paging
+    else => []
+  }
+}
+
+// Each that some route takes, and some that only a path or a body has, or nothing does.
+const names: List<Text> =
+  paging + ["analyst", "company", "status", "team", "free", "fact", "deal", "at", "Limit", ""]
+
+test "every route refuses just the query names that it doesn't take, after its caller is checked" {
+  set_time_limit(5m)
+  with_server(() => {
+    desk = Desk()
+    ann = hire(desk.carol, "ann")
+    expect served_routes().size > 50
+    for (method, pattern) in served_routes() {
+      path = fill_in_path(pattern, ["1"])[0]
+      if open_to_anyone.has(pattern) {
+        expect not is_refused_for(logged_in("ann").call(method, "{path}?x=1", ""), "x")
+        continue
+      }
+
+      for name in names {
+        reply = desk.carol.call(method, "{path}?{name}=", "")
+        expect is_refused_for(reply, name) == not names_taken("{method} {pattern}").has(name)
+      }
+
+      expect anonymous().call(method, "{path}?x=1", "").status() == 401
+      own = ann.client.call(method, "{path}?x=1", "")
+      is_hers = pattern.starts_with("/me/") or pattern == "/documents/:document/open"
+      expect if is_hers { is_refused_for(own, "x") } else { own.status() == 403 }
+    }
   })
 }
