@@ -25,6 +25,7 @@
 19. A handover happens whole or not at all, so the work is never left with nobody, or with two people.
 20. An assignment is handed over once at most, and the links between the two never change.
 21. Declaring a fact stale takes nobody, and none of her facts, off any date's insider list.
+22. No request from compliance staff or an analyst succeeds with a query name that its route doesn't take.
 
 ## Other rules
 - Dates are days in UTC.

@@ -36,6 +36,8 @@ api /deals/$DEAL/insider-lists '{}'
 
 Bodies are JSON, and `?` marks an optional field. A date is `2027-03-01`, and a time (`at`) is RFC 3339. It defaults to now, and may be earlier. An error is `{"error", "message"}`. A list is `{"items", "next"}`, and takes `?limit=` and `?from=NEXT`. Send an `idempotency-key` header to make a write safe to retry.
 
+A field that a body doesn't have gets 400 `unknown_name`, and so does a query name that the route doesn't take, even with a blank value. Case matters, and a 401 or 403 comes first. The routes for anyone ignore their queries.
+
 | Anyone | |
 |-|-|
 | `POST /password` `{code, password}` | Uses an invitation's code to choose a password |
@@ -100,7 +102,6 @@ A deal's briefings have two allowances: 200,000 different pairs of an analyst an
 
 - **An officer can use a code that he made.** Whoever invites or resets someone sees the code, and can choose the password first and act as that person. Disabling the officer ends only his unused codes, so reset any account that he may have taken over.
 - **Leaving a deal can fail with 507 when the store is full.** She's then still on it, and can open the documents that she has opened before. Abandoning a deal, recalling a document and disabling an account can fail in the same way, so check the reply, make room and send it again.
-- **A misspelled filter name is ignored.** `?stauts=active` lists every assignment. Only a filter's value is checked.
 - **Searching by status slows down as the bank's history grows,** and so do suggestions where many analysts have assignments on the deal's companies. Both go through all that those analysts were ever told. With 1,500 analysts and 3 million pairs of an analyst and a fact, that took about 2 s.
 
 ## What's proved, and what's tested

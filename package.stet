@@ -7,3 +7,5 @@ limits src/main.stet
   // `including` lets an operator link a subfolder to another disk, which they name in MORE_DATA.
   may edit ($DATA or data) including $MORE_DATA
   nobody may use saved_state.Tx.skip_proof
+  // Other modules add their routes through src/routes, which refuses unknown query names.
+  only src/routes, src/accounts may use verbs.Verbs.read, verbs.Verbs.write

@@ -13,17 +13,18 @@ import server/verbs { Verbs }
 import ./assignments
 import ./listing { Listing, Paging }
 import ./records { AnalystId, AssignmentId, DealId, Ending }
+import ./routes
 import ./seats
 import ./state { compliance_role, database, stamp, State }
 import ./terms
 
 pub fn add_routes(edit router: http.Router<Text>) {
   router.write("POST /logout", log_out)
-  router.write("POST /officers", add_officer)
-  router.read("GET /accounts", list)
-  router.write("POST /accounts/:id/reset", reset)
-  router.write("POST /accounts/:id/disable", disable)
-  router.write("POST /accounts/:id/enable", enable)
+  routes.write(edit router, "POST /officers", add_officer)
+  routes.read(edit router, "GET /accounts", list)
+  routes.write(edit router, "POST /accounts/:id/reset", reset)
+  routes.write(edit router, "POST /accounts/:id/disable", disable)
+  routes.write(edit router, "POST /accounts/:id/enable", enable)
 
   // These hash a password, so they get a longer time limit.
   router.with(members.slow, group => {

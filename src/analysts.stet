@@ -3,16 +3,16 @@ import error
 import json { Json }
 import server/auth
 import server/http { Request, Response, Staff }
-import server/verbs { Verbs }
 import ./accounts
 import ./listing { Listing, Paging }
 import ./records { Analyst, AnalystId, Name, Team }
+import ./routes
 import ./state { database, State }
 
 pub fn add_routes(edit router: http.Router<Text>) {
-  router.write("POST /analysts", add)
-  router.read("GET /analysts", list)
-  router.write("PUT /analysts/:analyst", update)
+  routes.write(edit router, "POST /analysts", add)
+  routes.read(edit router, "GET /analysts", list)
+  routes.write(edit router, "PUT /analysts/:analyst", update)
 }
 
 data AnalystView is Json { id: AnalystId, name: Text, team: Text, is_active: Bool }

@@ -2,7 +2,6 @@
 import time { Date }
 import server/http { Request, SignedIn, Staff }
 import server/store
-import server/verbs { Verbs }
 import ./assignments {
   AssignmentView, has_right_links, is_right, own_view, Status, unknown_analyst, view,
 }
@@ -10,12 +9,13 @@ import ./blocks
 import ./companies { check_registered }
 import ./listing { Listing, Paging }
 import ./records { AnalystId, Assignment, AssignmentId, CompanyCode }
+import ./routes
 import ./state { database, State }
 import ./terms
 
 pub fn add_routes(edit router: http.Router<Text>) {
-  router.read("GET /assignments", list)
-  router.read("GET /me/assignments", list_own)
+  routes.read(edit router, "GET /assignments", list)
+  routes.read(edit router, "GET /me/assignments", list_own)
 }
 
 fn views(state: State, page: store.Page<AssignmentId>, today: Date) -> Listing<AssignmentView> {

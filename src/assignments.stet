@@ -4,7 +4,6 @@ import format
 import json { Json }
 import time { Date }
 import server/http { Request, Response, Staff }
-import server/verbs { Verbs }
 import ./blocks { Block, block_on, is_right_block }
 import ./companies { check_registered }
 import ./records {
@@ -12,13 +11,14 @@ import ./records {
   Note, Stamp,
 }
 import ./refusals
+import ./routes
 import ./state { database, stamp, State }
 import ./terms
 
 pub fn add_routes(edit router: http.Router<Text>) {
-  router.write("POST /assignments", give)
-  router.read("GET /assignments/:assignment", show)
-  router.write("POST /assignments/:assignment/end", end)
+  routes.write(edit router, "POST /assignments", give)
+  routes.read(edit router, "GET /assignments/:assignment", show)
+  routes.write(edit router, "POST /assignments/:assignment/end", end)
 }
 
 pub type Status = active | suspended | ended

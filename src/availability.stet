@@ -2,16 +2,18 @@
 import json { Json }
 import time { Date }
 import server/http { Request, Staff }
-import server/verbs { Verbs }
 import ./analysts { check_team }
 import ./blocks { Block, block_on, is_right_block }
 import ./companies { check_registered }
 import ./exposure { are_right_exposures, count_missing, Exposure, Exposures, exposures_to }
 import ./listing { Listing, Paging }
 import ./records { Analyst, AnalystId, CompanyCodes, Team }
+import ./routes
 import ./state { database, State }
 
-pub fn add_routes(edit router: http.Router<Text>) { router.read("GET /availability", list) }
+pub fn add_routes(edit router: http.Router<Text>) {
+  routes.read(edit router, "GET /availability", list)
+}
 
 data Wanted is http.Query { company: CompanyCodes, team: Team?, free: Bool? }
 

@@ -3,7 +3,6 @@ import error
 import format
 import json { Json }
 import server/http { Request, Response, Staff }
-import server/verbs { Verbs }
 import ./allowances
 import ./blocks
 import ./facts
@@ -13,16 +12,17 @@ import ./records {
   AnalystId, AnalystIds, AssignmentId, CompanyCode, FactId, Briefing, BriefingId, DealId,
   DocumentId, FactIds, Stamp,
 }
+import ./routes
 import ./state { database, event_time, stamp, State }
 import ./terms
 
 pub fn add_routes(edit router: http.Router<Text>) {
   // Counting a large deal's pairs can mean reading all of its briefings.
   router.with(http.Options { cpu: 10s }, group => {
-    group.write("POST /deals/:deal/briefings", record)
+    routes.write(edit group, "POST /deals/:deal/briefings", record)
   })
 
-  router.read("GET /deals/:deal/briefings", list)
+  routes.read(edit router, "GET /deals/:deal/briefings", list)
 }
 
 data BriefingView is Json {

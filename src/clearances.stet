@@ -3,22 +3,22 @@ import error
 import json { Json }
 import server/http { Request, Response, Staff }
 import server/saved_state { Tx }
-import server/verbs { Verbs }
 import ./backdating { FirstTelling }
 import ./listing { Listing, Paging }
 import ./records { Clearance, ClearanceId, ClearanceKind, FactId, FactIds, Note, Stamp }
 import ./refusals
+import ./routes
 import ./state { database, event_time, stamp, State }
 import ./terms
 
 pub fn add_routes(edit router: http.Router<Text>) {
   // Checking a date can mean reading all of a full deal's briefings.
   router.with(http.Options { cpu: 10s }, group => {
-    group.write("POST /announcements", announce)
-    group.write("POST /stale-declarations", declare_stale)
+    routes.write(edit group, "POST /announcements", announce)
+    routes.write(edit group, "POST /stale-declarations", declare_stale)
   })
 
-  router.read("GET /facts/:fact/clearances", list)
+  routes.read(edit router, "GET /facts/:fact/clearances", list)
 }
 
 data ClearanceView is Json {

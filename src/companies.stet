@@ -2,14 +2,14 @@
 import error
 import json { Json }
 import server/http { Created, Reply, Request, Response, Staff }
-import server/verbs { Verbs }
 import ./listing { Listing, Paging }
 import ./records { Company, CompanyCode, Name }
+import ./routes
 import ./state { database, State }
 
 pub fn add_routes(edit router: http.Router<Text>) {
-  router.write("POST /companies", register)
-  router.read("GET /companies", list)
+  routes.write(edit router, "POST /companies", register)
+  routes.read(edit router, "GET /companies", list)
 }
 
 data CompanyView is Json { code: CompanyCode, name: Name }

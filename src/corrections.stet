@@ -3,16 +3,16 @@
 import error
 import json { Json }
 import server/http { Request, Response, Staff }
-import server/verbs { Verbs }
 import ./listing { Listing, Paging }
 import ./records { AnalystId, BriefingId, ClearanceId, Correction, FactId, FactIds, Note, Stamp }
+import ./routes
 import ./state { database, stamp, State }
 
 pub fn add_routes(edit router: http.Router<Text>) {
-  router.write("POST /briefings/:briefing/corrections", strike)
-  router.read("GET /briefings/:briefing/corrections", list_strikes)
-  router.write("POST /clearances/:clearance/corrections", withdraw)
-  router.read("GET /clearances/:clearance/corrections", list_withdrawals)
+  routes.write(edit router, "POST /briefings/:briefing/corrections", strike)
+  routes.read(edit router, "GET /briefings/:briefing/corrections", list_strikes)
+  routes.write(edit router, "POST /clearances/:clearance/corrections", withdraw)
+  routes.read(edit router, "GET /clearances/:clearance/corrections", list_withdrawals)
 }
 
 fn not_in_record() -> error.Error {

@@ -3,16 +3,16 @@ import error
 import json { Json }
 import time { Date }
 import server/http { Request, Response, Staff }
-import server/verbs { Verbs }
 import ./listing { Listing, Paging }
 import ./records { Abandonment, Deal, DealId, Name, Note, Stamp }
+import ./routes
 import ./seats
 import ./state { database, stamp, State }
 
 pub fn add_routes(edit router: http.Router<Text>) {
-  router.write("POST /deals", open)
-  router.read("GET /deals", list)
-  router.write("POST /deals/:deal/abandon", abandon)
+  routes.write(edit router, "POST /deals", open)
+  routes.read(edit router, "GET /deals", list)
+  routes.write(edit router, "POST /deals/:deal/abandon", abandon)
 }
 
 data DealView { id: DealId, name: Text, recorded: Stamp, abandoned: Abandonment? }

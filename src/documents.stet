@@ -5,7 +5,6 @@ import json { Json }
 import server/http { Request, Response, SignedIn, Staff }
 import server/private_rows { Private }
 import server/rules
-import server/verbs { Verbs }
 import ./facts
 import ./knowledge
 import ./listing { Listing, Paging }
@@ -13,6 +12,7 @@ import ./records {
   AnalystId, Briefing, BriefingId, Contents, DealId, Document, DocumentId, FactId, FactIds, Name,
   Note, Recall, Stamp,
 }
+import ./routes
 import ./seats
 import ./state { database, stamp, State }
 import ./terms
@@ -20,14 +20,14 @@ import ./terms
 pub fn add_routes(edit router: http.Router<Text>) {
   // JSON's escapes can make the contents six times as long.
   router.with(http.Options { max_body: 1_600_000 }, group => {
-    group.write("POST /deals/:deal/documents", add)
+    routes.write(edit group, "POST /deals/:deal/documents", add)
   })
 
-  router.read("GET /deals/:deal/documents", list)
-  router.read("GET /documents/:document", show)
-  router.write("POST /documents/:document/recall", recall)
-  router.read("GET /me/documents", list_own)
-  router.write("POST /documents/:document/open", open)
+  routes.read(edit router, "GET /deals/:deal/documents", list)
+  routes.read(edit router, "GET /documents/:document", show)
+  routes.write(edit router, "POST /documents/:document/recall", recall)
+  routes.read(edit router, "GET /me/documents", list_own)
+  routes.write(edit router, "POST /documents/:document/open", open)
 }
 
 data DocumentView is Json {

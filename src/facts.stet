@@ -3,17 +3,17 @@ import error
 import json { Json }
 import time { Date }
 import server/http { Request, Response, Staff }
-import server/verbs { Verbs }
 import ./companies { check_registered }
 import ./knowledge { Status }
 import ./listing { Listing, Paging }
 import ./records { CompanyCodes, DealId, Fact, FactId, max_facts_per_deal, Note, Stamp }
+import ./routes
 import ./state { database, stamp, State }
 
 pub fn add_routes(edit router: http.Router<Text>) {
-  router.write("POST /deals/:deal/facts", record)
-  router.read("GET /deals/:deal/facts", list)
-  router.write("PUT /facts/:fact/forecast", change_forecast)
+  routes.write(edit router, "POST /deals/:deal/facts", record)
+  routes.read(edit router, "GET /deals/:deal/facts", list)
+  routes.write(edit router, "PUT /facts/:fact/forecast", change_forecast)
 }
 
 data FactView {

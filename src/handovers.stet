@@ -3,14 +3,14 @@ import error
 import json { Json }
 import time
 import server/http { Request, Response, Staff }
-import server/verbs { Verbs }
 import ./assignments { open_assignment, refreshed, refusal_to_give, view }
 import ./records { AnalystId, Assignment, AssignmentId, Ending, Note, Stamp }
+import ./routes
 import ./state { database, stamp, State }
 import ./terms
 
 pub fn add_routes(edit router: http.Router<Text>) {
-  router.write("POST /assignments/:assignment/handover", hand_over)
+  routes.write(edit router, "POST /assignments/:assignment/handover", hand_over)
 }
 
 data Handover is Json { analyst: AnalystId, reason: Note }

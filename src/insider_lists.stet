@@ -5,22 +5,22 @@ import format
 import json { Json }
 import time { Date }
 import server/http { Request, Response, Staff }
-import server/verbs { Verbs }
 import ./insiders
 import ./listing { Listing, Paging }
 import ./records { DealId, Insider, InsiderList, Note, Stamp }
+import ./routes
 import ./state { database, stamp, State }
 
 pub fn add_routes(edit router: http.Router<Text>) {
   // A full deal's list can take more than the one second that a change usually gets. It can also
   // have 200,000 insiders, which is too many for a request's usual memory.
   router.with(http.Options { cpu: 10s, memory: 2 << 30 }, group => {
-    group.write("POST /deals/:deal/insider-lists", issue)
-    group.read("GET /deals/:deal/insider-lists/:date", show_latest)
-    group.read("GET /deals/:deal/insider-lists/:date/:version", show)
+    routes.write(edit group, "POST /deals/:deal/insider-lists", issue)
+    routes.read(edit group, "GET /deals/:deal/insider-lists/:date", show_latest)
+    routes.read(edit group, "GET /deals/:deal/insider-lists/:date/:version", show)
   })
 
-  router.read("GET /deals/:deal/insider-lists", list)
+  routes.read(edit router, "GET /deals/:deal/insider-lists", list)
 }
 
 data Heading { date: Date, version: Int, reason: Note?, issued: Stamp }

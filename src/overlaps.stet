@@ -3,15 +3,15 @@ import error
 import json { Json }
 import server/http { Request, Staff }
 import server/store
-import server/verbs { Verbs }
 import ./knowledge
 import ./listing { Listing, Paging }
 import ./records { AnalystId, Assignment, AssignmentId, BriefingId, FactId }
+import ./routes
 import ./state { database, State }
 import ./terms
 
 pub fn add_routes(edit router: http.Router<Text>) {
-  router.read("GET /assignments/:assignment/overlaps", list)
+  routes.read(edit router, "GET /assignments/:assignment/overlaps", list)
 }
 
 // This is a table so that it can be paged, in the order that the facts were recorded.

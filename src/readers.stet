@@ -3,14 +3,14 @@ import error
 import json { Json }
 import server/http { Request, Staff }
 import server/store
-import server/verbs { Verbs }
 import ./listing { Listing, Paging }
 import ./records { AnalystId, BriefingId, DocumentId }
+import ./routes
 import ./state { database, State }
 import ./terms
 
 pub fn add_routes(edit router: http.Router<Text>) {
-  router.read("GET /documents/:document/readers", list)
+  routes.read(edit router, "GET /documents/:document/readers", list)
 }
 
 // The stored openings, along with those of this document that an earlier release recorded only as a

@@ -5,16 +5,16 @@ import error
 import json { Json }
 import time { Date }
 import server/http { Request, SignedIn, Staff }
-import server/verbs { Verbs }
 import ./knowledge
 import ./records { AnalystId, CompanyCode, FactId }
 import ./release { Outlook, Release }
+import ./routes
 import ./state { database, State }
 import ./terms
 
 pub fn add_routes(edit router: http.Router<Text>) {
-  router.read("GET /analysts/:analyst/restrictions", show)
-  router.read("GET /me/restrictions", show_own)
+  routes.read(edit router, "GET /analysts/:analyst/restrictions", show)
+  routes.read(edit router, "GET /me/restrictions", show_own)
 }
 
 type ByCompany = Map<CompanyCode, Set<FactId>>

@@ -84,7 +84,7 @@ fn names_taken(route: Str) -> List<Text> {
 }
 
 // Each that some route takes, and some that only a path or a body has, or nothing does.
-const names: List<Text> =
+const names_to_try: List<Text> =
   paging + ["analyst", "company", "status", "team", "free", "fact", "deal", "at", "Limit", ""]
 
 test "every route refuses just the query names that it doesn't take, after its caller is checked" {
@@ -100,7 +100,7 @@ test "every route refuses just the query names that it doesn't take, after its c
         continue
       }
 
-      for name in names {
+      for name in names_to_try {
         reply = desk.carol.call(method, "{path}?{name}=", "")
         expect is_refused_for(reply, name) == not names_taken("{method} {pattern}").has(name)
       }

@@ -3,18 +3,18 @@
 import error
 import json { Json }
 import server/http { Request, Response, Staff }
-import server/verbs { Verbs }
 import ./deals
 import ./knowledge
 import ./listing { Listing, Paging }
 import ./records { AnalystId, DealId, Seat, Stamp, Stint }
+import ./routes
 import ./state { database, stamp, State }
 import ./terms
 
 pub fn add_routes(edit router: http.Router<Text>) {
-  router.write("PUT /deals/:deal/members/:analyst", join)
-  router.write("DELETE /deals/:deal/members/:analyst", leave)
-  router.read("GET /deals/:deal/members", list)
+  routes.write(edit router, "PUT /deals/:deal/members/:analyst", join)
+  routes.write(edit router, "DELETE /deals/:deal/members/:analyst", leave)
+  routes.read(edit router, "GET /deals/:deal/members", list)
 }
 
 pub fn is_on_deal(state: State, deal: DealId, analyst: AnalystId) -> Bool {

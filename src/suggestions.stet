@@ -1,7 +1,6 @@
 // Which analysts could be briefed on a deal at the least cost to their teams.
 import json { Json }
 import server/http { Request, Staff }
-import server/verbs { Verbs }
 import ./analysts { check_team }
 import ./blocks
 import ./deals
@@ -12,12 +11,13 @@ import ./facts
 import ./knowledge
 import ./listing { PageSize }
 import ./records { Analyst, AnalystId, CompanyCode, DealId, FactId, Team }
+import ./routes
 import ./seats
 import ./state { database, State }
 import ./terms
 
 pub fn add_routes(edit router: http.Router<Text>) {
-  router.read("GET /deals/:deal/suggestions", show)
+  routes.read(edit router, "GET /deals/:deal/suggestions", show)
 }
 
 // With no `fact`, the briefing would cover all of the deal's.
