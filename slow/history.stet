@@ -1,7 +1,7 @@
 // Briefs 100 analysts who have assignments, after 1,000 deals of 200 facts. Run it as
 // slow/readers.stet says.
-import /test/support/bank { announce, fact_count, log_in, start, stop, timed }
-import /test/support/history { add_fact, hire, Past, register_companies }
+import /test/support/bank { fact_count, log_in, start, stop, timed }
+import /test/support/history { add_fact, declare_stale, hire, Past, register_companies }
 
 fn is_quick<E>(what: Str, passes: fn() -> Bool fails E) {
   began = Clock.monotonic()
@@ -22,7 +22,7 @@ fn main() {
 
   for round, past in pasts {
     Console.print("After deals about {past.company}, with {past.announced} facts announced:")
-    bank = hire(api, round)
+    bank = hire(api, round, [["BOLT"]])
     bank.live_through(api, past)
     f1 = add_fact(api, bank.heron, "BOLT")
     is_over = past.announced == fact_count
@@ -34,7 +34,7 @@ fn main() {
       is_quick("availability", () => bank.shows_all_blocked(api))
     }
 
-    announce(api, [f1])
+    declare_stale(api, f1)
     bank.close(api)
   }
 

@@ -1,4 +1,4 @@
-// A bank whose 100 analysts each have an assignment on BOLT, and have been briefed on many deals
+// A bank whose 100 analysts have assignments on BOLT, and have been briefed on many deals
 // since. The requests that look at their assignments have to get past all of that.
 import json
 import tasks
@@ -28,16 +28,25 @@ pub fn add_fact(api: web.Client, deal: Str, company: Str) -> Text {
   api.post_json<Made>("/deals/{deal}/facts", body.finish()).id
 }
 
-pub fn assign(api: web.Client, analyst: Str, companies: [Str]) -> Text {
+pub fn declare_stale(api: web.Client, fact: Text) {
+  body = json.object().put("reason", "Old").put("facts", [fact])
+  _ = api.post_json<Made>("/stale-declarations", body.finish())
+}
+
+fn assign(api: web.Client, analyst: Str, companies: [Text]) -> Text {
   body = json.object().put("analyst", analyst).put("title", "Note").put("companies", companies)
   api.post_json<Made>("/assignments", body.finish()).id
 }
 
-// `round` keeps their logins apart from those of earlier banks on the same server.
-pub fn hire(api: web.Client, round: Int) -> Bank {
+// Gives each an assignment on each list of companies in `work`. `round` keeps their logins apart
+// from those of earlier banks on the same server.
+pub fn hire(api: web.Client, round: Int, work: [List<Text>]) -> Bank {
   var analysts = List<Text>(), assignments = List<Text>()
   for number in 0..staff_count { analysts.push(add_analyst(api, round * staff_count + number).id) }
-  for analyst in analysts { assignments.push(assign(api, analyst, ["BOLT"])) }
+  for companies in work {
+    for analyst in analysts { assignments.push(assign(api, analyst, companies)) }
+  }
+
   Bank { analysts, assignments, heron: open_deal(api) }
 }
 
