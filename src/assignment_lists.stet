@@ -7,6 +7,7 @@ import ./assignments {
 }
 import ./blocks
 import ./companies { check_registered }
+import ./knowledge
 import ./listing { Listing, Paging }
 import ./records { AnalystId, Assignment, AssignmentId, CompanyCode }
 import ./routes
@@ -37,7 +38,8 @@ type ActiveWork = Map<AnalystId, List<AssignmentId>>
 fn status_of(state: State, edit known: ActiveWork, id: AssignmentId, row: Assignment) -> Status {
   if row.ended is not none { return :ended }
   active = known.get_or_insert_by(row.analyst, () => {
-    blocks.unblocked(state, row.analyst, state.open_assignments(row.analyst))
+    restricted = knowledge.companies_of(state, knowledge.facts_held(state, row.analyst))
+    blocks.unblocked(state.open_assignments(row.analyst), restricted)
   })
 
   if active.has(id) { :active } else { :suspended }

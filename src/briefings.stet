@@ -17,8 +17,9 @@ import ./state { database, event_time, stamp, State }
 import ./terms
 
 pub fn add_routes(edit router: http.Router<Text>) {
-  // Counting a large deal's pairs can mean reading all of its briefings.
-  router.with(http.Options { cpu: 10s }, group => {
+  // Counting a large deal's pairs can mean reading all of its briefings, and finding what it
+  // suspends means looking up each fact that its analysts were ever told.
+  router.with(http.Options { cpu: 10s, memory: 2 << 30 }, group => {
     routes.write(edit group, "POST /deals/:deal/briefings", record)
   })
 
@@ -102,6 +103,7 @@ fn all_at_risk(
 
   var found = List<AssignmentId>()
   named = Set.of(analysts).keys()
+  surveyed = blocks.survey(state, named, at_stake)
   for done, analyst in named {
     invariant every id: AssignmentId {
       found.has(id)
@@ -110,7 +112,7 @@ fn all_at_risk(
           and terms.is_at_risk(state, row.analyst, at_stake.keys(), id))
     }
 
-    found.append(blocks.at_risk(state, analyst, at_stake))
+    found.append(blocks.at_risk(state, analyst, at_stake, surveyed))
   }
 
   found.sorted_by(id => Str(id))

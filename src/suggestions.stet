@@ -141,9 +141,15 @@ fn candidates_for(
   }
 
   exposures = exposures_to(state, companies)
-  analysts = state.analysts.all().to_list()
+  analysts = state.analysts.all().to_list().filter(((id, analyst)) => {
+    analyst.is_active
+      and not seats.is_on_deal(state, deal, id)
+      and (team is none or team == analyst.team)
+  })
+
   by_team = team_costs(state, companies, exposures)
   at_stake = Set.of(companies)
+  surveyed = blocks.survey(state, analysts.map(row => row.0), at_stake)
 
   var candidates = List<Suggestion>()
   for done, (id, analyst) in analysts {
@@ -158,8 +164,6 @@ fn candidates_for(
       }
     }
 
-    if not analyst.is_active or seats.is_on_deal(state, deal, id) { continue }
-    if team is some(wanted) and analyst.team != wanted { continue }
     candidates.push(
       suggestion(
         state,
@@ -169,7 +173,7 @@ fn candidates_for(
         id,
         analyst,
         by_team.get(analyst.team) else companies.size,
-        blocks.count_at_risk(state, id, at_stake),
+        blocks.count_at_risk(state, id, at_stake, surveyed),
       )
     )
   }

@@ -42,7 +42,10 @@ fn assign(api: web.Client, analyst: Str, companies: [Text]) -> Text {
 // from those of earlier banks on the same server.
 pub fn hire(api: web.Client, round: Int, work: [List<Text>]) -> Bank {
   var analysts = List<Text>(), assignments = List<Text>()
-  for number in 0..staff_count { analysts.push(add_analyst(api, round * staff_count + number).id) }
+  for number in 0..staff_count {
+    analysts.push(add_analyst(api, round * staff_count + number).id)
+  }
+
   for companies in work {
     for analyst in analysts { assignments.push(assign(api, analyst, companies)) }
   }
