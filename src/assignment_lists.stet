@@ -7,7 +7,7 @@ import ./assignments {
 }
 import ./blocks
 import ./companies { check_registered }
-import ./knowledge
+import ./knowledge { Secrets }
 import ./listing { Listing, Paging }
 import ./records { AnalystId, Assignment, AssignmentId, CompanyCode }
 import ./routes
@@ -15,31 +15,52 @@ import ./state { database, State }
 import ./terms
 
 pub fn add_routes(edit router: http.Router<Text>) {
-  routes.read(edit router, "GET /assignments", list)
+  // A search keeps the confidential facts of each briefing that it has been through.
+  router.with(http.Options { memory: 2 << 30 }, group => {
+    routes.read(edit group, "GET /assignments", list)
+  })
+
   routes.read(edit router, "GET /me/assignments", list_own)
 }
 
-fn views(state: State, page: store.Page<AssignmentId>, today: Date) -> Listing<AssignmentView> {
+fn views(
+  state: State,
+  page: store.Page<AssignmentId>,
+  today: Date,
+  edit known: Secrets,
+) -> Listing<AssignmentView> {
+  proved require known.fits(state)
   claim if succeeds {
     every shown in result.items {
       page.items.has(shown.id) and is_right(state, today, shown) and has_right_links(state, shown)
     }
   }
 
-  Listing { items: page.items.map(id => view(state, id, today)), next: page.next }
+  known.add_all(state, page.items.filter_map(id => open_to(state, id)))
+  Listing { items: page.items.map(id => view(state, id, today, known)), next: page.next }
+}
+
+// Whose it is, unless it has ended.
+fn open_to(state: State, id: AssignmentId) -> AnalystId? {
+  row = try state.assignments.get(id)
+  if row.ended is none { row.analyst } else { none }
 }
 
 data Filter is http.Query { analyst: AnalystId?, company: CompanyCode?, status: Status? }
 
 // The active assignments of each analyst that a search has come to, so that it works out her
 // restrictions only once.
-type ActiveWork = Map<AnalystId, List<AssignmentId>>
+type ActiveWork { ids: Map<AnalystId, List<AssignmentId>> = Map(), secrets: Secrets = Secrets() }
 
 fn status_of(state: State, edit known: ActiveWork, id: AssignmentId, row: Assignment) -> Status {
+  proved require known.secrets.fits(state)
+  claim known.secrets.fits(state)
+
   if row.ended is not none { return :ended }
-  active = known.get_or_insert_by(row.analyst, () => {
-    restricted = knowledge.companies_of(state, knowledge.facts_held(state, row.analyst))
-    blocks.unblocked(state.open_assignments(row.analyst), restricted)
+  known.secrets.add(state, row.analyst)
+  active = known.ids.get_or_insert_by(row.analyst, () => {
+    held = knowledge.facts_held(state, row.analyst, known.secrets)
+    blocks.unblocked(state.open_assignments(row.analyst), knowledge.companies_of(state, held))
   })
 
   if active.has(id) { :active } else { :suspended }
@@ -53,6 +74,9 @@ fn Filter.pick(
   id: AssignmentId,
   row: Assignment,
 ) -> AssignmentId? {
+  proved require known.secrets.fits(state)
+  claim known.secrets.fits(state)
+
   if @company is some(company) and not row.companies.has(company) { return none }
   status = @status else return id
   if status is :ended {
@@ -62,18 +86,32 @@ fn Filter.pick(
   if status_of(state, edit known, id, row) == status { id } else { none }
 }
 
-fn search(state: State, filter: Filter, paging: Paging) -> store.Page<AssignmentId> {
-  var known = ActiveWork()
+fn search(
+  state: State,
+  edit known: ActiveWork,
+  filter: Filter,
+  paging: Paging,
+) -> store.Page<AssignmentId> {
+  proved require known.secrets.fits(state)
+  claim known.secrets.fits(state)
+
   rows = if filter.analyst is some(analyst) {
     state.assignments.all_with_key(it => it.analyst, analyst)
   } else if filter.company is some(company) {
     state.assignments.all_with_key(it => it.company, company)
   } else {
-    return state.assignments.all()
-      .page(paging.from, paging.limit, (id, row) => { filter.pick(state, edit known, id, row) })
+    return state.assignments.all().page(paging.from, paging.limit, (id, row) => {
+      invariant known.secrets.fits(state)
+
+      filter.pick(state, edit known, id, row)
+    })
   }
 
-  rows.page(paging.from, paging.limit, (id, row) => filter.pick(state, edit known, id, row))
+  rows.page(paging.from, paging.limit, (id, row) => {
+    invariant known.secrets.fits(state)
+
+    filter.pick(state, edit known, id, row)
+  })
 }
 
 fn list(
@@ -89,7 +127,9 @@ fn list(
     }
 
     if filter.company is some(company) { check_registered(state, [company]) }
-    views(state, search(state, filter, paging), today)
+    var known = ActiveWork {}
+    page = search(state, edit known, filter, paging)
+    views(state, page, today, edit known.secrets)
   })
 }
 
@@ -112,7 +152,9 @@ fn own_assignments(
 
   rows = state.assignments.all_with_key(it => it.open, analyst)
   page = rows.page(paging.from, paging.limit, (id, _) => id)
-  Listing { items: page.items.map(id => own_view(state, id, today)), next: page.next }
+  var known = Secrets()
+  if not page.items.is_empty() { known.add(state, analyst) }
+  Listing { items: page.items.map(id => own_view(state, id, today, known)), next: page.next }
 }
 
 fn list_own(caller: SignedIn<Text>, request: Request, paging: Paging) -> Listing<AssignmentView> {

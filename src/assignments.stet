@@ -6,6 +6,7 @@ import time { Date }
 import server/http { Request, Response, Staff }
 import ./blocks { Block, block_on, is_right_block }
 import ./companies { check_registered }
+import ./knowledge { Secrets }
 import ./records {
   AnalystId, Assignment, AssignmentId, CompanyCodes, Ending, FactId, max_open_assignments, Name,
   Note, Stamp,
@@ -75,7 +76,8 @@ pub spec fn has_right_links(state: State, shown: AssignmentView) -> Bool {
 
 // What its analyst is shown. A handover would tell her about a colleague, and its reason may name a
 // deal, so this looks as if she had been given it afresh.
-pub fn own_view(state: State, id: AssignmentId, today: Date) -> AssignmentView {
+pub fn own_view(state: State, id: AssignmentId, today: Date, known: Secrets) -> AssignmentView {
+  proved require known.fits(state)
   claim fails == (state.assignments.row(id) is none)
   claim if succeeds { result.id == id and is_right(state, today, result) }
   claim if succeeds { result.handed_from is none and result.handed_to is none }
@@ -90,7 +92,7 @@ pub fn own_view(state: State, id: AssignmentId, today: Date) -> AssignmentView {
 
   Assignment { analyst, title, companies, recorded, ended, .. } =
     error.found(state.assignments.get(id))
-  block = if ended is none { block_on(state, analyst, companies, today) } else { none }
+  block = if ended is none { block_on(state, analyst, companies, today, known) } else { none }
   AssignmentView {
     id,
     analyst,
@@ -104,7 +106,13 @@ pub fn own_view(state: State, id: AssignmentId, today: Date) -> AssignmentView {
 }
 
 // What compliance staff are shown.
-pub fn view(state: State, id: AssignmentId, today: Date) -> AssignmentView {
+pub fn view(
+  state: State,
+  id: AssignmentId,
+  today: Date,
+  known: Secrets = Secrets(),
+) -> AssignmentView {
+  proved require known.fits(state)
   claim fails == (state.assignments.row(id) is none)
   claim if succeeds {
     result.id == id and is_right(state, today, result) and has_right_links(state, result)
@@ -120,7 +128,7 @@ pub fn view(state: State, id: AssignmentId, today: Date) -> AssignmentView {
 
   row = error.found(state.assignments.get(id))
   AssignmentView {
-    ..own_view(state, id, today),
+    ..own_view(state, id, today, known),
     handed_from: row.handed_from.map(from => origin(state, from)),
     handed_to: row.ended?.handed_to,
   }

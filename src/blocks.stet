@@ -2,7 +2,7 @@
 import json { Json }
 import time { Date }
 import ./groups { has_pair, Restricted }
-import ./knowledge
+import ./knowledge { Secrets }
 import ./records { AnalystId, Assignment, AssignmentId, CompanyCode, FactId }
 import ./release { Outlook }
 import ./restrictions
@@ -38,10 +38,12 @@ pub fn block_on(
   analyst: AnalystId,
   companies: List<CompanyCode>,
   today: Date,
+  known: Secrets = Secrets(),
 ) -> Block? {
+  proved require known.fits(state)
   claim is_right_block(state, analyst, companies, today, result)
 
-  held = facts_held_on(state, analyst, companies)
+  held = facts_held_on(state, analyst, companies, known)
   if held.is_empty() { return none }
 
   restricted = knowledge.companies_of(state, held)
@@ -65,10 +67,16 @@ fn sorted_among(companies: [CompanyCode], kept: Set<CompanyCode>) -> List<Compan
   Set.of(companies).keys().filter(code => kept.has(code)).sorted()
 }
 
-fn facts_held_on(state: State, analyst: AnalystId, companies: List<CompanyCode>) -> List<FactId> {
+fn facts_held_on(
+  state: State,
+  analyst: AnalystId,
+  companies: List<CompanyCode>,
+  known: Secrets,
+) -> List<FactId> {
+  proved require known.fits(state)
   claim restrictions.are_held(state, analyst, companies, result)
 
-  knowledge.facts_held(state, analyst).filter(id => is_about_any(state, id, companies))
+  knowledge.facts_held(state, analyst, known).filter(id => is_about_any(state, id, companies))
 }
 
 fn is_about_any(state: State, fact: FactId, companies: [CompanyCode]) -> Bool {

@@ -91,9 +91,9 @@ fn stake_of(state: State, companies: Set<CompanyCode>, fact: FactId) -> List<Com
   knowledge.stored_fact(state, fact).companies.filter(code => companies.has(code))
 }
 
-type Secrets = Map<CompanyCode, List<FactId>>
+type ByCompany = Map<CompanyCode, List<FactId>>
 
-spec fn is_filed(secrets: Secrets, company: CompanyCode, fact: FactId) -> Bool {
+spec fn is_filed(secrets: ByCompany, company: CompanyCode, fact: FactId) -> Bool {
   secrets.get(company) is some(facts) and facts.has(fact)
 }
 
@@ -103,7 +103,7 @@ fn secrets_by_company(
   edit known: Stakes,
   companies: Set<CompanyCode>,
   facts: [FactId],
-) -> Secrets {
+) -> ByCompany {
   proved require are_right_stakes(state, companies, known)
   claim are_right_stakes(state, companies, known)
   claim every company: CompanyCode {
@@ -113,7 +113,7 @@ fn secrets_by_company(
     }
   }
 
-  var found = Secrets()
+  var found = ByCompany()
   for done, id in facts {
     invariant are_right_stakes(state, companies, known)
     invariant every company: CompanyCode {
@@ -131,7 +131,7 @@ fn secrets_by_company(
   found
 }
 
-fn file_under(edit found: Secrets, companies: [CompanyCode], id: FactId) {
+fn file_under(edit found: ByCompany, companies: [CompanyCode], id: FactId) {
   claim every company: CompanyCode {
     every fact: FactId {
       is_filed(found, company, fact)
@@ -148,7 +148,7 @@ fn restrict(
   state: State,
   id: BriefingId,
   analysts: [AnalystId],
-  secrets: Secrets,
+  secrets: ByCompany,
 ) {
   claim every analyst: AnalystId { found.has(analyst) == (old found).has(analyst) }
   claim every analyst: AnalystId {
@@ -173,7 +173,7 @@ fn add_told(
   state: State,
   id: BriefingId,
   analyst: AnalystId,
-  secrets: Secrets,
+  secrets: ByCompany,
 ) {
   claim every company: CompanyCode {
     codes.has(company)
