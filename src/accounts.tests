@@ -1,6 +1,7 @@
 import tasks
 import server/scenarios { anonymous }
 import ./helpers { accept, hire, logged_in, with_server }
+import ./main
 
 with scenarios
 
@@ -87,5 +88,26 @@ test "if an officer invites someone as he's disabled, he's refused or the code i
     } else {
       expect carol.get("/accounts").int_at("items.size") == 2
     }
+  })
+}
+
+const readme: [u8] = embed "../README.md"
+
+test "run as README.md says behind a proxy, a stranger's guesses don't hold up her login" {
+  text = readme.utf8() else panic("it's text")
+  commands = text.lines().filter(line => line.starts_with("    ") and line.contains("tmp/main"))
+  named = commands.join(" ").words().filter(word => word.starts_with("STET_"))
+  settings = ["ADMIN_NAME=carol", "ADMIN_PASSWORD=carol password"] + named
+  scenarios.run(main.main, settings: settings, () => {
+    _ = hire(logged_in("carol"), "ann")
+    stranger = anonymous().with_header("x-forwarded-for", "203.0.113.9")
+    for _ in 0..32 {
+      expect stranger.post("/login", "name=ann&password=a+wrong+password", :form).status() >= 400
+    }
+
+    ann = anonymous().with_header("x-forwarded-for", "198.51.100.7")
+    began = Clock.monotonic()
+    expect ann.post("/login", "name=ann&password=ann+password", :form).status() == 200
+    expect Clock.monotonic() - began < 1s
   })
 }
