@@ -9,9 +9,13 @@ Compliance staff record a deal's **facts**, the **briefings** that pass them on,
     stet build
     ADMIN_NAME=carol ADMIN_PASSWORD='a long password' tmp/main
 
-Those two settings make the first compliance officer. It listens on 127.0.0.1:8080 (`HOST`, `PORT`), and keeps its data, unencrypted, in data/ (`DATA`). Set `HOSTS` to its public names, and put TLS in front of it.
+Those two settings make the first compliance officer. It listens on 127.0.0.1:8080 (`HOST`, `PORT`), and keeps its data, unencrypted, in data/ (`DATA`). For other machines, put a proxy with TLS in front of it that adds `x-forwarded-for`, and give the server its public names:
 
-In another shell, brief an analyst on two facts, and announce one of them:
+    STET_BEHIND_PROXY=https HOSTS=bank.example.com tmp/main
+
+**Always set `STET_BEHIND_PROXY` behind a proxy** (`https,2` if there are two). Without it everyone counts as one client, so a stranger's wrong passwords for someone can hold up her own login for 30 seconds, or get it refused with 429.
+
+With the first command running, in another shell, brief an analyst on two facts, and announce one of them:
 
 ```sh
 field() { python3 -c "import json, sys; print(json.load(sys.stdin)['$1'])"; }
