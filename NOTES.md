@@ -1,7 +1,7 @@
 # Notes
 
 ## Open questions
-- **Should an analyst be told that an assignment of hers was handed over?** The ticket shows `handed_from` on every assignment, but it names a colleague and gives a reason such as "Briefed on Heron", which rules 7 and 16 keep from her. Even that there was a handover hints at a briefing. So it's always null in `GET /me/assignments`, and only compliance staff see it.
+None.
 
 ## Rules that must always hold
 1. I'm restricted on a company for exactly as long as some fact that I was told about it is neither public nor declared stale. Leaving the deal, its being abandoned, or a date passing doesn't release me.
@@ -26,6 +26,7 @@
 20. An assignment is handed over once at most, and the links between the two never change.
 21. Declaring a fact stale takes nobody, and none of her facts, off any date's insider list.
 22. No request from compliance staff or an analyst succeeds with a query name that its route doesn't take.
+23. I'm not told that an assignment of mine was handed over, so `handed_from` is always null in my own list.
 
 ## Other rules
 - Dates are days in UTC.
@@ -53,5 +54,6 @@
 - Giving an assignment or handing one over again under the same `idempotency-key` shows it as it is now, and not as it was then.
 - A handover with a malformed body, such as a blank reason, gets 400 before its assignment is looked at, as an ending does.
 - A team exists for as long as some analyst is in it, even one whose account is disabled.
-- A filter that's left blank, as in `status=`, filters nothing. Compliance staff's own list of assignments is empty.
+- A filter that's left blank, as in `status=`, filters nothing. But a blank `fact` in suggestions and a blank `company` in availability are refused with 400.
+- Compliance staff's own list of assignments is empty.
 - For an overlap, reading a fact in a document counts as being told it. Time that the assignment spent suspended counts as time that it ran.

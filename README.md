@@ -2,7 +2,7 @@
 
 A bank service that records which confidential facts each analyst has been told, and lifts the resulting restrictions only as those facts become public or stale.
 
-Compliance staff record a deal's **facts**, the **briefings** that pass them on, and the **announcements** and **stale declarations** that clear them. From those the service works out each analyst's restrictions and expected release date, issues dated insider lists, and suggests whom to brief next. It also records her other work, as **assignments**, which are suspended while she's restricted on their companies, and can be handed over to a colleague. NOTES.md has its rules, and the question that's still open.
+Compliance staff record a deal's **facts**, the **briefings** that pass them on, and the **announcements** and **stale declarations** that clear them. From those the service works out each analyst's restrictions and expected release date, issues dated insider lists, and suggests whom to brief next. It also records her other work, as **assignments**, which are suspended while she's restricted on their companies, and can be handed over to a colleague. NOTES.md has its rules.
 
 ## Running it
 

@@ -41,6 +41,7 @@ test "only the chosen facts count, and only while they're confidential" {
     expect desk.carol.get(path).json_at("companies") == `["ACME","CORE"]`
     expect desk.carol.get("{path}?fact={bid}&fact={loan}").json_at("companies") == `["ACME"]`
     expect desk.carol.get("{path}?fact=nothing").text_at("error") == "unknown_fact"
+    expect desk.carol.get("{path}?fact=").text_at("error") == "unknown_fact"
     desk.abandon(deal)
     expect desk.carol.get(path).text_at("error") == "abandoned"
   })
