@@ -67,7 +67,7 @@ A field that a body doesn't have gets 400 `unknown_name`, and so does a query na
 | `PUT /facts/:id/forecast` `{expected_on?}` | Moves or removes that forecast |
 | `POST`, `GET /deals/:id/briefings` `{analysts, facts, at?}` | Each analyst was told each fact. The reply to recording one has `suspends`, the assignments that it turned from active to suspended |
 | `POST /announcements` `{facts, source, at?, confirm_date?}` | Makes those facts public |
-| `POST /stale-declarations` `{facts, reason}` | Declares those facts stale |
+| `POST /stale-declarations` `{facts, reason}` | Declares those facts stale. It's dated now, or when the last of their insiders was first told, if the clock has been set back to before that |
 | `GET /facts/:id/clearances` | The announcements and declarations that name it |
 | `POST`, `GET /briefings/:id/corrections` `{analyst, facts, reason}` | She wasn't told those facts there |
 | `POST`, `GET /clearances/:id/corrections` `{facts, reason}` | It shouldn't have named those facts |
@@ -106,7 +106,8 @@ A deal's briefings have two allowances: 200,000 different pairs of an analyst an
 
 - **An officer can use a code that he made.** Whoever invites or resets someone sees the code, and can choose the password first and act as that person. Disabling the officer ends only his unused codes, so reset any account that he may have taken over.
 - **Leaving a deal can fail with 507 when the store is full.** She's then still on it, and can open the documents that she has opened before. Abandoning a deal, recalling a document and disabling an account can fail in the same way, so check the reply, make room and send it again.
-- **Searching by status slows down as the bank's history grows,** and so do suggestions where many analysts have assignments on the deal's companies. Both go through all that those analysts were ever told. With 1,500 analysts and 3 million pairs of an analyst and a fact, that took about 2 s.
+- **A long history still takes time.** Briefing analysts who have assignments on its companies, suggestions, availability and searches of assignments each go through those analysts' past once. After 1,000 announced deals of 200 facts, each told to 100 analysts, each took under a second, or about 1.2 s if they were told one at a time. Other writes wait for a briefing, and it gets 422 `over_cpu` after 10 s. At that rate it would take analysts who had been told some 5 million different facts, or 150 million in briefings of their own. Brief them in smaller groups then, or end their assignments first.
+- **Facts that are still confidential take longer.** Availability and searches of assignments go through each fact that each analyst still holds, and suggestions do for those about the deal's companies. With 100 analysts who each held 60,000, a page took 5 to 10 s. A read gets 504 after 30 s.
 
 ## What's proved, and what's tested
 
@@ -121,12 +122,13 @@ The proofs are about the records, so they can't catch a briefing that was never 
 - A record of reading can't be corrected, so a fact that she has read in a document restricts her until it's cleared.
 - Nobody is on an abandoned deal, or on any deal while she's inactive.
 - A briefing or a document has only facts of its own deal.
+- Declaring a fact stale takes nobody, and none of her facts, off any date's insider list, whatever the clock says. That protects the briefings recorded so far.
 - Nobody is given an assignment on a company that she's restricted on. An assignment is never removed or reopened, and changes only by ending. All of an inactive analyst's assignments have ended.
 - A handover is saved whole or not at all. It ends the first assignment and starts exactly one other, for someone else, with the same title and companies and at the same moment. Each names the other and those links never change, so an assignment is handed over once at most.
 - Giving, ending or handing over an assignment changes no restriction and no insider list.
 - Each insider list is right for its deal and date, by the records as they were when it was issued. It names, once each, just those who were told one of the deal's facts by the end of that day, while it was still confidential. For each such fact it says when she was first told, and when it was first cleared if that was by the end of the day. She's shown as inside exactly when one of them hadn't been cleared by then.
 
-Most of those are also checked on every write. What a list says isn't, and nor is whether someone who's given an assignment is restricted.
+Most of those are also checked on every write. What a list says isn't, and nor is whether a stale declaration keeps its insiders, or whether someone who's given an assignment is restricted.
 
 **Proved of the functions that work out each answer**
 
@@ -141,6 +143,8 @@ The rules:
 - On a given day, the restrictions that she sees depend only on which facts she holds, and their companies and forecasts. Asking for them fails only if she isn't an analyst.
 - Saving an announcement or a stale declaration clears each fact that it names, and no other. That step comes after its date is checked, and fails only if it names something that isn't a fact.
 - Unless its date is confirmed, recording an announcement takes nobody, and none of her facts, off any date's insider list. That protects only the briefings recorded so far, and a date that's too early can still show her as no longer inside.
+- The date that's worked out for a stale declaration is now, or else the latest time that someone was first told one of its facts while it was confidential. That it's saved with exactly that date is only tested.
+- The check for `in_future` accepts any `at` that had passed when the change began, and none after that millisecond. It changes only a time within that millisecond.
 - An analyst whom `announced_before_told` names really was first told that fact later, at the time given, while it was confidential.
 - She can open a document exactly when it isn't recalled, she's on its deal and she was told every fact in it. She's then on record as having opened it and read each of those facts. The only other way to its contents is compliance's own route. That she's sent the contents of the right document is only tested.
 - Her list of documents has none that she can't open. Everyone who's listed as a document's reader is on record as having opened it.
@@ -158,6 +162,9 @@ The rules:
 **Only tested**
 - That valid requests are accepted, and that a fact and its companies, a forecast, a briefing, a correction, a document or a recall is saved as it was sent. Every restriction rests on that.
 - That only officers' accounts count as compliance staff.
+- That each route refuses just the query names that it doesn't take, after any 401 or 403. The test tries every route that the server has.
+- That a long history doesn't get a briefing refused, on the built server.
+- That a stranger's guesses don't hold up a login behind a proxy, with the setting given above.
 - That leaving a deal takes off the analyst who was named, that abandoning one replaces its forecasts, and that she must be briefed before she joins.
 - That an announcement with a sound or confirmed date is accepted and saved with that date, how a refusal is worded, and whether a cleared fact is called public or stale.
 - That the right version of an insider list is sent, its order, and whether it still matches the records or needs a new version.
@@ -166,7 +173,8 @@ The rules:
 - Which reason an assignment or a handover is refused for, the reason that an assignment ends with unless it's handed over, and that availability and suggestions check their team, and do so last.
 - A plain model checks much of that on generated histories, which have several facts and analysts in a record, corrections, assignments, handovers, disabled accounts, crashes and every field of a request for suggestions, assignments or availability.
 - That no reply to an analyst or a stranger, including a refusal or a page's cursor, depends on deals, facts, briefings, clearances, corrections, documents or assignments that she has nothing to do with, on a document that was recalled before she opened it, or on whether her work was handed over to her or given afresh. How long a reply takes is neither proved nor tested.
+- A stale declaration's date as the clock moves back and forth, against a model of its own.
 - A deal's two allowances, and that repeats never shut out a new pair, against models of their own.
 - When an invitation or a reset code works, against a model of its own.
 - That data from before there were handovers still opens.
-- Passwords, requests that race, crashes and disk faults, and the largest deal on the built server, with its records divided up in several ways. slow/ has the deals with the most records and the most insiders, and a bank with 75,000 assignments, which are run by hand.
+- Passwords, requests that race, crashes and disk faults, and the largest deal on the built server, with its records divided up in several ways. slow/ has the deals with the most records and the most insiders, a bank with 75,000 assignments and one with 1,000 past deals, which are run by hand.
