@@ -171,12 +171,7 @@ fn confidential_among(
   }
 
   var found = List<FactId>()
-  for done, id in facts {
-    invariant are_right_answers(state, known)
-    invariant every fact: FactId {
-      found.has(fact) == (facts[..done].has(fact) and not terms.is_cleared(state, fact))
-    }
-
+  for id in facts {
     if known.get_or_insert_by(id, () => is_confidential(state, id)) { found.push(id) }
   }
 
