@@ -78,7 +78,7 @@ A field that a body doesn't have gets 400 `unknown_name`, and so does a query na
 | `GET /documents/:id/readers` | `{analyst, at}` for each analyst who has opened it, with the first time. Compliance's own reading isn't listed |
 | `POST /deals/:id/insider-lists` `{date?, reason?}` | Issues a list, for today by default |
 | `GET /deals/:id/insider-lists`, `…/:date`, `…/:date/:version` | Every version, a date's latest, or one version |
-| `GET /deals/:id/suggestions?fact=&team=&limit=` | Analysts who aren't on the deal, by fewest `new_restrictions`, then `new_to_team`, and then `would_suspend`, which counts her active assignments that the briefing would suspend. Repeat `fact`, or leave it out for all |
+| `GET /deals/:id/suggestions?fact=&team=&limit=` | Analysts who aren't on the deal, with the cheapest to brief first. They're ranked by `new_restrictions`, the companies that she isn't restricted on yet, then by `new_to_team`, those that nobody on her team is, and then by `would_suspend`, her active assignments that it would suspend. Repeat `fact`, or leave it out for all |
 | `POST /assignments` `{analyst, title, companies}` | Starts it now. It gets 409 if she's `disabled`, is `restricted` on one of the companies, or has `too_many_assignments` |
 | `POST /assignments/:id/end` `{reason}` | It's final, and a second gets 409 `already_ended` |
 | `POST /assignments/:id/handover` `{analyst, reason}` | Ends it with that reason, and at the same moment starts one for that analyst with the same title and companies, which is the reply. It gets 409 `already_ended`, then 409 `same_analyst`, and then whatever giving it afresh would get |
@@ -100,11 +100,11 @@ A field that a body doesn't have gets 400 `unknown_name`, and so does a query na
 
 **Limits.** A deal has up to 200 facts, of 20 companies each. A briefing has up to 100 analysts, and a document up to 250,000 bytes. An analyst has up to 50 assignments that haven't ended, of 20 companies each. All data is held in memory as well as on disk.
 
-A deal's briefings have two allowances: 200,000 different pairs of an analyst and a fact, and 200,000 repeats. A pair is different the first time that a briefing names it, even if that's later corrected, and each further naming is a repeat. Readings use neither. A briefing that would exceed one is refused whole, with 409 `deal_full`. If only its repeats don't fit, its new pairs can still be sent alone.
+A deal's briefings have two allowances: 200,000 different pairs of an analyst and a fact, and 200,000 repeats. A pair is different the first time that a briefing names it, even if that's later corrected, and each further naming is a repeat. Readings use neither. A briefing that would exceed one is refused whole, with 409 `deal_full`, even if it has happened, and she's then shown as free. If only its repeats don't fit, its new pairs can still be sent alone.
 
 ## Warnings
 
-- **An officer can use a code that he made.** Whoever invites or resets someone sees the code, and can choose the password first and act as that person. Disabling the officer ends only his unused codes, so reset any account that he may have taken over.
+- **An officer can use a code that he made.** Whoever invites or resets someone sees the code, and can choose the password first and act as that person. What he then opens is recorded as hers. Disabling the officer ends only his unused codes, so reset any account that he may have taken over.
 - **Leaving a deal can fail with 507 when the store is full.** She's then still on it, and can open the documents that she has opened before. Abandoning a deal, recalling a document and disabling an account can fail in the same way, so check the reply, make room and send it again.
 - **A long history still takes time.** Briefing analysts who have assignments on its companies, suggestions, availability and searches of assignments each go through those analysts' past once. After 1,000 announced deals of 200 facts, each told to 100 analysts, each took under a second, or about 1.2 s if they were told one at a time. Other writes wait for a briefing, and it gets 422 `over_cpu` after 10 s. At that rate it would take analysts who had been told some 5 million different facts, or 150 million in briefings of their own. Brief them in smaller groups then, or end their assignments first.
 - **Facts that are still confidential take longer.** Availability and searches of assignments go through each fact that each analyst still holds, and suggestions do for those about the deal's companies. With 100 analysts who each held 60,000, a page took 5 to 10 s. A read gets 504 after 30 s.
