@@ -1,5 +1,6 @@
 // Which companies each of a group of analysts is restricted on. They have often been at the same
 // briefings, so this goes through each briefing once, and looks each fact up once.
+import ./by_company { ByCompany, file_under, is_filed }
 import ./knowledge
 import ./records { AnalystId, BriefingId, CompanyCode, FactId }
 import ./state { State }
@@ -91,12 +92,6 @@ fn stake_of(state: State, companies: Set<CompanyCode>, fact: FactId) -> List<Com
   knowledge.stored_fact(state, fact).companies.filter(code => companies.has(code))
 }
 
-type ByCompany = Map<CompanyCode, List<FactId>>
-
-spec fn is_filed(secrets: ByCompany, company: CompanyCode, fact: FactId) -> Bool {
-  secrets.get(company) is some(facts) and facts.has(fact)
-}
-
 // Those of the facts that are confidential, under each of the companies that they're about.
 fn secrets_by_company(
   state: State,
@@ -129,17 +124,6 @@ fn secrets_by_company(
   }
 
   found
-}
-
-fn file_under(edit found: ByCompany, companies: [CompanyCode], id: FactId) {
-  claim every company: CompanyCode {
-    every fact: FactId {
-      is_filed(found, company, fact)
-        == (is_filed(old found, company, fact) or (fact == id and companies.has(company)))
-    }
-  }
-
-  for company in companies { found.get_or_insert(company, []).push(id) }
 }
 
 // Adds what this briefing restricts them on, after its corrections.

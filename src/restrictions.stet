@@ -5,6 +5,7 @@ import error
 import json { Json }
 import time { Date }
 import server/http { Request, SignedIn, Staff }
+import ./by_company { ByCompany, file_under, is_filed }
 import ./knowledge
 import ./records { AnalystId, CompanyCode, FactId }
 import ./release { Outlook, Release }
@@ -16,8 +17,6 @@ pub fn add_routes(edit router: http.Router<Text>) {
   routes.read(edit router, "GET /analysts/:analyst/restrictions", show)
   routes.read(edit router, "GET /me/restrictions", show_own)
 }
-
-type ByCompany = Map<CompanyCode, Set<FactId>>
 
 // Returns each company that she's restricted on, with the facts that keep her there.
 fn restrictions_of(state: State, analyst: AnalystId) -> ByCompany {
@@ -50,25 +49,6 @@ fn restrictions_of(state: State, analyst: AnalystId) -> ByCompany {
   }
 
   found
-}
-
-spec fn is_filed(found: ByCompany, company: CompanyCode, fact: FactId) -> Bool {
-  found.get(company) is some(facts) and facts.has(fact)
-}
-
-fn file_under(edit found: ByCompany, companies: [CompanyCode], id: FactId) {
-  claim every company: CompanyCode {
-    found.has(company) == ((old found).has(company) or companies.has(company))
-  }
-
-  claim every company: CompanyCode {
-    every fact: FactId {
-      is_filed(found, company, fact)
-        == (is_filed(old found, company, fact) or (fact == id and companies.has(company)))
-    }
-  }
-
-  for company in companies { found.get_or_insert(company, Set()).add(id) }
 }
 
 // These are all the facts that keep her from `companies`, or from any if that's none.
@@ -222,11 +202,11 @@ fn standing(state: State, analyst: AnalystId, today: Date, shows_facts: Bool) ->
 
   _ = error.found(state.analysts.get(analyst))
   found = restrictions_of(state, analyst)
-  prove every company, facts in found { are_held(state, analyst, [company], facts.keys()) }
-  prove every _, facts in found { not facts.keys().is_empty() }
-  restrictions = found.keys().sorted().map(company => {
-    describe(state, company, found[company].keys(), today, shows_facts)
-  })
+  prove every company, facts in found { are_held(state, analyst, [company], facts) }
+  prove every _, facts in found { not facts.is_empty() }
+  restrictions = found.keys()
+    .sorted()
+    .map(company => { describe(state, company, found[company], today, shows_facts) })
 
   last = release_from(state, knowledge.facts_held(state, analyst), today)
   Standing { outlook: last.outlook(), expected_release: last.date(), restrictions }
