@@ -7,7 +7,8 @@ import ./assignments {
 }
 import ./blocks
 import ./companies { check_registered }
-import ./knowledge { Secrets }
+import ./holdings { Cache }
+import ./knowledge
 import ./listing { Listing, Paging }
 import ./records { AnalystId, Assignment, AssignmentId, CompanyCode }
 import ./routes
@@ -27,17 +28,17 @@ fn views(
   state: State,
   page: store.Page<AssignmentId>,
   today: Date,
-  edit known: Secrets,
+  edit cache: Cache,
 ) -> Listing<AssignmentView> {
-  proved require known.fits(state)
+  proved require cache.fits(state)
   claim if succeeds {
     every shown in result.items {
       page.items.has(shown.id) and is_right(state, today, shown) and has_right_links(state, shown)
     }
   }
 
-  known.add_all(state, page.items.filter_map(id => open_to(state, id)))
-  Listing { items: page.items.map(id => view(state, id, today, known)), next: page.next }
+  cache.add_all(state, page.items.filter_map(id => open_to(state, id)))
+  Listing { items: page.items.map(id => view(state, id, today, cache)), next: page.next }
 }
 
 // Whose it is, unless it has ended.
@@ -50,16 +51,16 @@ data Filter is http.Query { analyst: AnalystId?, company: CompanyCode?, status: 
 
 // The active assignments of each analyst that a search has come to, so that it works out her
 // restrictions only once.
-type ActiveWork { ids: Map<AnalystId, List<AssignmentId>> = Map(), secrets: Secrets = Secrets() }
+type ActiveWork { ids: Map<AnalystId, List<AssignmentId>> = Map(), cache: Cache = Cache() }
 
-fn status_of(state: State, edit known: ActiveWork, id: AssignmentId, row: Assignment) -> Status {
-  proved require known.secrets.fits(state)
-  claim known.secrets.fits(state)
+fn status_of(state: State, edit work: ActiveWork, id: AssignmentId, row: Assignment) -> Status {
+  proved require work.cache.fits(state)
+  claim work.cache.fits(state)
 
   if row.ended is not none { return :ended }
-  known.secrets.add(state, row.analyst)
-  active = known.ids.get_or_insert_by(row.analyst, () => {
-    held = knowledge.facts_held(state, row.analyst, known.secrets)
+  work.cache.add(state, row.analyst)
+  active = work.ids.get_or_insert_by(row.analyst, () => {
+    held = holdings.facts_held(state, row.analyst, work.cache)
     blocks.unblocked(state.open_assignments(row.analyst), knowledge.companies_of(state, held))
   })
 
@@ -70,12 +71,12 @@ fn status_of(state: State, edit known: ActiveWork, id: AssignmentId, row: Assign
 fn Filter.pick(
   self,
   state: State,
-  edit known: ActiveWork,
+  edit work: ActiveWork,
   id: AssignmentId,
   row: Assignment,
 ) -> AssignmentId? {
-  proved require known.secrets.fits(state)
-  claim known.secrets.fits(state)
+  proved require work.cache.fits(state)
+  claim work.cache.fits(state)
 
   if @company is some(company) and not row.companies.has(company) { return none }
   status = @status else return id
@@ -83,17 +84,17 @@ fn Filter.pick(
     return if row.ended is none { none } else { id }
   }
 
-  if status_of(state, edit known, id, row) == status { id } else { none }
+  if status_of(state, edit work, id, row) == status { id } else { none }
 }
 
 fn search(
   state: State,
-  edit known: ActiveWork,
+  edit work: ActiveWork,
   filter: Filter,
   paging: Paging,
 ) -> store.Page<AssignmentId> {
-  proved require known.secrets.fits(state)
-  claim known.secrets.fits(state)
+  proved require work.cache.fits(state)
+  claim work.cache.fits(state)
 
   rows = if filter.analyst is some(analyst) {
     state.assignments.all_with_key(it => it.analyst, analyst)
@@ -101,16 +102,16 @@ fn search(
     state.assignments.all_with_key(it => it.company, company)
   } else {
     return state.assignments.all().page(paging.from, paging.limit, (id, row) => {
-      invariant known.secrets.fits(state)
+      invariant work.cache.fits(state)
 
-      filter.pick(state, edit known, id, row)
+      filter.pick(state, edit work, id, row)
     })
   }
 
   rows.page(paging.from, paging.limit, (id, row) => {
-    invariant known.secrets.fits(state)
+    invariant work.cache.fits(state)
 
-    filter.pick(state, edit known, id, row)
+    filter.pick(state, edit work, id, row)
   })
 }
 
@@ -127,9 +128,9 @@ fn list(
     }
 
     if filter.company is some(company) { check_registered(state, [company]) }
-    var known = ActiveWork {}
-    page = search(state, edit known, filter, paging)
-    views(state, page, today, edit known.secrets)
+    var work = ActiveWork {}
+    page = search(state, edit work, filter, paging)
+    views(state, page, today, edit work.cache)
   })
 }
 
@@ -152,9 +153,9 @@ fn own_assignments(
 
   rows = state.assignments.all_with_key(it => it.open, analyst)
   page = rows.page(paging.from, paging.limit, (id, _) => id)
-  var known = Secrets()
-  if not page.items.is_empty() { known.add(state, analyst) }
-  Listing { items: page.items.map(id => own_view(state, id, today, known)), next: page.next }
+  var cache = Cache()
+  if not page.items.is_empty() { cache.add(state, analyst) }
+  Listing { items: page.items.map(id => own_view(state, id, today, cache)), next: page.next }
 }
 
 fn list_own(caller: SignedIn<Text>, request: Request, paging: Paging) -> Listing<AssignmentView> {

@@ -6,7 +6,8 @@ import time { Date }
 import server/http { Request, Response, Staff }
 import ./blocks { Block, block_on, is_right_block }
 import ./companies { check_registered }
-import ./knowledge { Secrets }
+import ./holdings { Cache }
+import ./knowledge
 import ./records {
   AnalystId, Assignment, AssignmentId, CompanyCodes, Ending, FactId, max_open_assignments, Name,
   Note, Stamp,
@@ -76,8 +77,8 @@ pub spec fn has_right_links(state: State, shown: AssignmentView) -> Bool {
 
 // What its analyst is shown. A handover would tell her about a colleague, and its reason may name a
 // deal, so this looks as if she had been given it afresh.
-pub fn own_view(state: State, id: AssignmentId, today: Date, known: Secrets) -> AssignmentView {
-  proved require known.fits(state)
+pub fn own_view(state: State, id: AssignmentId, today: Date, cache: Cache) -> AssignmentView {
+  proved require cache.fits(state)
   claim fails == (state.assignments.row(id) is none)
   claim if succeeds { result.id == id and is_right(state, today, result) }
   claim if succeeds { result.handed_from is none and result.handed_to is none }
@@ -92,7 +93,7 @@ pub fn own_view(state: State, id: AssignmentId, today: Date, known: Secrets) -> 
 
   Assignment { analyst, title, companies, recorded, ended, .. } =
     error.found(state.assignments.get(id))
-  block = if ended is none { block_on(state, analyst, companies, today, known) } else { none }
+  block = if ended is none { block_on(state, analyst, companies, today, cache) } else { none }
   AssignmentView {
     id,
     analyst,
@@ -106,13 +107,8 @@ pub fn own_view(state: State, id: AssignmentId, today: Date, known: Secrets) -> 
 }
 
 // What compliance staff are shown.
-pub fn view(
-  state: State,
-  id: AssignmentId,
-  today: Date,
-  known: Secrets = Secrets(),
-) -> AssignmentView {
-  proved require known.fits(state)
+pub fn view(state: State, id: AssignmentId, today: Date, cache: Cache = Cache()) -> AssignmentView {
+  proved require cache.fits(state)
   claim fails == (state.assignments.row(id) is none)
   claim if succeeds {
     result.id == id and is_right(state, today, result) and has_right_links(state, result)
@@ -128,7 +124,7 @@ pub fn view(
 
   row = error.found(state.assignments.get(id))
   AssignmentView {
-    ..own_view(state, id, today, known),
+    ..own_view(state, id, today, cache),
     handed_from: row.handed_from.map(from => origin(state, from)),
     handed_to: row.ended?.handed_to,
   }

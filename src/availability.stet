@@ -6,7 +6,8 @@ import ./analysts { check_team }
 import ./blocks { Block, block_on, is_right_block }
 import ./companies { check_registered }
 import ./exposure { are_right_exposures, count_missing, Exposure, Exposures, exposures_to }
-import ./knowledge { Secrets }
+import ./holdings { Cache }
+import ./knowledge
 import ./listing { Listing, Paging }
 import ./records { Analyst, AnalystId, CompanyCodes, Team }
 import ./routes
@@ -68,11 +69,11 @@ fn candidates(state: State, wanted: Wanted, paging: Paging, today: Date) -> List
   page = state.analysts.all()
     .page(paging.from, paging.limit, (id, analyst) => { wanted.pick(exposures, id, analyst) })
 
-  var known = Secrets()
-  known.add_all(state, page.items.filter(it => not it.is_free).map(it => it.id))
+  var cache = Cache()
+  cache.add_all(state, page.items.filter(it => not it.is_free).map(it => it.id))
   items = page.items.map(found => {
     Found { id, analyst, is_free } = found
-    block = if is_free { none } else { block_on(state, id, wanted.company, today, known) }
+    block = if is_free { none } else { block_on(state, id, wanted.company, today, cache) }
     Candidate { analyst: id, name: analyst.name, team: analyst.team, block }
   })
 

@@ -2,7 +2,8 @@
 import json { Json }
 import time { Date }
 import ./groups { has_pair, Restricted }
-import ./knowledge { Secrets }
+import ./holdings { Cache }
+import ./knowledge
 import ./records { AnalystId, Assignment, AssignmentId, CompanyCode, FactId }
 import ./release { Outlook }
 import ./restrictions
@@ -38,12 +39,12 @@ pub fn block_on(
   analyst: AnalystId,
   companies: List<CompanyCode>,
   today: Date,
-  known: Secrets = Secrets(),
+  cache: Cache = Cache(),
 ) -> Block? {
-  proved require known.fits(state)
+  proved require cache.fits(state)
   claim is_right_block(state, analyst, companies, today, result)
 
-  held = facts_held_on(state, analyst, companies, known)
+  held = facts_held_on(state, analyst, companies, cache)
   if held.is_empty() { return none }
 
   restricted = knowledge.companies_of(state, held)
@@ -71,12 +72,12 @@ fn facts_held_on(
   state: State,
   analyst: AnalystId,
   companies: List<CompanyCode>,
-  known: Secrets,
+  cache: Cache,
 ) -> List<FactId> {
-  proved require known.fits(state)
+  proved require cache.fits(state)
   claim restrictions.are_held(state, analyst, companies, result)
 
-  knowledge.facts_held(state, analyst, known).filter(id => is_about_any(state, id, companies))
+  holdings.facts_held(state, analyst, cache).filter(id => is_about_any(state, id, companies))
 }
 
 fn is_about_any(state: State, fact: FactId, companies: [CompanyCode]) -> Bool {

@@ -1,4 +1,8 @@
-// Who is already restricted on some of a list of companies, and which teams are.
+// Who is already restricted on some of a list of companies, by which deals, and which teams are.
+//
+// Suggestions and availability ask that about the whole bank. holdings.stet and groups.stet start
+// from the analysts, so they would read every briefing that it has ever held. This starts from the
+// companies, and reads only the briefings of their confidential facts.
 import bitset { BitSet }
 import ./knowledge
 import ./records { Analyst, AnalystId, CompanyCode, DealId, FactId, Team }
@@ -31,8 +35,6 @@ pub spec fn are_right_exposures(state: State, companies: [CompanyCode], found: E
   }
 }
 
-// This starts from the companies and not from the analysts, so that it doesn't have to read every
-// briefing that the bank has ever held.
 pub fn exposures_to(state: State, companies: [CompanyCode]) -> Exposures {
   claim are_right_exposures(state, companies, result)
 

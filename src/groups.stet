@@ -1,5 +1,9 @@
 // Which companies each of a group of analysts is restricted on. They have often been at the same
-// briefings, so this goes through each briefing once, and looks each fact up once.
+// briefings, so this goes through each briefing once, and keeps none of them.
+//
+// A briefing holds up other writers while it waits for this. holdings.stet and exposure.stet would
+// both take a step for each analyst and each fact that she holds, which is 100 times as many for a
+// group of 100 with a shared past.
 import ./by_company { ByCompany, file_under, is_filed }
 import ./knowledge
 import ./records { AnalystId, BriefingId, CompanyCode, FactId }
@@ -25,10 +29,10 @@ pub fn restricted_among(
     }
   }
 
-  var found = Restricted.of(analysts, analyst => (analyst, Set())), known = Stakes()
+  var found = Restricted.of(analysts, analyst => (analyst, Set())), by_fact = CompaniesByFact()
   ids = briefings_of(state, analysts).keys()
   for done, id in ids {
-    invariant are_right_stakes(state, companies, known)
+    invariant are_right_companies(state, companies, by_fact)
     invariant every analyst: AnalystId { found.has(analyst) == analysts.has(analyst) }
     invariant every analyst in analysts {
       every company in companies {
@@ -38,7 +42,7 @@ pub fn restricted_among(
     }
 
     _ = state.briefings.read(id, briefing => {
-      secrets = secrets_by_company(state, edit known, companies, briefing.facts)
+      secrets = secrets_by_company(state, edit by_fact, companies, briefing.facts)
       restrict(edit found, state, id, briefing.analysts, secrets)
     })
   }
@@ -72,18 +76,26 @@ fn briefings_of(state: State, analysts: [AnalystId]) -> Set<BriefingId> {
   found
 }
 
-// For each fact that has been looked up, those of the companies that knowing it restricts.
-type Stakes = Map<FactId, List<CompanyCode>>
+// For each fact that has been looked up, those of the companies that it keeps its holders from.
+type CompaniesByFact = Map<FactId, List<CompanyCode>>
 
-spec fn are_right_stakes(state: State, companies: Set<CompanyCode>, known: Stakes) -> Bool {
-  every fact, codes in known {
+spec fn are_right_companies(
+  state: State,
+  companies: Set<CompanyCode>,
+  by_fact: CompaniesByFact,
+) -> Bool {
+  every fact, codes in by_fact {
     every code: CompanyCode {
       codes.has(code) == (companies.has(code) and is_secret_of(state, fact, code))
     }
   }
 }
 
-fn stake_of(state: State, companies: Set<CompanyCode>, fact: FactId) -> List<CompanyCode> {
+fn companies_closed_by(
+  state: State,
+  companies: Set<CompanyCode>,
+  fact: FactId,
+) -> List<CompanyCode> {
   claim every code: CompanyCode {
     result.has(code) == (companies.has(code) and is_secret_of(state, fact, code))
   }
@@ -95,12 +107,12 @@ fn stake_of(state: State, companies: Set<CompanyCode>, fact: FactId) -> List<Com
 // Those of the facts that are confidential, under each of the companies that they're about.
 fn secrets_by_company(
   state: State,
-  edit known: Stakes,
+  edit by_fact: CompaniesByFact,
   companies: Set<CompanyCode>,
   facts: [FactId],
 ) -> ByCompany {
-  proved require are_right_stakes(state, companies, known)
-  claim are_right_stakes(state, companies, known)
+  proved require are_right_companies(state, companies, by_fact)
+  claim are_right_companies(state, companies, by_fact)
   claim every company: CompanyCode {
     every fact: FactId {
       is_filed(result, company, fact)
@@ -110,7 +122,7 @@ fn secrets_by_company(
 
   var found = ByCompany()
   for done, id in facts {
-    invariant are_right_stakes(state, companies, known)
+    invariant are_right_companies(state, companies, by_fact)
     invariant every company: CompanyCode {
       every fact: FactId {
         is_filed(found, company, fact)
@@ -120,7 +132,11 @@ fn secrets_by_company(
       }
     }
 
-    file_under(edit found, known.get_or_insert_by(id, () => stake_of(state, companies, id)), id)
+    file_under(
+      edit found,
+      by_fact.get_or_insert_by(id, () => companies_closed_by(state, companies, id)),
+      id,
+    )
   }
 
   found

@@ -110,104 +110,6 @@ pub fn is_confidential(state: State, fact: FactId) -> Bool {
   true
 }
 
-// Which facts of some analysts' briefings are still confidential. A request that goes through the
-// same briefings many times keeps one of these, so that it looks each fact up only once.
-pub type Secrets {
-  analysts: Set<AnalystId> = Set(),
-  of_fact: Map<FactId, Bool> = Map(),  // whether it's confidential
-  of_briefing: Map<BriefingId, List<FactId>> = Map(),
-}
-
-pub fn Secrets.new() -> Secrets {
-  claim every state: State { result.fits(state) }
-
-  Secrets {}
-}
-
-pub spec fn Secrets.fits(self, state: State) -> Bool {
-  are_right_answers(state, @of_fact) and every id, facts in @of_briefing {
-    state.briefings.row(id) is some(briefing) and every fact: FactId {
-      facts.has(fact) == (briefing.facts.has(fact) and not terms.is_cleared(state, fact))
-    }
-  }
-}
-
-spec fn are_right_answers(state: State, known: Map<FactId, Bool>) -> Bool {
-  every fact, answer in known { answer == not terms.is_cleared(state, fact) }
-}
-
-// Adds her briefings.
-pub fn Secrets.add(edit self, state: State, analyst: AnalystId) {
-  proved require @fits(state)
-  claim @fits(state)
-
-  if not @analysts.add(analyst) { return }
-  for row in state.briefings.all_with_key(it => it.analyst, analyst) {
-    invariant @fits(state)
-
-    id = row.key()
-    if @of_briefing.has(id) { continue }
-    found = row.read(briefing => confidential_among(state, edit @of_fact, briefing.facts))
-    @of_briefing[id] = found
-  }
-}
-
-pub fn Secrets.add_all(edit self, state: State, analysts: [AnalystId]) {
-  proved require @fits(state)
-  claim @fits(state)
-
-  for analyst in analysts { @add(state, analyst) }
-}
-
-fn confidential_among(
-  state: State,
-  edit known: Map<FactId, Bool>,
-  facts: [FactId],
-) -> List<FactId> {
-  proved require are_right_answers(state, known)
-  claim are_right_answers(state, known)
-  claim every fact: FactId {
-    result.has(fact) == (facts.has(fact) and not terms.is_cleared(state, fact))
-  }
-
-  var found = List<FactId>()
-  for id in facts {
-    if known.get_or_insert_by(id, () => is_confidential(state, id)) { found.push(id) }
-  }
-
-  found
-}
-
-// The facts that she was told and that are still confidential. `known` only makes that quicker.
-pub fn facts_held(state: State, analyst: AnalystId, known: Secrets = Secrets()) -> List<FactId> {
-  proved require known.fits(state)
-  claim every fact: FactId { result.has(fact) == terms.holds(state, analyst, fact) }
-
-  var told = Set<FactId>()
-  for row in state.briefings.all_with_key(it => it.analyst, analyst) {
-    invariant every fact in told { terms.was_told(state, analyst, fact) }
-    invariant every id: BriefingId {
-      every fact: FactId {
-        if terms.tells(state, id, analyst, fact) and not terms.is_cleared(state, fact) {
-          told.has(fact) or _rest.rows_left().has(id)
-        }
-      }
-    }
-
-    id = row.key()
-    here = if known.of_briefing.get(id) is some(secrets) {
-      secrets.filter(fact => not state.strikes.has((id, analyst, fact)))
-    } else {
-      row.read(briefing => told_at(state, id, briefing, analyst))
-    }
-
-    prove every fact in here { terms.tells(state, id, analyst, fact) }
-    told.extend(here)
-  }
-
-  told.keys().filter(fact => known.of_fact.get(fact) else is_confidential(state, fact))
-}
-
 // Every company that one of these facts is about.
 pub fn companies_of(state: State, facts: [FactId]) -> Set<CompanyCode> {
   claim every company: CompanyCode {

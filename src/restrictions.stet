@@ -6,6 +6,7 @@ import json { Json }
 import time { Date }
 import server/http { Request, SignedIn, Staff }
 import ./by_company { ByCompany, file_under, is_filed }
+import ./holdings
 import ./knowledge
 import ./records { AnalystId, CompanyCode, FactId }
 import ./release { Outlook, Release }
@@ -32,7 +33,7 @@ fn restrictions_of(state: State, analyst: AnalystId) -> ByCompany {
   }
 
   var found = ByCompany()
-  held = knowledge.facts_held(state, analyst)
+  held = holdings.facts_held(state, analyst)
   for done, id in held {
     invariant every company: CompanyCode {
       if found.has(company) { terms.is_restricted(state, analyst, company) }
@@ -208,7 +209,7 @@ fn standing(state: State, analyst: AnalystId, today: Date, shows_facts: Bool) ->
     .sorted()
     .map(company => { describe(state, company, found[company], today, shows_facts) })
 
-  last = release_from(state, knowledge.facts_held(state, analyst), today)
+  last = release_from(state, holdings.facts_held(state, analyst), today)
   Standing { outlook: last.outlook(), expected_release: last.date(), restrictions }
 }
 
