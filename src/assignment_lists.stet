@@ -2,17 +2,14 @@
 import time { Date }
 import server/http { Request, SignedIn, Staff }
 import server/store
-import ./assignments {
-  AssignmentView, has_right_links, is_right, own_view, Status, unknown_analyst, view,
-}
-import ./blocks
+import ./assignments { AssignmentView, has_right_links, is_right, own_view, unknown_analyst, view }
 import ./companies { check_registered }
 import ./holdings { Cache }
-import ./knowledge
 import ./listing { Listing, Paging }
 import ./records { AnalystId, Assignment, AssignmentId, CompanyCode }
 import ./routes
 import ./state { database, State }
+import ./statuses { right_status, Status }
 import ./terms
 
 pub fn add_routes(edit router: http.Router<Text>) {
@@ -49,52 +46,41 @@ fn open_to(state: State, id: AssignmentId) -> AnalystId? {
 
 data Filter is http.Query { analyst: AnalystId?, company: CompanyCode?, status: Status? }
 
-// The active assignments of each analyst that a search has come to, so that it works out her
-// restrictions only once.
-type ActiveWork { ids: Map<AnalystId, List<AssignmentId>> = Map(), cache: Cache = Cache() }
-
-fn status_of(state: State, edit work: ActiveWork, id: AssignmentId, row: Assignment) -> Status {
-  proved require work.cache.fits(state)
-  claim work.cache.fits(state)
-
-  if row.ended is not none { return :ended }
-  work.cache.add(state, row.analyst)
-  active = work.ids.get_or_insert_by(row.analyst, () => {
-    held = holdings.facts_held(state, row.analyst, work.cache)
-    blocks.unblocked(state.open_assignments(row.analyst), knowledge.companies_of(state, held))
-  })
-
-  if active.has(id) { :active } else { :suspended }
+// It has the company and the status that were asked for.
+spec fn Filter.allows(self, state: State, row: Assignment) -> Bool {
+  (if @company is some(company) { row.companies.has(company) })
+    and if @status is some(status) { status == right_status(state, row) }
 }
 
-// Returns the id if the row has the company and the status that were asked for.
 fn Filter.pick(
   self,
   state: State,
-  edit work: ActiveWork,
+  edit cache: Cache,
   id: AssignmentId,
   row: Assignment,
 ) -> AssignmentId? {
-  proved require work.cache.fits(state)
-  claim work.cache.fits(state)
-
-  if @company is some(company) and not row.companies.has(company) { return none }
-  status = @status else return id
-  if status is :ended {
-    return if row.ended is none { none } else { id }
+  proved require cache.fits(state)
+  claim cache.fits(state)
+  claim if state.assignments.row(id) == some(row) {
+    result == if @allows(state, row) { some(id) } else { none }
   }
 
-  if status_of(state, edit work, id, row) == status { id } else { none }
+  if @company is some(company) and not row.companies.has(company) { return none }
+  wanted = @status else return id
+
+  // This saves working out her restrictions.
+  if wanted is :ended and row.ended is none { return none }
+  if cache.status_of(state, row) == wanted { id } else { none }
 }
 
 fn search(
   state: State,
-  edit work: ActiveWork,
+  edit cache: Cache,
   filter: Filter,
   paging: Paging,
 ) -> store.Page<AssignmentId> {
-  proved require work.cache.fits(state)
-  claim work.cache.fits(state)
+  proved require cache.fits(state)
+  claim cache.fits(state)
 
   rows = if filter.analyst is some(analyst) {
     state.assignments.all_with_key(it => it.analyst, analyst)
@@ -102,16 +88,16 @@ fn search(
     state.assignments.all_with_key(it => it.company, company)
   } else {
     return state.assignments.all().page(paging.from, paging.limit, (id, row) => {
-      invariant work.cache.fits(state)
+      invariant cache.fits(state)
 
-      filter.pick(state, edit work, id, row)
+      filter.pick(state, edit cache, id, row)
     })
   }
 
   rows.page(paging.from, paging.limit, (id, row) => {
-    invariant work.cache.fits(state)
+    invariant cache.fits(state)
 
-    filter.pick(state, edit work, id, row)
+    filter.pick(state, edit cache, id, row)
   })
 }
 
@@ -128,9 +114,9 @@ fn list(
     }
 
     if filter.company is some(company) { check_registered(state, [company]) }
-    var work = ActiveWork {}
-    page = search(state, edit work, filter, paging)
-    views(state, page, today, edit work.cache)
+    var cache = Cache()
+    page = search(state, edit cache, filter, paging)
+    views(state, page, today, edit cache)
   })
 }
 

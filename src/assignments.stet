@@ -15,6 +15,7 @@ import ./records {
 import ./refusals
 import ./routes
 import ./state { database, stamp, State }
+import ./statuses { right_status, Status, status_of }
 import ./terms
 
 pub fn add_routes(edit router: http.Router<Text>) {
@@ -22,8 +23,6 @@ pub fn add_routes(edit router: http.Router<Text>) {
   routes.read(edit router, "GET /assignments/:assignment", show)
   routes.write(edit router, "POST /assignments/:assignment/end", end)
 }
-
-pub type Status = active | suspended | ended
 
 pub data EndingView is Json { reason: Text, recorded: format.Flat<Stamp> }
 
@@ -50,16 +49,11 @@ pub spec fn is_right(state: State, today: Date, shown: AssignmentView) -> Bool {
   state.assignments.row(shown.id) is some(row)
     and shown.analyst == row.analyst
     and shown.companies == row.companies
+    and shown.status == right_status(state, row)
     and if row.ended is none {
-      shown.status
-          == (if terms.is_blocked(state, row.analyst, row.companies) {
-            Status.suspended
-          } else {
-            Status.active
-          })
-        and is_right_block(state, row.analyst, row.companies, today, shown.block)
+      is_right_block(state, row.analyst, row.companies, today, shown.block)
     } else {
-      shown.status is :ended and shown.block is none
+      shown.block is none
     }
 }
 
@@ -91,8 +85,8 @@ pub fn own_view(state: State, id: AssignmentId, today: Date, cache: Cache) -> As
     }
   }
 
-  Assignment { analyst, title, companies, recorded, ended, .. } =
-    error.found(state.assignments.get(id))
+  row = error.found(state.assignments.get(id))
+  Assignment { analyst, title, companies, recorded, ended, .. } = row
   block = if ended is none { block_on(state, analyst, companies, today, cache) } else { none }
   AssignmentView {
     id,
@@ -101,7 +95,7 @@ pub fn own_view(state: State, id: AssignmentId, today: Date, cache: Cache) -> As
     companies,
     recorded,
     ended: ended.map(it => EndingView { reason: it.reason, recorded: format.Flat(it.recorded) }),
-    status: if ended is not none { :ended } else if block is none { :active } else { :suspended },
+    status: status_of(row, Set.of(block?.companies else [])),
     block,
   }
 }

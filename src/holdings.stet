@@ -6,8 +6,9 @@
 // - groups.stet starts from many analysts at once, for what a briefing would suspend.
 // - exposure.stet starts from some companies, and finds everyone who's restricted on them.
 import ./knowledge
-import ./records { AnalystId, BriefingId, FactId }
+import ./records { AnalystId, Assignment, AssignmentId, BriefingId, CompanyCode, FactId }
 import ./state { State }
+import ./statuses { right_status, Status }
 import ./terms
 
 // Which facts of some analysts' briefings are still confidential. A request that goes through the
@@ -16,6 +17,7 @@ pub type Cache {
   analysts: Set<AnalystId> = Set(),
   of_fact: Map<FactId, Bool> = Map(),  // whether it's confidential
   of_briefing: Map<BriefingId, List<FactId>> = Map(),
+  of_analyst: Map<AnalystId, Set<CompanyCode>> = Map(),  // her restrictions that touch her work
 }
 
 pub fn Cache.new() -> Cache {
@@ -25,11 +27,13 @@ pub fn Cache.new() -> Cache {
 }
 
 pub spec fn Cache.fits(self, state: State) -> Bool {
-  are_right_answers(state, @of_fact) and every id, facts in @of_briefing {
-    state.briefings.row(id) is some(briefing) and every fact: FactId {
-      facts.has(fact) == (briefing.facts.has(fact) and not terms.is_cleared(state, fact))
+  are_right_answers(state, @of_fact)
+    and (every analyst, codes in @of_analyst { is_right_about_her_work(state, analyst, codes) })
+    and every id, facts in @of_briefing {
+      state.briefings.row(id) is some(briefing) and every fact: FactId {
+        facts.has(fact) == (briefing.facts.has(fact) and not terms.is_cleared(state, fact))
+      }
     }
-  }
 }
 
 spec fn are_right_answers(state: State, of_fact: Map<FactId, Bool>) -> Bool {
@@ -106,4 +110,53 @@ pub fn facts_held(state: State, analyst: AnalystId, cache: Cache = Cache()) -> L
   }
 
   told.keys().filter(fact => cache.of_fact.get(fact) else knowledge.is_confidential(state, fact))
+}
+
+spec fn is_right_about_her_work(
+  state: State,
+  analyst: AnalystId,
+  restricted: Set<CompanyCode>,
+) -> Bool {
+  every id: AssignmentId {
+    if terms.is_open(state, analyst, id) and state.assignments.row(id) is some(row) {
+      statuses.is_right_about(state, row, restricted)
+    }
+  }
+}
+
+// For a search, which may come to 50 of her assignments but works out her restrictions only once.
+pub fn Cache.status_of(edit self, state: State, row: Assignment) -> Status {
+  proved require @fits(state)
+  claim @fits(state)
+  claim every id: AssignmentId {
+    if state.assignments.row(id) == some(row) { result == right_status(state, row) }
+  }
+
+  if row.ended is none and not @of_analyst.has(row.analyst) {
+    @add(state, row.analyst)
+    restricted = knowledge.companies_of(state, facts_held(state, row.analyst, self))
+
+    // All of everyone's companies could outgrow a request's memory.
+    @of_analyst[row.analyst] = at_work(state, row.analyst, restricted)
+  }
+
+  statuses.status_of(row, @of_analyst.get(row.analyst) else Set())
+}
+
+// Those of the companies that one of her open assignments is on.
+fn at_work(state: State, analyst: AnalystId, companies: Set<CompanyCode>) -> Set<CompanyCode> {
+  claim every id: AssignmentId {
+    if terms.is_open(state, analyst, id) and state.assignments.row(id) is some(row) {
+      every code in row.companies { result.has(code) == companies.has(code) }
+    }
+  }
+
+  if companies.is_empty() { return Set() }
+  rows = state.open_assignments(analyst)
+  worked_on = rows.flat_map(row => row.1.companies)
+  prove every row in rows {
+    every code in row.1.companies { worked_on.has(code) }
+  }
+
+  Set.of(worked_on.filter(code => companies.has(code)))
 }
