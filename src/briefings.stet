@@ -4,7 +4,6 @@ import format
 import json { Json }
 import server/http { Request, Response, Staff }
 import ./allowances
-import ./blocks
 import ./facts
 import ./knowledge
 import ./listing { Listing, Paging }
@@ -14,6 +13,7 @@ import ./records {
 }
 import ./routes
 import ./state { database, event_time, stamp, State }
+import ./suspensions
 import ./terms
 
 pub fn add_routes(edit router: http.Router<Text>) {
@@ -63,7 +63,7 @@ fn save(edit state: State, id: BriefingId, briefing: Briefing) -> List<Assignmen
 
   confidential = briefing.facts.filter(fact => knowledge.is_confidential(state, fact))
   at_stake = knowledge.companies_of(state, confidential)
-  suspended = all_at_risk(state, briefing.analysts, at_stake)
+  suspended = suspensions.at_risk(state, briefing.analysts, at_stake)
   state.briefings.insert(id, briefing)
   spec is_valid = terms.is_valid(old state)
   prove if is_valid {
@@ -87,35 +87,6 @@ fn save(edit state: State, id: BriefingId, briefing: Briefing) -> List<Assignmen
   }
 
   suspended
-}
-
-fn all_at_risk(
-  state: State,
-  analysts: [AnalystId],
-  at_stake: Set<CompanyCode>,
-) -> List<AssignmentId> {
-  claim every id: AssignmentId {
-    result.has(id)
-      == (state.assignments.row(id) is some(row)
-        and analysts.has(row.analyst)
-        and terms.is_at_risk(state, row.analyst, at_stake.keys(), id))
-  }
-
-  var found = List<AssignmentId>()
-  named = Set.of(analysts).keys()
-  surveyed = blocks.survey(state, named, at_stake)
-  for done, analyst in named {
-    invariant every id: AssignmentId {
-      found.has(id)
-        == (state.assignments.row(id) is some(row)
-          and named[..done].has(row.analyst)
-          and terms.is_at_risk(state, row.analyst, at_stake.keys(), id))
-    }
-
-    found.append(blocks.at_risk(state, analyst, at_stake, surveyed))
-  }
-
-  found.sorted_by(id => Str(id))
 }
 
 // A briefing may be recorded late, so it isn't refused because the deal has ended or an analyst has

@@ -2,7 +2,6 @@
 import json { Json }
 import server/http { Request, Staff }
 import ./analysts { check_team }
-import ./blocks
 import ./deals
 import ./exposure {
   are_right_exposures, count_missing, Exposure, Exposures, exposures_to, has_deal, team_costs,
@@ -14,6 +13,7 @@ import ./records { Analyst, AnalystId, CompanyCode, DealId, FactId, Team }
 import ./routes
 import ./seats
 import ./state { database, State }
+import ./suspensions
 import ./terms
 
 pub fn add_routes(edit router: http.Router<Text>) {
@@ -148,8 +148,9 @@ fn candidates_for(
   })
 
   by_team = team_costs(state, companies, exposures)
-  at_stake = Set.of(companies)
-  surveyed = blocks.survey(state, analysts.map(row => row.0), at_stake)
+
+  // Her assignments may be suspended already by other companies, which `exposures` leaves out.
+  at_risk = suspensions.count_at_risk(state, analysts.map(row => row.0), companies)
 
   var candidates = List<Suggestion>()
   for done, (id, analyst) in analysts {
@@ -173,7 +174,7 @@ fn candidates_for(
         id,
         analyst,
         by_team.get(analyst.team) else companies.size,
-        blocks.count_at_risk(state, id, at_stake, surveyed),
+        at_risk.get(id) else 0,
       )
     )
   }
