@@ -93,10 +93,10 @@ fn is_briefed_after(state: State, fact: FactId, at: Moment) -> Bool {
 
 // When each analyst was first told the fact, after corrections.
 fn first_tellings(state: State, fact: FactId) -> Map<AnalystId, Moment> {
-  claim every analyst, at in result { terms.heard_at(state, analyst, fact, at) }
+  claim every analyst, at in result { terms.was_told_at(state, analyst, fact, at) }
   claim every analyst: AnalystId {
     every at: Moment {
-      if terms.heard_at(state, analyst, fact, at) {
+      if terms.was_told_at(state, analyst, fact, at) {
         result.get(analyst) is some(first) and first <= at
       }
     }
@@ -104,7 +104,7 @@ fn first_tellings(state: State, fact: FactId) -> Map<AnalystId, Moment> {
 
   var found = Map<AnalystId, Moment>()
   for row in state.briefings.all_with_key(it => it.fact, fact) {
-    invariant every analyst, at in found { terms.heard_at(state, analyst, fact, at) }
+    invariant every analyst, at in found { terms.was_told_at(state, analyst, fact, at) }
     invariant every id: BriefingId {
       every analyst: AnalystId {
         if terms.tells(state, id, analyst, fact) and state.briefings.row(id) is some(briefing) {

@@ -102,7 +102,7 @@ pub fn facts_held(state: State, analyst: AnalystId, cache: Cache = Cache()) -> L
     here = if cache.of_briefing.get(id) is some(secrets) {
       secrets.filter(fact => not state.strikes.has((id, analyst, fact)))
     } else {
-      row.read(briefing => knowledge.told_at(state, id, briefing, analyst))
+      row.read(briefing => knowledge.facts_told_in(state, id, briefing, analyst))
     }
 
     prove every fact in here { terms.tells(state, id, analyst, fact) }

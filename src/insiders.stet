@@ -70,7 +70,7 @@ fn insider(
 ) -> Insider? {
   proved require every fact: FactId {
     every at: Moment {
-      told.has((fact, at)) == terms.was_told_at(state, deal, analyst, fact, at)
+      told.has((fact, at)) == terms.was_told_in_deal_at(state, deal, analyst, fact, at)
     }
   }
 
@@ -87,7 +87,7 @@ fn insider(
 
   first_told = earliest(told, end)
   prove every fact, at in first_told {
-    at < end and terms.is_first_told_at(state, deal, analyst, fact, at)
+    at < end and terms.is_first_told_in_deal_at(state, deal, analyst, fact, at)
   }
 
   // If any telling came before the fact was cleared, then so did the first.
@@ -122,7 +122,8 @@ fn tellings(state: State, deal: DealId) -> Tellings {
   claim every analyst: AnalystId {
     every fact: FactId {
       every at: Moment {
-        has_telling(result, analyst, fact, at) == terms.was_told_at(state, deal, analyst, fact, at)
+        has_telling(result, analyst, fact, at)
+          == terms.was_told_in_deal_at(state, deal, analyst, fact, at)
       }
     }
   }
@@ -133,7 +134,7 @@ fn tellings(state: State, deal: DealId) -> Tellings {
       every fact: FactId {
         every at: Moment {
           if has_telling(found, analyst, fact, at) {
-            terms.was_told_at(state, deal, analyst, fact, at)
+            terms.was_told_in_deal_at(state, deal, analyst, fact, at)
           }
         }
       }
@@ -182,7 +183,7 @@ fn add_tellings(edit found: Tellings, state: State, id: BriefingId, briefing: Br
       }
     }
 
-    told = knowledge.told_at(state, id, briefing, listener)
+    told = knowledge.facts_told_in(state, id, briefing, listener)
     found.get_or_insert(listener, []).append(told.map(fact => (fact, briefing.at)))
   }
 }

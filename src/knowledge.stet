@@ -6,7 +6,7 @@ import ./state { State }
 import ./terms
 
 // What she was told at this briefing, after its corrections.
-pub fn told_at(
+pub fn facts_told_in(
   state: State,
   id: BriefingId,
   briefing: Briefing,
@@ -33,7 +33,7 @@ pub fn facts_told(state: State, analyst: AnalystId) -> Set<FactId> {
     }
 
     id = row.key()
-    here = row.read(briefing => told_at(state, id, briefing, analyst))
+    here = row.read(briefing => facts_told_in(state, id, briefing, analyst))
     prove every fact: FactId { here.has(fact) == terms.tells(state, id, analyst, fact) }
     told.extend(here)
   }

@@ -20,12 +20,12 @@ type FirstTold = store.Table<FactId, Moment>
 // When she was first told each fact, after corrections.
 fn first_told(state: State, analyst: AnalystId) -> FirstTold {
   claim every fact: FactId {
-    if result.row(fact) is some(at) { terms.heard_at(state, analyst, fact, at) }
+    if result.row(fact) is some(at) { terms.was_told_at(state, analyst, fact, at) }
   }
 
   claim every fact: FactId {
     every at: Moment {
-      if terms.heard_at(state, analyst, fact, at) {
+      if terms.was_told_at(state, analyst, fact, at) {
         result.row(fact) is some(first) and first <= at
       }
     }
@@ -42,7 +42,7 @@ fn first_told(state: State, analyst: AnalystId) -> FirstTold {
     }
 
     (id, briefing) = (row.key(), row.value())
-    here = knowledge.told_at(state, id, briefing, analyst)
+    here = knowledge.facts_told_in(state, id, briefing, analyst)
     prove every fact: FactId { here.has(fact) == terms.tells(state, id, analyst, fact) }
     keep_earliest(edit found, here, briefing.at)
   }
@@ -74,7 +74,7 @@ fn overlap(state: State, work: Assignment, fact: FactId, told: Moment) -> Overla
   claim if result is some(found) { found.fact == fact and found.covers(found.from) }
 
   // It covers just the moments at which she worked while inside.
-  claim if terms.is_first_heard_at(state, work.analyst, fact, told) {
+  claim if terms.is_first_told_at(state, work.analyst, fact, told) {
     every at: Moment {
       terms.works_inside(state, work, fact, at) == (result is some(found) and found.covers(at))
     }

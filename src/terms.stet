@@ -8,16 +8,18 @@ import ./records {
 import ./release { Outlook }
 import ./state { State }
 
-// This briefing names her and the fact, and no correction says otherwise.
-pub spec fn tells(state: State, id: BriefingId, analyst: AnalystId, fact: FactId) -> Bool {
-  state.briefings.row(id) is some(briefing)
-    and briefing.analysts.has(analyst)
-    and briefing.facts.has(fact)
-    and state.strikes.row((id, analyst, fact)) is none
+// --- Facts, and their clearances ---
+
+pub spec fn is_fact_of(state: State, fact: FactId, deal: DealId) -> Bool {
+  state.facts.row(fact) is some(row) and row.deal == deal
 }
 
-pub spec fn was_told(state: State, analyst: AnalystId, fact: FactId) -> Bool {
-  any id: BriefingId { tells(state, id, analyst, fact) }
+pub spec fn is_about(state: State, fact: FactId, company: CompanyCode) -> Bool {
+  state.facts.row(fact) is some(row) and row.companies.has(company)
+}
+
+pub spec fn is_about_any(state: State, fact: FactId, companies: [CompanyCode]) -> Bool {
+  any company in companies { is_about(state, fact, company) }
 }
 
 // This announcement or declaration names the fact, and no correction says otherwise.
@@ -30,6 +32,87 @@ pub spec fn clears(state: State, id: ClearanceId, fact: FactId) -> Bool {
 pub spec fn is_cleared(state: State, fact: FactId) -> Bool {
   any id: ClearanceId { clears(state, id, fact) }
 }
+
+pub spec fn is_cleared_at(state: State, fact: FactId, at: Moment) -> Bool {
+  any id: ClearanceId {
+    clears(state, id, fact) and state.clearances.row(id) is some(clearance) and clearance.at == at
+  }
+}
+
+pub spec fn is_confidential_until(state: State, fact: FactId, end: Moment) -> Bool {
+  every at: Moment {
+    if is_cleared_at(state, fact, at) { end <= at }
+  }
+}
+
+// This change adds a stale declaration.
+pub spec fn declares_stale(before: State, after: State) -> Bool {
+  any id: ClearanceId {
+    before.clearances.row(id) is none
+      and after.clearances.row(id) is some(added)
+      and added.kind is :stale_declaration
+  }
+}
+
+// --- Who was told what, and when ---
+
+// This briefing names her and the fact, and no correction says otherwise.
+pub spec fn tells(state: State, id: BriefingId, analyst: AnalystId, fact: FactId) -> Bool {
+  state.briefings.row(id) is some(briefing)
+    and briefing.analysts.has(analyst)
+    and briefing.facts.has(fact)
+    and state.strikes.row((id, analyst, fact)) is none
+}
+
+pub spec fn was_told(state: State, analyst: AnalystId, fact: FactId) -> Bool {
+  any id: BriefingId { tells(state, id, analyst, fact) }
+}
+
+// She was told this fact at that time, whichever deal the briefing is filed under.
+pub spec fn was_told_at(state: State, analyst: AnalystId, fact: FactId, at: Moment) -> Bool {
+  any id: BriefingId {
+    tells(state, id, analyst, fact)
+      and state.briefings.row(id) is some(briefing)
+      and briefing.at == at
+  }
+}
+
+pub spec fn is_first_told_at(state: State, analyst: AnalystId, fact: FactId, at: Moment) -> Bool {
+  was_told_at(state, analyst, fact, at) and every other: Moment {
+    if was_told_at(state, analyst, fact, other) { at <= other }
+  }
+}
+
+// These two are the same, but count only the briefings that are filed under this deal, as its
+// insider list does.
+pub spec fn was_told_in_deal_at(
+  state: State,
+  deal: DealId,
+  analyst: AnalystId,
+  fact: FactId,
+  at: Moment,
+) -> Bool {
+  any id: BriefingId {
+    tells(state, id, analyst, fact)
+      and state.briefings.row(id) is some(briefing)
+      and briefing.deal == deal
+      and briefing.at == at
+  }
+}
+
+pub spec fn is_first_told_in_deal_at(
+  state: State,
+  deal: DealId,
+  analyst: AnalystId,
+  fact: FactId,
+  at: Moment,
+) -> Bool {
+  was_told_in_deal_at(state, deal, analyst, fact, at) and every other: Moment {
+    if was_told_in_deal_at(state, deal, analyst, fact, other) { at <= other }
+  }
+}
+
+// --- Restrictions ---
 
 pub spec fn holds(state: State, analyst: AnalystId, fact: FactId) -> Bool {
   was_told(state, analyst, fact) and not is_cleared(state, fact)
@@ -45,19 +128,33 @@ pub spec fn is_released(before: State, after: State, analyst: AnalystId, fact: F
     }
 }
 
-pub spec fn is_about(state: State, fact: FactId, company: CompanyCode) -> Bool {
-  state.facts.row(fact) is some(row) and row.companies.has(company)
-}
-
 pub spec fn is_restricted(state: State, analyst: AnalystId, company: CompanyCode) -> Bool {
   any fact: FactId {
     holds(state, analyst, fact) and is_about(state, fact, company)
   }
 }
 
-pub spec fn is_expected_by(state: State, fact: FactId, date: Date) -> Bool {
-  state.facts.row(fact) is some(row) and row.expected_on is some(day) and not day.is_after(date)
+pub spec fn is_blocked(state: State, analyst: AnalystId, companies: [CompanyCode]) -> Bool {
+  any company in companies { is_restricted(state, analyst, company) }
 }
+
+// A fact of this deal restricts her on one of these companies.
+pub spec fn is_restricted_by(
+  state: State,
+  analyst: AnalystId,
+  deal: DealId,
+  companies: [CompanyCode],
+) -> Bool {
+  opaque
+
+  any fact: FactId {
+    holds(state, analyst, fact)
+      and is_fact_of(state, fact, deal)
+      and is_about_any(state, fact, companies)
+  }
+}
+
+// --- Release dates ---
 
 // She holds the fact, and it's about one of `companies` unless that's none.
 pub spec fn keeps_from(
@@ -71,6 +168,10 @@ pub spec fn keeps_from(
 
 pub spec fn forecast(state: State, fact: FactId) -> Date? {
   (try state.facts.row(fact)).expected_on
+}
+
+pub spec fn is_expected_by(state: State, fact: FactId, date: Date) -> Bool {
+  state.facts.row(fact) is some(row) and row.expected_on is some(day) and not day.is_after(date)
 }
 
 pub spec fn is_overdue(state: State, fact: FactId, today: Date) -> Bool {
@@ -123,6 +224,8 @@ pub spec fn hold_her_alike(a: State, b: State, analyst: AnalystId) -> Bool {
   }
 }
 
+// --- Members and documents ---
+
 pub spec fn is_seated(state: State, deal: DealId, analyst: AnalystId) -> Bool {
   state.seats.row((deal, analyst)) is some(seat) and seat.joined is not none
 }
@@ -153,29 +256,31 @@ pub spec fn has_opened(state: State, analyst: AnalystId, document: DocumentId) -
   }
 }
 
-pub spec fn is_cleared_at(state: State, fact: FactId, at: Moment) -> Bool {
-  any id: ClearanceId {
-    clears(state, id, fact) and state.clearances.row(id) is some(clearance) and clearance.at == at
+// --- Insiders and their lists ---
+
+// She was first told the fact at that time, and it hadn't been cleared before.
+pub spec fn is_inside_from(state: State, analyst: AnalystId, fact: FactId, at: Moment) -> Bool {
+  was_told_at(state, analyst, fact, at)
+    and is_confidential_until(state, fact, at)
+    and every other: Moment {
+      if was_told_at(state, analyst, fact, other) { at <= other }
+    }
+}
+
+// Whoever was told the fact while it was confidential had been told it by `at`.
+pub spec fn has_no_insider_after(state: State, fact: FactId, at: Moment) -> Bool {
+  every analyst: AnalystId {
+    every told: Moment {
+      if was_told_at(state, analyst, fact, told) and is_confidential_until(state, fact, told) {
+        any first: Moment {
+          first <= at and first <= told and was_told_at(state, analyst, fact, first)
+        }
+      }
+    }
   }
 }
 
-// She was told this fact at that time, at one of this deal's briefings.
-pub spec fn was_told_at(
-  state: State,
-  deal: DealId,
-  analyst: AnalystId,
-  fact: FactId,
-  at: Moment,
-) -> Bool {
-  any id: BriefingId {
-    tells(state, id, analyst, fact)
-      and state.briefings.row(id) is some(briefing)
-      and briefing.deal == deal
-      and briefing.at == at
-  }
-}
-
-// The same, before `end`, and nothing had cleared the fact by then.
+// She was told the fact in this deal before `end`, and nothing had cleared it by then.
 pub spec fn became_insider(
   state: State,
   deal: DealId,
@@ -184,7 +289,7 @@ pub spec fn became_insider(
   end: Moment,
 ) -> Bool {
   any at: Moment {
-    at < end and was_told_at(state, deal, analyst, fact, at) and every cleared: Moment {
+    at < end and was_told_in_deal_at(state, deal, analyst, fact, at) and every cleared: Moment {
       if is_cleared_at(state, fact, cleared) { at <= cleared }
     }
   }
@@ -201,68 +306,6 @@ pub spec fn keeps_insiders(before: State, after: State) -> Bool {
   }
 }
 
-// This change adds a stale declaration.
-pub spec fn declares_stale(before: State, after: State) -> Bool {
-  any id: ClearanceId {
-    before.clearances.row(id) is none
-      and after.clearances.row(id) is some(added)
-      and added.kind is :stale_declaration
-  }
-}
-
-pub spec fn is_fact_of(state: State, fact: FactId, deal: DealId) -> Bool {
-  state.facts.row(fact) is some(row) and row.deal == deal
-}
-
-pub spec fn is_first_told_at(
-  state: State,
-  deal: DealId,
-  analyst: AnalystId,
-  fact: FactId,
-  at: Moment,
-) -> Bool {
-  was_told_at(state, deal, analyst, fact, at) and every other: Moment {
-    if was_told_at(state, deal, analyst, fact, other) { at <= other }
-  }
-}
-
-pub spec fn is_confidential_until(state: State, fact: FactId, end: Moment) -> Bool {
-  every at: Moment {
-    if is_cleared_at(state, fact, at) { end <= at }
-  }
-}
-
-// She was told this fact at that time, whichever deal the briefing is filed under.
-pub spec fn heard_at(state: State, analyst: AnalystId, fact: FactId, at: Moment) -> Bool {
-  any id: BriefingId {
-    tells(state, id, analyst, fact)
-      and state.briefings.row(id) is some(briefing)
-      and briefing.at == at
-  }
-}
-
-// She was first told the fact at that time, and it hadn't been cleared before.
-pub spec fn is_inside_from(state: State, analyst: AnalystId, fact: FactId, at: Moment) -> Bool {
-  heard_at(state, analyst, fact, at)
-    and is_confidential_until(state, fact, at)
-    and every other: Moment {
-      if heard_at(state, analyst, fact, other) { at <= other }
-    }
-}
-
-// Whoever was told the fact while it was confidential had been told it by `at`.
-pub spec fn has_no_insider_after(state: State, fact: FactId, at: Moment) -> Bool {
-  every analyst: AnalystId {
-    every told: Moment {
-      if heard_at(state, analyst, fact, told) and is_confidential_until(state, fact, told) {
-        any first: Moment {
-          first <= at and first <= told and heard_at(state, analyst, fact, first)
-        }
-      }
-    }
-  }
-}
-
 // She was first told the fact at `told_at`, before `end` and while it was confidential. It was
 // first cleared at `cleared_at`, which is none unless that was before `end`.
 pub spec fn is_right_line(
@@ -273,7 +316,7 @@ pub spec fn is_right_line(
   line: InsideFact,
 ) -> Bool {
   line.told_at < end
-    and is_first_told_at(state, deal, analyst, line.fact, line.told_at)
+    and is_first_told_in_deal_at(state, deal, analyst, line.fact, line.told_at)
     and (if line.cleared_at is some(at) {
       line.told_at <= at < end and is_cleared_at(state, line.fact, at)
     })
@@ -317,6 +360,66 @@ pub spec fn is_right_list(state: State, deal: DealId, date: Date, list: [Insider
     and every listed in list { is_right_entry(state, deal, end, listed) }
 }
 
+// --- Assignments ---
+
+// The assignment is hers, and hasn't ended.
+pub spec fn is_open(state: State, analyst: AnalystId, id: AssignmentId) -> Bool {
+  state.assignments.row(id) is some(row) and row.analyst == analyst and row.ended is none
+}
+
+pub spec fn is_active(state: State, id: AssignmentId) -> Bool {
+  state.assignments.row(id) is some(row)
+    and row.ended is none
+    and not is_blocked(state, row.analyst, row.companies)
+}
+
+pub spec fn is_suspended(state: State, id: AssignmentId) -> Bool {
+  state.assignments.row(id) is some(row)
+    and row.ended is none
+    and is_blocked(state, row.analyst, row.companies)
+}
+
+pub spec fn may_assign(state: State, analyst: AnalystId, companies: [CompanyCode]) -> Bool {
+  state.analysts.row(analyst)?.is_active == true
+    and (every code in companies { state.companies.row(code) is not none })
+    and not is_blocked(state, analyst, companies)
+    and state.assignments.rows_with(it => it.open, analyst).size() < 50
+}
+
+// The assignment is someone else's and hasn't ended, and she could be given it afresh.
+pub spec fn may_hand_over(state: State, id: AssignmentId, analyst: AnalystId) -> Bool {
+  state.assignments.row(id) is some(row)
+    and row.ended is none
+    and row.analyst != analyst
+    and may_assign(state, analyst, row.companies)
+}
+
+// `to` is the same work for someone else, and began just as `from` ended. Each names the other.
+pub spec fn is_handover(state: State, from: AssignmentId, to: AssignmentId) -> Bool {
+  state.assignments.row(from) is some(first)
+    and first.ended is some(ending)
+    and ending.handed_to == to
+    and state.assignments.row(to) is some(next)
+    and next.handed_from == from
+    and next.analyst != first.analyst
+    and next.title == first.title
+    and next.companies == first.companies
+    and next.recorded == ending.recorded
+}
+
+// At that moment the assignment was running, and she held this fact about one of its companies.
+pub spec fn works_inside(state: State, work: Assignment, fact: FactId, at: Moment) -> Bool {
+  work.recorded.at <= at
+    and (if work.ended is some(ending) { at < ending.recorded.at })
+    and is_about_any(state, fact, work.companies)
+    and (any told: Moment { told <= at and was_told_at(state, work.analyst, fact, told) })
+    and every cleared: Moment {
+      if is_cleared_at(state, fact, cleared) { at < cleared }
+    }
+}
+
+// --- What a briefing would cost ---
+
 // A briefing on the `chosen` facts of the deal, or on all if none is chosen, would restrict someone
 // on this company.
 pub spec fn is_at_stake(
@@ -359,74 +462,6 @@ pub spec fn new_to_team(state: State, team: Team, companies: [CompanyCode]) -> I
   range_list(0, companies.size).count(i => not is_team_restricted(state, team, companies[i]))
 }
 
-pub spec fn is_about_any(state: State, fact: FactId, companies: [CompanyCode]) -> Bool {
-  any company in companies { is_about(state, fact, company) }
-}
-
-// A fact of this deal restricts her on one of these companies.
-pub spec fn is_restricted_by(
-  state: State,
-  analyst: AnalystId,
-  deal: DealId,
-  companies: [CompanyCode],
-) -> Bool {
-  opaque
-
-  any fact: FactId {
-    holds(state, analyst, fact)
-      and is_fact_of(state, fact, deal)
-      and is_about_any(state, fact, companies)
-  }
-}
-
-pub spec fn is_blocked(state: State, analyst: AnalystId, companies: [CompanyCode]) -> Bool {
-  any company in companies { is_restricted(state, analyst, company) }
-}
-
-// Whoever is on a deal is an active analyst, and the deal hasn't been abandoned.
-pub spec fn has_live_seats(state: State) -> Bool {
-  every key: (DealId, AnalystId) {
-    if is_seated(state, key.0, key.1) {
-      state.deals.row(key.0) is some(deal)
-        and deal.abandoned is none
-        and state.analysts.row(key.1) is some(analyst)
-        and analyst.is_active
-    }
-  }
-}
-
-// The assignment is hers, and hasn't ended.
-pub spec fn is_open(state: State, analyst: AnalystId, id: AssignmentId) -> Bool {
-  state.assignments.row(id) is some(row) and row.analyst == analyst and row.ended is none
-}
-
-pub spec fn may_assign(state: State, analyst: AnalystId, companies: [CompanyCode]) -> Bool {
-  state.analysts.row(analyst)?.is_active == true
-    and (every code in companies { state.companies.row(code) is not none })
-    and not is_blocked(state, analyst, companies)
-    and state.assignments.rows_with(it => it.open, analyst).size() < 50
-}
-
-// The assignment is someone else's and hasn't ended, and she could be given it afresh.
-pub spec fn may_hand_over(state: State, id: AssignmentId, analyst: AnalystId) -> Bool {
-  state.assignments.row(id) is some(row)
-    and row.ended is none
-    and row.analyst != analyst
-    and may_assign(state, analyst, row.companies)
-}
-
-pub spec fn is_active(state: State, id: AssignmentId) -> Bool {
-  state.assignments.row(id) is some(row)
-    and row.ended is none
-    and not is_blocked(state, row.analyst, row.companies)
-}
-
-pub spec fn is_suspended(state: State, id: AssignmentId) -> Bool {
-  state.assignments.row(id) is some(row)
-    and row.ended is none
-    and is_blocked(state, row.analyst, row.companies)
-}
-
 // It's an active assignment of hers, on one of these companies.
 pub spec fn is_at_risk(
   state: State,
@@ -445,21 +480,18 @@ pub spec fn would_suspend(state: State, analyst: AnalystId, companies: [CompanyC
   state.assignments.contents().keys().filter(id => is_at_risk(state, analyst, companies, id)).size
 }
 
-pub spec fn is_first_heard_at(state: State, analyst: AnalystId, fact: FactId, at: Moment) -> Bool {
-  heard_at(state, analyst, fact, at) and every other: Moment {
-    if heard_at(state, analyst, fact, other) { at <= other }
-  }
-}
+// --- What's true of every store ---
 
-// At that moment the assignment was running, and she held this fact about one of its companies.
-pub spec fn works_inside(state: State, work: Assignment, fact: FactId, at: Moment) -> Bool {
-  work.recorded.at <= at
-    and (if work.ended is some(ending) { at < ending.recorded.at })
-    and is_about_any(state, fact, work.companies)
-    and (any told: Moment { told <= at and heard_at(state, work.analyst, fact, told) })
-    and every cleared: Moment {
-      if is_cleared_at(state, fact, cleared) { at < cleared }
+// Whoever is on a deal is an active analyst, and the deal hasn't been abandoned.
+pub spec fn has_live_seats(state: State) -> Bool {
+  every key: (DealId, AnalystId) {
+    if is_seated(state, key.0, key.1) {
+      state.deals.row(key.0) is some(deal)
+        and deal.abandoned is none
+        and state.analysts.row(key.1) is some(analyst)
+        and analyst.is_active
     }
+  }
 }
 
 // Whoever has an assignment that hasn't ended is an active analyst.
@@ -469,19 +501,6 @@ pub spec fn has_live_assignments(state: State) -> Bool {
       state.analysts.row(row.analyst) is some(analyst) and analyst.is_active
     }
   }
-}
-
-// `to` is the same work for someone else, and began just as `from` ended. Each names the other.
-pub spec fn is_handover(state: State, from: AssignmentId, to: AssignmentId) -> Bool {
-  state.assignments.row(from) is some(first)
-    and first.ended is some(ending)
-    and ending.handed_to == to
-    and state.assignments.row(to) is some(next)
-    and next.handed_from == from
-    and next.analyst != first.analyst
-    and next.title == first.title
-    and next.companies == first.companies
-    and next.recorded == ending.recorded
 }
 
 // Work that was handed over went to somebody, and didn't stay with the one who had it.
