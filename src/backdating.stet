@@ -1,5 +1,6 @@
 // Finding the insiders who were told a fact after the time that a clearance would have. If that
 // time is mistyped, or the clock has been set back, they would drop off the insider lists.
+import ./first_told
 import ./knowledge
 import ./records { AnalystId, BriefingId, Clearance, ClearanceId, DealId, FactId }
 import ./state { State }
@@ -57,8 +58,8 @@ fn late_insiders(state: State, fact: FactId, at: Moment) -> List<FirstTelling> {
   // Nearly every clearance stops here, without looking at who was told.
   if is_cleared_by(state, fact, at) or not is_briefed_after(state, fact, at) { return [] }
 
-  cleared = knowledge.clearances_of(state, fact).map(clearance => clearance.at).min()
-  first_tellings(state, fact).filter_map((analyst, told) => {
+  cleared = knowledge.first_cleared_at(state, fact)
+  first_told.for_fact(state, fact).filter_map((analyst, told) => {
     if at < told <= (cleared else told) {
       some(FirstTelling { analyst, fact, at: told })
     } else {
@@ -89,50 +90,6 @@ fn is_briefed_after(state: State, fact: FactId, at: Moment) -> Bool {
   }
 
   false
-}
-
-// When each analyst was first told the fact, after corrections.
-fn first_tellings(state: State, fact: FactId) -> Map<AnalystId, Moment> {
-  claim every analyst, at in result { terms.was_told_at(state, analyst, fact, at) }
-  claim every analyst: AnalystId {
-    every at: Moment {
-      if terms.was_told_at(state, analyst, fact, at) {
-        result.get(analyst) is some(first) and first <= at
-      }
-    }
-  }
-
-  var found = Map<AnalystId, Moment>()
-  for row in state.briefings.all_with_key(it => it.fact, fact) {
-    invariant every analyst, at in found { terms.was_told_at(state, analyst, fact, at) }
-    invariant every id: BriefingId {
-      every analyst: AnalystId {
-        if terms.tells(state, id, analyst, fact) and state.briefings.row(id) is some(briefing) {
-          (found.get(analyst) is some(first) and first <= briefing.at) or _rest.rows_left().has(id)
-        }
-      }
-    }
-
-    (id, (named, at)) = (row.key(), row.read(briefing => (copy briefing.analysts, briefing.at)))
-    here = named.filter(analyst => not state.strikes.has((id, analyst, fact)))
-    prove every analyst: AnalystId { here.has(analyst) == terms.tells(state, id, analyst, fact) }
-    keep_earliest(edit found, here, at)
-  }
-
-  found
-}
-
-fn keep_earliest(edit found: Map<AnalystId, Moment>, analysts: [AnalystId], at: Moment) {
-  claim every analyst: AnalystId {
-    found.get(analyst)
-      == if analysts.has(analyst) {
-        some(min((old found).get(analyst) else at, at))
-      } else {
-        (old found).get(analyst)
-      }
-  }
-
-  for analyst in analysts { found[analyst] = min(found.get(analyst) else at, at) }
 }
 
 // A clearance that comes after each of its facts' insiders was told takes nobody off a list.

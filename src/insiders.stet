@@ -1,7 +1,8 @@
 // Working out a deal's insiders on a date, from the records as they are now.
 import time { Date }
+import ./first_told
 import ./knowledge
-import ./records { AnalystId, Briefing, BriefingId, DealId, FactId, InsideFact, Insider }
+import ./records { AnalystId, DealId, FactId, InsideFact, Insider }
 import ./state { State }
 import ./terms
 
@@ -12,7 +13,7 @@ pub fn on_date(state: State, deal: DealId, date: Date) -> List<Insider> {
 
   end = date.start_of_day() + 24h
   cleared = clearing_times(state, deal, end)
-  told = tellings(state, deal)
+  told = first_told.for_deal(state, deal, end)
   analysts = told.keys()
 
   prove every analyst: AnalystId {
@@ -60,20 +61,33 @@ spec fn has_first_clearings(
     }
 }
 
+// `told` has the first time that she was told each fact in this deal, if that was before `end`.
+spec fn has_first_tellings(
+  state: State,
+  deal: DealId,
+  analyst: AnalystId,
+  end: Moment,
+  told: Map<FactId, Moment>,
+) -> Bool {
+  (every fact, at in told {
+    at < end and terms.is_first_told_in_deal_at(state, deal, analyst, fact, at)
+  })
+    and every fact: FactId {
+      every at: Moment {
+        if at < end and terms.was_told_in_deal_at(state, deal, analyst, fact, at) { told.has(fact) }
+      }
+    }
+}
+
 fn insider(
   state: State,
   deal: DealId,
   analyst: AnalystId,
-  told: [(FactId, Moment)],
+  told: Map<FactId, Moment>,
   end: Moment,
   cleared: Map<FactId, Moment>,
 ) -> Insider? {
-  proved require every fact: FactId {
-    every at: Moment {
-      told.has((fact, at)) == terms.was_told_in_deal_at(state, deal, analyst, fact, at)
-    }
-  }
-
+  proved require has_first_tellings(state, deal, analyst, end, told)
   proved require has_first_clearings(state, deal, end, cleared)
   claim every fact: FactId {
     if terms.became_insider(state, deal, analyst, fact, end) {
@@ -85,19 +99,14 @@ fn insider(
     listed.analyst == analyst and terms.is_right_entry(state, deal, end, listed)
   }
 
-  first_told = earliest(told, end)
-  prove every fact, at in first_told {
-    at < end and terms.is_first_told_in_deal_at(state, deal, analyst, fact, at)
-  }
-
   // If any telling came before the fact was cleared, then so did the first.
   prove every fact: FactId {
     if terms.became_insider(state, deal, analyst, fact, end) {
-      first_told.get(fact) is some(at) and at <= (cleared.get(fact) else at)
+      told.get(fact) is some(at) and at <= (cleared.get(fact) else at)
     }
   }
 
-  facts = first_told.filter_map((fact, told_at) => {
+  facts = told.filter_map((fact, told_at) => {
     cleared_at = cleared.get(fact)
     if cleared_at is some(at) and at < told_at { return none }
     some(InsideFact { fact, told_at, cleared_at })
@@ -109,119 +118,22 @@ fn insider(
   Insider { analyst, name, is_inside: facts.any(fact => fact.cleared_at is none), facts }
 }
 
-// Each time that each analyst was told a fact.
-type Tellings = Map<AnalystId, List<(FactId, Moment)>>
-
-spec fn has_telling(found: Tellings, analyst: AnalystId, fact: FactId, at: Moment) -> Bool {
-  found.get(analyst) is some(events) and events.has((fact, at))
-}
-
-// This reads each briefing once, and not once for each of its analysts, since a full deal's list
-// has to be worked out while other writers wait.
-fn tellings(state: State, deal: DealId) -> Tellings {
-  claim every analyst: AnalystId {
-    every fact: FactId {
-      every at: Moment {
-        has_telling(result, analyst, fact, at)
-          == terms.was_told_in_deal_at(state, deal, analyst, fact, at)
-      }
-    }
-  }
-
-  var found = Tellings()
-  for row in state.briefings.all_with_key(it => it.deal, deal) {
-    invariant every analyst: AnalystId {
-      every fact: FactId {
-        every at: Moment {
-          if has_telling(found, analyst, fact, at) {
-            terms.was_told_in_deal_at(state, deal, analyst, fact, at)
-          }
-        }
-      }
-    }
-
-    invariant every id: BriefingId {
-      every analyst: AnalystId {
-        every fact: FactId {
-          if terms.tells(state, id, analyst, fact)
-              and state.briefings.row(id) is some(briefing)
-              and briefing.deal == deal {
-            has_telling(found, analyst, fact, briefing.at) or _rest.rows_left().has(id)
-          }
-        }
-      }
-    }
-
-    add_tellings(edit found, state, row.key(), row.value())
-  }
-
-  found
-}
-
-fn add_tellings(edit found: Tellings, state: State, id: BriefingId, briefing: Briefing) {
-  proved require state.briefings.row(id) == some(briefing)
-  claim every analyst: AnalystId {
-    every fact: FactId {
-      every at: Moment {
-        has_telling(found, analyst, fact, at)
-          == (has_telling(old found, analyst, fact, at)
-            or (at == briefing.at and terms.tells(state, id, analyst, fact)))
-      }
-    }
-  }
-
-  for done, listener in briefing.analysts {
-    invariant every analyst: AnalystId {
-      every fact: FactId {
-        every at: Moment {
-          has_telling(found, analyst, fact, at)
-            == (has_telling(old found, analyst, fact, at)
-              or (at == briefing.at
-                and briefing.analysts[..done].has(analyst)
-                and terms.tells(state, id, analyst, fact)))
-        }
-      }
-    }
-
-    told = knowledge.facts_told_in(state, id, briefing, listener)
-    found.get_or_insert(listener, []).append(told.map(fact => (fact, briefing.at)))
-  }
-}
-
 // When each of the deal's facts was first cleared, if that was before `end`.
 fn clearing_times(state: State, deal: DealId, end: Moment) -> Map<FactId, Moment> {
   claim has_first_clearings(state, deal, end, result)
 
   facts = state.facts.all_with_key(it => it.deal, deal).keys()
-  events = facts.flat_map(fact => {
-    knowledge.clearances_of(state, fact).map(clearance => (fact, clearance.at))
-  })
-
-  prove every fact: FactId {
-    every at: Moment {
-      if terms.is_fact_of(state, fact, deal) and terms.is_cleared_at(state, fact, at) {
-        events.has((fact, at))
-      }
+  var cleared = Map<FactId, Moment>()
+  for done, fact in facts {
+    invariant every id, at in cleared { at < end and terms.is_cleared_at(state, id, at) }
+    invariant every id in facts[..done] {
+      terms.is_confidential_until(state, id, cleared.get(id) else end)
     }
+
+    if knowledge.first_cleared_at(state, fact) is some(at) and at < end { cleared[fact] = at }
   }
 
-  earliest(events, end)
-}
-
-// The first time of each fact that has one before `end`. Records can be backdated, so the events
-// are in no order.
-fn earliest(events: [(FactId, Moment)], end: Moment) -> Map<FactId, Moment> {
-  claim every fact, at in result { at < end and events.has((fact, at)) }
-  claim every event in events {
-    if event.1 < end { result.get(event.0) is some(at) and at <= event.1 }
-  }
-
-  var first = Map<FactId, Moment>()
-  for (fact, at) in events {
-    if at < (first.get(fact) else end) { first[fact] = at }
-  }
-
-  first
+  cleared
 }
 
 // Order doesn't count, since a correction can change it and leave all else the same.

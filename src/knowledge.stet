@@ -20,6 +20,21 @@ pub fn facts_told_in(
   briefing.facts.filter(fact => not state.strikes.has((id, analyst, fact)))
 }
 
+// Who was told the fact at this briefing, after its corrections.
+pub fn analysts_told_in(
+  state: State,
+  id: BriefingId,
+  briefing: Briefing,
+  fact: FactId,
+) -> List<AnalystId> {
+  claim every analyst: AnalystId {
+    result.has(analyst)
+      == (briefing.analysts.has(analyst) and state.strikes.row((id, analyst, fact)) is none)
+  }
+
+  briefing.analysts.filter(analyst => not state.strikes.has((id, analyst, fact)))
+}
+
 pub fn facts_told(state: State, analyst: AnalystId) -> Set<FactId> {
   claim every fact: FactId { result.has(fact) == terms.was_told(state, analyst, fact) }
 
@@ -53,8 +68,8 @@ pub fn analysts_told(state: State, fact: FactId) -> Set<AnalystId> {
       }
     }
 
-    (id, named) = (row.key(), row.read(briefing => copy briefing.analysts))
-    here = named.filter(analyst => not state.strikes.has((id, analyst, fact)))
+    id = row.key()
+    here = row.read(briefing => analysts_told_in(state, id, briefing, fact))
     prove every analyst: AnalystId { here.has(analyst) == terms.tells(state, id, analyst, fact) }
     found.extend(here)
   }
@@ -63,10 +78,10 @@ pub fn analysts_told(state: State, fact: FactId) -> Set<AnalystId> {
 }
 
 // A whole clearance is too large to copy for each of its facts.
-pub data Clearing { kind: ClearanceKind, at: Moment }
+data Clearing { kind: ClearanceKind, at: Moment }
 
 // The clearances that name this fact, after their corrections.
-pub fn clearances_of(state: State, fact: FactId) -> List<Clearing> {
+fn clearances_of(state: State, fact: FactId) -> List<Clearing> {
   claim every clearance in result { terms.is_cleared_at(state, fact, clearance.at) }
   claim every at: Moment {
     if terms.is_cleared_at(state, fact, at) {
@@ -88,6 +103,15 @@ pub fn clearances_of(state: State, fact: FactId) -> List<Clearing> {
   }
 
   found
+}
+
+pub fn first_cleared_at(state: State, fact: FactId) -> Moment? {
+  claim if result is some(first) { terms.is_cleared_at(state, fact, first) }
+  claim every at: Moment {
+    if terms.is_cleared_at(state, fact, at) { result is some(first) and first <= at }
+  }
+
+  clearances_of(state, fact).map(clearance => clearance.at).min()
 }
 
 pub type Status = confidential | public | stale
