@@ -128,6 +128,17 @@ pub spec fn is_released(before: State, after: State, analyst: AnalystId, fact: F
     }
 }
 
+// She holds a fact until a new clearance names it, or a new correction names her and it.
+pub spec fn releases_only_by_record(before: State, after: State) -> Bool {
+  every analyst: AnalystId {
+    every fact: FactId {
+      if holds(before, analyst, fact) {
+        holds(after, analyst, fact) or is_released(before, after, analyst, fact)
+      }
+    }
+  }
+}
+
 pub spec fn is_restricted(state: State, analyst: AnalystId, company: CompanyCode) -> Bool {
   any fact: FactId {
     holds(state, analyst, fact) and is_about(state, fact, company)
@@ -360,6 +371,15 @@ pub spec fn is_right_list(state: State, deal: DealId, date: Date, list: [Insider
     and every listed in list { is_right_entry(state, deal, end, listed) }
 }
 
+// Each list that this change adds is right for its deal and date.
+pub spec fn issues_right_lists(before: State, after: State) -> Bool {
+  every key: (DealId, Date, Int) {
+    if before.insider_lists.row(key) is none and after.insider_lists.row(key) is some(saved) {
+      is_right_list(before, key.0, key.1, saved.insiders)
+    }
+  }
+}
+
 // --- Assignments ---
 
 // The assignment is hers, and hasn't ended.
@@ -384,6 +404,15 @@ pub spec fn may_assign(state: State, analyst: AnalystId, companies: [CompanyCode
     and (every code in companies { state.companies.row(code) is not none })
     and not is_blocked(state, analyst, companies)
     and state.assignments.rows_with(it => it.open, analyst).size() < 50
+}
+
+// This change gives nobody an assignment on a company that she's restricted on.
+pub spec fn gives_no_blocked_work(before: State, after: State) -> Bool {
+  every id: AssignmentId {
+    if before.assignments.row(id) is none and after.assignments.row(id) is some(given) {
+      not is_blocked(before, given.analyst, given.companies)
+    }
+  }
 }
 
 // The assignment is someone else's and hasn't ended, and she could be given it afresh.
