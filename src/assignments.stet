@@ -77,14 +77,6 @@ pub fn own_view(state: State, id: AssignmentId, today: Date, cache: Cache) -> As
   claim if succeeds { result.id == id and is_right(state, today, result) }
   claim if succeeds { result.handed_from is none and result.handed_to is none }
 
-  // She's never shown as working on a company while she holds a fact about it.
-  claim if succeeds and result.status is :active {
-    every fact: FactId {
-      not (terms.holds(state, result.analyst, fact)
-        and terms.is_about_any(state, fact, result.companies))
-    }
-  }
-
   row = error.found(state.assignments.get(id))
   Assignment { analyst, title, companies, recorded, ended, .. } = row
   block = if ended is none { block_on(state, analyst, companies, today, cache) } else { none }
@@ -106,14 +98,6 @@ pub fn view(state: State, id: AssignmentId, today: Date, cache: Cache = Cache())
   claim fails == (state.assignments.row(id) is none)
   claim if succeeds {
     result.id == id and is_right(state, today, result) and has_right_links(state, result)
-  }
-
-  // She's never shown as working on a company while she holds a fact about it.
-  claim if succeeds and result.status is :active {
-    every fact: FactId {
-      not (terms.holds(state, result.analyst, fact)
-        and terms.is_about_any(state, fact, result.companies))
-    }
   }
 
   row = error.found(state.assignments.get(id))

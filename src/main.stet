@@ -1,6 +1,7 @@
 // A bank's record of which analyst has been told which confidential fact. NOTES.md lists the rules
-// that must always hold, records.stet and state.stet have the data, and each other module has one
-// part of the API.
+// that must always hold, and AGENTS.md says where things are. The modules that `add_routes` calls
+// each have one part of the API. The others store the data, work out answers from it, or have the
+// terms and lemmas that the proofs use.
 
 import cores
 import settings

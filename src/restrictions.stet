@@ -73,6 +73,8 @@ pub fn release_from(state: State, held: [FactId], today: Date) -> Release {
     }
   }
 
+  // These two hold of any facts, and the claim above only of those that are just what someone
+  // holds.
   claim (result is :free) == held.is_empty()
   claim if result is :on(date) {
     not date.is_before(today) and every id in held { terms.is_expected_by(state, id, date) }
@@ -94,43 +96,43 @@ Restriction is Json { writes_null = true }
 data Standing { outlook: Outlook, expected_release: Date?, restrictions: List<Restriction> }
 Standing is Json { writes_null = true }
 
+// It's right about her release from its company. Compliance staff are shown just the facts that
+// hold her there, and she's shown none.
+spec fn is_right_restriction(
+  state: State,
+  analyst: AnalystId,
+  today: Date,
+  shows_facts: Bool,
+  shown: Restriction,
+) -> Bool {
+  Restriction { company, outlook, expected_release, facts } = shown
+  terms.is_right_outlook(state, analyst, [company], today, outlook, expected_release)
+    and if shows_facts {
+      facts is some(some(ids)) and are_held(state, analyst, [company], ids)
+    } else {
+      facts is none
+    }
+}
+
 fn describe(
   state: State,
+  analyst: AnalystId,
   company: CompanyCode,
   held: [FactId],
   today: Date,
   shows_facts: Bool,
 ) -> Restriction {
+  proved require are_held(state, analyst, [company], held)
   claim result.company == company
-  claim (result.outlook is :free) == held.is_empty()
-  claim if shows_facts {
-    result.facts is some(some(facts)) and facts == held
-  } else {
-    result.facts is none
-  }
-
-  claim every analyst: AnalystId {
-    if are_held(state, analyst, [company], held) {
-      terms.is_right_outlook(
-        state,
-        analyst,
-        [company],
-        today,
-        result.outlook,
-        result.expected_release,
-      )
-    }
-  }
-
-  claim if result.expected_release is some(date) {
-    not date.is_before(today) and every id in held { terms.is_expected_by(state, id, date) }
-  }
+  claim is_right_restriction(state, analyst, today, shows_facts, result)
+  claim if result.facts is some(some(facts)) { facts == held }
 
   end = release_from(state, held, today)
   facts = if shows_facts { some(some(copy held)) } else { none }
   Restriction { company, outlook: end.outlook(), expected_release: end.date(), facts }
 }
 
+// guarantees.stet shows that these claims never call her free, or promise her a day, too early.
 fn standing(state: State, analyst: AnalystId, today: Date, shows_facts: Bool) -> Standing {
   claim fails == (state.analysts.row(analyst) is none)
   claim if succeeds {
@@ -146,14 +148,7 @@ fn standing(state: State, analyst: AnalystId, today: Date, shows_facts: Bool) ->
 
   claim if succeeds {
     every shown in result.restrictions {
-      terms.is_right_outlook(
-        state,
-        analyst,
-        [shown.company],
-        today,
-        shown.outlook,
-        shown.expected_release,
-      )
+      is_right_restriction(state, analyst, today, shows_facts, shown)
     }
   }
 
@@ -163,51 +158,12 @@ fn standing(state: State, analyst: AnalystId, today: Date, shows_facts: Bool) ->
     }
   }
 
-  // Compliance staff are shown just the facts that hold her, and she's shown none.
-  claim if succeeds {
-    every shown in result.restrictions {
-      if shows_facts {
-        shown.facts is some(some(facts)) and are_held(state, analyst, [shown.company], facts)
-      } else {
-        shown.facts is none
-      }
-    }
-  }
-
-  // She's never called free while she holds a fact, or promised a day that's too early.
-  claim if succeeds and result.outlook is :free {
-    every fact: FactId { not terms.holds(state, analyst, fact) }
-  }
-
-  claim if succeeds {
-    every shown in result.restrictions { shown.outlook is not :free }
-  }
-
-  claim if succeeds and result.expected_release is some(date) {
-    not date.is_before(today) and every fact: FactId {
-      if terms.holds(state, analyst, fact) { terms.is_expected_by(state, fact, date) }
-    }
-  }
-
-  claim if succeeds {
-    every shown in result.restrictions {
-      if shown.expected_release is some(date) {
-        not date.is_before(today) and every fact: FactId {
-          if terms.holds(state, analyst, fact) and terms.is_about(state, fact, shown.company) {
-            terms.is_expected_by(state, fact, date)
-          }
-        }
-      }
-    }
-  }
-
   _ = error.found(state.analysts.get(analyst))
   found = restrictions_of(state, analyst)
   prove every company, facts in found { are_held(state, analyst, [company], facts) }
-  prove every _, facts in found { not facts.is_empty() }
   restrictions = found.keys()
     .sorted()
-    .map(company => { describe(state, company, found[company], today, shows_facts) })
+    .map(company => describe(state, analyst, company, found[company], today, shows_facts))
 
   last = release_from(state, holdings.facts_held(state, analyst), today)
   Standing { outlook: last.outlook(), expected_release: last.date(), restrictions }

@@ -26,15 +26,7 @@ spec fn is_own_standing(state: State, analyst: AnalystId, today: Date, shown: St
         == any line in shown.restrictions { line.company == company }
     })
     and every line in shown.restrictions {
-      line.facts is none
-        and terms.is_right_outlook(
-          state,
-          analyst,
-          [line.company],
-          today,
-          line.outlook,
-          line.expected_release,
-        )
+      is_right_restriction(state, analyst, today, false, line)
     }
 }
 
