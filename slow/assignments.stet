@@ -1,4 +1,4 @@
-// Each of 1,500 analysts has as many assignments as she may. Run it as slow/readers.stet says.
+// Each of 1,500 analysts has as many assignments as she may.
 import /test/support/workload { most_assignments }
 
 fn main() { workload.run(others_have: most_assignments) }

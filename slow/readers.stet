@@ -1,22 +1,20 @@
 // Issues the insider list of the deal with the most records that the limits allow: each analyst
 // was told each fact at two briefings of its own, and then read it in a document of its own.
-//
-//     stet build
-//     PROGRAM=$PWD/tmp/main DATA=$(mktemp -d) PORT=8099 URL=http://127.0.0.1:8099 \
-//       stet run slow/readers.stet
 import json
 import web
 import /test/support/bank {
   accept, add_analyst, analyst_count, announce, Anything, brief_all, fill_deal, Invited, issue,
-  log_in, Made, repeat_day, Shape, start, stop, timed,
+  log_in, Made, register, repeat_day, Shape, start, stop,
 }
+import /test/support/timer { Timer }
 
 data Readers is json.Json { items: List<Anything> }
 
 fn main() {
   server = start()
   api = log_in("carol")
-  _ = api.post_json<Anything>("/companies", `{"code":"ACME","name":"Acme plc"}`)
+  var timer = Timer {}
+  register(api, ["ACME"])
   var analysts = List<Invited>(), documents = List<Text>()
   for number in 0..analyst_count { analysts.push(add_analyst(api, number)) }
   (ids, shape) = (analysts.map(it => it.id), Shape { analysts: 1, facts: 1 })
@@ -36,15 +34,15 @@ fn main() {
     }
   }
 
-  timed("a page of readers", () => {
+  timer.time("a page of readers", () => {
     api.get_json<Readers>("/documents/{documents[0]}/readers?limit=200").items.size == 200
   })
 
-  timed("announcing", () => {
+  timer.time("announcing", () => {
     announce(api, deal.facts)
     true
   })
 
-  timed("issuing a list", () => issue(api, deal.id, "\{}").insiders.size == analyst_count)
+  timer.time("issuing a list", () => issue(api, deal.id, "\{}").insiders.size == analyst_count)
   stop(server)
 }

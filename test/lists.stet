@@ -1,11 +1,11 @@
 // However a deal's records are divided up, it can use all of both allowances, and its insider list
 // can then be issued and read again.
 // slow/readers.stet has the shape that takes longest to set up.
-import web
 import ./support/bank {
-  add_analyst, analyst_count, announce, Anything, brief_all, fact_count, fill_deal, InsiderList,
-  is_too_full, issue, log_in, longest_reply, repeat_day, Shape, start, stop, timed,
+  add_analyst, analyst_count, announce, brief_all, fact_count, fill_deal, is_too_full, issue,
+  log_in, read_list, register, repeat_day, Shape, start, stop,
 }
+import ./support/timer { Timer }
 
 const shapes: List<Shape> = [
   Shape { analysts: 100, facts: 1 },
@@ -20,33 +20,30 @@ const announcement_count = 1000
 fn main() {
   server = start()
   api = log_in("carol")
-  _ = api.post_json<Anything>("/companies", `{"code":"ACME","name":"Acme plc"}`)
+  var timer = Timer {}
+  register(api, ["ACME"])
   var analysts = List<Text>()
   for number in 0..analyst_count { analysts.push(add_analyst(api, number).id) }
   newcomer = add_analyst(api, analyst_count).id
   for shape in shapes {
     deal = fill_deal(api, analysts, shape)
-    timed("refusing a newcomer", () => is_too_full(api, deal.id, newcomer, deal.facts[0]))
-    timed("repeating every briefing", () => {
+    timer.time("refusing a newcomer", () => is_too_full(api, deal.id, newcomer, deal.facts[0]))
+    timer.time("repeating every briefing", () => {
       brief_all(api, deal, analysts, shape, repeat_day)
       is_too_full(api, deal.id, analysts[0], deal.facts[0])
     })
 
-    timed("the first announcement", () => {
+    timer.time("the first announcement", () => {
       announce(api, deal.facts)
       true
     })
 
     for _ in 0..announcement_count { announce(api, deal.facts) }
-    timed("issuing, after briefings of {shape.analysts} by {shape.facts}", () => {
+    timer.time("issuing, after briefings of {shape.analysts} by {shape.facts}", () => {
       issue(api, deal.id, `{"date":"2020-01-02"}`).insiders.size == analyst_count
     })
 
-    timed("reading it", () => {
-      call = web.Request { max_body: longest_reply }
-      shown = api.request("/deals/{deal.id}/insider-lists/2020-01-02", call)
-      shown.parse_json<InsiderList>().matches_records
-    })
+    timer.time("reading it", () => read_list(api, deal.id, "2020-01-02").matches_records)
   }
 
   stop(server)

@@ -7,7 +7,7 @@ import web
 
 pub const fact_count = 200
 pub const analyst_count = 1000
-pub const longest_reply = 128 << 20
+const longest_reply = 128 << 20
 
 // Starts the server, and waits until it says that it's ready.
 pub fn start(memory: Setting = "2G") -> exec.Child {
@@ -45,10 +45,20 @@ pub data Made is json.Json { id: Text }
 pub data Anything is json.Json {}
 pub data InsiderList is json.Json { insiders: List<Anything>, matches_records: Bool }
 
-pub fn timed<E>(what: Str, passes: fn() -> Bool fails E) {
-  began = Clock.monotonic()
-  if not passes() { panic("wrong answer: {what}") }
-  Console.print("{what}: {(Clock.monotonic() - began).ms()} ms")
+pub fn register(api: web.Client, codes: [Text]) {
+  for code in codes {
+    body = json.object().put("code", code).put("name", code)
+    _ = api.post_json<Anything>("/companies", body.finish())
+  }
+}
+
+pub fn open_deal(api: web.Client) -> Text {
+  api.post_json<Made>("/deals", `{"name":"Project Heron"}`).id
+}
+
+pub fn add_fact(api: web.Client, deal: Str, companies: [Text], summary: Str = "A bid") -> Text {
+  body = json.object().put("summary", summary).put("companies", companies)
+  api.post_json<Made>("/deals/{deal}/facts", body.finish()).id
 }
 
 pub data Invited is json.Json { id: Text, code: Text }
@@ -74,6 +84,14 @@ pub fn brief(api: web.Client, deal: Str, analysts: [Text], facts: [Text], at: St
   _ = api.post_json<Made>("/deals/{deal}/briefings", briefing_json(analysts, facts, at))
 }
 
+data Briefed is json.Json { suspends: List<Text> }
+
+// Briefs them now, and returns the assignments that it suspends.
+pub fn suspended_by(api: web.Client, deal: Str, analysts: [Text], facts: [Text]) -> List<Text> {
+  body = json.object().put("analysts", analysts).put("facts", facts)
+  api.post_json<Briefed>("/deals/{deal}/briefings", body.finish()).suspends
+}
+
 data Refusal is json.Json { error: Text }
 
 pub fn is_too_full(api: web.Client, deal: Str, analyst: Text, fact: Text) -> Bool {
@@ -94,13 +112,9 @@ pub data Shape { analysts: Size, facts: Size }
 
 // Opens a deal about ACME, and tells each analyst each of its facts.
 pub fn fill_deal(api: web.Client, analysts: [Text], shape: Shape) -> FullDeal {
-  id = api.post_json<Made>("/deals", `{"name":"Project Heron"}`).id
-  fact = `{"summary":"A bid","companies":["ACME"]}`
+  id = open_deal(api)
   var facts = List<Text>()
-  for _ in 0..fact_count {
-    facts.push(api.post_json<Made>("/deals/{id}/facts", fact).id)
-  }
-
+  for _ in 0..fact_count { facts.push(add_fact(api, id, ["ACME"])) }
   deal = FullDeal { id, facts }
   brief_all(api, deal, analysts, shape, first_day)
   deal
@@ -117,7 +131,43 @@ pub fn announce(api: web.Client, facts: [Text]) {
   _ = api.post_json<Made>("/announcements", body.finish())
 }
 
+pub fn declare_stale(api: web.Client, fact: Text) {
+  body = json.object().put("reason", "Old").put("facts", [fact])
+  _ = api.post_json<Made>("/stale-declarations", body.finish())
+}
+
 pub fn issue(api: web.Client, deal: Str, body: Str) -> InsiderList {
   call = web.Request { method: "POST", body: :json(body), max_body: longest_reply }
   api.request("/deals/{deal}/insider-lists", call).parse_json<InsiderList>()
+}
+
+// Reads the date's latest list, unless it's given a version.
+pub fn read_list(api: web.Client, deal: Str, date: Str, version: Int? = none) -> InsiderList {
+  call = web.Request { max_body: longest_reply }
+  shown = if version is some(number) {
+    api.request("/deals/{deal}/insider-lists/{date}/{number}", call)
+  } else {
+    api.request("/deals/{deal}/insider-lists/{date}", call)
+  }
+
+  shown.parse_json<InsiderList>()
+}
+
+pub fn assign(api: web.Client, analyst: Str, companies: [Text], title: Str = "Note") -> Text {
+  body = json.object().put("analyst", analyst).put("title", title).put("companies", companies)
+  api.post_json<Made>("/assignments", body.finish()).id
+}
+
+data Suggestion is json.Json { would_suspend: Int }
+data Suggestions is json.Json { suggestions: List<Suggestion> }
+
+// Asks for suggestions, and returns each one's `would_suspend`.
+pub fn would_suspend(api: web.Client, deal: Str, limit: Int? = none) -> List<Int> {
+  shown = if limit is some(size) {
+    api.get_json<Suggestions>("/deals/{deal}/suggestions?limit={size}")
+  } else {
+    api.get_json<Suggestions>("/deals/{deal}/suggestions")
+  }
+
+  shown.suggestions.map(it => it.would_suspend)
 }

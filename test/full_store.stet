@@ -2,13 +2,13 @@
 import json
 import web
 import ./support/bank {
-  accept, add_analyst, Anything, fill_deal, Invited, log_in, Shape, start, stop,
+  accept, add_analyst, fill_deal, Invited, log_in, register, Shape, start, stop,
 }
 
 fn main() {
   server = start(memory: "200M")
   api = log_in("carol")
-  _ = api.post_json<Anything>("/companies", `{"code":"ACME","name":"Acme plc"}`)
+  register(api, ["ACME"])
   invited = api.post_json<Invited>("/officers", `{"login":"dev"}`)
   accept(api, invited)
   dev = log_in("dev")
