@@ -30,8 +30,8 @@ test "a login that's invited but not yet used can't go to a second person" {
 test "a team that nobody is in is refused, after every other refusal" {
   with_server(() => {
     desk = Desk()
-    _ = hire(desk.carol, "ann", "industrials")
-    cy = hire(desk.carol, "cy", "industrials")
+    _ = hire(desk.client, "ann", "industrials")
+    cy = hire(desk.client, "cy", "industrials")
     (deal, dropped) = (desk.open_deal(), desk.open_deal())
     _ = desk.add_fact(deal, ["ACME"], "2030-03-01")
     desk.abandon(dropped)
@@ -44,19 +44,19 @@ test "a team that nobody is in is refused, after every other refusal" {
       ("/deals/{dropped}/suggestions?", 409, "abandoned"),
       ("/deals/nothing/suggestions?", 404, "not_found"),
     ] {
-      refused = desk.carol.get("{path}&team=industrial")
+      refused = desk.client.get("{path}&team=industrial")
       expect refused.status() == status and refused.text_at("error") == code
     }
 
-    expect desk.carol.put("/analysts/{cy.id}", `{"name":"Cy","team":"tech"}`).status() == 200
-    expect desk.carol.post("/accounts/{cy.id}/disable", "").status() == 204
+    expect desk.client.put("/analysts/{cy.id}", `{"name":"Cy","team":"tech"}`).status() == 200
+    expect desk.client.post("/accounts/{cy.id}/disable", "").status() == 204
     for (path, list) in [(availability, "items"), (suggestions, "suggestions")] {
-      shown = desk.carol.get("{path}&team=tech")
+      shown = desk.client.get("{path}&team=tech")
       expect shown.status() == 200 and shown.json_at(list) == "[]"
-      expect desk.carol.get("{path}&team=").int_at("{list}.size") == 1
+      expect desk.client.get("{path}&team=").int_at("{list}.size") == 1
     }
 
-    expect desk.carol.put("/analysts/{cy.id}", `{"name":"Cy","team":"energy"}`).status() == 200
-    expect desk.carol.get("{availability}&team=tech").text_at("error") == "unknown_team"
+    expect desk.client.put("/analysts/{cy.id}", `{"name":"Cy","team":"energy"}`).status() == 200
+    expect desk.client.get("{availability}&team=tech").text_at("error") == "unknown_team"
   })
 }

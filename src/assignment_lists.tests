@@ -4,7 +4,7 @@ import ./helpers { assignment_json, column, dated_block, Desk, Heron, with_serve
 with scenarios
 
 fn Desk.found(self, query: Str) -> List<Text> {
-  column(@carol.get("/assignments?{query}"), "items", "id")
+  column(@client.get("/assignments?{query}"), "items", "id")
 }
 
 test "assignments are listed if they match every filter" {
@@ -34,11 +34,11 @@ test "a typing slip in a filter is refused" {
       "status=paused", "company=acme", "analyst=nobody", "company=ACMEE",
       "company=ACMEE&company=ACME", "company=ACME&company=ACMEE",
     ] {
-      expect desk.carol.get("/assignments?{query}").status() == 400
+      expect desk.client.get("/assignments?{query}").status() == 400
     }
 
-    expect desk.carol.get("/assignments?analyst=nobody").text_at("error") == "unknown_analyst"
-    expect desk.carol.get("/assignments?company=ACMEE").text_at("error") == "unknown_company"
+    expect desk.client.get("/assignments?analyst=nobody").text_at("error") == "unknown_analyst"
+    expect desk.client.get("/assignments?company=ACMEE").text_at("error") == "unknown_company"
   })
 }
 
@@ -56,7 +56,7 @@ test "an analyst sees just her own open assignments, and no fact or deal" {
     expect column(own, "items", "id") == [a1] and own.text_at("items.0.status") == "suspended"
     expect own.json_at("items.0.block") == dated_block(["BOLT"], "2030-06-01")
     expect not own.contains(f2) and not own.contains(deal) and not own.contains("Heron")
-    expect desk.carol.get("/me/assignments").int_at("items.size") == 0
+    expect desk.client.get("/me/assignments").int_at("items.size") == 0
 
     for person in [ann, bob] {
       for path in ["/assignments", "/assignments/{a1}"] {
@@ -64,7 +64,7 @@ test "an analyst sees just her own open assignments, and no fact or deal" {
       }
 
       expect person.client.post("/assignments", assignment_json(ann.id, ["CORE"])).status() == 403
-      expect Desk { carol: person.client }.end(a1).status() == 403
+      expect Desk { client: person.client }.end(a1).status() == 403
     }
   })
 }

@@ -6,7 +6,7 @@ with scenarios
 
 // An assignment's status, and the JSON of its block.
 fn Desk.standing_of(self, assignment: Str) -> (Text, Text) {
-  shown = @carol.get("/assignments/{assignment}")
+  shown = @client.get("/assignments/{assignment}")
   (shown.text_at("status"), shown.json_at("block"))
 }
 
@@ -23,14 +23,14 @@ test "she isn't given work on a company until its facts are cleared" {
     desk.abandon(deal)
     expect desk.try_assign(ann.id, ["CORE", "BOLT"]).body == refused.body
 
-    expect desk.carol.get("/assignments").int_at("items.size") == 0
+    expect desk.client.get("/assignments").int_at("items.size") == 0
 
     given = desk.try_assign(ann.id, ["CORE"])
     expect given.status() == 201 and given.text_at("status") == "active"
     expect given.json_at("block") == "null" and given.json_at("ended") == "null"
     expect given.text_at("analyst") == ann.id and given.text_at("title") == "Note"
     expect given.text_at("recorded.at").starts_with("2027-03-01T09:")
-    expect desk.carol.get("/assignments/{given.text_at("id")}").body == given.body
+    expect desk.client.get("/assignments/{given.text_at("id")}").body == given.body
 
     _ = desk.declare_stale([f1])
     expect desk.try_assign(ann.id, ["CORE", "BOLT"]).json_at("companies") == `["CORE","BOLT"]`
@@ -47,7 +47,7 @@ test "an assignment is refused for the first reason that applies" {
     expect desk.try_assign(ann.id, ["BOLT", "CORE", "ACME", "BOLT"]).text_at("message")
       == "She's restricted on ACME, BOLT."
 
-    _ = desk.carol.post("/accounts/{ann.id}/disable", "")
+    _ = desk.client.post("/accounts/{ann.id}/disable", "")
     for (analyst, company, status, code) in [
       (ann.id, "ACME", 409, "disabled"),
       (ann.id, "ACMEE", 400, "unknown_company"),
@@ -61,7 +61,7 @@ test "an assignment is refused for the first reason that applies" {
       expect desk.try_assign(ann.id, List.filled(size, "CORE")).status() == 400
     }
 
-    expect desk.carol.get("/assignments/nothing").status() == 404
+    expect desk.client.get("/assignments/nothing").status() == 404
   })
 }
 
@@ -79,7 +79,7 @@ test "an assignment is suspended for just as long as she's restricted" {
     expect desk.standing_of(a3) == ("active", "null")
     expect desk.standing_of(a1) == ("suspended", dated_block(["BOLT"], "2030-06-01"))
 
-    _ = desk.carol.put("/facts/{f2}/forecast", `{"expected_on":null}`)
+    _ = desk.client.put("/facts/{f2}/forecast", `{"expected_on":null}`)
     undated = `{"companies":["BOLT"],"outlook":"undated","expected_release":null}`
     expect desk.standing_of(a1) == ("suspended", undated)
 
@@ -96,7 +96,7 @@ test "an assignment is suspended for just as long as she's restricted" {
 test "a retry doesn't show an assignment as active once she has been briefed" {
   with_server(() => {
     Heron { desk, ann, deal, f1, .. } = Heron()
-    retrier = desk.carol.with_header("idempotency-key", "k")
+    retrier = desk.client.with_header("idempotency-key", "k")
     body = assignment_json(ann.id, ["ACME"])
     first = retrier.post("/assignments", body)
     expect retrier.post("/assignments", body).body == first.body
@@ -134,11 +134,11 @@ test "an assignment ends for good, by request or when her account is disabled" {
     expect desk.end("nothing").status() == 404
     ids.push(desk.assign(ann.id, ["CORE"]))
 
-    expect desk.carol.post("/accounts/{ann.id}/disable", "").status() == 204
+    expect desk.client.post("/accounts/{ann.id}/disable", "").status() == 204
     expect desk.try_assign(ann.id, ["CORE"]).text_at("error") == "disabled"
-    expect desk.carol.post("/accounts/{ann.id}/enable", "").status() == 204
+    expect desk.client.post("/accounts/{ann.id}/enable", "").status() == 204
     for i, id in ids {
-      shown = desk.carol.get("/assignments/{id}")
+      shown = desk.client.get("/assignments/{id}")
       expect shown.text_at("status") == "ended"
       expect shown.text_at("ended.reason") == if i == 0 { "Done" } else { "Account disabled" }
     }

@@ -5,7 +5,7 @@ with scenarios
 
 // Each analyst's name, and the JSON of her block.
 fn Desk.available(self, query: Str) -> List<(Text, Text)> {
-  page = @carol.get("/availability?{query}")
+  page = @client.get("/availability?{query}")
   names = column(page, "items", "name")
   List.filled_by(names.size, i => (names[i], page.json_at("items.{i}.block")))
 }
@@ -22,10 +22,10 @@ test "each active analyst is listed with the block that an assignment would have
     ]
 
     expect desk.available("company=BOLT&company=ACME&free=true") == [("cy", "null")]
-    _ = desk.carol.post("/accounts/{cy.id}/disable", "")
+    _ = desk.client.post("/accounts/{cy.id}/disable", "")
     expect desk.available("company=BOLT&company=ACME&free=true") == []
 
-    _ = hire(desk.carol, "di", "energy")
+    _ = hire(desk.client, "di", "energy")
     expect desk.available("company=ACME&team=energy") == [("di", "null")]
     expect ann.client.get("/availability?company=ACME").status() == 403
   })
@@ -34,12 +34,12 @@ test "each active analyst is listed with the block that an assignment would have
 test "availability is for 1 to 20 companies, which are all registered" {
   with_server(() => {
     desk = Desk()
-    unknown = desk.carol.get("/availability?company=ACME&company=ACMEE")
+    unknown = desk.client.get("/availability?company=ACME&company=ACMEE")
     expect unknown.status() == 400 and unknown.text_at("error") == "unknown_company"
     most = "company=ACME&".repeat(20)
-    expect desk.carol.get("/availability?{most}free=").status() == 200
+    expect desk.client.get("/availability?{most}free=").status() == 200
     for query in ["", "company=", "company=acme", "{most}company=BOLT", "company=ACME&free=maybe"] {
-      expect desk.carol.get("/availability?{query}").status() == 400
+      expect desk.client.get("/availability?{query}").status() == 400
     }
   })
 }

@@ -63,7 +63,7 @@ fn Model.apply(edit self, heron: Heron, step: Step) {
       _ = desk.join(deal, heron.person(who).id)
       document = desk.add_document(deal, [heron.fact(secret)])
       if heron.person(who).open(document).status() != 200 { return }
-      at = time_in(desk.carol.get("/documents/{document}/readers"), "items.0.at")
+      at = time_in(desk.client.get("/documents/{document}/readers"), "items.0.at")
       @told.push(Told { who, secret, at, id: none })
     }
     :announce(secret) => {

@@ -6,7 +6,7 @@ with scenarios
 test "a briefing names analysts and facts of its own deal, at a time that has passed" {
   with_server(() => {
     desk = Desk()
-    ann = hire(desk.carol, "ann")
+    ann = hire(desk.client, "ann")
     (deal, other) = (desk.open_deal(), desk.open_deal())
     (fact, foreign) = (desk.add_fact(deal, ["ACME"]), desk.add_fact(other, ["BOLT"]))
     path = "/deals/{deal}/briefings"
@@ -15,12 +15,12 @@ test "a briefing names analysts and facts of its own deal, at a time that has pa
       (briefing_json([ann.id, "nobody"], [fact]), "unknown_analyst"),
       (briefing_json([ann.id], [fact], "2027-03-02T00:00:00Z"), "in_future"),
     ] {
-      expect desk.carol.post(path, body).text_at("error") == code
+      expect desk.client.post(path, body).text_at("error") == code
     }
 
     expect ann.restricted_on() == []
     _ = desk.brief(deal, [ann.id], [fact], "2027-02-01T12:00:00+02:00")
-    expect desk.carol.get(path).text_at("items.0.at").starts_with("2027-02-01T10:00:00")
+    expect desk.client.get(path).text_at("items.0.at").starts_with("2027-02-01T10:00:00")
   })
 }
 
@@ -50,7 +50,7 @@ test "a briefing says which assignments it turned from active to suspended, olde
 test "a deal has at most 200,000 repeats, and its documents still open after that" {
   with_server(() => {
     desk = Desk()
-    ann = hire(desk.carol, "ann")
+    ann = hire(desk.client, "ann")
     deal = desk.open_deal()
     bid = desk.add_fact(deal, ["ACME"])
     for _ in 0..10 {
@@ -59,7 +59,7 @@ test "a deal has at most 200,000 repeats, and its documents still open after tha
 
     // The first of those wasn't a repeat.
     _ = desk.brief(deal, [ann.id], [bid])
-    one_more = desk.carol.post("/deals/{deal}/briefings", briefing_json([ann.id], [bid]))
+    one_more = desk.client.post("/deals/{deal}/briefings", briefing_json([ann.id], [bid]))
     expect one_more.text_at("error") == "deal_full"
 
     _ = desk.join(deal, ann.id)
@@ -71,10 +71,13 @@ test "repeated briefings don't shut a new insider out" {
   set_time_limit(120s)
   with_server(() => {
     desk = Desk()
-    (bob, cy) = (hire(desk.carol, "bob"), hire(desk.carol, "cy"))
+    (bob, cy) = (hire(desk.client, "bob"), hire(desk.client, "cy"))
     deal = desk.open_deal()
     var regulars = List<Text>(), facts = List<Text>()
-    for number in 0..100 { regulars.push(invite(desk.carol, "a{number}").text_at("id")) }
+    for number in 0..100 {
+      regulars.push(invite(desk.client, "a{number}").text_at("id"))
+    }
+
     for _ in 0..200 { facts.push(desk.add_fact(deal, ["ACME"])) }
     for _ in 0..10 { _ = desk.brief(deal, regulars, facts) }
 
@@ -83,7 +86,7 @@ test "repeated briefings don't shut a new insider out" {
 
     // This uses the last of the repeats.
     _ = desk.brief(deal, regulars, facts)
-    mixed = desk.carol.post("/deals/{deal}/briefings", briefing_json([cy.id, bob.id], [facts[0]]))
+    mixed = desk.client.post("/deals/{deal}/briefings", briefing_json([cy.id, bob.id], [facts[0]]))
     expect mixed.status() == 409 and mixed.text_at("error") == "deal_full"
     expect mixed.text_at("message").contains("new pairs can still be sent alone")
     expect cy.restricted_on() == []
@@ -112,7 +115,7 @@ type Room = Int where 0 <= it <= 12
 
 // Has an analyst of its own repeat one fact, until the deal has room for just that many repeats.
 fn use_up_repeats(desk: Desk, deal: Str, room: Room) {
-  (analyst, fact) = (invite(desk.carol, "di").text_at("id"), desk.add_fact(deal, ["ACME"]))
+  (analyst, fact) = (invite(desk.client, "di").text_at("id"), desk.add_fact(deal, ["ACME"]))
   for (rows, columns) in List.filled(9, (100, 200)) + [(99, 200), (1, 200 - room), (1, 1)] {
     _ = desk.brief(deal, List.filled(rows, analyst), List.filled(columns, fact))
   }
@@ -128,14 +131,14 @@ test "a briefing is refused for its repeats exactly when they don't fit" (
     deal = desk.open_deal()
     var people = List<Person>(), facts = List<Text>(), named = Namings()
     for number in 0..4 {
-      people.push(hire(desk.carol, "a{number}"))
+      people.push(hire(desk.client, "a{number}"))
       facts.push(desk.add_fact(deal, ["ACME"]))
     }
 
     use_up_repeats(desk, deal, room)
     for (hearers, told, afterward) in steps {
       body = briefing_json(hearers.map(it => people[it].id), told.map(it => facts[it]))
-      reply = desk.carol.post("/deals/{deal}/briefings", body)
+      reply = desk.client.post("/deals/{deal}/briefings", body)
       if repeats_in(named + namings(hearers, told)) > room {
         expect reply.status() == 409 and reply.text_at("error") == "deal_full"
         continue
@@ -171,7 +174,7 @@ fn time_with_microseconds() -> Text {
 test "a time that has just passed isn't in the future" {
   with_server(() => {
     desk = Desk()
-    ann = hire(desk.carol, "ann")
+    ann = hire(desk.client, "ann")
     deal = desk.open_deal()
     f1 = desk.add_fact(deal, ["BOLT"])
     expect desk.try_brief(deal, [ann.id], [f1], time_with_microseconds()).status() == 201

@@ -6,26 +6,26 @@ with scenarios
 test "a partial announcement clears only the facts that it names" {
   with_server(() => {
     desk = Desk()
-    ann = hire(desk.carol, "ann")
+    ann = hire(desk.client, "ann")
     deal = desk.open_deal()
     (bid, price) = (desk.add_fact(deal, ["ACME", "BOLT"]), desk.add_fact(deal, ["ACME"]))
     _ = desk.brief(deal, [ann.id], [bid, price])
 
     _ = desk.announce([bid])
     expect ann.restricted_on() == ["ACME"]
-    expect column(desk.carol.get("/deals/{deal}/facts"), "items", "status")
+    expect column(desk.client.get("/deals/{deal}/facts"), "items", "status")
       == ["public", "confidential"]
 
     _ = desk.announce([bid, price])
     expect ann.restricted_on() == []
-    expect desk.carol.get("/facts/{bid}/clearances").int_at("items.size") == 2
+    expect desk.client.get("/facts/{bid}/clearances").int_at("items.size") == 2
   })
 }
 
 test "another deal's fact keeps her restricted on the same company until it's stale" {
   with_server(() => {
     desk = Desk()
-    ann = hire(desk.carol, "ann")
+    ann = hire(desk.client, "ann")
     (first, second) = (desk.open_deal(), desk.open_deal())
     (bid, loan) = (desk.add_fact(first, ["ACME"]), desk.add_fact(second, ["ACME"]))
     _ = desk.brief(first, [ann.id], [bid])
@@ -35,17 +35,17 @@ test "another deal's fact keeps her restricted on the same company until it's st
     expect ann.restricted_on() == ["ACME"]
     _ = desk.declare_stale([loan])
     expect ann.restricted_on() == []
-    expect desk.carol.get("/deals/{second}/facts").text_at("items.0.status") == "stale"
+    expect desk.client.get("/deals/{second}/facts").text_at("items.0.status") == "stale"
 
     _ = desk.announce([loan])
-    expect desk.carol.get("/deals/{second}/facts").text_at("items.0.status") == "public"
+    expect desk.client.get("/deals/{second}/facts").text_at("items.0.status") == "public"
   })
 }
 
 test "a refused announcement clears nothing" {
   with_server(() => {
     desk = Desk()
-    ann = hire(desk.carol, "ann")
+    ann = hire(desk.client, "ann")
     deal = desk.open_deal()
     bid = desk.add_fact(deal, ["ACME"])
     _ = desk.brief(deal, [ann.id], [bid])
@@ -53,8 +53,8 @@ test "a refused announcement clears nothing" {
     body = json.object().put("source", "RNS").put("facts", [bid])
     early = body.put("at", "2027-03-02T07:00:00Z").finish()
     mistyped = json.object().put("source", "RNS").put("facts", [bid, "nothing"]).finish()
-    expect desk.carol.post("/announcements", early).text_at("error") == "in_future"
-    expect desk.carol.post("/announcements", mistyped).text_at("error") == "unknown_fact"
+    expect desk.client.post("/announcements", early).text_at("error") == "in_future"
+    expect desk.client.post("/announcements", mistyped).text_at("error") == "unknown_fact"
     expect ann.client.post("/announcements", body.finish()).status() == 403
     expect ann.restricted_on() == ["ACME"]
   })
@@ -65,7 +65,7 @@ data Scene { desk: Desk, ann: Person, bob: Person, deal: Text, bid: Text, bobs_b
 
 fn set_up() -> Scene {
   desk = Desk()
-  (ann, bob) = (hire(desk.carol, "ann"), hire(desk.carol, "bob"))
+  (ann, bob) = (hire(desk.client, "ann"), hire(desk.client, "bob"))
   deal = desk.open_deal()
   bid = desk.add_fact(deal, ["ACME"])
   _ = desk.brief(deal, [ann.id], [bid], "2026-11-02T09:00:00Z")
@@ -81,7 +81,7 @@ test "an announcement with a mistyped year is refused, and the list keeps its in
       expect mistyped.status() == 409 and mistyped.text_at("error") == "announced_before_told"
     }
 
-    expect desk.carol.get("/facts/{bid}/clearances").int_at("items.size") == 0
+    expect desk.client.get("/facts/{bid}/clearances").int_at("items.size") == 0
     expect ann.restricted_on() == ["ACME"] and bob.restricted_on() == ["ACME"]
 
     _ = desk.announce([bid], "2027-01-05T07:00:00Z")
@@ -128,7 +128,7 @@ test "one fact's date refuses the whole announcement, until a correction" {
     untold = desk.add_fact(deal, ["BOLT"])
     expect desk.try_announce([untold, bid], "2026-11-20T07:00:00Z").status() == 409
     expect desk.try_announce([bid, "nothing"], "2026-11-20T07:00:00Z").status() == 400
-    expect desk.carol.get("/deals/{deal}/facts").text_at("items.1.status") == "confidential"
+    expect desk.client.get("/deals/{deal}/facts").text_at("items.1.status") == "confidential"
 
     expect desk.strike(bobs_briefing, bob.id, [bid]).status() == 204
     _ = desk.announce([untold, bid], "2026-11-20T07:00:00Z")

@@ -10,10 +10,10 @@ test "abandoning a deal replaces its own forecasts, and happens once" {
     for deal in [dropped, other] { _ = desk.add_fact(deal, ["ACME"], "2027-04-01") }
 
     body = `{"reason":"No price agreed","expected_stale_on":"2027-09-01"}`
-    expect desk.carol.post("/deals/{dropped}/abandon", body).status() == 200
-    expect desk.carol.post("/deals/{dropped}/abandon", body).text_at("error") == "abandoned"
-    expect desk.carol.get("/deals").text_at("items.0.abandoned.reason") == "No price agreed"
-    expect desk.carol.get("/deals/{dropped}/facts").text_at("items.0.expected_on") == "2027-09-01"
-    expect desk.carol.get("/deals/{other}/facts").text_at("items.0.expected_on") == "2027-04-01"
+    expect desk.client.post("/deals/{dropped}/abandon", body).status() == 200
+    expect desk.client.post("/deals/{dropped}/abandon", body).text_at("error") == "abandoned"
+    expect desk.client.get("/deals").text_at("items.0.abandoned.reason") == "No price agreed"
+    expect desk.client.get("/deals/{dropped}/facts").text_at("items.0.expected_on") == "2027-09-01"
+    expect desk.client.get("/deals/{other}/facts").text_at("items.0.expected_on") == "2027-04-01"
   })
 }

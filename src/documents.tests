@@ -9,7 +9,7 @@ data Scene { desk: Desk, ann: Person, deal: Text, bid: Text, briefing: Text, mem
 
 fn set_up() -> Scene {
   desk = Desk()
-  ann = hire(desk.carol, "ann")
+  ann = hire(desk.client, "ann")
   deal = desk.open_deal()
   bid = desk.add_fact(deal, ["ACME"])
   briefing = desk.brief(deal, [ann.id], [bid])
@@ -34,7 +34,7 @@ test "leaving ends her access at once, even to a repeat of her request" {
     // A briefing that's recorded late doesn't bring her back.
     _ = desk.brief(deal, [ann.id], [bid], "2027-02-01T09:00:00Z")
     expect ann.open(memo).status() == 404
-    expect desk.carol.get("/documents/{memo}").text_at("contents") == "The offer is 412p"
+    expect desk.client.get("/documents/{memo}").text_at("contents") == "The offer is 412p"
   })
 }
 
@@ -44,7 +44,7 @@ test "a document is closed to her until she's been briefed on all that's in it" 
     loan = desk.add_fact(deal, ["BOLT"])
     terms = desk.add_document(deal, [bid, loan])
     expect ann.open(terms).status() == 404 and not ann.client.get("/me/documents").contains(terms)
-    expect desk.carol.get("/deals/{deal}/documents").contains(terms)
+    expect desk.client.get("/deals/{deal}/documents").contains(terms)
 
     _ = desk.brief(deal, [ann.id], [loan])
     expect ann.open(terms).status() == 200
@@ -58,7 +58,7 @@ test "what she has read can't be corrected away" {
     expect desk.strike(briefing, ann.id, [bid]).status() == 204
     expect ann.restricted_on() == ["ACME"]
 
-    briefings = desk.carol.get("/deals/{deal}/briefings")
+    briefings = desk.client.get("/deals/{deal}/briefings")
     expect briefings.int_at("items.size") == 2 and briefings.text_at("items.1.document") == memo
     expect desk.strike(briefings.text_at("items.1.id"), ann.id, [bid]).text_at("error")
       == "was_read"
@@ -75,7 +75,7 @@ test "a reading is recorded for just the facts that she hadn't read before" {
       expect ann.open(document).status() == 200
     }
 
-    briefings = desk.carol.get("/deals/{deal}/briefings")
+    briefings = desk.client.get("/deals/{deal}/briefings")
     expect briefings.int_at("items.size") == 4
       and briefings.json_at("items.3.facts") == "[\"{loan}\"]"
   })
@@ -96,19 +96,19 @@ test "if she opens it as her briefing is corrected, she's either refused or rest
 test "a recalled document is gone for every analyst, and compliance can still read it" {
   with_server(() => {
     Scene { desk, ann, deal, bid, memo, .. } = set_up()
-    bob = hire(desk.carol, "bob")
+    bob = hire(desk.client, "bob")
     _ = desk.brief(deal, [bob.id], [bid])
     _ = desk.join(deal, bob.id)
     misfiled = desk.add_document(deal, [bid])
     for document in [memo, misfiled] { expect ann.open(document).status() == 200 }
     _ = desk.issue(deal, "2027-03-01")
-    members = desk.carol.get("/deals/{deal}/members").body
+    members = desk.client.get("/deals/{deal}/members").body
 
     recalled = desk.recall(misfiled)
     expect recalled.status() == 200 and recalled.text_at("recalled.reason") == "Misfiled"
     expect recalled.text_at("recalled.by") == recalled.text_at("recorded.by")
     expect recalled.text_at("recalled.at").starts_with("2027-03-01T09:")
-    expect Desk { carol: ann.client }.recall(memo).status() == 403
+    expect Desk { client: ann.client }.recall(memo).status() == 403
     expect desk.recall("nothing").status() == 404
 
     for _ in 0..2 {
@@ -121,11 +121,11 @@ test "a recalled document is gone for every analyst, and compliance can still re
         expect person.restricted_on() == ["ACME"]
       }
 
-      listed = desk.carol.get("/deals/{deal}/documents")
+      listed = desk.client.get("/deals/{deal}/documents")
       expect listed.json_at("items.0.recalled") == "null"
       expect listed.json_at("items.1") == recalled.body
-      expect desk.carol.get("/documents/{misfiled}").text_at("contents") == "The offer is 412p"
-      expect desk.carol.get("/deals/{deal}/members").body == members
+      expect desk.client.get("/documents/{misfiled}").text_at("contents") == "The offer is 412p"
+      expect desk.client.get("/deals/{deal}/members").body == members
       expect desk.issue(deal, "2027-03-01", "Again").text_at("error") == "unchanged"
 
       power_loss()
@@ -143,8 +143,8 @@ test "whoever opens a document is among its readers, once and for good" {
     second = desk.add_document(deal, [bid])
     path = "/documents/{second}/readers"
     expect ann.open(memo).status() == 200
-    expect desk.carol.get("/documents/{second}").status() == 200
-    nobody = desk.carol.get(path)
+    expect desk.client.get("/documents/{second}").status() == 200
+    nobody = desk.client.get(path)
     expect nobody.status() == 200 and nobody.int_at("items.size") == 0
 
     // She has read its one fact already.
@@ -153,17 +153,17 @@ test "whoever opens a document is among its readers, once and for good" {
       expect ann.open(second).status() == 200
     }
 
-    readers = desk.carol.get(path)
+    readers = desk.client.get(path)
     expect column(readers, "items", "analyst") == [ann.id]
     expect readers.text_at("items.0.at").starts_with("2027-03-02T")
     expect ann.client.get(path).status() == 403
-    expect desk.carol.get("/documents/nothing/readers").status() == 404
+    expect desk.client.get("/documents/nothing/readers").status() == 404
 
     expect desk.recall(second).status() == 200 and desk.leave(deal, ann.id).status() == 204
     expect desk.strike(briefing, ann.id, [bid]).status() == 204
     power_loss()
     start([])
-    expect desk.carol.get(path).body == readers.body
+    expect desk.client.get(path).body == readers.body
   })
 }
 
@@ -176,7 +176,7 @@ test "if she opens it as it's recalled, she's either refused or among its reader
 
     expect replies[0].status() == 200 and replies.all(reply => reply.status() is 200 | 404)
     was_shown = replies[1..].any(reply => reply.status() == 200)
-    expect column(desk.carol.get("/documents/{memo}/readers"), "items", "analyst")
+    expect column(desk.client.get("/documents/{memo}/readers"), "items", "analyst")
       == if was_shown { [ann.id] } else { [] }
   })
 }

@@ -8,11 +8,11 @@ test "a fact needs a deal and registered companies" {
     desk = Desk()
     path = "/deals/{desk.open_deal()}/facts"
     bid = `{"summary":"A bid","companies":["ACME"]}`
-    expect desk.carol.post("/deals/nothing/facts", bid).status() == 404
-    expect desk.carol.post(path, bid.replace(`"ACME"`, "")).status() == 400
-    expect desk.carol.post(path, bid.replace("ACME", "ZED")).text_at("error") == "unknown_company"
-    expect desk.carol.post(path, bid).status() == 201
-    expect desk.carol.get(path).int_at("items.size") == 1
+    expect desk.client.post("/deals/nothing/facts", bid).status() == 404
+    expect desk.client.post(path, bid.replace(`"ACME"`, "")).status() == 400
+    expect desk.client.post(path, bid.replace("ACME", "ZED")).text_at("error") == "unknown_company"
+    expect desk.client.post(path, bid).status() == 201
+    expect desk.client.get(path).int_at("items.size") == 1
   })
 }
 
@@ -21,7 +21,7 @@ test "a deal has at most 200 facts" {
     desk = Desk()
     deal = desk.open_deal()
     for _ in 0..200 { _ = desk.add_fact(deal, ["ACME"]) }
-    reply = desk.carol.post("/deals/{deal}/facts", `{"summary":"A bid","companies":["ACME"]}`)
+    reply = desk.client.post("/deals/{deal}/facts", `{"summary":"A bid","companies":["ACME"]}`)
     expect reply.text_at("error") == "deal_full"
   })
 }
@@ -32,8 +32,8 @@ test "a forecast can be moved or taken away" {
     deal = desk.open_deal()
     fact = desk.add_fact(deal, ["ACME"], "2027-04-01")
     for date in [`"2027-05-01"`, "null"] {
-      _ = desk.carol.put("/facts/{fact}/forecast", "\{\"expected_on\":{date}}")
-      expect desk.carol.get("/deals/{deal}/facts").json_at("items.0.expected_on") == date
+      _ = desk.client.put("/facts/{fact}/forecast", "\{\"expected_on\":{date}}")
+      expect desk.client.get("/deals/{deal}/facts").json_at("items.0.expected_on") == date
     }
   })
 }

@@ -12,15 +12,15 @@ fn set_up() -> (Heron, Text) {
     .put("analyst", heron.ann.id)
     .put("title", "Sector note")
     .put("companies", ["CORE", "ACME"])
-  a1 = heron.desk.carol.post("/assignments", body.finish()).text_at("id")
+  a1 = heron.desk.client.post("/assignments", body.finish()).text_at("id")
   wait(1h)
   (heron, a1)
 }
 
-fn Desk.show(self, assignment: Str) -> Reply { @carol.get("/assignments/{assignment}") }
+fn Desk.show(self, assignment: Str) -> Reply { @client.get("/assignments/{assignment}") }
 
 fn Desk.on_acme(self, status: Str = "") -> List<Text> {
-  column(@carol.get("/assignments?company=ACME&status={status}"), "items", "id")
+  column(@client.get("/assignments?company=ACME&status={status}"), "items", "id")
 }
 
 // The JSON of its `handed_from`, and of its `handed_to`.
@@ -68,7 +68,7 @@ test "work can be handed back, but each assignment is handed over only once" {
     a2 = desk.hand_over(a1, bob.id)
     a3 = desk.hand_over(a2, ann.id)
     expect desk.on_acme() == [a1, a2, a3] and desk.on_acme("active") == [a3]
-    listed = desk.carol.get("/assignments?company=ACME")
+    listed = desk.client.get("/assignments?company=ACME")
     expect links(listed, "items.0.") == ("null", json.quote(a2))
     expect links(listed, "items.1.") == (origin_json(a1, ann.id, "Busy"), json.quote(a3))
     expect links(listed, "items.2.") == (origin_json(a2, bob.id, "Busy"), "null")
@@ -92,17 +92,17 @@ test "a handover is refused for the first reason that applies, and changes nothi
     expect refusal(restricted) == (409, "restricted")
     expect restricted.text_at("message") == "She's restricted on ACME."
     expect refusal(desk.try_hand_over(a1, cy.id)) == (409, "too_many_assignments")
-    _ = desk.carol.post("/accounts/{cy.id}/disable", "")
+    _ = desk.client.post("/accounts/{cy.id}/disable", "")
     expect refusal(desk.try_hand_over(a1, cy.id)) == (409, "disabled")
     expect refusal(desk.try_hand_over(a1, "nobody")) == (400, "unknown_analyst")
     expect desk.try_hand_over("nothing", "nobody").status() == 404
 
-    di = hire(desk.carol, "di")
+    di = hire(desk.client, "di")
     for reason in [" ", "a".repeat(2001)] {
       expect desk.try_hand_over(a1, di.id, reason).status() == 400
     }
 
-    expect Desk { carol: ann.client }.try_hand_over(a1, di.id).status() == 403
+    expect Desk { client: ann.client }.try_hand_over(a1, di.id).status() == 403
     expect desk.show(a1).body == before.body and before.text_at("status") == "active"
     expect desk.on_acme() == [a1] and links(before) == ("null", "null")
 
@@ -121,7 +121,7 @@ test "each of the two has its own overlaps" {
     briefing = desk.try_brief(deal, [ann.id, bob.id], [f1], "2026-11-02T09:00:00Z")
     expect texts(briefing, "suspends") == [a2]
     for (id, from, until) in [(a1, began, handed), (a2, handed, "null")] {
-      expect desk.carol.get("/assignments/{id}/overlaps").json_at("items")
+      expect desk.client.get("/assignments/{id}/overlaps").json_at("items")
         == "[\{\"fact\":\"{f1}\",\"from\":{from},\"until\":{until}}]"
     }
   })
@@ -138,7 +138,7 @@ test "of two handovers at once, just one happens" {
     expect desk.on_acme("active") == [a2]
 
     first = desk.show(a1)
-    _ = desk.carol.post("/accounts/{won.text_at("analyst")}/disable", "")
+    _ = desk.client.post("/accounts/{won.text_at("analyst")}/disable", "")
     second = desk.show(a2)
     expect second.text_at("ended.reason") == "Account disabled"
     expect links(second) == (origin_json(a1, ann.id, "Busy"), "null")
@@ -149,7 +149,7 @@ test "of two handovers at once, just one happens" {
 test "a retry doesn't show the new assignment as active once he has been briefed" {
   with_server(() => {
     (Heron { desk, bob, deal, f1, .. }, a1) = set_up()
-    retrier = Desk { carol: desk.carol.with_header("idempotency-key", "k") }
+    retrier = Desk { client: desk.client.with_header("idempotency-key", "k") }
     first = retrier.try_hand_over(a1, bob.id)
     expect retrier.try_hand_over(a1, bob.id).body == first.body
 

@@ -32,21 +32,22 @@ pub fn hire(officer: TestClient, name: Str, team: Str = "tech") -> Person {
   Person { id: invitation.text_at("id"), client: logged_in(name) }
 }
 
-// Carol's desk, at a bank that has registered the companies ACME, BOLT and CORE.
-pub data Desk { carol: TestClient }
+// Makes the requests of compliance staff, as `client`, who may be someone who isn't allowed to.
+pub data Desk { client: TestClient }
 
+// Carol's desk, at a bank that has registered the companies ACME, BOLT and CORE.
 pub fn Desk.new() -> Desk {
   carol = logged_in("carol")
   for code in ["ACME", "BOLT", "CORE"] {
     _ = carol.post("/companies", json.object().put("code", code).put("name", code).finish())
   }
 
-  Desk { carol }
+  Desk { client: carol }
 }
 
 // Returns the id of what the request made.
 fn Desk.create(self, path: Str, body: Str) -> Text {
-  reply = @carol.post(path, body)
+  reply = @client.post(path, body)
   expect reply.status() == 201
   reply.text_at("id")
 }
@@ -62,7 +63,7 @@ pub fn Desk.add_fact(self, deal: Str, companies: List<Text>, expected_on: Text? 
 data Abandon is json.Json { reason: Text = "No price agreed", expected_stale_on: Text? }
 
 pub fn Desk.abandon(self, deal: Str, expected_stale_on: Text? = none) {
-  reply = @carol.post("/deals/{deal}/abandon", json.encode(Abandon { expected_stale_on }))
+  reply = @client.post("/deals/{deal}/abandon", json.encode(Abandon { expected_stale_on }))
   expect reply.status() == 200
 }
 
@@ -79,7 +80,7 @@ pub fn Desk.try_brief(
   facts: List<Text>,
   at: Text? = none,
 ) -> Reply {
-  @carol.post("/deals/{deal}/briefings", briefing_json(analysts, facts, at))
+  @client.post("/deals/{deal}/briefings", briefing_json(analysts, facts, at))
 }
 
 pub fn Desk.brief(
@@ -100,7 +101,7 @@ data Announcement is json.Json {
 }
 
 pub fn Desk.try_announce(self, facts: List<Text>, at: Text?, confirm_date: Bool? = none) -> Reply {
-  @carol.post("/announcements", json.encode(Announcement { facts, at, confirm_date }))
+  @client.post("/announcements", json.encode(Announcement { facts, at, confirm_date }))
 }
 
 pub fn Desk.announce(self, facts: List<Text>, at: Text? = none) -> Text {
@@ -109,7 +110,7 @@ pub fn Desk.announce(self, facts: List<Text>, at: Text? = none) -> Text {
 
 pub fn Desk.try_declare_stale(self, facts: List<Text>) -> Reply {
   body = json.object().put("reason", "Old").put("facts", facts)
-  @carol.post("/stale-declarations", body.finish())
+  @client.post("/stale-declarations", body.finish())
 }
 
 pub fn Desk.declare_stale(self, facts: List<Text>) -> Text {
@@ -120,20 +121,20 @@ pub fn Desk.declare_stale(self, facts: List<Text>) -> Text {
 
 pub fn Desk.strike(self, briefing: Str, analyst: Str, facts: List<Text>) -> Reply {
   body = json.object().put("analyst", analyst).put("facts", facts).put("reason", "Absent")
-  @carol.post("/briefings/{briefing}/corrections", body.finish())
+  @client.post("/briefings/{briefing}/corrections", body.finish())
 }
 
 pub fn Desk.withdraw(self, clearance: Str, facts: List<Text>) -> Reply {
   body = json.object().put("facts", facts).put("reason", "Not named")
-  @carol.post("/clearances/{clearance}/corrections", body.finish())
+  @client.post("/clearances/{clearance}/corrections", body.finish())
 }
 
 pub fn Desk.join(self, deal: Str, analyst: Str) -> Reply {
-  @carol.put("/deals/{deal}/members/{analyst}", "")
+  @client.put("/deals/{deal}/members/{analyst}", "")
 }
 
 pub fn Desk.leave(self, deal: Str, analyst: Str) -> Reply {
-  @carol.delete("/deals/{deal}/members/{analyst}")
+  @client.delete("/deals/{deal}/members/{analyst}")
 }
 
 pub fn Desk.add_document(self, deal: Str, facts: List<Text>) -> Text {
@@ -142,7 +143,7 @@ pub fn Desk.add_document(self, deal: Str, facts: List<Text>) -> Text {
 }
 
 pub fn Desk.recall(self, document: Str) -> Reply {
-  @carol.post("/documents/{document}/recall", `{"reason":"Misfiled"}`)
+  @client.post("/documents/{document}/recall", `{"reason":"Misfiled"}`)
 }
 
 pub fn Person.open(self, document: Str) -> Reply { @client.post("/documents/{document}/open", "") }
@@ -150,7 +151,7 @@ pub fn Person.open(self, document: Str) -> Reply { @client.post("/documents/{doc
 data NewList is json.Json { date: Text, reason: Text? }
 
 pub fn Desk.issue(self, deal: Str, date: Str, reason: Text? = none) -> Reply {
-  @carol.post("/deals/{deal}/insider-lists", json.encode(NewList { date, reason }))
+  @client.post("/deals/{deal}/insider-lists", json.encode(NewList { date, reason }))
 }
 
 pub fn assignment_json(analyst: Str, companies: List<Text>) -> Text {
@@ -158,7 +159,7 @@ pub fn assignment_json(analyst: Str, companies: List<Text>) -> Text {
 }
 
 pub fn Desk.try_assign(self, analyst: Str, companies: List<Text>) -> Reply {
-  @carol.post("/assignments", assignment_json(analyst, companies))
+  @client.post("/assignments", assignment_json(analyst, companies))
 }
 
 pub fn Desk.assign(self, analyst: Str, companies: List<Text>) -> Text {
@@ -166,12 +167,12 @@ pub fn Desk.assign(self, analyst: Str, companies: List<Text>) -> Text {
 }
 
 pub fn Desk.end(self, assignment: Str) -> Reply {
-  @carol.post("/assignments/{assignment}/end", `{"reason":"Done"}`)
+  @client.post("/assignments/{assignment}/end", `{"reason":"Done"}`)
 }
 
 pub fn Desk.try_hand_over(self, assignment: Str, analyst: Str, reason: Str = "Busy") -> Reply {
   body = json.object().put("analyst", analyst).put("reason", reason)
-  @carol.post("/assignments/{assignment}/handover", body.finish())
+  @client.post("/assignments/{assignment}/handover", body.finish())
 }
 
 pub fn Desk.hand_over(self, assignment: Str, analyst: Str) -> Text {
@@ -185,7 +186,7 @@ pub data Heron { desk: Desk, ann: Person, bob: Person, cy: Person, deal: Text, f
 
 pub fn Heron.new() -> Heron {
   desk = Desk()
-  (ann, bob, cy) = (hire(desk.carol, "ann"), hire(desk.carol, "bob"), hire(desk.carol, "cy"))
+  (ann, bob, cy) = (hire(desk.client, "ann"), hire(desk.client, "bob"), hire(desk.client, "cy"))
   deal = desk.open_deal()
   f1 = desk.add_fact(deal, ["ACME", "BOLT"], "2030-03-01")
   f2 = desk.add_fact(deal, ["BOLT"], "2030-06-01")
@@ -211,6 +212,19 @@ pub fn column(reply: Reply, path: Str, field: Str) -> List<Text> {
 
 pub fn texts(reply: Reply, path: Str) -> List<Text> {
   List.filled_by(reply.int_at("{path}.size"), i => reply.text_at("{path}.{i}"))
+}
+
+// Follows a list's pages of one item each, and returns those that have one.
+pub fn pages(client: TestClient, path: Str) -> List<Reply> {
+  separator = if path.contains("?") { "&" } else { "?" }
+  var found = List<Reply>(), from = ""
+  loop {
+    page = client.get("{path}{separator}limit=1&from={from}")
+    expect page.int_at("items.size") <= 1
+    if page.int_at("items.size") == 1 { found.push(page) }
+    if page.json_at("next") == "null" { return found }
+    from = page.text_at("next")
+  }
 }
 
 pub fn Person.restricted_on(self) -> List<Text> {

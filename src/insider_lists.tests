@@ -7,7 +7,7 @@ with scenarios
 test "a list says who was inside at the end of its date" {
   with_server(() => {
     desk = Desk()
-    (ann, bo, cy) = (hire(desk.carol, "ann"), hire(desk.carol, "bo"), hire(desk.carol, "cy"))
+    (ann, bo, cy) = (hire(desk.client, "ann"), hire(desk.client, "bo"), hire(desk.client, "cy"))
     deal = desk.open_deal()
     (bid, price) = (desk.add_fact(deal, ["ACME"]), desk.add_fact(deal, ["ACME"]))
     _ = desk.brief(deal, [ann.id], [bid, price], "2027-02-03T00:00:00Z")
@@ -33,7 +33,7 @@ test "a list says who was inside at the end of its date" {
 test "a correction is a new version, and the old one still says what it said" {
   with_server(() => {
     desk = Desk()
-    (ann, bo) = (hire(desk.carol, "ann"), hire(desk.carol, "bo"))
+    (ann, bo) = (hire(desk.client, "ann"), hire(desk.client, "bo"))
     deal = desk.open_deal()
     bid = desk.add_fact(deal, ["ACME"])
     mistaken = desk.brief(deal, [ann.id], [bid], "2027-02-01T10:00:00Z")
@@ -42,21 +42,21 @@ test "a correction is a new version, and the old one still says what it said" {
 
     _ = desk.strike(mistaken, ann.id, [bid])
     _ = desk.brief(deal, [bo.id], [bid], "2027-02-01T10:00:00Z")
-    _ = desk.carol.put("/analysts/{ann.id}", `{"name":"Ann Lee","team":"tech"}`)
+    _ = desk.client.put("/analysts/{ann.id}", `{"name":"Ann Lee","team":"tech"}`)
     path = "/deals/{deal}/insider-lists"
-    expect desk.carol.get("{path}/2027-02-01").json_at("matches_records") == "false"
+    expect desk.client.get("{path}/2027-02-01").json_at("matches_records") == "false"
     expect desk.issue(deal, "2027-02-01").text_at("error") == "reason_needed"
     expect desk.issue(deal, "2027-02-01", "It was Bo").int_at("version") == 2
 
     power_loss()
     start([])
-    (first, latest) = (desk.carol.get("{path}/2027-02-01/1"), desk.carol.get("{path}/2027-02-01"))
+    (first, latest) = (desk.client.get("{path}/2027-02-01/1"), desk.client.get("{path}/2027-02-01"))
     expect first.json_at("insiders") == original.json_at("insiders")
     expect first.int_at("latest_version") == 2 and column(first, "insiders", "name") == ["ann"]
     expect column(latest, "insiders", "name") == ["bo"] and latest.text_at("reason") == "It was Bo"
     expect latest.json_at("matches_records") == "true"
-    expect column(desk.carol.get(path), "items", "version") == ["1", "2"]
-    expect desk.carol.get("{path}/2027-02-02").status() == 404
+    expect column(desk.client.get(path), "items", "version") == ["1", "2"]
+    expect desk.client.get("{path}/2027-02-02").status() == 404
   })
 }
 
@@ -73,11 +73,11 @@ test "when two officers issue the same list at once, there's one version" {
 test "a briefing can be dated from the start of the calendar, and no earlier" {
   with_server(() => {
     desk = Desk()
-    ann = hire(desk.carol, "ann")
+    ann = hire(desk.client, "ann")
     deal = desk.open_deal()
     bid = desk.add_fact(deal, ["ACME"])
     too_early = helpers.briefing_json([ann.id], [bid], "0000-01-01T00:00:00+02:00")
-    expect desk.carol.post("/deals/{deal}/briefings", too_early).status() == 400
+    expect desk.client.post("/deals/{deal}/briefings", too_early).status() == 400
     _ = desk.brief(deal, [ann.id], [bid], "0000-01-01T00:00:00Z")
     expect desk.issue(deal, "0000-01-01").int_at("insiders.size") == 1
   })
@@ -86,7 +86,7 @@ test "a briefing can be dated from the start of the calendar, and no earlier" {
 test "a list still matches when a correction changes nothing that it says" {
   with_server(() => {
     desk = Desk()
-    ann = hire(desk.carol, "ann")
+    ann = hire(desk.client, "ann")
     deal = desk.open_deal()
     (bid, price) = (desk.add_fact(deal, ["ACME"]), desk.add_fact(deal, ["ACME"]))
     first = desk.brief(deal, [ann.id], [bid, price], "2027-02-01T10:00:00Z")
@@ -95,7 +95,7 @@ test "a list still matches when a correction changes nothing that it says" {
 
     // The list already has her told at 09:00.
     _ = desk.strike(first, ann.id, [bid])
-    shown = desk.carol.get("/deals/{deal}/insider-lists/2027-02-01")
+    shown = desk.client.get("/deals/{deal}/insider-lists/2027-02-01")
     expect shown.json_at("matches_records") == "true"
     expect desk.issue(deal, "2027-02-01", "Again").text_at("error") == "unchanged"
   })

@@ -13,7 +13,7 @@ fn run_deal(desk: Desk, analyst: Person) {
   deal = desk.open_deal()
   _ = desk.assign(analyst.id, ["ACME", "CORE"])
   _ = desk.end(desk.assign(analyst.id, ["BOLT"]))
-  colleague = invite(desk.carol, "colleague-{analyst.id}").text_at("id")
+  colleague = invite(desk.client, "colleague-{analyst.id}").text_at("id")
   _ = desk.hand_over(desk.assign(colleague, ["BOLT"]), analyst.id)
   bid = desk.add_fact(deal, ["ACME", "BOLT"], "2027-04-01")
   (price, loan) = (desk.add_fact(deal, ["ACME"]), desk.add_fact(deal, ["CORE"]))
@@ -24,7 +24,7 @@ fn run_deal(desk: Desk, analyst: Person) {
   _ = analyst.open(desk.add_document(deal, [bid]))
   _ = desk.recall(desk.add_document(deal, [bid]))
   _ = desk.issue(deal, "2027-03-01")
-  _ = desk.carol.get("/availability?company=ACME")
+  _ = desk.client.get("/availability?company=ACME")
 }
 
 // A set-up runs several times on one server, so the companies are registered before it.
@@ -39,10 +39,10 @@ fn with_companies(scene: fn()) {
 // a panic or gets a 500.
 test "no sequence of requests breaks a rule" (seed: request_search.Seed) {
   request_search.run(with_companies, seed, name => {
-    desk = Desk { carol: logged_in("carol") }
-    analyst = hire(desk.carol, name)
+    desk = Desk { client: logged_in("carol") }
+    analyst = hire(desk.client, name)
     run_deal(desk, analyst)
-    Customer { people: [desk.carol, analyst.client] }
+    Customer { people: [desk.client, analyst.client] }
   })
 }
 
@@ -66,10 +66,10 @@ const compliance_routes: List<Text> = [
 
 // Each analyst is a "customer", who has to be kept apart from the others.
 fn set_up_analyst(name: Str) -> Customer {
-  desk = Desk { carol: logged_in("carol") }
-  analyst = hire(desk.carol, name)
+  desk = Desk { client: logged_in("carol") }
+  analyst = hire(desk.client, name)
   run_deal(desk, analyst)
-  Customer { people: [analyst.client], staff: [desk.carol], staff_only: compliance_routes }
+  Customer { people: [analyst.client], staff: [desk.client], staff_only: compliance_routes }
 }
 
 test "analysts are kept apart, and out of compliance's routes" {
@@ -83,21 +83,21 @@ test "nobody else can tell that Ann was brought onto a deal" {
   set_time_limit(5m)
   two_worlds.run(with_server, worlds => {
     desk = Desk()
-    (ann, bo) = (hire(desk.carol, "ann"), hire(desk.carol, "bo"))
+    (ann, bo) = (hire(desk.client, "ann"), hire(desk.client, "bo"))
     deal = desk.open_deal()
     bid = desk.add_fact(deal, ["ACME"])
     _ = desk.add_document(deal, [bid])
     other = desk.add_fact(deal, ["BOLT"])
     briefing = desk.brief(deal, [ann.id, bo.id], [other])
     work = desk.assign(bo.id, ["ACME"])
-    _ = worlds.secretly(owner: desk.carol, outsiders: [bo.client, anonymous()], () => {
+    _ = worlds.secretly(owner: desk.client, outsiders: [bo.client, anonymous()], () => {
       _ = desk.brief(deal, [ann.id], [bid])
       desk.join(deal, ann.id)
     })
 
     for outsider in [bo.client, anonymous()] {
-      _ = Desk { carol: outsider }.strike(briefing, ann.id, [other])
-      _ = Desk { carol: outsider }.try_hand_over(work, ann.id)
+      _ = Desk { client: outsider }.strike(briefing, ann.id, [other])
+      _ = Desk { client: outsider }.try_hand_over(work, ann.id)
     }
   })
 }
@@ -106,7 +106,7 @@ test "nobody else can tell that Ann was brought onto a deal" {
 test "whatever fails, an acknowledged briefing is kept and a retry doesn't save it twice" {
   with_server(() => {
     desk = Desk()
-    people = [hire(desk.carol, "ann"), hire(desk.carol, "bo")]
+    people = [hire(desk.client, "ann"), hire(desk.client, "bo")]
     deal = desk.open_deal()
     bid = desk.add_fact(deal, ["ACME"])
     replies = simulate(() => tasks.map_index(2, i => brief_once(desk, deal, people[i], bid)))
@@ -115,11 +115,11 @@ test "whatever fails, an acknowledged briefing is kept and a retry doesn't save 
     }
 
     for person in people { expect brief_once(desk, deal, person, bid).status() == 201 }
-    expect desk.carol.get("/deals/{deal}/briefings").int_at("items.size") == 2
+    expect desk.client.get("/deals/{deal}/briefings").int_at("items.size") == 2
   })
 }
 
 fn brief_once(desk: Desk, deal: Str, person: Person, fact: Str) -> Reply {
-  desk.carol.with_header("idempotency-key", person.id)
+  desk.client.with_header("idempotency-key", person.id)
     .post("/deals/{deal}/briefings", briefing_json([person.id], [fact]))
 }

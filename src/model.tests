@@ -2,8 +2,8 @@
 // The model calls none of the server's code.
 import json
 import time { Date }
-import server/scenarios { day, kill, Reply, start, TestClient, wait }
-import ./helpers { column, Desk, hire, logged_in, origin_json, Person, texts, with_server }
+import server/scenarios { day, kill, Reply, start, wait }
+import ./helpers { column, Desk, hire, logged_in, origin_json, pages, Person, texts, with_server }
 
 with scenarios
 
@@ -235,7 +235,7 @@ data Bank {
 
 fn open_bank() -> Bank {
   desk = Desk()
-  people = Who.all.map(who => hire(desk.carol, who.name, who.team.name))
+  people = Who.all.map(who => hire(desk.client, who.name, who.team.name))
   deals = Project.all.map(_ => desk.open_deal())
   facts = Secret.all.map(it => desk.add_fact(deals[Int(it.project)], [it.first, it.second]))
   documents = Paper.all.map(paper => {
@@ -342,7 +342,7 @@ fn Model.apply(edit self, edit bank: Bank, action: Action) {
     }
     :forecast(secrets, date) => for secret in secrets.list() {
       value = date.map(days => "\"{date_of(days)}\"") else "null"
-      _ = desk.carol.put("/facts/{bank.facts[Int(secret)]}/forecast", "\{\"expected_on\":{value}}")
+      _ = desk.client.put("/facts/{bank.facts[Int(secret)]}/forecast", "\{\"expected_on\":{value}}")
       @forecasts[Int(secret)] = date
     }
     :abandon(project, date) => if not @abandoned.has(project) {
@@ -352,11 +352,11 @@ fn Model.apply(edit self, edit bank: Bank, action: Action) {
       for secret in project.secrets() { @forecasts[Int(secret)] = date }
     }
     :disable_or_enable(who) => if @disabled.has(who) {
-      expect desk.carol.post("/accounts/{people[Int(who)].id}/enable", "").status() == 204
+      expect desk.client.post("/accounts/{people[Int(who)].id}/enable", "").status() == 204
       bank.people[Int(who)].client = logged_in(who.name)
       @disabled.retain(it => it != who)
     } else {
-      expect desk.carol.post("/accounts/{people[Int(who)].id}/disable", "").status() == 204
+      expect desk.client.post("/accounts/{people[Int(who)].id}/disable", "").status() == 204
       @disabled.push(who)
       @on_deal.retain(seat => seat.0 != who)
       for edit work in @work {
@@ -416,7 +416,7 @@ fn Model.step(edit self, edit bank: Bank, action: Action) {
 fn Model.check_restrictions(self, bank: Bank, who: Who) {
   person = bank.people[Int(who)]
   shown = if @disabled.has(who) {
-    bank.desk.carol.get("/analysts/{person.id}/restrictions")
+    bank.desk.client.get("/analysts/{person.id}/restrictions")
   } else {
     person.client.get("/me/restrictions")
   }
@@ -436,17 +436,6 @@ fn Model.check_documents(self, bank: Bank, who: Who) {
     == Paper.all.filter(it => @may_open(who, it)).map(it => bank.documents[Int(it)])
 }
 
-// Follows a list's pages of one item each, and returns those that have one.
-fn pages(client: TestClient, path: Str) -> List<Reply> {
-  var found = List<Reply>(), from = ""
-  loop {
-    page = client.get("{path}&limit=1&from={from}")
-    if page.int_at("items.size") == 1 { found.push(page) }
-    if page.json_at("next") == "null" { return found }
-    from = page.text_at("next")
-  }
-}
-
 fn Model.check_work(self, shown: [Reply], expected: [Work]) {
   expect shown.map(it => it.text_at("items.0.id")) == expected.map(it => it.id)
   for i, work in expected {
@@ -459,7 +448,7 @@ fn Model.check_work(self, shown: [Reply], expected: [Work]) {
 }
 
 fn Model.check_own_work(self, bank: Bank, who: Who) {
-  shown = pages(bank.people[Int(who)].client, "/me/assignments?")
+  shown = pages(bank.people[Int(who)].client, "/me/assignments")
   own = @work.filter(it => it.who == who and it.ended is none)
   @check_work(shown, own.map(it => Work { ..it, handed_from: "null" }))
 }
@@ -481,7 +470,7 @@ fn Model.check_search(self, bank: Bank, search: Search) {
     expected.retain(it => @progress(it) == progress)
   }
 
-  @check_work(pages(bank.desk.carol, "/assignments?{fields.join("&")}"), expected)
+  @check_work(pages(bank.desk.client, "/assignments?{fields.join("&")}"), expected)
 }
 
 fn is_unknown(team: Team?) -> Bool { team is not none and not Who.all.any(it => it.team == team) }
@@ -496,9 +485,9 @@ fn Model.check_availability(self, bank: Bank, opening: Opening) {
   if opening.team is some(team) { fields.push("team={team.name}") }
   if opening.free is some(free) { fields.push("free={free}") }
   path = "/availability?{fields.join("&")}"
-  if is_unknown(opening.team) { return check_unknown_team(bank.desk.carol.get(path)) }
+  if is_unknown(opening.team) { return check_unknown_team(bank.desk.client.get(path)) }
 
-  shown = pages(bank.desk.carol, path)
+  shown = pages(bank.desk.client, path)
   expected = Who.all.filter(who => {
     not @disabled.has(who)
       and (opening.team is none or opening.team == who.team)
@@ -514,7 +503,7 @@ fn Model.check_availability(self, bank: Bank, opening: Opening) {
 }
 
 fn Model.check_overlaps(self, bank: Bank, work: Work) {
-  shown = pages(bank.desk.carol, "/assignments/{work.id}/overlaps?")
+  shown = pages(bank.desk.client, "/assignments/{work.id}/overlaps")
   expected = Secret.all.filter_map(it => (bank.facts[Int(it)], try @overlap(work, it)))
   expect shown.map(it => it.text_at("items.0.fact")) == expected.map(it => it.0)
   for i, (_, (from, until)) in expected {
@@ -523,20 +512,9 @@ fn Model.check_overlaps(self, bank: Bank, work: Work) {
   }
 }
 
-// This asks for one reader at a time, so that it goes through the pages too.
 fn Model.check_readers(self, bank: Bank, paper: Paper) {
-  var shown = List<(Text, Time?)>(), from = ""
-  loop {
-    page =
-      bank.desk.carol.get("/documents/{bank.documents[Int(paper)]}/readers?limit=1&from={from}")
-    for analyst in column(page, "items", "analyst") {
-      shown.push((analyst, @time_in(page, "items.0.at")))
-    }
-
-    if page.json_at("next") == "null" { break }
-    from = page.text_at("next")
-  }
-
+  shown = pages(bank.desk.client, "/documents/{bank.documents[Int(paper)]}/readers")
+    .map(page => (page.text_at("items.0.analyst"), @time_in(page, "items.0.at")))
   expect shown == Who.all.filter_map(who => {
     first = try @opened.first_where(it => it.0 == who and it.1 == paper)
     some((bank.people[Int(who)].id, some(first.2)))
@@ -583,7 +561,7 @@ fn Model.check_suggestions(self, bank: Bank, project: Project, query: Query) {
   var fields = bank.ids(chosen).map(id => "fact={id}")
   if query.team is some(team) { fields.push("team={team.name}") }
   if query.limit is some(limit) { fields.push("limit={limit}") }
-  shown = bank.desk.carol.get("/deals/{bank.deals[Int(project)]}/suggestions?{fields.join("&")}")
+  shown = bank.desk.client.get("/deals/{bank.deals[Int(project)]}/suggestions?{fields.join("&")}")
   if is_unknown(query.team) and not @abandoned.has(project) { return check_unknown_team(shown) }
   expect shown.status() == if @abandoned.has(project) { 409 } else { 200 }
   if @abandoned.has(project) { return }
@@ -643,7 +621,7 @@ fn Model.check_reissue(edit self, edit bank: Bank, project: Project, date: Int, 
   is_same = @whole_list(project, date) == said
 
   deal = bank.deals[Int(project)]
-  shown = bank.desk.carol.get("/deals/{deal}/insider-lists/{date_of(date)}")
+  shown = bank.desk.client.get("/deals/{deal}/insider-lists/{date_of(date)}")
   expect shown.json_at("matches_records") == "{is_same}"
   expect bank.desk.issue(deal, date_of(date), "Mended").status() == if is_same { 409 } else { 201 }
 }

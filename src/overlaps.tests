@@ -1,26 +1,15 @@
 import server/scenarios { wait }
-import ./helpers { column, Desk, Heron, with_server }
+import ./helpers { Desk, Heron, pages, with_server }
 
 with scenarios
 
-// Each overlap's fact, `from` and `until`. This asks for one at a time, to go through the pages.
+// Each overlap's fact, `from` and `until`.
 fn Desk.overlaps(self, assignment: Str) -> List<(Text, Text, Text?)> {
-  var found = List<(Text, Text, Text?)>(), from = ""
-  loop {
-    page = @carol.get("/assignments/{assignment}/overlaps?limit=1&from={from}")
-    for fact in column(page, "items", "fact") {
-      until = if page.json_at("items.0.until") == "null" {
-        none
-      } else {
-        some(page.text_at("items.0.until"))
-      }
-
-      found.push((fact, page.text_at("items.0.from"), until))
-    }
-
-    if page.json_at("next") == "null" { return found }
-    from = page.text_at("next")
-  }
+  pages(@client, "/assignments/{assignment}/overlaps").map(page => {
+    is_open = page.json_at("items.0.until") == "null"
+    until = if is_open { none } else { some(page.text_at("items.0.until")) }
+    (page.text_at("items.0.fact"), page.text_at("items.0.from"), until)
+  })
 }
 
 test "a late briefing shows when she worked while inside, by the records as corrected" {
@@ -47,7 +36,7 @@ test "a late briefing shows when she worked while inside, by the records as corr
     _ = desk.withdraw(early, [f2])
     expect desk.overlaps(a1) == [(f2, start, some(end))]
 
-    expect desk.carol.get("/assignments/nothing/overlaps").status() == 404
+    expect desk.client.get("/assignments/nothing/overlaps").status() == 404
     expect ann.client.get("/assignments/{a1}/overlaps").status() == 403
   })
 }

@@ -29,7 +29,7 @@ data Scene {
 
 fn set_up() -> Scene {
   desk = Desk()
-  (ann, bo, cy) = (hire(desk.carol, "ann"), hire(desk.carol, "bo"), hire(desk.carol, "cy"))
+  (ann, bo, cy) = (hire(desk.client, "ann"), hire(desk.client, "bo"), hire(desk.client, "cy"))
   (heron, otter) = (desk.open_deal(), desk.open_deal())
   shared = desk.add_fact(heron, ["ACME"], "2027-04-01")
   (price, loan) = (desk.add_fact(heron, ["ACME", "BOLT"]), desk.add_fact(heron, ["ACME"]))
@@ -74,13 +74,13 @@ fn Scene.make(self, secret: Secret) -> Reply {
       @desk.issue(@heron, "2027-03-01")
     }
     :facts => {
-      _ = @desk.carol.put("/facts/{@price}/forecast", `{"expected_on":"2027-09-01"}`)
-      @desk.carol.post("/deals/{@heron}/facts", `{"summary":"A sale","companies":["ACME"]}`)
+      _ = @desk.client.put("/facts/{@price}/forecast", `{"expected_on":"2027-09-01"}`)
+      @desk.client.post("/deals/{@heron}/facts", `{"summary":"A sale","companies":["ACME"]}`)
     }
     :clearances => {
       _ = @desk.declare_stale([@bid])
       body = json.object().put("source", "RNS").put("facts", [@price])
-      @desk.carol.post("/announcements", body.finish())
+      @desk.client.post("/announcements", body.finish())
     }
     :corrections => {
       expect @desk.withdraw(@announcement, [@loan]).status() == 204
@@ -90,7 +90,7 @@ fn Scene.make(self, secret: Secret) -> Reply {
       expect @ann.open(@price_memo).status() == 200
       _ = @desk.add_document(@otter, [@bid])
       body = json.object().put("title", "Price").put("facts", [@price]).put("contents", "430p")
-      @desk.carol.post("/deals/{@heron}/documents", body.finish())
+      @desk.client.post("/deals/{@heron}/documents", body.finish())
     }
     // Bo could have opened this one, but now it has to be as if it had never been filed.
     :recalls => @desk.recall(@desk.add_document(@heron, [@shared]))
@@ -109,7 +109,7 @@ test "an analyst can't tell what was recorded about others" {
     scene = set_up()
     Scene { desk, ann, bo, .. } = scene
     outsiders = [bo.client, anonymous()]
-    made = worlds.secretly(owner: desk.carol, outsiders, () => scene.make(secret))
+    made = worlds.secretly(owner: desk.client, outsiders, () => scene.make(secret))
     expect made.status() < 300
 
     // The ids that he's shown of later records mustn't count the hidden ones.
@@ -127,8 +127,8 @@ test "an analyst can't tell what was recorded about others" {
     _ = bo.client.get("/me/documents?limit=1&from={first_page.text_at("next")}")
     _ = bo.open(if secret is :documents | :recalls { made.text_at("id") } else { scene.price_memo })
     for outsider in outsiders {
-      _ = Desk { carol: outsider }.strike(scene.joint_briefing, ann.id, [scene.shared])
-      _ = Desk { carol: outsider }.try_hand_over(scene.anns_work, bo.id)
+      _ = Desk { client: outsider }.strike(scene.joint_briefing, ann.id, [scene.shared])
+      _ = Desk { client: outsider }.try_hand_over(scene.anns_work, bo.id)
     }
   })
 }
@@ -137,14 +137,14 @@ test "he can't tell work that was handed over from work that he was given afresh
   set_time_limit(5m)
   two_worlds.run(with_server, worlds => {
     desk = Desk()
-    (ann, bo) = (hire(desk.carol, "ann"), hire(desk.carol, "bo"))
+    (ann, bo) = (hire(desk.client, "ann"), hire(desk.client, "bo"))
     deal = desk.open_deal()
     bid = desk.add_fact(deal, ["ACME"])
     work = desk.assign(ann.id, ["ACME"])
     briefing = desk.brief(deal, [ann.id], [bid])
     outsiders = [bo.client, anonymous()]
     made = worlds.secretly_either(
-      owner: desk.carol,
+      owner: desk.client,
       outsiders,
       first: () => desk.try_hand_over(work, bo.id, "Briefed on Heron"),
       second: () => desk.try_assign(bo.id, ["ACME"]),
@@ -152,9 +152,9 @@ test "he can't tell work that was handed over from work that he was given afresh
 
     expect made.status() == 201
     for outsider in outsiders {
-      _ = Desk { carol: outsider }.strike(briefing, ann.id, [bid])
-      _ = Desk { carol: outsider }.try_hand_over(work, bo.id)
-      _ = Desk { carol: outsider }.end(work)
+      _ = Desk { client: outsider }.strike(briefing, ann.id, [bid])
+      _ = Desk { client: outsider }.try_hand_over(work, bo.id)
+      _ = Desk { client: outsider }.end(work)
     }
   })
 }

@@ -6,25 +6,25 @@ with scenarios
 test "she's restricted on the companies of just the facts that she was told" {
   with_server(() => {
     desk = Desk()
-    (ann, bo) = (hire(desk.carol, "ann"), hire(desk.carol, "bo"))
+    (ann, bo) = (hire(desk.client, "ann"), hire(desk.client, "bo"))
     deal = desk.open_deal()
     bid = desk.add_fact(deal, ["BOLT", "ACME", "BOLT"])
     _ = desk.add_fact(deal, ["CORE"])
     for _ in 0..2 { _ = desk.brief(deal, [ann.id, ann.id], [bid, bid]) }
 
     expect ann.restricted_on() == ["ACME", "BOLT"] and bo.restricted_on() == []
-    shown = desk.carol.get("/analysts/{ann.id}/restrictions")
+    shown = desk.client.get("/analysts/{ann.id}/restrictions")
     expect shown.json_at("restrictions.1.facts") == "[\"{bid}\"]"
     expect not ann.client.get("/me/restrictions").contains(bid)
     expect bo.client.get("/analysts/{ann.id}/restrictions").status() == 403
-    expect desk.carol.get("/analysts/nobody/restrictions").status() == 404
+    expect desk.client.get("/analysts/nobody/restrictions").status() == 404
   })
 }
 
 test "neither an abandoned deal nor a date that passes releases her" {
   with_server(() => {
     desk = Desk()
-    ann = hire(desk.carol, "ann")
+    ann = hire(desk.client, "ann")
     deal = desk.open_deal()
     _ = desk.brief(deal, [ann.id], [desk.add_fact(deal, ["ACME"], "2027-03-02")])
     desk.abandon(deal, "2027-03-03")
@@ -36,7 +36,7 @@ test "neither an abandoned deal nor a date that passes releases her" {
 test "her release date follows partial announcements, an abandoned deal and the calendar" {
   with_server(() => {
     desk = Desk()
-    ann = hire(desk.carol, "ann")
+    ann = hire(desk.client, "ann")
     deal = desk.open_deal()
     bid = desk.add_fact(deal, ["ACME", "BOLT"], "2027-03-10")
     price = desk.add_fact(deal, ["ACME"], "2027-06-01")
@@ -53,7 +53,7 @@ test "her release date follows partial announcements, an abandoned deal and the 
     shown = ann.client.get("/me/restrictions")
     expect shown.text_at("outlook") == "undated" and shown.json_at("expected_release") == "null"
 
-    _ = desk.carol.put("/facts/{bid}/forecast", `{"expected_on":"2027-03-01"}`)
+    _ = desk.client.put("/facts/{bid}/forecast", `{"expected_on":"2027-03-01"}`)
     expect ann.client.get("/me/restrictions").text_at("outlook") == "dated"
     wait(day)
     shown = ann.client.get("/me/restrictions")

@@ -12,11 +12,11 @@ fn is_refused_for(reply: Reply, name: Str) -> Bool {
 test "a misspelled filter is refused, and doesn't show a restricted analyst as free" {
   with_server(() => {
     desk = Desk()
-    (ann, bob) = (hire(desk.carol, "ann"), hire(desk.carol, "bob"))
+    (ann, bob) = (hire(desk.client, "ann"), hire(desk.client, "bob"))
     deal = desk.open_deal()
     f1 = desk.add_fact(deal, ["BOLT"])
     _ = desk.brief(deal, [bob.id], [f1])
-    free = desk.carol.get("/availability?company=CORE&company=BOLT&free=true")
+    free = desk.client.get("/availability?company=CORE&company=BOLT&free=true")
     expect column(free, "items", "name") == ["ann"]
 
     for (path, name) in [
@@ -30,7 +30,7 @@ test "a misspelled filter is refused, and doesn't show a restricted analyst as f
       ("/deals/{deal}/suggestions?facts={f1}", "facts"),
       ("/analysts/{bob.id}/restrictions?date=2026-01-01", "date"),
     ] {
-      expect is_refused_for(desk.carol.get(path), name)
+      expect is_refused_for(desk.client.get(path), name)
     }
 
     expect is_refused_for(ann.client.get("/me/restrictions?x=1"), "x")
@@ -40,7 +40,7 @@ test "a misspelled filter is refused, and doesn't show a restricted analyst as f
       "/assignments?&%6Cimit=1&",
       "/healthz?x=1",
     ] {
-      expect desk.carol.get(path).status() == 200
+      expect desk.client.get(path).status() == 200
     }
   })
 }
@@ -48,19 +48,19 @@ test "a misspelled filter is refused, and doesn't show a restricted analyst as f
 test "a write with a date in its address is refused, and records nothing" {
   with_server(() => {
     desk = Desk()
-    ann = hire(desk.carol, "ann")
+    ann = hire(desk.client, "ann")
     deal = desk.open_deal()
     body = briefing_json([ann.id], [desk.add_fact(deal, ["BOLT"])])
     path = "/deals/{deal}/briefings?at=2026-12-01T09:00:00Z"
-    expect is_refused_for(desk.carol.post(path, body), "at")
-    expect desk.carol.get("/deals/{deal}/briefings").int_at("items.size") == 0
+    expect is_refused_for(desk.client.post(path, body), "at")
+    expect desk.client.get("/deals/{deal}/briefings").int_at("items.size") == 0
     expect ann.restricted_on() == []
     expect anonymous().post(path, body).status() == 401
     expect ann.client.post(path, body).status() == 403
 
     lists = "/deals/{deal}/insider-lists"
-    expect is_refused_for(desk.carol.post("{lists}?date=2026-12-15", "\{}"), "date")
-    expect desk.carol.get(lists).int_at("items.size") == 0
+    expect is_refused_for(desk.client.post("{lists}?date=2026-12-15", "\{}"), "date")
+    expect desk.client.get(lists).int_at("items.size") == 0
   })
 }
 
@@ -91,7 +91,7 @@ test "every route refuses just the query names that it doesn't take, after its c
   set_time_limit(5m)
   with_server(() => {
     desk = Desk()
-    ann = hire(desk.carol, "ann")
+    ann = hire(desk.client, "ann")
     expect served_routes().size > 50
     for (method, pattern) in served_routes() {
       path = fill_in_path(pattern, ["1"])[0]
@@ -101,7 +101,7 @@ test "every route refuses just the query names that it doesn't take, after its c
       }
 
       for name in names_to_try {
-        reply = desk.carol.call(method, "{path}?{name}=", "")
+        reply = desk.client.call(method, "{path}?{name}=", "")
         expect is_refused_for(reply, name) == not names_taken("{method} {pattern}").has(name)
       }
 

@@ -6,7 +6,7 @@ with scenarios
 test "she joins once she's briefed, and stays restricted when she leaves" {
   with_server(() => {
     desk = Desk()
-    ann = hire(desk.carol, "ann")
+    ann = hire(desk.client, "ann")
     (deal, other) = (desk.open_deal(), desk.open_deal())
     _ = desk.brief(other, [ann.id], [desk.add_fact(other, ["BOLT"])])
     expect desk.join(deal, ann.id).text_at("error") == "not_briefed"
@@ -18,7 +18,7 @@ test "she joins once she's briefed, and stays restricted when she leaves" {
     expect ann.restricted_on() == ["ACME", "BOLT"]
 
     expect desk.join(deal, ann.id).status() == 204
-    members = desk.carol.get("/deals/{deal}/members")
+    members = desk.client.get("/deals/{deal}/members")
     expect members.json_at("items.0.joined") != "null" and members.int_at("items.0.past.size") == 1
   })
 }
@@ -26,7 +26,7 @@ test "she joins once she's briefed, and stays restricted when she leaves" {
 test "an abandoned deal or a disabled account takes her off the deal" {
   with_server(() => {
     desk = Desk()
-    ann = hire(desk.carol, "ann")
+    ann = hire(desk.client, "ann")
     (dropped, other) = (desk.open_deal(), desk.open_deal())
     for deal in [dropped, other] {
       _ = desk.brief(deal, [ann.id], [desk.add_fact(deal, ["ACME"])])
@@ -34,13 +34,13 @@ test "an abandoned deal or a disabled account takes her off the deal" {
     }
 
     desk.abandon(dropped)
-    expect desk.carol.get("/deals/{dropped}/members").json_at("items.0.joined") == "null"
-    expect desk.carol.get("/deals/{other}/members").json_at("items.0.joined") != "null"
+    expect desk.client.get("/deals/{dropped}/members").json_at("items.0.joined") == "null"
+    expect desk.client.get("/deals/{other}/members").json_at("items.0.joined") != "null"
     expect desk.join(dropped, ann.id).text_at("error") == "abandoned"
 
-    _ = desk.carol.post("/accounts/{ann.id}/disable", "")
-    expect desk.carol.get("/deals/{other}/members").json_at("items.0.joined") == "null"
+    _ = desk.client.post("/accounts/{ann.id}/disable", "")
+    expect desk.client.get("/deals/{other}/members").json_at("items.0.joined") == "null"
     expect desk.join(other, ann.id).text_at("error") == "disabled"
-    expect desk.carol.get("/analysts/{ann.id}/restrictions").int_at("restrictions.size") == 1
+    expect desk.client.get("/analysts/{ann.id}/restrictions").int_at("restrictions.size") == 1
   })
 }

@@ -9,7 +9,7 @@ data Story { desk: Desk, ann: Text, bob: Text, deal: Text, f1: Text, f2: Text, f
 
 fn Story.new() -> Story {
   desk = Desk()
-  (ann, bob) = (hire(desk.carol, "ann").id, hire(desk.carol, "bob").id)
+  (ann, bob) = (hire(desk.client, "ann").id, hire(desk.client, "bob").id)
   deal = desk.open_deal()
   f1 = desk.add_fact(deal, ["ACME"], "2030-03-01")
   f2 = desk.add_fact(deal, ["BOLT"], "2030-06-01")
@@ -24,15 +24,15 @@ test "a correction for one analyst shows in searches, availability, suggestions 
     expect texts(briefed, "suspends") == [a1, a2]
 
     expect desk.strike(briefed.text_at("id"), ann, [f1]).status() == 204
-    expect column(desk.carol.get("/assignments?status=active"), "items", "id") == [a1]
-    expect column(desk.carol.get("/assignments?status=suspended"), "items", "id") == [a2]
+    expect column(desk.client.get("/assignments?status=active"), "items", "id") == [a1]
+    expect column(desk.client.get("/assignments?status=suspended"), "items", "id") == [a2]
 
-    available = desk.carol.get("/availability?company=ACME&company=BOLT")
+    available = desk.client.get("/availability?company=ACME&company=BOLT")
     expect column(available, "items", "analyst") == [ann, bob]
     expect available.json_at("items.0.block") == dated_block(["BOLT"], "2030-06-01")
     expect available.json_at("items.1.block") == dated_block(["ACME", "BOLT"], "2030-06-01")
 
-    suggested = desk.carol.get("/deals/{deal}/suggestions?fact={f3}")
+    suggested = desk.client.get("/deals/{deal}/suggestions?fact={f3}")
     expect column(suggested, "suggestions", "analyst") == [bob, ann]
     expect column(suggested, "suggestions", "would_suspend") == ["0", "1"]
     expect texts(desk.try_brief(deal, [ann, bob], [f3]), "suspends") == [a1]
@@ -45,15 +45,15 @@ test "a fact that was cleared twice restricts her again only once both are corre
     a1 = desk.assign(ann, ["ACME"])
     _ = desk.brief(deal, [ann], [f1])
     (announcement, declaration) = (desk.announce([f1]), desk.declare_stale([f1]))
-    expect desk.carol.get("/deals/{deal}/facts").text_at("items.0.status") == "public"
+    expect desk.client.get("/deals/{deal}/facts").text_at("items.0.status") == "public"
 
     expect desk.withdraw(announcement, [f1]).status() == 204
-    expect desk.carol.get("/deals/{deal}/facts").text_at("items.0.status") == "stale"
-    expect desk.carol.get("/assignments/{a1}").text_at("status") == "active"
+    expect desk.client.get("/deals/{deal}/facts").text_at("items.0.status") == "stale"
+    expect desk.client.get("/assignments/{a1}").text_at("status") == "active"
 
     expect desk.withdraw(declaration, [f1]).status() == 204
-    expect desk.carol.get("/deals/{deal}/facts").text_at("items.0.status") == "confidential"
-    shown = desk.carol.get("/assignments/{a1}")
+    expect desk.client.get("/deals/{deal}/facts").text_at("items.0.status") == "confidential"
+    shown = desk.client.get("/assignments/{a1}")
     expect shown.text_at("status") == "suspended"
     expect shown.json_at("block") == dated_block(["ACME"], "2030-03-01")
   })
@@ -72,7 +72,7 @@ test "lists, overlaps and announcements agree on when she was first told" {
     expect column(desk.issue(deal, "2026-12-31"), "insiders.0.facts", "told_at") == [first]
 
     path = "/assignments/{given.text_at("id")}/overlaps"
-    overlaps = desk.carol.get(path)
+    overlaps = desk.client.get(path)
     expect column(overlaps, "items", "fact") == [f1]
     expect overlaps.text_at("items.0.from") == given.text_at("recorded.at")
     expect overlaps.json_at("items.0.until") == "null"
@@ -81,7 +81,7 @@ test "lists, overlaps and announcements agree on when she was first told" {
     expect refusal(refused) == (409, "announced_before_told")
     expect refused.text_at("message").contains(first)
     expect desk.try_announce([f1], "2026-12-10T07:00:00Z").status() == 201
-    expect desk.carol.get(path).int_at("items.size") == 0
+    expect desk.client.get(path).int_at("items.size") == 0
   })
 }
 
@@ -90,30 +90,30 @@ fn refusal(reply: Reply) -> (Int, Text) { (reply.status(), reply.text_at("error"
 test "a refused query neither uses up an idempotency key nor gets its stored reply" {
   with_server(() => {
     desk = Story().desk
-    retrier = desk.carol.with_header("idempotency-key", "k")
+    retrier = desk.client.with_header("idempotency-key", "k")
     replies = ["/deals?x=1", "/deals", "/deals?x=1", "/deals"].map(
       path => retrier.post(path, `{"name":"Otter"}`)
     )
     for i in [0, 2] { expect refusal(replies[i]) == (400, "unknown_name") }
     for i in [1, 3] { expect replies[i].status() == 201 }
     expect replies[1].body == replies[3].body
-    expect column(desk.carol.get("/deals"), "items", "name") == ["Project Heron", "Otter"]
+    expect column(desk.client.get("/deals"), "items", "name") == ["Project Heron", "Otter"]
   })
 }
 
 test "a slip in a path, a query or a body gets its own refusal" {
   with_server(() => {
     Story { desk, deal, f1, .. } = Story()
-    expect refusal(desk.carol.get("/deals/nothing/facts?x=1")) == (400, "unknown_name")
-    expect desk.carol.get("/deals/nothing/facts").status() == 404
-    expect refusal(desk.carol.get("/assignments?status=ended&status=active"))
+    expect refusal(desk.client.get("/deals/nothing/facts?x=1")) == (400, "unknown_name")
+    expect desk.client.get("/deals/nothing/facts").status() == 404
+    expect refusal(desk.client.get("/assignments?status=ended&status=active"))
       == (400, "bad_request")
 
     briefed = desk.try_brief(deal, ["nobody"], [f1])
     expect refusal(briefed) == (400, "unknown_analyst")
     expect briefed.text_at("message") == "One of those isn't an analyst."
 
-    searched = desk.carol.get("/assignments?analyst=nobody")
+    searched = desk.client.get("/assignments?analyst=nobody")
     expect refusal(searched) == (400, "unknown_analyst")
     expect searched.text_at("message") == "That isn't an analyst."
   })

@@ -6,26 +6,26 @@ with scenarios
 test "those who would gain the fewest restrictions come first, then those whose team would" {
   with_server(() => {
     desk = Desk()
-    _ = hire(desk.carol, "ann", "energy")
-    _ = hire(desk.carol, "bo", "tech")
-    cy = hire(desk.carol, "cy", "tech")
+    _ = hire(desk.client, "ann", "energy")
+    _ = hire(desk.client, "bo", "tech")
+    cy = hire(desk.client, "cy", "tech")
     (deal, other) = (desk.open_deal(), desk.open_deal())
     _ = desk.add_fact(deal, ["BOLT", "ACME"])
     loan = desk.add_fact(other, ["ACME", "CORE"])
     _ = desk.brief(other, [cy.id], [loan])
 
     path = "/deals/{deal}/suggestions"
-    ranked = desk.carol.get(path)
+    ranked = desk.client.get(path)
     expect ranked.json_at("companies") == `["ACME","BOLT"]`
     expect column(ranked, "suggestions", "name") == ["cy", "bo", "ann"]
     expect column(ranked, "suggestions", "new_restrictions") == ["1", "2", "2"]
     expect column(ranked, "suggestions", "new_to_team") == ["1", "1", "2"]
     expect ranked.text_at("suggestions.0.other_deals.0") == other
-    expect column(desk.carol.get("{path}?limit=1"), "suggestions", "name") == ["cy"]
-    expect column(desk.carol.get("{path}?team=energy"), "suggestions", "name") == ["ann"]
+    expect column(desk.client.get("{path}?limit=1"), "suggestions", "name") == ["cy"]
+    expect column(desk.client.get("{path}?team=energy"), "suggestions", "name") == ["ann"]
 
     _ = desk.announce([loan])
-    expect column(desk.carol.get(path), "suggestions", "name") == ["ann", "bo", "cy"]
+    expect column(desk.client.get(path), "suggestions", "name") == ["ann", "bo", "cy"]
   })
 }
 
@@ -38,30 +38,30 @@ test "only the chosen facts count, and only while they're confidential" {
     _ = desk.declare_stale([loan])
 
     path = "/deals/{deal}/suggestions"
-    expect desk.carol.get(path).json_at("companies") == `["ACME","CORE"]`
-    expect desk.carol.get("{path}?fact={bid}&fact={loan}").json_at("companies") == `["ACME"]`
-    expect desk.carol.get("{path}?fact=nothing").text_at("error") == "unknown_fact"
-    expect desk.carol.get("{path}?fact=").text_at("error") == "unknown_fact"
+    expect desk.client.get(path).json_at("companies") == `["ACME","CORE"]`
+    expect desk.client.get("{path}?fact={bid}&fact={loan}").json_at("companies") == `["ACME"]`
+    expect desk.client.get("{path}?fact=nothing").text_at("error") == "unknown_fact"
+    expect desk.client.get("{path}?fact=").text_at("error") == "unknown_fact"
     desk.abandon(deal)
-    expect desk.carol.get(path).text_at("error") == "abandoned"
+    expect desk.client.get(path).text_at("error") == "abandoned"
   })
 }
 
 test "nobody is suggested who is already on the deal, or has left the bank" {
   with_server(() => {
     desk = Desk()
-    (ann, bo, _) = (hire(desk.carol, "ann"), hire(desk.carol, "bo"), hire(desk.carol, "cy"))
+    (ann, bo, _) = (hire(desk.client, "ann"), hire(desk.client, "bo"), hire(desk.client, "cy"))
     deal = desk.open_deal()
     _ = desk.brief(deal, [ann.id], [desk.add_fact(deal, ["ACME"])])
     _ = desk.join(deal, ann.id)
-    _ = desk.carol.post("/accounts/{bo.id}/disable", "")
-    expect column(desk.carol.get("/deals/{deal}/suggestions"), "suggestions", "name") == ["cy"]
+    _ = desk.client.post("/accounts/{bo.id}/disable", "")
+    expect column(desk.client.get("/deals/{deal}/suggestions"), "suggestions", "name") == ["cy"]
   })
 }
 
 // Each suggestion's name and its three counts.
 fn Desk.costs(self, deal: Str) -> List<Text> {
-  ranked = @carol.get("/deals/{deal}/suggestions")
+  ranked = @client.get("/deals/{deal}/suggestions")
   List.filled_by(ranked.int_at("suggestions.size"), i => {
     fields = ["name", "new_restrictions", "new_to_team", "would_suspend"]
     fields.map(field => ranked.text_at("suggestions.{i}.{field}")).join(" ")
