@@ -1,10 +1,14 @@
 # Inside Until It's Public
 
-A bank service that records which confidential facts each analyst has been told, and lifts the resulting restrictions only as those facts become public or stale.
+An analyst who is told a secret about a company has to keep away from other work on it, sometimes long after she leaves the deal. This HTTP service records which confidential facts each analyst has been told, and lifts her restrictions only as those facts become public or stale.
 
-Compliance staff record a deal's **facts**, the **briefings** that pass them on, and the **announcements** and **stale declarations** that clear them. From those the service works out each analyst's restrictions and expected release date, issues dated insider lists, and suggests whom to brief next. It also records her other work, as **assignments**, which are suspended while she's restricted on their companies, and can be handed over to a colleague. NOTES.md has its rules.
+The bank's compliance staff record a deal's **facts**, the **briefings** that pass them on, and the **announcements** and **stale declarations** that clear them. From those the service works out each analyst's restrictions and expected release date, issues dated insider lists, and suggests whom to brief next. It also records her other work, as **assignments**, which are suspended while she's restricted on their companies, and can be handed over to a colleague.
+
+NOTES.md lists the rules that must always hold, and AGENTS.md shows a programmer around the code.
 
 ## Running it
+
+Build the server, and start it:
 
     stet build
     ADMIN_NAME=carol ADMIN_PASSWORD='a long password' tmp/main
@@ -15,7 +19,7 @@ Those two settings make the first compliance officer. It listens on 127.0.0.1:80
 
 **Always set `STET_BEHIND_PROXY` behind a proxy** (`https,2` if there are two). Without it everyone counts as one client, so a stranger's wrong passwords for someone can hold up her own login for 30 seconds, or get it refused with 429.
 
-With the first command running, in another shell, brief an analyst on two facts, and announce one of them:
+This example briefs an analyst on two facts, and announces one of them. It needs curl and python3, and a server with no data that was started by the first two commands. Run it in another shell:
 
 ```sh
 field() { python3 -c "import json, sys; print(json.load(sys.stdin)['$1'])"; }
@@ -35,6 +39,8 @@ api /announcements '{"facts":["'$BID'"],"source":"Press release"}'
 api /analysts/$ANN/restrictions   # only BOLT is left, until 2030-06-01
 api /deals/$DEAL/insider-lists '{}'
 ```
+
+It leaves Ann restricted on BOLT alone, until 2030-06-01, and today's insider list shows her as inside.
 
 ## The API
 
@@ -104,77 +110,57 @@ A deal's briefings have two allowances: 200,000 different pairs of an analyst an
 
 ## Warnings
 
+- **Stop the server before you copy or replace its data,** or records that it has acknowledged can be lost.
 - **An officer can use a code that he made.** Whoever invites or resets someone sees the code, and can choose the password first and act as that person. What he then opens is recorded as hers. Disabling the officer ends only his unused codes, so reset any account that he may have taken over.
+- **No route shows which accounts an officer invited or reset,** so look in the log. Its `audit:` lines give the officer, the route and the time. A later line names the account that was reset or made an officer, but none names a new analyst.
+- **Keep facts out of a document's title,** since seeing a title leaves no trace.
+- **Hand a leaver's work over before you disable her.** Disabling ends her assignments, and they then can't be handed over.
+- **Ending an assignment after the clock is set back** can date the ending too early, and hide its overlaps.
+- **A briefing can get 507 when the store is full,** and she's then shown as free. Make room and send it again.
 - **Leaving a deal can fail with 507 when the store is full.** She's then still on it, and can open the documents that she has opened before. Abandoning a deal, recalling a document and disabling an account can fail in the same way, so check the reply, make room and send it again.
 - **A long history still takes time.** Briefing analysts who have assignments on its companies, suggestions, availability and searches of assignments each go through those analysts' past once. After 1,000 announced deals of 200 facts, each told to 100 analysts, each took under a second, or about 1.2 s if they were told one at a time. Other writes wait for a briefing, and it gets 422 `over_cpu` after 10 s. At that rate it would take analysts who had been told some 5 million different facts, or 150 million in briefings of their own. Brief them in smaller groups then, or end their assignments first.
 - **Facts that are still confidential take longer.** Availability and searches of assignments go through each fact that each analyst still holds, and suggestions do for those about the deal's companies. With 100 analysts who each held 60,000, a page took 5 to 10 s. A read gets 504 after 30 s.
 
 ## What's proved, and what's tested
 
+`stet prove --thorough` checks the proofs, and `stet test --thorough --scripts` runs the tests. `slow/run.sh` runs the largest cases, which take too long to run with the rest.
+
 An analyst *holds* a fact if she was told it and it hasn't been *cleared*, by an announcement or a stale declaration, allowing for corrections. Disabling her account makes her *inactive*. src/terms.stet defines such words exactly.
 
-The proofs are about the records, so they can't catch a briefing that was never recorded, a wrong date, or a document that reveals a fact that it doesn't name. They trust the store's library, and that signing in finds the right account and role. Some also assume that the store began empty, and was only ever changed under these rules.
+Something that's **proved for every route** also holds of any route that's added later. Something that's just called **proved** is proved of the function that works out the answer. The proofs have these gaps:
+- They're about the records, so they can't catch a briefing that was never recorded, a wrong date, or a document that reveals a fact that it doesn't name.
+- They trust the store's library and signing in. Some assume that the store began empty, and was only ever changed under these rules. A full store or a disk fault can stop something that's proved to succeed.
+- It's only tested that valid requests are accepted, that each route hands its function the right request, caller and time, and that it sends the answer. The same goes for a retry under an `idempotency-key`.
+- It's only tested that a fact, a forecast, a briefing, a correction, a document or a recall is saved as it was sent. Every restriction rests on that.
 
-**Proved for every route,** including any that's added later
-- Only compliance staff change the records, apart from the record that an analyst opened a document and read its facts. Every route needs compliance staff, apart from those under "Anyone" and "An analyst" above.
-- She holds a fact until an announcement or a stale declaration names it, or a correction says that she wasn't told it. Only those three routes can release her, and only from the facts that the request names. Leaving or abandoning a deal, disabling an account, moving a forecast and recalling a document release nobody.
-- No insider list, briefing, clearance, correction, document, recall or record of an opening is ever changed or removed. Only a fact's forecast can change. No fact, deal or analyst is removed, and no deal is reopened.
-- A record of reading can't be corrected, so a fact that she has read in a document restricts her until it's cleared.
-- Nobody is on an abandoned deal, or on any deal while she's inactive.
-- A briefing or a document has only facts of its own deal.
-- Declaring a fact stale takes nobody, and none of her facts, off any date's insider list, whatever the clock says. That protects the briefings recorded so far.
-- Nobody is given an assignment on a company that she's restricted on. An assignment is never removed or reopened, and changes only by ending. All of an inactive analyst's assignments have ended.
-- A handover is saved whole or not at all. It ends the first assignment and starts exactly one other, for someone else, with the same title and companies and at the same moment. Each names the other and those links never change, so an assignment is handed over once at most.
-- Giving, ending or handing over an assignment changes no restriction and no insider list.
-- Each insider list is right for its deal and date, by the records as they were when it was issued. It names, once each, just those who were told one of the deal's facts by the end of that day, while it was still confidential. For each such fact it says when she was first told, and when it was first cleared if that was by the end of the day. She's shown as inside exactly when one of them hadn't been cleared by then.
+### Access and records
+- **Proved for every route:** Each route needs compliance staff, apart from those under "Anyone" and "An analyst". Only they change the records, except that an analyst's own opening and reading of a document are recorded. No insider list, briefing, clearance, correction, document, recall or opening is ever changed or removed. Only a fact's forecast can change, no fact, deal or analyst is removed, and no deal is reopened. A briefing or a document has only facts of its own deal.
+- **Proved:** The check for `in_future` accepts any time that has passed, and none after the current millisecond.
+- **Only tested:** Only officers count as compliance staff. Passwords, codes, logins behind a proxy, query names and a deal's allowances work as described. No reply to an analyst or a stranger depends on records that she has nothing to do with, or shows that her work was handed over. Whether a reply's timing gives anything away isn't tested.
 
-Most of those are also checked on every write. What a list says isn't, and nor is whether a stale declaration keeps its insiders, or whether someone who's given an assignment is restricted.
+### Restrictions and release dates
+- **Proved for every route:** She holds a fact until an announcement or a stale declaration names it, or a correction says that she wasn't told it. Only the routes for those three release her, and only from the facts that the request names. The record that she read a fact in a document can't be corrected away.
+- **Proved:** She's shown as restricted on a company exactly when she holds a fact about it. Her outlook and dates are as "Release dates" says, so she's never called free while she holds a fact. Compliance staff are shown just the facts that hold her. She's shown none, and what she sees on a given day depends only on which facts she holds, and their companies and forecasts. Saving a clearance clears each fact that it names, and no other.
+- **Only tested:** Abandoning a deal replaces its forecasts, and a cleared fact is rightly called public or stale.
 
-**Proved of the functions that work out each answer**
+### Insider lists
+- **Proved for every route:** Each list is right by the records when it was issued. It names, once each, just those who were told one of the deal's facts by the end of its date while that fact was confidential. It has the right times, and shows her as inside exactly when one of her facts hadn't been cleared by then. A stale declaration takes nobody, and none of her facts, off any date's list, by the briefings recorded so far.
+- **Proved:** An announcement takes nobody off a list either, unless its date is confirmed, though a date that's too early can still show her as no longer inside. An analyst who's found for `announced_before_told` really was first told later. The date that's worked out for a stale declaration is as "The API" says.
+- **Only tested:** A clearance is saved with the right date, and an announcement with a sound or confirmed date is accepted. The right version of a list is sent, in order, and rightly says whether it matches the records.
 
-These have three gaps in common:
-- That each route hands its function the right request, caller and time, and sends its answer, is only tested.
-- A retry under the same `idempotency-key` can get a stored reply, which no proof covers. So it's only tested that a retry doesn't open a document after she has left its deal, or show a suspended assignment as active.
-- Where a rule says that something succeeds, a full store or a disk fault can still stop it.
+### Members and documents
+- **Proved for every route:** Nobody is on an abandoned deal, or on any deal while she's inactive.
+- **Proved:** She can open a document exactly when it isn't recalled, she's on its deal and she was told every fact in it. She's then on record as having opened it and read those facts. The only other way to its contents is compliance's own route. Her list has no document that she can't open, and everyone who's listed as a reader has opened it. Disabling her account makes her inactive.
+- **Only tested:** She must be briefed before she joins, leaving takes off the analyst who was named, and she stays inactive until she's enabled. She's sent the right document's contents. The lists of documents and readers leave nothing out, and have the right times.
 
-The rules:
-- An analyst is shown as restricted on a company exactly when she holds a fact about it. Compliance staff are shown just the facts that hold her, and she's shown none.
-- Her outlook and release date, overall and for each company, are exactly as "Release dates" says. So she's never called free while she holds a fact, and she's given a date whenever each of her facts has a forecast that hasn't passed.
-- On a given day, the restrictions that she sees depend only on which facts she holds, and their companies and forecasts. Asking for them fails only if she isn't an analyst.
-- Saving an announcement or a stale declaration clears each fact that it names, and no other. That step comes after its date is checked, and fails only if it names something that isn't a fact.
-- Unless its date is confirmed, recording an announcement takes nobody, and none of her facts, off any date's insider list. That protects only the briefings recorded so far, and a date that's too early can still show her as no longer inside.
-- The date that's worked out for a stale declaration is now, or else the latest time that someone was first told one of its facts while it was confidential. That it's saved with exactly that date is only tested.
-- The check for `in_future` accepts any `at` that had passed when the change began, and none after that millisecond. It changes only a time within that millisecond.
-- An analyst whom `announced_before_told` names really was first told that fact later, at the time given, while it was confidential.
-- She can open a document exactly when it isn't recalled, she's on its deal and she was told every fact in it. She's then on record as having opened it and read each of those facts. The only other way to its contents is compliance's own route. That she's sent the contents of the right document is only tested.
-- Her list of documents has none that she can't open. Everyone who's listed as a document's reader is on record as having opened it.
-- Disabling an analyst's account makes her inactive, takes her off every deal and ends all of her assignments. That she stays inactive until it's enabled is only tested.
-- An assignment is saved, as it was sent, exactly when she's an active analyst with fewer than 50 open, its companies are registered and she's restricted on none of them.
-- A handover is saved, with the analyst and the reason that were sent, exactly when the assignment is someone else's and hasn't ended, and she could be given it afresh. It changes no third assignment, and one that's refused changes nothing.
-- Compliance staff are shown each assignment's links as they were saved, with the earlier one's analyst and reason. An analyst's own list shows no link.
-- An assignment's status and block are exactly as "Assignments" says. So it's never shown as active while she holds a fact about one of its companies, or as suspended once she doesn't. Her own list has only her own, and none that has ended.
-- A briefing's `suspends` has just the assignments that were active before it and are suspended after.
-- The check for `unknown_team` fails exactly when no analyst, active or not, is in that team.
-- Everyone that availability lists is active, fits its filters and has the right block.
-- Each overlap that's listed really happened, and covers just the time that the assignment ran while she held that fact. That none is missing is only tested.
-- Suggestions are active analysts who aren't on the deal, from the team that was asked for, with the right companies, counts and other deals. They're ranked by those counts as "The API" says, and nobody comes twice. Someone is left out only if the list is full and she would rank ahead of nobody on it.
+### Assignments
+- **Proved for every route:** Nobody is given an assignment on a company that she's restricted on, and an inactive analyst has none open. An assignment changes only by ending, and giving or ending one changes no restriction or insider list. A handover is saved whole or not at all, and happens to an assignment once at most.
+- **Proved:** An assignment is saved, as it was sent, exactly when she's an active analyst with fewer than 50 open, its companies are registered and she's restricted on none of them. So is a handover, if the assignment is someone else's and hasn't ended. An assignment's status, block and links are shown as "Assignments" says, so it's never active while she holds a fact about one of its companies. Her own list has only her own open assignments, and no links. A briefing's `suspends` has just those that it turned from active to suspended. Each overlap that's listed really happened, and has the right times.
+- **Only tested:** A refusal has the right code, and an ending has the right reason. Searches follow their filters. Searches and overlaps come in order and leave nothing out, and `suspends` is in order with no repeats.
 
-**Only tested**
-- That valid requests are accepted, and that a fact and its companies, a forecast, a briefing, a correction, a document or a recall is saved as it was sent. Every restriction rests on that.
-- That only officers' accounts count as compliance staff.
-- That each route refuses just the query names that it doesn't take, after any 401 or 403. The test tries every route that the server has.
-- That a long history doesn't get a briefing refused, on the built server.
-- That a stranger's guesses don't hold up a login behind a proxy, with the setting given above.
-- That leaving a deal takes off the analyst who was named, that abandoning one replaces its forecasts, and that she must be briefed before she joins.
-- That an announcement with a sound or confirmed date is accepted and saved with that date, how a refusal is worded, and whether a cleared fact is called public or stale.
-- That the right version of an insider list is sent, its order, and whether it still matches the records or needs a new version.
-- That her list of documents leaves none out, and that a document's readers are all listed, with the right times.
-- That the pages of assignments, availability and overlaps are in order and leave nothing out, the filters of `GET /assignments`, the order of suggestions that tie, and that `suspends` is in order with no repeats.
-- Which reason an assignment or a handover is refused for, the reason that an assignment ends with unless it's handed over, and that availability and suggestions check their team, and do so last.
-- A plain model checks much of that on generated histories, which have several facts and analysts in a record, corrections, assignments, handovers, disabled accounts, crashes and every field of a request for suggestions, assignments or availability.
-- That no reply to an analyst or a stranger, including a refusal or a page's cursor, depends on deals, facts, briefings, clearances, corrections, documents or assignments that she has nothing to do with, on a document that was recalled before she opened it, or on whether her work was handed over to her or given afresh. How long a reply takes is neither proved nor tested.
-- A stale declaration's date as the clock moves back and forth, against a model of its own.
-- A deal's two allowances, and that repeats never shut out a new pair, against models of their own.
-- When an invitation or a reset code works, against a model of its own.
-- That data from before there were handovers still opens.
-- Passwords, requests that race, crashes and disk faults, and the largest deal on the built server, with its records divided up in several ways. slow/ has the deals with the most records and the most insiders, a bank with 75,000 assignments and one with 1,000 past deals, which are run by hand.
+### Suggestions and availability
+- **Proved:** Suggestions are active analysts from the right team who aren't on the deal, with the right counts and other deals. They're ranked as "The API" says, and someone is left out only if the list is full and she would rank ahead of nobody on it. Everyone that availability lists is active, fits its filters and has the right block. The check for `unknown_team` fails exactly when nobody is in that team.
+- **Only tested:** Both routes make that check, and make it last. Suggestions that tie come in order, and availability leaves nobody out.
+
+### How it's tested
+The tests compare the server with plain models on generated histories, and try requests that race, crashes, disk faults and a clock that's set back. Scripts run the built server on the example above, the largest deals, a long history, a full store and data from before there were handovers.
