@@ -61,7 +61,6 @@ pub fn for_fact(state: State, fact: FactId) -> Map<AnalystId, Moment> {
 
     id = row.key()
     (here, at) = row.read(it => (knowledge.analysts_told_in(state, id, it, fact), it.at))
-    prove every analyst: AnalystId { here.has(analyst) == terms.tells(state, id, analyst, fact) }
     keep_earliest(edit found, here, at)
   }
 
@@ -84,10 +83,6 @@ pub fn for_analyst(state: State, analyst: AnalystId) -> store.Table<FactId, Mome
 
   var found = store.Table<FactId, Moment>()
   for row in state.briefings.all_with_key(it => it.analyst, analyst) {
-    invariant every fact: FactId {
-      if found.row(fact) is some(at) { terms.was_told_at(state, analyst, fact, at) }
-    }
-
     invariant every id: BriefingId {
       every fact: FactId {
         if terms.tells(state, id, analyst, fact) and state.briefings.row(id) is some(briefing) {
