@@ -70,7 +70,7 @@ fn Filter.pick(
 
   // This saves working out her restrictions.
   if wanted is :ended and row.ended is none { return none }
-  if cache.status_of(state, row) == wanted { id } else { none }
+  if cache.status_of(state, id, row) == wanted { id } else { none }
 }
 
 fn search(

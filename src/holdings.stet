@@ -17,7 +17,7 @@ pub type Cache {
   analysts: Set<AnalystId> = Set(),
   of_fact: Map<FactId, Bool> = Map(),  // whether it's confidential
   of_briefing: Map<BriefingId, List<FactId>> = Map(),
-  of_analyst: Map<AnalystId, Set<CompanyCode>> = Map(),  // her restrictions that touch her work
+  of_assignment: Map<AssignmentId, Status> = Map(),
 }
 
 pub fn Cache.new() -> Cache {
@@ -28,7 +28,7 @@ pub fn Cache.new() -> Cache {
 
 pub spec fn Cache.fits(self, state: State) -> Bool {
   are_right_answers(state, @of_fact)
-    and (every analyst, codes in @of_analyst { is_right_about_her_work(state, analyst, codes) })
+    and are_right_statuses(state, @of_assignment)
     and every id, facts in @of_briefing {
       state.briefings.row(id) is some(briefing) and every fact: FactId {
         facts.has(fact) == (briefing.facts.has(fact) and not terms.is_cleared(state, fact))
@@ -112,51 +112,29 @@ pub fn facts_held(state: State, analyst: AnalystId, cache: Cache = Cache()) -> L
   told.keys().filter(fact => cache.of_fact.get(fact) else knowledge.is_confidential(state, fact))
 }
 
-spec fn is_right_about_her_work(
-  state: State,
-  analyst: AnalystId,
-  restricted: Set<CompanyCode>,
-) -> Bool {
-  every id: AssignmentId {
-    if terms.is_open(state, analyst, id) and state.assignments.row(id) is some(row) {
-      statuses.is_right_about(state, row, restricted)
-    }
+spec fn are_right_statuses(state: State, of_assignment: Map<AssignmentId, Status>) -> Bool {
+  every id, status in of_assignment {
+    state.assignments.row(id) is some(row) and status == right_status(state, row)
   }
 }
 
-// For a search, which may come to 50 of her assignments but works out her restrictions only once.
-pub fn Cache.status_of(edit self, state: State, row: Assignment) -> Status {
+// A search may come to 50 of her open assignments, so the first one decides them all. It keeps
+// their statuses and not her restrictions, since everyone's could outgrow a request's memory.
+pub fn Cache.status_of(edit self, state: State, id: AssignmentId, row: Assignment) -> Status {
   proved require @fits(state)
   claim @fits(state)
-  claim every id: AssignmentId {
-    if state.assignments.row(id) == some(row) { result == right_status(state, row) }
+  claim if state.assignments.row(id) == some(row) { result == right_status(state, row) }
+
+  if row.ended is not none { return statuses.status_of(row, Set()) }
+  if @of_assignment.get(id) is some(status) { return status }
+
+  @add(state, row.analyst)
+  restricted = knowledge.companies_of(state, facts_held(state, row.analyst, self))
+  for (other, work) in take state.open_assignments(row.analyst) {
+    invariant @fits(state)
+
+    @of_assignment[other] = statuses.status_of(work, restricted)
   }
 
-  if row.ended is none and not @of_analyst.has(row.analyst) {
-    @add(state, row.analyst)
-    restricted = knowledge.companies_of(state, facts_held(state, row.analyst, self))
-
-    // All of everyone's companies could outgrow a request's memory.
-    @of_analyst[row.analyst] = at_work(state, row.analyst, restricted)
-  }
-
-  statuses.status_of(row, @of_analyst.get(row.analyst) else Set())
-}
-
-// Those of the companies that one of her open assignments is on.
-fn at_work(state: State, analyst: AnalystId, companies: Set<CompanyCode>) -> Set<CompanyCode> {
-  claim every id: AssignmentId {
-    if terms.is_open(state, analyst, id) and state.assignments.row(id) is some(row) {
-      every code in row.companies { result.has(code) == companies.has(code) }
-    }
-  }
-
-  if companies.is_empty() { return Set() }
-  rows = state.open_assignments(analyst)
-  worked_on = rows.flat_map(row => row.1.companies)
-  prove every row in rows {
-    every code in row.1.companies { worked_on.has(code) }
-  }
-
-  Set.of(worked_on.filter(code => companies.has(code)))
+  statuses.status_of(row, restricted)
 }
